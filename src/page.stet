@@ -1,0 +1,128 @@
+// Reads one SWIFT message, which is one page of a credit or of an amendment.
+
+import ./refusal { Refusal }
+
+// Field 26E has at most three digits.
+pub type AmendmentNumber = Int where 1 <= it <= 999
+
+// A line keeps its page, so that a clause can name its source after the pages are joined.
+pub data Line { text: Text, page: Int }
+pub data Field { tag: Text, lines: List<Line> }
+
+// Where a page belongs. A page of the credit itself has no amendment number.
+pub data Heading { credit_number: Text, amendment: AmendmentNumber?, page: Int, page_count: Int }
+
+pub data Page { heading: Heading, fields: List<Field> }
+
+// These say where a page belongs, so every page repeats them.
+pub fn is_heading_tag(tag: Str) -> Bool { tag is "27" | "20" | "21" | "23" | "26E" | "30" }
+
+pub fn join_lines(lines: [Line]) -> Text { lines.map(line => line.text).join("\n") }
+
+pub fn Field.text(self) -> Text { join_lines(@lines) }
+
+// Reads a message with or without its envelope of {1:…}{2:…}{4:…-} blocks.
+pub fn read_page(message: Str) -> Page fails Refusal {
+  (message_type, body) = open_envelope(message.trim_prefix("\u{FEFF}").trim())
+  var fields = read_fields(body)
+  heading = read_heading(fields, message_type)
+  for edit field in fields {
+    for edit line in field.lines { line.page = heading.page }
+  }
+
+  Page { heading, fields }
+}
+
+fn unreadable(reason: Str) -> Refusal { Refusal { kind: :unreadable, reason } }
+
+// Returns the message's type, such as "700", if its envelope gives one, and the tagged text.
+fn open_envelope(message: Str) -> (Str?, Str) fails Refusal {
+  if not message.starts_with("\{") {
+    return (none, message.trim_suffix("\n-}").trim_suffix("\n-"))
+  }
+
+  (header, after_header) = message.cut_text("\{4:")
+  rest = after_header else fail unreadable("the envelope has no text block")
+  (body, after_body) = rest.cut_text("\n-}")
+  trailer = after_body else fail unreadable("the message is cut off before its closing -}")
+
+  // Whatever followed would be dropped unseen, and it could be an amendment.
+  if trailer.contains("\{4:") or trailer.lines().any(line => read_tag(line) is not none) {
+    fail unreadable("another message follows this one")
+  }
+
+  // The type follows an I or an O, for input or output.
+  (header.cut_text("\{2:").1?.slice(1, 4), body)
+}
+
+// Splits a line such as ":46A:+INVOICE" into its tag and the rest.
+fn read_tag(line: Str) -> (Str, Str)? {
+  (tag, rest) = (try line.trim_start().strip_prefix(":")).cut(':')
+  if tag.bytes is not ['0'..='9', '0'..='9'] | ['0'..='9', '0'..='9', 'A'..='Z'] { return none }
+  (tag, try rest)
+}
+
+fn read_fields(body: Str) -> List<Field> fails Refusal {
+  var fields = List<Field>()
+  for line in body.lines() {
+    var text = line
+    if read_tag(line) is some((tag, rest)) {
+      fields.push(Field { tag, lines: [] })
+      text = rest
+    }
+
+    if text.is_blank() { continue }
+    edit field = fields.last() else fail unreadable("there is text before the first tag")
+    field.lines.push(Line { text: text.trim_end(), page: 1 })
+  }
+
+  fields
+}
+
+fn read_heading(fields: [Field], message_type: Str?) -> Heading fails Refusal {
+  number = heading_text(fields, "26E")
+  is_amendment = match message_type {
+    none => number is not none
+    some("700" | "701" | "710" | "711") => false
+    some("707" | "708") => true
+    some(other) => fail unreadable("an MT{other} is neither a credit nor an amendment")
+  }
+
+  var amendment: AmendmentNumber? = none
+  if is_amendment {
+    amendment = read_amendment_number(number else "")
+      else fail unreadable("field 26E must give the amendment's number, from 1 to 999")
+  }
+
+  // When a second bank passes a message on, field 20 is its own reference.
+  sender_reference = heading_text(fields, "20") else fail unreadable("field 20 is missing")
+  credit_number = heading_text(fields, if is_amendment { "23" } else { "21" }) else sender_reference
+
+  (page, page_count) = read_sequence(heading_text(fields, "27") else "1/1")
+    else fail unreadable("field 27 must give the page and the total, as in 1/2")
+  Heading { credit_number, amendment, page, page_count }
+}
+
+fn heading_text(fields: [Field], tag: Str) -> Text? fails Refusal {
+  if fields.count(field => field.tag == tag) > 1 {
+    fail unreadable("field {tag} comes twice, so this may be two messages")
+  }
+
+  field = try fields.first_where(field => field.tag == tag)
+  [line] = field.lines else fail unreadable("field {tag} must have one line")
+  line.text.trim()
+}
+
+// Reads digits alone, with no sign or spaces.
+pub fn read_digits(text: Str) -> Int? { Int.of(try text.to_u64()) }
+
+fn read_amendment_number(text: Str) -> AmendmentNumber? {
+  AmendmentNumber.of(try read_digits(text))
+}
+
+fn read_sequence(text: Str) -> (Int, Int)? {
+  (before, after) = text.cut('/')
+  page = try read_digits(before)
+  page_count = try read_digits(try after)
+  if 1 <= page <= page_count { (page, page_count) } else { none }
+}

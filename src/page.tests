@@ -1,0 +1,50 @@
+fn enveloped(message_type: Str, body: Str) -> Text {
+  "\{1:F01DEMOETAAAXXX0000000000}\{2:O{message_type}1200270104DEMODEHHAXXXN}\{3:\{108:X}}"
+    + "\{4:\r\n{body}\r\n-}\{5:\{CHK:0123456789AB}}"
+}
+
+fn refusal_of(message: Str) -> Text {
+  _ = read_page(message) catch refusal { return refusal.reason }
+  "it was read"
+}
+
+test "a field keeps its lines and their page" {
+  page = read_page(":27:2/3\r\n:20:LC1\r\n:46A:\r\n+INVOICE  \r\n\r\n  AT 10:30: CAFÉ\r\n-")
+  expect page.heading == Heading { credit_number: "LC1", amendment: none, page: 2, page_count: 3 }
+  expect page.fields.map(field => field.tag) == ["27", "20", "46A"]
+  expect page.fields[2].lines
+    == [Line { text: "+INVOICE", page: 2 }, Line { text: "  AT 10:30: CAFÉ", page: 2 }]
+}
+
+test "an envelope or a byte order mark makes no difference" {
+  body = ":27:1/1\r\n:20:LC1\r\n:45A:COFFEE\r\n- GRADE 2"
+  expect read_page(enveloped("700", body)) == read_page(body)
+  expect read_page("\u{FEFF}{body}\r\n-}\r\n") == read_page(body)
+}
+
+test "a message that another bank passed on is filed under the credit's own number" {
+  expect read_page(enveloped("710", ":20:ADV9\n:21:LC1")).heading.credit_number == "LC1"
+  expect read_page(enveloped("707", ":20:ADV9\n:21:NONREF\n:23:LC1\n:26E:002")).heading
+    == Heading { credit_number: "LC1", amendment: 2, page: 1, page_count: 1 }
+  expect read_page(":20:LC1\n:21:NONREF\n:26E:1").heading.credit_number == "LC1"
+  expect read_page(":20:LC1\n:23:PREADV/270101").heading.credit_number == "LC1"
+}
+
+test "a message that can't be placed is refused" {
+  expect refusal_of("") == "field 20 is missing"
+  expect refusal_of("DEAR SIRS\n:20:LC1") == "there is text before the first tag"
+  expect refusal_of(":20:\n:45A:COFFEE") == "field 20 must have one line"
+  expect refusal_of(enveloped("799", ":20:LC1")) == "an MT799 is neither a credit nor an amendment"
+  expect refusal_of(enveloped("707", ":20:LC1")).starts_with("field 26E")
+  expect refusal_of(":20:LC1\n:26E:{each("0", "1000", "-1", "ONE")}").starts_with("field 26E")
+  expect refusal_of(":20:LC1\n:27:{each("0/1", "3/2", "1", "1/X")}").starts_with("field 27")
+}
+
+test "a message that's cut off, or run together with another, is refused" {
+  whole = enveloped("700", ":20:LC1")
+  expect refusal_of("\{1:F01}") == "the envelope has no text block"
+  expect refusal_of(whole.cut_text("-}").0) == "the message is cut off before its closing -}"
+  expect refusal_of(whole + whole) == "another message follows this one"
+  expect refusal_of("{whole}\n:20:LC1\n:26E:1") == "another message follows this one"
+  expect refusal_of(":20:LC1\n:20:LC1\n:26E:1").starts_with("field 20 comes twice")
+}

@@ -1,0 +1,10 @@
+// Why no terms could be given at all. An amendment that can't be applied is held back instead.
+
+pub type RefusalKind = unreadable
+
+pub data Refusal {
+  kind: RefusalKind,
+  reason: Text,
+  // The position of the message at fault in the caller's list, from 0, if one message is.
+  message: Int? = none,
+}
