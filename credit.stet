@@ -1,1 +1,16 @@
 // Reads a letter of credit and its amendments, and gives the terms now in force.
+//
+// The library keeps nothing between calls. Results cross to Go as JSON, so that the Go package
+// doesn't depend on how nested records are laid out in memory.
+
+import json
+import ./src/page { read_page }
+import ./src/refusal { Refusal, RefusalKind }
+
+// Says which credit, amendment and page a message is, so that the office can file it.
+export fn heading_json(message: Str) -> Text fails Refusal {
+  json.encode(read_page(message).heading)
+}
+
+// Returns a kind's name, such as "unreadable".
+export fn refusal_name(kind: RefusalKind) -> Str { kind.name }

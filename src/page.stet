@@ -1,5 +1,6 @@
 // Reads one SWIFT message, which is one page of a credit or of an amendment.
 
+import json { Json }
 import ./refusal { Refusal }
 
 // Field 26E has at most three digits.
@@ -11,6 +12,7 @@ pub data Field { tag: Text, lines: List<Line> }
 
 // Where a page belongs. A page of the credit itself has no amendment number.
 pub data Heading { credit_number: Text, amendment: AmendmentNumber?, page: Int, page_count: Int }
+pub Heading is Json
 
 pub data Page { heading: Heading, fields: List<Field> }
 

@@ -1,0 +1,81 @@
+package credit
+
+// #cgo LDFLAGS: ${SRCDIR}/lib/libcredit.a
+// #include <stdlib.h>
+// #include "lib/credit.h"
+import "C"
+
+import (
+	_ "embed"
+	"fmt"
+	"runtime"
+	"unicode/utf8"
+	"unsafe"
+)
+
+// Go's build cache doesn't look at an archive in LDFLAGS. Embedding it makes each new build count.
+//
+//go:embed lib/libcredit.a
+var _ string
+
+// An export is a library function that turns messages into text, or refuses them.
+type export func(*C.credit_Heap, []C.credit_Str, *C.credit_TextOrRefusal) C.credit_TryStatus
+
+func headingJSON(heap *C.credit_Heap, messages []C.credit_Str, result *C.credit_TextOrRefusal) C.credit_TryStatus {
+	return C.credit_try_heading_json(heap, messages[0], result)
+}
+
+// call runs an export on a heap of its own, and copies the answer out before the heap is freed.
+func call(run export, messages []string) (string, error) {
+	var pinner runtime.Pinner
+	defer pinner.Unpin()
+	borrowed := make([]C.credit_Str, len(messages))
+	for i, message := range messages {
+		if !utf8.ValidString(message) {
+			return "", &Refusal{Kind: Unreadable, Reason: "the message isn't UTF-8 text", Message: i}
+		}
+		if message != "" {
+			data := unsafe.StringData(message)
+			pinner.Pin(data)
+			borrowed[i] = C.credit_Str{data: (*C.char)(unsafe.Pointer(data)), size: C.size_t(len(message))}
+		}
+	}
+
+	// The reason that a call stopped is kept by its thread.
+	runtime.LockOSThread()
+	defer runtime.UnlockOSThread()
+
+	heap := (*C.credit_Heap)(C.calloc(1, C.sizeof_credit_Heap))
+	if heap == nil {
+		return "", fmt.Errorf("credit: out of memory")
+	}
+	defer C.free(unsafe.Pointer(heap))
+	defer C.credit_free_heap(heap)
+
+	var result C.credit_TextOrRefusal
+	if run(heap, borrowed, &result) != C.credit_RETURNED {
+		return "", fmt.Errorf("credit: the library stopped: %s", C.GoString(C.credit_stopped()))
+	}
+	if result.kind != C.credit_TextOrRefusal_ok {
+		return "", copyRefusal((*C.credit_Refusal)(unsafe.Pointer(&result.anon0)))
+	}
+	text := (*C.credit_Text)(unsafe.Pointer(&result.anon0))
+	return copyText(text.data, text.size), nil
+}
+
+func copyRefusal(from *C.credit_Refusal) *Refusal {
+	name := C.credit_refusal_name(from.kind)
+	refusal := &Refusal{
+		Kind:    RefusalKind(copyText(name.data, name.size)),
+		Reason:  copyText(from.reason.data, from.reason.size),
+		Message: -1,
+	}
+	if from.message.is_some {
+		refusal.Message = int(from.message.value)
+	}
+	return refusal
+}
+
+func copyText(data *C.char, size C.size_t) string {
+	return string(unsafe.Slice((*byte)(unsafe.Pointer(data)), size))
+}

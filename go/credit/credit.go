@@ -1,0 +1,45 @@
+// Package credit reads a bank's letter of credit and its amendments, and gives the terms now in
+// force. It keeps nothing between calls, and any number of goroutines may call it at once.
+package credit
+
+import "encoding/json"
+
+// A RefusalKind says why messages were refused.
+type RefusalKind string
+
+const (
+	Unreadable RefusalKind = "unreadable" // A message isn't a page of a credit or an amendment.
+)
+
+// A Refusal is the error for messages from which no terms can be given.
+type Refusal struct {
+	Kind    RefusalKind
+	Reason  string
+	Message int // The index of the message at fault, or -1 if no single one is.
+}
+
+func (r *Refusal) Error() string { return r.Reason }
+
+// A Heading says where a message belongs.
+type Heading struct {
+	CreditNumber string `json:"credit_number"`
+	Amendment    int    `json:"amendment"` // 0 for a page of the credit itself.
+	Page         int    `json:"page"`
+	PageCount    int    `json:"page_count"`
+}
+
+// ReadHeading says which credit, amendment and page a message is, so that it can be filed.
+func ReadHeading(message string) (*Heading, error) {
+	return decode[Heading](call(headingJSON, []string{message}))
+}
+
+func decode[T any](text string, err error) (*T, error) {
+	if err != nil {
+		return nil, err
+	}
+	var value T
+	if err := json.Unmarshal([]byte(text), &value); err != nil {
+		return nil, err
+	}
+	return &value, nil
+}

@@ -1,0 +1,2 @@
+#include "lib/credit_rt.c"
+#include "lib/credit_try.c"

@@ -1,0 +1,3 @@
+module exportcredit
+
+go 1.21
