@@ -1,0 +1,72 @@
+// Rejoins the pages of one credit or one amendment.
+
+import ./page { Field, Page, is_heading_tag }
+
+// The fields that hold clauses. Only these may continue from one page to the next.
+pub table Narrative         | credit_tag: Str | amendment_tag: Str {
+  goods                     | "45A"           | "45B"
+  documents                 | "46A"           | "46B"
+  conditions                | "47A"           | "47B"
+  beneficiary_payment_terms | "49G"           | "49M"
+  bank_payment_terms        | "49H"           | "49N"
+}
+
+pub fn Narrative.of_tag(tag: Str) -> Narrative? {
+  try Narrative.all.first_where(each => each.credit_tag == tag or each.amendment_tag == tag)
+}
+
+pub type PageProblem = missing(page: Int, page_count: Int) | two_versions(Int) | repeated(Text)
+
+pub PageProblem is Shown {
+  fn text(self) -> Text {
+    match self {
+      :missing(page, page_count) => "page {page} of {page_count} is missing"
+      :two_versions(page) => "the pages disagree, at page {page}"
+      :repeated(tag) => "field {tag} comes twice"
+    }
+  }
+}
+
+// Returns the fields of all the pages, apart from their headings. The pages may be in any order,
+// and a page may have been sent more than once.
+pub fn join_pages(pages: [Page]) -> List<Field> fails PageProblem {
+  require not pages.is_empty()
+
+  var joined = List<Field>()
+  for page in in_page_order(pages) {
+    for field in page.fields {
+      if not is_heading_tag(field.tag) { join_field(edit joined, field) }
+    }
+  }
+
+  joined
+}
+
+fn in_page_order(pages: [Page]) -> List<Page> fails PageProblem {
+  var page_count = 1
+  for page in pages { page_count = max(page_count, page.heading.page_count) }
+
+  var ordered = List<Page>()
+  for before in 0..page_count {
+    number = before + 1
+    page =
+      pages.first_where(each => each.heading.page == number) else fail :missing(number, page_count)
+    has_rival = pages.any(other => other.heading.page == number and other != page)
+    if has_rival or page.heading.page_count != page_count { fail :two_versions(number) }
+    ordered.push(page)
+  }
+
+  ordered
+}
+
+fn join_field(edit joined: List<Field>, field: Field) fails PageProblem {
+  // Before 2018, a credit's 45A went on as 45B, and some banks still write it so.
+  narrative = Narrative.of_tag(field.tag)
+  at = joined.find_where(earlier => {
+    earlier.tag == field.tag
+      or (narrative is not none and Narrative.of_tag(earlier.tag) == narrative)
+  }) else return joined.push(field)
+
+  if narrative is none { fail :repeated(field.tag) }
+  joined[at].lines.extend(field.lines)
+}
