@@ -1,0 +1,115 @@
+// Finds the labels that begin clauses, such as "+", "3." and "(3)".
+
+import ./page { read_digits }
+import ./words { read_number_name, split_words }
+
+pub data Label {
+  // The label with its number left out, such as "." or "()". It's "+" for any with a plus sign.
+  style: Text,
+  number: Int?,
+  // How many bytes of the line it takes, with the spaces around it.
+  size: Size,
+}
+
+const digits = ascii_set("0123456789")
+
+// Returns, for each line, the label that it seems to begin with. A bank wraps its lines at 65
+// characters, so a line in the middle of a sentence can begin with something that looks like one.
+pub fn find_labels(lines: [Str]) -> List<Label?> {
+  List.filled_by(lines.size, at => label_in_context(lines, at))
+}
+
+fn label_in_context(lines: [Str], at: Int) -> Label? {
+  label = try read_label(lines[at])
+
+  // A label alone on its line needs some wording on the next.
+  if label.size == lines[at].size and read_label(try lines.get(at + 1)) is not none { return none }
+
+  // In "TWO (2) COPIES", the figure only repeats the word.
+  if at > 0 and label.style == "()" and split_words(lines[at - 1]).last() is some(word) {
+    if read_number_name(word) == label.number { return none }
+  }
+
+  label
+}
+
+fn read_label(line: Str) -> Label? {
+  text = line.trim_start()
+  if text.strip_prefix("+") is some(after_plus) {
+    if after_plus.starts_with("/-") or after_plus.starts_with("-") { return none }
+    if is_phone_number(after_plus) { return none }
+    if read_numbering(after_plus.trim_start()) is some((_, number, rest)) {
+      return Label { style: "+", number, size: size_before(line, rest) }
+    }
+
+    return Label { style: "+", number: none, size: size_before(line, after_plus) }
+  }
+
+  (style, number, rest) = try read_numbering(text)
+  Label { style, number, size: size_before(line, rest) }
+}
+
+fn size_before(line: Str, rest: Str) -> Size { line.size - rest.trim_start().size }
+
+fn is_phone_number(text: Str) -> Bool {
+  end = text.bytes.skip(0, ascii_set("0123456789 -()"))
+  text.bytes[..end].count(byte => byte.is_digit()) >= 7
+}
+
+// Returns the style and the number of a label such as "3)", and the text after it.
+fn read_numbering(text: Str) -> (Str, Int, Str)? {
+  inside = text.trim_prefix("(")
+  (figures, after) = cut_digits(inside)
+  if figures.size > 3 { return none }
+  number = try read_digits(figures)
+  if inside.size < text.size { return ("()", number, try after.strip_prefix(")")) }
+
+  for closer in [".)", ".-", ")", ".", "-", "/"] {
+    rest = after.strip_prefix(closer) else continue
+    if closer is "." | "-" | "/" and continues_number(closer, rest) { return none }
+    return (closer, number, rest)
+  }
+
+  none
+}
+
+// "2.5 PCT" and "2/3 SET" begin with numbers, but "2.3/3 SET" and "2.3 COPIES" with labels.
+fn continues_number(closer: Str, rest: Str) -> Bool {
+  (figures, after) = cut_digits(rest)
+  is_count = ["/", " ORIGINAL", " COP"].any(start => after.upper_ascii().starts_with(start))
+  not figures.is_empty() and not (closer == "." and is_count and figures.size == 1)
+}
+
+fn cut_digits(text: Str) -> (Str, Str) {
+  end = text.bytes.skip(0, digits)
+  (text[..end], text[end..])
+}
+
+// Keeps the labels that begin clauses. The first sets the style, and labels in any other style,
+// or out of sequence, belong to a list inside a clause.
+pub fn clause_labels(lines: [Str]) -> List<Label?> {
+  found = find_labels(lines)
+  var kept = List<Label?>(), previous: Label? = none
+  for at, candidate in found {
+    if candidate is some(label) and begins_clause(label, at, previous, found[at + 1..]) {
+      previous = label
+      kept.push(label)
+    } else {
+      kept.push(none)
+    }
+  }
+
+  kept
+}
+
+fn begins_clause(label: Label, line: Int, previous: Label?, later: [Label?]) -> Bool {
+  before = previous else return line == 0 or label.style == "+" or label.number == 1
+  if label.style != before.style { return false }
+  if label.style == "+" { return true }
+  (some(number), some(last)) = (label.number, before.number) else panic("only a plus has no number")
+  if number == last + 1 { return true }
+
+  // A bank may skip some numbers, but a jump to "600." is the end of "UCP 600".
+  is_next_later = later.any(other => other?.style == label.style and other?.number == last + 1)
+  last < number < 100 and not is_next_later
+}

@@ -1,0 +1,42 @@
+// What counts as a word in a bank's text.
+
+// Bytes outside ASCII count as letters, so that no word ends inside a character.
+pub fn is_word_byte(byte: u8) -> Bool { byte.is_letter() or byte.is_digit() or byte >= 128 }
+
+// Whether the byte at this position is part of a word. The marks in 1,500 and 3/3 and
+// NON-NEGOTIABLE are.
+fn is_in_word(text: [u8], at: Int) -> Bool {
+  if at < 0 or at >= text.size { return false }
+  if is_word_byte(text[at]) { return true }
+  if at == 0 or at == text.size - 1 { return false }
+  match text[at] {
+    '.' | ',' | '/' => text[at - 1].is_digit() and text[at + 1].is_digit()
+    '-' => text[at - 1].is_letter() and text[at + 1].is_letter()
+    else => false
+  }
+}
+
+// Whether the text can be cut just before this position without cutting a word in two.
+pub fn is_word_edge(text: [u8], at: Int) -> Bool {
+  at <= 0 or not (is_in_word(text, at - 1) and is_in_word(text, at))
+}
+
+// Returns each word and each punctuation mark, in upper case.
+pub fn split_words(text: Str) -> List<Text> {
+  var words = List<Text>(), start = 0
+  for end in 1..=text.size {
+    if not is_word_edge(text, end) { continue }
+    if not text[start].is_space() { words.push(text[start..end].upper_ascii()) }
+    start = end
+  }
+
+  words
+}
+
+const number_names: List<Text> = [
+  "ZERO", "ONE", "TWO", "THREE", "FOUR", "FIVE", "SIX", "SEVEN", "EIGHT", "NINE", "TEN", "ELEVEN",
+  "TWELVE",
+]
+
+// Reads a number that's spelled out in upper case.
+pub fn read_number_name(word: Str) -> Int? { number_names.find_where(name => name == word) }
