@@ -1,0 +1,114 @@
+// Finds phrases such as "THREE (3) ORIGINALS" in a document clause's words.
+
+import ./page { read_digits }
+import ./words { read_number_name }
+
+pub type Meaning =
+  | full_set
+  // "2/3" is two of the three originals that were issued.
+  | fraction(wanted: Int, issued: Int)
+  | originals(Int)
+  // "ORIGINAL" with no number, which may only be describing a set.
+  | original
+  // Plainly not originals, as in "2 PHOTOCOPIES" or "COPY OF".
+  | copies(Int)
+  // "3 COPIES", which includes an original if the clause asks for no other.
+  | plain_copies(Int)
+  // "3 FOLD" or "TRIPLICATE".
+  | fold(Int)
+
+// The phrase is words[start..end].
+pub data Phrase { meaning: Meaning, start: Int, end: Int }
+
+// Returns none if the words speak of originals or copies anywhere outside a phrase.
+pub fn find_phrases(words: [Text]) -> List<Phrase>? {
+  var phrases = List<Phrase>(), at = 0
+  while at < words.size {
+    is_set_expected = at == 0 or phrases.any(phrase => phrase.meaning is :full_set)
+    if read_phrase(words, at, is_set_expected) is some((meaning, end)) {
+      phrases.push(Phrase { meaning, start: at, end })
+      at = end
+    } else if is_count_word(words[at]) {
+      return none
+    } else {
+      at += 1
+    }
+  }
+
+  phrases
+}
+
+pub fn is_count_word(word: Str) -> Bool {
+  endings = ["ORIGINAL", "ORIGINALS", "COPY", "COPIES", "FOLD", "FOLDS", "PLICATE", "PLICATES"]
+  word is "SET" | "SETS" or endings.any(ending => word.ends_with(ending))
+}
+
+// Beyond either end of the clause, the word is empty.
+pub fn word_at(words: [Text], at: Int) -> Str {
+  if 0 <= at < words.size { words[at] } else { "" }
+}
+
+fn read_phrase(words: [Text], start: Int, is_set_expected: Bool) -> (Meaning, Int)? {
+  next = word_at(words, start + 1)
+  match word_at(words, start) {
+    "FULL" | "COMPLETE" if next == "SET" => return (:full_set, start + 2)
+    "DUPLICATE" => return (:fold(2), start + 1)
+    "TRIPLICATE" => return (:fold(3), start + 1)
+    "QUADRUPLICATE" => return (:fold(4), start + 1)
+    "QUINTUPLICATE" => return (:fold(5), start + 1)
+    else => {}
+  }
+
+  // A fraction anywhere else may be a grade or a date.
+  if read_fraction(words[start]) is some(fraction) {
+    if next is "SET" | "ORIGINAL" | "ORIGINALS" { return (fraction, start + 2) }
+    return if is_set_expected { (fraction, start + 1) } else { none }
+  }
+
+  if read_count(words, start) is some((count, end)) { return read_noun(words, end, count) }
+  read_noun(words, start, none)
+}
+
+fn read_fraction(word: Str) -> Meaning? {
+  [wanted, '/', issued] = word.bytes else return none
+  if not ('1' <= wanted <= issued <= '9') { return none }
+  :fraction(wanted - '0', issued - '0')
+}
+
+pub fn read_number(word: Str) -> Int? { read_digits(word) else read_number_name(word) }
+
+// Reads "3", "THREE", "THREE (3)" or "3 (THREE)".
+fn read_count(words: [Text], start: Int) -> (Int, Int)? {
+  count = try read_number(words[start])
+  if count < 1 { return none }
+  if word_at(words, start + 1) != "(" { return (count, start + 1) }
+  agrees = read_number(word_at(words, start + 2)) == count and word_at(words, start + 3) == ")"
+  if agrees { (count, start + 4) } else { none }
+}
+
+fn read_noun(words: [Text], start: Int, count: Int?) -> (Meaning, Int)? {
+  var at = start
+  if word_at(words, at) == "MANUALLY" { at += 1 }
+  if word_at(words, at) is "SIGNED" | "CERTIFIED" { at += 1 }
+
+  marker_size = match words[min(at, words.size)..] {
+    ["NON-NEGOTIABLE" | "PHOTO", ..] => 1
+    ["NON", "NEGOTIABLE", ..] => 2
+    ["N", "/", "N", ..] => 3
+    else => 0
+  }
+
+  at += marker_size
+  is_marked_copy = marker_size > 0
+  meaning: Meaning = match (word_at(words, at), count) {
+    ("ORIGINAL" | "ORIGINALS", some(n)) if not is_marked_copy => :originals(n)
+    ("ORIGINAL", none) if not is_marked_copy => :original
+    ("COPY" | "COPIES", some(n)) if not is_marked_copy => :plain_copies(n)
+    ("COPY" | "COPIES" | "PHOTOCOPY" | "PHOTOCOPIES", some(n)) => :copies(n)
+    ("COPY" | "PHOTOCOPY", none) => :copies(1)
+    ("FOLD" | "FOLDS", some(n)) => :fold(n)
+    else => return none
+  }
+
+  (meaning, at + 1)
+}
