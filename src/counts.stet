@@ -1,0 +1,125 @@
+// Reads how many originals and copies a document clause asks for.
+//
+// A wrong count gets the documents refused, while no count only sends someone to read the clause.
+// So any wording that leaves a doubt gets none.
+
+import json { Json }
+import ./count_phrases { Phrase, find_phrases, is_count_word, read_number, word_at }
+import ./labels { find_labels }
+import ./words { is_word_byte, split_words }
+
+pub data Counts {
+  // This is none for a full set whose size the clause doesn't give.
+  originals: Int?,
+  copies: Int,
+  is_full_set: Bool = false,
+  // The clause gave only a total, as in "IN 3 COPIES" or "IN TRIPLICATE". Under UCP 600 article
+  // 17(e), at least one of those has to be an original.
+  is_split_from_total: Bool = false,
+}
+
+pub Counts is Json
+
+pub fn read_counts(body: Str) -> Counts? {
+  // A list inside the clause may name several documents.
+  if find_labels(body.lines()).find_last_where(label => label is not none) is some(at) and at > 0 {
+    return none
+  }
+
+  // In "CERTIFICATE STATING THAT 2 COPIES WERE SENT", the copies are of something else.
+  all_words = split_words(body)
+  statement = all_words.find_where(word => begins_statement(word)) else all_words.size
+  if all_words[statement..].any(word => is_count_word(word)) { return none }
+
+  words = all_words[..statement]
+  if words.any(word => is_condition(word)) { return none }
+  phrases = try find_phrases(words)
+  if phrases.is_empty() or not are_about_one_document(words, phrases) { return none }
+  add_up(words, phrases)
+}
+
+fn begins_statement(word: Str) -> Bool {
+  word is "STATING" | "CERTIFYING" | "CONFIRMING" | "DECLARING" | "EVIDENCING" | "THAT"
+}
+
+// These can make a count depend on something, or mean that it isn't for presenting to the bank.
+fn is_condition(word: Str) -> Bool {
+  word is "IF" | "UNLESS" | "NOT" | "EXCEPT" | "LESS" | "MINUS" | "ACCEPTABLE" | "ALLOWED"
+    or word is "SEND" | "SENT" | "FORWARDED" | "COURIERED" | "EMAILED" | "DOCUMENTS"
+}
+
+fn are_about_one_document(words: [Text], phrases: [Phrase]) -> Bool {
+  // Whether the clause has had only counts so far, as in "1 ORIGINAL AND 2 COPIES OF".
+  var is_opening = true, previous: Phrase? = none
+  for phrase in phrases {
+    if not is_well_introduced(words, phrase, previous) { return false }
+    if is_qualified(words, phrase.end) { return false }
+    if names_something(words[previous?.end else 0..phrase.start]) { is_opening = false }
+    if word_at(words, phrase.end) == "OF" and not is_opening { return false }
+    previous = phrase
+  }
+
+  not is_opening or names_something(words[phrases[phrases.size - 1].end..])
+}
+
+fn names_something(words: [Text]) -> Bool {
+  words.any(word => is_word_byte(word[0]) and word is not "IN" | "OF" | "AND" | "PLUS" | "WITH")
+}
+
+fn is_well_introduced(words: [Text], phrase: Phrase, previous: Phrase?) -> Bool {
+  lead = word_at(words, phrase.start - 1)
+  is_added = lead is "AND" | "PLUS" | "WITH" | "+" | "&"
+  is_set_off = lead is "," | "(" | "-" | ":"
+  if lead == "-" and read_number(word_at(words, phrase.start - 2)) is not none { return false }
+  if phrase.meaning is :fold(_) { return previous is none and lead == "IN" }
+  before = previous else return lead is "" | "IN" or is_set_off
+
+  describes_set = match (before.meaning, phrase.meaning) {
+    (:full_set | :fraction(_, _), :original) | (:full_set, :fraction(_, _) | :originals(_)) => true
+    else => false
+  }
+
+  if describes_set { not is_added and lead != "OR" } else { is_added or lead is "," | "(" }
+}
+
+// Whether the words after a count change it, as in "OR 2 COPIES", "FOR EACH LOT" or "AND 2 CPS".
+fn is_qualified(words: [Text], end: Int) -> Bool {
+  (next, after) = (word_at(words, end), word_at(words, end + 1))
+  if next is "OR" | "EACH" | "PER" or after is "EACH" | "EVERY" { return true }
+  next is "AND" | "PLUS" | "+" | "&"
+    and read_number(after) is not none
+    and find_phrases(words[end + 1..])?.first()?.start != 0
+}
+
+fn add_up(words: [Text], phrases: [Phrase]) -> Counts? {
+  // A bill of lading is presented as the whole set that was issued, so one original can't be
+  // assumed for it.
+  spaced = " {words.join(" ")} "
+  is_bill_of_lading = [" LADING ", " B / L ", " BL "].any(name => spaced.contains(name))
+
+  if phrases is [only] and only.meaning is :fold(total) | :plain_copies(total) {
+    if total == 1 and word_at(words, only.end) == "OF" { return Counts { originals: 0, copies: 1 } }
+    if is_bill_of_lading { return none }
+    return Counts { originals: 1, copies: total - 1, is_split_from_total: true }
+  }
+
+  var originals: Int? = none, copies: Int? = none, is_full_set = false
+  for phrase in phrases {
+    match phrase.meaning {
+      :original if is_full_set => {}
+      :original if phrases[0].meaning is :fraction(_, _) => {}
+      :full_set if originals is none and not is_full_set => is_full_set = true
+      :fraction(wanted, issued) if originals is none and (wanted == issued or not is_full_set) => {
+        originals = wanted
+        is_full_set = wanted == issued
+      }
+      :original if originals is none and not is_bill_of_lading => originals = 1
+      :originals(count) if originals is none => originals = count
+      :copies(count) | :plain_copies(count) if copies is none => copies = count
+      else => return none
+    }
+  }
+
+  if originals is none and not is_full_set { originals = 0 }
+  Counts { originals, copies: copies else 0, is_full_set }
+}

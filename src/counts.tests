@@ -1,0 +1,76 @@
+fn stated(originals: Int, copies: Int) -> Counts { Counts { originals, copies } }
+
+fn full_set(originals: Int?, copies: Int) -> Counts {
+  Counts { originals, copies, is_full_set: true }
+}
+
+test "stated counts are read" {
+  (clause, counts) = each(
+    ("SIGNED COMMERCIAL INVOICE IN 3 ORIGINALS AND 2\nCOPIES SHOWING FOB VALUE", stated(3, 2)),
+    ("Packing list in one original plus three (3) copies.", stated(1, 3)),
+    ("1 ORIGINAL AND 2 COPIES OF WEIGHT CERTIFICATE", stated(1, 2)),
+    ("ORIGINAL PHYTOSANITARY CERTIFICATE AND 1 COPY", stated(1, 1)),
+    ("ICO CERTIFICATE OF ORIGIN (1 ORIGINAL + 2 PHOTOCOPIES)", stated(1, 2)),
+    ("CERTIFICATE ISSUED BY ECX OR CLU - 2 ORIGINALS", stated(2, 0)),
+    ("CERTIFICATE IN 1 ORIGINAL STATING THAT SAMPLES WERE SENT", stated(1, 0)),
+    ("COPY OF SHIPMENT ADVICE", stated(0, 1)),
+    ("ONE COPY OF EXPORT PERMIT", stated(0, 1)),
+    ("2/3 ORIGINAL BILLS OF LADING AND 1 N/N COPY", stated(2, 1)),
+    ("2/3 SET OF ORIGINAL B/L", stated(2, 0)),
+    ("FULL SET OF CLEAN ON BOARD ORIGINAL BILLS OF LADING", full_set(none, 0)),
+    ("FULL SET (3/3) OF B/L TO ORDER PLUS 2 NON-NEGOTIABLE COPIES", full_set(3, 2)),
+    ("FULL SET OF B/L IN 3 ORIGINALS AND 3 COPIES", full_set(3, 3)),
+    ("3/3 CLEAN ON BOARD B/L", full_set(3, 0)),
+  )
+  expect read_counts(clause) == counts
+}
+
+test "a total includes one original" {
+  clause =
+    each("INVOICE IN TRIPLICATE", "INVOICE IN 3 FOLD", "INVOICE IN 3 COPIES", "3 COPIES OF INVOICE")
+  expect read_counts(clause) == Counts { originals: 1, copies: 2, is_split_from_total: true }
+}
+
+test "wording that leaves a doubt gets no counts" {
+  clause = each(
+    "",
+    "PHYTOSANITARY CERTIFICATE",
+    "IN 3 COPIES",
+    "BENEFICIARY'S CERTIFICATE STATING THAT 1 ORIGINAL AND 2 COPIES HAVE GONE BY COURIER",
+    "COURIER RECEIPT FOR 1 ORIGINAL B/L",
+    "1 COPY OF INVOICE TO BE SENT TO APPLICANT",
+    "INVOICE IN 1 ORIGINAL OR 2 COPIES",
+    "INVOICE IN 2 OR 3 COPIES",
+    "INVOICE IN 2-3 COPIES",
+    "INVOICE IN THREE (2) COPIES",
+    "INVOICE IN TWENTY ONE COPIES",
+    "INVOICE IN 1 ORIGINAL AND 2 CPS",
+    "INVOICE IN 1 ORIGINAL AND 2 ORIGINALS",
+    "INVOICE IN 3 ORIGINALS AND PACKING LIST IN 2 COPIES",
+    "INVOICE IN 1 ORIGINAL AND 1 COPY OF EXPORT PERMIT",
+    "ORIGINAL INVOICE IN TRIPLICATE",
+    "WEIGHT NOTE IN 2 ORIGINALS FOR EACH CONTAINER",
+    "INSURANCE POLICY IN 2 ORIGINALS IF SOLD CIF",
+    "EUR.1 ORIGINAL",
+    "ORIGINAL BILLS OF LADING",
+    "B/L IN 3 COPIES",
+    "FULL SET LESS ONE OF B/L",
+    "FULL SET 2/3 OF B/L",
+    "FULL SET OF B/L AND ORIGINAL INVOICE",
+    "INVOICE IN 3 ORIGINALS\n2) PACKING LIST",
+  )
+  expect read_counts(clause) is none
+}
+
+test "any plain counts read back" (originals: u8, copies: u8) {
+  (first, second) = (Int(originals) + 1, Int(copies) + 1)
+  expect read_counts("INVOICE IN {first} ORIGINALS AND {second} COPIES") == stated(first, second)
+}
+
+test "no run of count words asks for nothing at all" (picks: List<u8>) {
+  words =
+    "X IN OF AND ( ) - 1 TWO 2/3 3/3 FULL SET ORIGINAL COPY COPIES FOLD SIGNED N/N".words().list()
+  if read_counts(picks.map(pick => words[Int(pick) % words.size]).join(" ")) is some(counts) {
+    expect counts.originals != 0 or counts.copies > 0
+  }
+}
