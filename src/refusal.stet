@@ -1,6 +1,6 @@
 // Why no terms could be given at all. An amendment that can't be applied is held back instead.
 
-pub type RefusalKind = unreadable
+pub type RefusalKind = unreadable | no_credit | other_credit | missing_page | conflicting_pages
 
 pub data Refusal {
   kind: RefusalKind,

@@ -8,7 +8,11 @@ import "encoding/json"
 type RefusalKind string
 
 const (
-	Unreadable RefusalKind = "unreadable" // A message isn't a page of a credit or an amendment.
+	Unreadable       RefusalKind = "unreadable"        // A message isn't a page of a credit or an amendment.
+	NoCredit         RefusalKind = "no_credit"         // No message is the credit itself.
+	OtherCredit      RefusalKind = "other_credit"      // The messages are about more than one credit.
+	MissingPage      RefusalKind = "missing_page"      // A page of the credit hasn't arrived.
+	ConflictingPages RefusalKind = "conflicting_pages" // The credit's pages disagree.
 )
 
 // A Refusal is the error for messages from which no terms can be given.

@@ -1,0 +1,45 @@
+// Sorts one credit's messages into the credit and its amendments.
+
+import ./in_force { InForce }
+import ./joining { join_pages }
+import ./page { Page, read_page }
+import ./refusal { Refusal, RefusalKind }
+
+pub data Correspondence { credit_number: Text, pages: List<Page> }
+
+// One bad message refuses them all, since it may be an amendment, and terms without it would pass
+// for current.
+pub fn Correspondence.read(messages: [Str]) -> Correspondence fails Refusal {
+  var pages = List<Page>()
+  for at, message in messages {
+    pages.push(read_page(message) catch refusal { fail Refusal { ..refusal, message: at } })
+  }
+
+  first = pages.find_where(page => page.heading.amendment is none)
+    else fail Refusal { kind: :no_credit, reason: "no message is the credit itself" }
+  credit_number = pages[first].heading.credit_number
+  if pages.find_where(page => page.heading.credit_number != credit_number) is some(at) {
+    other = pages[at].heading.credit_number
+    reason = "the message is about credit {other}, and not {credit_number}"
+    fail Refusal { kind: :other_credit, reason, message: at }
+  }
+
+  Correspondence { credit_number, pages }
+}
+
+// Returns the credit as it was issued.
+pub fn Correspondence.issued(self) -> InForce fails Refusal {
+  fields = join_pages(@pages.filter(page => page.heading.amendment is none)) catch problem {
+    kind: RefusalKind = if problem is :missing(_, _) { :missing_page } else { :conflicting_pages }
+    fail Refusal { kind, reason: "in the credit, {problem}" }
+  }
+
+  // Without an envelope, only its fields tell a credit from any other message.
+  for tag in ["31D", "32B"] {
+    if not fields.any(field => field.tag == tag) {
+      fail Refusal { kind: :no_credit, reason: "the credit has no field {tag}" }
+    }
+  }
+
+  InForce.issued(fields)
+}

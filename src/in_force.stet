@@ -1,0 +1,35 @@
+// A credit's fields as they now stand.
+
+import ./clause { Clause, Source, split_clauses }
+import ./joining { Narrative }
+import ./page { AmendmentNumber, Field }
+
+// A field that isn't a narrative has one clause, or none if it's empty.
+pub data Term { tag: Text, clauses: List<Clause> }
+
+pub fn Term.of(field: Field, amendment: AmendmentNumber?) -> Term {
+  if Narrative.of_tag(field.tag) is some(narrative) {
+    return Term {
+      tag: narrative.credit_tag,
+      clauses: split_clauses(field.lines, amendment, field.tag),
+    }
+  }
+
+  if field.lines.is_empty() { return Term { tag: field.tag, clauses: [] } }
+  source = Source.of(amendment, field.tag, field.lines)
+  Term { tag: field.tag, clauses: [Clause { body: field.text(), source }] }
+}
+
+pub data InForce { terms: List<Term> }
+
+pub fn InForce.issued(fields: [Field]) -> InForce {
+  InForce { terms: fields.map(field => Term.of(field, none)) }
+}
+
+pub fn InForce.clauses(self, tag: Str) -> [Clause] {
+  at = @terms.find_where(term => term.tag == tag) else return []
+  @terms[at].clauses
+}
+
+// Returns the text of a field that isn't a narrative.
+pub fn InForce.text(self, tag: Str) -> Str? { (try @clauses(tag).first()).body.trim() }
