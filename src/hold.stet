@@ -1,0 +1,11 @@
+// Why an amendment is held back.
+
+import json { Json }
+
+pub type HoldKind = unclear
+
+pub data Hold { kind: HoldKind, reason: Text }
+pub Hold is Json
+
+// Quotes wording on one line, for a reason.
+pub fn quoted(wording: Str) -> Text { "\"{wording.words().list().join(" ")}\"" }

@@ -1,0 +1,106 @@
+// Reads the /ADD/, /DELETE/ and /REPALL/ instructions in one field of an amendment.
+
+import ./clause { Clause, split_clauses }
+import ./hold { Hold, quoted }
+import ./page { AmendmentNumber, Field, Line }
+
+// With both, the added wording was given as the replacement for the removed.
+pub data Step { removed: Clause? = none, added: Clause? = none }
+
+pub data Rewording { replaces_all: Bool, steps: List<Step> }
+
+table Code    | mark: Str {
+  add         | "/ADD/"
+  delete      | "/DELETE/"
+  replace_all | "/REPALL/"
+}
+
+data Instruction { code: Code, lines: List<Line> }
+
+pub fn Rewording.read(field: Field, amendment: AmendmentNumber) -> Rewording fails Hold {
+  instructions = read_instructions(field)
+  replaces_all = instructions.any(instruction => instruction.code is :replace_all)
+  if replaces_all and instructions[1..].any(instruction => instruction.code is not :add) {
+    fail unclear(field, "mixes /REPALL/ with other instructions")
+  }
+
+  var steps = List<Step>()
+  for instruction in instructions {
+    clauses = split_clauses(instruction.lines, amendment, field.tag)
+    if clauses.is_empty() {
+      fail unclear(field, "has no wording after {instruction.code.mark}")
+    }
+
+    for clause in clauses {
+      if instruction.code is :delete {
+        steps.push(Step { removed: clause })
+      } else if ends_with_lone_removal(steps) {
+        steps[steps.size - 1].added = clause
+      } else {
+        steps.push(Step { added: clause })
+      }
+    }
+  }
+
+  Rewording { replaces_all, steps }
+}
+
+// After several removals in a row, nothing says which of them an addition would replace.
+fn ends_with_lone_removal(steps: [Step]) -> Bool {
+  match steps {
+    [.., before, last] => last.added is none and before.added is not none
+    [last] => last.added is none
+    [] => false
+  }
+}
+
+fn unclear(field: Field, problem: Str) -> Hold {
+  Hold { kind: :unclear, reason: "field {field.tag} {problem}" }
+}
+
+fn read_instructions(field: Field) -> List<Instruction> fails Hold {
+  var instructions = List<Instruction>()
+  for line in field.lines {
+    for part in split_before_codes(line.text) {
+      var text = part
+      if code_at_start(part) is some(code) {
+        instructions.push(Instruction { code, lines: [] })
+        text = part[code.mark.size..].trim_start()
+      } else if begins_like_code(part.trim_start()) {
+        fail unclear(field, "has an unknown instruction, {quoted(part)}")
+      }
+
+      if text.is_blank() { continue }
+      edit instruction = instructions.last()
+        else fail unclear(field, "doesn't begin with /ADD/, /DELETE/ or /REPALL/")
+      instruction.lines.push(Line { text: text.trim_end(), page: line.page })
+    }
+  }
+
+  instructions
+}
+
+// A code belongs at the start of a line. One that follows a space counts too, or a /DELETE/ there
+// would be taken for wording to add. The "/ADD/" in "NAME/ADD/TEL" doesn't.
+fn split_before_codes(line: Str) -> List<Str> {
+  var parts = List<Str>(), start = 0
+  for at in 1..line.size {
+    if line[at - 1].is_space() and code_at_start(line[at..]) is not none {
+      parts.push(line[start..at])
+      start = at
+    }
+  }
+
+  parts.push(line[start..])
+  parts
+}
+
+fn code_at_start(text: Str) -> Code? {
+  try Code.all.first_where(code => text.first_bytes(code.mark.size).equals_no_case_ascii(code.mark))
+}
+
+// Whether the text begins with something like "/REPLACE/". A wrapped "AND/OR/" is too short.
+fn begins_like_code(text: Str) -> Bool {
+  (name, rest) = (text.strip_prefix("/") else return false).cut('/')
+  rest is not none and name.size >= 3 and name.bytes.all(byte => byte.is_letter())
+}

@@ -1,0 +1,40 @@
+import ./page { read_page }
+
+fn rewording(text: Str) -> Rewording {
+  Rewording.read(read_page(":46B:{text}\n:20:LC1").fields[0], 1)
+}
+
+// Writes each step as removed>added.
+fn steps(text: Str) -> List<Text> {
+  rewording(text).steps.map(step => "{step.removed?.text() else ""}>{step.added?.text() else ""}")
+}
+
+fn hold_of(text: Str) -> Text {
+  _ = rewording(text) catch Hold(hold) { return hold.reason }
+  "it was read"
+}
+
+test "each clause of an instruction is a step" {
+  expect steps("/ADD/\n+A\nMORE\n+B") == [">+A\nMORE", ">+B"]
+  expect steps("/DELETE/ 2. A\n5. B") == ["2. A>", "5. B>"]
+  expect steps("/ADD/NAME/ADD/TEL") == [">NAME/ADD/TEL"]
+}
+
+test "an addition straight after a lone removal is its replacement" {
+  expect steps("/DELETE/A\n/ADD/B\n/delete/C /ADD/+D\n+E") == ["A>B", "C>+D", ">+E"]
+  expect steps("/DELETE/A\n/DELETE/B\n/ADD/C\n/ADD/D") == ["A>", "B>", ">C", ">D"]
+  expect steps("/ADD/A\n  /DELETE/B") == [">A", "B>"]
+}
+
+test "/REPALL/ comes first, and only additions may follow it" {
+  expect rewording("/REPALL/+A\n/ADD/+B").replaces_all
+  expect steps("/REPALL/+A\n/ADD/+B") == [">+A", ">+B"]
+  expect hold_of(each("/ADD/A\n/REPALL/B", "/REPALL/A\n/DELETE/B", "/REPALL/A\n/REPALL/B"))
+    == "field 46B mixes /REPALL/ with other instructions"
+}
+
+test "instructions that can't be followed hold the amendment back" {
+  expect hold_of("ITEM 3 TO READ X") == "field 46B doesn't begin with /ADD/, /DELETE/ or /REPALL/"
+  expect hold_of("/DELETE/\n/ADD/A") == "field 46B has no wording after /DELETE/"
+  expect hold_of("/ADD/A\n/REPLACE/B") == `field 46B has an unknown instruction, "/REPLACE/B"`
+}
