@@ -14,12 +14,17 @@ pub fn Source.of(amendment: AmendmentNumber?, tag: Str, lines: [Line]) -> Source
   Source { amendment, tag, pages }
 }
 
+// A change that an amendment made inside a clause. `added` is empty for a deletion.
+pub data Revision { source: Source, removed: Text, added: Text }
+pub Revision is Json
+
 pub data Clause {
   // The label as the bank wrote it, with its spaces. It's empty if the clause has none.
   label: Text = "",
   number: Int? = none,
   body: Text,
   source: Source,
+  revisions: List<Revision> = [],
 }
 
 pub fn Clause.text(self) -> Text { @label + @body }

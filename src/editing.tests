@@ -1,0 +1,71 @@
+import ./clause { split_clauses }
+import ./page { Field, Line }
+
+const documents = "1. INVOICE IN 3 COPIES\n2. PACKING LIST IN 2\nCOPIES, SIGNED.\n3. WEIGHT NOTE."
+
+fn lines_of(text: Str) -> List<Line> { text.lines().map(line => Line { text: line, page: 1 }) }
+
+fn reworded(text: Str, instructions: Str) -> List<Clause> {
+  rewording = Rewording.read(Field { tag: "46B", lines: lines_of(instructions) }, 1)
+  reword(split_clauses(lines_of(text), none, "46A"), rewording)
+}
+
+// Puts | between clauses.
+fn after(text: Str, instructions: Str) -> Text {
+  reworded(text, instructions).map(clause => clause.text()).join("|")
+}
+
+test "added clauses go at the end, and /REPALL/ leaves only its own" {
+  expect after("1. A", "/ADD/2. B\n3. C\n/ADD/D") == "1. A|2. B|3. C|D"
+  expect after(documents, "/REPALL/+A\n+B") == "+A|+B"
+}
+
+test "a clause with no words left is gone, and the others keep their numbers" {
+  instructions = each("/DELETE/2. B C.", "/DELETE/B C", "/DELETE/C\n/DELETE/B")
+  expect after("1. A\n2. B C.\n3. D", instructions) == "1. A|3. D"
+  expect after("+A\n+B\n+C", "/DELETE/+A\n+C") == "+B"
+}
+
+test "a deletion closes its gap without joining words" {
+  expect after("+A B C", "/DELETE/B") == "+A C"
+  expect after("+A B, C", "/DELETE/B") == "+A, C"
+  expect after("+A B C", "/DELETE/+A\n/DELETE/C") == "+B"
+  expect after("+A,B", "/DELETE/,") == "+A B"
+  expect after("+A,B", "/DELETE/,\n/ADD/AND") == "+A AND B"
+}
+
+test "a replacement takes the removed wording's place, and is recorded" {
+  clauses = reworded(documents, "/DELETE/IN 2 COPIES\n/ADD/IN 1 ORIGINAL")
+  expect clauses[1].text() == "2. PACKING LIST IN 1 ORIGINAL, SIGNED."
+  expect clauses[1].source.amendment is none
+  source = Source { amendment: 1, tag: "46B", pages: [1] }
+  expect clauses[1].revisions
+    == [Revision { source, removed: "IN 2\nCOPIES", added: "IN 1 ORIGINAL" }]
+  expect clauses[0].revisions.is_empty() and clauses[2].revisions.is_empty()
+}
+
+test "an addition with a label is a replacement only for the same clause" {
+  expect after("1. A B\n2. C", "/DELETE/1. A\n/ADD/1. X") == "1. X B|2. C"
+  expect after("1. A B\n2. C", "/DELETE/1. A B\n/ADD/3. X") == "2. C|3. X"
+  expect after("+A B\n+C", "/DELETE/B\n/ADD/+X") == "+A|+C|+X"
+  expect after("+A IN (3) COPIES", "/DELETE/(3) COPIES\n/ADD/(2) COPIES") == "+A IN (2) COPIES"
+  expect after("1.A\n2.3/3 SET", "/DELETE/3/3\n/ADD/2/3") == "1.A|2.2/3 SET"
+}
+
+test "wording is looked for in the text as it stood before the amendment" {
+  expect after("+A B", "/ADD/+A B C\n/DELETE/+A B") == "+A B C"
+  expect after("+A TO B", "/DELETE/A\n/ADD/B\n/DELETE/B\n/ADD/A") == "+B TO A"
+  expect after("+A", "/ADD/+B\n/DELETE/B") fails Hold { kind: :wording_not_found, .. }
+  expect after("+A B\n+B", "/DELETE/+A B\n/DELETE/B") fails Hold { kind: :wording_ambiguous, .. }
+}
+
+test "wording that doesn't identify one place is held back" {
+  expect after(documents, "/DELETE/COPIES") fails Hold {
+    reason: `field 46B removes "COPIES", which is in more than one place`,
+    ..,
+  }
+
+  expect after(documents, "/DELETE/ITEM 2") fails Hold { kind: :wording_not_found, .. }
+  expect after(documents, "/DELETE/2.") fails Hold { kind: :unclear, .. }
+  expect after(documents, "/DELETE/INVOICE IN\n/DELETE/IN 3") fails Hold { kind: :unclear, .. }
+}
