@@ -2,7 +2,7 @@
 
 import json { Json }
 
-pub type HoldKind = wording_not_found | wording_ambiguous | unclear
+pub type HoldKind = wording_not_found | wording_ambiguous | unclear | bad_amount | cancellation
 
 pub data Hold { kind: HoldKind, reason: Text }
 pub Hold is Json

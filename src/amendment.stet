@@ -1,0 +1,95 @@
+// Reads what an amendment changes, and applies all of that or none of it.
+
+import ./clause { Clause, Revision, Source }
+import ./editing { reword }
+import ./hold { Hold, quoted }
+import ./in_force { InForce, Term }
+import ./joining { Narrative }
+import ./money { Direction, Money }
+import ./page { AmendmentNumber, Field }
+import ./rewording { Rewording }
+import ./tags { displaces, position_of }
+
+pub type Change =
+  | set(Term)
+  | adjust(Direction, Money, Source)
+  | reword(tag: Text, rewording: Rewording)
+
+// These are about the amendment itself, and change no term.
+pub fn is_remark_tag(tag: Str) -> Bool { tag is "71N" | "72" | "72Z" }
+
+// These repeat which credit is meant, or say why the message was sent.
+fn is_reference_tag(tag: Str) -> Bool { tag is "22A" | "31C" | "50B" | "52A" | "52D" }
+
+pub fn read_changes(fields: [Field], number: AmendmentNumber) -> List<Change> fails Hold {
+  changing =
+    fields.filter(field => not is_remark_tag(field.tag) and not is_reference_tag(field.tag))
+  if changing.count(field => field.tag is "32B" | "33B") > 1 {
+    fail Hold { kind: :bad_amount, reason: "it both increases and decreases the amount" }
+  }
+
+  changing.map(field => read_change(field, number))
+}
+
+fn read_change(field: Field, number: AmendmentNumber) -> Change fails Hold {
+  if field.tag == "23S" {
+    fail Hold { kind: :cancellation, reason: "it asks to cancel the credit" }
+  }
+
+  if field.lines.is_empty() {
+    fail Hold { kind: :unclear, reason: "field {field.tag} is empty" }
+  }
+
+  if Narrative.of_tag(field.tag) is some(narrative) {
+    return :reword(narrative.credit_tag, Rewording.read(field, number))
+  }
+
+  if field.tag is "32B" | "33B" {
+    money = Money.read(field.text().trim()) else fail Hold {
+      kind: :bad_amount,
+      reason: "field {field.tag} has {quoted(field.text())}, which isn't an amount",
+    }
+
+    direction: Direction = if field.tag == "32B" { :increase } else { :decrease }
+    return :adjust(direction, money, Source.of(number, field.tag, field.lines))
+  }
+
+  // Such a field, like the free text of an old field 79, could change any term.
+  if position_of(field.tag) is none {
+    fail Hold { kind: :unclear, reason: "there's no telling what field {field.tag} changes" }
+  }
+
+  :set(Term.of(field, number))
+}
+
+pub fn amend(edit credit: InForce, changes: [Change]) fails Hold {
+  // Everything that can fail comes before the first edit.
+  var terms = List<Term>()
+  for change in changes { terms.push(changed_term(credit, change)) }
+
+  credit.terms.retain(earlier => not terms.any(term => displaces(term.tag, earlier.tag)))
+  credit.terms.append(terms)
+}
+
+fn changed_term(credit: InForce, change: Change) -> Term fails Hold {
+  match change {
+    :set(term) => term
+    :adjust(direction, money, source) => adjusted_amount(credit, direction, money, source)
+    :reword(tag, rewording) => Term { tag, clauses: reword(credit.clauses(tag), rewording) }
+  }
+}
+
+fn adjusted_amount(credit: InForce, direction: Direction, change: Money, source: Source) -> Term
+    fails Hold {
+  amount = Money.read(credit.text("32B") else "")
+    else fail Hold { kind: :bad_amount, reason: "the credit's own amount can't be interpreted" }
+  adjusted = amount.adjusted(direction, change) else fail Hold {
+    kind: :bad_amount,
+    reason: "{amount.field_text()} can't {direction.name} by {change.field_text()}",
+  }
+
+  clause = credit.clauses("32B")[0]
+  body = adjusted.field_text()
+  revisions = clause.revisions + [Revision { source, removed: clause.body, added: body }]
+  Term { tag: "32B", clauses: [Clause { ..clause, body, revisions }] }
+}
