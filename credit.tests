@@ -3,3 +3,11 @@ test "a heading is written as JSON" {
     == `{"credit_number":"LC1","amendment":3,"page":1,"page_count":2}`
   expect heading_json("HELLO") fails Refusal { kind: :unreadable, .. }
 }
+
+test "terms are written as JSON" {
+  written = terms_json([":20:LC1\n:31D:270430ADDIS\n:32B:USD100,1"])
+  expect written.starts_with(
+    `{"credit_number":"LC1","key_terms":{"amount":{"currency":"USD","value":"100.10"},`
+      + `"expiry":{"date":"2027-04-30","place":"ADDIS"},"uninterpreted":[]},"fields":[`
+  )
+}

@@ -9,7 +9,7 @@ pub data Correspondence { credit_number: Text, pages: List<Page> }
 
 // One bad message refuses them all, since it may be an amendment, and terms without it would pass
 // for current.
-pub fn Correspondence.read(messages: [Str]) -> Correspondence fails Refusal {
+pub fn Correspondence.read(messages: [Text]) -> Correspondence fails Refusal {
   var pages = List<Page>()
   for at, message in messages {
     pages.push(read_page(message) catch refusal { fail Refusal { ..refusal, message: at } })

@@ -1,7 +1,7 @@
 const first_page = ":27:1/2\n:20:LC1\n:31D:270331ADDIS ABABA\n:32B:USD100,\n:46A:1. INVOICE"
 const second_page = ":27:2/2\n:20:LC1\n:46B:2. PACKING LIST\n:99Z:1. ONE\n2. TWO"
 
-fn issued(messages: [Str]) -> InForce { Correspondence.read(messages).issued() }
+fn issued(messages: [Text]) -> InForce { Correspondence.read(messages).issued() }
 
 test "the credit is put together from its pages" {
   credit = issued([second_page, ":20:LC1\n:26E:1\n:32B:USD5,", first_page])

@@ -2,7 +2,16 @@
 
 import json { Json }
 
-pub type HoldKind = wording_not_found | wording_ambiguous | unclear | bad_amount | cancellation
+pub type HoldKind =
+  | wording_not_found
+  | wording_ambiguous
+  | unclear
+  | bad_amount
+  | cancellation
+  | missing_page
+  | conflicting_pages
+  // A later amendment has arrived, but no page of this one.
+  | not_received
 
 pub data Hold { kind: HoldKind, reason: Text }
 pub Hold is Json

@@ -1,0 +1,61 @@
+const credit = ":20:LC1\n:31D:270430ADDIS\n:32B:USD100,\n:46A:1. INVOICE IN 2 ORIGINALS\n2. A VISA"
+
+fn amendment(number: Int, fields: Str) -> Text { ":20:LC1\n:26E:{number}\n{fields}" }
+
+fn read(amendments: [Text]) -> Terms { Terms.read([Text(credit)] + amendments) }
+
+fn Terms.documents(self) -> List<CurrentClause> {
+  @fields.filter(field => field.tag == "46A").flat_map(field => field.clauses)
+}
+
+fn Terms.outcomes(self) -> List<Text> {
+  @amendments.map(outcome => Text(outcome.hold?.kind.name else "applied"))
+}
+
+test "amendments apply in the order of their numbers, and counts follow the new wording" {
+  first = amendment(1, ":46B:/DELETE/2 ORIGINALS\n/ADD/3 ORIGINALS")
+  second = amendment(2, ":46B:/DELETE/3 ORIGINALS\n/ADD/1 ORIGINAL AND 4 COPIES")
+  terms = read([second, first])
+  expect terms.outcomes() == ["applied", "applied"]
+  [invoice, visa] = terms.documents() else panic("there are two clauses")
+  expect invoice.counts == Counts { originals: 1, copies: 4 }
+  expect invoice.revisions.map(revision => revision.source.amendment) == [1, 2]
+  expect visa.text == "2. A VISA" and visa.counts is none
+}
+
+test "an increase that arrives twice counts once, and the tolerance follows it" {
+  increase = amendment(2, ":32B:USD50,")
+  amount = read([amendment(1, ":39A:10/10"), increase, increase]).key_terms.amount
+  expect amount?.value == "150.00" and amount?.tolerance?.highest == "165.00"
+}
+
+test "an amendment that isn't whole changes nothing, and later ones still apply" {
+  terms = read([
+    amendment(1, ":27:1/2\n:32B:USD1,"),
+    amendment(3, ":32B:USD2,"),
+    amendment(3, ":32B:USD4,"),
+    amendment(4, ":32B:USD8,\n:46B:/DELETE/A PASSPORT"),
+    amendment(5, ":32B:USD16,"),
+  ])
+  expect terms.outcomes()
+    == ["missing_page", "not_received", "conflicting_pages", "wording_not_found", "applied"]
+  expect terms.key_terms.amount?.value == "116.00"
+  expect terms.amendments[3].fields[1] == Quotation { tag: "46B", text: "/DELETE/A PASSPORT" }
+}
+
+test "an instruction may run on to the amendment's next page" {
+  terms = read([
+    amendment(1, ":27:2/2\n:46B:ORIGINALS\n/ADD/3 FOLD\n/ADD/3. PACKING LIST"),
+    amendment(1, ":27:1/2\n:46B:/DELETE/2"),
+  ])
+  expect terms.documents().map(clause => clause.text)
+    == ["1. INVOICE IN 3 FOLD", "2. A VISA", "3. PACKING LIST"]
+  expect terms.documents()[0].revisions[0].source.pages == [1, 2]
+  expect terms.documents()[2].source == Source { amendment: 1, tag: "46B", pages: [2] }
+}
+
+test "fields are in a credit's order, and one with an unknown tag is kept" {
+  terms = Terms.read([":99Z:ODD\n{credit}", amendment(1, ":31D:270531ADDIS\n:44C:270510")])
+  expect terms.fields.map(field => field.tag) == ["31D", "32B", "44C", "46A", "99Z"]
+  expect terms.fields[4].name is none and terms.fields[4].clauses[0].text == "ODD"
+}
