@@ -6,11 +6,15 @@
 import json
 import ./src/page { read_page }
 import ./src/refusal { Refusal, RefusalKind }
+import ./src/sheet { write_sheet }
 import ./src/terms { Terms }
 
 // Returns the terms now in force. Each message is one page of the credit or of an amendment, and
 // they may be in any order.
 export fn terms_json(messages: [Text]) -> Text fails Refusal { json.encode(Terms.read(messages)) }
+
+// Returns the same terms as text for a person to read.
+export fn terms_sheet(messages: [Text]) -> Text fails Refusal { write_sheet(Terms.read(messages)) }
 
 // Says which credit, amendment and page a message is, so that the office can file it.
 export fn heading_json(message: Str) -> Text fails Refusal {
