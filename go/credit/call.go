@@ -19,17 +19,29 @@ import (
 var _ string
 
 // An export is a library function that turns messages into text, or refuses them.
-type export func(*C.credit_Heap, []C.credit_Str, *C.credit_TextOrRefusal) C.credit_TryStatus
+type export func(*C.credit_Heap, []C.credit_Text, *C.credit_TextOrRefusal) C.credit_TryStatus
 
-func headingJSON(heap *C.credit_Heap, messages []C.credit_Str, result *C.credit_TextOrRefusal) C.credit_TryStatus {
-	return C.credit_try_heading_json(heap, messages[0], result)
+func headingJSON(heap *C.credit_Heap, messages []C.credit_Text, result *C.credit_TextOrRefusal) C.credit_TryStatus {
+	return C.credit_try_heading_json(heap, C.credit_Str{data: messages[0].data, size: messages[0].size}, result)
+}
+
+func termsJSON(heap *C.credit_Heap, messages []C.credit_Text, result *C.credit_TextOrRefusal) C.credit_TryStatus {
+	return C.credit_try_terms_json(heap, textSlice(messages), result)
+}
+
+func termsSheet(heap *C.credit_Heap, messages []C.credit_Text, result *C.credit_TextOrRefusal) C.credit_TryStatus {
+	return C.credit_try_terms_sheet(heap, textSlice(messages), result)
+}
+
+func textSlice(texts []C.credit_Text) C.credit_TextSlice {
+	return C.credit_TextSlice{data: unsafe.SliceData(texts), size: C.size_t(len(texts))}
 }
 
 // call runs an export on a heap of its own, and copies the answer out before the heap is freed.
 func call(run export, messages []string) (string, error) {
 	var pinner runtime.Pinner
 	defer pinner.Unpin()
-	borrowed := make([]C.credit_Str, len(messages))
+	borrowed := make([]C.credit_Text, len(messages))
 	for i, message := range messages {
 		if !utf8.ValidString(message) {
 			return "", &Refusal{Kind: Unreadable, Reason: "the message isn't UTF-8 text", Message: i}
@@ -37,7 +49,7 @@ func call(run export, messages []string) (string, error) {
 		if message != "" {
 			data := unsafe.StringData(message)
 			pinner.Pin(data)
-			borrowed[i] = C.credit_Str{data: (*C.char)(unsafe.Pointer(data)), size: C.size_t(len(message))}
+			borrowed[i] = C.credit_Text{data: (*C.char)(unsafe.Pointer(data)), size: C.size_t(len(message))}
 		}
 	}
 

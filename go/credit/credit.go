@@ -37,6 +37,18 @@ func ReadHeading(message string) (*Heading, error) {
 	return decode[Heading](call(headingJSON, []string{message}))
 }
 
+// ReadTerms gives the terms now in force. Each message is one page of the credit or of an
+// amendment, and they may be in any order. An amendment that's held back isn't an error, so check
+// [Terms.Held].
+func ReadTerms(messages []string) (*Terms, error) {
+	return decode[Terms](call(termsJSON, messages))
+}
+
+// WriteSheet gives the same terms as text for a person to read.
+func WriteSheet(messages []string) (string, error) {
+	return call(termsSheet, messages)
+}
+
 func decode[T any](text string, err error) (*T, error) {
 	if err != nil {
 		return nil, err

@@ -2,7 +2,9 @@ package credit
 
 import (
 	"errors"
+	"os"
 	"reflect"
+	"sync"
 	"testing"
 )
 
@@ -35,4 +37,90 @@ func TestUnreadableMessage(t *testing.T) {
 	expectEqual(t, refusalOf(t, err), Refusal{Unreadable, "field 20 is missing", -1})
 	_, err = ReadHeading(":20:\xff")
 	expectEqual(t, refusalOf(t, err), Refusal{Unreadable, "the message isn't UTF-8 text", 0})
+}
+
+func samples(t *testing.T, names ...string) []string {
+	t.Helper()
+	var messages []string
+	for _, name := range names {
+		text, err := os.ReadFile("../../samples/" + name + ".txt")
+		if err != nil {
+			t.Fatal(err)
+		}
+		messages = append(messages, string(text))
+	}
+	return messages
+}
+
+func TestReadTerms(t *testing.T) {
+	terms, err := ReadTerms(samples(t, "amendment-2", "credit-2", "amendment-1", "credit-1"))
+	if err != nil {
+		t.Fatal(err)
+	}
+	expectEqual(t, terms.CreditNumber, "HH27-00418")
+	expectEqual(t, terms.Key, KeyTerms{
+		Amount:         &Amount{"USD", "166665.60", &Tolerance{"5", "5", "158332.32", "174998.88"}},
+		Expiry:         &Expiry{"2027-04-30", "ADDIS ABABA"},
+		LatestShipment: "2027-03-25", // Amendment 2 would have moved it.
+		Presentation:   &Presentation{Days: 21},
+		Uninterpreted:  []string{},
+	})
+
+	held := terms.Held()
+	expectEqual(t, len(held), 1)
+	expectEqual(t, held[0].Number, 2)
+	expectEqual(t, held[0].Hold.Kind, WordingAmbiguous)
+
+	var numbers []int
+	var counts []*Counts
+	for _, clause := range terms.Documents() {
+		numbers = append(numbers, *clause.Number)
+		counts = append(counts, clause.Counts)
+	}
+	one, three := 1, 3
+	expectEqual(t, numbers, []int{1, 2, 3, 4, 6, 7})
+	expectEqual(t, counts, []*Counts{
+		{Originals: &three, Copies: 2},
+		{Originals: &three, Copies: 2, IsFullSet: true},
+		{Originals: &one, Copies: 2},
+		{Originals: &one, Copies: 2, IsSplitFromTotal: true},
+		nil,
+		{Originals: &one, Copies: 1},
+	})
+	expectEqual(t, terms.Documents()[2].Source, Source{0, "46A", []int{1, 2}})
+	expectEqual(t, terms.Clauses("45A")[0].Revisions, []Revision{{Source{1, "45B", []int{1}}, "320 BAGS", "360 BAGS"}})
+}
+
+func TestRefusals(t *testing.T) {
+	for kind, messages := range map[RefusalKind][]string{
+		NoCredit:         nil,
+		Unreadable:       {""},
+		MissingPage:      samples(t, "credit-1"),
+		OtherCredit:      append(samples(t, "credit-1"), ":20:LC2"),
+		ConflictingPages: append(samples(t, "credit-1"), ":20:HH27-00418"),
+	} {
+		_, err := ReadTerms(messages)
+		expectEqual(t, refusalOf(t, err).Kind, kind)
+	}
+	_, err := WriteSheet(append(samples(t, "credit-1"), "HELLO"))
+	expectEqual(t, refusalOf(t, err).Message, 1)
+}
+
+func TestCallsAtTheSameTime(t *testing.T) {
+	all := samples(t, "credit-1", "credit-2", "amendment-1", "amendment-2")
+	var group sync.WaitGroup
+	for caller := 0; caller < 16; caller++ {
+		messages := all[:1+caller%len(all)]
+		want, wantErr := WriteSheet(messages)
+		group.Add(1)
+		go func() {
+			defer group.Done()
+			for round := 0; round < 100; round++ {
+				got, err := WriteSheet(messages)
+				expectEqual(t, got, want)
+				expectEqual(t, err, wantErr)
+			}
+		}()
+	}
+	group.Wait()
 }
