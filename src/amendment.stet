@@ -1,7 +1,7 @@
 // Reads what an amendment changes, and applies all of that or none of it.
 
 import ./clause { Clause, Revision, Source }
-import ./editing { reword }
+import ./editing { has_one_place, reword, searchable }
 import ./hold { Hold, quoted }
 import ./in_force { InForce, Term }
 import ./joining { Narrative }
@@ -14,6 +14,14 @@ pub type Change =
   | set(Term)
   | adjust(Direction, Money, Source)
   | reword(tag: Text, rewording: Rewording)
+
+spec fn Change.tag(self) -> Str {
+  match self {
+    :set(term) => term.tag
+    :adjust(_, _, _) => "32B"
+    :reword(tag, _) => tag
+  }
+}
 
 // These are about the amendment itself, and change no term.
 pub fn is_remark_tag(tag: Str) -> Bool { tag is "71N" | "72" | "72Z" }
@@ -62,16 +70,42 @@ fn read_change(field: Field, number: AmendmentNumber) -> Change fails Hold {
   :set(Term.of(field, number))
 }
 
+spec fn removes_from_one_place(credit: InForce, change: Change) -> Bool {
+  :reword(tag, rewording) = change else return true
+  every step in rewording.steps { has_one_place(searchable(credit.clauses(tag)), step) }
+}
+
 pub fn amend(edit credit: InForce, changes: [Change]) fails Hold {
+  claim if succeeds {
+    every change in changes { removes_from_one_place(old credit, change) }
+  }
+
+  claim if fails { identical(credit, old credit) }
+
+  // A field is never lost unless the amendment gives one in its place.
+  claim every earlier in old credit.terms {
+    credit.terms.has(earlier) or any change in changes { displaces(change.tag(), earlier.tag) }
+  }
+
   // Everything that can fail comes before the first edit.
   var terms = List<Term>()
-  for change in changes { terms.push(changed_term(credit, change)) }
+  for at, change in changes {
+    invariant terms.size == at and every done in 0..at {
+      terms[done].tag == changes[done].tag() and removes_from_one_place(credit, changes[done])
+    }
+
+    terms.push(changed_term(credit, change))
+  }
 
   credit.terms.retain(earlier => not terms.any(term => displaces(term.tag, earlier.tag)))
   credit.terms.append(terms)
 }
 
 fn changed_term(credit: InForce, change: Change) -> Term fails Hold {
+  claim if succeeds {
+    result.tag == change.tag() and removes_from_one_place(credit, change)
+  }
+
   match change {
     :set(term) => term
     :adjust(direction, money, source) => adjusted_amount(credit, direction, money, source)

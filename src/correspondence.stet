@@ -1,7 +1,7 @@
 // Sorts one credit's messages into the credit and its amendments.
 
 import ./in_force { InForce }
-import ./joining { join_pages }
+import ./joining { is_complete, join_pages }
 import ./page { Page, read_page }
 import ./refusal { Refusal, RefusalKind }
 
@@ -29,6 +29,10 @@ pub fn Correspondence.read(messages: [Text]) -> Correspondence fails Refusal {
 
 // Returns the credit as it was issued.
 pub fn Correspondence.issued(self) -> InForce fails Refusal {
+  claim if succeeds {
+    is_complete(@pages.filter(page => page.heading.amendment is none))
+  }
+
   fields = join_pages(@pages.filter(page => page.heading.amendment is none)) catch problem {
     kind: RefusalKind = if problem is :missing(_, _) { :missing_page } else { :conflicting_pages }
     fail Refusal { kind, reason: "in the credit, {problem}" }

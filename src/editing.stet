@@ -2,7 +2,7 @@
 
 import ./clause { Clause, Revision, Source }
 import ./hold { Hold, HoldKind, quoted }
-import ./places { Place, find_place }
+import ./places { Place, find_place, is_only_place_of }
 import ./rewording { Rewording, Step }
 import ./words { is_word_byte, is_word_edge }
 
@@ -11,12 +11,23 @@ data Cut { index: Int, start: Int, end: Int, added: Text = "", source: Source }
 
 data Plan { cuts: List<Cut> = [], additions: List<Clause> = [] }
 
+pub spec fn has_one_place(texts: [Text], step: Step) -> Bool {
+  removed = step.removed else return true
+  any place: Place { is_only_place_of(texts, removed.text(), place) }
+}
+
 // Every removal is looked for in the clauses as they stood before the amendment, which are what
 // the bank was reading. So one step can't make another's wording appear, or stop being ambiguous.
 pub fn reword(clauses: [Clause], rewording: Rewording) -> List<Clause> fails Hold {
+  claim if succeeds {
+    every step in rewording.steps { has_one_place(searchable(clauses), step) }
+  }
+
   texts = searchable(clauses)
   var plan = Plan {}
-  for step in rewording.steps {
+  for at, step in rewording.steps {
+    invariant every done in rewording.steps[..at] { has_one_place(texts, done) }
+
     if step.removed is some(removed) {
       place = only_place(texts, removed)
       plan.remove(clauses[place.index], place, removed, step.added)
@@ -37,6 +48,9 @@ pub fn searchable(clauses: [Clause]) -> List<Text> {
 fn body_start(clause: Clause) -> Int { clause.label.size + 1 }
 
 fn only_place(texts: [Text], removed: Clause) -> Place fails Hold {
+  claim succeeds == any place: Place { is_only_place_of(texts, removed.text(), place) }
+  claim if succeeds { is_only_place_of(texts, removed.text(), result) }
+
   match find_place(texts, removed.text()) {
     :one(place) => place
     :nowhere => fail hold(:wording_not_found, removed, "isn't in the terms in force")

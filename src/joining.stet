@@ -27,10 +27,23 @@ pub PageProblem is Shown {
   }
 }
 
+spec fn has_page(pages: [Page], number: Int) -> Bool {
+  any page in pages { page.heading.page == number }
+}
+
+// Whether every page that any of them announces is there.
+pub spec fn is_complete(pages: [Page]) -> Bool {
+  every page in pages {
+    every before in 0..page.heading.page_count { has_page(pages, before + 1) }
+  }
+}
+
 // Returns the fields of all the pages, apart from their headings. The pages may be in any order,
 // and a page may have been sent more than once.
 pub fn join_pages(pages: [Page]) -> List<Field> fails PageProblem {
   require not pages.is_empty()
+
+  claim if succeeds { is_complete(pages) }
 
   var joined = List<Field>()
   for page in in_page_order(pages) {
@@ -43,11 +56,19 @@ pub fn join_pages(pages: [Page]) -> List<Field> fails PageProblem {
 }
 
 fn in_page_order(pages: [Page]) -> List<Page> fails PageProblem {
+  claim if succeeds { is_complete(pages) }
+
   var page_count = 1
-  for page in pages { page_count = max(page_count, page.heading.page_count) }
+  for at, page in pages {
+    invariant every done in pages[..at] { done.heading.page_count <= page_count }
+
+    page_count = max(page_count, page.heading.page_count)
+  }
 
   var ordered = List<Page>()
   for before in 0..page_count {
+    invariant every done in 0..before { has_page(pages, done + 1) }
+
     number = before + 1
     page =
       pages.first_where(each => each.heading.page == number) else fail :missing(number, page_count)

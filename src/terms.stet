@@ -7,7 +7,7 @@ import ./correspondence { Correspondence }
 import ./counts { Counts, read_counts }
 import ./hold { Hold, HoldKind }
 import ./in_force { InForce, Term }
-import ./joining { Narrative, join_pages }
+import ./joining { Narrative, is_complete, join_pages }
 import ./key_terms { KeyTerms }
 import ./page { AmendmentNumber, Page }
 import ./refusal { Refusal }
@@ -66,6 +66,9 @@ pub fn Terms.read(messages: [Text]) -> Terms fails Refusal {
 
 // Applies one amendment's pages, or holds them back.
 fn consider(edit credit: InForce, number: AmendmentNumber, pages: [Page]) -> Outcome {
+  claim if result.hold is not none { identical(credit, old credit) }
+  claim if result.hold is none { not pages.is_empty() and is_complete(pages) }
+
   if pages.is_empty() {
     return Outcome { number, hold: Hold { kind: :not_received, reason: "it hasn't been received" } }
   }
