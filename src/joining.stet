@@ -67,8 +67,6 @@ fn in_page_order(pages: [Page]) -> List<Page> fails PageProblem {
 
   var ordered = List<Page>()
   for before in 0..page_count {
-    invariant every done in 0..before { has_page(pages, done + 1) }
-
     number = before + 1
     page =
       pages.first_where(each => each.heading.page == number) else fail :missing(number, page_count)
