@@ -40,21 +40,28 @@ fn unreadable(reason: Str) -> Refusal { Refusal { kind: :unreadable, reason } }
 // Returns the message's type, such as "700", if its envelope gives one, and the tagged text.
 fn open_envelope(message: Str) -> (Str?, Str) fails Refusal {
   if not message.starts_with("\{") {
-    return (none, message.trim_suffix("\n-}").trim_suffix("\n-"))
+    return (none, before_trailer(message) else message.trim_suffix("\n-"))
   }
 
   (header, after_header) = message.cut_text("\{4:")
   rest = after_header else fail unreadable("the envelope has no text block")
-  (body, after_body) = rest.cut_text("\n-}")
-  trailer = after_body else fail unreadable("the message is cut off before its closing -}")
+  body = before_trailer(rest) else fail unreadable("the message is cut off before its closing -}")
+
+  // The type follows an I or an O, for input or output.
+  (header.cut_text("\{2:").1?.slice(1, 4), body)
+}
+
+// Returns the text before the closing -}, or none if there isn't one.
+fn before_trailer(text: Str) -> Str? fails Refusal {
+  (body, after_body) = text.cut_text("\n-}")
+  trailer = try after_body
 
   // Whatever followed would be dropped unseen, and it could be an amendment.
   if trailer.contains("\{4:") or trailer.lines().any(line => read_tag(line) is not none) {
     fail unreadable("another message follows this one")
   }
 
-  // The type follows an I or an O, for input or output.
-  (header.cut_text("\{2:").1?.slice(1, 4), body)
+  body
 }
 
 // Splits a line such as ":46A:+INVOICE" into its tag and the rest.

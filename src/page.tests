@@ -20,6 +20,7 @@ test "an envelope or a byte order mark makes no difference" {
   body = ":27:1/1\r\n:20:LC1\r\n:45A:COFFEE\r\n- GRADE 2"
   expect read_page(enveloped("700", body)) == read_page(body)
   expect read_page("\u{FEFF}{body}\r\n-}\r\n") == read_page(body)
+  expect read_page("{body}\r\n-}\{5:\{CHK:0123456789AB}}") == read_page(body)
 }
 
 test "a message that another bank passed on is filed under the credit's own number" {
