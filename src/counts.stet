@@ -79,7 +79,10 @@ fn is_well_introduced(words: [Text], phrase: Phrase, previous: Phrase?) -> Bool 
     else => false
   }
 
-  if describes_set { not is_added and lead != "OR" } else { is_added or lead is "," | "(" }
+  if describes_set { return not is_added and lead != "OR" }
+
+  // In "2 COPIES AND ORIGINAL PACKING LIST", another document begins.
+  phrase.meaning is not :original and (is_added or lead is "," | "(")
 }
 
 // Whether the words after a count change it, as in "OR 2 COPIES", "FOR EACH LOT" or "AND 2 CPS".

@@ -48,6 +48,7 @@ test "wording that leaves a doubt gets no counts" {
     "INVOICE IN 1 ORIGINAL AND 2 ORIGINALS",
     "INVOICE IN 3 ORIGINALS AND PACKING LIST IN 2 COPIES",
     "INVOICE IN 1 ORIGINAL AND 1 COPY OF EXPORT PERMIT",
+    "INVOICE IN 2 COPIES AND ORIGINAL PACKING LIST",
     "ORIGINAL INVOICE IN TRIPLICATE",
     "WEIGHT NOTE IN 2 ORIGINALS FOR EACH CONTAINER",
     "INSURANCE POLICY IN 2 ORIGINALS IF SOLD CIF",
