@@ -2,8 +2,10 @@
 
 ## Open questions
 - **Which messages?** SPEC.md says "tagged". We take that to be SWIFT's format since 2018: MT700/701 (or MT710/711) for the credit, and MT707/708 for amendments. No real bank's messages were at hand.
+- **How does a bank replace part of a field?** SWIFT has no code for it. We take an /ADD/ straight after a lone /DELETE/ as its replacement. If the bank meant an unrelated clause, and gave it no label, it lands inside the clause that was cut. The sheet shows each replacement.
 - **Does a held or missing amendment stop later ones?** We say no. Each is judged against the terms then in force, and the result names those that are held or missing.
 - **Has the exporter accepted the amendment?** An amendment binds only once it's accepted (UCP 600 article 10), and no message says so. The office passes the ones that should count.
+- **Is "IN 3 COPIES" three copies?** We follow UCP 600 article 17(e), whatever field 40E says: one original and two copies, marked as split from a total. The same goes for "IN TRIPLICATE" and "3 COPIES OF".
 
 ## Rules that must always hold
 1. An amendment applies only if each wording that it removes is in exactly one place.
@@ -13,3 +15,28 @@
 5. I'm never shown terms from a credit or an amendment that lacks a page.
 6. Each clause names the message and pages that it came from, and each amendment that changed it.
 7. The order in which messages arrive doesn't matter, and one that arrives twice counts once.
+
+## Other rules
+Messages
+- No terms are given if any message is unreadable or about another credit, or if the credit lacks a page, has pages that disagree, or lacks field 31D or 32B.
+- Without an envelope, a message is an amendment if it has field 26E, and nothing shows whether it was cut short. Without field 27, it's page 1 of 1.
+- The credit's number is field 21 of a credit or field 23 of an amendment, or else field 20.
+- Heading fields (20, 21, 23, 26E, 27 and 30), blank lines and spaces at the end of a line aren't kept.
+- Only the fields that hold clauses (45, 46, 47, and 49G, H, M and N) continue over pages.
+
+Clauses
+- A clause begins at a line with "+" or a number such as "1.", "1)", "(1)", "1-" or "1/". A field's first label sets its style. Labels in another style or out of sequence, and letters, stay inside their clause.
+- A document clause gets no counts if it states none, or if they may be conditional, alternative or about another document. One original is never assumed for a bill of lading.
+- Years are 2000 to 2099. No tolerance or presentation period is assumed, and "ABOUT" isn't read as one.
+- An amount has a decimal comma and at most its currency's places, and is under 10^18 of the smallest unit. A tolerance is under 100%, with at most two places.
+
+Amendments
+- Removed wording is looked for inside the clauses of the field that's amended, as they stood before the amendment. Case, spaces and line breaks are ignored, but a match can't begin or end inside a word or a number.
+- Each labeled clause under one /DELETE/ is a removal of its own.
+- A clause that's left with no words is gone. Clauses are never renumbered.
+- An /ADD/ goes at the end of its field, word for word, even if it reads like an instruction. So does one that follows several removals, or whose label isn't the one just removed.
+- /REPALL/ replaces the whole field. It has to come first, and only /ADD/ may follow it.
+- Field 32B increases the amount, and 33B decreases it. The tolerance then applies to the new amount.
+- Any other known field replaces the one in force, and those that can't stand beside it, such as 44D for 44C. That holds even if its date or tolerance can't be interpreted, and the result then says so.
+- Fields 71N, 72 and 72Z are shown with their amendment, and change no term.
+- An amendment is also held back if: its removals overlap or name only a label; an instruction is missing or unknown; a field is empty or unknown, like the old 31E, 34B and 79; its amount is unreadable, in another currency, both up and down, or too much to take off; it asks to cancel the credit; or it has two different versions.
