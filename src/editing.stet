@@ -13,7 +13,7 @@ data Plan { cuts: List<Cut> = [], additions: List<Clause> = [] }
 
 pub spec fn has_one_place(texts: [Text], step: Step) -> Bool {
   removed = step.removed else return true
-  any place: Place { is_only_place_of(texts, removed.text(), place) }
+  any place: Place { is_only_place_of(texts, spaced(removed), place) }
 }
 
 // Every removal is looked for in the clauses as they stood before the amendment, which are what
@@ -40,20 +40,21 @@ pub fn reword(clauses: [Clause], rewording: Rewording) -> List<Clause> fails Hol
   make_cuts(clauses, plan.cuts) + plan.additions
 }
 
+pub fn searchable(clauses: [Clause]) -> List<Text> { clauses.map(spaced) }
+
 // The space keeps a label from running into a number, as in "2.3/3 SET".
-pub fn searchable(clauses: [Clause]) -> List<Text> {
-  clauses.map(clause => clause.label + " " + clause.body)
-}
+fn spaced(clause: Clause) -> Text { clause.label + " " + clause.body }
 
 fn body_start(clause: Clause) -> Int { clause.label.size + 1 }
 
 fn only_place(texts: [Text], removed: Clause) -> Place fails Hold {
-  claim succeeds == any place: Place { is_only_place_of(texts, removed.text(), place) }
-  claim if succeeds { is_only_place_of(texts, removed.text(), result) }
+  claim succeeds == any place: Place { is_only_place_of(texts, spaced(removed), place) }
+  claim if succeeds { is_only_place_of(texts, spaced(removed), result) }
 
-  match find_place(texts, removed.text()) {
+  match find_place(texts, spaced(removed)) {
     :one(place) => place
     :nowhere => fail hold(:wording_not_found, removed, "isn't in the terms in force")
+    :doubtful(_) => fail hold(:unclear, removed, "only matches if a line break is inside a number")
     :several(_, _) => fail hold(:wording_ambiguous, removed, "is in more than one place")
   }
 }

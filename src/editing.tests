@@ -69,3 +69,15 @@ test "wording that doesn't identify one place is held back" {
   expect after(documents, "/DELETE/2.") fails Hold { kind: :unclear, .. }
   expect after(documents, "/DELETE/INVOICE IN\n/DELETE/IN 3") fails Hold { kind: :unclear, .. }
 }
+
+test "a grade and a quantity aren't taken for one number" {
+  instructions = "/DELETE/240 BAGS\n/ADD/300 BAGS"
+  expect after("GRADE 2 40 BAGS", instructions) fails Hold { kind: :wording_not_found, .. }
+  expect after("GRADE 2\n40 BAGS", instructions) fails Hold { kind: :unclear, .. }
+}
+
+test "a label isn't taken for part of a number" {
+  expect after("1. 5 PCT", "/DELETE/1.5 PCT") fails Hold { kind: :wording_not_found, .. }
+  (credit, removal) = (each("2.3/3 SET", "2. 3/3 SET"), each("2.3/3 SET", "2. 3/3 SET"))
+  expect after("1.A\n{credit}", "/DELETE/{removal}") == "1.A"
+}

@@ -4,6 +4,7 @@ fn found(text: Str, wording: Str) -> Text {
   match find_place(texts, wording) {
     :nowhere => "nowhere"
     :one(place) => texts[place.index][place.start..place.end]
+    :doubtful(_) => "doubtful"
     :several(_, _) => "several"
   }
 }
@@ -27,3 +28,21 @@ test "a second place counts wherever it is" {
 }
 
 expect found("A|B", each("A B", "", " ")) == "nowhere"
+
+test "two numbers don't run together, and one doesn't come apart" {
+  (apart, together) = each(("2 40", "240"), ("2, 40", "2,40"), ("2. 5", "2.5"), ("2 /3", "2/3"))
+  expect found("GRADE {apart} BAGS", "{together} BAGS") == "nowhere"
+  expect found("{together} BAGS", "{apart} BAGS") == "nowhere"
+  expect found("GRADE {apart} BAGS|{together} BAGS", "{together} BAGS") == "{together} BAGS"
+}
+
+test "spaces beside a number are still ignored" {
+  expect found("GRADE 2 40 BAGS", each("2\n40 BAGS", "2  40BAGS")) == "2 40 BAGS"
+  expect found("GRADE 2\n40 BAGS,60KG", "2 40 BAGS, 60 KG") == "2\n40 BAGS,60KG"
+}
+
+test "a line break between figures makes a second place, but never the only one" {
+  expect found("GRADE 2\n40 BAGS", "240 BAGS") == "doubtful"
+  expect found("240 BAGS", "2\n40 BAGS") == "doubtful"
+  expect found("GRADE 2\n40 BAGS|240 BAGS", "240 BAGS") == "several"
+}
