@@ -1,7 +1,7 @@
 // Finds phrases such as "THREE (3) ORIGINALS" in a document clause's words.
 
 import ./page { read_digits }
-import ./words { read_number_name }
+import ./words { cut_digits, read_number_name }
 
 pub type Meaning =
   | full_set
@@ -20,7 +20,7 @@ pub type Meaning =
 // The phrase is words[start..end].
 pub data Phrase { meaning: Meaning, start: Int, end: Int }
 
-// Returns none if the words speak of originals or copies anywhere outside a phrase.
+// Returns none if the words may count originals or copies anywhere outside a phrase.
 pub fn find_phrases(words: [Text]) -> List<Phrase>? {
   var phrases = List<Phrase>(), at = 0
   while at < words.size {
@@ -28,7 +28,7 @@ pub fn find_phrases(words: [Text]) -> List<Phrase>? {
     if read_phrase(words, at, is_set_expected) is some((meaning, end)) {
       phrases.push(Phrase { meaning, start: at, end })
       at = end
-    } else if is_count_word(words[at]) {
+    } else if is_count_word(words[at]) or is_stray_number(words, at) {
       return none
     } else {
       at += 1
@@ -40,7 +40,31 @@ pub fn find_phrases(words: [Text]) -> List<Phrase>? {
 
 pub fn is_count_word(word: Str) -> Bool {
   endings = ["ORIGINAL", "ORIGINALS", "COPY", "COPIES", "FOLD", "FOLDS", "PLICATE", "PLICATES"]
-  word is "SET" | "SETS" or endings.any(ending => word.ends_with(ending))
+  word is "SET" | "SETS" or is_abbreviation(word) or endings.any(ending => word.ends_with(ending))
+}
+
+fn is_abbreviation(word: Str) -> Bool {
+  word is "CP" | "CPS" | "CPY" | "CPYS" | "CPIES" | "ORIG" | "ORIGS" | "NON-NEGOTIABLES"
+}
+
+// There's no end to the ways of writing "copies". So a number that's small enough to count them is
+// taken to, unless the words beside it show that it's something else.
+pub fn is_stray_number(words: [Text], at: Int) -> Bool {
+  (figures, suffix) = cut_digits(words[at])
+  is_attached = not figures.is_empty() and not suffix.is_empty() and suffix[0].is_letter()
+  if read_number(if is_attached { figures } else { words[at] }) is not some(1..=99) { return false }
+  unit = if is_attached { suffix } else { word_at(words, at + 1) }
+  lead = word_at(words, if word_at(words, at - 1) == "." { at - 2 } else { at - 1 })
+  not is_unit(unit) and not introduces_number(lead)
+}
+
+fn is_unit(word: Str) -> Bool {
+  word is "%" | "PCT" | "PERCENT" | "PER" | "DAYS" | "HOURS" | "MONTHS" | "FT"
+    or word is "BAGS" | "KG" | "KGS" | "MT" | "TONS"
+}
+
+fn introduces_number(word: Str) -> Bool {
+  word is "NO" | "NUMBER" | "GRADE" | "SCREEN" | "FORM" | "EUR" | "ARTICLE" | "FIELD" | "DATED"
 }
 
 // Beyond either end of the clause, the word is empty.

@@ -4,7 +4,9 @@
 // So any wording that leaves a doubt gets none.
 
 import json { Json }
-import ./count_phrases { Phrase, find_phrases, is_count_word, read_number, word_at }
+import ./count_phrases {
+  Phrase, find_phrases, is_count_word, is_stray_number, read_number, word_at,
+}
 import ./labels { find_labels }
 import ./words { is_word_byte, split_words }
 
@@ -29,10 +31,13 @@ pub fn read_counts(body: Str) -> Counts? {
   // In "CERTIFICATE STATING THAT 2 COPIES WERE SENT", the copies are of something else.
   all_words = split_words(body)
   statement = all_words.find_where(word => begins_statement(word)) else all_words.size
-  if all_words[statement..].any(word => is_count_word(word)) { return none }
+  for at, word in all_words {
+    if is_condition(word) or repeats_count(all_words, at) { return none }
+    if at >= statement and (is_count_word(word) or is_stray_number(all_words, at)) { return none }
+  }
 
   words = all_words[..statement]
-  if words.any(word => is_condition(word)) { return none }
+  if words.any(word => is_reservation(word)) { return none }
   phrases = try find_phrases(words)
   if phrases.is_empty() or not are_about_one_document(words, phrases) { return none }
   add_up(words, phrases)
@@ -42,9 +47,20 @@ fn begins_statement(word: Str) -> Bool {
   word is "STATING" | "CERTIFYING" | "CONFIRMING" | "DECLARING" | "EVIDENCING" | "THAT"
 }
 
-// These can make a count depend on something, or mean that it isn't for presenting to the bank.
+// These can make the document or its counts depend on something, wherever they stand.
 fn is_condition(word: Str) -> Bool {
-  word is "IF" | "UNLESS" | "NOT" | "EXCEPT" | "LESS" | "MINUS" | "ACCEPTABLE" | "ALLOWED"
+  word is "IF" | "UNLESS" | "WHEN" | "WHENEVER" | "WHERE" | "CASE" | "OPTIONAL" | "OTHERWISE"
+}
+
+// Whether the word may ask for the counts several times over, as in "ISSUED FOR EACH CONTAINER".
+fn repeats_count(words: [Text], at: Int) -> Bool {
+  words[at] is "EACH" | "EVERY" | "APIECE" | "SEPARATE" | "SEPARATELY" | "RESPECTIVELY"
+    or (words[at] == "PER" and word_at(words, at - 1) != "AS" and word_at(words, at + 1) != "CENT")
+}
+
+// Outside a statement, these can take from a count, or mean that it isn't for the bank.
+fn is_reservation(word: Str) -> Bool {
+  word is "NOT" | "EXCEPT" | "LESS" | "MINUS" | "ACCEPTABLE" | "ALLOWED"
     or word is "SEND" | "SENT" | "FORWARDED" | "COURIERED" | "EMAILED" | "DOCUMENTS"
 }
 
@@ -85,10 +101,10 @@ fn is_well_introduced(words: [Text], phrase: Phrase, previous: Phrase?) -> Bool 
   phrase.meaning is not :original and (is_added or lead is "," | "(")
 }
 
-// Whether the words after a count change it, as in "OR 2 COPIES", "FOR EACH LOT" or "AND 2 CPS".
+// Whether the words after a count change it, as in "OR BY EMAIL", "/LOT" or "AND 200 MORE".
 fn is_qualified(words: [Text], end: Int) -> Bool {
   (next, after) = (word_at(words, end), word_at(words, end + 1))
-  if next is "OR" | "EACH" | "PER" or after is "EACH" | "EVERY" { return true }
+  if next is "OR" | "/" or (next is "," | "(" and after == "OR") { return true }
   next is "AND" | "PLUS" | "+" | "&"
     and read_number(after) is not none
     and find_phrases(words[end + 1..])?.first()?.start != 0

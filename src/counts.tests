@@ -21,6 +21,10 @@ test "stated counts are read" {
     ("FULL SET (3/3) OF B/L TO ORDER PLUS 2 NON-NEGOTIABLE COPIES", full_set(3, 2)),
     ("FULL SET OF B/L IN 3 ORIGINALS AND 3 COPIES", full_set(3, 3)),
     ("3/3 CLEAN ON BOARD B/L", full_set(3, 0)),
+    ("INVOICE IN 2 MANUALLY SIGNED ORIGINALS AS PER CONTRACT NO. 12", stated(2, 0)),
+    ("QUALITY CERTIFICATE IN 1 ORIGINAL SHOWING GRADE 2, 320 BAGS OF 60KG", stated(1, 0)),
+    ("CERTIFICATE IN 1 ORIGINAL STATING MOISTURE UNDER 12 PER CENT, CROP 2026/27", stated(1, 0)),
+    ("EUR.1 CERTIFICATE IN 1 ORIGINAL AND 2 COPIES", stated(1, 2)),
   )
   expect read_counts(clause) == counts
 }
@@ -29,6 +33,11 @@ test "a total includes one original" {
   clause =
     each("INVOICE IN TRIPLICATE", "INVOICE IN 3 FOLD", "INVOICE IN 3 COPIES", "3 COPIES OF INVOICE")
   expect read_counts(clause) == Counts { originals: 1, copies: 2, is_split_from_total: true }
+}
+
+test "a total may be spelled out" {
+  (word, copies) = each(("DUPLICATE", 1), ("QUADRUPLICATE", 3), ("QUINTUPLICATE", 4))
+  expect read_counts("INVOICE IN {word}")?.copies == copies
 }
 
 test "wording that leaves a doubt gets no counts" {
@@ -59,8 +68,27 @@ test "wording that leaves a doubt gets no counts" {
     "FULL SET 2/3 OF B/L",
     "FULL SET OF B/L AND ORIGINAL INVOICE",
     "INVOICE IN 3 ORIGINALS\n2) PACKING LIST",
+    "INVOICE IN 2 ORIGINALS, 3 CPS",
+    "INVOICE IN 2 ORIGINALS AND CPY",
+    "INVOICE, 1 ORIG, 2 COPIES",
+    "3 XEROXES OF INVOICE, 2 ORIGINALS",
+    "CERTIFICATE OF ORIGIN IN 2 COPIES ISSUED FOR EACH CONTAINER",
+    "FOR EACH LOT, WEIGHT NOTE IN 2 ORIGINALS",
+    "WEIGHT NOTE IN 2 ORIGINALS/LOT",
+    "INVOICE IN 2 ORIGINALS, OR BY EMAIL",
+    "4/3 SET OF B/L",
   )
   expect read_counts(clause) is none
+}
+
+test "a doubt counts however far it is from the counts" {
+  counted = each("INVOICE IN 2 ORIGINALS", "INVOICE IN 2 COPIES", "FULL SET OF B/L")
+  between = each("", " ISSUED BY THE CHAMBER", " STATING THE ORIGIN")
+  expect read_counts(counted + between) is not none
+
+  joiner = each(" ", ", ", "; ", ". ", " (", " - ", "/", " WITH ", " AND ", "\n")
+  doubt = each("3 CPS", "3CPS", "THREE N/N", "3 XEROXES", "FOR EACH LOT", "PER LOT", "IF SOLD CIF")
+  expect read_counts(counted + between + joiner + doubt) is none
 }
 
 test "any plain counts read back" (originals: u8, copies: u8) {

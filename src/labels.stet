@@ -1,7 +1,7 @@
 // Finds the labels that begin clauses, such as "+", "3." and "(3)".
 
 import ./page { read_digits }
-import ./words { read_number_name, split_words }
+import ./words { cut_digits, read_number_name, split_words }
 
 pub data Label {
   // The label with its number left out, such as "." or "()". It's "+" for any with a plus sign.
@@ -10,8 +10,6 @@ pub data Label {
   // How many bytes of the line it takes, with the spaces around it.
   size: Size,
 }
-
-const digits = ascii_set("0123456789")
 
 // Returns, for each line, the label that it seems to begin with. A bank wraps its lines at 65
 // characters, so a line in the middle of a sentence can begin with something that looks like one.
@@ -78,11 +76,6 @@ fn continues_number(closer: Str, rest: Str) -> Bool {
   (figures, after) = cut_digits(rest)
   is_count = ["/", " ORIGINAL", " COP"].any(start => after.upper_ascii().starts_with(start))
   not figures.is_empty() and not (closer == "." and is_count and figures.size == 1)
-}
-
-fn cut_digits(text: Str) -> (Str, Str) {
-  end = text.bytes.skip(0, digits)
-  (text[..end], text[end..])
 }
 
 // Keeps the labels that begin clauses. The first sets the style, and labels in any other style,

@@ -33,6 +33,12 @@ pub fn split_words(text: Str) -> List<Text> {
   words
 }
 
+// Returns the digits that the text begins with, and the rest.
+pub fn cut_digits(text: Str) -> (Str, Str) {
+  end = text.bytes.skip(0, ascii_set("0123456789"))
+  (text[..end], text[end..])
+}
+
 const number_names: List<Text> = [
   "ZERO", "ONE", "TWO", "THREE", "FOUR", "FIVE", "SIX", "SEVEN", "EIGHT", "NINE", "TEN", "ELEVEN",
   "TWELVE",
