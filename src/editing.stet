@@ -121,6 +121,10 @@ fn revised(clause: Clause, cuts: [Cut]) -> Clause? {
   for cut in reverse cuts { body = splice(body[..cut.start], cut.added, body[cut.end..]) }
   if not body.bytes.any(is_word_byte) { return none }
 
+  // "1.THREE BAGS" mustn't become "1.3 BAGS".
+  was_apart = is_word_edge(clause.text(), clause.label.size)
+  if was_apart and not is_word_edge(clause.label + body, clause.label.size) { body = " " + body }
+
   revisions = cuts.map(cut => {
     Revision { source: cut.source, removed: clause.body[cut.start..cut.end], added: cut.added }
   })

@@ -81,3 +81,9 @@ test "a label isn't taken for part of a number" {
   (credit, removal) = (each("2.3/3 SET", "2. 3/3 SET"), each("2.3/3 SET", "2. 3/3 SET"))
   expect after("1.A\n{credit}", "/DELETE/{removal}") == "1.A"
 }
+
+test "a cut doesn't run a label into a number" {
+  expect after("1.THREE HUNDRED BAGS", "/DELETE/THREE HUNDRED\n/ADD/300") == "1. 300 BAGS"
+  expect after("1.ABOUT 5 PCT", "/DELETE/ABOUT") == "1. 5 PCT"
+  expect after("1/A 3 SETS", "/DELETE/A") == "1/ 3 SETS"
+}
