@@ -1,159 +1,269 @@
-// Compares the library with a plain model, in which a clause is a list of words. The model calls
-// none of the library's code.
+// Writes generated credits and amendments as messages, and compares their terms with the model's.
 
 import random
-import ../src/terms { Terms }
+import ../src/clause { Revision, Source }
+import ../src/hold { HoldKind }
+import ../src/page { AmendmentNumber }
+import ../src/refusal { Refusal }
+import ../src/terms { CurrentClause, Terms }
+import ./plain { Change, Clause, Code, Credit, Currency, Instruction, one_line }
 
 // With so few words, wording is often in one place, and often in none or in several.
-type Word = red | green | blue | black
+type Word = Int where 0 <= it < 4
 type Words = List<Word> where 1 <= it.size <= 3
-type Step = add(Words) | delete(Words) | replace(Words, Words)
-type Steps = List<Step> where 1 <= it.size <= 3
-data Amendment { steps: Steps, increase: u8, is_wrapped: Bool, is_sent_twice: Bool }
+type Number = Int where 1 <= it <= 3
+type Percent = Int where 0 <= it <= 99
+
+// A step with a number has a label, which is a plus unless the clauses are numbered.
+data Step { code: Code, number: Number?, words: Words }
+type Steps = List<Step> where it.size <= 6
+type Adjustment = increase(u8) | decrease(u8)
+type Delivery = once | twice | first_page_lost | second_page_lost | lost | in_two_versions
+
+data Style { currency: Currency, is_numbered: Bool, has_figures: Bool }
+
+// Each field of clauses goes on to the second page after `page_break` lines.
+data Layout { is_wrapped: Bool, page_break: Int where 0 <= it <= 4 }
+data Issued { goods: List<Words>, documents: List<Words>, layout: Layout }
+
+data Amendment {
+  goods: Steps,
+  documents: Steps,
+  adjustment: Adjustment?,
+  tolerance: (Percent, Percent)?,
+  layout: Layout,
+  delivery: Delivery,
+}
+
 type Amendments = List<Amendment> where it.size <= 6
 
-data Clause { words: List<Text>, added_by: Int?, revised_by: Set<Int> = Set() }
+// The two pages of a credit or an amendment, as they're being written.
+data Draft { number: AmendmentNumber?, style: Style, layout: Layout, pages: [Text; 2] = ["", ""] }
 
-fn names(words: [Word]) -> List<Text> { words.map(word => Text(word.name)) }
-
-// Returns each clause and word at which the wording begins.
-fn places(clauses: [Clause], wording: [Word]) -> List<(Int, Int)> {
-  var found = List<(Int, Int)>()
-  for index, clause in clauses {
-    for at in 0..clause.words.size {
-      if clause.words[at..].starts_with(names(wording)) { found.push((index, at)) }
-    }
-  }
-
-  found
+fn Draft.page(self, page: Int) -> Text {
+  amendment = if @number is some(number) { "\n:26E:{number}" } else { "" }
+  ":20:LC1\n:27:{page}/2{amendment}{@pages[page - 1]}"
 }
 
-// Returns none if the amendment is held back.
-fn amended(clauses: [Clause], steps: [Step], number: Int) -> List<Clause>? {
-  var next = copy clauses, removed = Set<(Int, Int)>()
-  for position, step in steps {
-    var wording = List<Word>(), in_place = List<Word>()
-    match step {
-      :add(words) => next.push(Clause { words: names(words), added_by: number })
-      :delete(words) => wording = words
-      :replace(before, after) => {
-        wording = before
-        if position > 0 and steps[position - 1] is :delete(_) {
-          next.push(Clause { words: names(after), added_by: number })
-        } else {
-          in_place = after
-        }
-      }
-    }
-
-    if wording.is_empty() { continue }
-    [(index, start)] = places(clauses, wording) else return none
-    for at in start..start + wording.size {
-      if removed.has((index, at)) { return none }
-      removed.add((index, at))
-      next[index].words[at] = if at == start { names(in_place).join(" ") } else { "" }
-    }
-
-    next[index].revised_by.add(number)
-  }
-
-  for edit clause in next {
-    clause.words = clause.words.join(" ").words().map(word => Text(word))
-  }
-
-  next.filter(clause => not clause.words.is_empty())
+fn Draft.write_line(edit self, tag: Str, text: Str, page: Int) -> Clause {
+  @pages[page - 1] += "\n:{tag}:{text}"
+  Clause { body: text, source: Source { amendment: @number, tag, pages: [page] } }
 }
 
-fn written(words: [Word], is_wrapped: Bool) -> Text {
-  names(words).join(if is_wrapped { "\n" } else { " " })
+table mark_of(code: Code) -> Str {
+  :add         => "/ADD/"
+  :delete      => "/DELETE/"
+  :replace_all => "/REPALL/"
 }
 
-// Writes the amendment on two pages, with the break wherever half of its lines fall.
-fn pages_of(amendment: Amendment, number: Int) -> List<Text> {
-  wraps = amendment.is_wrapped
-  text = amendment.steps
-    .map(step => match step {
-      :add(words) => "/ADD/+{written(words, wraps)}"
-      :delete(words) => "/DELETE/{written(words, wraps).upper_ascii()}"
-      :replace(before, after) => "/DELETE/{written(before, wraps)}\n/ADD/{written(after, wraps)}"
+// Writes a field of clauses, and returns what it says. A credit's clauses have no codes.
+fn Draft.write_steps(edit self, tag: Str, steps: [(Code, Int?, Words)]) -> List<Instruction> {
+  vocabulary = if @style.has_figures {
+    ["red", "2", "4", "24"]
+  } else {
+    ["red", "green", "blue", "black"]
+  }
+
+  // A line break between figures leaves a doubt, which places.tests covers.
+  gap = if @layout.is_wrapped and not @style.has_figures { "\n" } else { " " }
+  var instructions = List<Instruction>(), line_count = 0
+  for edit page in @pages { page += "\n:{tag}:" }
+  for (code, number, words) in steps {
+    label = number.map(n => if @style.is_numbered { "{n}." } else { "+" }) else ""
+    body = words.map(word => vocabulary[word]).join(gap)
+    mark = if @number is none { "" } else { mark_of(code) }
+    written = "{mark}{label} {if code is :delete { body.upper_ascii() } else { body }}"
+    var pages = List<Int>()
+    for line in written.lines() {
+      page = if line_count < @layout.page_break { 1 } else { 2 }
+      @pages[page - 1] += "\n{line}"
+      pages.push_unique(page)
+      line_count += 1
+    }
+
+    source = Source { amendment: @number, tag, pages }
+    instructions.push(Instruction { code, clause: Clause { label, body: one_line(body), source } })
+  }
+
+  instructions
+}
+
+fn Draft.write_credit(edit self, issued: Issued) -> Credit {
+  var credit = Credit { currency: @style.currency, units: 199 }
+  credit.fields["31D"] = [@write_line("31D", "270430", 1)]
+  credit.fields["32B"] = [@write_line("32B", credit.currency.amount(credit.units), 1)]
+  for (tag, clauses) in [("45A", issued.goods), ("46A", issued.documents)] {
+    steps = List.filled_by(clauses.size, at => (Code.add, some(at + 1), clauses[at]))
+    credit.fields[tag] = @write_steps(tag, steps).map(instruction => instruction.clause)
+  }
+
+  credit
+}
+
+fn Draft.write_amendment(edit self, amendment: Amendment) -> List<Change> {
+  var changes = List<Change>()
+  if amendment.adjustment is some(adjustment) {
+    (tag, units) = match adjustment {
+      :increase(size) => ("32B", Int(size))
+      :decrease(size) => ("33B", -Int(size))
+    }
+
+    changes.push(:adjust(units, @write_line(tag, @style.currency.amount(units.abs()), 1).source))
+  }
+
+  if amendment.tolerance is some((plus, minus)) {
+    clause = @write_line("39A", "{plus.zero_pad(2)}/{minus.zero_pad(2)}", 2)
+    changes.push(:set_tolerance(plus, minus, clause))
+  }
+
+  for (field, steps) in [("45", amendment.goods), ("46", amendment.documents)] {
+    if steps.is_empty() { continue }
+    parts = steps.map(step => (step.code, step.number.map(n => Int(n)), step.words))
+    changes.push(:reword("{field}A", @write_steps("{field}B", parts)))
+  }
+
+  changes
+}
+
+// Returns the pages that arrive, and the hold that they cause.
+fn deliver(draft: Draft, delivery: Delivery) -> (List<Text>, HoldKind?) {
+  (first, second) = (draft.page(1), draft.page(2))
+  match delivery {
+    :once => ([first, second], none)
+    :twice => ([first, second, first, second], none)
+    :first_page_lost => ([second], :missing_page)
+    :second_page_lost => ([first, first], :missing_page)
+    :lost => ([], :not_received)
+    :in_two_versions => ([first, second, "{second}\n:72Z:CORRECTED"], :conflicting_pages)
+  }
+}
+
+fn as_plain(clause: CurrentClause) -> Clause {
+  text = one_line(clause.text)
+  label = clause.number.map(n => "{n}.") else if text.starts_with("+") { "+" } else { "" }
+  revisions = clause.revisions.map(revision => {
+    Revision { ..revision, removed: one_line(revision.removed), added: one_line(revision.added) }
+  })
+
+  Clause { label, body: text.trim_prefix(label).trim(), source: clause.source, revisions }
+}
+
+fn expect_terms(terms: Terms, credit: Credit) {
+  expect terms.fields.map(field => field.tag) == credit.fields.keys().sorted()
+  for field in terms.fields {
+    expect credit.fields.get(field.tag) == field.clauses.map(as_plain)
+  }
+
+  amount = terms.key_terms.amount else panic("the amount wasn't interpreted")
+  expect amount.currency == credit.currency.code
+  expect amount.value == credit.currency.decimal(credit.units)
+  expect amount.tolerance.map(range => (range.lowest, range.highest))
+    == credit.tolerance.map(((plus, minus)) => {
+      (lowest, highest) = plain.range(credit.units, plus, minus)
+      (credit.currency.decimal(lowest), credit.currency.decimal(highest))
     })
-    .join("\n")
-
-  lines = text.lines()
-  (heading, half) = (":20:LC1\n:26E:{number}", lines.size / 2)
-  [
-    "{heading}\n:27:1/2\n:32B:JPY{amendment.increase},\n:46B:{lines[..half].join("\n")}",
-    "{heading}\n:27:2/2\n:46B:{lines[half..].join("\n")}",
-  ]
 }
 
-fn expect_agreement(issued: [Words], amendments: [Amendment], seed: Int) -> Int {
-  documents = issued.map(words => "+{written(words, false)}").join("\n")
-  var messages: List<Text> = [":20:LC1\n:31D:270430\n:32B:JPY1000,\n:46A:{documents}"]
-  var clauses = issued.map(words => Clause { words: names(words), added_by: none })
-  var amount = 1000, applied = List<Bool>()
+fn expect_agreement(style: Style, issued: Issued, amendments: [Amendment], seed: Int) -> Terms {
+  var original = Draft { number: none, style, layout: issued.layout }
+  var credit = original.write_credit(issued), reasons = List<List<HoldKind>>()
+  var messages: List<Text> = [original.page(1), original.page(2)]
   for at, amendment in amendments {
-    messages.append(pages_of(amendment, at + 1))
-    if amendment.is_sent_twice { messages.append(pages_of(amendment, at + 1)) }
-    next = amended(clauses, amendment.steps, at + 1)
-    applied.push(next is not none)
-    clauses = next else continue
-    amount += amendment.increase
+    var draft = Draft { number: at + 1, style, layout: amendment.layout }
+    changes = draft.write_amendment(amendment)
+    (pages, hold) = deliver(draft, amendment.delivery)
+    messages.append(pages)
+    reasons.push(if hold is some(kind) { [kind] } else { credit.amend(changes) })
   }
+
+  // Only a later amendment shows that one was lost.
+  while reasons.last()?.first() == HoldKind.not_received { _ = reasons.pop() }
 
   terms = Terms.read(messages)
-  expect terms.amendments.map(outcome => outcome.hold is none) == applied
-  expect terms.key_terms.amount?.value == "{amount}"
-  expect terms.fields[2].clauses.map(clause => Clause {
-    words: clause.text.trim_prefix("+").words().map(word => Text(word)),
-    added_by: clause.source.amendment,
-    revised_by: Set.of(clause.revisions.map(revision => Int(revision.source.amendment else 0))),
-  }) == clauses
+  expect terms.amendments.size == reasons.size
+  for at, outcome in terms.amendments {
+    expect outcome.number == at + 1
+    expect if outcome.hold is some(hold) { reasons[at].has(hold.kind) } else { reasons[at] == [] }
+  }
+
+  expect_terms(terms, credit)
+  expect Terms.read(messages[1..]) fails Refusal { kind: :missing_page, .. }
 
   var rng = random.new(u64.wrap(seed))
+  messages.push(original.page(1 + rng.below(2)))
   rng.shuffle(edit messages)
   expect Terms.read(messages) == terms
-  terms.fields[2].clauses.sum(clause => clause.revisions.size)
+  terms
 }
 
 test "the terms agree with the model, in any order of messages" (
-  issued: List<Words>,
+  style: Style,
+  issued: Issued,
   amendments: Amendments,
   seed: Int,
 ) {
-  _ = expect_agreement(issued, amendments, seed)
+  _ = expect_agreement(style, issued, amendments, seed)
 }
 
 fn some_words(edit rng: random.Rng) -> Words {
   var words = List<Word>()
-  for _ in 0..=rng.below(3) { words.push(Word.all[rng.below(4)]) }
+  for _ in 0..=rng.below(3) { words.push(rng.below(4)) }
   words
+}
+
+fn some_layout(edit rng: random.Rng) -> Layout {
+  Layout { is_wrapped: rng.below(2) == 0, page_break: rng.below(5) }
+}
+
+fn some_steps(edit rng: random.Rng, count: Int) -> Steps {
+  var steps = List<Step>()
+  for _ in 0..count {
+    code: Code = if rng.below(20) == 0 { :replace_all } else { [Code.add, :delete][rng.below(2)] }
+    number: Number? = if rng.below(3) == 0 { 1 + rng.below(3) } else { none }
+    steps.push(Step { code, number, words: some_words(edit rng) })
+  }
+
+  steps
+}
+
+fn some_amendment(edit rng: random.Rng) -> Amendment {
+  size = u8(rng.below(200))
+  adjustments: List<Adjustment?> = [none, :increase(size), :decrease(size)]
+  Amendment {
+    goods: some_steps(edit rng, rng.below(4) / 3),
+    documents: some_steps(edit rng, rng.below(5)),
+    adjustment: adjustments[rng.below(3)],
+    tolerance: if rng.below(4) == 0 { (rng.below(100), rng.below(100)) } else { none },
+    layout: some_layout(edit rng),
+    delivery: Delivery.all.get(rng.below(24)) else :once,
+  }
 }
 
 // Generated amendments are mostly held back, so this test checks that it reaches many that apply.
 test "the terms agree with the model over many short credits" {
-  var rng = random.new(1), revisions = 0
-  for seed in 0..1500 {
-    issued = [some_words(edit rng), some_words(edit rng)]
-    var amendments = List<Amendment>()
-    for _ in 0..4 {
-      var steps = List<Step>()
-      for _ in 0..=rng.below(2) {
-        (first, second) = (some_words(edit rng), some_words(edit rng))
-        choices: List<Step> = [:add(first), :delete(first), :replace(first, second)]
-        steps.push(choices[rng.below(3)])
-      }
-
-      amendments.push(Amendment {
-        steps,
-        increase: 7,
-        is_wrapped: seed % 2 == 0,
-        is_sent_twice: seed % 3 == 0,
-      })
+  var rng = random.new(1), holds = Set<HoldKind>(), revisions = List<Revision>()
+  for seed in 0..3000 {
+    style = Style {
+      currency: Currency.all[seed % 3],
+      is_numbered: seed % 2 == 0,
+      has_figures: seed % 5 < 2,
     }
 
-    revisions += expect_agreement(issued, amendments, seed)
+    goods = [some_words(edit rng)]
+    documents = [some_words(edit rng), some_words(edit rng)]
+    issued = Issued { goods, documents, layout: some_layout(edit rng) }
+    var amendments = List<Amendment>()
+    for _ in 0..4 { amendments.push(some_amendment(edit rng)) }
+
+    terms = expect_agreement(style, issued, amendments, seed)
+    holds.extend(terms.amendments.filter_map(outcome => outcome.hold?.kind))
+    for field in terms.fields {
+      for clause in field.clauses { revisions.extend(clause.revisions) }
+    }
   }
 
-  expect revisions > 200
+  expect holds == Set.of(HoldKind.all.filter(kind => kind is not :cancellation))
+  expect revisions.count(revision => revision.source.tag == "46B") > 200
+  expect revisions.count(revision => revision.source.tag == "33B") > 200
+  expect revisions.count(revision => revision.source.pages == [1, 2]) > 20
 }

@@ -1,0 +1,165 @@
+// A plain model of a credit, written from NOTES.md. A clause is a list of words, and an amount is a
+// whole number. It takes some types from the library, but calls none of its code.
+
+import ../src/clause { Revision, Source }
+import ../src/hold { HoldKind }
+
+// A label is "", "+" or a number with a full stop. Texts have one space between words.
+pub data Clause { label: Text = "", body: Text, source: Source, revisions: List<Revision> = [] }
+
+pub type Code = add | delete | replace_all
+pub data Instruction { code: Code, clause: Clause }
+
+// Words start..end of a clause, counting its label's.
+data Place { index: Int, start: Int, end: Int }
+data Removal { place: Place, revision: Revision }
+
+fn words_of(text: Str) -> List<Text> { text.replace(".", " .").words().map(word => Text(word)) }
+
+pub fn one_line(text: Str) -> Text { text.words().list().join(" ") }
+
+fn Clause.words(self) -> List<Text> { words_of("{@label} {@body}") }
+
+fn only_place(clauses: [Clause], wording: [Text]) -> Place fails HoldKind {
+  var found = List<Place>()
+  for index, clause in clauses {
+    words = clause.words()
+    for start in 0..words.size {
+      if words[start..].starts_with(wording) {
+        found.push(Place { index, start, end: start + wording.size })
+      }
+    }
+  }
+
+  if found.is_empty() { fail :wording_not_found }
+  if found.size > 1 { fail :wording_ambiguous }
+  found[0]
+}
+
+fn is_deletion(instructions: [Instruction], at: Int) -> Bool {
+  instructions.get(at)?.code == Code.delete
+}
+
+fn is_replacement(instructions: [Instruction], at: Int) -> Bool {
+  if not is_deletion(instructions, at - 1) or is_deletion(instructions, at - 2) { return false }
+  label = instructions[at].clause.label
+  label == "" or label == instructions[at - 1].clause.label
+}
+
+pub fn reworded(clauses: [Clause], instructions: [Instruction]) -> List<Clause> fails HoldKind {
+  if instructions[1..].any(instruction => instruction.code is :replace_all) { fail :unclear }
+  if instructions[0].code is :replace_all {
+    if instructions.any(instruction => instruction.code is :delete) { fail :unclear }
+    return instructions.map(instruction => instruction.clause)
+  }
+
+  var removals = List<Removal>(), additions = List<Clause>()
+  for at, instruction in instructions {
+    wording = instruction.clause
+    if instruction.code is :delete {
+      removals.push(removal_of(clauses, wording, removals))
+    } else if is_replacement(instructions, at) {
+      edit revision = removals[removals.size - 1].revision
+      revision.added = wording.body
+      for page in wording.source.pages { revision.source.pages.push_unique(page) }
+    } else {
+      additions.push(wording)
+    }
+  }
+
+  var kept = List<Clause>()
+  for index, clause in clauses {
+    kept.push(revised(clause, removals.filter(removal => removal.place.index == index)))
+  }
+
+  kept.filter(clause => clause.body != "") + additions
+}
+
+fn removal_of(clauses: [Clause], wording: Clause, earlier: [Removal]) -> Removal fails HoldKind {
+  place = only_place(clauses, wording.words())
+  if place.end <= words_of(clauses[place.index].label).size { fail :unclear }
+  for other in earlier.map(removal => removal.place) {
+    if other.index == place.index and max(other.start, place.start) < min(other.end, place.end) {
+      fail :unclear
+    }
+  }
+
+  Removal { place, revision: Revision { source: wording.source, removed: wording.body, added: "" } }
+}
+
+fn revised(clause: Clause, removals: [Removal]) -> Clause {
+  var words = clause.words(), revisions = copy clause.revisions
+  for removal in removals.sorted_by(removal => removal.place.start) {
+    for at in removal.place.start..removal.place.end { words[at] = "" }
+    words[removal.place.end - 1] = removal.revision.added
+    revisions.push(removal.revision)
+  }
+
+  Clause { ..clause, body: one_line(words[words_of(clause.label).size..].join(" ")), revisions }
+}
+
+pub table Currency | code: Str | places: Int {
+  yen              | "JPY"     | 0
+  dollar           | "USD"     | 2
+  dinar            | "KWD"     | 3
+}
+
+// Writes a count of the currency's smallest unit, as in "10.50".
+pub fn Currency.decimal(self, units: Int) -> Text {
+  scale = 10.pow(@places)
+  if scale == 1 { "{units}" } else { "{units / scale}.{(units % scale).zero_pad(@places)}" }
+}
+
+// Writes it as a message does, as in "USD10,50".
+pub fn Currency.amount(self, units: Int) -> Text {
+  "{@code}{@decimal(units).replace(".", ",")}{if @places == 0 { "," } else { "" }}"
+}
+
+// Returns the least and the most that may be drawn, by trying each drawing.
+pub fn range(units: Int, plus: Int, minus: Int) -> (Int, Int) {
+  var lowest = units, highest = units
+  while (lowest - 1) * 100 >= units * (100 - minus) { lowest -= 1 }
+  while (highest + 1) * 100 <= units * (100 + plus) { highest += 1 }
+  (lowest, highest)
+}
+
+pub data Credit {
+  currency: Currency,
+  units: Int,
+  tolerance: (Int, Int)? = none,
+  fields: Map<Text, List<Clause>> = Map(),
+}
+
+pub type Change =
+  | adjust(units: Int, source: Source)
+  | set_tolerance(plus: Int, minus: Int, clause: Clause)
+  | reword(tag: Text, instructions: List<Instruction>)
+
+fn Credit.apply(edit self, change: Change) fails HoldKind {
+  match change {
+    :adjust(units, source) => {
+      @units += units
+      if @units < 0 { fail :bad_amount }
+      added = @currency.amount(@units)
+      edit clause = (@fields.get("32B") else panic("every credit has an amount"))[0]
+      clause.revisions.push(Revision { source, removed: clause.body, added })
+      clause.body = added
+    }
+    :set_tolerance(plus, minus, clause) => {
+      @tolerance = (plus, minus)
+      @fields["39A"] = [clause]
+    }
+    :reword(tag, instructions) => @fields[tag] = reworded(@fields.get(tag) else [], instructions)
+  }
+}
+
+// Makes all of the changes, or else returns each field's reason to make none.
+pub fn Credit.amend(edit self, changes: [Change]) -> List<HoldKind> {
+  var amended = copy self, reasons = List<HoldKind>()
+  for change in changes {
+    amended.apply(change) catch reason { reasons.push(reason) }
+  }
+
+  if reasons.is_empty() { self = amended }
+  reasons
+}
