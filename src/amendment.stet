@@ -1,7 +1,7 @@
 // Reads what an amendment changes, and applies all of that or none of it.
 
 import ./clause { Clause, Revision, Source }
-import ./editing { has_one_place, reword, searchable }
+import ./editing { has_one_place, reword }
 import ./hold { Hold, quoted }
 import ./in_force { InForce, Term }
 import ./joining { Narrative }
@@ -72,7 +72,7 @@ fn read_change(field: Field, number: AmendmentNumber) -> Change fails Hold {
 
 spec fn removes_from_one_place(credit: InForce, change: Change) -> Bool {
   :reword(tag, rewording) = change else return true
-  every step in rewording.steps { has_one_place(searchable(credit.clauses(tag)), step) }
+  every step in rewording.steps { has_one_place(credit.clauses(tag), step) }
 }
 
 pub fn amend(edit credit: InForce, changes: [Change]) fails Hold {

@@ -11,25 +11,24 @@ data Cut { index: Int, start: Int, end: Int, added: Text = "", source: Source }
 
 data Plan { cuts: List<Cut> = [], additions: List<Clause> = [] }
 
-pub spec fn has_one_place(texts: [Text], step: Step) -> Bool {
+pub spec fn has_one_place(clauses: [Clause], step: Step) -> Bool {
   removed = step.removed else return true
-  any place: Place { is_only_place_of(texts, spaced(removed), place) }
+  any place: Place { is_only_place_of(clauses, removed, place) }
 }
 
 // Every removal is looked for in the clauses as they stood before the amendment, which are what
 // the bank was reading. So one step can't make another's wording appear, or stop being ambiguous.
 pub fn reword(clauses: [Clause], rewording: Rewording) -> List<Clause> fails Hold {
   claim if succeeds {
-    every step in rewording.steps { has_one_place(searchable(clauses), step) }
+    every step in rewording.steps { has_one_place(clauses, step) }
   }
 
-  texts = searchable(clauses)
   var plan = Plan {}
   for at, step in rewording.steps {
-    invariant every done in rewording.steps[..at] { has_one_place(texts, done) }
+    invariant every done in rewording.steps[..at] { has_one_place(clauses, done) }
 
     if step.removed is some(removed) {
-      place = only_place(texts, removed)
+      place = only_place(clauses, removed)
       plan.remove(clauses[place.index], place, removed, step.added)
     } else if step.added is some(added) {
       plan.additions.push(added)
@@ -40,18 +39,13 @@ pub fn reword(clauses: [Clause], rewording: Rewording) -> List<Clause> fails Hol
   make_cuts(clauses, plan.cuts) + plan.additions
 }
 
-pub fn searchable(clauses: [Clause]) -> List<Text> { clauses.map(spaced) }
-
-// The space keeps a label from running into a number, as in "2.3/3 SET".
-fn spaced(clause: Clause) -> Text { clause.label + " " + clause.body }
-
 fn body_start(clause: Clause) -> Int { clause.label.size + 1 }
 
-fn only_place(texts: [Text], removed: Clause) -> Place fails Hold {
-  claim succeeds == any place: Place { is_only_place_of(texts, spaced(removed), place) }
-  claim if succeeds { is_only_place_of(texts, spaced(removed), result) }
+fn only_place(clauses: [Clause], removed: Clause) -> Place fails Hold {
+  claim succeeds == any place: Place { is_only_place_of(clauses, removed, place) }
+  claim if succeeds { is_only_place_of(clauses, removed, result) }
 
-  match find_place(texts, spaced(removed)) {
+  match find_place(clauses, removed) {
     :one(place) => place
     :nowhere => fail hold(:wording_not_found, removed, "isn't in the terms in force")
     :doubtful(_) => fail hold(:unclear, removed, "only matches if a line break is inside a number")

@@ -1,7 +1,7 @@
 // Compares the numbers in two texts. A space or a line break between figures makes two of one.
 
 // Whether there's a digit at this position, or a mark between two digits, as in 1,500 or 3/3.
-spec fn is_number_at(text: [u8], at: Int) -> Bool {
+pub spec fn is_number_at(text: [u8], at: Int) -> Bool {
   is_digit_at(text, at)
     or (is_digit_at(text, at - 1) and is_digit_at(text, at + 1) and text[at] is '.' | ',' | '/')
 }

@@ -6,10 +6,11 @@
 // Numbers have to be the same, though, since "2 40" isn't "240". A line break leaves it open
 // whether "2\n40" is. That's enough to make a second place, but not to be the only one.
 
+import ./clause { Clause }
 import ./numbers { has_break_between_figures, have_same_numbers, may_wrap_number, numbers }
-import ./words { is_word_edge }
+import ./words { is_mid_word, is_word_edge }
 
-// The bytes start..end of one of the texts that were searched.
+// The bytes start..end of one of the clauses that were searched, as `written` has it.
 pub data Place { index: Int, start: Int, end: Int }
 
 pub type Found = nowhere | one(Place) | doubtful(Place) | several(Place, Place)
@@ -22,8 +23,8 @@ pub spec fn is_span_of(text: [u8], wording: [u8], start: Int, end: Int) -> Bool 
   0 <= start < end <= text.size
     and not text[start].is_space()
     and not text[end - 1].is_space()
-    and is_word_edge(text, start)
-    and is_word_edge(text, end)
+    and not is_mid_word(text, start)
+    and not is_mid_word(text, end)
     and squeezed(text[start..end]) == squeezed(wording)
 }
 
@@ -34,63 +35,68 @@ spec fn may_be_span_of(text: [u8], wording: [u8], start: Int, end: Int) -> Bool 
       or may_wrap_number(wording))
 }
 
-pub spec fn may_be_place_of(texts: [Text], wording: Str, place: Place) -> Bool {
-  0 <= place.index < texts.size
-    and may_be_span_of(texts[place.index].bytes, wording.bytes, place.start, place.end)
+// The space keeps a label from running into a number, as in "2.3/3 SET".
+pub spec fn written(clause: Clause) -> [u8] { clause.label.bytes + [' '] + clause.body.bytes }
+
+pub spec fn may_be_place_of(clauses: [Clause], wording: Clause, place: Place) -> Bool {
+  0 <= place.index < clauses.size
+    and may_be_span_of(written(clauses[place.index]), written(wording), place.start, place.end)
 }
 
-pub spec fn is_place_of(texts: [Text], wording: Str, place: Place) -> Bool {
-  may_be_place_of(texts, wording, place)
-    and numbers(texts[place.index].bytes[place.start..place.end]) == numbers(wording.bytes)
+pub spec fn is_place_of(clauses: [Clause], wording: Clause, place: Place) -> Bool {
+  may_be_place_of(clauses, wording, place)
+    and numbers(written(clauses[place.index])[place.start..place.end]) == numbers(written(wording))
 }
 
-pub spec fn is_only_place_of(texts: [Text], wording: Str, place: Place) -> Bool {
-  is_place_of(texts, wording, place) and every other: Place {
-    if may_be_place_of(texts, wording, other) { other == place }
+pub spec fn is_only_place_of(clauses: [Clause], wording: Clause, place: Place) -> Bool {
+  is_place_of(clauses, wording, place) and every other: Place {
+    if may_be_place_of(clauses, wording, other) { other == place }
   }
 }
 
-pub fn find_place(texts: [Text], wording: Str) -> Found {
+pub fn find_place(clauses: [Clause], wording: Clause) -> Found {
   claim if result is :nowhere {
-    every place: Place { not may_be_place_of(texts, wording, place) }
+    every place: Place { not may_be_place_of(clauses, wording, place) }
   }
 
-  claim if result is :one(place) { is_only_place_of(texts, wording, place) }
+  claim if result is :one(place) { is_only_place_of(clauses, wording, place) }
   claim if result is :doubtful(place) {
-    may_be_place_of(texts, wording, place) and not is_place_of(texts, wording, place)
+    may_be_place_of(clauses, wording, place) and not is_place_of(clauses, wording, place)
   }
 
   claim if result is :several(first, second) {
     first != second
-      and may_be_place_of(texts, wording, first)
-      and may_be_place_of(texts, wording, second)
+      and may_be_place_of(clauses, wording, first)
+      and may_be_place_of(clauses, wording, second)
   }
 
-  wanted = wording.bytes.filter(byte => not byte.is_space()).map(byte => byte.upper_ascii())
+  sought = searchable(wording)
+  wanted = sought.bytes.filter(byte => not byte.is_space()).map(byte => byte.upper_ascii())
   var found: Place? = none
-  for index, text in texts {
+  for index, clause in clauses {
     invariant if found is some(first) {
-      first.index < index and may_be_place_of(texts, wording, first)
+      first.index < index and may_be_place_of(clauses, wording, first)
     }
 
     invariant every other: Place {
-      if other.index < index and may_be_place_of(texts, wording, other) { found == other }
+      if other.index < index and may_be_place_of(clauses, wording, other) { found == other }
     }
 
+    text = searchable(clause)
     for start in 0..text.size {
       invariant if found is some(first) {
-        is_before(first, index, start) and may_be_place_of(texts, wording, first)
+        is_before(first, index, start) and may_be_place_of(clauses, wording, first)
       }
 
       invariant every other: Place {
-        if is_before(other, index, start) and may_be_place_of(texts, wording, other) {
+        if is_before(other, index, start) and may_be_place_of(clauses, wording, other) {
           found == other
         }
       }
 
       end = match_end(text, start, wanted) else continue
       if not is_word_edge(text, start) or not is_word_edge(text, end) { continue }
-      if not may_have_same_numbers(text.bytes[start..end], wording) { continue }
+      if not may_have_same_numbers(text.bytes[start..end], sought) { continue }
       place = Place { index, start, end }
       if found is some(first) { return :several(first, place) }
       found = place
@@ -98,8 +104,15 @@ pub fn find_place(texts: [Text], wording: Str) -> Found {
   }
 
   place = found else return :nowhere
-  is_sure = have_same_numbers(texts[place.index].bytes[place.start..place.end], wording)
+  text = searchable(clauses[place.index])
+  is_sure = have_same_numbers(text.bytes[place.start..place.end], sought)
   if is_sure { :one(place) } else { :doubtful(place) }
+}
+
+fn searchable(clause: Clause) -> Text {
+  claim result.bytes == written(clause)
+
+  clause.label + " " + clause.body
 }
 
 fn may_have_same_numbers(span: [u8], wording: [u8]) -> Bool {
@@ -128,7 +141,11 @@ fn match_end(text: [u8], start: Int, wanted: [u8]) -> Int? {
     if is_match(text, start, end, wanted) { result == end }
   }
 
-  if wanted.is_empty() or text[start].is_space() { return none }
+  // Most starts fail on their first byte, and leaving before the loop is faster.
+  if wanted.is_empty() or text[start].upper_ascii() != wanted[0] or text[start].is_space() {
+    return none
+  }
+
   var matched = 0
   for at in start..text.size {
     invariant 0 <= matched < wanted.size and squeezed(text[start..at]) == wanted[..matched]

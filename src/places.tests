@@ -1,9 +1,15 @@
+import ./clause { Source }
+
+fn clause_of(body: Str) -> Clause {
+  Clause { body, source: Source { amendment: none, tag: "46A", pages: [1] } }
+}
+
 // Returns the text that was found, or why there's none.
 fn found(text: Str, wording: Str) -> Text {
-  texts: List<Text> = text.split('|').map(part => Text(part))
-  match find_place(texts, wording) {
+  clauses = text.split('|').map(clause_of)
+  match find_place(clauses, clause_of(wording)) {
     :nowhere => "nowhere"
-    :one(place) => texts[place.index][place.start..place.end]
+    :one(place) => searchable(clauses[place.index])[place.start..place.end]
     :doubtful(_) => "doubtful"
     :several(_, _) => "several"
   }

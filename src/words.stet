@@ -1,5 +1,24 @@
 // What counts as a word in a bank's text.
 
+import ./numbers { is_number_at }
+
+spec fn is_letter_at(text: [u8], at: Int) -> Bool {
+  0 <= at < text.size and text[at] is 'A'..='Z' | 'a'..='z'
+}
+
+// A word is a run of letters and numbers, with any hyphens that stand between two letters.
+spec fn is_word_at(text: [u8], at: Int) -> Bool {
+  is_letter_at(text, at)
+    or is_number_at(text, at)
+    or (0 <= at < text.size and text[at] >= 128)
+    or (is_letter_at(text, at - 1) and is_letter_at(text, at + 1) and text[at] == '-')
+}
+
+// Whether the bytes on both sides of this position belong to one word.
+pub spec fn is_mid_word(text: [u8], at: Int) -> Bool {
+  is_word_at(text, at - 1) and is_word_at(text, at)
+}
+
 // Bytes outside ASCII count as letters, so that no word ends inside a character.
 pub fn is_word_byte(byte: u8) -> Bool { byte.is_letter() or byte.is_digit() or byte >= 128 }
 
@@ -18,6 +37,8 @@ fn is_in_word(text: [u8], at: Int) -> Bool {
 
 // Whether the text can be cut just before this position without cutting a word in two.
 pub fn is_word_edge(text: [u8], at: Int) -> Bool {
+  claim result == not is_mid_word(text, at)
+
   at <= 0 or not (is_in_word(text, at - 1) and is_in_word(text, at))
 }
 
