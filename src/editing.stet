@@ -1,13 +1,10 @@
 // Carries out a rewording on one field's clauses.
 
-import ./clause { Clause, Revision, Source }
+import ./clause { Clause }
+import ./cuts { Cut, make_cuts }
 import ./hold { Hold, HoldKind, quoted }
 import ./places { Place, find_place, is_only_place_of }
 import ./rewording { Rewording, Step }
-import ./words { is_word_byte, is_word_edge }
-
-// Bytes start..end of a clause's body, and what takes their place.
-data Cut { index: Int, start: Int, end: Int, added: Text = "", source: Source }
 
 data Plan { cuts: List<Cut> = [], additions: List<Clause> = [] }
 
@@ -92,50 +89,4 @@ fn replacement(clause: Clause, place: Place, removed: Clause, added: Clause) -> 
 
   // When "(3) COPIES" gives way to "(2) COPIES" inside a clause, neither has a real label.
   if removed.label.is_empty() { none } else { added.text() }
-}
-
-fn make_cuts(clauses: [Clause], cuts: [Cut]) -> List<Clause> {
-  var kept = List<Clause>()
-  for index, clause in clauses {
-    own = cuts.filter(cut => cut.index == index)
-    if own.is_empty() {
-      kept.push(clause)
-    } else if revised(clause, own.sorted_by(cut => cut.start)) is some(rest) {
-      kept.push(rest)
-    }
-  }
-
-  kept
-}
-
-// Returns none if the cuts leave nothing but punctuation.
-fn revised(clause: Clause, cuts: [Cut]) -> Clause? {
-  // Going from the last cut to the first leaves each one's positions true until its turn.
-  var body = copy clause.body
-  for cut in reverse cuts { body = splice(body[..cut.start], cut.added, body[cut.end..]) }
-  if not body.bytes.any(is_word_byte) { return none }
-
-  // "1.THREE BAGS" mustn't become "1.3 BAGS".
-  was_apart = is_word_edge(clause.text(), clause.label.size)
-  if was_apart and not is_word_edge(clause.label + body, clause.label.size) { body = " " + body }
-
-  revisions = cuts.map(cut => {
-    Revision { source: cut.source, removed: clause.body[cut.start..cut.end], added: cut.added }
-  })
-
-  Clause { ..clause, body, revisions: clause.revisions + revisions }
-}
-
-// Joins the parts, and closes the gap that a deletion leaves.
-fn splice(before: Str, added: Str, after: Str) -> Text {
-  if not added.is_empty() { return join_apart(join_apart(before, added), after) }
-  if before.is_empty() { return after.trim_start() }
-  is_gap_unneeded = after.get(0) is none | some(' ' | '\n' | ',' | '.')
-  join_apart(if is_gap_unneeded { before.trim_end() } else { before }, after)
-}
-
-// Joins two texts without making one word out of two.
-fn join_apart(left: Str, right: Str) -> Text {
-  joined = left + right
-  if is_word_edge(joined, left.size) { joined } else { left + " " + right }
 }

@@ -1,4 +1,4 @@
-import ./clause { split_clauses }
+import ./clause { Revision, Source, split_clauses }
 import ./page { Field, Line }
 
 const documents = "1. INVOICE IN 3 COPIES\n2. PACKING LIST IN 2\nCOPIES, SIGNED.\n3. WEIGHT NOTE."
