@@ -1,16 +1,118 @@
 // Carries out a rewording on one field's clauses.
 
-import ./clause { Clause }
-import ./cuts { Cut, make_cuts }
+part proofs/editing
+
+import ./clause { Clause, Source }
+import ./cuts { Cut, are_left, is_inside, make_cuts, overlap }
 import ./hold { Hold, HoldKind, quoted }
 import ./places { Place, find_place, is_only_place_of }
 import ./rewording { Rewording, Step }
 
-data Plan { cuts: List<Cut> = [], additions: List<Clause> = [] }
+// What one step comes to: a cut in a clause, a clause for the end of the field, or both.
+data Edit { cut: Cut? = none, addition: Clause? = none }
 
 pub spec fn has_one_place(clauses: [Clause], step: Step) -> Bool {
   removed = step.removed else return true
   any place: Place { is_only_place_of(clauses, removed, place) }
+}
+
+spec fn removes_at(clauses: [Clause], step: Step, place: Place) -> Bool {
+  step.removed is some(removed) and is_only_place_of(clauses, removed, place)
+}
+
+spec fn removes_only_label(clauses: [Clause], step: Step) -> Bool {
+  any place: Place {
+    removes_at(clauses, step, place) and place.end <= clauses[place.index].label.size + 1
+  }
+}
+
+spec fn remove_same_words(clauses: [Clause], first: Step, second: Step) -> Bool {
+  any one: Place {
+    removes_at(clauses, first, one) and any other: Place {
+      removes_at(clauses, second, other)
+        and one.index == other.index
+        and max(one.start, other.start) < min(one.end, other.end)
+    }
+  }
+}
+
+// Whether each removal is in one place, takes more than a label, and overlaps no other.
+pub spec fn can_reword(clauses: [Clause], steps: [Step]) -> Bool {
+  every at, step in steps {
+    has_one_place(clauses, step)
+      and not removes_only_label(clauses, step)
+      and every earlier in 0..at { not remove_same_words(clauses, steps[earlier], step) }
+  }
+}
+
+// Whether the cut is the part of the place that's in the clause's body.
+spec fn is_cut_at(clause: Clause, place: Place, cut: Cut) -> Bool {
+  offset = clause.label.size + 1
+  cut.index == place.index
+    and cut.start == max(place.start, offset) - offset
+    and cut.end == place.end - offset
+}
+
+// What an addition puts in a removal's place, or none if it's a clause of its own.
+spec fn in_place(clause: Clause, place: Place, removed: Clause, added: Clause) -> [u8]? {
+  is_from_label = place.start <= clause.label.size
+  if added.label == "" or (is_from_label and added.number == clause.number) {
+    return added.body.bytes
+  }
+
+  if is_from_label or removed.label == "" { none } else { added.label.bytes + added.body.bytes }
+}
+
+// A replacement's source has the pages of both the removal and the addition.
+spec fn is_joint_source(removed: Source, added: Source, source: Source) -> Bool {
+  (source.amendment, source.tag) == (removed.amendment, removed.tag)
+    and source.pages == (removed.pages + added.pages).deduped()
+}
+
+spec fn is_edit_at(clause: Clause, place: Place, step: Step, planned: Edit) -> Bool {
+  (some(removed), some(cut)) = (step.removed, planned.cut) else return false
+  if not is_cut_at(clause, place, cut) { return false }
+  if step.added is some(added) and in_place(clause, place, removed, added) is some(text) {
+    return cut.added.bytes == text
+      and is_joint_source(removed.source, added.source, cut.source)
+      and planned.addition is none
+  }
+
+  cut.added == "" and cut.source == removed.source and planned.addition == step.added
+}
+
+spec fn is_edit_for(clauses: [Clause], step: Step, planned: Edit) -> Bool {
+  if step.removed is none {
+    return planned.cut is none and planned.addition == step.added
+  }
+
+  any place: Place {
+    removes_at(clauses, step, place) and is_edit_at(clauses[place.index], place, step, planned)
+  }
+}
+
+spec fn are_edits_for(clauses: [Clause], steps: [Step], edits: [Edit]) -> Bool {
+  edits.size == steps.size and every at, step in steps { is_edit_for(clauses, step, edits[at]) }
+}
+
+// Whether `after` is what the cuts leave of the clauses, followed by the additions.
+spec fn is_edited(clauses: [Clause], edits: [Edit], after: [Clause]) -> Bool {
+  additions = edits.filter_map(each => each.addition)
+  kept = after.size - additions.size
+  kept >= 0
+    and are_left(clauses, edits.filter_map(each => each.cut), after[..kept])
+    and after[kept..] == additions
+}
+
+pub spec fn is_reworded(clauses: [Clause], rewording: Rewording, after: [Clause]) -> Bool {
+  any edits: List<Edit> {
+    are_edits_for(clauses, rewording.steps, edits)
+      and if rewording.replaces_all {
+        after == edits.filter_map(each => each.addition)
+      } else {
+        is_edited(clauses, edits, after)
+      }
+  }
 }
 
 // Every removal is looked for in the clauses as they stood before the amendment, which are what
@@ -20,20 +122,79 @@ pub fn reword(clauses: [Clause], rewording: Rewording) -> List<Clause> fails Hol
     every step in rewording.steps { has_one_place(clauses, step) }
   }
 
-  var plan = Plan {}
-  for at, step in rewording.steps {
-    invariant every done in rewording.steps[..at] { has_one_place(clauses, done) }
+  claim succeeds == can_reword(clauses, rewording.steps)
+  claim if succeeds { is_reworded(clauses, rewording, result) }
 
-    if step.removed is some(removed) {
-      place = only_place(clauses, removed)
-      plan.remove(clauses[place.index], place, removed, step.added)
-    } else if step.added is some(added) {
-      plan.additions.push(added)
-    }
+  edits = plan(clauses, rewording.steps)
+  additions = edits.filter_map(each => each.addition)
+  if rewording.replaces_all { return additions }
+  make_cuts(clauses, edits.filter_map(each => each.cut)) + additions
+}
+
+spec fn cuts_overlap(first: Edit, second: Edit) -> Bool {
+  first.cut is some(one) and second.cut is some(other) and overlap(one, other)
+}
+
+spec fn can_be_made(clauses: [Clause], edits: [Edit]) -> Bool {
+  every at, planned in edits {
+    (if planned.cut is some(cut) { is_inside(cut, clauses) })
+      and every earlier in 0..at { not cuts_overlap(edits[earlier], planned) }
+  }
+}
+
+fn plan(clauses: [Clause], steps: [Step]) -> List<Edit> fails Hold {
+  claim succeeds == can_reword(clauses, steps)
+  claim if succeeds {
+    are_edits_for(clauses, steps, result) and can_be_made(clauses, result)
   }
 
-  if rewording.replaces_all { return plan.additions }
-  make_cuts(clauses, plan.cuts) + plan.additions
+  var edits = List<Edit>()
+  for at, step in steps {
+    invariant can_reword(clauses, steps[..at])
+    invariant are_edits_for(clauses, steps[..at], edits) and can_be_made(clauses, edits)
+
+    planned = edit_for(clauses, step)
+    prove every earlier in 0..at {
+      cuts_overlap(edits[earlier], planned) == remove_same_words(clauses, steps[earlier], step)
+    } by {
+      overlap_is_of_places(clauses, steps[earlier], step, edits[earlier], planned)
+    }
+
+    if step.removed is some(removed) and edits.any(earlier => is_overlap(earlier, planned)) {
+      fail hold(:unclear, removed, "overlaps other wording that it removes")
+    }
+
+    edits.push(planned)
+  }
+
+  edits
+}
+
+fn is_overlap(first: Edit, second: Edit) -> Bool {
+  (some(one), some(other)) = (first.cut, second.cut) else return false
+  one.index == other.index and one.start < other.end and other.start < one.end
+}
+
+fn edit_for(clauses: [Clause], step: Step) -> Edit fails Hold {
+  claim succeeds == (has_one_place(clauses, step) and not removes_only_label(clauses, step))
+  claim if succeeds { is_edit_for(clauses, step, result) }
+  claim if succeeds and result.cut is some(cut) { is_inside(cut, clauses) }
+
+  removed = step.removed else return Edit { addition: step.added }
+  place = only_place(clauses, removed)
+  clause = clauses[place.index]
+
+  // A label helps to identify the place, but stays for as long as its clause does.
+  start = max(place.start - body_start(clause), 0)
+  end = place.end - body_start(clause)
+  if end <= 0 { fail hold(:unclear, removed, "is only a clause's label") }
+
+  var cut = Cut { index: place.index, start, end, source: removed.source }
+  added = step.added else return Edit { cut }
+  cut.added = replacement(clause, place, removed, added) else return Edit { cut, addition: added }
+  cut.source.pages.extend(added.source.pages)
+  cut.source.pages.dedup()
+  Edit { cut }
 }
 
 fn body_start(clause: Clause) -> Int { clause.label.size + 1 }
@@ -53,30 +214,6 @@ fn only_place(clauses: [Clause], removed: Clause) -> Place fails Hold {
 fn hold(kind: HoldKind, removed: Clause, problem: Str) -> Hold {
   reason = "field {removed.source.tag} removes {quoted(removed.text())}, which {problem}"
   Hold { kind, reason }
-}
-
-fn Plan.remove(edit self, clause: Clause, place: Place, removed: Clause, addition: Clause?)
-    fails Hold {
-  // A label helps to identify the place, but stays for as long as its clause does.
-  start = max(place.start - body_start(clause), 0)
-  end = place.end - body_start(clause)
-  if end <= 0 { fail hold(:unclear, removed, "is only a clause's label") }
-  if @cuts.any(other => other.index == place.index and start < other.end and other.start < end) {
-    fail hold(:unclear, removed, "overlaps other wording that it removes")
-  }
-
-  var cut = Cut { index: place.index, start, end, source: removed.source }
-  if addition is some(added) {
-    if replacement(clause, place, removed, added) is some(text) {
-      cut.added = text
-      cut.source.pages.extend(added.source.pages)
-      cut.source.pages.dedup()
-    } else {
-      @additions.push(added)
-    }
-  }
-
-  @cuts.push(cut)
 }
 
 // Returns the text to put in the removed wording's place, or none if `added` is a clause of its
