@@ -1,11 +1,11 @@
 // Reads what an amendment changes, and applies all of that or none of it.
 
 import ./clause { Clause, Revision, Source }
-import ./editing { has_one_place, reword }
+import ./editing { can_reword, has_one_place, is_reworded, reword }
 import ./hold { Hold, quoted }
 import ./in_force { InForce, Term }
 import ./joining { Narrative }
-import ./money { Direction, Money }
+import ./money { Direction, Money, states }
 import ./page { AmendmentNumber, Field }
 import ./rewording { Rewording }
 import ./tags { displaces, position_of }
@@ -72,7 +72,63 @@ fn read_change(field: Field, number: AmendmentNumber) -> Change fails Hold {
 
 spec fn removes_from_one_place(credit: InForce, change: Change) -> Bool {
   :reword(tag, rewording) = change else return true
-  every step in rewording.steps { has_one_place(credit.clauses(tag), step) }
+  every step in rewording.steps { has_one_place(credit.field(tag), step) }
+}
+
+pub spec fn signed(direction: Direction, units: Int) -> Int {
+  if direction is :increase { units } else { -units }
+}
+
+pub spec fn can_make(credit: InForce, change: Change) -> Bool {
+  match change {
+    :set(_) => true
+    :adjust(direction, money, _) => any amount: Money {
+      credit.has_amount(amount)
+        and money.currency == amount.currency
+        and 0 <= amount.units + signed(direction, money.units) < 1_000_000_000_000_000_000
+    }
+    :reword(tag, rewording) => can_reword(credit.field(tag), rewording.steps)
+  }
+}
+
+// Whether the amount has moved by exactly `units`, with a revision that says who moved it.
+spec fn is_adjusted(credit: InForce, units: Int, source: Source, after: Clause) -> Bool {
+  before = credit.field("32B").first() else return false
+  revision = after.revisions.last() else return false
+  (after.label, after.number, after.source) == (before.label, before.number, before.source)
+    and after.revisions == before.revisions + [revision]
+    and (revision.source, revision.removed, revision.added) == (source, before.body, after.body)
+    and any amount: Money {
+      credit.has_amount(amount) and any adjusted: Money {
+        states(after.body.bytes.trim(), adjusted)
+          and adjusted.currency == amount.currency
+          and adjusted.units == amount.units + units
+      }
+    }
+}
+
+// Whether this is the field that the change gives.
+spec fn is_changed(credit: InForce, change: Change, term: Term) -> Bool {
+  term.tag == change.tag() and match change {
+    :set(given) => term == given
+    :adjust(direction, money, source) => {
+      term.clauses is [clause]
+        and is_adjusted(credit, signed(direction, money.units), source, clause)
+    }
+    :reword(tag, rewording) => is_reworded(credit.field(tag), rewording, term.clauses)
+  }
+}
+
+spec fn untouched(credit: InForce, changes: [Change]) -> [Term] {
+  credit.terms.filter(term => not changes.any(change => displaces(change.tag(), term.tag)))
+}
+
+// Whether `after` has just the fields that no change displaces, and one for each change.
+pub spec fn is_amended(before: InForce, changes: [Change], after: InForce) -> Bool {
+  kept = untouched(before, changes)
+  after.terms.size == kept.size + changes.size
+    and after.terms[..kept.size] == kept
+    and every at, change in changes { is_changed(before, change, after.terms[kept.size + at]) }
 }
 
 pub fn amend(edit credit: InForce, changes: [Change]) fails Hold {
@@ -80,6 +136,8 @@ pub fn amend(edit credit: InForce, changes: [Change]) fails Hold {
     every change in changes { removes_from_one_place(old credit, change) }
   }
 
+  claim succeeds == every change in changes { can_make(old credit, change) }
+  claim if succeeds { is_amended(old credit, changes, credit) }
   claim if fails { identical(credit, old credit) }
 
   // A field is never lost unless the amendment gives one in its place.
@@ -91,7 +149,9 @@ pub fn amend(edit credit: InForce, changes: [Change]) fails Hold {
   var terms = List<Term>()
   for at, change in changes {
     invariant terms.size == at and every done in 0..at {
-      terms[done].tag == changes[done].tag() and removes_from_one_place(credit, changes[done])
+      can_make(credit, changes[done])
+        and is_changed(credit, changes[done], terms[done])
+        and removes_from_one_place(credit, changes[done])
     }
 
     terms.push(changed_term(credit, change))
@@ -102,8 +162,9 @@ pub fn amend(edit credit: InForce, changes: [Change]) fails Hold {
 }
 
 fn changed_term(credit: InForce, change: Change) -> Term fails Hold {
+  claim succeeds == can_make(credit, change)
   claim if succeeds {
-    result.tag == change.tag() and removes_from_one_place(credit, change)
+    is_changed(credit, change, result) and removes_from_one_place(credit, change)
   }
 
   match change {
@@ -115,6 +176,11 @@ fn changed_term(credit: InForce, change: Change) -> Term fails Hold {
 
 fn adjusted_amount(credit: InForce, direction: Direction, change: Money, source: Source) -> Term
     fails Hold {
+  claim succeeds == can_make(credit, :adjust(direction, change, source))
+  claim if succeeds {
+    is_changed(credit, :adjust(direction, change, source), result)
+  }
+
   amount = Money.read(credit.text("32B") else "")
     else fail Hold { kind: :bad_amount, reason: "the credit's own amount can't be interpreted" }
   adjusted = amount.adjusted(direction, change) else fail Hold {

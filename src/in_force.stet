@@ -2,6 +2,7 @@
 
 import ./clause { Clause, Source, split_clauses }
 import ./joining { Narrative }
+import ./money { Money, states }
 import ./page { AmendmentNumber, Field }
 
 // A field that isn't a narrative has one clause, or none if it's empty.
@@ -26,7 +27,18 @@ pub fn InForce.issued(fields: [Field]) -> InForce {
   InForce { terms: fields.map(field => Term.of(field, none)) }
 }
 
+// The clauses of the first field with this tag.
+pub spec fn InForce.field(self, tag: Str) -> [Clause] {
+  @terms.filter(term => term.tag == tag).first()?.clauses else []
+}
+
+pub spec fn InForce.has_amount(self, amount: Money) -> Bool {
+  @field("32B").first() is some(clause) and states(clause.body.bytes.trim(), amount)
+}
+
 pub fn InForce.clauses(self, tag: Str) -> [Clause] {
+  claim result == @field(tag)
+
   at = @terms.find_where(term => term.tag == tag) else return []
   @terms[at].clauses
 }

@@ -1,5 +1,7 @@
 // What the tags of a credit's fields mean.
 
+part proofs/tags
+
 // In the order that a credit has them. A final "a" stands for the options A, B and D, which are
 // different ways to name a bank.
 const known_tags: List<(Text, Text)> = [
@@ -48,6 +50,14 @@ const known_tags: List<(Text, Text)> = [
 
 // Returns the tag's position in a credit, or none if it's unknown.
 pub fn position_of(tag: Str) -> Int? {
+  claim if result is some(at) {
+    0 <= at < known_tags.size
+      and (known_tags[at].0 == tag
+        or (known_tags[at].0.ends_with("a")
+          and tag.size == 3
+          and tag.bytes[..2] == known_tags[at].0.bytes[..2]))
+  }
+
   known_tags.find_where(known => {
     known.0 == tag
       or (known.0.ends_with("a")
@@ -58,9 +68,19 @@ pub fn position_of(tag: Str) -> Int? {
 
 pub fn name_of(tag: Str) -> Str? { known_tags[try position_of(tag)].1 }
 
+spec fn stands_alone(tag: Str) -> Bool {
+  tag is "31D" | "32B" | "45A" | "46A" | "47A" | "49G" | "49H"
+}
+
 // Whether an amendment's field takes the place of one in force. Besides its own tag, that's any
 // which SWIFT doesn't allow in a credit beside it.
 pub fn displaces(tag: Str, earlier: Str) -> Bool {
+  claim if tag == earlier { result }
+
+  // The expiry, the amount and the clauses are never lost to some other field.
+  claim if result and stands_alone(earlier) { tag == earlier }
+
+  proof name_is_its_own(tag, earlier)
   if tag == earlier or (name_of(tag) is not none and name_of(tag) == name_of(earlier)) {
     return true
   }

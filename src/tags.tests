@@ -3,8 +3,17 @@ expect name_of("42C") == "Drafts at" and name_of("42D") == "Drawee"
 expect name_of(each("79", "41", "41Z")) is none
 
 test "a field displaces its own options and its alternatives" {
-  (first, second) =
-    each(("44E", "44E"), ("41A", "41D"), ("71B", "71D"), ("44C", "44D"), ("42C", "42P"))
+  (first, second) = each(
+    ("44E", "44E"),
+    ("41A", "41D"),
+    ("71B", "71D"),
+    ("44C", "44D"),
+    ("42C", "42P"),
+    ("39A", "39B"),
+    ("42M", "42P"),
+    ("42M", "42A"),
+    ("40A", "40B"),
+  )
   expect displaces(first, second) and displaces(second, first)
 }
 
