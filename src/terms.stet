@@ -1,8 +1,8 @@
 // The terms now in force, and what became of each amendment.
 
 import json { Json }
-import ./amendment { amend, read_changes }
-import ./clause { Revision, Source }
+import ./amendment { amend, can_make, is_amended, read_changes }
+import ./clause { Clause, Revision, Source }
 import ./correspondence { Correspondence }
 import ./counts { Counts, read_counts }
 import ./hold { Hold, HoldKind }
@@ -45,14 +45,81 @@ pub data Outcome {
 
 pub data Quotation { tag: Text, text: Text }
 
-pub fn Terms.read(messages: [Text]) -> Terms fails Refusal {
-  correspondence = Correspondence.read(messages)
-  var credit = correspondence.issued(), amendments = List<Outcome>()
-  last = correspondence.pages.filter_map(page => page.heading.amendment).max() else 0
-  for number in 1..=last {
-    pages = correspondence.pages.filter(page => page.heading.amendment == number)
-    amendments.push(consider(edit credit, number, pages))
+// Whether an amendment's pages can be joined and read, and each of its changes can be made.
+spec fn can_apply(credit: InForce, number: AmendmentNumber, pages: [Page]) -> Bool {
+  not pages.is_empty()
+    and join_pages(pages) returns fields
+    and read_changes(fields, number) returns changes
+    and every change in changes { can_make(credit, change) }
+}
+
+// Whether the amendment is applied just if it can be, and the outcome says which.
+spec fn is_outcome(before: InForce, pages: [Page], outcome: Outcome, after: InForce) -> Bool {
+  if outcome.hold is not none {
+    return not can_apply(before, outcome.number, pages) and identical(after, before)
   }
+
+  can_apply(before, outcome.number, pages)
+    and is_complete(pages)
+    and join_pages(pages) returns fields
+    and read_changes(fields, outcome.number) returns changes
+    and is_amended(before, changes, after)
+}
+
+// Whether amendments 1, 2 and so on have these outcomes, and take the credit from `issued` to
+// `now`.
+spec fn leads_to(issued: InForce, pages: [Page], outcomes: [Outcome], now: InForce) -> Bool {
+  decreases outcomes.size
+
+  last = outcomes.last() else return identical(now, issued)
+  last.number == outcomes.size and any before: InForce {
+    leads_to(issued, pages, outcomes[..outcomes.size - 1], before)
+      and is_outcome(before, pages.filter(page => page.heading.amendment == last.number), last, now)
+  }
+}
+
+spec fn reports_each_amendment(outcomes: [Outcome], pages: [Page]) -> Bool {
+  (every page in pages { (page.heading.amendment else 0) <= outcomes.size })
+    and (outcomes.is_empty() or any page in pages { page.heading.amendment == outcomes.size })
+}
+
+spec fn shows_clause(shown: CurrentClause, clause: Clause) -> Bool {
+  shown.text.bytes == clause.label.bytes + clause.body.bytes
+    and (shown.number, shown.source) == (clause.number, clause.source)
+    and shown.revisions == clause.revisions
+}
+
+spec fn shows_term(field: CurrentField, term: Term) -> Bool {
+  field.tag == term.tag
+    and field.clauses.size == term.clauses.size
+    and every at, clause in term.clauses { shows_clause(field.clauses[at], clause) }
+}
+
+// Whether the terms have each of the credit's fields once, and no others.
+spec fn shows(terms: Terms, credit: InForce) -> Bool {
+  any in_order: List<Term> {
+    is_permutation(in_order, credit.terms)
+      and terms.fields.size == in_order.size
+      and every at, term in in_order { shows_term(terms.fields[at], term) }
+  }
+}
+
+pub fn Terms.read(messages: [Text]) -> Terms fails Refusal {
+  // No amendment that can be read stops the terms from being given.
+  claim succeeds == (Correspondence.read(messages) returns sorted and sorted.issued() returns _)
+
+  // The terms are what the applied amendments leave of the credit.
+  claim if succeeds
+      and Correspondence.read(messages) returns sorted
+      and sorted.issued() returns issued {
+    reports_each_amendment(result.amendments, sorted.pages) and any now: InForce {
+      leads_to(issued, sorted.pages, result.amendments, now) and shows(result, now)
+    }
+  }
+
+  correspondence = Correspondence.read(messages)
+  var credit = correspondence.issued()
+  amendments = consider_all(edit credit, correspondence.pages)
 
   // Fields with unknown tags go last.
   in_order = credit.terms.sorted_by(term => position_of(term.tag) else Int.max_value())
@@ -64,10 +131,27 @@ pub fn Terms.read(messages: [Text]) -> Terms fails Refusal {
   }
 }
 
+fn consider_all(edit credit: InForce, pages: [Page]) -> List<Outcome> {
+  claim leads_to(old credit, pages, result, credit) and reports_each_amendment(result, pages)
+
+  var outcomes = List<Outcome>()
+  last = pages.filter_map(page => page.heading.amendment).max() else 0
+  for earlier in 0..last {
+    invariant outcomes.size == earlier and leads_to(old credit, pages, outcomes, credit)
+
+    number = earlier + 1
+    own = pages.filter(page => page.heading.amendment == number)
+    outcomes.push(consider(edit credit, number, own))
+  }
+
+  outcomes
+}
+
 // Applies one amendment's pages, or holds them back.
 fn consider(edit credit: InForce, number: AmendmentNumber, pages: [Page]) -> Outcome {
   claim if result.hold is not none { identical(credit, old credit) }
   claim if result.hold is none { not pages.is_empty() and is_complete(pages) }
+  claim result.number == number and is_outcome(old credit, pages, result, credit)
 
   if pages.is_empty() {
     return Outcome { number, hold: Hold { kind: :not_received, reason: "it hasn't been received" } }
@@ -87,6 +171,8 @@ fn consider(edit credit: InForce, number: AmendmentNumber, pages: [Page]) -> Out
 }
 
 fn describe(term: Term) -> CurrentField {
+  claim shows_term(result, term)
+
   is_documents = term.tag == Narrative.documents.credit_tag
   clauses = term.clauses.map(clause => CurrentClause {
     number: clause.number,
