@@ -1,14 +1,21 @@
 // A credit's fields as they now stand.
 
-import ./clause { Clause, Source, split_clauses }
-import ./joining { Narrative }
+import ./clause { Clause, Source, are_from, split_clauses }
+import ./joining { Narrative, credit_tag }
 import ./money { Money, states }
 import ./page { AmendmentNumber, Field }
 
 // A field that isn't a narrative has one clause, or none if it's empty.
 pub data Term { tag: Text, clauses: List<Clause> }
 
+// Whether the term is the field, word for word, under the tag that it has in a credit.
+pub spec fn Term.is_from(self, field: Field, amendment: AmendmentNumber?) -> Bool {
+  @tag == credit_tag(field.tag) and are_from(@clauses, field.lines, amendment, field.tag)
+}
+
 pub fn Term.of(field: Field, amendment: AmendmentNumber?) -> Term {
+  claim result.is_from(field, amendment)
+
   if Narrative.of_tag(field.tag) is some(narrative) {
     return Term {
       tag: narrative.credit_tag,
@@ -24,6 +31,9 @@ pub fn Term.of(field: Field, amendment: AmendmentNumber?) -> Term {
 pub data InForce { terms: List<Term> }
 
 pub fn InForce.issued(fields: [Field]) -> InForce {
+  claim result.terms.size == fields.size
+  claim every at, field in fields { result.terms[at].is_from(field, none) }
+
   InForce { terms: fields.map(field => Term.of(field, none)) }
 }
 

@@ -11,7 +11,26 @@ pub table Narrative         | credit_tag: Str | amendment_tag: Str {
   bank_payment_terms        | "49H"           | "49N"
 }
 
+// The tag that a field has in the terms in force.
+pub spec fn credit_tag(tag: Str) -> Str {
+  match tag {
+    "45B" => "45A"
+    "46B" => "46A"
+    "47B" => "47A"
+    "49M" => "49G"
+    "49N" => "49H"
+    else => tag
+  }
+}
+
+pub spec fn holds_clauses(tag: Str) -> Bool {
+  credit_tag(tag) is "45A" | "46A" | "47A" | "49G" | "49H"
+}
+
 pub fn Narrative.of_tag(tag: Str) -> Narrative? {
+  claim (result is not none) == holds_clauses(tag)
+  claim if result is some(narrative) { narrative.credit_tag == credit_tag(tag) }
+
   try Narrative.all.first_where(each => each.credit_tag == tag or each.amendment_tag == tag)
 }
 

@@ -19,12 +19,24 @@ pub data Page { heading: Heading, fields: List<Field> }
 // These say where a page belongs, so every page repeats them.
 pub fn is_heading_tag(tag: Str) -> Bool { tag is "27" | "20" | "21" | "23" | "26E" | "30" }
 
-pub fn join_lines(lines: [Line]) -> Text { lines.map(line => line.text).join("\n") }
+pub spec fn text_of(lines: [Line]) -> [u8] { lines.map(line => line.text).join("\n") }
+
+pub fn join_lines(lines: [Line]) -> Text {
+  claim result.bytes == text_of(lines)
+
+  lines.map(line => line.text).join("\n")
+}
 
 pub fn Field.text(self) -> Text { join_lines(@lines) }
 
 // Reads a message with or without its envelope of {1:…}{2:…}{4:…-} blocks.
 pub fn read_page(message: Str) -> Page fails Refusal {
+  claim if succeeds {
+    1 <= result.heading.page <= result.heading.page_count and every field in result.fields {
+      every line in field.lines { line.page == result.heading.page }
+    }
+  }
+
   (message_type, body) = open_envelope(message.trim_prefix("\u{FEFF}").trim())
   var fields = read_fields(body)
   heading = read_heading(fields, message_type)
