@@ -1,6 +1,6 @@
 // Rejoins the pages of one credit or one amendment.
 
-import ./page { Field, Page, is_heading_tag }
+import ./page { Field, Line, Page, is_heading_tag }
 
 // The fields that hold clauses. Only these may continue from one page to the next.
 pub table Narrative         | credit_tag: Str | amendment_tag: Str {
@@ -57,35 +57,93 @@ pub spec fn is_complete(pages: [Page]) -> Bool {
   }
 }
 
+// Whether they all give one total, and any two with the same number are the same.
+spec fn agree(pages: [Page]) -> Bool {
+  every page in pages {
+    page.heading.page_count >= 1 and every other in pages {
+      page.heading.page_count == other.heading.page_count
+        and (page.heading.page != other.heading.page or page == other)
+    }
+  }
+}
+
+// Whether `ordered` is the pages from first to last, with each one once.
+spec fn is_page_order(pages: [Page], ordered: [Page]) -> Bool {
+  (every at, page in ordered { page.heading.page == at + 1 and pages.has(page) })
+    and every page in pages {
+      if 1 <= page.heading.page <= page.heading.page_count { ordered.has(page) }
+    }
+}
+
+spec fn below_heading(page: Page) -> List<Field> {
+  page.fields.filter(field => field.tag is not "20" | "21" | "23" | "26E" | "27" | "30")
+}
+
+spec fn lines_under(tag: Str, parts: [Field]) -> [Line] {
+  parts.filter(part => credit_tag(part.tag) == credit_tag(tag)).flat_map(part => part.lines)
+}
+
+// Whether there's one field for each tag, with all the lines that the parts have under it, in
+// order.
+spec fn is_joined(parts: [Field], joined: [Field]) -> Bool {
+  (every part in parts {
+    any field in joined { credit_tag(field.tag) == credit_tag(part.tag) }
+  })
+    and every at, field in joined {
+      field.lines == lines_under(field.tag, parts)
+        and (any part in parts { part.tag == field.tag })
+        and every earlier in 0..at { credit_tag(joined[earlier].tag) != credit_tag(field.tag) }
+    }
+}
+
 // Returns the fields of all the pages, apart from their headings. The pages may be in any order,
 // and a page may have been sent more than once.
 pub fn join_pages(pages: [Page]) -> List<Field> fails PageProblem {
   require not pages.is_empty()
 
   claim if succeeds { is_complete(pages) }
-
-  var joined = List<Field>()
-  for page in in_page_order(pages) {
-    for field in page.fields {
-      if not is_heading_tag(field.tag) { join_field(edit joined, field) }
+  claim if is_complete(pages) and agree(pages) { succeeds or fails :repeated(_) }
+  claim if succeeds {
+    any ordered: List<Page> {
+      is_page_order(pages, ordered)
+        and is_joined(ordered.flat_map(page => below_heading(page)), result)
     }
+  }
+
+  ordered = in_page_order(pages)
+  parts = ordered.flat_map(page => page.fields.filter(field => not is_heading_tag(field.tag)))
+  var joined = List<Field>()
+  for at, part in parts {
+    invariant is_joined(parts[..at], joined)
+
+    join_field(edit joined, part)
   }
 
   joined
 }
 
 fn in_page_order(pages: [Page]) -> List<Page> fails PageProblem {
-  claim if succeeds { is_complete(pages) }
+  claim if succeeds { is_complete(pages) and is_page_order(pages, result) }
+  claim if not pages.is_empty() and is_complete(pages) and agree(pages) { succeeds }
 
   var page_count = 1
   for at, page in pages {
     invariant every done in pages[..at] { done.heading.page_count <= page_count }
+
+    invariant page_count == 1 or any done in pages { done.heading.page_count == page_count }
 
     page_count = max(page_count, page.heading.page_count)
   }
 
   var ordered = List<Page>()
   for before in 0..page_count {
+    invariant ordered.size == before
+      and every at, done in ordered { done.heading.page == at + 1 and pages.has(done) }
+
+    invariant every each in pages {
+      if 1 <= each.heading.page <= before { ordered[each.heading.page - 1] == each }
+    }
+
     number = before + 1
     page =
       pages.first_where(each => each.heading.page == number) else fail :missing(number, page_count)
