@@ -4,9 +4,9 @@ import ./clause { Clause, Revision, Source }
 import ./editing { can_reword, has_one_place, is_reworded, reword }
 import ./hold { Hold, quoted }
 import ./in_force { InForce, Term }
-import ./joining { Narrative }
+import ./joining { Narrative, credit_tag, holds_clauses }
 import ./money { Direction, Money, states }
-import ./page { AmendmentNumber, Field }
+import ./page { AmendmentNumber, Field, text_of }
 import ./rewording { Rewording }
 import ./tags { displaces, position_of }
 
@@ -29,7 +29,40 @@ pub fn is_remark_tag(tag: Str) -> Bool { tag is "71N" | "72" | "72Z" }
 // These repeat which credit is meant, or say why the message was sent.
 fn is_reference_tag(tag: Str) -> Bool { tag is "22A" | "31C" | "50B" | "52A" | "52D" }
 
+spec fn changes_terms(field: Field) -> Bool {
+  field.tag is not "22A" | "31C" | "50B" | "52A" | "52D" | "71N" | "72" | "72Z"
+}
+
+// Whether the change is the kind that the field's tag calls for, with the field as its source.
+spec fn is_change_for(field: Field, number: AmendmentNumber, change: Change) -> Bool {
+  match change {
+    :set(term) => {
+      field.tag is not "32B" | "33B"
+        and not holds_clauses(field.tag)
+        and term.is_from(field, number)
+    }
+    :adjust(direction, money, source) => {
+      field.tag == (if direction is :increase { "32B" } else { "33B" })
+        and states(text_of(field.lines).trim(), money)
+        and source.names(number, field.tag, field.lines)
+    }
+    :reword(tag, rewording) => {
+      holds_clauses(field.tag) and tag == credit_tag(field.tag) and rewording.is_from(field, number)
+    }
+  }
+}
+
+// Whether each field, apart from remarks and references, has its own change.
+pub spec fn are_changes_for(fields: [Field], number: AmendmentNumber, changes: [Change]) -> Bool {
+  changing = fields.filter(field => changes_terms(field))
+  changes.size == changing.size
+    and every at, field in changing { is_change_for(field, number, changes[at]) }
+}
+
 pub fn read_changes(fields: [Field], number: AmendmentNumber) -> List<Change> fails Hold {
+  claim if succeeds { are_changes_for(fields, number, result) }
+  claim if succeeds { fields.count(field => field.tag is "32B" | "33B") <= 1 }
+
   changing =
     fields.filter(field => not is_remark_tag(field.tag) and not is_reference_tag(field.tag))
   if changing.count(field => field.tag is "32B" | "33B") > 1 {
@@ -40,6 +73,8 @@ pub fn read_changes(fields: [Field], number: AmendmentNumber) -> List<Change> fa
 }
 
 fn read_change(field: Field, number: AmendmentNumber) -> Change fails Hold {
+  claim if succeeds { is_change_for(field, number, result) }
+
   if field.tag == "23S" {
     fail Hold { kind: :cancellation, reason: "it asks to cancel the credit" }
   }

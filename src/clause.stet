@@ -67,6 +67,9 @@ pub spec fn are_from(
 // Text that comes before the first label, or has no labels at all, is one clause.
 pub fn split_clauses(lines: [Line], amendment: AmendmentNumber?, tag: Str) -> List<Clause> {
   claim are_from(result, lines, amendment, tag)
+  claim every clause in result {
+    clause.source.amendment == amendment and clause.source.tag == tag
+  }
 
   labels = clause_labels(lines.map(line => line.text[..]))
   var clauses = List<Clause>(), start = 0

@@ -10,6 +10,15 @@ pub data Correspondence { credit_number: Text, pages: List<Page> }
 // One bad message refuses them all, since it may be an amendment, and terms without it would pass
 // for current.
 pub fn Correspondence.read(messages: [Text]) -> Correspondence fails Refusal {
+  // No message is passed over, and none is about another credit.
+  claim if succeeds {
+    result.pages.size == messages.size and every at, page in result.pages {
+      read_page(messages[at]) returns own
+        and own == page
+        and page.heading.credit_number == result.credit_number
+    }
+  }
+
   var pages = List<Page>()
   for at, message in messages {
     pages.push(read_page(message) catch refusal { fail Refusal { ..refusal, message: at } })
@@ -31,6 +40,13 @@ pub fn Correspondence.read(messages: [Text]) -> Correspondence fails Refusal {
 pub fn Correspondence.issued(self) -> InForce fails Refusal {
   claim if succeeds {
     is_complete(@pages.filter(page => page.heading.amendment is none))
+  }
+
+  // The credit has each field of its pages, word for word.
+  claim if succeeds {
+    join_pages(@pages.filter(page => page.heading.amendment is none)) returns fields
+      and result.terms.size == fields.size
+      and every at, field in fields { result.terms[at].is_from(field, none) }
   }
 
   fields = join_pages(@pages.filter(page => page.heading.amendment is none)) catch problem {

@@ -17,7 +17,27 @@ table Code    | mark: Str {
 
 data Instruction { code: Code, lines: List<Line> }
 
+// Whether all of the wording names this field of this amendment as its source.
+pub spec fn Rewording.is_from(self, field: Field, amendment: AmendmentNumber) -> Bool {
+  every step in @steps { is_step_from(step, field.tag, amendment) }
+}
+
+spec fn is_step_from(step: Step, tag: Str, amendment: AmendmentNumber) -> Bool {
+  every wording in [step.removed, step.added] {
+    if wording is some(clause) {
+      clause.source.amendment == amendment and clause.source.tag == tag
+    }
+  }
+}
+
 pub fn Rewording.read(field: Field, amendment: AmendmentNumber) -> Rewording fails Hold {
+  claim if succeeds { result.is_from(field, amendment) }
+
+  // No addition is taken for a replacement in a field that's then thrown away.
+  claim if succeeds and result.replaces_all {
+    every step in result.steps { step.removed is none }
+  }
+
   instructions = read_instructions(field)
   replaces_all = instructions.any(instruction => instruction.code is :replace_all)
   if replaces_all and instructions[1..].any(instruction => instruction.code is not :add) {
