@@ -2,7 +2,7 @@
 
 import ./clause { Clause, Source, are_from, split_clauses }
 import ./joining { Narrative, credit_tag }
-import ./money { Money, states }
+import ./money { Money, Tolerance, states, states_tolerance }
 import ./page { AmendmentNumber, Field }
 
 // A field that isn't a narrative has one clause, or none if it's empty.
@@ -44,6 +44,10 @@ pub spec fn InForce.field(self, tag: Str) -> [Clause] {
 
 pub spec fn InForce.has_amount(self, amount: Money) -> Bool {
   @field("32B").first() is some(clause) and states(clause.body.bytes.trim(), amount)
+}
+
+pub spec fn InForce.has_tolerance(self, tolerance: Tolerance) -> Bool {
+  @field("39A").first() is some(clause) and states_tolerance(clause.body.bytes.trim(), tolerance)
 }
 
 pub fn InForce.clauses(self, tag: Str) -> [Clause] {

@@ -1,9 +1,10 @@
 // Reads the amount and the deadlines out of the fields in force.
 
 import json { Json }
+import messages
 import time { Date }
 import ./in_force { InForce }
-import ./money { Money, Percent, Tolerance, decimal_text }
+import ./money { Money, Percent, Tolerance, decimal_text, decimal_value }
 import ./page { read_digits }
 
 // Decimals are written as text, so that no reader of the JSON takes them for floats.
@@ -25,7 +26,46 @@ pub data KeyTerms {
 
 pub KeyTerms is Json
 
+// What a decimal that's shown comes to, in the currency's smallest unit.
+pub spec fn shown_units(text: Str, currency: Str) -> Int? {
+  decimal_value(text, '.', messages.decimal_places(currency))
+}
+
+// Whether the range has just the drawings that the tolerance allows.
+spec fn shows_range(range: Range, money: Money, tolerance: Tolerance) -> Bool {
+  lowest = shown_units(range.lowest, money.currency) else return false
+  highest = shown_units(range.highest, money.currency) else return false
+  every drawing: Int {
+    (lowest <= drawing <= highest)
+      == (money.units * (10_000 - tolerance.minus.units)
+        <= drawing * 10_000
+        <= money.units * (10_000 + tolerance.plus.units))
+  }
+}
+
+spec fn shows_money(amount: Amount, money: Money, credit: InForce) -> Bool {
+  amount.currency == money.currency
+    and shown_units(amount.value, money.currency) == money.units
+    and if amount.tolerance is some(range) {
+      any tolerance: Tolerance {
+        credit.has_tolerance(tolerance) and shows_range(range, money, tolerance)
+      }
+    } else {
+      every tolerance: Tolerance { not credit.has_tolerance(tolerance) }
+    }
+}
+
+// Whether the amount and its range are shown as fields 32B and 39A give them, if they give any.
+pub spec fn shows_amount(terms: KeyTerms, credit: InForce) -> Bool {
+  amount = terms.amount else return every money: Money { not credit.has_amount(money) }
+  any money: Money {
+    credit.has_amount(money) and shows_money(amount, money, credit)
+  }
+}
+
 pub fn KeyTerms.of(credit: InForce) -> KeyTerms {
+  claim shows_amount(result, credit)
+
   var uninterpreted = List<Text>()
   expiry = interpret(credit, "31D", read_expiry, edit uninterpreted)
   money = interpret(credit, "32B", Money.read, edit uninterpreted)
@@ -57,6 +97,8 @@ fn describe_amount(money: Money, tolerance: Tolerance?) -> Amount {
 }
 
 fn describe_range(money: Money, tolerance: Tolerance) -> Range {
+  claim shows_range(result, money, tolerance)
+
   (lowest, highest) = tolerance.range(money.units)
   Range {
     plus_percent: percent_text(tolerance.plus),

@@ -8,7 +8,7 @@ import ./counts { Counts, read_counts }
 import ./hold { Hold, HoldKind }
 import ./in_force { InForce, Term }
 import ./joining { Narrative, is_complete, join_pages }
-import ./key_terms { KeyTerms }
+import ./key_terms { KeyTerms, shows_amount }
 import ./page { AmendmentNumber, Page }
 import ./refusal { Refusal }
 import ./tags { name_of, position_of }
@@ -95,9 +95,9 @@ spec fn shows_term(field: CurrentField, term: Term) -> Bool {
     and every at, clause in term.clauses { shows_clause(field.clauses[at], clause) }
 }
 
-// Whether the terms have each of the credit's fields once, and no others.
+// Whether the terms have each of the credit's fields once, and no others, and its amount.
 spec fn shows(terms: Terms, credit: InForce) -> Bool {
-  any in_order: List<Term> {
+  shows_amount(terms.key_terms, credit) and any in_order: List<Term> {
     is_permutation(in_order, credit.terms)
       and terms.fields.size == in_order.size
       and every at, term in in_order { shows_term(terms.fields[at], term) }
