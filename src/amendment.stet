@@ -1,11 +1,14 @@
 // Reads what an amendment changes, and applies all of that or none of it.
 
+part proofs/amendment
+
+import messages { decimal_places }
 import ./clause { Clause, Revision, Source }
 import ./editing { can_reword, has_one_place, is_reworded, reword }
 import ./hold { Hold, quoted }
 import ./in_force { InForce, Term }
 import ./joining { Narrative, credit_tag, holds_clauses }
-import ./money { Direction, Money, states }
+import ./money { Direction, Money, states, units_in }
 import ./page { AmendmentNumber, Field, text_of }
 import ./rewording { Rewording }
 import ./tags { displaces, position_of }

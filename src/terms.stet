@@ -1,15 +1,22 @@
 // The terms now in force, and what became of each amendment.
 
+part proofs/terms
+
 import json { Json }
-import ./amendment { amend, can_make, is_amended, read_changes }
+import messages { decimal_places }
+import ./amendment {
+  Change, amend, amount_follows_field, is_amount_field, are_changes_for, can_make, is_amended,
+  read_changes,
+}
 import ./clause { Clause, Revision, Source }
 import ./correspondence { Correspondence }
 import ./counts { Counts, read_counts }
 import ./hold { Hold, HoldKind }
 import ./in_force { InForce, Term }
 import ./joining { Narrative, is_complete, join_pages }
-import ./key_terms { KeyTerms, shows_amount }
-import ./page { AmendmentNumber, Page }
+import ./key_terms { KeyTerms, shown_units, shows_amount }
+import ./money { Money, units_in }
+import ./page { AmendmentNumber, Field, Page, text_of }
 import ./refusal { Refusal }
 import ./tags { name_of, position_of }
 
@@ -53,8 +60,20 @@ spec fn can_apply(credit: InForce, number: AmendmentNumber, pages: [Page]) -> Bo
     and every change in changes { can_make(credit, change) }
 }
 
-// Whether the amendment is applied just if it can be, and the outcome says which.
+spec fn quotes(quotations: [Quotation], fields: [Field]) -> Bool {
+  quotations.size == fields.size and every at, field in fields {
+    quotations[at].tag == field.tag and quotations[at].text.bytes == text_of(field.lines)
+  }
+}
+
+// Whether the amendment is quoted, and applied just if it can be, and the outcome says which.
 spec fn is_outcome(before: InForce, pages: [Page], outcome: Outcome, after: InForce) -> Bool {
+  if not pages.is_empty()
+      and join_pages(pages) returns fields
+      and not quotes(outcome.fields, fields) {
+    return false
+  }
+
   if outcome.hold is not none {
     return not can_apply(before, outcome.number, pages) and identical(after, before)
   }
@@ -104,6 +123,20 @@ spec fn shows(terms: Terms, credit: InForce) -> Bool {
   }
 }
 
+// What a field of an amendment adds to the amount.
+spec fn increase_in(field: Quotation, places: Int) -> Int {
+  units = units_in(field.text.bytes.trim(), places) else 0
+  if field.tag == "32B" { units } else if field.tag == "33B" { -units } else { 0 }
+}
+
+spec fn net_increase(outcomes: [Outcome], places: Int) -> Int {
+  outcomes.sum(outcome => if outcome.hold is none {
+    outcome.fields.sum(field => increase_in(field, places))
+  } else {
+    0
+  })
+}
+
 pub fn Terms.read(messages: [Text]) -> Terms fails Refusal {
   // No amendment that can be read stops the terms from being given.
   claim succeeds == (Correspondence.read(messages) returns sorted and sorted.issued() returns _)
@@ -114,6 +147,20 @@ pub fn Terms.read(messages: [Text]) -> Terms fails Refusal {
       and sorted.issued() returns issued {
     reports_each_amendment(result.amendments, sorted.pages) and any now: InForce {
       leads_to(issued, sorted.pages, result.amendments, now) and shows(result, now)
+    }
+  }
+
+  // The amount is the issued one, with the increases and decreases of the applied amendments.
+  claim if succeeds
+      and Correspondence.read(messages) returns sorted
+      and sorted.issued() returns issued {
+    every original: Money {
+      if issued.has_amount(original) {
+        result.key_terms.amount is some(amount)
+          and amount.currency == original.currency
+          and shown_units(amount.value, amount.currency)
+            == original.units + net_increase(result.amendments, decimal_places(amount.currency))
+      }
     }
   }
 
@@ -131,17 +178,34 @@ pub fn Terms.read(messages: [Text]) -> Terms fails Refusal {
   }
 }
 
+spec fn is_amount_moved(before: InForce, outcomes: [Outcome], after: InForce) -> Bool {
+  every original: Money {
+    if before.has_amount(original) {
+      any now: Money {
+        after.has_amount(now)
+          and now.currency == original.currency
+          and now.units == original.units + net_increase(outcomes, decimal_places(now.currency))
+      }
+    }
+  }
+}
+
 fn consider_all(edit credit: InForce, pages: [Page]) -> List<Outcome> {
   claim leads_to(old credit, pages, result, credit) and reports_each_amendment(result, pages)
+  claim is_amount_moved(old credit, result, credit)
 
   var outcomes = List<Outcome>()
   last = pages.filter_map(page => page.heading.amendment).max() else 0
   for earlier in 0..last {
     invariant outcomes.size == earlier and leads_to(old credit, pages, outcomes, credit)
+    invariant is_amount_moved(old credit, outcomes, credit)
 
     number = earlier + 1
     own = pages.filter(page => page.heading.amendment == number)
-    outcomes.push(consider(edit credit, number, own))
+    spec before = credit
+    outcome = consider(edit credit, number, own)
+    proof moves_add_up(old credit, outcomes, before, outcome, credit)
+    outcomes.push(outcome)
   }
 
   outcomes
@@ -152,6 +216,7 @@ fn consider(edit credit: InForce, number: AmendmentNumber, pages: [Page]) -> Out
   claim if result.hold is not none { identical(credit, old credit) }
   claim if result.hold is none { not pages.is_empty() and is_complete(pages) }
   claim result.number == number and is_outcome(old credit, pages, result, credit)
+  claim is_amount_moved(old credit, [result], credit)
 
   if pages.is_empty() {
     return Outcome { number, hold: Hold { kind: :not_received, reason: "it hasn't been received" } }
@@ -167,7 +232,16 @@ fn consider(edit credit: InForce, number: AmendmentNumber, pages: [Page]) -> Out
     return Outcome { number, hold, fields: quotations }
   }
 
-  Outcome { number, hold: none, fields: quotations }
+  applied = Outcome { number, hold: none, fields: quotations }
+  proof amendment_moves_amount(
+    old credit,
+    fields,
+    number,
+    read_changes(fields, number),
+    applied,
+    credit,
+  )
+  applied
 }
 
 fn describe(term: Term) -> CurrentField {
