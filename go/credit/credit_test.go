@@ -106,6 +106,28 @@ func TestRefusals(t *testing.T) {
 	expectEqual(t, refusalOf(t, err).Message, 1)
 }
 
+func TestEachHoldReachesGo(t *testing.T) {
+	const first = ":20:LC1\n:26E:1\n"
+	for kind, amendment := range map[HoldKind][]string{
+		WordingNotFound:        {first + ":45B:/DELETE/240 BAGS"},
+		WordingAmbiguous:       {first + ":45B:/DELETE/BAGS"},
+		Unclear:                {first + ":79:AS AGREED"},
+		BadAmount:              {first + ":33B:USD2,"},
+		Cancellation:           {first + ":23S:CANCEL"},
+		AmendmentPageMissing:   {first + ":27:1/2"},
+		AmendmentPagesConflict: {first + ":32B:USD1,", first + ":32B:USD2,"},
+		NotReceived:            {":20:LC1\n:26E:2"},
+	} {
+		terms, err := ReadTerms(append(amendment, ":20:LC1\n:31D:270430\n:32B:USD1,\n:45A:GRADE 2 40 BAGS, JUTE BAGS"))
+		if err != nil {
+			t.Fatal(err)
+		}
+		held := terms.Held()
+		expectEqual(t, len(held), 1)
+		expectEqual(t, held[0].Hold.Kind, kind)
+	}
+}
+
 func TestCallsAtTheSameTime(t *testing.T) {
 	all := samples(t, "credit-1", "credit-2", "amendment-1", "amendment-2")
 	var group sync.WaitGroup

@@ -1,0 +1,47 @@
+// Follows odd wording from a message to the terms and the sheet. The proofs begin once a message
+// has been read into lines and instructions, and stop before the sheet.
+
+import ../credit { terms_sheet }
+import ../src/terms { Terms }
+
+// These look like labels, tags, codes, trailers or the sheet's own lines.
+const scraps = "A|é|ቡና|+|1.|2)|(3)|400|2.5|-|:|:4:|AND/OR/|X/ADD/Y|>|\{|,|\"|\\|\t| |  "
+
+type Scrap = Int where 0 <= it < 22
+type Scraps = List<Scrap> where it.size <= 4
+type Lines = List<Scraps> where it.size <= 8
+
+// Blank lines and spaces at the end of a line aren't kept, so this writes none.
+fn wording(lines: [Scraps]) -> Text {
+  choices = scraps.split('|').list()
+  written = lines.map(line => Text(line.map(scrap => choices[scrap]).join("").trim_end()))
+  (["FIRST"] + written.filter(line => not line.is_empty()) + ["LAST"]).join("\n")
+}
+
+fn text_in(terms: Terms, tag: Str) -> Text {
+  field = terms.fields.first_where(each => each.tag == tag) else return ""
+  field.clauses.map(clause => clause.text).join("\n")
+}
+
+test "wording that isn't removed comes through word for word" (first: Lines, second: Lines) {
+  (issued, added) = (wording(first), wording(second))
+  messages: List<Text> = [
+    ":20:LC1\n:31D:270430\n:32B:USD1,\n:45A:{issued}\n:46A:{issued}\n:47A:A\n:99Z:{issued}",
+    ":20:LC1\n:26E:1\n:46B:/ADD/{added}\n:47B:/REPALL/{added}\n:78:{added}",
+    ":20:LC1\n:26E:2\n:79:{added}",
+  ]
+
+  terms = Terms.read(messages)
+  expect text_in(terms, each("45A", "99Z")) == issued
+  expect text_in(terms, each("47A", "78")) == added
+  expect text_in(terms, "46A") == "{issued}\n{added}"
+
+  sheet = terms_sheet(messages)
+  expect sheet.contains("Amendment 2: HELD BACK, as there's no telling what field 79 changes\n")
+  expect sheet.contains("  :79:{added.replace("\n", "\n  ")}\n")
+  for field in terms.fields {
+    for clause in field.clauses {
+      expect sheet.contains("\n  {clause.text.replace("\n", "\n  ")}\n    > ")
+    }
+  }
+}
