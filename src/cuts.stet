@@ -101,8 +101,6 @@ pub fn make_cuts(clauses: [Clause], cuts: [Cut]) -> List<Clause> {
 
   var kept = List<Clause>()
   for index, clause in clauses {
-    invariant are_left(clauses[..index], cuts, kept)
-
     if left_of(clause, cuts.filter(cut => cut.index == index)) is some(rest) { kept.push(rest) }
   }
 
@@ -149,6 +147,7 @@ fn cut_body(body: Str, cuts: [Cut]) -> Text {
   // Whether a gap is closed depends on what follows it, so this works back from the end.
   var rest = Text(body[cuts[cuts.size - 1].end..])
   for at, cut in reverse cuts {
+    // `rest` has the right words for all that follows this cut.
     invariant words_of(rest) == words_left(body, cuts, at)
 
     start = if at == 0 { 0 } else { cuts[at - 1].end }

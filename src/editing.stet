@@ -1,7 +1,5 @@
 // Carries out a rewording on one field's clauses.
 
-part proofs/editing
-
 import ./clause { Clause, Source }
 import ./cuts { Cut, are_left, is_inside, make_cuts, overlap }
 import ./hold { Hold, HoldKind, quoted }
@@ -150,16 +148,9 @@ fn plan(clauses: [Clause], steps: [Step]) -> List<Edit> fails Hold {
 
   var edits = List<Edit>()
   for at, step in steps {
-    invariant can_reword(clauses, steps[..at])
     invariant are_edits_for(clauses, steps[..at], edits) and can_be_made(clauses, edits)
 
     planned = edit_for(clauses, step)
-    prove every earlier in 0..at {
-      cuts_overlap(edits[earlier], planned) == remove_same_words(clauses, steps[earlier], step)
-    } by {
-      overlap_is_of_places(clauses, steps[earlier], step, edits[earlier], planned)
-    }
-
     if step.removed is some(removed) and edits.any(earlier => is_overlap(earlier, planned)) {
       fail hold(:unclear, removed, "overlaps other wording that it removes")
     }

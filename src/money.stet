@@ -68,13 +68,7 @@ fn read_decimal(text: Str, places: Int) -> Int? {
   proof padded_value(whole, fraction, places - fraction.size)
   digits = whole + fraction.pad_end(places, '0')
   proof digits_are_chars(fraction)
-  prove if are_digits(fraction) {
-    digits.bytes == whole.bytes + (fraction.bytes + repeated_byte('0', places - fraction.size))
-  }
 
-  prove digits.bytes[..whole.size] == whole.bytes
-  prove digits.bytes[whole.size..whole.size + fraction.size] == fraction.bytes
-  prove are_digits(digits) == (are_digits(whole) and are_digits(fraction))
   prove value == if are_digits(digits) { some(value_of_digits(digits, 10)) } else { none }
   read_digits(digits)
 }

@@ -49,7 +49,6 @@ pub fn apart_from(label: Str, body: Str) -> Text {
   claim words_of(label.bytes + result.bytes) == words_of(label) + words_of(body)
 
   proof joined_at_edge(label, body)
-  proof joined_by_space(label, body)
   proof joined_by_space([], body)
   if is_word_edge(label + body, label.size) { body } else { " " + body }
 }

@@ -198,7 +198,6 @@ fn consider_all(edit credit: InForce, pages: [Page]) -> List<Outcome> {
   last = pages.filter_map(page => page.heading.amendment).max() else 0
   for earlier in 0..last {
     invariant outcomes.size == earlier and leads_to(old credit, pages, outcomes, credit)
-    invariant is_amount_moved(old credit, outcomes, credit)
 
     number = earlier + 1
     own = pages.filter(page => page.heading.amendment == number)

@@ -15,12 +15,6 @@ proof fn first_of_filter<T: Exact>(items: [T], wanted: fn(T) -> Bool, at: Int) {
   require 0 <= at < items.size, wanted(items[at]), every item in items[..at] { not wanted(item) }
 
   claim items.filter(wanted).size > 0 and identical(items.filter(wanted)[0], items[at])
-
-  prove identical(items, items[..at] + ([items[at]] + items[at + 1..]))
-
-  filter_none(items[..at], wanted)
-  filter_join(items[..at], [items[at]] + items[at + 1..], wanted)
-  filter_join([items[at]], items[at + 1..], wanted)
 }
 
 proof fn amount_is_kept(before: InForce, changes: [Change], after: InForce) {
@@ -28,16 +22,11 @@ proof fn amount_is_kept(before: InForce, changes: [Change], after: InForce) {
 
   claim after.field("32B") == before.field("32B")
 
-  kept = untouched(before, changes)
-  prove after.terms == kept + after.terms[kept.size..]
-  prove every term in after.terms[kept.size..] { term.tag != "32B" }
-  filter_none(after.terms[kept.size..], term => term.tag == "32B")
   filter_within(
     before.terms,
     term => not changes.any(change => displaces(change.tag(), term.tag)),
     term => term.tag == "32B",
   )
-  prove kept.filter(term => term.tag == "32B") == before.terms.filter(term => term.tag == "32B")
 }
 
 proof fn amount_is_replaced(before: InForce, changes: [Change], at: Int, after: InForce) {
@@ -48,9 +37,6 @@ proof fn amount_is_replaced(before: InForce, changes: [Change], at: Int, after: 
 
   kept = untouched(before, changes)
   prove every term in kept { term.tag != "32B" }
-  prove every term in after.terms[..kept.size + at] { term.tag != "32B" }
-  prove after.terms[kept.size + at].tag == "32B"
-  prove after.field("32B") == after.terms[kept.size + at].clauses
 }
 
 // An amendment moves the amount by its first field 32B or 33B, and not at all if it has neither.
@@ -78,12 +64,8 @@ pub proof fn amount_follows_field(
 
   changing = fields.filter(field => changes_terms(field))
   filter_within(fields, field => changes_terms(field), each => is_amount_field(each))
-  prove changing.filter(each => is_amount_field(each))
-    == fields.filter(each => is_amount_field(each))
-  prove every at, field in changing { (changes[at].tag() == "32B") == is_amount_field(field) }
   if changing.find_where(each => is_amount_field(each)) is some(at) {
     first_of_filter(changing, each => is_amount_field(each), at)
-    prove changing.filter(each => is_amount_field(each)).first() == changing[at]
     amount_is_replaced(before, changes, at, after)
     prove is_change_for(changing[at], number, changes[at]) and can_make(before, changes[at])
   } else {

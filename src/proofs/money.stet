@@ -23,7 +23,6 @@ proof fn padded_value(whole: [u8], fraction: [u8], zeros: Int) {
       + value_of_digits(fraction, 10) * 10.power(zeros)
 
   zeros_value(zeros)
-  joined_value(fraction, repeated_byte('0', zeros))
   joined_value(whole, fraction + repeated_byte('0', zeros))
 }
 

@@ -1,17 +1,5 @@
 part of splicing
 
-proof fn left_of_edge(left: [u8], right: [u8], end: Int) {
-  require 0 <= end <= left.size, not is_mid_word(left + right, left.size)
-  decreases end
-
-  claim words_before(left + right, end) == words_before(left, end)
-
-  if end > 0 {
-    left_of_edge(left, right, end - 1)
-    prove is_mid_word(left + right, end - 1) == is_mid_word(left, end - 1)
-  }
-}
-
 proof fn right_of_edge(left: [u8], right: [u8], end: Int) {
   require 0 <= end <= right.size, not is_mid_word(left + right, left.size)
   decreases end
@@ -19,10 +7,7 @@ proof fn right_of_edge(left: [u8], right: [u8], end: Int) {
   claim words_before(left + right, left.size + end)
     == words_before(left + right, left.size) + words_before(right, end)
 
-  if end > 0 {
-    right_of_edge(left, right, end - 1)
-    prove is_mid_word(left + right, left.size + end - 1) == is_mid_word(right, end - 1)
-  }
+  if end > 0 { right_of_edge(left, right, end - 1) }
 }
 
 proof fn joined_at_edge(left: [u8], right: [u8]) {
@@ -30,10 +15,7 @@ proof fn joined_at_edge(left: [u8], right: [u8]) {
     words_of(left + right) == words_of(left) + words_of(right)
   }
 
-  if not is_mid_word(left + right, left.size) {
-    left_of_edge(left, right, left.size)
-    right_of_edge(left, right, right.size)
-  }
+  if not is_mid_word(left + right, left.size) { right_of_edge(left, right, right.size) }
 }
 
 proof fn only_spaces(text: [u8], end: Int) {
@@ -47,8 +29,6 @@ proof fn spaces_at_end(text: [u8], end: Int) {
 
   claim words_of(text[..end]) == words_of(text)
 
-  prove text[..end] + text[end..] == text
-
   joined_at_edge(text[..end], text[end..])
   only_spaces(text[end..], text.size - end)
 }
@@ -58,8 +38,6 @@ proof fn spaces_at_start(text: [u8], start: Int) {
 
   claim words_of(text[start..]) == words_of(text)
 
-  prove text[..start] + text[start..] == text
-
   joined_at_edge(text[..start], text[start..])
   only_spaces(text[..start], start)
 }
@@ -68,8 +46,6 @@ proof fn joined_by_space(left: [u8], right: [u8]) {
   claim words_of(left + [' '] + right) == words_of(left) + words_of(right)
 
   joined_at_edge(left + [' '], right)
-  spaces_at_end(left + [' '], left.size)
-  prove (left + [' '])[..left.size] == left
 }
 
 proof fn keeps_word_bytes(text: [u8], end: Int) {
