@@ -3,6 +3,7 @@
 ## Open questions
 - **Which messages?** SPEC.md says "tagged". We take that to be SWIFT's format since 2018: MT700/701 (or MT710/711) for the credit, and MT707/708 for amendments. No real bank's messages were at hand.
 - **How does a bank replace part of a field?** SWIFT has no code for it. We take an /ADD/ straight after a lone /DELETE/ as its replacement. If the bank meant an unrelated clause, and gave it no label, it lands inside the clause that was cut. The sheet shows each replacement.
+- **Is "2" at the end of a line, with "40" on the next, one number or two?** Nothing in the message says. We take it for two, but hold back an amendment that would match there if it were "240", since the bank may have meant that place.
 - **Does a held or missing amendment stop later ones?** We say no. Each is judged against the terms then in force, and the result names those that are held or missing.
 - **Has the exporter accepted the amendment?** An amendment binds only once it's accepted (UCP 600 article 10), and no message says so. The office passes the ones that should count.
 - **Is "IN 3 COPIES" three copies?** We follow UCP 600 article 17(e), whatever field 40E says: one original and two copies, marked as split from a total. The same goes for "IN TRIPLICATE" and "3 COPIES OF".
@@ -35,6 +36,7 @@ Amendments
 - The numbers in a match have to be the same, so "2 40" isn't "240". If they only match by joining figures across a line break, the amendment is held back, even if the wording is also plainly somewhere else.
 - Each labeled clause under one /DELETE/ is a removal of its own.
 - A clause that's left with no words is gone. Clauses are never renumbered.
+- A space is put in where a cut would run two words together, or a label into a number: "1.THREE BAGS" becomes "1. 3 BAGS".
 - An /ADD/ goes at the end of its field, word for word, even if it reads like an instruction. So does one that follows several removals, or whose label isn't the one just removed.
 - /REPALL/ replaces the whole field. It has to come first, and only /ADD/ may follow it.
 - Field 32B increases the amount, and 33B decreases it. The tolerance then applies to the new amount.
