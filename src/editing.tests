@@ -87,3 +87,12 @@ test "a cut doesn't run a label into a number" {
   expect after("1.ABOUT 5 PCT", "/DELETE/ABOUT") == "1. 5 PCT"
   expect after("1/A 3 SETS", "/DELETE/A") == "1/ 3 SETS"
 }
+
+test "a figure at the start of some wording is removed and replaced with the rest" {
+  expect after("(320) BAGS OF COFFEE", "/DELETE/(320) BAGS\n/ADD/(360) BAGS")
+    == "(360) BAGS OF COFFEE"
+  expect after("+60-KG JUTE BAGS\n+FOB", "/DELETE/60-KG\n/ADD/30-KG") == "+30-KG JUTE BAGS|+FOB"
+  expect after("+60-KG JUTE BAGS\n+FOB", "/DELETE/60-KG") == "+JUTE BAGS|+FOB"
+  expect after("+SAMPLE BY 15 MARCH TO BUYER", "/DELETE/15 MARCH\n/ADD/30-APR-2027")
+    == "+SAMPLE BY 30-APR-2027 TO BUYER"
+}
