@@ -62,7 +62,8 @@ pub spec fn are_changes_for(fields: [Field], number: AmendmentNumber, changes: [
     and every at, field in changing { is_change_for(field, number, changes[at]) }
 }
 
-pub fn read_changes(fields: [Field], number: AmendmentNumber) -> List<Change> fails Hold {
+pub fn read_changes(fields: [Field], number: AmendmentNumber, credit: InForce) -> List<Change>
+    fails Hold {
   claim if succeeds { are_changes_for(fields, number, result) }
   claim if succeeds { fields.count(field => field.tag is "32B" | "33B") <= 1 }
 
@@ -72,10 +73,10 @@ pub fn read_changes(fields: [Field], number: AmendmentNumber) -> List<Change> fa
     fail Hold { kind: :bad_amount, reason: "it both increases and decreases the amount" }
   }
 
-  changing.map(field => read_change(field, number))
+  changing.map(field => read_change(field, number, credit))
 }
 
-fn read_change(field: Field, number: AmendmentNumber) -> Change fails Hold {
+fn read_change(field: Field, number: AmendmentNumber, credit: InForce) -> Change fails Hold {
   claim if succeeds { is_change_for(field, number, result) }
 
   if field.tag == "23S" {
@@ -87,7 +88,8 @@ fn read_change(field: Field, number: AmendmentNumber) -> Change fails Hold {
   }
 
   if Narrative.of_tag(field.tag) is some(narrative) {
-    return :reword(narrative.credit_tag, Rewording.read(field, number))
+    tag = narrative.credit_tag
+    return :reword(tag, Rewording.read(field, number, credit.clauses(tag)))
   }
 
   if field.tag is "32B" | "33B" {

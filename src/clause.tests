@@ -6,7 +6,21 @@ fn clauses_in(text: Str) -> List<Clause> {
 fn split(text: Str) -> Text { clauses_in(text).map(clause => clause.text()).join("|") }
 
 test "each way of numbering separates clauses" {
-  style = each("N. ", "N.", "N) ", "(N) ", "N- ", "N/ ", "N.) ", "0N.", "+N) ", "+ N. ", "  N. ")
+  style = each(
+    "N. ",
+    "N.",
+    "N) ",
+    "(N) ",
+    "N- ",
+    "N/ ",
+    "N-",
+    "N/",
+    "N.) ",
+    "0N.",
+    "+N) ",
+    "+ N. ",
+    "  N. ",
+  )
   (first, second) = (style.replace("N", "1"), style.replace("N", "2"))
   clauses = clauses_in("{first}INVOICE\nIN 2 ORIGINALS\n{second}PACKING LIST")
   expect clauses.map(clause => clause.label) == [first, second]
@@ -38,6 +52,13 @@ expect split("1. A PER UCP\n600. AND SO ON") == "1. A PER UCP\n600. AND SO ON"
 expect split("(1) A IN TWO\n(2) COPIES\n(2) B") == "(1) A IN TWO\n(2) COPIES|(2) B"
 expect split("+A\n+/-5 PCT TEL\n+251 11 555 0100\n+B") == "+A\n+/-5 PCT TEL\n+251 11 555 0100|+B"
 expect split("PER ARTICLE\n14. AND SO ON") == "PER ARTICLE\n14. AND SO ON"
+
+test "a figure isn't a label unless the clauses are numbered that way" {
+  wording = each("(3) ORIGINAL INVOICES", "1-KG SAMPLE", "30/APR")
+  expect clauses_in(wording)[0].body == wording
+  expect clauses_in("+{wording}\n+B").map(clause => clause.body) == [wording, "B"]
+  expect split("{wording}\n+A\n+B") == "{wording}|+A|+B"
+}
 
 test "a clause that runs over a page names both pages" {
   lines = [("+A", 1), ("+B", 1), ("MORE", 2), ("+C", 2)].map(((text, page)) => Line { text, page })

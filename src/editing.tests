@@ -6,8 +6,8 @@ const documents = "1. INVOICE IN 3 COPIES\n2. PACKING LIST IN 2\nCOPIES, SIGNED.
 fn lines_of(text: Str) -> List<Line> { text.lines().map(line => Line { text: line, page: 1 }) }
 
 fn reworded(text: Str, instructions: Str) -> List<Clause> {
-  rewording = Rewording.read(Field { tag: "46B", lines: lines_of(instructions) }, 1)
-  reword(split_clauses(lines_of(text), none, "46A"), rewording)
+  clauses = split_clauses(lines_of(text), none, "46A")
+  reword(clauses, Rewording.read(Field { tag: "46B", lines: lines_of(instructions) }, 1, clauses))
 }
 
 // Puts | between clauses.
@@ -95,4 +95,13 @@ test "a figure at the start of some wording is removed and replaced with the res
   expect after("+60-KG JUTE BAGS\n+FOB", "/DELETE/60-KG") == "+JUTE BAGS|+FOB"
   expect after("+SAMPLE BY 15 MARCH TO BUYER", "/DELETE/15 MARCH\n/ADD/30-APR-2027")
     == "+SAMPLE BY 30-APR-2027 TO BUYER"
+}
+
+test "a number in the field's own style is a label, even on its own" {
+  style = each("(N) ", "N-", "N/")
+  (one, two, nine) = (style.replace("N", "1"), style.replace("N", "2"), style.replace("N", "9"))
+  issued = "{one}A\n{two}B C"
+  expect after(issued, "/DELETE/{two}B\n/ADD/{two}X") == "{one}A|{two}X C"
+  expect after(issued, "/DELETE/C\n/ADD/{nine}X") == "{one}A|{two}B|{nine}X"
+  expect reworded("+A", "/REPALL/{one}X\n/ADD/{two}Y").map(clause => clause.number) == [1, 2]
 }

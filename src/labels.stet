@@ -4,11 +4,17 @@ import ./page { read_digits }
 import ./words { cut_digits, read_number_name, split_words }
 
 pub data Label {
-  // The label with its number left out, such as "." or "()". It's "+" for any with a plus sign.
-  style: Text,
-  number: Int?,
+  has_plus: Bool,
+  // The marks around its number, such as "." or "()". It's empty if there's no number.
+  numbering: Text = "",
+  number: Int? = none,
   // How many bytes of the line it takes, with the spaces around it.
   size: Size,
+}
+
+// What all the labels of one list have in common.
+fn Label.style(self) -> Str {
+  if @has_plus { "+" } else { @numbering }
 }
 
 // Returns, for each line, the label that it seems to begin with. A bank wraps its lines at 65
@@ -24,7 +30,7 @@ fn label_in_context(lines: [Str], at: Int) -> Label? {
   if label.size == lines[at].size and read_label(try lines.get(at + 1)) is not none { return none }
 
   // In "TWO (2) COPIES", the figure only repeats the word.
-  if at > 0 and label.style == "()" and split_words(lines[at - 1]).last() is some(word) {
+  if at > 0 and label.style() == "()" and split_words(lines[at - 1]).last() is some(word) {
     if read_number_name(word) == label.number { return none }
   }
 
@@ -36,15 +42,19 @@ fn read_label(line: Str) -> Label? {
   if text.strip_prefix("+") is some(after_plus) {
     if after_plus.starts_with("/-") or after_plus.starts_with("-") { return none }
     if is_phone_number(after_plus) { return none }
-    if read_numbering(after_plus.trim_start()) is some((_, number, rest)) {
-      return Label { style: "+", number, size: size_before(line, rest) }
+    if read_numbering(after_plus.trim_start()) is some((numbering, number, rest)) {
+      return Label { has_plus: true, numbering, number, size: size_before(line, rest) }
     }
 
-    return Label { style: "+", number: none, size: size_before(line, after_plus) }
+    return bare_plus(line)
   }
 
-  (style, number, rest) = try read_numbering(text)
-  Label { style, number, size: size_before(line, rest) }
+  (numbering, number, rest) = try read_numbering(text)
+  Label { has_plus: false, numbering, number, size: size_before(line, rest) }
+}
+
+fn bare_plus(line: Str) -> Label {
+  Label { has_plus: true, size: size_before(line, line.trim_start().trim_prefix("+")) }
 }
 
 fn size_before(line: Str, rest: Str) -> Size { line.size - rest.trim_start().size }
@@ -54,7 +64,7 @@ fn is_phone_number(text: Str) -> Bool {
   text.bytes[..end].count(byte => byte.is_digit()) >= 7
 }
 
-// Returns the style and the number of a label such as "3)", and the text after it.
+// Returns the marks and the number of a label such as "3)", and the text after it.
 fn read_numbering(text: Str) -> (Str, Int, Str)? {
   inside = text.trim_prefix("(")
   (figures, after) = cut_digits(inside)
@@ -78,10 +88,41 @@ fn continues_number(closer: Str, rest: Str) -> Bool {
   not figures.is_empty() and not (closer == "." and is_count and figures.size == 1)
 }
 
+// Returns the numberings of these labels, which are known to be labels.
+pub fn numberings_of(labels: [Str]) -> Set<Text> {
+  Set.of(labels.filter_map(label => read_label(label)?.numbering))
+}
+
+// Returns the numberings in which these lines begin with two successive numbers.
+pub fn numberings_in_sequence(lines: [Str]) -> Set<Text> {
+  numbered = Set.of(lines.filter_map(read_label).map(label => (label.numbering, label.number)))
+  var numberings = Set<Text>()
+  for (numbering, found) in numbered {
+    if found is some(number) and numbered.has((numbering, number + 1)) { numberings.add(numbering) }
+  }
+
+  numberings
+}
+
+// The number in "(320) BAGS", "60-KG" or "30/APR" is part of the wording, unless the field's
+// clauses are numbered that way.
+fn without_figure(label: Label, line: Str, numberings: Set<Text>) -> Label? {
+  is_attached = label.numbering is "-" | "/" and not line[label.size - 1].is_space()
+  may_be_figure = is_attached or label.numbering == "()"
+  if not may_be_figure or numberings.has(label.numbering) { return label }
+  if label.has_plus { bare_plus(line) } else { none }
+}
+
 // Keeps the labels that begin clauses. The first sets the style, and labels in any other style,
-// or out of sequence, belong to a list inside a clause.
-pub fn clause_labels(lines: [Str]) -> List<Label?> {
-  found = find_labels(lines)
+// or out of sequence, belong to a list inside a clause. The rest of the field is known to have
+// `other_numberings`.
+pub fn clause_labels(lines: [Str], other_numberings: Set<Text>) -> List<Label?> {
+  numberings = other_numberings.union(numberings_in_sequence(lines))
+  var found = find_labels(lines)
+  for at, line in lines {
+    if found[at] is some(label) { found[at] = without_figure(label, line, numberings) }
+  }
+
   var kept = List<Label?>(), previous: Label? = none
   for at, candidate in found {
     if candidate is some(label) and begins_clause(label, at, previous, found[at + 1..]) {
@@ -96,13 +137,13 @@ pub fn clause_labels(lines: [Str]) -> List<Label?> {
 }
 
 fn begins_clause(label: Label, line: Int, previous: Label?, later: [Label?]) -> Bool {
-  before = previous else return line == 0 or label.style == "+" or label.number == 1
-  if label.style != before.style { return false }
-  if label.style == "+" { return true }
+  before = previous else return line == 0 or label.has_plus or label.number == 1
+  if label.style() != before.style() { return false }
+  if label.has_plus { return true }
   (some(number), some(last)) = (label.number, before.number) else panic("only a plus has no number")
   if number == last + 1 { return true }
 
   // A bank may skip some numbers, but a jump to "600." is the end of "UCP 600".
-  is_next_later = later.any(other => other?.style == label.style and other?.number == last + 1)
+  is_next_later = later.any(other => other?.style() == label.style() and other?.number == last + 1)
   last < number < 100 and not is_next_later
 }

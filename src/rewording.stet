@@ -2,6 +2,7 @@
 
 import ./clause { Clause, split_clauses }
 import ./hold { Hold, quoted }
+import ./labels { numberings_in_sequence, numberings_of }
 import ./page { AmendmentNumber, Field, Line }
 
 // With both, the added wording was given as the replacement for the removed.
@@ -30,7 +31,10 @@ spec fn is_step_from(step: Step, tag: Str, amendment: AmendmentNumber) -> Bool {
   }
 }
 
-pub fn Rewording.read(field: Field, amendment: AmendmentNumber) -> Rewording fails Hold {
+// An instruction may quote only a few words, so it takes the clauses in force to tell whether those
+// begin with a label.
+pub fn Rewording.read(field: Field, amendment: AmendmentNumber, in_force: [Clause]) -> Rewording
+    fails Hold {
   claim if succeeds { result.is_from(field, amendment) }
 
   // No addition is taken for a replacement in a field that's then thrown away.
@@ -44,9 +48,12 @@ pub fn Rewording.read(field: Field, amendment: AmendmentNumber) -> Rewording fai
     fail unclear(field, "mixes /REPALL/ with other instructions")
   }
 
+  old_numberings = numberings_of(in_force.map(clause => clause.label[..]))
+  new_numberings = old_numberings.union(added_numberings(instructions))
   var steps = List<Step>()
   for instruction in instructions {
-    clauses = split_clauses(instruction.lines, amendment, field.tag)
+    numberings = if instruction.code is :delete { old_numberings } else { new_numberings }
+    clauses = split_clauses(instruction.lines, amendment, field.tag, numberings)
     if clauses.is_empty() {
       fail unclear(field, "has no wording after {instruction.code.mark}")
     }
@@ -63,6 +70,12 @@ pub fn Rewording.read(field: Field, amendment: AmendmentNumber) -> Rewording fai
   }
 
   Rewording { replaces_all, steps }
+}
+
+// A bank may give each clause of a new list its own /ADD/.
+fn added_numberings(instructions: [Instruction]) -> Set<Text> {
+  lines = instructions.filter(each => each.code is not :delete).flat_map(each => each.lines)
+  numberings_in_sequence(lines.map(line => line.text[..]))
 }
 
 // After several removals in a row, nothing says which of them an addition would replace.

@@ -1,7 +1,7 @@
 import ./page { read_page }
 
 fn rewording(text: Str) -> Rewording {
-  Rewording.read(read_page(":46B:{text}\n:20:LC1").fields[0], 1)
+  Rewording.read(read_page(":46B:{text}\n:20:LC1").fields[0], 1, [])
 }
 
 // Writes each step as removed>added.

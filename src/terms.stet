@@ -56,7 +56,7 @@ pub data Quotation { tag: Text, text: Text }
 spec fn can_apply(credit: InForce, number: AmendmentNumber, pages: [Page]) -> Bool {
   not pages.is_empty()
     and join_pages(pages) returns fields
-    and read_changes(fields, number) returns changes
+    and read_changes(fields, number, credit) returns changes
     and every change in changes { can_make(credit, change) }
 }
 
@@ -81,7 +81,7 @@ spec fn is_outcome(before: InForce, pages: [Page], outcome: Outcome, after: InFo
   can_apply(before, outcome.number, pages)
     and is_complete(pages)
     and join_pages(pages) returns fields
-    and read_changes(fields, outcome.number) returns changes
+    and read_changes(fields, outcome.number, before) returns changes
     and is_amended(before, changes, after)
 }
 
@@ -227,7 +227,7 @@ fn consider(edit credit: InForce, number: AmendmentNumber, pages: [Page]) -> Out
   }
 
   quotations = fields.map(field => Quotation { tag: field.tag, text: field.text() })
-  amend(edit credit, read_changes(fields, number)) catch hold {
+  amend(edit credit, read_changes(fields, number, credit)) catch hold {
     return Outcome { number, hold, fields: quotations }
   }
 
@@ -236,7 +236,7 @@ fn consider(edit credit: InForce, number: AmendmentNumber, pages: [Page]) -> Out
     old credit,
     fields,
     number,
-    read_changes(fields, number),
+    read_changes(fields, number, old credit),
     applied,
     credit,
   )
