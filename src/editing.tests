@@ -105,3 +105,10 @@ test "a number in the field's own style is a label, even on its own" {
   expect after(issued, "/DELETE/C\n/ADD/{nine}X") == "{one}A|{two}B|{nine}X"
   expect reworded("+A", "/REPALL/{one}X\n/ADD/{two}Y").map(clause => clause.number) == [1, 2]
 }
+
+test "a line that begins like a label doesn't split the wording of a replacement" {
+  expect after("+INVOICE IN 1 ORIGINAL + 2 COPIES", "/DELETE/1 ORIGINAL\n+ 2 COPIES\n/ADD/3 FOLD")
+    == "+INVOICE IN 3 FOLD"
+  expect after("+NOTE SHOWING WEIGHT\n+B", "/DELETE/WEIGHT\n/ADD/BOTH:\n1) GROSS\n2) NET")
+    == "+NOTE SHOWING BOTH:\n1) GROSS\n2) NET|+B"
+}
