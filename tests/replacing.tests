@@ -47,3 +47,30 @@ test "a replacement changes just the wording that it quotes" (removed: Wording, 
   expect goods_after(issued, "/DELETE/{removed.text()}")
     == field_with(style, one_line(clause.replace("@", "")))
 }
+
+// Puts a line break in place of each space that's chosen.
+fn wrapped(text: Str, breaks: [Bool]) -> Text {
+  var lines = ""
+  for at, word in text.words().list() {
+    if at > 0 {
+      lines += if breaks.get(at - 1) == true { "\n" } else { " " }
+    }
+
+    lines += word
+  }
+
+  lines
+}
+
+test "it doesn't matter where a replacement is wrapped" (first: [Bool; 6], second: [Bool; 6]) {
+  style = each("", "+", "#. ", "#) ")
+  (old_mark, new_mark) = (each("+", "#.", "#)", "(#)"), each("+", "#.", "#)", "(#)"))
+  removed = "A {label(old_mark, 1)} B {label(old_mark, 2)} C"
+  added = "X {label(new_mark, 1)} Y {label(new_mark, 2)} Z"
+
+  // An added line that begins with one of the field's own labels is a new clause.
+  new_lines = if new_mark == style.trim() { added } else { wrapped(added, second) }
+  instructions = "/DELETE/{wrapped(removed, first)}\n/ADD/{new_lines}"
+  expect goods_after(field_with(style, "PACKED {removed} IN JUTE"), instructions)
+    == field_with(style, "PACKED {added} IN JUTE")
+}
