@@ -35,7 +35,8 @@ Clauses
 Amendments
 - Removed wording is looked for inside the clauses of the field that's amended, as they stood before the amendment. Case, spaces and line breaks are ignored, but a match can't begin or end inside a word or a number.
 - The numbers in a match have to be the same, so "2 40" isn't "240". If they only match by joining figures across a line break, the amendment is held back, even if the wording is also plainly somewhere else.
-- Each labeled clause under one /DELETE/ is a removal of its own.
+- Each labeled clause under one /DELETE/ is a removal of its own, unless the whole wording is found only inside one clause.
+- A replacement with no label keeps any list that's inside it, unless that has the field's own style of label.
 - A clause that's left with no words is gone. Clauses are never renumbered.
 - A space is put in where a cut would run two words together, or a label into a number: "1.THREE BAGS" becomes "1. 3 BAGS".
 - An /ADD/ goes at the end of its field, word for word, even if it reads like an instruction. So does one that follows several removals, or whose label isn't the one just removed.

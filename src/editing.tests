@@ -112,3 +112,16 @@ test "a line that begins like a label doesn't split the wording of a replacement
   expect after("+NOTE SHOWING WEIGHT\n+B", "/DELETE/WEIGHT\n/ADD/BOTH:\n1) GROSS\n2) NET")
     == "+NOTE SHOWING BOTH:\n1) GROSS\n2) NET|+B"
 }
+
+test "wording that reads as one clause's words and as two clauses is held back" {
+  expect after("+A\n+B\n+RECEIPT FOR A + B", "/DELETE/A\n+B") fails Hold {
+    kind: :wording_ambiguous,
+    ..,
+  }
+
+  expect after("+A + B\n+C + B", "/DELETE/A\n+ B\n/ADD/X") == "+X|+C + B"
+}
+
+test "a line with the field's own kind of label still begins a new clause" {
+  expect after("+A B C", "/DELETE/B\n/ADD/X\n+Y") == "+A X C|+Y"
+}

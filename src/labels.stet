@@ -88,6 +88,11 @@ fn continues_number(closer: Str, rest: Str) -> Bool {
   not figures.is_empty() and not (closer == "." and is_count and figures.size == 1)
 }
 
+pub fn have_same_style(first: Str, second: Str) -> Bool {
+  (some(one), some(other)) = (read_label(first), read_label(second)) else return false
+  one.style() == other.style()
+}
+
 // Returns the numberings of these labels, which are known to be labels.
 pub fn numberings_of(labels: [Str]) -> Set<Text> {
   Set.of(labels.filter_map(label => read_label(label)?.numbering))

@@ -1,9 +1,10 @@
 // Reads the /ADD/, /DELETE/ and /REPALL/ instructions in one field of an amendment.
 
-import ./clause { Clause, split_clauses }
+import ./clause { Clause, Source, split_clauses }
 import ./hold { Hold, quoted }
-import ./labels { numberings_in_sequence, numberings_of }
-import ./page { AmendmentNumber, Field, Line }
+import ./labels { have_same_style, numberings_in_sequence, numberings_of }
+import ./page { AmendmentNumber, Field, Line, join_lines }
+import ./places { find_place }
 
 // With both, the added wording was given as the replacement for the removed.
 pub data Step { removed: Clause? = none, added: Clause? = none }
@@ -53,9 +54,22 @@ pub fn Rewording.read(field: Field, amendment: AmendmentNumber, in_force: [Claus
   var steps = List<Step>()
   for instruction in instructions {
     numberings = if instruction.code is :delete { old_numberings } else { new_numberings }
-    clauses = split_clauses(instruction.lines, amendment, field.tag, numberings)
+    var clauses = split_clauses(instruction.lines, amendment, field.tag, numberings)
     if clauses.is_empty() {
       fail unclear(field, "has no wording after {instruction.code.mark}")
+    }
+
+    // A wrapped line or an inner list can make one wording look like several clauses.
+    if clauses.size > 1 {
+      whole = as_one_clause(instruction.lines, clauses[0])
+      is_one_wording = if instruction.code is :delete {
+        find_place(in_force, whole) is not :nowhere
+          and not in_force.any(clause => begins_with(clause, clauses[1]))
+      } else {
+        ends_with_lone_removal(steps) and has_inner_list(clauses, in_force)
+      }
+
+      if is_one_wording { clauses = [whole] }
     }
 
     for clause in clauses {
@@ -76,6 +90,26 @@ pub fn Rewording.read(field: Field, amendment: AmendmentNumber, in_force: [Claus
 fn added_numberings(instructions: [Instruction]) -> Set<Text> {
   lines = instructions.filter(each => each.code is not :delete).flat_map(each => each.lines)
   numberings_in_sequence(lines.map(line => line.text[..]))
+}
+
+fn as_one_clause(lines: [Line], first: Clause) -> Clause {
+  text = join_lines(lines)
+  source = Source.of(first.source.amendment, first.source.tag, lines)
+  Clause { ..first, body: text[first.label.size..], source }
+}
+
+// Whether the wording may be the clause's own label and its first words.
+fn begins_with(clause: Clause, wording: Clause) -> Bool {
+  match find_place([clause], wording) {
+    :one(place) | :doubtful(place) | :several(place, _) => place.start < clause.label.size
+    :nowhere => false
+  }
+}
+
+// Whether the first piece has no label, and the labels after it aren't in the field's style.
+fn has_inner_list(pieces: [Clause], in_force: [Clause]) -> Bool {
+  [first, second, ..] = pieces else return false
+  first.label.is_empty() and not in_force.any(clause => have_same_style(clause.label, second.label))
 }
 
 // After several removals in a row, nothing says which of them an addition would replace.
