@@ -125,3 +125,9 @@ test "wording that reads as one clause's words and as two clauses is held back" 
 test "a line with the field's own kind of label still begins a new clause" {
   expect after("+A B C", "/DELETE/B\n/ADD/X\n+Y") == "+A X C|+Y"
 }
+
+test "a replacement for a clause's first words may repeat the clause's number" {
+  instructions = "/DELETE/INVOICE IN 3 COPIES\n/ADD/1. INVOICE IN 4 COPIES"
+  expect after("1. INVOICE IN 3 COPIES SHOWING FOB\n2. B", instructions)
+    == "1. INVOICE IN 4 COPIES SHOWING FOB|2. B"
+}
