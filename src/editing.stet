@@ -54,9 +54,9 @@ spec fn is_cut_at(clause: Clause, place: Place, cut: Cut) -> Bool {
 // What an addition puts in a removal's place, or none if it's a clause of its own.
 spec fn in_place(clause: Clause, place: Place, removed: Clause, added: Clause) -> [u8]? {
   is_from_label = place.start <= clause.label.size
-  if added.label == "" or (is_from_label and added.number == clause.number) {
-    return added.body.bytes
-  }
+  restates_start = added.number == clause.number
+    and (is_from_label or (clause.number is not none and place.start == clause.label.size + 1))
+  if added.label == "" or restates_start { return added.body.bytes }
 
   if is_from_label or removed.label == "" { none } else { added.label.bytes + added.body.bytes }
 }

@@ -40,10 +40,15 @@ fn is_deletion(instructions: [Instruction], at: Int) -> Bool {
   instructions.get(at)?.code == Code.delete
 }
 
-fn is_replacement(instructions: [Instruction], at: Int) -> Bool {
+fn is_replacement(clauses: [Clause], instructions: [Instruction], at: Int) -> Bool {
   if not is_deletion(instructions, at - 1) or is_deletion(instructions, at - 2) { return false }
-  label = instructions[at].clause.label
-  label == "" or label == instructions[at - 1].clause.label
+  (label, removed) = (instructions[at].clause.label, instructions[at - 1].clause)
+  if label == "" or label == removed.label { return true }
+
+  // A number names its clause even if the removal left it out.
+  label != "+" and clauses.any(clause => {
+    clause.label == label and words_of(clause.body).starts_with(removed.words())
+  })
 }
 
 pub fn reworded(clauses: [Clause], instructions: [Instruction]) -> List<Clause> fails HoldKind {
@@ -58,7 +63,7 @@ pub fn reworded(clauses: [Clause], instructions: [Instruction]) -> List<Clause> 
     wording = instruction.clause
     if instruction.code is :delete {
       removals.push(removal_of(clauses, wording, removals))
-    } else if is_replacement(instructions, at) {
+    } else if is_replacement(clauses, instructions, at) {
       edit revision = removals[removals.size - 1].revision
       revision.added = wording.body
       for page in wording.source.pages { revision.source.pages.push_unique(page) }
