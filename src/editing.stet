@@ -211,6 +211,10 @@ fn hold(kind: HoldKind, removed: Clause, problem: Str) -> Hold {
 // own.
 fn replacement(clause: Clause, place: Place, removed: Clause, added: Clause) -> Text? {
   if added.label.is_empty() { return added.body }
+
+  // A number names its clause, even if the removal left it out.
+  is_own_number = added.number is not none and added.number == clause.number
+  if is_own_number and place.start == body_start(clause) { return added.body }
   if place.start < body_start(clause) {
     return if added.number == clause.number { added.body } else { none }
   }
