@@ -38,3 +38,9 @@ test "instructions that can't be followed hold the amendment back" {
   expect hold_of("/DELETE/\n/ADD/A") == "field 46B has no wording after /DELETE/"
   expect hold_of("/ADD/A\n/REPLACE/B") == `field 46B has an unknown instruction, "/REPLACE/B"`
 }
+
+test "a removal that's run into an addition isn't taken for wording to add" {
+  rest = each("./DELETE/FUMIGATION", "\n+/DELETE/FUMIGATION", "\n/DELETE FUMIGATION")
+  expect hold_of("/ADD/+PHYTOSANITARY CERTIFICATE{rest}")
+    == "field 46B has what may be an instruction inside the wording that it adds"
+}
