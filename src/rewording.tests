@@ -44,3 +44,15 @@ test "a removal that's run into an addition isn't taken for wording to add" {
   expect hold_of("/ADD/+PHYTOSANITARY CERTIFICATE{rest}")
     == "field 46B has what may be an instruction inside the wording that it adds"
 }
+
+test "however a code is run in, spaced or wrapped, it's never added as wording" (gaps: [u8; 7]) {
+  var code = "/"
+  for at, letter in each("DELETE/", "REPALL/", "delete/").char_list() {
+    code += ["", "", "", " ", "\n"][gaps[at] % 5] + "{letter}"
+  }
+
+  text = "{each("/ADD/", "/REPALL/", "/DELETE/C\n/ADD/")}A{each("", ".", " ", "\n", "\n+", "\n2.")}"
+  read = rewording("{text}{code}B") catch Hold(_) { return }
+  expect read.steps.last()?.removed?.text() == "B"
+  expect not read.steps.any(step => step.added?.body.contains("/") == true)
+}
