@@ -39,9 +39,9 @@ Amendments
 - A replacement with no label keeps any list that's inside it, unless that has the field's own style of label.
 - A clause that's left with no words is gone. Clauses are never renumbered.
 - A space is put in where a cut would run two words together, or a label into a number: "1.THREE BAGS" becomes "1. 3 BAGS".
-- An /ADD/ goes at the end of its field, word for word, even if it reads like an instruction. So does one that follows several removals, or that has a label, unless the removal began that same clause. For a "+", the removal has to quote it.
+- An /ADD/ goes at the end of its field, word for word, even if it reads like an instruction, as "ITEM 3 TO READ…" does. So does one that follows several removals, or that has a label, unless the removal began that same clause. For a "+", the removal has to quote it.
 - /REPALL/ replaces the whole field. It has to come first, and only /ADD/ may follow it.
 - Field 32B increases the amount, and 33B decreases it. The tolerance then applies to the new amount.
 - Any other known field replaces the one in force, and those that can't stand beside it, such as 44D for 44C. That holds even if its date or tolerance can't be interpreted, and the result then says so.
 - Fields 71N, 72 and 72Z are shown with their amendment, and change no term.
-- An amendment is also held back if: its removals overlap or name only a label; an instruction is missing or unknown; a field is empty or unknown, like the old 31E, 34B and 79; its amount is unreadable, in another currency, both up and down, or too much to take off; it asks to cancel the credit; or it has two different versions.
+- An amendment is also held back if: its removals overlap or name only a label; an instruction is missing or unknown; the wording that it adds has a stray or unfinished /DELETE/, /REPALL/ or /REPLACE/ in it; a field is empty or unknown, like the old 31E, 34B and 79; its amount is unreadable, in another currency, both up and down, or too much to take off; it asks to cancel the credit; or it has two different versions.

@@ -144,7 +144,20 @@ fn read_instructions(field: Field) -> List<Instruction> fails Hold {
     }
   }
 
+  if instructions.any(each => each.code is not :delete and hides_code(join_lines(each.lines))) {
+    fail unclear(field, "has what may be an instruction inside the wording that it adds")
+  }
+
   instructions
+}
+
+// Whether a code that takes wording away has been run into the text, wrapped or left unfinished.
+fn hides_code(text: Str) -> Bool {
+  words = text.words().map(word => word.upper_ascii())
+  unspaced = words.join("")
+  if unspaced.contains(Code.delete.mark) or unspaced.contains(Code.replace_all.mark) { return true }
+  unfinished = ["/DELETE", "DELETE/", "/REPALL", "REPALL/", "/REPLACE"]
+  words.any(word => unfinished.any(start => word.starts_with(start)))
 }
 
 // A code belongs at the start of a line. One that follows a space counts too, or a /DELETE/ there

@@ -18,6 +18,7 @@ test "each clause of an instruction is a step" {
   expect steps("/ADD/\n+A\nMORE\n+B") == [">+A\nMORE", ">+B"]
   expect steps("/DELETE/ 2. A\n5. B") == ["2. A>", "5. B>"]
   expect steps("/ADD/NAME/ADD/TEL") == [">NAME/ADD/TEL"]
+  expect steps("/ADD/DO NOT DELETE OR REPAIR/REPLACE") == [">DO NOT DELETE OR REPAIR/REPLACE"]
 }
 
 test "an addition straight after a lone removal is its replacement" {
@@ -40,7 +41,13 @@ test "instructions that can't be followed hold the amendment back" {
 }
 
 test "a removal that's run into an addition isn't taken for wording to add" {
-  rest = each("./DELETE/FUMIGATION", "\n+/DELETE/FUMIGATION", "\n/DELETE FUMIGATION")
+  rest = each(
+    "./DELETE/FUMIGATION",
+    "\n+/DELETE/FUMIGATION",
+    "\n/DELETE FUMIGATION",
+    "\nDELETE/FUMIGATION",
+    "\n/REPLACE ALL/X",
+  )
   expect hold_of("/ADD/+PHYTOSANITARY CERTIFICATE{rest}")
     == "field 46B has what may be an instruction inside the wording that it adds"
 }
