@@ -49,3 +49,11 @@ test "a message that's cut off, or run together with another, is refused" {
   expect refusal_of("{whole}\n:20:LC1\n:26E:1") == "another message follows this one"
   expect refusal_of(":20:LC1\n:20:LC1\n:26E:1").starts_with("field 20 comes twice")
 }
+
+test "a message is refused if its heading would swallow some wording" {
+  expect refusal_of(":20:LC1\n:26E:1\n:30:270106\n:31d:270630ADDIS")
+    == "field 30 must have one line"
+  expect refusal_of(":20:LC1\n:47A:+PRESENT BY 16\n :30:00 LOCAL TIME") == "field 30 must be a date"
+  expect refusal_of("\{1:F01}\n:20:LC1\n:26E:1\n-}" + enveloped("700", ":20:LC1"))
+    == "there is a tag before the text block"
+}
