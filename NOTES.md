@@ -22,7 +22,8 @@ Messages
 - No terms are given if any message is unreadable or about another credit, or if the credit lacks a page, has pages that disagree, or lacks field 31D or 32B.
 - Without an envelope, a message is an amendment if it has field 26E, and nothing shows whether it was cut short. Without field 27, it's page 1 of 1.
 - The credit's number is field 21 of a credit or field 23 of an amendment, or else field 20.
-- Heading fields (20, 21, 23, 26E, 27 and 30), blank lines and spaces at the end of a line aren't kept.
+- Heading fields (20, 21, 23, 26E, 27 and 30), blank lines and spaces at the end of a line aren't kept. So a message is unreadable if a heading field comes twice or has several lines, or if field 30 has letters.
+- A line that begins with a tag begins a field, even if it's indented. A mistyped tag, such as ":31d:", is wording of the field above it.
 - Only the fields that hold clauses (45, 46, 47, and 49G, H, M and N) continue over pages.
 
 Clauses
@@ -43,5 +44,5 @@ Amendments
 - /REPALL/ replaces the whole field. It has to come first, and only /ADD/ may follow it.
 - Field 32B increases the amount, and 33B decreases it. The tolerance then applies to the new amount.
 - Any other known field replaces the one in force, and those that can't stand beside it, such as 44D for 44C. That holds even if its date or tolerance can't be interpreted, and the result then says so.
-- Fields 71N, 72 and 72Z are shown with their amendment, and change no term.
+- Fields 71N, 72 and 72Z are shown with their amendment, and change no term. Nor do 22A, 31C, 50B, 52A and 52D, which the sheet shows if they have several lines.
 - An amendment is also held back if: its removals overlap or name only a label; an instruction is missing or unknown; the wording that it adds has a stray or unfinished /DELETE/, /REPALL/ or /REPLACE/ in it; a field is empty or unknown, like the old 31E, 34B and 79; its amount is unreadable, in another currency, both up and down, or too much to take off; it asks to cancel the credit; or it has two different versions.

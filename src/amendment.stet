@@ -30,7 +30,7 @@ spec fn Change.tag(self) -> Str {
 pub fn is_remark_tag(tag: Str) -> Bool { tag is "71N" | "72" | "72Z" }
 
 // These repeat which credit is meant, or say why the message was sent.
-fn is_reference_tag(tag: Str) -> Bool { tag is "22A" | "31C" | "50B" | "52A" | "52D" }
+pub fn is_reference_tag(tag: Str) -> Bool { tag is "22A" | "31C" | "50B" | "52A" | "52D" }
 
 spec fn changes_terms(field: Field) -> Bool {
   field.tag is not "22A" | "31C" | "50B" | "52A" | "52D" | "71N" | "72" | "72Z"

@@ -57,6 +57,7 @@ fn open_envelope(message: Str) -> (Str?, Str) fails Refusal {
 
   (header, after_header) = message.cut_text("\{4:")
   rest = after_header else fail unreadable("the envelope has no text block")
+  if has_tag(header) { fail unreadable("there is a tag before the text block") }
   body = before_trailer(rest) else fail unreadable("the message is cut off before its closing -}")
 
   // The type follows an I or an O, for input or output.
@@ -69,12 +70,14 @@ fn before_trailer(text: Str) -> Str? fails Refusal {
   trailer = try after_body
 
   // Whatever followed would be dropped unseen, and it could be an amendment.
-  if trailer.contains("\{4:") or trailer.lines().any(line => read_tag(line) is not none) {
+  if trailer.contains("\{4:") or has_tag(trailer) {
     fail unreadable("another message follows this one")
   }
 
   body
 }
+
+fn has_tag(text: Str) -> Bool { text.lines().any(line => read_tag(line) is not none) }
 
 // Splits a line such as ":46A:+INVOICE" into its tag and the rest.
 fn read_tag(line: Str) -> (Str, Str)? {
@@ -101,6 +104,7 @@ fn read_fields(body: Str) -> List<Field> fails Refusal {
 }
 
 fn read_heading(fields: [Field], message_type: Str?) -> Heading fails Refusal {
+  check_heading_fields(fields)
   number = heading_text(fields, "26E")
   is_amendment = match message_type {
     none => number is not none
@@ -122,6 +126,17 @@ fn read_heading(fields: [Field], message_type: Str?) -> Heading fails Refusal {
   (page, page_count) = read_sequence(heading_text(fields, "27") else "1/1")
     else fail unreadable("field 27 must give the page and the total, as in 1/2")
   Heading { credit_number, amendment, page, page_count }
+}
+
+// Heading fields aren't kept, so wording that has strayed into one would be lost unseen.
+fn check_heading_fields(fields: [Field]) fails Refusal {
+  for field in fields {
+    if not is_heading_tag(field.tag) or field.lines.is_empty() { continue }
+    text = heading_text(fields, field.tag) else panic("the field is one of them")
+    if field.tag == "30" and text.bytes.any(byte => byte.is_letter()) {
+      fail unreadable("field 30 must be a date")
+    }
+  }
 }
 
 fn heading_text(fields: [Field], tag: Str) -> Text? fails Refusal {

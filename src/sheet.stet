@@ -1,7 +1,7 @@
 // Writes the terms in force for a person to read. The bank's words stand as they are, and each
 // line that the library adds below them begins with ">".
 
-import ./amendment { is_remark_tag }
+import ./amendment { is_reference_tag, is_remark_tag }
 import ./clause { Revision, Source }
 import ./counts { Counts }
 import ./hold { quoted }
@@ -58,7 +58,9 @@ fn outcome_text(outcome: Outcome) -> Text {
   }
 
   for field in outcome.fields {
-    if outcome.hold is not none or is_remark_tag(field.tag) {
+    // A reference's later lines may be a change whose tag was mistyped.
+    is_long_reference = is_reference_tag(field.tag) and field.text.contains("\n")
+    if outcome.hold is not none or is_remark_tag(field.tag) or is_long_reference {
       text += indented(":{field.tag}:{field.text}")
     }
   }

@@ -43,11 +43,13 @@ test "no wording in a credit or an amendment panics" (issued: Text, removed: Tex
 }
 
 test "a line that's put anywhere in a message reaches the sheet, or the message is refused" {
-  var messages = samples.filter(sample => sample.0.ends_with(".txt")).map(sample => Text(sample.1))
-  at = each(0..messages.size)
-  var lines = messages[at].lines().map(line => Text(line))
+  whole = samples.filter(sample => sample.0.ends_with(".txt"))
+  (name, message) = whole[each(0..whole.size)]
+  var lines = message.lines().map(line => Text(line))
   lines.insert(each(1..lines.size), each("STRAY", ":31d:STRAY", " :30:STRAY"))
-  messages[at] = lines.join("\n")
-  sheet = terms_sheet(messages) catch _ { return }
+
+  // Another amendment could rightly take the line away.
+  others = whole.filter(sample => sample.0.starts_with("credit") and sample.0 != name)
+  sheet = terms_sheet(others.map(sample => Text(sample.1)) + [lines.join("\n")]) catch _ { return }
   expect sheet.contains("STRAY")
 }
