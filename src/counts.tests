@@ -103,3 +103,7 @@ test "no run of count words asks for nothing at all" (picks: List<u8>) {
     expect counts.originals != 0 or counts.copies > 0
   }
 }
+
+test "one original isn't assumed for a bill of lading that's written another way" {
+  expect read_counts("ORIGINAL CLEAN ON BOARD {each("B/LS", "BS/L", "BILL-OF-LADING")}") is none
+}
