@@ -107,3 +107,16 @@ test "no run of count words asks for nothing at all" (picks: List<u8>) {
 test "one original isn't assumed for a bill of lading that's written another way" {
   expect read_counts("ORIGINAL CLEAN ON BOARD {each("B/LS", "BS/L", "BILL-OF-LADING")}") is none
 }
+
+test "no spelling of a bill of lading is taken for one original" {
+  (prefix, mark, plural) =
+    (each("", "O", "H", "M"), each("", "/", " / ", ".", "-", "O"), each("", "S"))
+  (gap, lading) = (each(" ", "-", "\n"), each("LADING", "LAD\nING", "LOADING"))
+  name = each(
+    "{prefix}B{mark}L{plural}",
+    "B{plural}/L",
+    "BILL{plural}{gap}OF{gap}{lading}",
+    "MULTIMODAL TRANSPORT{gap}DOCUMENT{plural}",
+  )
+  expect read_counts(each("ORIGINAL {name}", "{name} IN 3 COPIES", "{name} IN TRIPLICATE")) is none
+}
