@@ -110,11 +110,33 @@ fn is_qualified(words: [Text], end: Int) -> Bool {
     and find_phrases(words[end + 1..])?.first()?.start != 0
 }
 
+// Returns where the first name of a bill of lading ends. Only its letters are compared, so "B/L",
+// "B.L" and "BL" are alike.
+fn find_bill_of_lading(words: [Text]) -> Int? {
+  letters = words.map(word => if word[0].is_letter() { word.replace("-", "") } else { "" })
+  for end in 1..=words.size {
+    // "BILLS", "OF" and a wrapped "LOADING" make the longest name.
+    for start in max(end - 4, 0)..end {
+      if is_bill_of_lading_name(letters[start..end].join("")) { return end }
+    }
+  }
+
+  none
+}
+
+fn is_bill_of_lading_name(letters: Str) -> Bool {
+  name = letters.trim_suffix("S")
+  if name is "BILLOFLOADING" | "BILLSOFLOADING" | "TRANSPORTDOCUMENT" { return true }
+
+  // An ocean, house or master bill has one more letter.
+  name.ends_with("LADING")
+    or ["", "O", "H", "M"].any(kind => name.strip_prefix(kind) is some("BL" | "BSL" | "BOL"))
+}
+
 fn add_up(words: [Text], phrases: [Phrase]) -> Counts? {
   // A bill of lading is presented as the whole set that was issued, so one original can't be
   // assumed for it.
-  spaced = " {words.join(" ")} "
-  is_bill_of_lading = [" LADING ", " B / L ", " BL "].any(name => spaced.contains(name))
+  is_bill_of_lading = find_bill_of_lading(words) is not none
 
   if phrases is [only] and only.meaning is :fold(total) | :plain_copies(total) {
     if total == 1 and word_at(words, only.end) == "OF" { return Counts { originals: 0, copies: 1 } }
