@@ -120,3 +120,19 @@ test "no spelling of a bill of lading is taken for one original" {
   )
   expect read_counts(each("ORIGINAL {name}", "{name} IN 3 COPIES", "{name} IN TRIPLICATE")) is none
 }
+
+test "a count that isn't what the document needs isn't given" {
+  clause = each(
+    "CERTIFICATE OF ORIGIN (PHOTOCOPY UNACCEPTABLE)",
+    "FULL SET OF B/L AND INSURANCE POLICY IN 2 ORIGINALS",
+    "INVOICE IN 2 ORIGINALS, CERTIFICATE OF ORIGIN (1 COPY)",
+    "A) PACKING LIST\nB) INVOICE IN 3 ORIGINALS",
+    "INVOICE IN 4 COPIES (1 ORIGINAL)",
+    "INVOICE IN 5 COPIES WITH 2 ORIGINALS",
+    "1/3 ORIGINAL B/L TO BE DISPATCHED DIRECTLY TO APPLICANT",
+    "INSURANCE POLICY IN 2 ORIGINALS FOR CIF SHIPMENTS ONLY",
+    "FULL SET OF NON-NEGOTIABLE B/L",
+    "INVOICE IN 1 ORIGINAL AND",
+  )
+  expect read_counts(clause) is none
+}
