@@ -136,3 +136,23 @@ test "a count that isn't what the document needs isn't given" {
   )
   expect read_counts(clause) is none
 }
+
+// Stands for any word that no list foresees, such as another document's name.
+fn unknown_word(letters: [u8; 4]) -> Text {
+  "Q" + letters.map(letter => "{Char('A' + letter % 26)}").join("") + "Q"
+}
+
+test "a word that isn't known is a doubt when it comes straight after a count" (letters: [u8; 4]) {
+  counted = each("INVOICE IN 2 ORIGINALS", "INVOICE, PHOTOCOPY", "ORIGINAL INVOICE AND 1 COPY")
+  expect read_counts(counted) is not none
+
+  joiner = each(" ", ", ", ". ", " (", "\n- ", " AND ", " TO BE ", " FOR ")
+  expect read_counts(counted + joiner + unknown_word(letters)) is none
+}
+
+test "a second document's count isn't given to the first" (letters: [u8; 4]) {
+  first = each("FULL SET OF B/L", "ORIGINAL INVOICE", "INVOICE IN 2 ORIGINALS SIGNED BY US")
+  joiner = each(" ", ", ", ". ", "\n", " AND ")
+  count = each(" IN 2 ORIGINALS", " (2 ORIGINALS)", " (3/3)", " (1 COPY)", ", 2 COPIES")
+  expect read_counts(first + joiner + unknown_word(letters) + count) is none
+}
