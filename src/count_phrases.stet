@@ -28,7 +28,9 @@ pub fn find_phrases(words: [Text]) -> List<Phrase>? {
     if read_phrase(words, at, is_set_expected) is some((meaning, end)) {
       phrases.push(Phrase { meaning, start: at, end })
       at = end
-    } else if is_count_word(words[at]) or is_stray_number(words, at) {
+    } else if is_count_word(words[at])
+        or is_stray_number(words, at)
+        or copy_marker_size(words, at) > 0 {
       return none
     } else {
       at += 1
@@ -52,13 +54,14 @@ fn is_abbreviation(word: Str) -> Bool {
 pub fn is_stray_number(words: [Text], at: Int) -> Bool {
   (figures, suffix) = cut_digits(words[at])
   is_attached = not figures.is_empty() and not suffix.is_empty() and suffix[0].is_letter()
-  if read_number(if is_attached { figures } else { words[at] }) is not some(1..=99) { return false }
+  is_small = read_number(if is_attached { figures } else { words[at] }) is some(1..=99)
+  if not is_small and read_fraction(words[at]) is none { return false }
   unit = if is_attached { suffix } else { word_at(words, at + 1) }
   lead = word_at(words, if word_at(words, at - 1) == "." { at - 2 } else { at - 1 })
   not is_unit(unit) and not introduces_number(lead)
 }
 
-fn is_unit(word: Str) -> Bool {
+pub fn is_unit(word: Str) -> Bool {
   word is "%" | "PCT" | "PERCENT" | "PER" | "DAYS" | "HOURS" | "MONTHS" | "FT"
     or word is "BAGS" | "KG" | "KGS" | "MT" | "TONS"
 }
@@ -86,7 +89,7 @@ fn read_phrase(words: [Text], start: Int, is_set_expected: Bool) -> (Meaning, In
   // A fraction anywhere else may be a grade or a date.
   if read_fraction(words[start]) is some(fraction) {
     if next is "SET" | "ORIGINAL" | "ORIGINALS" { return (fraction, start + 2) }
-    return if is_set_expected { (fraction, start + 1) } else { none }
+    return if is_set_expected and not is_unit(next) { (fraction, start + 1) } else { none }
   }
 
   if read_count(words, start) is some((count, end)) { return read_noun(words, end, count) }
@@ -110,18 +113,22 @@ fn read_count(words: [Text], start: Int) -> (Int, Int)? {
   if agrees { (count, start + 4) } else { none }
 }
 
-fn read_noun(words: [Text], start: Int, count: Int?) -> (Meaning, Int)? {
-  var at = start
-  if word_at(words, at) == "MANUALLY" { at += 1 }
-  if word_at(words, at) is "SIGNED" | "CERTIFIED" { at += 1 }
-
-  marker_size = match words[min(at, words.size)..] {
+// Returns how many words say here that something isn't an original, or 0 if none do.
+fn copy_marker_size(words: [Text], at: Int) -> Int {
+  match words[min(at, words.size)..] {
     ["NON-NEGOTIABLE" | "PHOTO", ..] => 1
     ["NON", "NEGOTIABLE", ..] => 2
     ["N", "/", "N", ..] => 3
     else => 0
   }
+}
 
+fn read_noun(words: [Text], start: Int, count: Int?) -> (Meaning, Int)? {
+  var at = start
+  if word_at(words, at) == "MANUALLY" { at += 1 }
+  if word_at(words, at) is "SIGNED" | "CERTIFIED" { at += 1 }
+
+  marker_size = copy_marker_size(words, at)
   at += marker_size
   is_marked_copy = marker_size > 0
   meaning: Meaning = match (word_at(words, at), count) {

@@ -5,7 +5,7 @@
 
 import json { Json }
 import ./count_phrases {
-  Phrase, find_phrases, is_count_word, is_stray_number, read_number, word_at,
+  Phrase, find_phrases, is_count_word, is_stray_number, is_unit, read_number, word_at,
 }
 import ./labels { find_labels }
 import ./words { is_word_byte, split_words }
@@ -24,12 +24,13 @@ pub Counts is Json
 
 pub fn read_counts(body: Str) -> Counts? {
   // A list inside the clause may name several documents.
-  if find_labels(body.lines()).find_last_where(label => label is not none) is some(at) and at > 0 {
-    return none
-  }
+  if has_list(body.lines()) { return none }
+
+  // A clause that ends with "AND" has lost the rest to a line that looked like a label.
+  all_words = split_words(body)
+  if is_plus(try all_words.last()) { return none }
 
   // In "CERTIFICATE STATING THAT 2 COPIES WERE SENT", the copies are of something else.
-  all_words = split_words(body)
   statement = all_words.find_where(word => begins_statement(word)) else all_words.size
   for at, word in all_words {
     if is_condition(word) or repeats_count(all_words, at) { return none }
@@ -43,6 +44,20 @@ pub fn read_counts(body: Str) -> Counts? {
   add_up(words, phrases)
 }
 
+fn has_list(lines: [Str]) -> Bool {
+  for at, label in find_labels(lines) {
+    if at > 0 and (label is not none or begins_item(lines[at])) { return true }
+  }
+
+  false
+}
+
+// Whether the line begins with a letter or a bullet, as in "B)", "(B)", "B." or "-".
+fn begins_item(line: Str) -> Bool {
+  line.trim_start().trim_prefix("(").upper_ascii().bytes is ['A'..='Z', ')' | '.', ..]
+    | ['-' | '*', ..]
+}
+
 fn begins_statement(word: Str) -> Bool {
   word is "STATING" | "CERTIFYING" | "CONFIRMING" | "DECLARING" | "EVIDENCING" | "THAT"
 }
@@ -50,6 +65,7 @@ fn begins_statement(word: Str) -> Bool {
 // These can make the document or its counts depend on something, wherever they stand.
 fn is_condition(word: Str) -> Bool {
   word is "IF" | "UNLESS" | "WHEN" | "WHENEVER" | "WHERE" | "CASE" | "OPTIONAL" | "OTHERWISE"
+    or word is "EVENT" | "PROVIDED" | "APPLICABLE"
 }
 
 // Whether the word may ask for the counts several times over, as in "ISSUED FOR EACH CONTAINER".
@@ -62,15 +78,22 @@ fn repeats_count(words: [Text], at: Int) -> Bool {
 fn is_reservation(word: Str) -> Bool {
   word is "NOT" | "EXCEPT" | "LESS" | "MINUS" | "ACCEPTABLE" | "ALLOWED"
     or word is "SEND" | "SENT" | "FORWARDED" | "COURIERED" | "EMAILED" | "DOCUMENTS"
+    or word is "DISPATCHED" | "DESPATCHED" | "MAILED" | "FAXED" | "DIRECTLY"
+    or word is "ACCEPTED" | "UNACCEPTABLE" | "PROHIBITED" | "REJECTED"
 }
 
 fn are_about_one_document(words: [Text], phrases: [Phrase]) -> Bool {
   // Whether the clause has had only counts so far, as in "1 ORIGINAL AND 2 COPIES OF".
   var is_opening = true, previous: Phrase? = none
-  for phrase in phrases {
+  for at, phrase in phrases {
     if not is_well_introduced(words, phrase, previous) { return false }
     if is_qualified(words, phrase.end) { return false }
     if names_something(words[previous?.end else 0..phrase.start]) { is_opening = false }
+
+    // The document's name follows the opening counts, and the "ORIGINAL" that describes a set.
+    precedes_name = is_opening or (phrase.meaning is :original and previous is not none)
+    after = words[phrase.end..(phrases.get(at + 1)?.start else words.size)]
+    if not precedes_name and not goes_on_describing(after) { return false }
     if word_at(words, phrase.end) == "OF" and not is_opening { return false }
     previous = phrase
   }
@@ -82,30 +105,58 @@ fn names_something(words: [Text]) -> Bool {
   words.any(word => is_word_byte(word[0]) and word is not "IN" | "OF" | "AND" | "PLUS" | "WITH")
 }
 
+fn is_plus(word: Str) -> Bool { word is "AND" | "PLUS" | "+" | "&" }
+
 fn is_well_introduced(words: [Text], phrase: Phrase, previous: Phrase?) -> Bool {
   lead = word_at(words, phrase.start - 1)
-  is_added = lead is "AND" | "PLUS" | "WITH" | "+" | "&"
-  is_set_off = lead is "," | "(" | "-" | ":"
   if lead == "-" and read_number(word_at(words, phrase.start - 2)) is not none { return false }
   if phrase.meaning is :fold(_) { return previous is none and lead == "IN" }
-  before = previous else return lead is "" | "IN" or is_set_off
+  before = previous else return lead is "" | "IN" | "," | "(" | "-" | ":"
 
-  describes_set = match (before.meaning, phrase.meaning) {
-    (:full_set | :fraction(_, _), :original) | (:full_set, :fraction(_, _) | :originals(_)) => true
-    else => false
+  is_added = is_plus(lead) or lead == "WITH"
+  between = words[before.end..phrase.start]
+  match (before.meaning, phrase.meaning) {
+    (:full_set | :fraction(_, _), :original) => not is_added and lead != "OR"
+
+    // A set's size stands beside the set or its name. Further on, it may be another document's.
+    (:full_set, :fraction(_, _) | :originals(_)) => {
+      rest = between[(find_bill_of_lading(between) else 0)..]
+      not is_added and lead != "OR" and not names_something(rest)
+    }
+
+    // In "2 COPIES AND ORIGINAL PACKING LIST", another document begins.
+    (_, :original) => false
+
+    // In "5 COPIES WITH 2 ORIGINALS", the five may include the two.
+    (:plain_copies(_), _) => is_plus(lead)
+    else => is_added or (lead == "," and not names_something(between))
   }
+}
 
-  if describes_set { return not is_added and lead != "OR" }
+// There's no end to what can spoil a count, as in "PHOTOCOPY UNACCEPTABLE" or "1 COPY PACKING
+// LIST". So the words that follow one have to be known to go on describing the document.
+fn goes_on_describing(after: [Text]) -> Bool {
+  at = after.find_where(word => is_word_byte(word[0]) and not is_filler(word)) else return true
+  is_description(after[at]) or (after[at] == "FOR" and is_unit(word_at(after, at + 2)))
+}
 
-  // In "2 COPIES AND ORIGINAL PACKING LIST", another document begins.
-  phrase.meaning is not :original and (is_added or lead is "," | "(")
+fn is_filler(word: Str) -> Bool {
+  word is "AND" | "PLUS" | "ALL" | "MUST" | "TO" | "BE" | "DULY" | "MANUALLY" | "BLANK"
+}
+
+fn is_description(word: Str) -> Bool {
+  word is "ISSUED" | "SIGNED" | "STAMPED" | "DATED" | "MADE" | "MARKED" | "CONSIGNED" | "ENDORSED"
+    or word is "CERTIFIED" | "ATTESTED" | "LEGALIZED" | "LEGALISED" | "PRESENTED" | "REQUIRED"
+    or word is "SHOWING" | "INDICATING" | "MENTIONING" | "QUOTING" | "BEARING" | "COVERING"
+    or word is "SPECIFYING" | "DETAILING" | "GIVING" | "AS" | "BY" | "FROM" | "IN" | "WITH"
+      | "ORDER"
 }
 
 // Whether the words after a count change it, as in "OR BY EMAIL", "/LOT" or "AND 200 MORE".
 fn is_qualified(words: [Text], end: Int) -> Bool {
   (next, after) = (word_at(words, end), word_at(words, end + 1))
   if next is "OR" | "/" or (next is "," | "(" and after == "OR") { return true }
-  next is "AND" | "PLUS" | "+" | "&"
+  is_plus(next)
     and read_number(after) is not none
     and find_phrases(words[end + 1..])?.first()?.start != 0
 }

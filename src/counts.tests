@@ -25,6 +25,10 @@ test "stated counts are read" {
     ("QUALITY CERTIFICATE IN 1 ORIGINAL SHOWING GRADE 2, 320 BAGS OF 60KG", stated(1, 0)),
     ("CERTIFICATE IN 1 ORIGINAL STATING MOISTURE UNDER 12 PER CENT, CROP 2026/27", stated(1, 0)),
     ("EUR.1 CERTIFICATE IN 1 ORIGINAL AND 2 COPIES", stated(1, 2)),
+    ("INVOICE IN 2 ORIGINALS, 3 COPIES, ALL DULY SIGNED BY THE BENEFICIARY", stated(2, 3)),
+    ("INVOICE IN 3 COPIES PLUS 2 ORIGINALS TO BE LEGALIZED", stated(2, 3)),
+    ("INSURANCE POLICY IN 2 ORIGINALS FOR 110 PCT OF THE VALUE", stated(2, 0)),
+    ("FULL SET OF CLEAN BILLS OF LADING (3/3) TO ORDER AND 1 N/N COPY", full_set(3, 1)),
   )
   expect read_counts(clause) == counts
 }
@@ -133,6 +137,8 @@ test "a count that isn't what the document needs isn't given" {
     "INSURANCE POLICY IN 2 ORIGINALS FOR CIF SHIPMENTS ONLY",
     "FULL SET OF NON-NEGOTIABLE B/L",
     "INVOICE IN 1 ORIGINAL AND",
+    "ORIGINAL INSURANCE POLICY (2/2)",
+    "1/2 PCT WEIGHT FRANCHISE CERTIFICATE",
   )
   expect read_counts(clause) is none
 }
