@@ -54,8 +54,8 @@ fn has_list(lines: [Str]) -> Bool {
 
 // Whether the line begins with a letter or a bullet, as in "B)", "(B)", "B." or "-".
 fn begins_item(line: Str) -> Bool {
-  line.trim_start().trim_prefix("(").upper_ascii().bytes is ['A'..='Z', ')' | '.', ..]
-    | ['-' | '*', ..]
+  text = line.trim_start().trim_prefix("(").upper_ascii()
+  text.bytes is ['A'..='Z', ')' | '.', ..] | ['-' | '*', ..]
 }
 
 fn begins_statement(word: Str) -> Bool {
@@ -148,8 +148,8 @@ fn is_description(word: Str) -> Bool {
   word is "ISSUED" | "SIGNED" | "STAMPED" | "DATED" | "MADE" | "MARKED" | "CONSIGNED" | "ENDORSED"
     or word is "CERTIFIED" | "ATTESTED" | "LEGALIZED" | "LEGALISED" | "PRESENTED" | "REQUIRED"
     or word is "SHOWING" | "INDICATING" | "MENTIONING" | "QUOTING" | "BEARING" | "COVERING"
-    or word is "SPECIFYING" | "DETAILING" | "GIVING" | "AS" | "BY" | "FROM" | "IN" | "WITH"
-      | "ORDER"
+    or word is "SPECIFYING" | "DETAILING" | "GIVING"
+    or word is "AS" | "BY" | "FROM" | "IN" | "WITH" | "ORDER"
 }
 
 // Whether the words after a count change it, as in "OR BY EMAIL", "/LOT" or "AND 200 MORE".

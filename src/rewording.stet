@@ -49,7 +49,8 @@ pub fn Rewording.read(field: Field, amendment: AmendmentNumber, in_force: [Claus
     fail unclear(field, "mixes /REPALL/ with other instructions")
   }
 
-  old_numberings = numberings_of(in_force.map(clause => clause.label[..]))
+  numbered_labels = in_force.filter_map(clause => clause.number.map(_ => clause.label[..]))
+  old_numberings = numberings_of(numbered_labels)
   new_numberings = old_numberings.union(added_numberings(instructions))
   var steps = List<Step>()
   for instruction in instructions {
