@@ -3,7 +3,11 @@
 ## Open questions
 - **Which messages?** SPEC.md says "tagged". We take that to be SWIFT's format since 2018: MT700/701 (or MT710/711) for the credit, and MT707/708 for amendments. No real bank's messages were at hand.
 - **How does a bank replace part of a field?** SWIFT has no code for it. We take an /ADD/ straight after a lone /DELETE/ as its replacement. If the bank meant an unrelated clause, and gave it no label, it lands inside the clause that was cut. The sheet shows each replacement.
-- **Is "2" at the end of a line, with "40" on the next, one number or two?** Nothing in the message says. We take it for two, but hold back an amendment that would match there if it were "240", since the bank may have meant that place.
+- **Should we hold back an amendment that leaves part of a clause, and puts an addition at the end?** We apply it, as a deletion and a new clause. That's wrong if the bank meant a replacement, but gave it after several removals, or began it with what passes for a label: "+10 CENTS", "30. APRIL", or "(3) BAGS" among clauses numbered "(1)". Holding it back would also stop amendments that did mean a new clause.
+- **Can wording be told from a label?** Not always. In "+15. MARCH IS THE LAST DAY", the "15." is taken for a label, and stays when "15. MARCH" is removed. "+INVOICE IN 1 ORIGINAL", with "+ 2 COPIES" on the next line, is two clauses, and the first is counted without the copies.
+- **Is "2" at the end of a line, with "40" on the next, one number or two?** Nothing in the message says. We take it for two, but hold back an amendment that would match there if it were "240", since the bank may have meant that place. An amendment that removes just "40 BAGS" applies, as does one that removes "WASHED" where "UN" ends the line before.
+- **Do an amendment's headings tell its versions apart?** Only between copies of one page. So pages 1 and 2 are joined even if field 30 gives them different dates, while one page that comes through two banks, with two references in field 20, is held back as two versions.
+- **Should a message without an envelope be accepted?** We accept it, though nothing shows whether it was cut short. A replacement that has lost its /ADD/ line then applies as a deletion.
 - **Does a held or missing amendment stop later ones?** We say no. Each is judged against the terms then in force, and the result names those that are held or missing.
 - **Has the exporter accepted the amendment?** An amendment binds only once it's accepted (UCP 600 article 10), and no message says so. The office passes the ones that should count.
 - **Is "IN 3 COPIES" three copies?** We follow UCP 600 article 17(e), whatever field 40E says: one original and two copies, marked as split from a total. The same goes for "IN TRIPLICATE" and "3 COPIES OF".
@@ -20,7 +24,7 @@
 ## Other rules
 Messages
 - No terms are given if any message is unreadable or about another credit, or if the credit lacks a page, has pages that disagree, or lacks field 31D or 32B.
-- Without an envelope, a message is an amendment if it has field 26E, and nothing shows whether it was cut short. Without field 27, it's page 1 of 1.
+- Without an envelope, a message is an amendment if it has field 26E. Without field 27, it's page 1 of 1.
 - The credit's number is field 21 of a credit or field 23 of an amendment, or else field 20.
 - Heading fields (20, 21, 23, 26E, 27 and 30), blank lines and spaces at the end of a line aren't kept. So a message is unreadable if a heading field comes twice or has several lines, or if field 30 has letters.
 - A line that begins with a tag begins a field, even if it's indented. A mistyped tag, such as ":31d:", is wording of the field above it.
@@ -30,6 +34,7 @@ Clauses
 - A clause begins at a line with "+" or a number such as "1.", "1)", "(1)", "1-" or "1/". A field's first label sets its style. Labels in another style or out of sequence, and letters, stay inside their clause.
 - The number in "(320) BAGS", "60-KG" or "30/APR" is a label only if the field is numbered that way, as shown by two successive numbers or by the clauses in force. Otherwise it's wording.
 - A document clause gets no counts if it states none, or if they may be conditional, alternative or about another document. So it gets none if it says "EACH", "PER" (but not "AS PER") or "IF" anywhere, or has another number under 100 that isn't plainly something else, such as "GRADE 2" or "60 KG". It also gets none if it has a list inside it, or if a count that follows the document's name is followed by anything but a known description, such as "ISSUED" or "SHOWING". One original is never assumed for a bill of lading or a "TRANSPORT DOCUMENT".
+- A clause has at most one set of counts, even if it names two documents, as "COPY OF PERMIT AND PACKING LIST" does.
 - Years are 2000 to 2099. No tolerance or presentation period is assumed, and "ABOUT" isn't read as one.
 - An amount has a decimal comma and at most its currency's places, and is under 10^18 of the smallest unit. A tolerance is under 100%, with at most two places.
 
@@ -40,7 +45,8 @@ Amendments
 - A replacement with no label keeps any list that's inside it, unless that has the field's own style of label.
 - A clause that's left with no words is gone. Clauses are never renumbered.
 - A space is put in where a cut would run two words together, or a label into a number: "1.THREE BAGS" becomes "1. 3 BAGS".
-- An /ADD/ goes at the end of its field, word for word, even if it reads like an instruction, as "ITEM 3 TO READ…" does. So does one that follows several removals, or that has a label, unless the removal began that same clause. For a "+", the removal has to quote it.
+- An /ADD/ that isn't a replacement goes at the end of its field, word for word, even if it reads like an instruction, as "ITEM 3 TO READ…" does.
+- An /ADD/ that follows several removals isn't a replacement. One with a label is only if it restates the clause's start: the removal takes the first words of the clause with that number, or quotes the same "+".
 - /REPALL/ replaces the whole field. It has to come first, and only /ADD/ may follow it.
 - Field 32B increases the amount, and 33B decreases it. The tolerance then applies to the new amount.
 - Any other known field replaces the one in force, and those that can't stand beside it, such as 44D for 44C. That holds even if its date or tolerance can't be interpreted, and the result then says so.

@@ -46,12 +46,12 @@ for _, clause := range terms.Documents() {
 The longest credit that SWIFT allows, with 999 mostly short amendments, takes under 2 seconds. Time grows with the number of amendments times the size of the field, so 999 that each add eight full pages take 100 seconds and 1 GB.
 
 ## What's proved
-The proofs begin once a message has been read into fields and lines, and end at the terms, before those are written as JSON or a sheet. They're about calls that return.
+The proofs begin once a message has been read into fields and lines, and end at the terms, before those are written as JSON or a sheet. They're about calls that return. They take the clauses and their labels as given: where a clause begins, and whether "60-" is a label or part of "60-KG", are only tested.
 
-- **The credit.** No message is passed over, and none is about another credit. Neither a credit nor an amendment is used unless every page that its headings announce is there. Each line below the headings goes into one clause of its field, word for word and in page order. Where one clause ends and the next begins is only tested.
+- **The credit.** No message is passed over, and none is about another credit. Neither a credit nor an amendment is used unless every page that its headings announce is there. Each line below the headings goes into one clause of its field, word for word and in page order.
 - **The terms.** They're what the amendments that are reported as applied leave of the credit, taken in the order of their numbers. Every amendment that has arrived is reported, and one that's held back changes nothing. The reason that's given is only tested.
-- **When an amendment applies.** One whose pages and instructions can be read applies just when each wording that it removes is in exactly one place, is more than a label and overlaps no other, and any change of amount is in the credit's currency and in range. A place has whole words, and the same numbers as the wording. Which amendments can be read is only tested.
-- **A reworded field.** Each clause keeps all its words and marks, in order, except that removed wording gives way to its replacement. No two words run together, and only the spaces in a clause that's cut may change. A clause goes only if it has no word left, or under /REPALL/, and additions follow word for word. Reading the /ADD/, /DELETE/ and /REPALL/ instructions, and pairing a removal with its replacement, are only tested.
+- **When an amendment applies.** One whose pages and instructions can be read applies just when each wording that it removes is in exactly one place, is more than a label and overlaps no other, and any change of amount is in the credit's currency and in range. A place has whole words, where a line break ends a word, and the same numbers as the wording. Which amendments can be read, and whether a /DELETE/ is one wording or several, are only tested.
+- **A reworded field.** Each clause keeps all its words and marks, in order, except that removed wording gives way to its replacement. No two words run together, and only the spaces in a clause that's cut may change. A clause goes only if it has no word left, or under /REPALL/, and additions follow word for word. A label stays for as long as its clause does, even if a removal quotes it. Reading the /ADD/, /DELETE/ and /REPALL/ instructions, and pairing a removal with its replacement, are only tested.
 - **Other fields.** They stay as they were, unless the amendment gives them anew or displaces them. Nothing displaces the expiry, the amount or a field of clauses. Which other tags displace which is only tested.
 - **The amount.** If the issued amount can be interpreted, the one that's shown is exactly that, with the increases and decreases of the applied amendments. The range that's shown has just the drawings that the tolerance in force allows. That covers reading and writing the figures, apart from the two percentages that are shown.
 - **Sources.** Each clause names its message and field. Each cut and each change of amount adds a revision, which names the amendment and has the wording before and after, and earlier revisions stay. A source has just the pages that its lines are on, but following a line's page through /ADD/, /DELETE/ or /REPALL/ is only tested.
@@ -60,7 +60,8 @@ The proofs begin once a message has been read into fields and lines, and end at 
 Everything else, including reading messages, counts, dates, the JSON, the sheet, the Go package, and that order and duplicates don't matter.
 
 - Generated credits are compared with a plain model, in tests/. They have "+" and numbered clauses, all three instructions, increases, decreases and tolerances in three currencies, and pages and amendments that are lost, repeated or in conflict. The comparison covers each clause, source and revision, and the kind of each hold.
-- Odd wording is followed from a message to the sheet, and damaged messages are tested not to cause a panic.
-- A doubt about counts is found from lists of words, so wording that those don't foresee could still get a wrong count.
+- Replacements are compared with replacing the text by hand, for wording that looks like a label and wherever it's wrapped.
+- Odd wording is followed from a message to the sheet. Damaged messages are tested not to cause a panic, and a stray line in one not to vanish.
+- An unknown word straight after a count leaves it in doubt, unless the count opens the clause. Elsewhere, doubts are found from lists of words, so wording that those don't foresee could still get a wrong count.
 
 Indexes and arithmetic that aren't proved are checked at run time, and a failed check reaches Go as an error.
