@@ -13,7 +13,8 @@ pub data Range { plus_percent: Text, minus_percent: Text, lowest: Text, highest:
 pub data Expiry { date: Date, place: Text }
 
 // The days run from shipment, unless the bank names another basis.
-pub data Presentation { days: Int, basis: Text? }
+pub data Presentation { days: Int, basis: Basis? }
+pub type Basis = Text where not it.is_empty()
 
 pub data KeyTerms {
   amount: Amount?,
