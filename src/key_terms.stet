@@ -128,5 +128,5 @@ fn read_expiry(text: Str) -> Expiry? {
 
 fn read_presentation(text: Str) -> Presentation? {
   (days, basis) = text.cut('/')
-  Presentation { days: try read_digits(days.trim()), basis: basis?.trim() }
+  Presentation { days: try read_digits(days.trim()), basis: Basis.of(basis?.trim() else "") }
 }
