@@ -1,6 +1,7 @@
 // Follows one coffee credit from its messages to the terms and the sheet.
 
-import ../credit { terms_json, terms_sheet }
+import ../credit { heading_json, terms_json, terms_sheet }
+import ../src/refusal { Refusal }
 
 const three_documents = """
   1. COMMERCIAL INVOICE IN 3 ORIGINALS AND 2 COPIES
@@ -16,4 +17,16 @@ test "a period for presentation may end with a slash" {
   messages = [credit_with(":48:21/")]
   expect terms_sheet(messages).contains("\nPresent within: 21 days after shipment\n")
   expect terms_json(messages).contains(`"presentation":{"days":21}`)
+}
+
+test "an acknowledgement in front of a message is passed over, if SWIFT accepted the message" {
+  message = "\{1:F01DEMOETAAAXXX0000000000}\{2:O7001015270104DEMODEHHAXXXN}\{4:\n"
+    + "{credit_with(":48:21/")}\n-}"
+  acknowledged = `{1:F21DEMOETAAAXXX0000000000}{4:{177:2701041215}{451:0}}` + message
+  expect terms_json([acknowledged]) == terms_json([message])
+  expect heading_json(acknowledged) == heading_json(message)
+  expect terms_sheet([acknowledged]).contains("\nPresent within: 21 days after shipment\n")
+
+  rejected = acknowledged.replace("451:0", "451:1")
+  expect terms_json([rejected]) fails Refusal { kind: :unreadable, .. }
 }
