@@ -57,3 +57,45 @@ test "a message is refused if its heading would swallow some wording" {
   expect refusal_of("\{1:F01}\n:20:LC1\n:26E:1\n-}" + enveloped("700", ":20:LC1"))
     == "there is a tag before the text block"
 }
+
+table Block     | written: Str {
+  accepted      | `{451:0}`
+  rejected      | `{451:1}`
+  other_verdict | `{451:01}`
+  time          | `{177:2701041215}`
+  reference     | `{108:451:0}`
+}
+
+type Blocks = List<Block> where it.size <= 3
+type Acknowledgements = List<Blocks> where it.size <= 2
+
+test "a message is read just if each acknowledgement accepts it" (in_front: Acknowledgements) {
+  body = ":20:LC1\n:47A:\{451:0}"
+  (message, gap) = (each(body, enveloped("700", body)), each("", "\r\n"))
+  written = in_front.map(blocks => {
+    "\{1:F21DEMOETAAAXXX}{gap}\{4:{blocks.map(block => block.written).join(gap)}{gap}}{gap}"
+  })
+
+  is_accepted = in_front.all(blocks => {
+    blocks.has(:accepted) and not blocks.has(:rejected) and not blocks.has(:other_verdict)
+  })
+
+  acknowledged = written.join("") + message
+  if is_accepted {
+    expect read_page(acknowledged) == read_page(message)
+  } else {
+    expect read_page(acknowledged) fails Refusal { kind: :unreadable, .. }
+  }
+}
+
+test "an acknowledgement that's damaged, or has no message after it, is refused" {
+  (start, message) = (`{1:F21DEMOETAAAXXX}`, enveloped("700", ":20:LC1"))
+  rest = each(
+    `{4:{451:0}}`,
+    message,
+    `{4:{451:0}` + message,
+    `{4:{451:0}{177:` + message + message,
+    "\{4:\{451:0}\{177:\n:20:LC1\n:26E:1\n-}}" + message,
+  )
+  expect read_page(start + rest) fails Refusal { kind: :unreadable, .. }
+}
