@@ -24,6 +24,7 @@
 ## Other rules
 Messages
 - No terms are given if any message is unreadable or about another credit, or if the credit lacks a page, has pages that disagree, or lacks field 31D or 32B.
+- A SWIFT acknowledgement ({1:F21…}) in front of a message is passed over if it has {451:0}. With any other, the message is unreadable, since SWIFT may have rejected it.
 - Without an envelope, a message is an amendment if it has field 26E. Without field 27, it's page 1 of 1.
 - The credit's number is field 21 of a credit or field 23 of an amendment, or else field 20.
 - Heading fields (20, 21, 23, 26E, 27 and 30), blank lines and spaces at the end of a line aren't kept. So a message is unreadable if a heading field comes twice or has several lines, or if field 30 has letters.
@@ -35,7 +36,7 @@ Clauses
 - The number in "(320) BAGS", "60-KG" or "30/APR" is a label only if the field is numbered that way, as shown by two successive numbers or by the clauses in force. Otherwise it's wording.
 - A document clause gets no counts if it states none, or if they may be conditional, alternative or about another document. So it gets none if it says "EACH", "PER" (but not "AS PER") or "IF" anywhere, or has another number under 100 that isn't plainly something else, such as "GRADE 2" or "60 KG". It also gets none if it has a list inside it, or if a count that follows the document's name is followed by anything but a known description, such as "ISSUED" or "SHOWING". One original is never assumed for a bill of lading or a "TRANSPORT DOCUMENT".
 - A clause has at most one set of counts, even if it names two documents, as "COPY OF PERMIT AND PACKING LIST" does.
-- Years are 2000 to 2099. No tolerance or presentation period is assumed, and "ABOUT" isn't read as one.
+- Years are 2000 to 2099. No tolerance or presentation period is assumed, and "ABOUT" isn't read as one. In field 48, "21/" is the same as "21".
 - An amount has a decimal comma and at most its currency's places, and is under 10^18 of the smallest unit. A tolerance is under 100%, with at most two places.
 
 Amendments

@@ -37,7 +37,7 @@ pub fn read_page(message: Str) -> Page fails Refusal {
     }
   }
 
-  (message_type, body) = open_envelope(message.trim_prefix("\u{FEFF}").trim())
+  (message_type, body) = open_envelope(without_acknowledgements(message.trim_prefix("\u{FEFF}")))
   var fields = read_fields(body)
   heading = read_heading(fields, message_type)
   for edit field in fields {
@@ -48,6 +48,41 @@ pub fn read_page(message: Str) -> Page fails Refusal {
 }
 
 fn unreadable(reason: Str) -> Refusal { Refusal { kind: :unreadable, reason } }
+
+// A bank's own copy of a message may begin with SWIFT's answer to it.
+fn without_acknowledgements(message: Str) -> Str fails Refusal {
+  var rest = message.trim()
+  while rest.starts_with("\{1:F21") {
+    rest = after_acceptance(rest)
+      else fail unreadable("its acknowledgement doesn't show that SWIFT accepted the message")
+  }
+
+  rest
+}
+
+// Returns the text after an acknowledgement such as {1:F21…}{4:{177:…}{451:0}}. Any other value in
+// field 451 is a rejection.
+fn after_acceptance(text: Str) -> Str? {
+  (_, after_header) = try cut_block(text)
+  var rest = try after_header.strip_prefix("\{4:"), is_accepted = false
+  while cut_block(rest) is some((block, after)) {
+    if block.strip_prefix("451:") is some(verdict) {
+      if verdict != "0" { return none }
+      is_accepted = true
+    }
+
+    rest = after
+  }
+
+  if is_accepted { rest.strip_prefix("}")?.trim_start() } else { none }
+}
+
+// Returns the inside of a block such as {451:0}, and the text after it.
+fn cut_block(text: Str) -> (Str, Str)? {
+  (inside, after) = (try text.trim_start().strip_prefix("\{")).cut('}')
+  if inside.has('{') or inside.has('\n') { return none }
+  (inside, (try after).trim_start())
+}
 
 // Returns the message's type, such as "700", if its envelope gives one, and the tagged text.
 fn open_envelope(message: Str) -> (Str?, Str) fails Refusal {
