@@ -1,7 +1,9 @@
 // Follows one coffee credit from its messages to the terms and the sheet.
 
 import ../credit { heading_json, terms_json, terms_sheet }
+import ../src/hold { Hold }
 import ../src/refusal { Refusal }
+import ../src/terms { Terms }
 
 const three_documents = """
   1. COMMERCIAL INVOICE IN 3 ORIGINALS AND 2 COPIES
@@ -11,6 +13,15 @@ const three_documents = """
 
 fn credit_with(other_fields: Str = "", documents: Str = three_documents) -> Text {
   ":20:LC1\n:31D:270430ADDIS\n:32B:USD100,\n:44C:270325\n:46A:{documents}\n{other_fields}"
+}
+
+fn amendment(fields: Str) -> Text { ":20:LC1\n:26E:1\n{fields}" }
+
+// Expects the amendment to change nothing, and returns why.
+fn hold_of(credit: Str, pages: [Text]) -> Hold {
+  (issued, terms) = (Terms.read([Text(credit)]), Terms.read([Text(credit)] + pages))
+  expect terms.fields == issued.fields and terms.key_terms == issued.key_terms
+  terms.amendments[0].hold else panic("the amendment was applied")
 }
 
 test "a period for presentation may end with a slash" {
@@ -29,4 +40,11 @@ test "an acknowledgement in front of a message is passed over, if SWIFT accepted
 
   rejected = acknowledged.replace("451:0", "451:1")
   expect terms_json([rejected]) fails Refusal { kind: :unreadable, .. }
+}
+
+test "an amendment's pages with different dates are two versions of it" {
+  first = amendment(":27:1/2\n:30:270106\n:44C:270409")
+  second = amendment(":27:2/2\n:30:270108\n:46B:/DELETE/AND 2 COPIES")
+  expect hold_of(credit_with(), each([first, second], [second, first]))
+    == Hold { kind: :conflicting_pages, reason: "the pages disagree, on the date in field 30" }
 }
