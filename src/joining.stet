@@ -57,9 +57,24 @@ pub spec fn is_complete(pages: [Page]) -> Bool {
   }
 }
 
-// Whether they all give one total, and any two with the same number are the same.
-spec fn agree(pages: [Page]) -> Bool {
+spec fn date_of(page: Page) -> [u8]? {
+  if page.heading.amendment is none { return none }
+  field = try page.fields.filter(each => each.tag == "30").first()
+  (try field.lines.first()).text.bytes.trim()
+}
+
+// Whether an amendment's pages all give the same date, if they give any.
+spec fn have_one_date(pages: [Page]) -> Bool {
   every page in pages {
+    every other in pages {
+      if date_of(page) is some(date) and date_of(other) is some(other_date) { date == other_date }
+    }
+  }
+}
+
+// Whether they all give one total and one date, and any two with the same number are the same.
+spec fn agree(pages: [Page]) -> Bool {
+  have_one_date(pages) and every page in pages {
     page.heading.page_count >= 1 and every other in pages {
       page.heading.page_count == other.heading.page_count
         and (page.heading.page != other.heading.page or page == other)
@@ -101,7 +116,7 @@ spec fn is_joined(parts: [Field], joined: [Field]) -> Bool {
 pub fn join_pages(pages: [Page]) -> List<Field> fails PageProblem {
   require not pages.is_empty()
 
-  claim if succeeds { is_complete(pages) }
+  claim if succeeds { is_complete(pages) and have_one_date(pages) }
   claim if is_complete(pages) and agree(pages) { succeeds or fails :repeated(_) }
   claim if succeeds {
     any ordered: List<Page> {

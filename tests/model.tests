@@ -18,7 +18,16 @@ type Percent = Int where 0 <= it <= 99
 data Step { code: Code, number: Number?, words: Words }
 type Steps = List<Step> where it.size <= 6
 type Adjustment = increase(u8) | decrease(u8)
-type Delivery = once | twice | first_page_lost | second_page_lost | lost | in_two_versions
+
+type Delivery =
+  | once
+  | twice
+  | first_page_lost
+  | second_page_lost
+  | lost
+  | in_two_versions
+  | with_two_dates
+  | with_one_page_undated
 
 data Style { currency: Currency, is_numbered: Bool, has_figures: Bool }
 
@@ -41,7 +50,7 @@ type Amendments = List<Amendment> where it.size <= 6
 data Draft { number: AmendmentNumber?, style: Style, layout: Layout, pages: [Text; 2] = ["", ""] }
 
 fn Draft.page(self, page: Int) -> Text {
-  amendment = if @number is some(number) { "\n:26E:{number}" } else { "" }
+  amendment = if @number is some(number) { "\n:26E:{number}\n:30:270106" } else { "" }
   ":20:LC1\n:27:{page}/2{amendment}{@pages[page - 1]}"
 }
 
@@ -135,6 +144,8 @@ fn deliver(draft: Draft, delivery: Delivery) -> (List<Text>, HoldKind?) {
     :second_page_lost => ([first, first], :missing_page)
     :lost => ([], :not_received)
     :in_two_versions => ([first, second, "{second}\n:72Z:CORRECTED"], :conflicting_pages)
+    :with_two_dates => ([first, second.replace(":30:270106", ":30:270108")], :conflicting_pages)
+    :with_one_page_undated => ([first, second.replace("\n:30:270106", "")], none)
   }
 }
 
