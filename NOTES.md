@@ -40,6 +40,7 @@ Clauses
 - An amount has a decimal comma and at most its currency's places, and is under 10^18 of the smallest unit. A tolerance is under 100%, with at most two places.
 
 Amendments
+- An amendment has two versions if two copies of a page differ, or if its pages give different dates in field 30. A page with no date agrees with any.
 - Removed wording is looked for inside the clauses of the field that's amended, as they stood before the amendment. Case, spaces and line breaks are ignored, but a match can't begin or end inside a word or a number.
 - The numbers in a match have to be the same, so "2 40" isn't "240". If they only match by joining figures across a line break, the amendment is held back, even if the wording is also plainly somewhere else.
 - Each labeled clause under one /DELETE/ is a removal of its own, unless the whole wording is found only inside one clause.

@@ -34,13 +34,18 @@ pub fn Narrative.of_tag(tag: Str) -> Narrative? {
   try Narrative.all.first_where(each => each.credit_tag == tag or each.amendment_tag == tag)
 }
 
-pub type PageProblem = missing(page: Int, page_count: Int) | two_versions(Int) | repeated(Text)
+pub type PageProblem =
+  | missing(page: Int, page_count: Int)
+  | two_versions(Int)
+  | two_dates
+  | repeated(Text)
 
 pub PageProblem is Shown {
   fn text(self) -> Text {
     match self {
       :missing(page, page_count) => "page {page} of {page_count} is missing"
       :two_versions(page) => "the pages disagree, at page {page}"
+      :two_dates => "the pages disagree, on the date in field 30"
       :repeated(tag) => "field {tag} comes twice"
     }
   }
@@ -126,6 +131,8 @@ pub fn join_pages(pages: [Page]) -> List<Field> fails PageProblem {
   }
 
   ordered = in_page_order(pages)
+  if have_two_dates(pages) { fail :two_dates }
+
   parts = ordered.flat_map(page => page.fields.filter(field => not is_heading_tag(field.tag)))
   var joined = List<Field>()
   for at, part in parts {
@@ -168,6 +175,21 @@ fn in_page_order(pages: [Page]) -> List<Page> fails PageProblem {
   }
 
   ordered
+}
+
+fn have_two_dates(pages: [Page]) -> Bool {
+  claim result == not have_one_date(pages)
+
+  dated = pages.first_where(page => amendment_date(page) is not none) else return false
+  pages.any(page => amendment_date(page) is some(date) and date != amendment_date(dated))
+}
+
+fn amendment_date(page: Page) -> Str? {
+  claim result?.bytes == date_of(page)
+
+  if page.heading.amendment is none { return none }
+  field = try page.fields.first_where(each => each.tag == "30")
+  (try field.lines.first()).text.trim()
 }
 
 fn join_field(edit joined: List<Field>, field: Field) fails PageProblem {
