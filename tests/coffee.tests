@@ -1,5 +1,6 @@
 // Follows one coffee credit from its messages to the terms and the sheet.
 
+import time { Date }
 import ../credit { heading_json, terms_json, terms_sheet }
 import ../src/hold { Hold }
 import ../src/refusal { Refusal }
@@ -47,4 +48,13 @@ test "an amendment's pages with different dates are two versions of it" {
   second = amendment(":27:2/2\n:30:270108\n:46B:/DELETE/AND 2 COPIES")
   expect hold_of(credit_with(), each([first, second], [second, first]))
     == Hold { kind: :conflicting_pages, reason: "the pages disagree, on the date in field 30" }
+}
+
+test "an amendment that comes through two banks applies once" {
+  (credit, change) = (credit_with(), ":23:LC1\n:26E:1\n:44C:270409")
+  (direct, advised) = (":20:LC1\n{change}", ":20:ADV9\n{change}")
+  terms = Terms.read([credit, direct, advised])
+  expect terms.amendments.map(outcome => outcome.hold) == [none]
+  expect terms.key_terms.latest_shipment == Date.of(2027, 4, 9)
+  expect terms == Terms.read([credit, advised, direct]) and terms == Terms.read([credit, direct])
 }
