@@ -26,3 +26,30 @@ test "pages that disagree aren't joined" {
     "32B"
   )
 }
+
+type Bit = Int where 0 <= it <= 1
+data References { sender: Bit, receiver: Bit? }
+data Content { date: Bit, bank: Bit, amount: Bit }
+
+fn amendment_page(references: References, content: Content) -> Page {
+  receiver = references.receiver.map(bit => ":21:TO{bit}") else ""
+  read_page(
+    ":20:FROM{references.sender}\n{receiver}\n:23:LC1\n:26E:1\n"
+      + ":30:27011{content.date}\n:52A:BANK{content.bank}\n:32B:USD{content.amount},"
+  )
+}
+
+test "copies of an amendment's page may differ in just fields 20 and 21" (
+  references: [References; 2],
+  contents: [Content; 2],
+) {
+  first = amendment_page(references[0], contents[0])
+  expect join_pages([first, amendment_page(references[1], contents[0])]) == join_pages([first])
+  if contents[0] != contents[1] {
+    expect join_pages([first, amendment_page(references[1], contents[1])]) fails :two_versions(1)
+  }
+}
+
+test "copies of a credit's page have to agree in fields 20 and 21 too" {
+  expect join_pages([read_page(":20:LC1"), read_page(":20:ADV9\n:21:LC1")]) fails :two_versions(1)
+}

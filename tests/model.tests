@@ -22,6 +22,7 @@ type Adjustment = increase(u8) | decrease(u8)
 type Delivery =
   | once
   | twice
+  | through_two_banks
   | first_page_lost
   | second_page_lost
   | lost
@@ -50,7 +51,7 @@ type Amendments = List<Amendment> where it.size <= 6
 data Draft { number: AmendmentNumber?, style: Style, layout: Layout, pages: [Text; 2] = ["", ""] }
 
 fn Draft.page(self, page: Int) -> Text {
-  amendment = if @number is some(number) { "\n:26E:{number}\n:30:270106" } else { "" }
+  amendment = if @number is some(number) { "\n:23:LC1\n:26E:{number}\n:30:270106" } else { "" }
   ":20:LC1\n:27:{page}/2{amendment}{@pages[page - 1]}"
 }
 
@@ -134,12 +135,15 @@ fn Draft.write_amendment(edit self, amendment: Amendment) -> List<Change> {
   changes
 }
 
+fn passed_on(page: Str) -> Text { page.replace(":20:LC1", ":20:ADV9\n:21:NONREF") }
+
 // Returns the pages that arrive, and the hold that they cause.
 fn deliver(draft: Draft, delivery: Delivery) -> (List<Text>, HoldKind?) {
   (first, second) = (draft.page(1), draft.page(2))
   match delivery {
     :once => ([first, second], none)
     :twice => ([first, second, first, second], none)
+    :through_two_banks => ([first, second, passed_on(first), passed_on(second)], none)
     :first_page_lost => ([second], :missing_page)
     :second_page_lost => ([first, first], :missing_page)
     :lost => ([], :not_received)
