@@ -6,7 +6,6 @@
 - **Should we hold back an amendment that leaves part of a clause, and puts an addition at the end?** We apply it, as a deletion and a new clause. That's wrong if the bank meant a replacement, but gave it after several removals, or began it with what passes for a label: "+10 CENTS", "30. APRIL", or "(3) BAGS" among clauses numbered "(1)". Holding it back would also stop amendments that did mean a new clause.
 - **Can wording be told from a label?** Not always. In "+15. MARCH IS THE LAST DAY", the "15." is taken for a label, and stays when "15. MARCH" is removed. "+INVOICE IN 1 ORIGINAL", with "+ 2 COPIES" on the next line, is two clauses, and the first is counted without the copies.
 - **Is "2" at the end of a line, with "40" on the next, one number or two?** Nothing in the message says. We take it for two, but hold back an amendment that would match there if it were "240", since the bank may have meant that place. An amendment that removes just "40 BAGS" applies, as does one that removes "WASHED" where "UN" ends the line before.
-- **Do an amendment's headings tell its versions apart?** Only between copies of one page. So pages 1 and 2 are joined even if field 30 gives them different dates, while one page that comes through two banks, with two references in field 20, is held back as two versions.
 - **Should a message without an envelope be accepted?** We accept it, though nothing shows whether it was cut short. A replacement that has lost its /ADD/ line then applies as a deletion.
 - **Does a held or missing amendment stop later ones?** We say no. Each is judged against the terms then in force, and the result names those that are held or missing.
 - **Has the exporter accepted the amendment?** An amendment binds only once it's accepted (UCP 600 article 10), and no message says so. The office passes the ones that should count.
@@ -40,7 +39,7 @@ Clauses
 - An amount has a decimal comma and at most its currency's places, and is under 10^18 of the smallest unit. A tolerance is under 100%, with at most two places.
 
 Amendments
-- An amendment has two versions if two copies of a page differ, or if its pages give different dates in field 30. A page with no date agrees with any.
+- An amendment has two versions if two copies of a page differ in more than fields 20 and 21, or if its pages give different dates in field 30. A page with no date agrees with the other pages. Copies of a page of the credit itself have to agree in every field.
 - Removed wording is looked for inside the clauses of the field that's amended, as they stood before the amendment. Case, spaces and line breaks are ignored, but a match can't begin or end inside a word or a number.
 - The numbers in a match have to be the same, so "2 40" isn't "240". If they only match by joining figures across a line break, the amendment is held back, even if the wording is also plainly somewhere else.
 - Each labeled clause under one /DELETE/ is a removal of its own, unless the whole wording is found only inside one clause.

@@ -40,6 +40,10 @@ pub fn read_page(message: Str) -> Page fails Refusal {
   (message_type, body) = open_envelope(without_acknowledgements(message.trim_prefix("\u{FEFF}")))
   var fields = read_fields(body)
   heading = read_heading(fields, message_type)
+
+  // Each bank that passes an amendment on gives it new references, but it's still the same page.
+  if heading.amendment is not none { fields.retain(field => field.tag is not "20" | "21") }
+
   for edit field in fields {
     for edit line in field.lines { line.page = heading.page }
   }
