@@ -4,7 +4,7 @@ import time { Date }
 import ../credit { heading_json, terms_json, terms_sheet }
 import ../src/hold { Hold }
 import ../src/refusal { Refusal }
-import ../src/terms { Terms }
+import ../src/terms { CurrentClause, Terms }
 
 const three_documents = """
   1. COMMERCIAL INVOICE IN 3 ORIGINALS AND 2 COPIES
@@ -23,6 +23,17 @@ fn hold_of(credit: Str, pages: [Text]) -> Hold {
   (issued, terms) = (Terms.read([Text(credit)]), Terms.read([Text(credit)] + pages))
   expect terms.fields == issued.fields and terms.key_terms == issued.key_terms
   terms.amendments[0].hold else panic("the amendment was applied")
+}
+
+// Expects the amendment to apply, and returns the clauses of one field.
+fn amended(credit: Str, fields: Str, tag: Str = "46A") -> List<CurrentClause> {
+  terms = Terms.read([credit, amendment(fields)])
+  expect terms.amendments[0].hold is none
+  terms.clauses(tag)
+}
+
+fn Terms.clauses(self, tag: Str = "46A") -> List<CurrentClause> {
+  @fields.filter(field => field.tag == tag).flat_map(field => field.clauses)
 }
 
 test "a period for presentation may end with a slash" {
@@ -57,4 +68,12 @@ test "an amendment that comes through two banks applies once" {
   expect terms.amendments.map(outcome => outcome.hold) == [none]
   expect terms.key_terms.latest_shipment == Date.of(2027, 4, 9)
   expect terms == Terms.read([credit, advised, direct]) and terms == Terms.read([credit, direct])
+}
+
+test "a date after a plus is replaced whole" {
+  credit = credit_with(":47A:+15. MARCH IS THE LAST DAY\n+DOCUMENTS IN ENGLISH")
+  conditions = amended(credit, ":47B:/DELETE/15. MARCH\n/ADD/END OF APRIL", "47A")
+  expect conditions.map(clause => clause.text)
+    == ["+END OF APRIL IS THE LAST DAY", "+DOCUMENTS IN ENGLISH"]
+  expect conditions[0].number is none
 }
