@@ -1,7 +1,7 @@
 // An amendment that quotes part of a clause and gives its replacement has to come to the same as
 // replacing that text by hand, whatever the two wordings look like.
 
-import ../src/terms { Terms }
+import ../src/terms { CurrentClause, Terms }
 import ./plain { one_line }
 
 type Figure = Int where 1 <= it <= 999
@@ -22,15 +22,24 @@ fn Wording.text(self) -> Text { @form.pattern.replace("#", "{@figure}") }
 
 fn label(style: Str, number: Int) -> Text { style.replace("#", "{number}") }
 
-// Returns the clauses of the goods, with each on one line.
+fn terms_after(goods: Str, amendments: [Text]) -> Terms {
+  var messages: List<Text> = [":20:LC1\n:31D:270430\n:32B:USD1,\n:45A:{goods}"]
+  for at, fields in amendments { messages.push(":20:LC1\n:26E:{at + 1}\n{fields}") }
+  Terms.read(messages)
+}
+
+fn Terms.goods(self) -> List<CurrentClause> {
+  @fields.filter(field => field.tag == "45A").flat_map(field => field.clauses)
+}
+
+// Expects every amendment to have applied, and returns the clauses with each on one line.
+fn goods_in(terms: Terms) -> List<Text> {
+  expect terms.amendments.all(outcome => outcome.hold is none)
+  terms.goods().map(clause => one_line(clause.text))
+}
+
 fn goods_after(issued: [Text], instructions: Str) -> List<Text> {
-  terms = Terms.read([
-    ":20:LC1\n:31D:270430\n:32B:USD1,\n:45A:{issued.join("\n")}",
-    ":20:LC1\n:26E:1\n:45B:{instructions}",
-  ])
-  expect terms.amendments[0].hold is none
-  goods = terms.fields.filter(field => field.tag == "45A").flat_map(field => field.clauses)
-  goods.map(clause => one_line(clause.text))
+  goods_in(terms_after(issued.join("\n"), [":45B:{instructions}"]))
 }
 
 // The text stands in the field's last clause, which is the second unless there are no labels.
@@ -46,6 +55,41 @@ test "a replacement changes just the wording that it quotes" (removed: Wording, 
     == field_with(style, clause.replace("@", added.text()))
   expect goods_after(issued, "/DELETE/{removed.text()}")
     == field_with(style, one_line(clause.replace("@", "")))
+}
+
+// Every way to write a clause's number.
+fn any_numbering() -> Str {
+  each("#. ", "#.", "#) ", "(#) ", "#- ", "#-", "#/ ", "#/", "#.) ", "#.- ")
+}
+
+// Whether a field came with the credit, was added to it, or replaced a numbered one.
+type Arrival = issued | added | replacing
+
+test "a figure after a plus is wording, if the field isn't numbered" (
+  figure: Figure,
+  arrival: Arrival,
+) {
+  numbering = any_numbering()
+  removed = "{label(numbering, figure + 1)}MARCH"
+
+  // A list inside a clause doesn't number the field.
+  other = each("+COFFEE", "+COFFEE OF\n{label(numbering, 1)}SIDAMO\n{label(numbering, 2)}GUJI")
+  clauses = "{other}\n+{removed} AT LATEST"
+  (issued, first) = match arrival {
+    :issued => (clauses, ":44C:270409")
+    :added => ("", ":45B:/ADD/{clauses}")
+    :replacing => ("+{label(numbering, 1)}A\n+{label(numbering, 2)}B", ":45B:/REPALL/{clauses}")
+  }
+
+  terms = terms_after(issued, [first, ":45B:/DELETE/{removed}\n/ADD/END OF APRIL"])
+  expect goods_in(terms) == [one_line(other), "+END OF APRIL AT LATEST"]
+}
+
+test "a number after a plus is a label, if the field is numbered that way" (figure: Figure) {
+  numbering = any_numbering()
+  issued = "+{label(numbering, 1)}A\n+{label(numbering, 2)}B"
+  terms = terms_after(issued, [":45B:/ADD/+{label(numbering, figure)}C"])
+  expect terms.goods().map(clause => clause.number) == [1, 2, Int(figure)]
 }
 
 // Puts a line break in place of each space that's chosen.
