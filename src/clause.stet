@@ -1,7 +1,7 @@
 // Separates a field's text into clauses, each with its source.
 
 import json { Json }
-import ./labels { Label, clause_labels }
+import ./labels { Label, Numberings, clause_labels }
 import ./page { AmendmentNumber, Line, join_lines, text_of }
 
 // Where some wording came from. With no amendment number, that's the credit itself.
@@ -70,7 +70,7 @@ pub fn split_clauses(
   lines: [Line],
   amendment: AmendmentNumber?,
   tag: Str,
-  other_numberings: Set<Text> = Set(),
+  other_numberings: Numberings = Numberings {},
 ) -> List<Clause> {
   claim are_from(result, lines, amendment, tag)
   claim every clause in result {

@@ -93,14 +93,34 @@ pub fn have_same_style(first: Str, second: Str) -> Bool {
   one.style() == other.style()
 }
 
+// The ways that a field is known to be numbered, such as "." or "()".
+pub data Numberings {
+  all: Set<Text> = Set(),
+  // A list inside a "+" clause has numbers too, but doesn't show that one may follow a plus.
+  after_plus: Set<Text> = Set(),
+}
+
+pub fn Numberings.union(self, other: Numberings) -> Numberings {
+  Numberings { all: @all.union(other.all), after_plus: @after_plus.union(other.after_plus) }
+}
+
 // Returns the numberings of these labels, which are known to be labels.
-pub fn numberings_of(labels: [Str]) -> Set<Text> {
-  Set.of(labels.filter_map(label => read_label(label)?.numbering))
+pub fn numberings_of(labels: [Str]) -> Numberings {
+  all = Set.of(labels.filter_map(label => read_label(label)?.numbering))
+  Numberings { all, after_plus: all }
 }
 
 // Returns the numberings in which these lines begin with two successive numbers.
-pub fn numberings_in_sequence(lines: [Str]) -> Set<Text> {
-  numbered = Set.of(lines.filter_map(read_label).map(label => (label.numbering, label.number)))
+pub fn numberings_in_sequence(lines: [Str]) -> Numberings {
+  labels = lines.filter_map(read_label).filter(label => label.number is not none)
+  Numberings {
+    all: in_sequence(labels),
+    after_plus: in_sequence(labels.filter(label => label.has_plus)),
+  }
+}
+
+fn in_sequence(labels: [Label]) -> Set<Text> {
+  numbered = Set.of(labels.map(label => (label.numbering, label.number)))
   var numberings = Set<Text>()
   for (numbering, found) in numbered {
     if found is some(number) and numbered.has((numbering, number + 1)) { numberings.add(numbering) }
@@ -109,23 +129,26 @@ pub fn numberings_in_sequence(lines: [Str]) -> Set<Text> {
   numberings
 }
 
-// The number in "(320) BAGS", "60-KG" or "30/APR" is part of the wording, unless the field's
-// clauses are numbered that way.
-fn without_figure(label: Label, line: Str, numberings: Set<Text>) -> Label? {
+// The number in "(320) BAGS", "60-KG", "30/APR" or "+15. MARCH" is part of the wording, unless the
+// field's clauses are numbered that way.
+fn is_figure(label: Label, line: Str, numberings: Numberings) -> Bool {
+  number = label.number else return false
+  if label.has_plus and number != 1 { return not numberings.after_plus.has(label.numbering) }
+
   is_attached = label.numbering is "-" | "/" and not line[label.size - 1].is_space()
-  may_be_figure = is_attached or label.numbering == "()"
-  if not may_be_figure or numberings.has(label.numbering) { return label }
-  if label.has_plus { bare_plus(line) } else { none }
+  (is_attached or label.numbering == "()") and not numberings.all.has(label.numbering)
 }
 
 // Keeps the labels that begin clauses. The first sets the style, and labels in any other style,
 // or out of sequence, belong to a list inside a clause. The rest of the field is known to have
 // `other_numberings`.
-pub fn clause_labels(lines: [Str], other_numberings: Set<Text>) -> List<Label?> {
+pub fn clause_labels(lines: [Str], other_numberings: Numberings) -> List<Label?> {
   numberings = other_numberings.union(numberings_in_sequence(lines))
   var found = find_labels(lines)
   for at, line in lines {
-    if found[at] is some(label) { found[at] = without_figure(label, line, numberings) }
+    if found[at] is some(label) and is_figure(label, line, numberings) {
+      found[at] = if label.has_plus { bare_plus(line) } else { none }
+    }
   }
 
   var kept = List<Label?>(), previous: Label? = none
