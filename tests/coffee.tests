@@ -77,3 +77,22 @@ test "a date after a plus is replaced whole" {
     == ["+END OF APRIL IS THE LAST DAY", "+DOCUMENTS IN ENGLISH"]
   expect conditions[0].number is none
 }
+
+// Writes each clause's number, and then its originals and copies if it has counts.
+fn counted(clauses: [CurrentClause]) -> List<Text> {
+  clauses.map(clause => {
+    counts = clause.counts.map(each => {
+      "{each.originals.map(count => "{count}") else "set"} and {each.copies}"
+    })
+
+    "{clause.number.map(number => "{number}") else "+"}: {counts else "no counts"}"
+  })
+}
+
+test "a field's only clause may be numbered (1)" {
+  credit = credit_with(documents: "(1) INVOICE IN 2 ORIGINALS AND 1 COPY")
+  expect counted(Terms.read([credit]).clauses()) == ["1: 2 and 1"]
+  expect counted(amended(credit, ":46B:/DELETE/AND 1 COPY\n/ADD/(2) PACKING LIST IN 2 ORIGINALS"))
+    == ["1: 2 and 0", "2: 2 and 0"]
+  expect amended(credit, ":46B:/DELETE/INVOICE IN 2 ORIGINALS AND 1 COPY").is_empty()
+}
