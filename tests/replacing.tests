@@ -62,8 +62,17 @@ fn any_numbering() -> Str {
   each("#. ", "#.", "#) ", "(#) ", "#- ", "#-", "#/ ", "#/", "#.) ", "#.- ")
 }
 
-// Whether a field came with the credit, was added to it, or replaced a numbered one.
+// Whether a field came with the credit, was added to it, or replaced another.
 type Arrival = issued | added | replacing
+
+// Returns the credit's goods, and a first amendment after which they're these clauses.
+fn arriving(clauses: Str, arrival: Arrival, replaced: Str) -> (Text, Text) {
+  match arrival {
+    :issued => (clauses, ":44C:270409")
+    :added => ("", ":45B:/ADD/{clauses}")
+    :replacing => (replaced, ":45B:/REPALL/{clauses}")
+  }
+}
 
 test "a figure after a plus is wording, if the field isn't numbered" (
   figure: Figure,
@@ -75,12 +84,8 @@ test "a figure after a plus is wording, if the field isn't numbered" (
   // A list inside a clause doesn't number the field.
   other = each("+COFFEE", "+COFFEE OF\n{label(numbering, 1)}SIDAMO\n{label(numbering, 2)}GUJI")
   clauses = "{other}\n+{removed} AT LATEST"
-  (issued, first) = match arrival {
-    :issued => (clauses, ":44C:270409")
-    :added => ("", ":45B:/ADD/{clauses}")
-    :replacing => ("+{label(numbering, 1)}A\n+{label(numbering, 2)}B", ":45B:/REPALL/{clauses}")
-  }
-
+  numbered = "+{label(numbering, 1)}A\n+{label(numbering, 2)}B"
+  (issued, first) = arriving(clauses, arrival, numbered)
   terms = terms_after(issued, [first, ":45B:/DELETE/{removed}\n/ADD/END OF APRIL"])
   expect goods_in(terms) == [one_line(other), "+END OF APRIL AT LATEST"]
 }
@@ -90,6 +95,27 @@ test "a number after a plus is a label, if the field is numbered that way" (figu
   issued = "+{label(numbering, 1)}A\n+{label(numbering, 2)}B"
   terms = terms_after(issued, [":45B:/ADD/+{label(numbering, figure)}C"])
   expect terms.goods().map(clause => clause.number) == [1, 2, Int(figure)]
+}
+
+type ClauseCount = Int where 1 <= it <= 3
+
+test "a numbered field has its numbers, however few its clauses" (
+  count: ClauseCount,
+  arrival: Arrival,
+) {
+  // "1-A" and "1/A" are left out, since they can't be told from "1-KG" and "1/MONTH".
+  style =
+    each("", "+", "+ ") + each("#. ", "#.", "#) ", "(#) ", "(#)", "(0#)\n", "#- ", "#/ ", "#.) ")
+  numbers = List.filled_by(count, at => at + 1)
+  clauses = numbers.map(number => "{label(style, number)}LOT{number}").join("\n")
+  (issued, first) = arriving(clauses, arrival, "+A")
+  expect terms_after(issued, [first]).goods().map(clause => clause.number else 0) == numbers
+  expect goods_in(terms_after(issued, [first, ":45B:/DELETE/LOT1"])).size == count - 1
+}
+
+test "a (1) that doesn't open its field is wording" {
+  expect goods_in(terms_after("+A", [":45B:/ADD/(1) BAG", ":45B:/DELETE/(1)"])) == ["+A", "BAG"]
+  expect goods_after(["+A", "+(1) BAG"], "/DELETE/(1)") == ["+A", "+BAG"]
 }
 
 // Puts a line break in place of each space that's chosen.
