@@ -33,6 +33,7 @@ Messages
 Clauses
 - A clause begins at a line with "+" or a number such as "1.", "1)", "(1)", "1-" or "1/". A field's first label sets its style. Labels in another style or out of sequence, and letters, stay inside their clause.
 - The number in "(320) BAGS", "60-KG" or "30/APR" is a label only if the field is numbered that way, as shown by two successive numbers or by the clauses in force. Otherwise it's wording.
+- A field that opens with "(1)" is numbered that way. That's the first line of the credit's field, of a /REPALL/, or of an /ADD/ to an empty field. An opening "+(1)" is a label too, but a lone "1-" or "1/" with no space after it is wording.
 - A number after "+", as in "+15. MARCH", is a label only if it's 1 or the field is numbered that way. A list inside a clause doesn't show that, and nor do the clauses that a /REPALL/ replaces.
 - A document clause gets no counts if it states none, or if they may be conditional, alternative or about another document. So it gets none if it says "EACH", "PER" (but not "AS PER") or "IF" anywhere, or has another number under 100 that isn't plainly something else, such as "GRADE 2" or "60 KG". It also gets none if it has a list inside it, or if a count that follows the document's name is followed by anything but a known description, such as "ISSUED" or "SHOWING". One original is never assumed for a bill of lading or a "TRANSPORT DOCUMENT".
 - A clause has at most one set of counts, even if it names two documents, as "COPY OF PERMIT AND PACKING LIST" does.

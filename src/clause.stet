@@ -65,19 +65,19 @@ pub spec fn are_from(
 }
 
 // Text that comes before the first label, or has no labels at all, is one clause. If the lines are
-// only part of a field, `other_numberings` says how the rest of it is numbered.
+// only part of a field, `field_numberings` says how the whole of it is numbered.
 pub fn split_clauses(
   lines: [Line],
   amendment: AmendmentNumber?,
   tag: Str,
-  other_numberings: Numberings = Numberings {},
+  field_numberings: Numberings? = none,
 ) -> List<Clause> {
   claim are_from(result, lines, amendment, tag)
   claim every clause in result {
     clause.source.amendment == amendment and clause.source.tag == tag
   }
 
-  labels = clause_labels(lines.map(line => line.text[..]), other_numberings)
+  labels = clause_labels(lines.map(line => line.text[..]), field_numberings)
   var clauses = List<Clause>(), start = 0
   for at in 0..lines.size {
     invariant 0 <= start <= at and (at < lines.size or start == at)

@@ -119,6 +119,13 @@ pub fn numberings_in_sequence(lines: [Str]) -> Numberings {
   }
 }
 
+// Returns the numbering that a field has by opening with "(1)". A "1-" there could be "1-KG".
+pub fn opening_numberings(lines: [Str]) -> Numberings {
+  first = read_label(lines.first() else "")
+  if first?.numbering == "()" and first?.number == 1 { return Numberings { all: Set.of(["()"]) } }
+  Numberings {}
+}
+
 fn in_sequence(labels: [Label]) -> Set<Text> {
   numbered = Set.of(labels.map(label => (label.numbering, label.number)))
   var numberings = Set<Text>()
@@ -140,10 +147,10 @@ fn is_figure(label: Label, line: Str, numberings: Numberings) -> Bool {
 }
 
 // Keeps the labels that begin clauses. The first sets the style, and labels in any other style,
-// or out of sequence, belong to a list inside a clause. The rest of the field is known to have
-// `other_numberings`.
-pub fn clause_labels(lines: [Str], other_numberings: Numberings) -> List<Label?> {
-  numberings = other_numberings.union(numberings_in_sequence(lines))
+// or out of sequence, belong to a list inside a clause. If the lines are only part of a field, the
+// whole of it is known to have `field_numberings`.
+pub fn clause_labels(lines: [Str], field_numberings: Numberings?) -> List<Label?> {
+  numberings = numberings_in_sequence(lines).union(field_numberings else opening_numberings(lines))
   var found = find_labels(lines)
   for at, line in lines {
     if found[at] is some(label) and is_figure(label, line, numberings) {

@@ -2,7 +2,9 @@
 
 import ./clause { Clause, Source, split_clauses }
 import ./hold { Hold, quoted }
-import ./labels { Numberings, have_same_style, numberings_in_sequence, numberings_of }
+import ./labels {
+  Numberings, have_same_style, numberings_in_sequence, numberings_of, opening_numberings,
+}
 import ./page { AmendmentNumber, Field, Line, join_lines }
 import ./places { find_place }
 
@@ -51,7 +53,7 @@ pub fn Rewording.read(field: Field, amendment: AmendmentNumber, in_force: [Claus
 
   numbered_labels = in_force.filter_map(clause => clause.number.map(_ => clause.label[..]))
   old_numberings = numberings_of(numbered_labels)
-  new_numberings = numberings_after(instructions, old_numberings)
+  new_numberings = numberings_after(instructions, in_force, old_numberings)
   var steps = List<Step>()
   for instruction in instructions {
     numberings = if instruction.code is :delete { old_numberings } else { new_numberings }
@@ -88,14 +90,20 @@ pub fn Rewording.read(field: Field, amendment: AmendmentNumber, in_force: [Claus
 }
 
 // Returns the ways that the field is numbered once it has the added wording.
-fn numberings_after(instructions: [Instruction], before: Numberings) -> Numberings {
+fn numberings_after(
+  instructions: [Instruction],
+  in_force: [Clause],
+  before: Numberings,
+) -> Numberings {
   // A bank may give each clause of a new list its own /ADD/.
   lines = instructions.filter(each => each.code is not :delete).flat_map(each => each.lines)
-  added = numberings_in_sequence(lines.map(line => line.text[..]))
+  texts = lines.map(line => line.text[..])
+  added = numberings_in_sequence(texts)
+  opens_field = in_force.is_empty() or instructions.any(each => each.code is :replace_all)
+  if not opens_field { return added.union(before) }
 
   // The clauses that /REPALL/ throws away don't make a label of "+15. MARCH".
-  replaces_all = instructions.any(each => each.code is :replace_all)
-  if replaces_all { added.union(Numberings { all: before.all }) } else { added.union(before) }
+  added.union(opening_numberings(texts)).union(Numberings { all: before.all })
 }
 
 fn as_one_clause(lines: [Line], first: Clause) -> Clause {
