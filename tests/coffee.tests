@@ -96,3 +96,15 @@ test "a field's only clause may be numbered (1)" {
     == ["1: 2 and 0", "2: 2 and 0"]
   expect amended(credit, ":46B:/DELETE/INVOICE IN 2 ORIGINALS AND 1 COPY").is_empty()
 }
+
+test "a document isn't counted without the copies on its next line" {
+  documents = """
+    +COMMERCIAL INVOICE IN 1 ORIGINAL
+    + 2 COPIES
+    +PACKING LIST IN 2 ORIGINALS
+    +3 ORIGINALS OF WEIGHT NOTE
+    """
+  clauses = Terms.read([credit_with(documents: documents)]).clauses()
+  expect counted(clauses) == ["+: no counts", "+: no counts", "+: 2 and 0", "+: 3 and 0"]
+  expect clauses.map(clause => clause.text).join("\n") == documents
+}
