@@ -4,7 +4,6 @@
 - **Which messages?** SPEC.md says "tagged". We take that to be SWIFT's format since 2018: MT700/701 (or MT710/711) for the credit, and MT707/708 for amendments. No real bank's messages were at hand.
 - **How does a bank replace part of a field?** SWIFT has no code for it. We take an /ADD/ straight after a lone /DELETE/ as its replacement. If the bank meant an unrelated clause, and gave it no label, it lands inside the clause that was cut. The sheet shows each replacement.
 - **Should we hold back an amendment that leaves part of a clause, and puts an addition at the end?** We apply it, as a deletion and a new clause. That's wrong if the bank meant a replacement, but gave it after several removals, or began it with what passes for a label: "+10 CENTS", "30. APRIL", or "(3) BAGS" among clauses numbered "(1)". Holding it back would also stop amendments that did mean a new clause.
-- **Can wording be told from a label?** Not always. In "+15. MARCH IS THE LAST DAY", the "15." is taken for a label, and stays when "15. MARCH" is removed. "+INVOICE IN 1 ORIGINAL", with "+ 2 COPIES" on the next line, is two clauses, and the first is counted without the copies.
 - **Is "2" at the end of a line, with "40" on the next, one number or two?** Nothing in the message says. We take it for two, but hold back an amendment that would match there if it were "240", since the bank may have meant that place. An amendment that removes just "40 BAGS" applies, as does one that removes "WASHED" where "UN" ends the line before.
 - **Should a message without an envelope be accepted?** We accept it, though nothing shows whether it was cut short. A replacement that has lost its /ADD/ line then applies as a deletion.
 - **Does a held or missing amendment stop later ones?** We say no. Each is judged against the terms then in force, and the result names those that are held or missing.
@@ -36,6 +35,7 @@ Clauses
 - A field that opens with "(1)" is numbered that way. That's the first line of the credit's field, of a /REPALL/, or of an /ADD/ to an empty field. An opening "+(1)" is a label too, but a lone "1-" or "1/" with no space after it is wording.
 - A number after "+", as in "+15. MARCH", is a label only if it's 1 or the field is numbered that way. A list inside a clause doesn't show that, and nor do the clauses that a /REPALL/ replaces.
 - A document clause gets no counts if it states none, or if they may be conditional, alternative or about another document. So it gets none if it says "EACH", "PER" (but not "AS PER") or "IF" anywhere, or has another number under 100 that isn't plainly something else, such as "GRADE 2" or "60 KG". It also gets none if it has a list inside it, or if a count that follows the document's name is followed by anything but a known description, such as "ISSUED" or "SHOWING". One original is never assumed for a bill of lading or a "TRANSPORT DOCUMENT".
+- Where a "+" clause is only a count, or a count and then a known description, neither it nor the clause before it gets counts, since it may be a wrapped "1 ORIGINAL + 2 COPIES". That goes for "+1 ORIGINAL SIGNED INVOICE" too. Both keep their words.
 - A clause has at most one set of counts, even if it names two documents, as "COPY OF PERMIT AND PACKING LIST" does.
 - Years are 2000 to 2099. No tolerance or presentation period is assumed, and "ABOUT" isn't read as one. In field 48, "21/" is the same as "21".
 - An amount has a decimal comma and at most its currency's places, and is under 10^18 of the smallest unit. A tolerance is under 100%, with at most two places.

@@ -40,6 +40,17 @@ pub fn find_phrases(words: [Text]) -> List<Phrase>? {
   phrases
 }
 
+// Returns where a count that begins here ends, even one that can't be read, such as "2 CPS".
+pub fn count_end(words: [Text], start: Int) -> Int? {
+  if read_phrase(words, start, true) is some((_, end)) { return end }
+  noun = read_count(words, start)?.1 else start
+  if is_count_word(word_at(words, noun)) { return noun + 1 }
+
+  // With no number, "PHOTO" may be a document's name.
+  marker_size = copy_marker_size(words, noun)
+  if noun > start and marker_size > 0 { noun + marker_size } else { none }
+}
+
 pub fn is_count_word(word: Str) -> Bool {
   endings = ["ORIGINAL", "ORIGINALS", "COPY", "COPIES", "FOLD", "FOLDS", "PLICATE", "PLICATES"]
   word is "SET" | "SETS" or is_abbreviation(word) or endings.any(ending => word.ends_with(ending))

@@ -4,8 +4,9 @@
 // So any wording that leaves a doubt gets none.
 
 import json { Json }
+import ./clause { Clause }
 import ./count_phrases {
-  Phrase, find_phrases, is_count_word, is_stray_number, is_unit, read_number, word_at,
+  Phrase, count_end, find_phrases, is_count_word, is_stray_number, is_unit, read_number, word_at,
 }
 import ./labels { find_labels }
 import ./words { is_word_byte, split_words }
@@ -22,7 +23,36 @@ pub data Counts {
 
 pub Counts is Json
 
-pub fn read_counts(body: Str) -> Counts? {
+// A bank may wrap "1 ORIGINAL + 2 COPIES" before the plus, which then looks like a label. So
+// neither half gets counts.
+pub fn counts_at(clauses: [Clause], at: Int) -> Counts? {
+  is_split = clauses[at..].first_items(2)
+    .any(clause => { clause.label.has('+') and is_only_count(clause.body) })
+
+  if is_split { none } else { read_counts(clauses[at].body) }
+}
+
+// Whether the wording has only counts, and perhaps a description after them.
+fn is_only_count(body: Str) -> Bool {
+  all_words = split_words(body)
+  words = all_words[..(all_words.find_where(word => begins_statement(word)) else all_words.size)]
+  var counts_end = 0, at = 0
+  while at < words.size {
+    if count_end(words, at) is some(end) {
+      counts_end = end
+      at = end
+    } else if names_something(words[at..at + 1]) or words[at..] is ["OF", "ORIGINAL", ..] {
+      // In "FULL SET OF ORIGINAL SIGNED B/L", the name begins with "ORIGINAL".
+      break
+    } else {
+      at += 1
+    }
+  }
+
+  counts_end > 0 and goes_on_describing(words[counts_end..])
+}
+
+fn read_counts(body: Str) -> Counts? {
   // A list inside the clause may name several documents.
   if has_list(body.lines()) { return none }
 

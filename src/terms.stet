@@ -10,7 +10,7 @@ import ./amendment {
 }
 import ./clause { Clause, Revision, Source }
 import ./correspondence { Correspondence }
-import ./counts { Counts, read_counts }
+import ./counts { Counts, counts_at }
 import ./hold { Hold, HoldKind }
 import ./in_force { InForce, Term }
 import ./joining { Narrative, is_complete, join_pages }
@@ -247,12 +247,15 @@ fn describe(term: Term) -> CurrentField {
   claim shows_term(result, term)
 
   is_documents = term.tag == Narrative.documents.credit_tag
-  clauses = term.clauses.map(clause => CurrentClause {
-    number: clause.number,
-    text: clause.text(),
-    counts: if is_documents { read_counts(clause.body) } else { none },
-    source: clause.source,
-    revisions: clause.revisions,
+  clauses = List.filled_by(term.clauses.size, at => {
+    clause = term.clauses[at]
+    CurrentClause {
+      number: clause.number,
+      text: clause.text(),
+      counts: if is_documents { counts_at(term.clauses, at) } else { none },
+      source: clause.source,
+      revisions: clause.revisions,
+    }
   })
 
   CurrentField { tag: term.tag, name: name_of(term.tag), clauses }
