@@ -108,3 +108,42 @@ test "a document isn't counted without the copies on its next line" {
   expect counted(clauses) == ["+: no counts", "+: no counts", "+: 2 and 0", "+: 3 and 0"]
   expect clauses.map(clause => clause.text).join("\n") == documents
 }
+
+fn expect_unclear(credit: Str, fields: Str, addition: Str) {
+  hold = hold_of(credit, [amendment(fields)])
+  expect hold.kind is :unclear and hold.reason.contains("\"{addition}\"")
+}
+
+test "a replacement that would be stranded at the end holds its amendment back" {
+  (instructions, addition) = each(
+    (
+      "/DELETE/FREIGHT COLLECT\n/DELETE/3 ORIGINALS\n/ADD/FREIGHT PREPAID\n/ADD/2 ORIGINALS",
+      "FREIGHT PREPAID",
+    ),
+    ("/ADD/FREIGHT PREPAID\n/DELETE/FREIGHT COLLECT", "FREIGHT PREPAID"),
+    ("/DELETE/FREIGHT COLLECT\n/ADD/30. APRIL", "30. APRIL"),
+  )
+  expect_unclear(credit_with(), ":44C:270409\n:46B:{instructions}", addition)
+}
+
+test "clauses with the next numbers may be added beside a gap" {
+  additions = "/ADD/4. PACKING LIST IN 2 ORIGINALS\n5. WEIGHT NOTE IN 1 ORIGINAL"
+  expect counted(amended(credit_with(), ":46B:/DELETE/AND 2 COPIES\n{additions}"))
+    == ["1: 3 and 0", "2: set and 0", "3: 1 and 0", "4: 2 and 0", "5: 1 and 0"]
+}
+
+test "a clause may be added beside a gap with the number of one that's removed whole" {
+  removals = "/DELETE/AND 2 COPIES\n/DELETE/3. FUMIGATION CERTIFICATE IN 1 ORIGINAL"
+  addition = "3. PHYTOSANITARY CERTIFICATE IN 2 ORIGINALS"
+  documents = amended(credit_with(), ":46B:{removals}\n/ADD/{addition}")
+  expect counted(documents) == ["1: 3 and 0", "2: set and 0", "3: 2 and 0"]
+  expect documents[2].text == addition
+}
+
+test "a plus clause may be added beside a gap, unless it begins with a figure" {
+  credit = credit_with(":45A:+320 BAGS AT ICE MAY PLUS 5 CENTS PER LB\n+SIDAMO GRADE 2")
+  expect_unclear(credit, ":45B:/DELETE/PLUS 5 CENTS\n/ADD/+10 CENTS", "+10 CENTS")
+  goods = amended(credit, ":45B:/DELETE/PLUS 5 CENTS\n/ADD/+PACKED IN JUTE", "45A")
+  expect goods.map(clause => clause.text)
+    == ["+320 BAGS AT ICE MAY PER LB", "+SIDAMO GRADE 2", "+PACKED IN JUTE"]
+}
