@@ -2,6 +2,7 @@
 
 import ./clause { Clause, Source }
 import ./cuts { Cut, are_left, is_inside, make_cuts, overlap }
+import ./gaps { strands_nothing }
 import ./hold { Hold, HoldKind, quoted }
 import ./places { Place, find_place, is_only_place_of }
 import ./rewording { Rewording, Step }
@@ -93,13 +94,16 @@ spec fn are_edits_for(clauses: [Clause], steps: [Step], edits: [Edit]) -> Bool {
   edits.size == steps.size and every at, step in steps { is_edit_for(clauses, step, edits[at]) }
 }
 
-// Whether `after` is what the cuts leave of the clauses, followed by the additions.
+// Whether `after` is what the cuts leave of the clauses, followed by the additions, none of which
+// may have been meant for a gap.
 spec fn is_edited(clauses: [Clause], edits: [Edit], after: [Clause]) -> Bool {
+  cuts = edits.filter_map(each => each.cut)
   additions = edits.filter_map(each => each.addition)
   kept = after.size - additions.size
   kept >= 0
-    and are_left(clauses, edits.filter_map(each => each.cut), after[..kept])
+    and are_left(clauses, cuts, after[..kept])
     and after[kept..] == additions
+    and strands_nothing(clauses, cuts, additions)
 }
 
 pub spec fn is_reworded(clauses: [Clause], rewording: Rewording, after: [Clause]) -> Bool {

@@ -11,7 +11,7 @@ import ./plain { Change, Clause, Code, Credit, Currency, Instruction, one_line }
 // With so few words, wording is often in one place, and often in none or in several.
 type Word = Int where 0 <= it < 4
 type Words = List<Word> where 1 <= it.size <= 3
-type Number = Int where 1 <= it <= 3
+type Number = Int where 1 <= it <= 4
 type Percent = Int where 0 <= it <= 99
 
 // A step with a number has a label, which is a plus unless the clauses are numbered.
@@ -234,7 +234,7 @@ fn some_steps(edit rng: random.Rng, count: Int) -> Steps {
   var steps = List<Step>()
   for _ in 0..count {
     code: Code = if rng.below(20) == 0 { :replace_all } else { [Code.add, :delete][rng.below(2)] }
-    number: Number? = if rng.below(3) == 0 { 1 + rng.below(3) } else { none }
+    number: Number? = if rng.below(3) == 0 { 1 + rng.below(4) } else { none }
     steps.push(Step { code, number, words: some_words(edit rng) })
   }
 

@@ -72,12 +72,39 @@ pub fn reworded(clauses: [Clause], instructions: [Instruction]) -> List<Clause> 
     }
   }
 
-  var kept = List<Clause>()
+  var kept = List<Clause>(), has_gap = false
   for index, clause in clauses {
-    kept.push(revised(clause, removals.filter(removal => removal.place.index == index)))
+    own = removals.filter(removal => removal.place.index == index)
+    kept.push(revised(clause, own))
+    if leaves_gap(clause, own) { has_gap = true }
   }
 
+  if has_gap and not are_plainly_new(kept, additions) { fail :unclear }
   kept.filter(clause => clause.body != "") + additions
+}
+
+fn leaves_gap(clause: Clause, removals: [Removal]) -> Bool {
+  taken = removals.sum(removal => words_of(removal.revision.removed).size)
+  taken < words_of(clause.body).size and removals.any(removal => removal.revision.added == "")
+}
+
+fn Clause.number(self) -> Int? { @label.trim_suffix(".").to_int() }
+
+// A clause that was removed whole is still among these, with no body.
+fn are_plainly_new(clauses: [Clause], additions: [Clause]) -> Bool {
+  var highest = clauses.filter_map(clause => clause.number()).max()
+  for added in additions {
+    if added.label == "+" {
+      if added.body[0].is_digit() or not clauses.any(clause => clause.label == "+") { return false }
+    } else if highest is some(number) and added.number() == number + 1 {
+      highest = number + 1
+    } else if added.label == ""
+        or not clauses.any(each => each.label == added.label and each.body == "") {
+      return false
+    }
+  }
+
+  true
 }
 
 fn removal_of(clauses: [Clause], wording: Clause, earlier: [Removal]) -> Removal fails HoldKind {

@@ -1,6 +1,7 @@
 // An amendment that quotes part of a clause and gives its replacement has to come to the same as
 // replacing that text by hand, whatever the two wordings look like.
 
+import random
 import ../src/terms { CurrentClause, Terms }
 import ./plain { one_line }
 
@@ -151,4 +152,28 @@ test "it doesn't matter where a replacement is wrapped" (first: [Bool; 6], secon
   instructions = "/DELETE/{wrapped(removed, first)}\n/ADD/{new_lines}"
   expect goods_after(field_with(style, "PACKED {removed} IN JUTE"), instructions)
     == field_with(style, "PACKED {added} IN JUTE")
+}
+
+// The bank means to replace two wordings, but may give its four instructions in any order. Nothing
+// may come of that but a hold, or the same clauses with new words in them.
+test "a replacement never becomes a clause of its own" (figure: Figure, seed: u64) {
+  style = each("", "+", "#. ", "#) ", "(#) ", "+#. ")
+  form = each("END OF MAY", "# CENTS", "+# CENTS", "+ (#) BAGS", "#. APRIL", "#) APRIL", "#-KG")
+
+  // A label with the next number, which is 3, can't be told from a new clause's.
+  added = label(form, if figure == 3 { 30 } else { figure })
+  var instructions: List<Text> = ["/DELETE/RED", "/ADD/{added}", "/DELETE/JUTE", "/ADD/SISAL"]
+  if each(true, false) { instructions.truncate(2) }
+  var rng = random.new(seed)
+  rng.shuffle(edit instructions)
+
+  issued = field_with(style, "PACKED RED IN JUTE").join("\n")
+  terms = terms_after(issued, [":45B:{instructions.join("\n")}"])
+  if terms.amendments[0].hold is some(hold) {
+    expect hold.reason.contains("\"{added}\"") or hold.reason.contains("\"SISAL\"")
+    expect terms.fields == terms_after(issued, []).fields
+  } else {
+    expect terms.goods().all(clause => clause.source.amendment is none)
+    expect terms.goods().last()?.text.contains(added) == true
+  }
 }
