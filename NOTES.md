@@ -3,7 +3,6 @@
 ## Open questions
 - **Which messages?** SPEC.md says "tagged". We take that to be SWIFT's format since 2018: MT700/701 (or MT710/711) for the credit, and MT707/708 for amendments. No real bank's messages were at hand.
 - **How does a bank replace part of a field?** SWIFT has no code for it. We take an /ADD/ straight after a lone /DELETE/ as its replacement. If the bank meant an unrelated clause, and gave it no label, it lands inside the clause that was cut. The sheet shows each replacement.
-- **Should we hold back an amendment that leaves part of a clause, and puts an addition at the end?** We apply it, as a deletion and a new clause. That's wrong if the bank meant a replacement, but gave it after several removals, or began it with what passes for a label: "+10 CENTS", "30. APRIL", or "(3) BAGS" among clauses numbered "(1)". Holding it back would also stop amendments that did mean a new clause.
 - **Is "2" at the end of a line, with "40" on the next, one number or two?** Nothing in the message says. We take it for two, but hold back an amendment that would match there if it were "240", since the bank may have meant that place. An amendment that removes just "40 BAGS" applies, as does one that removes "WASHED" where "UN" ends the line before.
 - **Should a message without an envelope be accepted?** We accept it, though nothing shows whether it was cut short. A replacement that has lost its /ADD/ line then applies as a deletion.
 - **Does a held or missing amendment stop later ones?** We say no. Each is judged against the terms then in force, and the result names those that are held or missing.
@@ -18,6 +17,7 @@
 5. I'm never shown terms from a credit or an amendment that lacks a page.
 6. Each clause names the message and pages that it came from, and each amendment that changed it.
 7. The order in which messages arrive doesn't matter, and one that arrives twice counts once.
+8. An amendment that leaves a gap in a clause never applies with an addition at the end of that field that isn't plainly a new clause.
 
 ## Other rules
 Messages
@@ -50,6 +50,8 @@ Amendments
 - A space is put in where a cut would run two words together, or a label into a number: "1.THREE BAGS" becomes "1. 3 BAGS".
 - An /ADD/ that isn't a replacement goes at the end of its field, word for word, even if it reads like an instruction, as "ITEM 3 TO READ…" does.
 - An /ADD/ that follows several removals isn't a replacement. One with a label is only if it restates the clause's start: the removal takes the first words of the clause with that number, or quotes the same "+".
+- An amendment leaves a gap when it takes some of a clause's words, keeps others, and puts nothing in their place. Marks alone aren't words. It's then held back unless each addition at the end of that field is plainly a new clause, and the reason quotes the first that isn't.
+- A plainly new clause is labeled in the style of a clause in force in that field. Either its number is one more than the field's highest (then the next, and so on), or is that of a clause which the amendment removes whole; or its label is a bare "+" with no figure next after it, even in brackets.
 - /REPALL/ replaces the whole field. It has to come first, and only /ADD/ may follow it.
 - Field 32B increases the amount, and 33B decreases it. The tolerance then applies to the new amount.
 - Any other known field replaces the one in force, and those that can't stand beside it, such as 44D for 44C. That holds even if its date or tolerance can't be interpreted, and the result then says so.

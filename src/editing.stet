@@ -2,7 +2,7 @@
 
 import ./clause { Clause, Source }
 import ./cuts { Cut, are_left, is_inside, make_cuts, overlap }
-import ./gaps { strands_nothing }
+import ./gaps { find_stranded, strands_nothing }
 import ./hold { Hold, HoldKind, quoted }
 import ./places { Place, find_place, is_only_place_of }
 import ./rewording { Rewording, Step }
@@ -36,7 +36,7 @@ spec fn remove_same_words(clauses: [Clause], first: Step, second: Step) -> Bool 
 }
 
 // Whether each removal is in one place, takes more than a label, and overlaps no other.
-pub spec fn can_reword(clauses: [Clause], steps: [Step]) -> Bool {
+spec fn can_plan(clauses: [Clause], steps: [Step]) -> Bool {
   every at, step in steps {
     has_one_place(clauses, step)
       and not removes_only_label(clauses, step)
@@ -94,6 +94,18 @@ spec fn are_edits_for(clauses: [Clause], steps: [Step], edits: [Edit]) -> Bool {
   edits.size == steps.size and every at, step in steps { is_edit_for(clauses, step, edits[at]) }
 }
 
+// Whether the removals can be made, and no addition may have been meant for a gap that they leave.
+pub spec fn can_reword(clauses: [Clause], steps: [Step]) -> Bool {
+  can_plan(clauses, steps) and any edits: List<Edit> {
+    are_edits_for(clauses, steps, edits)
+      and strands_nothing(
+        clauses,
+        edits.filter_map(each => each.cut),
+        edits.filter_map(each => each.addition),
+      )
+  }
+}
+
 // Whether `after` is what the cuts leave of the clauses, followed by the additions, none of which
 // may have been meant for a gap.
 spec fn is_edited(clauses: [Clause], edits: [Edit], after: [Clause]) -> Bool {
@@ -128,9 +140,13 @@ pub fn reword(clauses: [Clause], rewording: Rewording) -> List<Clause> fails Hol
   claim if succeeds { is_reworded(clauses, rewording, result) }
 
   edits = plan(clauses, rewording.steps)
+  cuts = edits.filter_map(each => each.cut)
   additions = edits.filter_map(each => each.addition)
-  if rewording.replaces_all { return additions }
-  make_cuts(clauses, edits.filter_map(each => each.cut)) + additions
+  if find_stranded(clauses, cuts, additions) is some(added) {
+    fail unclear(added, "isn't plainly a new clause, and may replace words that it removes")
+  }
+
+  if rewording.replaces_all { additions } else { make_cuts(clauses, cuts) + additions }
 }
 
 spec fn cuts_overlap(first: Edit, second: Edit) -> Bool {
@@ -145,7 +161,7 @@ spec fn can_be_made(clauses: [Clause], edits: [Edit]) -> Bool {
 }
 
 fn plan(clauses: [Clause], steps: [Step]) -> List<Edit> fails Hold {
-  claim succeeds == can_reword(clauses, steps)
+  claim succeeds == can_plan(clauses, steps)
   claim if succeeds {
     are_edits_for(clauses, steps, result) and can_be_made(clauses, result)
   }
@@ -209,6 +225,11 @@ fn only_place(clauses: [Clause], removed: Clause) -> Place fails Hold {
 fn hold(kind: HoldKind, removed: Clause, problem: Str) -> Hold {
   reason = "field {removed.source.tag} removes {quoted(removed.text())}, which {problem}"
   Hold { kind, reason }
+}
+
+fn unclear(added: Clause, problem: Str) -> Hold {
+  reason = "field {added.source.tag} adds {quoted(added.text())}, which {problem}"
+  Hold { kind: :unclear, reason }
 }
 
 // Returns the text to put in the removed wording's place, or none if `added` is a clause of its

@@ -102,7 +102,8 @@ test "a number in the field's own style is a label, even on its own" {
   (one, two, nine) = (style.replace("N", "1"), style.replace("N", "2"), style.replace("N", "9"))
   issued = "{one}A\n{two}B C"
   expect after(issued, "/DELETE/{two}B\n/ADD/{two}X") == "{one}A|{two}X C"
-  expect after(issued, "/DELETE/C\n/ADD/{nine}X") == "{one}A|{two}B|{nine}X"
+  expect after(issued, "/DELETE/B C\n/ADD/{nine}X") == "{one}A|{nine}X"
+  expect after(issued, "/DELETE/C\n/ADD/{nine}X") fails Hold { kind: :unclear, .. }
   expect reworded("+A", "/REPALL/{one}X\n/ADD/{two}Y").map(clause => clause.number) == [1, 2]
 }
 
@@ -130,4 +131,33 @@ test "a replacement for a clause's first words may repeat the clause's number" {
   instructions = "/DELETE/INVOICE IN 3 COPIES\n/ADD/1. INVOICE IN 4 COPIES"
   expect after("1. INVOICE IN 3 COPIES SHOWING FOB\n2. B", instructions)
     == "1. INVOICE IN 4 COPIES SHOWING FOB|2. B"
+}
+
+test "beside a gap, each addition has to be plainly a new clause" {
+  (issued, additions) = each(
+    ("A B", "+X"),
+    ("1. A B\n5. C", "2. X"),
+    ("1. A B\n2. C", "1. X"),
+    ("1. A B\n2. C", "3) X"),
+    ("1. A B\n2. C", "+X"),
+    ("1. A B\n2. C", "3. X\n5. Y"),
+    ("1. A B\n2. C", "3. X\n/ADD/3. Y"),
+    ("1. A B\n2. C", "4. X\n/ADD/3. Y"),
+    ("1. A B\n2. C", "2. X\n/DELETE/C\n/ADD/D"),
+    ("+A B", "+1. X"),
+    ("+A B", "+(3) X"),
+    ("+A B", "+\n10 X"),
+  )
+  expect after(issued, "/ADD/{additions}\n/DELETE/B") fails Hold { kind: :unclear, .. }
+}
+
+test "a number may follow the highest, even if that clause goes" {
+  expect after("1. A B\n5. C", "/DELETE/B\n/DELETE/C\n/ADD/6. X\n/ADD/5. Y\n/ADD/7. Z")
+    == "1. A|6. X|5. Y|7. Z"
+}
+
+test "there's no gap unless a clause both loses words and keeps some" {
+  expect after("+A B.\n+C", "/DELETE/A\n/DELETE/B\n/ADD/X") == "+C|X"
+  expect after("+A, B", "/ADD/X\n/DELETE/,") == "+A B|X"
+  expect after("+A B", "/ADD/X\n/DELETE/A\n/ADD/C\n/DELETE/B") == "+C|X"
 }

@@ -5,6 +5,7 @@ import ./clause { Clause }
 import ./cuts { Cut }
 import ./labels { have_same_style }
 import ./splicing { has_word }
+import ./words { is_word_byte }
 
 spec fn is_word_part(byte: u8) -> Bool { byte is 'A'..='Z' | 'a'..='z' | '0'..='9' | 128..=255 }
 
@@ -57,4 +58,95 @@ spec fn is_plainly_new(clauses: [Clause], cuts: [Cut], earlier: [Clause], added:
 pub spec fn strands_nothing(clauses: [Clause], cuts: [Cut], additions: [Clause]) -> Bool {
   (every index, clause in clauses { not has_gap(clause, index, cuts) })
     or every at, added in additions { is_plainly_new(clauses, cuts, additions[..at], added) }
+}
+
+// Returns the first addition that may have been meant for a gap.
+pub fn find_stranded(clauses: [Clause], cuts: [Cut], additions: [Clause]) -> Clause? {
+  claim (result is none) == strands_nothing(clauses, cuts, additions)
+  claim if result is some(stranded) { additions.has(stranded) }
+
+  if additions.is_empty() or not is_gap_left(clauses, cuts) { return none }
+  var highest = highest_number(clauses)
+  for at, added in additions {
+    invariant is_highest(clauses + additions[..at], highest)
+    invariant every done in 0..at {
+      is_plainly_new(clauses, cuts, additions[..done], additions[done])
+    }
+
+    if added.label.is_empty() or not has_style(clauses, added.label) { return added }
+    if added.number is some(number) {
+      if highest is some(last) and number == last + 1 {
+        highest = number
+      } else if not is_number_freed(clauses, cuts, number) {
+        return added
+      }
+    } else if added.body.bytes.first_where(is_word_byte) is some('0'..='9') {
+      return added
+    }
+  }
+
+  none
+}
+
+spec fn is_highest(clauses: [Clause], highest: Int?) -> Bool {
+  (highest is none or any clause in clauses { clause.number == highest })
+    and every clause in clauses {
+      if clause.number is some(own) { highest is some(number) and own <= number }
+    }
+}
+
+fn highest_number(clauses: [Clause]) -> Int? {
+  claim is_highest(clauses, result)
+
+  clauses.filter_map(clause => clause.number).max()
+}
+
+fn has_style(clauses: [Clause], label: Str) -> Bool {
+  claim result == is_in_style(clauses, label)
+
+  clauses.any(clause => have_same_style(clause.label, label))
+}
+
+fn is_gap_left(clauses: [Clause], cuts: [Cut]) -> Bool {
+  claim result == any index, clause in clauses { has_gap(clause, index, cuts) }
+
+  for index, clause in clauses {
+    invariant every done in 0..index { not has_gap(clauses[done], done, cuts) }
+
+    own = cuts.filter(cut => cut.index == index)
+    if own.any(cut => deletes_word(clause, cut)) and keeps_word(clause, own) { return true }
+  }
+
+  false
+}
+
+fn is_number_freed(clauses: [Clause], cuts: [Cut], number: Int) -> Bool {
+  claim result == any index, clause in clauses {
+    clause.number == number and is_removed_whole(clause, index, cuts)
+  }
+
+  for index, clause in clauses {
+    invariant every done in 0..index {
+      clauses[done].number != number or not is_removed_whole(clauses[done], done, cuts)
+    }
+
+    if clause.number != number { continue }
+    own = cuts.filter(cut => cut.index == index)
+    if own.is_empty() or own.any(cut => cut.added.bytes.any(is_word_byte)) { continue }
+    if not keeps_word(clause, own) { return true }
+  }
+
+  false
+}
+
+fn deletes_word(clause: Clause, cut: Cut) -> Bool {
+  cut.added.is_empty() and clause.body.bytes[cut.start..cut.end].any(is_word_byte)
+}
+
+fn keeps_word(clause: Clause, own: [Cut]) -> Bool {
+  for at, byte in clause.body.bytes {
+    if is_word_byte(byte) and not own.any(cut => cut.start <= at < cut.end) { return true }
+  }
+
+  false
 }
