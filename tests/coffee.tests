@@ -147,3 +147,8 @@ test "a plus clause may be added beside a gap, unless it begins with a figure" {
   expect goods.map(clause => clause.text)
     == ["+320 BAGS AT ICE MAY PER LB", "+SIDAMO GRADE 2", "+PACKED IN JUTE"]
 }
+
+test "a new document with another style of label doesn't land inside the invoice's clause" {
+  addition = "(4) PACKING LIST IN 2 ORIGINALS"
+  expect_unclear(credit_with(), ":46B:/DELETE/AND 2 COPIES\n/ADD/{addition}", addition)
+}
