@@ -60,8 +60,18 @@ test "a replacement changes just the wording that it quotes" (removed: Wording, 
     return
   }
 
-  expect goods_after(issued, "/DELETE/{removed.text()}\n/ADD/{added.text()}")
-    == field_with(style, clause.replace("@", added.text()))
+  // After clauses 1 and 2, "(3) BAGS" may be a clause of its own.
+  instructions = "/DELETE/{removed.text()}\n/ADD/{added.text()}"
+  if issued.size == 2
+      and style != "+"
+      and added.figure == 3
+      and added.form is not :words | :figures {
+    expect terms_after(issued.join("\n"), [":45B:{instructions}"]).amendments[0].hold?.kind
+      == :unclear
+  } else {
+    expect goods_after(issued, instructions) == field_with(style, clause.replace("@", added.text()))
+  }
+
   expect goods_after(issued, "/DELETE/{removed.text()}")
     == field_with(style, one_line(clause.replace("@", "")))
 }
@@ -175,5 +185,23 @@ test "a replacement never becomes a clause of its own" (figure: Figure, seed: u6
   } else {
     expect terms.goods().all(clause => clause.source.amendment is none)
     expect terms.goods().last()?.text.contains(added) == true
+  }
+}
+
+// The bank means to remove some words, and to add a clause with the next number.
+test "a new clause never lands inside another, whatever its label" (count: ClauseCount) {
+  style = each("#. ", "#) ", "(#) ", "#- ", "+#. ")
+  added = label(each("", "+") + any_numbering(), count + 1) + "SAMPLE"
+  removed = each("JUTE", "JUTE + 2 LINERS", "+ 2 LINERS", "LOT0 IN JUTE + 2 LINERS")
+  clauses = List.filled_by(count, at => "{label(style, at + 1)}LOT{at}")
+  issued = clauses.join("\n").replace("LOT0", "LOT0 IN JUTE + 2 LINERS")
+
+  terms = terms_after(issued, [":45B:/DELETE/{removed}\n/ADD/{added}"])
+  if terms.amendments[0].hold is some(hold) {
+    expect not added.starts_with(label(style, count + 1)) or removed.starts_with("+")
+    expect hold.reason.contains("\"{added}\"")
+    expect terms.fields == terms_after(issued, []).fields
+  } else {
+    expect terms.goods().last()?.text == added
   }
 }
