@@ -50,6 +50,7 @@ Amendments
 - A space is put in where a cut would run two words together, or a label into a number: "1.THREE BAGS" becomes "1. 3 BAGS".
 - An /ADD/ that isn't a replacement goes at the end of its field, word for word, even if it reads like an instruction, as "ITEM 3 TO READ…" does.
 - An /ADD/ that follows several removals isn't a replacement. One with a label is only if it restates the clause's start: the removal takes the first words of the clause with that number, or quotes the same "+".
+- An amendment is held back if a replacement begins with the field's next clause number in another style of label, as "(4)" or "4-KG" does after "3.". So it is if that label has the field's own style, and the removed wording begins with another kind, such as "+ 2 COPIES".
 - An amendment leaves a gap when it takes some of a clause's words, keeps others, and puts nothing in their place. Marks alone aren't words. It's then held back unless each addition at the end of that field is plainly a new clause, and the reason quotes the first that isn't.
 - A plainly new clause is labeled in the style of a clause in force in that field. Either its number is one more than the field's highest (then the next, and so on), or is that of a clause which the amendment removes whole; or its label is a bare "+" with no figure next after it, even in brackets.
 - /REPALL/ replaces the whole field. It has to come first, and only /ADD/ may follow it.

@@ -2,7 +2,7 @@
 
 import ./clause { Clause, Source }
 import ./cuts { Cut, are_left, is_inside, make_cuts, overlap }
-import ./gaps { find_stranded, strands_nothing }
+import ./gaps { find_stranded, may_be_next_clause, strands_nothing }
 import ./hold { Hold, HoldKind, quoted }
 import ./places { Place, find_place, is_only_place_of }
 import ./rewording { Rewording, Step }
@@ -25,6 +25,20 @@ spec fn removes_only_label(clauses: [Clause], step: Step) -> Bool {
   }
 }
 
+spec fn buries_clause(clauses: [Clause], step: Step) -> Bool {
+  (some(removed), some(added)) = (step.removed, step.added) else return false
+  may_be_next_clause(clauses, removed, added) and any place: Place {
+    removes_at(clauses, step, place)
+      and in_place(clauses[place.index], place, removed, added) is not none
+  }
+}
+
+spec fn can_edit(clauses: [Clause], step: Step) -> Bool {
+  has_one_place(clauses, step)
+    and not removes_only_label(clauses, step)
+    and not buries_clause(clauses, step)
+}
+
 spec fn remove_same_words(clauses: [Clause], first: Step, second: Step) -> Bool {
   any one: Place {
     removes_at(clauses, first, one) and any other: Place {
@@ -35,11 +49,11 @@ spec fn remove_same_words(clauses: [Clause], first: Step, second: Step) -> Bool 
   }
 }
 
-// Whether each removal is in one place, takes more than a label, and overlaps no other.
+// Whether each removal is in one place, takes more than a label, isn't replaced by what may be the
+// next clause, and overlaps no other.
 spec fn can_plan(clauses: [Clause], steps: [Step]) -> Bool {
   every at, step in steps {
-    has_one_place(clauses, step)
-      and not removes_only_label(clauses, step)
+    can_edit(clauses, step)
       and every earlier in 0..at { not remove_same_words(clauses, steps[earlier], step) }
   }
 }
@@ -187,7 +201,7 @@ fn is_overlap(first: Edit, second: Edit) -> Bool {
 }
 
 fn edit_for(clauses: [Clause], step: Step) -> Edit fails Hold {
-  claim succeeds == (has_one_place(clauses, step) and not removes_only_label(clauses, step))
+  claim succeeds == can_edit(clauses, step)
   claim if succeeds { is_edit_for(clauses, step, result) }
   claim if succeeds and result.cut is some(cut) { is_inside(cut, clauses) }
 
@@ -203,6 +217,10 @@ fn edit_for(clauses: [Clause], step: Step) -> Edit fails Hold {
   var cut = Cut { index: place.index, start, end, source: removed.source }
   added = step.added else return Edit { cut }
   cut.added = replacement(clause, place, removed, added) else return Edit { cut, addition: added }
+  if may_be_next_clause(clauses, removed, added) {
+    fail unclear(added, "has the next clause's number, but may replace words that it removes")
+  }
+
   cut.source.pages.extend(added.source.pages)
   cut.source.pages.dedup()
   Edit { cut }

@@ -1,9 +1,12 @@
+// Finds added wording that may be in the wrong place: at the end of its field when it was meant for
+// a gap, or inside a clause when it was meant for the end.
+//
 // An amendment leaves a gap when it takes some of a clause's words, keeps others, and puts nothing
-// in their place. Whatever it adds at the end of that field may then have been meant for the gap.
+// in their place.
 
 import ./clause { Clause }
 import ./cuts { Cut }
-import ./labels { have_same_style }
+import ./labels { have_same_style, read_label }
 import ./splicing { has_word }
 import ./words { is_word_byte }
 
@@ -32,14 +35,14 @@ spec fn is_removed_whole(clause: Clause, index: Int, cuts: [Cut]) -> Bool {
 }
 
 // Whether the number is one more than the highest that these clauses have.
-pub spec fn is_next_number(clauses: [Clause], number: Int) -> Bool {
+spec fn is_next_number(clauses: [Clause], number: Int) -> Bool {
   (any clause in clauses { clause.number is some(own) and own + 1 == number })
     and every clause in clauses {
       if clause.number is some(own) { own < number }
     }
 }
 
-pub spec fn is_in_style(clauses: [Clause], label: Str) -> Bool {
+spec fn is_in_style(clauses: [Clause], label: Str) -> Bool {
   any clause in clauses { have_same_style(clause.label, label) }
 }
 
@@ -86,6 +89,18 @@ pub fn find_stranded(clauses: [Clause], cuts: [Cut], additions: [Clause]) -> Cla
   }
 
   none
+}
+
+// Whether a replacement begins with the field's next number, and so may be a clause of its own.
+pub fn may_be_next_clause(clauses: [Clause], removed: Clause, added: Clause) -> Bool {
+  text = added.text()
+  label = read_label(text) else return false
+  number = label.number else return false
+  if highest_number(clauses) != number - 1 { return false }
+  if not has_style(clauses, text) { return true }
+
+  // Among clauses "(1)" and "(2)", "(3) COPIES" can replace "(2) COPIES", but not "+ 2 COPIES".
+  not added.label.is_empty() and read_label(removed.label)?.numbering != label.numbering
 }
 
 spec fn is_highest(clauses: [Clause], highest: Int?) -> Bool {

@@ -37,7 +37,7 @@ fn label_in_context(lines: [Str], at: Int) -> Label? {
   label
 }
 
-fn read_label(line: Str) -> Label? {
+pub fn read_label(line: Str) -> Label? {
   text = line.trim_start()
   if text.strip_prefix("+") is some(after_plus) {
     if after_plus.starts_with("/-") or after_plus.starts_with("-") { return none }
