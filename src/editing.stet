@@ -1,5 +1,7 @@
 // Carries out a rewording on one field's clauses.
 
+part proofs/editing
+
 import ./clause { Clause, Source }
 import ./cuts { Cut, are_left, is_inside, make_cuts, overlap }
 import ./gaps { find_stranded, may_be_next_clause, strands_nothing }
@@ -110,6 +112,8 @@ spec fn are_edits_for(clauses: [Clause], steps: [Step], edits: [Edit]) -> Bool {
 
 // Whether the removals can be made, and no addition may have been meant for a gap that they leave.
 pub spec fn can_reword(clauses: [Clause], steps: [Step]) -> Bool {
+  opaque
+
   can_plan(clauses, steps) and any edits: List<Edit> {
     are_edits_for(clauses, steps, edits)
       and strands_nothing(
@@ -133,6 +137,8 @@ spec fn is_edited(clauses: [Clause], edits: [Edit], after: [Clause]) -> Bool {
 }
 
 pub spec fn is_reworded(clauses: [Clause], rewording: Rewording, after: [Clause]) -> Bool {
+  opaque
+
   any edits: List<Edit> {
     are_edits_for(clauses, rewording.steps, edits)
       and if rewording.replaces_all {
@@ -154,6 +160,7 @@ pub fn reword(clauses: [Clause], rewording: Rewording) -> List<Clause> fails Hol
   claim if succeeds { is_reworded(clauses, rewording, result) }
 
   edits = plan(clauses, rewording.steps)
+  proof plan_decides(clauses, rewording.steps, edits)
   cuts = edits.filter_map(each => each.cut)
   additions = edits.filter_map(each => each.addition)
   if find_stranded(clauses, cuts, additions) is some(added) {

@@ -203,7 +203,6 @@ fn consider_all(edit credit: InForce, pages: [Page]) -> List<Outcome> {
     own = pages.filter(page => page.heading.amendment == number)
     spec before = credit
     outcome = consider(edit credit, number, own)
-    proof leads_further(old credit, pages, outcomes, before, outcome, credit)
     proof moves_add_up(old credit, outcomes, before, outcome, credit)
     outcomes.push(outcome)
   }

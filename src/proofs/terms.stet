@@ -1,26 +1,5 @@
 part of terms
 
-proof fn leads_further(
-  issued: InForce,
-  pages: [Page],
-  earlier: [Outcome],
-  before: InForce,
-  last: Outcome,
-  after: InForce,
-) {
-  require leads_to(issued, pages, earlier, before), last.number == earlier.size + 1
-  require is_outcome(
-    before,
-    pages.filter(page => page.heading.amendment == last.number),
-    last,
-    after,
-  )
-
-  claim leads_to(issued, pages, earlier + [last], after)
-
-  prove (earlier + [last])[..earlier.size] == earlier
-}
-
 proof fn moves_add_up(
   issued: InForce,
   earlier: [Outcome],
