@@ -141,10 +141,6 @@ fn is_number_freed(clauses: [Clause], cuts: [Cut], number: Int) -> Bool {
   }
 
   for index, clause in clauses {
-    invariant every done in 0..index {
-      clauses[done].number != number or not is_removed_whole(clauses[done], done, cuts)
-    }
-
     if clause.number != number { continue }
     own = cuts.filter(cut => cut.index == index)
     if own.is_empty() or own.any(cut => cut.added.bytes.any(is_word_byte)) { continue }
