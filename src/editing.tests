@@ -161,3 +161,12 @@ test "there's no gap unless a clause both loses words and keeps some" {
   expect after("+A, B", "/ADD/X\n/DELETE/,") == "+A B|X"
   expect after("+A B", "/ADD/X\n/DELETE/A\n/ADD/C\n/DELETE/B") == "+C|X"
 }
+
+test "only the field's next number keeps a figure from replacing another" {
+  issued = "1. A IN (2) COPIES\n5. B"
+  expect after(issued, "/DELETE/(2)\n/ADD/(3)") == "1. A IN (3) COPIES|5. B"
+  expect after(issued, "/DELETE/(2)\n/ADD/(6)") fails Hold { kind: :unclear, .. }
+  expect after(issued, "/DELETE/1. A\n/ADD/1. (6) X") == "1. (6) X IN (2) COPIES|5. B"
+  expect after("(1) A IN (2) COPIES\n(2) B", "/DELETE/(2) COPIES\n/ADD/(3) COPIES")
+    == "(1) A IN (3) COPIES|(2) B"
+}
