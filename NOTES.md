@@ -1,13 +1,8 @@
 # Notes
 
 ## Open questions
-- **Which messages?** SPEC.md says "tagged". We take that to be SWIFT's format since 2018: MT700/701 (or MT710/711) for the credit, and MT707/708 for amendments. No real bank's messages were at hand.
-- **How does a bank replace part of a field?** SWIFT has no code for it. We take an /ADD/ straight after a lone /DELETE/ as its replacement. If the bank meant an unrelated clause, and gave it no label, it lands inside the clause that was cut. The sheet shows each replacement.
-- **Is "2" at the end of a line, with "40" on the next, one number or two?** Nothing in the message says. We take it for two, but hold back an amendment that would match there if it were "240", since the bank may have meant that place. An amendment that removes just "40 BAGS" applies, as does one that removes "WASHED" where "UN" ends the line before.
-- **Should a message without an envelope be accepted?** We accept it, though nothing shows whether it was cut short. A replacement that has lost its /ADD/ line then applies as a deletion.
-- **Does a held or missing amendment stop later ones?** We say no. Each is judged against the terms then in force, and the result names those that are held or missing.
-- **Has the exporter accepted the amendment?** An amendment binds only once it's accepted (UCP 600 article 10), and no message says so. The office passes the ones that should count.
-- **Is "IN 3 COPIES" three copies?** We follow UCP 600 article 17(e), whatever field 40E says: one original and two copies, marked as split from a total. The same goes for "IN TRIPLICATE" and "3 COPIES OF".
+- **Should more "+" clauses put the one before them in doubt?** After "+INVOICE IN 1 ORIGINAL", the line "+ 2 COPIES THEREOF" isn't a count and a known description. It can't be told from "+2 COPIES PERMIT", so the invoice is shown with 0 copies.
+- **Is "15. MARCH" a label when it opens a field with no "+"?** We say yes, since a list may begin at any number. The "15." then stays when "15. MARCH" is replaced.
 
 ## Rules that must always hold
 1. An amendment applies only if each wording that it removes is in exactly one place.
@@ -21,9 +16,10 @@
 
 ## Other rules
 Messages
+- Messages are in SWIFT's format since 2018: MT700/701 (or MT710/711) for the credit, and MT707/708 for amendments.
 - No terms are given if any message is unreadable or about another credit, or if the credit lacks a page, has pages that disagree, or lacks field 31D or 32B.
 - A SWIFT acknowledgement ({1:F21…}) in front of a message is passed over if it has {451:0}. With any other, the message is unreadable, since SWIFT may have rejected it.
-- Without an envelope, a message is an amendment if it has field 26E. Without field 27, it's page 1 of 1.
+- A message without an envelope is accepted, though nothing shows whether it was cut short. It's an amendment if it has field 26E. Without field 27, it's page 1 of 1.
 - The credit's number is field 21 of a credit or field 23 of an amendment, or else field 20.
 - Heading fields (20, 21, 23, 26E, 27 and 30), blank lines and spaces at the end of a line aren't kept. So a message is unreadable if a heading field comes twice or has several lines, or if field 30 has letters.
 - A line that begins with a tag begins a field, even if it's indented. A mistyped tag, such as ":31d:", is wording of the field above it.
@@ -36,21 +32,26 @@ Clauses
 - A number after "+", as in "+15. MARCH", is a label only if it's 1 or the field is numbered that way. A list inside a clause doesn't show that, and nor do the clauses that a /REPALL/ replaces.
 - A document clause gets no counts if it states none, or if they may be conditional, alternative or about another document. So it gets none if it says "EACH", "PER" (but not "AS PER") or "IF" anywhere, or has another number under 100 that isn't plainly something else, such as "GRADE 2" or "60 KG". It also gets none if it has a list inside it, or if a count that follows the document's name is followed by anything but a known description, such as "ISSUED" or "SHOWING". One original is never assumed for a bill of lading or a "TRANSPORT DOCUMENT".
 - Where a "+" clause is only a count, or a count and then a known description, neither it nor the clause before it gets counts, since it may be a wrapped "1 ORIGINAL + 2 COPIES". That goes for "+1 ORIGINAL SIGNED INVOICE" too. Both keep their words.
+- "IN 3 COPIES", "IN TRIPLICATE" and "3 COPIES OF" are one original and two copies, marked as split from a total. That's UCP 600 article 17(e), and holds whatever field 40E says.
 - A clause has at most one set of counts, even if it names two documents, as "COPY OF PERMIT AND PACKING LIST" does.
 - Years are 2000 to 2099. No tolerance or presentation period is assumed, and "ABOUT" isn't read as one. In field 48, "21/" is the same as "21".
 - An amount has a decimal comma and at most its currency's places, and is under 10^18 of the smallest unit. A tolerance is under 100%, with at most two places.
 
 Amendments
+- Every amendment that the office passes counts. No message says whether the exporter has accepted one (UCP 600 article 10).
+- A held or missing amendment doesn't stop later ones. Each is judged against the terms then in force, and the result names those that are held or missing.
 - An amendment has two versions if two copies of a page differ in more than fields 20 and 21, or if its pages give different dates in field 30. A page with no date agrees with the other pages. Copies of a page of the credit itself have to agree in every field.
 - Removed wording is looked for inside the clauses of the field that's amended, as they stood before the amendment. Case, spaces and line breaks are ignored, but a match can't begin or end inside a word or a number.
+- A line break always ends a word or a number. So "40 BAGS" can be removed where "2" ends the line before, and "WASHED" where "UN" does.
 - The numbers in a match have to be the same, so "2 40" isn't "240". If they only match by joining figures across a line break, the amendment is held back, even if the wording is also plainly somewhere else.
 - Each labeled clause under one /DELETE/ is a removal of its own, unless the whole wording is found only inside one clause.
+- An /ADD/ straight after a lone /DELETE/ is its replacement. So an unrelated clause with no label lands inside the clause that was cut. The sheet shows each replacement.
 - A replacement with no label keeps any list that's inside it, unless that has the field's own style of label.
 - A clause that's left with no words is gone. Clauses are never renumbered.
 - A space is put in where a cut would run two words together, or a label into a number: "1.THREE BAGS" becomes "1. 3 BAGS".
-- An /ADD/ that isn't a replacement goes at the end of its field, word for word, even if it reads like an instruction, as "ITEM 3 TO READ…" does.
+- An /ADD/ that isn't a replacement goes at the end of its field, word for word, even if it reads like an instruction, as "ITEM 3 TO READ…" does. Beside a gap, it has to be plainly a new clause.
 - An /ADD/ that follows several removals isn't a replacement. One with a label is only if it restates the clause's start: the removal takes the first words of the clause with that number, or quotes the same "+".
-- An amendment is held back if a replacement begins with the field's next clause number in another style of label, as "(4)" or "4-KG" does after "3.". So it is if that label has the field's own style, and the removed wording begins with another kind, such as "+ 2 COPIES".
+- An amendment is held back if a replacement begins with the field's next clause number in another style of label, as "(4)" or "4-KG" does after "3.". A replacement that begins "4." is held too, if the removed wording begins with another kind of label, such as "+ 2 COPIES".
 - An amendment leaves a gap when it takes some of a clause's words, keeps others, and puts nothing in their place. Marks alone aren't words. It's then held back unless each addition at the end of that field is plainly a new clause, and the reason quotes the first that isn't.
 - A plainly new clause is labeled in the style of a clause in force in that field. Either its number is one more than the field's highest (then the next, and so on), or is that of a clause which the amendment removes whole; or its label is a bare "+" with no figure next after it, even in brackets.
 - /REPALL/ replaces the whole field. It has to come first, and only /ADD/ may follow it.

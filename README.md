@@ -1,6 +1,6 @@
 # Export Credit Messages
 
-A library for Go that reads a bank's letter of credit and its amendments (SWIFT MT700, 701, 707, 708, 710 and 711), and gives the terms now in force with each clause's source. It rejoins pages, separates clauses, reads their counts of originals and copies, and applies /ADD/, /DELETE/ and /REPALL/. An amendment whose removed wording isn't in exactly one place is held back whole. What it can't interpret, it keeps word for word.
+A library for Go that reads a bank's letter of credit and its amendments (SWIFT MT700, 701, 707, 708, 710 and 711), and gives the terms now in force with each clause's source. It rejoins pages, separates clauses, reads their counts of originals and copies, and applies /ADD/, /DELETE/ and /REPALL/. An amendment whose removed wording isn't in exactly one place is held back whole, and so is one that leaves a gap in a clause and adds what may have been meant for it. What it can't interpret, it keeps word for word.
 
 It stores nothing: the office passes all of a credit's messages on each call. NOTES.md has the detailed rules and the open questions.
 
@@ -14,7 +14,7 @@ go build -o ../tmp/terms ./cmd/terms
 ../tmp/terms ../samples/*.txt
 ```
 
-That prints [samples/terms.out](samples/terms.out), and exits with 3, because the second amendment is held back. The samples are made up. Here's a part:
+That prints [samples/terms.out](samples/terms.out), and exits with 3, because the second amendment is held back. The samples are made up, and no real bank's messages have been tried. Here's a part:
 
 ```text
 Amendment 2: HELD BACK, as field 46B removes "CERTIFICATE IN", which is in more than one place
@@ -45,23 +45,30 @@ for _, clause := range terms.Documents() {
 
 The longest credit that SWIFT allows, with 999 mostly short amendments, takes under 2 seconds. Time grows with the number of amendments times the size of the field, so 999 that each add eight full pages take 100 seconds and 1 GB.
 
-## What's proved
-The proofs begin once a message has been read into fields and lines, and end at the terms, before those are written as JSON or a sheet. They're about calls that return. They take the clauses and their labels as given: where a clause begins, and whether "60-" is a label or part of "60-KG", are only tested.
+## Limits
+- A replacement that looks just like a new clause is taken for one. Among "+" clauses, "/DELETE/FREIGHT COLLECT" and "/ADD/+FREIGHT PREPAID" leave a gap, and put "+FREIGHT PREPAID" at the end.
+- A message with no envelope may have been cut short unseen. A replacement that has lost its /ADD/ line then applies as a deletion.
+- A line break always ends a word. So an amendment can remove "WASHED" where "UN" ends the line before.
 
-- **The credit.** No message is passed over, and none is about another credit. Neither a credit nor an amendment is used unless every page that its headings announce is there. Each line below the headings goes into one clause of its field, word for word and in page order.
+## What's proved
+The proofs begin once a message has been read into fields and lines, and end at the terms, before those are written as JSON or a sheet. They're about calls that return. They take the clauses and their labels as given: where a clause begins, whether "60-" is a label or part of "60-KG", and whether two labels have the same style, are only tested.
+
+- **The credit.** No message is passed over, and none is about another credit. Neither a credit nor an amendment is used unless every page that its headings announce is there, and an amendment isn't if its pages have different dates. Each line below the headings goes into one clause of its field, word for word and in page order.
 - **The terms.** They're what the amendments that are reported as applied leave of the credit, taken in the order of their numbers. Every amendment that has arrived is reported, and one that's held back changes nothing. The reason that's given is only tested.
-- **When an amendment applies.** One whose pages and instructions can be read applies just when each wording that it removes is in exactly one place, is more than a label and overlaps no other, and any change of amount is in the credit's currency and in range. A place has whole words, where a line break ends a word, and the same numbers as the wording. Which amendments can be read, and whether a /DELETE/ is one wording or several, are only tested.
+- **When an amendment applies.** One whose pages and instructions can be read applies just when each wording that it removes is in exactly one place, is more than a label and overlaps no other, no replacement begins like the field's next clause, any additions beside a gap are plainly new clauses, and any change of amount is in the credit's currency and in range. A place has whole words, where a line break ends a word, and the same numbers as the wording. Which amendments can be read, whether a /DELETE/ is one wording or several, and whether a replacement begins like the next clause, are only tested.
+- **Gaps.** If an amendment takes some of a clause's words, keeps others and puts nothing in their place, it applies only if all that it adds at the end of that field is plainly a new clause. Each is labeled in the style of a clause in force, and has the next number, the number of a clause that's removed whole, or a bare "+" with no figure next.
 - **A reworded field.** Each clause keeps all its words and marks, in order, except that removed wording gives way to its replacement. No two words run together, and only the spaces in a clause that's cut may change. A clause goes only if it has no word left, or under /REPALL/, and additions follow word for word. A label stays for as long as its clause does, even if a removal quotes it. Reading the /ADD/, /DELETE/ and /REPALL/ instructions, and pairing a removal with its replacement, are only tested.
 - **Other fields.** They stay as they were, unless the amendment gives them anew or displaces them. Nothing displaces the expiry, the amount or a field of clauses. Which other tags displace which is only tested.
 - **The amount.** If the issued amount can be interpreted, the one that's shown is exactly that, with the increases and decreases of the applied amendments. The range that's shown has just the drawings that the tolerance in force allows. That covers reading and writing the figures, apart from the two percentages that are shown.
 - **Sources.** Each clause names its message and field. Each cut and each change of amount adds a revision, which names the amendment and has the wording before and after, and earlier revisions stay. A source has just the pages that its lines are on, but following a line's page through /ADD/, /DELETE/ or /REPALL/ is only tested.
 
 ## What's only tested
-Everything else, including reading messages, counts, dates, the JSON, the sheet, the Go package, and that order and duplicates don't matter.
+Everything else, including reading messages and their acknowledgements, counts, dates, the JSON, the sheet, the Go package, and that order and duplicates don't matter.
 
-- Generated credits are compared with a plain model, in tests/. They have "+" and numbered clauses, all three instructions, increases, decreases and tolerances in three currencies, and pages and amendments that are lost, repeated or in conflict. The comparison covers each clause, source and revision, and the kind of each hold.
-- Replacements are compared with replacing the text by hand, for wording that looks like a label and wherever it's wrapped.
+- Generated credits are compared with a plain model, in tests/. They have "+" and numbered clauses, all three instructions, increases, decreases and tolerances in three currencies, and pages and amendments that are lost, repeated, sent through two banks or in conflict. The comparison covers each clause, source and revision, and the kind of each hold.
+- Replacements are compared with replacing the text by hand, for wording that looks like a label and wherever it's wrapped. Other tests give the instructions in any order, and look for a replacement that became a clause, or a new clause that landed inside another.
 - Odd wording is followed from a message to the sheet. Damaged messages are tested not to cause a panic, and a stray line in one not to vanish.
+- Counts in many forms are wrapped before a plus, and neither half may keep any. An unknown word after the second count, as in "+ 2 COPIES THEREOF", is taken for another document.
 - An unknown word straight after a count leaves it in doubt, unless the count opens the clause. Elsewhere, doubts are found from lists of words, so wording that those don't foresee could still get a wrong count.
 
 Indexes and arithmetic that aren't proved are checked at run time, and a failed check reaches Go as an error.
