@@ -1,11 +1,10 @@
 # Notes
 
 ## Open questions
-- **Should more "+" clauses put the one before them in doubt?** After "+INVOICE IN 1 ORIGINAL", the line "+ 2 COPIES THEREOF" isn't a count and a known description. It can't be told from "+2 COPIES PERMIT", so the invoice is shown with 0 copies.
-- **Is "15. MARCH" a label when it opens a field with no "+"?** We say yes, since a list may begin at any number. The "15." then stays when "15. MARCH" is replaced.
+- **Does a held amendment with an unknown field, such as the free text of an old 79, stop later ones from naming a clause?** We say yes, in every field. The ticket's list of earlier amendments doesn't have it, but it may have changed any clause, so rule 10 does.
 
 ## Rules that must always hold
-1. An amendment applies only if each wording that it removes is in exactly one place.
+1. An amendment applies only if each wording that it removes is in exactly one place: in the clause that it names, or else in the field.
 2. An amendment that's held back changes nothing, and I'm told that it was held, and why.
 3. No word of the bank's is lost or changed unless an amendment says so, even if the library can't interpret it.
 4. Amounts are exact, and the range that I'm shown has just the drawings that the tolerance allows.
@@ -13,6 +12,9 @@
 6. Each clause names the message and pages that it came from, and each amendment that changed it.
 7. The order in which messages arrive doesn't matter, and one that arrives twice counts once.
 8. An amendment that leaves a gap in a clause never applies with an addition at the end of that field that isn't plainly a new clause.
+9. An instruction that names a clause changes only the one clause with that number, or its amendment is held back.
+10. No clause is changed by name while an earlier amendment that may have changed its field is left out.
+11. An amendment never adds a clause whose number another in that field keeps.
 
 ## Other rules
 Messages
@@ -39,7 +41,7 @@ Clauses
 
 Amendments
 - Every amendment that the office passes counts. No message says whether the exporter has accepted one (UCP 600 article 10).
-- A held or missing amendment doesn't stop later ones. Each is judged against the terms then in force, and the result names those that are held or missing.
+- A held or missing amendment doesn't stop later ones, unless they name a clause. Each is judged against the terms then in force, and the result names those that are held or missing.
 - An amendment has two versions if two copies of a page differ in more than fields 20 and 21, or if its pages give different dates in field 30. A page with no date agrees with the other pages. Copies of a page of the credit itself have to agree in every field.
 - Removed wording is looked for inside the clauses of the field that's amended, as they stood before the amendment. Case, spaces and line breaks are ignored, but a match can't begin or end inside a word or a number.
 - A line break always ends a word or a number. So "40 BAGS" can be removed where "2" ends the line before, and "WASHED" where "UN" does.
@@ -49,13 +51,28 @@ Amendments
 - A replacement with no label keeps any list that's inside it, unless that has the field's own style of label.
 - A clause that's left with no words is gone. Clauses are never renumbered.
 - A space is put in where a cut would run two words together, or a label into a number: "1.THREE BAGS" becomes "1. 3 BAGS".
-- An /ADD/ that isn't a replacement goes at the end of its field, word for word, even if it reads like an instruction, as "ITEM 3 TO READ…" does. Beside a gap, it has to be plainly a new clause.
+- An /ADD/ that isn't a replacement goes at the end of its field, word for word, unless it's form 2 or 4 below. Beside a gap, it has to be plainly a new clause.
+- An amendment is held back as unclear if a clause that it adds would share its number with one that stays, or with another that it adds. The style of label doesn't matter, and that goes for /REPALL/ too.
+- An applied amendment lists each clause that its removals leave with no words, with the field and the text that the clause had before it. They're in the credit's order. A clause that's reworded, or that /REPALL/ replaces, isn't listed.
 - An /ADD/ that follows several removals isn't a replacement. One with a label is only if it restates the clause's start: the removal takes the first words of the clause with that number, or quotes the same "+".
 - An amendment is held back if a replacement begins with the field's next clause number in another style of label, as "(4)" or "4-KG" does after "3.". A replacement that begins "4." is held too, if the removed wording begins with another kind of label, such as "+ 2 COPIES".
 - An amendment leaves a gap when it takes some of a clause's words, keeps others, and puts nothing in their place. Marks alone aren't words. It's then held back unless each addition at the end of that field is plainly a new clause, and the reason quotes the first that isn't.
 - A plainly new clause is labeled in the style of a clause in force in that field. Either its number is one more than the field's highest (then the next, and so on), or is that of a clause which the amendment removes whole; or its label is a bare "+" with no figure next after it, even in brackets.
-- /REPALL/ replaces the whole field. It has to come first, and only /ADD/ may follow it.
+- /REPALL/ replaces the whole field. It has to come first, and only /ADD/ may follow it, in neither form 2 nor form 4.
 - Field 32B increases the amount, and 33B decreases it. The tolerance then applies to the new amount.
 - Any other known field replaces the one in force, and those that can't stand beside it, such as 44D for 44C. That holds even if its date or tolerance can't be interpreted, and the result then says so.
 - Fields 71N, 72 and 72Z are shown with their amendment, and change no term. Nor do 22A, 31C, 50B, 52A and 52D, which the sheet shows if they have several lines.
 - An amendment is also held back if: its removals overlap or name only a label; an instruction is missing or unknown; the wording that it adds has a stray or unfinished /DELETE/, /REPALL/ or /REPLACE/ in it; a field is empty or unknown, like the old 31E, 34B and 79; its amount is unreadable, in another currency, both up and down, or too much to take off; it asks to cancel the credit; or it has two different versions.
+
+Naming a clause
+- A name is ITEM, CLAUSE, POINT or PARA, perhaps NO or NO., and a number in figures. It means the clause whose label has that number, in the field as it stood before the amendment. A list of numbers needs the plural, as in "ITEMS 5, 2 AND 3".
+- Each of the four forms is a whole instruction, and may have "+" after its code. Case and line breaks don't matter, except that a line break ends a number.
+- Form 1, "/DELETE/ITEM 5", removes that clause as if it were quoted whole, so a replacement may follow. A full stop may end it. A list is several removals. If it names no clause in force, it's looked for as wording.
+- Form 2, "/ADD/ITEM 4 TO READ: wording", replaces all of that clause's words. So do "SHOULD READ" and "NOW READS", and "AS" or "AS FOLLOWS" may precede the colon. The clause keeps its position and label, which isn't doubled if the wording repeats it. It may directly follow "/DELETE/ITEM 4", or a list that ends with 4. Any other removal from that clause overlaps it.
+- Form 3, "/DELETE/IN ITEM 2: wording", looks only in that clause. A replacement may follow.
+- Form 4, "/ADD/IN ITEM 2 READ new INSTEAD OF old", is form 3 with its replacement. "I/O" means "INSTEAD OF", and PLS or PLEASE may precede READ. Without "IN ITEM 2", it looks in the whole field, and names no clause.
+- Forms 2 and 4 never supply another removal's replacement, and never add a clause. A label in another style than the field's is part of their wording, unless it just repeats the clause's number.
+- An amendment is held back as not found if no clause has a number that it names. It's ambiguous if two have, or if a /DELETE/ names a clause in force and its very words, apart from a first "+" and form 1's full stop, are also in the field.
+- It's unclear if a form's wording is empty, or has a line with another clause's label in the field's style; if form 4 has "INSTEAD OF" twice; or if form 2 appears inside any added wording. Form 2's wording is empty if it's only a label or marks.
+- It's also unclear if unnumbered wording for the end of a field, or for /REPALL/, names a clause in force, beginning within its first three words. Those are counted between spaces, so "B/L" is one, and a mark alone is none.
+- An amendment that names a clause is held back, as `earlier_left_out`, while an earlier one is held back that has that field or an unknown one, or whose pages are missing or disagree, or that hasn't arrived. The reason gives the first such amendment. This comes before "not found", since the earlier one may have added the clause.

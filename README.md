@@ -48,6 +48,8 @@ The longest credit that SWIFT allows, with 999 mostly short amendments, takes un
 ## Limits
 - A replacement that looks just like a new clause is taken for one. Among "+" clauses, "/DELETE/FREIGHT COLLECT" and "/ADD/+FREIGHT PREPAID" leave a gap, and put "+FREIGHT PREPAID" at the end.
 - A message with no envelope may have been cut short unseen. A replacement that has lost its /ADD/ line then applies as a deletion.
+- After "+INVOICE IN 1 ORIGINAL", the line "+ 2 COPIES THEREOF" can't be told from "+2 COPIES PERMIT". It's taken for another document, so the invoice is shown with 0 copies.
+- "15. MARCH" is a label and a word when it opens a field with no "+", since a list may begin at any number. The "15." then stays when "15. MARCH" is replaced.
 - A line break always ends a word. So an amendment can remove "WASHED" where "UN" ends the line before.
 
 ## What's proved
