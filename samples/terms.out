@@ -8,6 +8,7 @@ Present within: 21 days after shipment
 Expires: 2027-04-30 ADDIS ABABA
 
 Amendment 1: applied
+    > removed from 46A: "5. FUMIGATION CERTIFICATE IN 1 ORIGINAL"
   :71N:APPL
 Amendment 2: HELD BACK, as field 46B removes "CERTIFICATE IN", which is in more than one place
   :31C:270104

@@ -171,7 +171,8 @@ pub spec fn is_amended(before: InForce, changes: [Change], after: InForce) -> Bo
     and every at, change in changes { is_changed(before, change, after.terms[kept.size + at]) }
 }
 
-pub fn amend(edit credit: InForce, changes: [Change]) fails Hold {
+// Returns the clauses that the changes removed, under their fields' tags.
+pub fn amend(edit credit: InForce, changes: [Change]) -> List<Term> fails Hold {
   claim if succeeds {
     every change in changes { removes_from_one_place(old credit, change) }
   }
@@ -186,7 +187,7 @@ pub fn amend(edit credit: InForce, changes: [Change]) fails Hold {
   }
 
   // Everything that can fail comes before the first edit.
-  var terms = List<Term>()
+  var terms = List<Term>(), removed = List<Term>()
   for at, change in changes {
     invariant terms.size == at and every done in 0..at {
       can_make(credit, changes[done])
@@ -194,23 +195,30 @@ pub fn amend(edit credit: InForce, changes: [Change]) fails Hold {
         and removes_from_one_place(credit, changes[done])
     }
 
-    terms.push(changed_term(credit, change))
+    (term, gone) = changed_term(credit, change)
+    removed.push(Term { tag: term.tag, clauses: gone })
+    terms.push(term)
   }
 
   credit.terms.retain(earlier => not terms.any(term => displaces(term.tag, earlier.tag)))
   credit.terms.append(terms)
+  removed
 }
 
-fn changed_term(credit: InForce, change: Change) -> Term fails Hold {
+// Returns the field that the change gives, and the clauses that it removes.
+fn changed_term(credit: InForce, change: Change) -> (Term, List<Clause>) fails Hold {
   claim succeeds == can_make(credit, change)
   claim if succeeds {
-    is_changed(credit, change, result) and removes_from_one_place(credit, change)
+    is_changed(credit, change, result.0) and removes_from_one_place(credit, change)
   }
 
   match change {
-    :set(term) => term
-    :adjust(direction, money, source) => adjusted_amount(credit, direction, money, source)
-    :reword(tag, rewording) => Term { tag, clauses: reword(credit.clauses(tag), rewording) }
+    :set(term) => (term, [])
+    :adjust(direction, money, source) => (adjusted_amount(credit, direction, money, source), [])
+    :reword(tag, rewording) => {
+      edited = reword(credit.clauses(tag), rewording)
+      (Term { tag, clauses: take edited.clauses }, edited.removed)
+    }
   }
 }
 

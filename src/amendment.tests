@@ -12,7 +12,7 @@ fn issued() -> InForce {
 
 fn amended(text: Str) -> InForce {
   var credit = issued()
-  amend(edit credit, read_changes(fields_of(text), 1, credit))
+  _ = amend(edit credit, read_changes(fields_of(text), 1, credit))
   credit
 }
 
@@ -52,7 +52,7 @@ test "one bad part holds back the whole amendment" {
   )
   var credit = issued(), held: HoldKind? = none
   fields = fields_of(":44C:270331\n:45B:/ADD/COFFEE\n{part}")
-  amend(edit credit, read_changes(fields, 1, credit)) catch hold { held = hold.kind }
+  _ = amend(edit credit, read_changes(fields, 1, credit)) catch hold { held = hold.kind }
   expect held == kind
   expect credit == issued()
 }

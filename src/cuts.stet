@@ -94,17 +94,23 @@ pub spec fn is_inside(cut: Cut, clauses: [Clause]) -> Bool {
   0 <= cut.index < clauses.size and 0 <= cut.start < cut.end <= clauses[cut.index].body.size
 }
 
-pub fn make_cuts(clauses: [Clause], cuts: [Cut]) -> List<Clause> {
+// The clauses that a field has after an amendment, and those that its cuts left with no word.
+pub data Edited { clauses: List<Clause>, removed: List<Clause> = [] }
+
+pub fn make_cuts(clauses: [Clause], cuts: [Cut]) -> Edited {
   proved require are_apart(cuts), every cut in cuts { is_inside(cut, clauses) }
 
-  claim are_left(clauses, cuts, result)
+  claim are_left(clauses, cuts, result.clauses)
 
-  var kept = List<Clause>()
+  var kept = List<Clause>(), removed = List<Clause>()
   for index, clause in clauses {
-    if left_of(clause, cuts.filter(cut => cut.index == index)) is some(rest) { kept.push(rest) }
+    match left_of(clause, cuts.filter(cut => cut.index == index)) {
+      some(rest) => kept.push(rest)
+      none => removed.push(clause)
+    }
   }
 
-  kept
+  Edited { clauses: kept, removed }
 }
 
 fn left_of(clause: Clause, cuts: [Cut]) -> Clause? {

@@ -3,7 +3,7 @@
 part proofs/editing
 
 import ./clause { Clause, Source }
-import ./cuts { Cut, are_left, is_inside, make_cuts, overlap }
+import ./cuts { Cut, Edited, are_left, is_inside, make_cuts, overlap }
 import ./gaps { find_stranded, may_be_next_clause, strands_nothing }
 import ./hold { Hold, HoldKind, quoted }
 import ./places { Place, find_place, is_only_place_of }
@@ -151,13 +151,13 @@ pub spec fn is_reworded(clauses: [Clause], rewording: Rewording, after: [Clause]
 
 // Every removal is looked for in the clauses as they stood before the amendment, which are what
 // the bank was reading. So one step can't make another's wording appear, or stop being ambiguous.
-pub fn reword(clauses: [Clause], rewording: Rewording) -> List<Clause> fails Hold {
+pub fn reword(clauses: [Clause], rewording: Rewording) -> Edited fails Hold {
   claim if succeeds {
     every step in rewording.steps { has_one_place(clauses, step) }
   }
 
   claim succeeds == can_reword(clauses, rewording.steps)
-  claim if succeeds { is_reworded(clauses, rewording, result) }
+  claim if succeeds { is_reworded(clauses, rewording, result.clauses) }
 
   edits = plan(clauses, rewording.steps)
   proof plan_decides(clauses, rewording.steps, edits)
@@ -167,7 +167,14 @@ pub fn reword(clauses: [Clause], rewording: Rewording) -> List<Clause> fails Hol
     fail unclear(added, "isn't plainly a new clause, and may replace words that it removes")
   }
 
-  if rewording.replaces_all { additions } else { make_cuts(clauses, cuts) + additions }
+  var edited = if rewording.replaces_all {
+    Edited { clauses: [] }
+  } else {
+    make_cuts(clauses, cuts)
+  }
+
+  edited.clauses.append(additions)
+  edited
 }
 
 spec fn cuts_overlap(first: Edit, second: Edit) -> Bool {

@@ -7,7 +7,8 @@ fn lines_of(text: Str) -> List<Line> { text.lines().map(line => Line { text: lin
 
 fn reworded(text: Str, instructions: Str) -> List<Clause> {
   clauses = split_clauses(lines_of(text), none, "46A")
-  reword(clauses, Rewording.read(Field { tag: "46B", lines: lines_of(instructions) }, 1, clauses))
+  field = Field { tag: "46B", lines: lines_of(instructions) }
+  reword(clauses, Rewording.read(field, 1, clauses)).clauses
 }
 
 // Puts | between clauses.

@@ -57,6 +57,10 @@ fn outcome_text(outcome: Outcome) -> Text {
     some(hold) => "Amendment {outcome.number}: HELD BACK, as {hold.reason}\n"
   }
 
+  for clause in outcome.removed {
+    text += "    > removed from {clause.tag}: {quoted(clause.text)}\n"
+  }
+
   for field in outcome.fields {
     // A reference's later lines may be a change whose tag was mistyped.
     is_long_reference = is_reference_tag(field.tag) and field.text.contains("\n")

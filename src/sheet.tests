@@ -13,6 +13,7 @@ test "what's missing, deleted or not understood is plain to see" {
 
     Amendment 1: HELD BACK, as it hasn't been received
     Amendment 2: applied
+        > removed from 47A: "+A"
 
     31D Date and place of expiry
       SOON

@@ -48,6 +48,8 @@ pub data Outcome {
   hold: Hold?,
   // What the amendment says, word for word. It's empty if its pages couldn't be joined.
   fields: List<Quotation> = [],
+  // The clauses that are gone through its removals, as they stood before it.
+  removed: List<Quotation> = [],
 }
 
 pub data Quotation { tag: Text, text: Text }
@@ -168,8 +170,7 @@ pub fn Terms.read(messages: [Text]) -> Terms fails Refusal {
   var credit = correspondence.issued()
   amendments = consider_all(edit credit, correspondence.pages)
 
-  // Fields with unknown tags go last.
-  in_order = credit.terms.sorted_by(term => position_of(term.tag) else Int.max_value())
+  in_order = credit.terms.sorted_by(position_in_credit)
   Terms {
     credit_number: correspondence.credit_number,
     key_terms: KeyTerms.of(credit),
@@ -177,6 +178,9 @@ pub fn Terms.read(messages: [Text]) -> Terms fails Refusal {
     amendments,
   }
 }
+
+// Fields with unknown tags go last.
+fn position_in_credit(term: Term) -> Int { position_of(term.tag) else Int.max_value() }
 
 spec fn is_amount_moved(before: InForce, outcomes: [Outcome], after: InForce) -> Bool {
   every original: Money {
@@ -227,11 +231,11 @@ fn consider(edit credit: InForce, number: AmendmentNumber, pages: [Page]) -> Out
   }
 
   quotations = fields.map(field => Quotation { tag: field.tag, text: field.text() })
-  amend(edit credit, read_changes(fields, number, credit)) catch hold {
+  removed = amend(edit credit, read_changes(fields, number, credit)) catch hold {
     return Outcome { number, hold, fields: quotations }
   }
 
-  applied = Outcome { number, hold: none, fields: quotations }
+  applied = Outcome { number, hold: none, fields: quotations, removed: quote_clauses(removed) }
   proof amendment_moves_amount(
     old credit,
     fields,
@@ -241,6 +245,12 @@ fn consider(edit credit: InForce, number: AmendmentNumber, pages: [Page]) -> Out
     credit,
   )
   applied
+}
+
+fn quote_clauses(terms: [Term]) -> List<Quotation> {
+  terms.sorted_by(position_in_credit).flat_map(term => {
+    term.clauses.map(clause => Quotation { tag: term.tag, text: clause.text() })
+  })
 }
 
 fn describe(term: Term) -> CurrentField {

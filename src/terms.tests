@@ -59,3 +59,16 @@ test "fields are in a credit's order, and one with an unknown tag is kept" {
   expect terms.fields.map(field => field.tag) == ["31D", "32B", "44C", "46A", "99Z"]
   expect terms.fields[4].name is none and terms.fields[4].clauses[0].text == "ODD"
 }
+
+test "an applied amendment lists the clauses that it leaves with no words, in the credit's order" {
+  terms = read([
+    amendment(1, ":47B:/ADD/+A\nB\n+C\n+D\n+E\n:46B:/DELETE/2 ORIGINALS\n/ADD/3 FOLD"),
+    amendment(2, ":47B:/DELETE/C\n/DELETE/B\n/DELETE/A\n:46B:/DELETE/INVOICE IN 3 FOLD"),
+    amendment(3, ":47B:/DELETE/D\n:46B:/DELETE/A PASSPORT"),
+    amendment(4, ":47B:/REPALL/+F\n:46B:/DELETE/2. A VISA\n/ADD/2. A PERMIT"),
+  ])
+  expect terms.outcomes() == ["applied", "applied", "wording_not_found", "applied"]
+  expect terms.amendments.map(outcome => outcome.removed.size) == [0, 3, 0, 0]
+  expect terms.amendments[1].removed.map(clause => "{clause.tag} {clause.text}")
+    == ["46A 1. INVOICE IN 3 FOLD", "47A +A\nB", "47A +C"]
+}

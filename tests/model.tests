@@ -169,6 +169,10 @@ fn expect_terms(terms: Terms, credit: Credit) {
     expect credit.fields.get(field.tag) == field.clauses.map(as_plain)
   }
 
+  expect credit.removed == terms.amendments.flat_map(outcome => {
+    outcome.removed.map(clause => (Int(outcome.number), clause.tag, one_line(clause.text)))
+  })
+
   amount = terms.key_terms.amount else panic("the amount wasn't interpreted")
   expect amount.currency == credit.currency.code
   expect amount.value == credit.currency.decimal(credit.units)

@@ -51,6 +51,7 @@ fn is_replacement(clauses: [Clause], instructions: [Instruction], at: Int) -> Bo
   })
 }
 
+// A clause that's gone is still in the result, with no body.
 pub fn reworded(clauses: [Clause], instructions: [Instruction]) -> List<Clause> fails HoldKind {
   if instructions[1..].any(instruction => instruction.code is :replace_all) { fail :unclear }
   if instructions[0].code is :replace_all {
@@ -80,7 +81,7 @@ pub fn reworded(clauses: [Clause], instructions: [Instruction]) -> List<Clause> 
   }
 
   if has_gap and not are_plainly_new(kept, additions) { fail :unclear }
-  kept.filter(clause => clause.body != "") + additions
+  kept + additions
 }
 
 fn leaves_gap(clause: Clause, removals: [Removal]) -> Bool {
@@ -160,6 +161,8 @@ pub data Credit {
   units: Int,
   tolerance: (Int, Int)? = none,
   fields: Map<Text, List<Clause>> = Map(),
+  // The amendment, field and text of each clause that a removal took away.
+  removed: List<(Int, Text, Text)> = [],
 }
 
 pub type Change =
@@ -181,7 +184,18 @@ fn Credit.apply(edit self, change: Change) fails HoldKind {
       @tolerance = (plus, minus)
       @fields["39A"] = [clause]
     }
-    :reword(tag, instructions) => @fields[tag] = reworded(@fields.get(tag) else [], instructions)
+    :reword(tag, instructions) => {
+      before = @fields.get(tag) else []
+      after = reworded(before, instructions)
+      number = instructions[0].clause.source.amendment else panic("only an amendment rewords")
+      for at, clause in after {
+        if clause.body == "" {
+          @removed.push((number, tag, one_line("{clause.label} {before[at].body}")))
+        }
+      }
+
+      @fields[tag] = after.filter(clause => clause.body != "")
+    }
   }
 }
 

@@ -70,6 +70,7 @@ func TestReadTerms(t *testing.T) {
 	expectEqual(t, len(held), 1)
 	expectEqual(t, held[0].Number, 2)
 	expectEqual(t, held[0].Hold.Kind, WordingAmbiguous)
+	expectEqual(t, terms.Amendments[0].Removed, []Quotation{{"46A", "5. FUMIGATION CERTIFICATE IN 1 ORIGINAL"}})
 
 	var numbers []int
 	var counts []*Counts

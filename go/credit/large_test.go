@@ -48,6 +48,7 @@ func TestLargestCredit(t *testing.T) {
 	}
 	expectEqual(t, len(terms.Amendments), 999)
 	expectEqual(t, len(terms.Held()), 0)
+	expectEqual(t, len(terms.Amendments[949].Removed), 800)
 	expectEqual(t, terms.Key.Amount.Value, "10.79")
 	expectEqual(t, len(terms.Documents()), 800)
 	expectEqual(t, terms.Documents()[799].Source, Source{951, "46B", []int{8}})

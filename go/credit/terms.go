@@ -113,9 +113,11 @@ type Amendment struct {
 	Number int         `json:"number"`
 	Hold   *Hold       `json:"hold"`   // Nil if it was applied.
 	Fields []Quotation `json:"fields"` // Empty if its pages couldn't be joined.
+	// The clauses that are gone through its /DELETE/ instructions, in the credit's order.
+	Removed []Quotation `json:"removed"`
 }
 
-// A Quotation is one field of an amendment, word for word.
+// A Quotation is one field of an amendment, or one clause that it removed, word for word.
 type Quotation struct {
 	Tag  string `json:"tag"`
 	Text string `json:"text"`
