@@ -173,7 +173,14 @@ pub fn reword(clauses: [Clause], rewording: Rewording) -> Edited fails Hold {
     make_cuts(clauses, cuts)
   }
 
-  edited.clauses.append(additions)
+  for added in take additions {
+    if added.number is not none and edited.clauses.any(other => other.number == added.number) {
+      fail unclear(added, "would share its number with another clause")
+    }
+
+    edited.clauses.push(added)
+  }
+
   edited
 }
 

@@ -171,3 +171,21 @@ test "only the field's next number keeps a figure from replacing another" {
   expect after("(1) A IN (2) COPIES\n(2) B", "/DELETE/(2) COPIES\n/ADD/(3) COPIES")
     == "(1) A IN (3) COPIES|(2) B"
 }
+
+test "an added clause can't share its number with another" {
+  instructions = each(
+    "/ADD/2. X",
+    "/ADD/2) X",
+    "/ADD/+2. X",
+    "/ADD/2. X\n/DELETE/B\n/ADD/C",
+    "/DELETE/A\n/DELETE/B\n/ADD/2. Y\n/ADD/2. X",
+    "/REPALL/2. Y\n/ADD/2. X",
+  )
+  expect after("1. A\n2. B", instructions) fails Hold { kind: :unclear, .. }
+}
+
+test "a number is free once its clause goes, and the credit's own repeats hold nothing back" {
+  expect after("1. A\n2. B", "/ADD/1. X\n/DELETE/A") == "2. B|1. X"
+  expect after("1. A\n2. B", "/REPALL/1. X") == "1. X"
+  expect after("+1. A\n+1. B", "/ADD/+X\n+Y") == "+1. A|+1. B|+X|+Y"
+}

@@ -56,7 +56,7 @@ pub fn reworded(clauses: [Clause], instructions: [Instruction]) -> List<Clause> 
   if instructions[1..].any(instruction => instruction.code is :replace_all) { fail :unclear }
   if instructions[0].code is :replace_all {
     if instructions.any(instruction => instruction.code is :delete) { fail :unclear }
-    return instructions.map(instruction => instruction.clause)
+    return with_additions([], instructions.map(instruction => instruction.clause))
   }
 
   var removals = List<Removal>(), additions = List<Clause>()
@@ -81,7 +81,17 @@ pub fn reworded(clauses: [Clause], instructions: [Instruction]) -> List<Clause> 
   }
 
   if has_gap and not are_plainly_new(kept, additions) { fail :unclear }
-  kept + additions
+  with_additions(kept, additions)
+}
+
+fn with_additions(kept: [Clause], additions: [Clause]) -> List<Clause> fails HoldKind {
+  all = kept + additions
+  for added in additions {
+    if added.number() is none { continue }
+    if all.count(clause => clause.body != "" and clause.label == added.label) > 1 { fail :unclear }
+  }
+
+  all
 }
 
 fn leaves_gap(clause: Clause, removals: [Removal]) -> Bool {

@@ -113,7 +113,12 @@ test "a number after a plus is a label, if the field is numbered that way" (figu
   numbering = any_numbering()
   issued = "+{label(numbering, 1)}A\n+{label(numbering, 2)}B"
   terms = terms_after(issued, [":45B:/ADD/+{label(numbering, figure)}C"])
-  expect terms.goods().map(clause => clause.number) == [1, 2, Int(figure)]
+  if figure <= 2 {
+    expect terms.amendments[0].hold?.reason.ends_with("share its number with another clause")
+      == true
+  } else {
+    expect terms.goods().map(clause => clause.number) == [1, 2, Int(figure)]
+  }
 }
 
 type ClauseCount = Int where 1 <= it <= 3

@@ -2,6 +2,9 @@
 // has been read into lines and instructions, and stop before the sheet.
 
 import ../credit { terms_sheet }
+import ../src/clause { split_clauses }
+import ../src/page { Field, Line }
+import ../src/rewording { Rewording }
 import ../src/terms { Terms }
 
 // These look like labels, tags, codes, trailers or the sheet's own lines.
@@ -23,18 +26,33 @@ fn text_in(terms: Terms, tag: Str) -> Text {
   field.clauses.map(clause => clause.text).join("\n")
 }
 
+fn lines_of(text: Str) -> List<Line> { text.lines().map(line => Line { text: line, page: 1 }) }
+
+// Whether adding the wording to a field would give it a second clause with some number.
+fn repeats_number(field: Str, added: Str) -> Bool {
+  kept = split_clauses(lines_of(field), none, "46A")
+  steps = Rewording.read(Field { tag: "46B", lines: lines_of("/ADD/{added}") }, 1, kept).steps
+  numbers = steps.filter_map(step => step.added?.number)
+  all = kept.filter_map(clause => clause.number) + numbers
+  numbers.any(number => all.count(other => other == number) > 1)
+}
+
 test "wording that isn't removed comes through word for word" (first: Lines, second: Lines) {
   (issued, added) = (wording(first), wording(second))
   messages: List<Text> = [
     ":20:LC1\n:31D:270430\n:32B:USD1,\n:45A:{issued}\n:46A:{issued}\n:47A:A\n:99Z:{issued}",
-    ":20:LC1\n:26E:1\n:46B:/ADD/{added}\n:47B:/REPALL/{added}\n:78:{added}",
+    ":20:LC1\n:26E:1\n:78:{added}",
     ":20:LC1\n:26E:2\n:79:{added}",
+    ":20:LC1\n:26E:3\n:46B:/ADD/{added}",
+    ":20:LC1\n:26E:4\n:47B:/REPALL/{added}",
   ]
 
   terms = Terms.read(messages)
   expect text_in(terms, each("45A", "99Z")) == issued
-  expect text_in(terms, each("47A", "78")) == added
-  expect text_in(terms, "46A") == "{issued}\n{added}"
+  expect text_in(terms, "78") == added
+  expect text_in(terms, "47A") == if repeats_number("", added) { "A" } else { added }
+  expect text_in(terms, "46A")
+    == if repeats_number(issued, added) { issued } else { "{issued}\n{added}" }
 
   sheet = terms_sheet(messages)
   expect sheet.contains("Amendment 2: HELD BACK, as there's no telling what field 79 changes\n")
