@@ -4,6 +4,7 @@ part proofs/editing
 
 import ./clause { Clause, Source }
 import ./cuts { Cut, Edited, are_left, is_inside, make_cuts, overlap }
+import ./forms { Form, Quote }
 import ./gaps { find_stranded, may_be_next_clause, strands_nothing }
 import ./hold { Hold, HoldKind, quoted }
 import ./places { Place, find_place, is_only_place_of }
@@ -207,7 +208,7 @@ fn plan(clauses: [Clause], steps: [Step]) -> List<Edit> fails Hold {
 
     planned = edit_for(clauses, step)
     if step.removed is some(removed) and edits.any(earlier => is_overlap(earlier, planned)) {
-      fail hold(:unclear, removed, "overlaps other wording that it removes")
+      fail hold(:unclear, removed, step.form, "overlaps other wording that it removes")
     }
 
     edits.push(planned)
@@ -227,13 +228,15 @@ fn edit_for(clauses: [Clause], step: Step) -> Edit fails Hold {
   claim if succeeds and result.cut is some(cut) { is_inside(cut, clauses) }
 
   removed = step.removed else return Edit { addition: step.added }
-  place = only_place(clauses, removed)
+  place = place_of(clauses, removed, step.form)
   clause = clauses[place.index]
 
   // A label helps to identify the place, but stays for as long as its clause does.
   start = max(place.start - body_start(clause), 0)
   end = place.end - body_start(clause)
-  if end <= 0 { fail hold(:unclear, removed, "is only a clause's label") }
+  if end <= 0 {
+    fail hold(:unclear, removed, step.form, "is only a clause's label")
+  }
 
   var cut = Cut { index: place.index, start, end, source: removed.source }
   added = step.added else return Edit { cut }
@@ -249,19 +252,43 @@ fn edit_for(clauses: [Clause], step: Step) -> Edit fails Hold {
 
 fn body_start(clause: Clause) -> Int { clause.label.size + 1 }
 
-fn only_place(clauses: [Clause], removed: Clause) -> Place fails Hold {
+fn place_of(clauses: [Clause], removed: Clause, found: Form?) -> Place fails Hold {
+  (some(form), some(number)) =
+    (found, found?.number) else return only_place(clauses, removed, found)
+  index = only_clause(clauses, number, form.instruction)
+  clause = clauses[index]
+  Place { index, start: 0, end: body_start(clause) + clause.body.size }
+}
+
+fn only_clause(clauses: [Clause], number: Int, instruction: Quote) -> Int fails Hold {
+  index = clauses.find_where(clause => clause.number == number)
+    else fail instruction.hold(:wording_not_found, "but no clause has the number {number}")
+  if clauses[index + 1..].any(clause => clause.number == number) {
+    fail instruction.hold(:wording_ambiguous, "but more than one clause has the number {number}")
+  }
+
+  index
+}
+
+fn only_place(clauses: [Clause], removed: Clause, form: Form?) -> Place fails Hold {
   claim succeeds == any place: Place { is_only_place_of(clauses, removed, place) }
   claim if succeeds { is_only_place_of(clauses, removed, result) }
 
   match find_place(clauses, removed) {
     :one(place) => place
-    :nowhere => fail hold(:wording_not_found, removed, "isn't in the terms in force")
-    :doubtful(_) => fail hold(:unclear, removed, "only matches if a line break is inside a number")
-    :several(_, _) => fail hold(:wording_ambiguous, removed, "is in more than one place")
+    :nowhere => fail hold(:wording_not_found, removed, form, "isn't in the terms in force")
+    :doubtful(_) => {
+      fail hold(:unclear, removed, form, "only matches if a line break is inside a number")
+    }
+    :several(_, _) => fail hold(:wording_ambiguous, removed, form, "is in more than one place")
   }
 }
 
-fn hold(kind: HoldKind, removed: Clause, problem: Str) -> Hold {
+fn hold(kind: HoldKind, removed: Clause, form: Form?, problem: Str) -> Hold {
+  if form is some(asked) {
+    return asked.instruction.hold(kind, "whose wording {problem}")
+  }
+
   reason = "field {removed.source.tag} removes {quoted(removed.text())}, which {problem}"
   Hold { kind, reason }
 }

@@ -66,7 +66,7 @@ test "wording that doesn't identify one place is held back" {
     ..,
   }
 
-  expect after(documents, "/DELETE/ITEM 2") fails Hold { kind: :wording_not_found, .. }
+  expect after(documents, "/DELETE/PASSPORT") fails Hold { kind: :wording_not_found, .. }
   expect after(documents, "/DELETE/2.") fails Hold { kind: :unclear, .. }
   expect after(documents, "/DELETE/INVOICE IN\n/DELETE/IN 3") fails Hold { kind: :unclear, .. }
 }

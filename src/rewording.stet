@@ -1,6 +1,7 @@
 // Reads the /ADD/, /DELETE/ and /REPALL/ instructions in one field of an amendment.
 
 import ./clause { Clause, Source, split_clauses }
+import ./forms { Form, Quote, read_delete_form }
 import ./hold { Hold, quoted }
 import ./labels {
   Numberings, have_same_style, numberings_in_sequence, numberings_of, opening_numberings,
@@ -8,8 +9,9 @@ import ./labels {
 import ./page { AmendmentNumber, Field, Line, join_lines }
 import ./places { find_place }
 
-// With both, the added wording was given as the replacement for the removed.
-pub data Step { removed: Clause? = none, added: Clause? = none }
+// With both, the added wording was given as the replacement for the removed. A removal of a whole
+// clause by its number has no words of its own.
+pub data Step { removed: Clause? = none, added: Clause? = none, form: Form? = none }
 
 pub data Rewording { replaces_all: Bool, steps: List<Step> }
 
@@ -56,6 +58,12 @@ pub fn Rewording.read(field: Field, amendment: AmendmentNumber, in_force: [Claus
   new_numberings = numberings_after(instructions, in_force, old_numberings)
   var steps = List<Step>()
   for instruction in instructions {
+    named = read_form(instruction, amendment, field.tag, in_force)
+    if not named.is_empty() {
+      steps.append(named)
+      continue
+    }
+
     numberings = if instruction.code is :delete { old_numberings } else { new_numberings }
     var clauses = split_clauses(instruction.lines, amendment, field.tag, numberings)
     if clauses.is_empty() {
@@ -87,6 +95,18 @@ pub fn Rewording.read(field: Field, amendment: AmendmentNumber, in_force: [Claus
   }
 
   Rewording { replaces_all, steps }
+}
+
+// Returns the steps of an instruction that's in one of the set forms, or else none.
+fn read_form(
+  instruction: Instruction,
+  amendment: AmendmentNumber,
+  tag: Str,
+  in_force: [Clause],
+) -> List<Step> fails Hold {
+  source = Source.of(amendment, tag, instruction.lines)
+  quote = Quote { code: instruction.code.mark, wording: join_lines(instruction.lines), source }
+  if instruction.code is :delete { read_delete_form(quote, in_force) } else { [] }
 }
 
 // Returns the ways that the field is numbered once it has the added wording.

@@ -1,0 +1,58 @@
+// Reads a clause's name, such as "ITEM 5" or "CLAUSE NO. 2", and the set phrases around one.
+
+import ./page { read_digits }
+import ./words { cut_digits, is_word_edge }
+
+// Returns what follows the phrase, if the text begins with it. A bank may wrap a line anywhere,
+// even in the middle of a word.
+pub fn after_phrase(text: Str, phrase: Str) -> Str? {
+  var at = text.size - text.trim_start().size
+  for wanted in phrase.bytes {
+    if wanted == ' ' {
+      at = text.size - text[at..].trim_start().size
+      continue
+    }
+
+    if text.get(at) == '\n' { at += 1 }
+    if text.get(at)?.upper_ascii() != wanted { return none }
+    at += 1
+  }
+
+  if is_word_edge(text, at) { text[at..] } else { none }
+}
+
+// The same, for the first of these phrases that the text begins with.
+pub fn after_any(text: Str, phrases: [Str]) -> Str? {
+  for phrase in phrases {
+    if after_phrase(text, phrase) is some(rest) { return rest }
+  }
+
+  none
+}
+
+// Reads "ITEM 5" or "ITEMS 5, 2 AND 3", and returns the numbers and what follows them.
+pub fn read_names(text: Str) -> (List<Int>, Str)? {
+  plural = after_any(text, ["ITEMS", "CLAUSES", "POINTS", "PARAS"])
+  after_noun = try (plural else after_any(text, ["ITEM", "CLAUSE", "POINT", "PARA"]))
+  is_list = plural is not none
+  (first, after_first) =
+    try read_number(after_any(after_noun, ["NO .", "NO"]) else after_noun, is_list)
+
+  var numbers: List<Int> = [first], rest = after_first
+  while is_list {
+    next = after_any(rest, [", AND", "AND"]) else rest.trim_start().strip_prefix(",") else break
+    (number, after_number) = read_number(next, is_list) else break
+    numbers.push(number)
+    rest = after_number
+  }
+
+  (numbers, rest)
+}
+
+// "3.1" and "3A" aren't a clause's number, but a list may be written "1,2".
+fn read_number(text: Str, is_list: Bool) -> (Int, Str)? {
+  start = text.trim_start()
+  (figures, rest) = cut_digits(start)
+  is_whole = is_word_edge(start, figures.size) or (is_list and rest.starts_with(","))
+  if is_whole { (try read_digits(figures), rest) } else { none }
+}

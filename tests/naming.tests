@@ -1,0 +1,107 @@
+// Follows amendments that name a clause by its number, from their messages to the terms.
+
+import time { Date }
+import ../credit { terms_json, terms_sheet }
+import ../src/hold { HoldKind }
+import ../src/terms { CurrentClause, Quotation, Terms }
+
+const invoice = "1. COMMERCIAL INVOICE IN 3 ORIGINALS AND 2 COPIES"
+const bills = "2. FULL SET OF BILLS OF LADING MARKED FREIGHT COLLECT"
+const fumigation = "3. FUMIGATION CERTIFICATE IN 1 ORIGINAL"
+const weight = "4. WEIGHT CERTIFICATE IN 1 ORIGINAL"
+const four_documents = "{invoice}\n{bills}\n{fumigation}\n{weight}"
+
+fn credit_with(documents: Str = four_documents, goods: Str = "320 BAGS OF ARABICA") -> Text {
+  ":20:LC1\n:31D:270430ADDIS\n:32B:USD100,\n:44C:270325\n:45A:{goods}\n:46A:{documents}"
+}
+
+fn amendment(fields: Str, number: Int = 1) -> Text { ":20:LC1\n:26E:{number}\n{fields}" }
+
+fn Terms.clauses(self, tag: Str = "46A") -> List<CurrentClause> {
+  @fields.filter(field => field.tag == tag).flat_map(field => field.clauses)
+}
+
+fn Terms.texts(self, tag: Str = "46A") -> List<Text> { @clauses(tag).map(clause => clause.text) }
+
+fn Terms.removed(self) -> List<Text> { @amendments[0].removed.map(clause => clause.text) }
+
+// Expects one amendment to apply.
+fn amended(fields: Str, credit: Str = credit_with()) -> Terms {
+  terms = Terms.read([credit, amendment(fields)])
+  expect terms.amendments[0].hold is none
+  terms
+}
+
+// Expects instructions for the documents to change nothing, and returns why.
+fn hold_of(instructions: Str, kind: HoldKind, documents: Str = four_documents) -> Text {
+  credit = credit_with(documents)
+  terms = Terms.read([credit, amendment(":44C:270409\n:46B:{instructions}")])
+  expect terms.fields == Terms.read([credit]).fields and terms.removed().is_empty()
+  hold = terms.amendments[0].hold else panic("the amendment was applied")
+  expect hold.kind == kind
+  hold.reason
+}
+
+test "a clause that's deleted by name is gone, and is listed as if it were quoted" {
+  wording = each("ITEM 3", "+item\nno. 3.", "\n+ PARA 3", fumigation)
+  fields = ":44C:270409\n:46B:/DELETE/{wording}"
+  terms = amended(fields)
+  expect terms.texts() == [invoice, bills, weight]
+  expect terms.key_terms.latest_shipment == Date.of(2027, 4, 9)
+  expect terms.amendments[0].removed == [Quotation { tag: "46A", text: fumigation }]
+
+  messages = [credit_with(), amendment(fields)]
+  expect terms_json(messages).contains(`"removed":[{"tag":"46A","text":"` + fumigation + `"}]`)
+  expect terms_sheet(messages)
+    .contains("Amendment 1: applied\n    > removed from 46A: \"{fumigation}\"\n")
+}
+
+test "a list of names is several removals" {
+  terms = amended(":46B:/DELETE/CLAUSES NO. 4, 1 AND 3.")
+  expect terms.texts() == [bills] and terms.removed() == [invoice, fumigation, weight]
+  expect amended(":46B:/DELETE/ITEMS 1 AND 3\n/ADD/VISA").texts() == [bills, weight, "VISA"]
+  expect hold_of("/DELETE/ITEMS 3 AND 9", :wording_not_found)
+    == `field 46B has "/DELETE/ITEMS 3 AND 9", but no clause has the number 9`
+  expect hold_of("/DELETE/ITEMS 3 AND 3", :unclear).contains("overlaps")
+}
+
+test "a name means a label's number, and never a position" {
+  plus = "+INVOICE IN 3 ORIGINALS\n+PACKING LIST IN 2 ORIGINALS"
+  _ = hold_of("/DELETE/ITEM 2", :wording_not_found, plus)
+  _ = hold_of("/ADD/5. VISA\n/DELETE/ITEM 5", :wording_not_found)
+  expect amended(":46B:/DELETE/ITEM 2", credit_with("2) A\n5) B")).texts() == ["5) B"]
+  expect hold_of("/DELETE/ITEM 1", :wording_ambiguous, "+1. A\n+2. B\n+1. C")
+    == `field 46B has "/DELETE/ITEM 1", but more than one clause has the number 1`
+}
+
+test "a name that's also wording in the field is ambiguous" {
+  five = "{four_documents}\n5. COPY OF ITEM 3"
+  instruction = "/DELETE/" + each("ITEM 3", "+ITEM 3", "ITEM 3.")
+  expect hold_of(instruction, :wording_ambiguous, five).contains(instruction)
+  expect amended(":46B:/DELETE/CLAUSE 3", credit_with(five)).removed() == [fumigation]
+}
+
+test "a name that means no clause is looked for as wording" {
+  credit = credit_with(goods: "ITEM 1: 320 BAGS")
+  expect amended(":45B:/DELETE/ITEM 1\n/ADD/LOT 7", credit).texts("45A") == ["LOT 7: 320 BAGS"]
+}
+
+test "a clause may be named in every field of clauses" {
+  (tag, amending) = each(("45A", "45B"), ("47A", "47B"), ("49G", "49M"), ("49H", "49N"))
+  credit = ":20:LC1\n:31D:270430\n:32B:USD1,\n:46A:1. X\n:{tag}:1. A\n2. B"
+  terms = amended(":{amending}:/DELETE/ITEM 1", credit)
+  expect terms.texts(tag) == ["2. B"] and terms.texts() == ["1. X"]
+  expect terms.amendments[0].removed == [Quotation { tag, text: "1. A" }]
+}
+
+test "deleting a clause by name comes to the same as quoting it, whatever follows" {
+  label = each("#. ", "#.", "#) ", "(#) ", "#- ", "+#. ", "#.\n")
+  (first, second) = (label.replace("#", "1"), label.replace("#", "2"))
+  credit = credit_with("{first}INVOICE IN\n2 COPIES.\n{second}VISA")
+  added = each("X", "+X", "{first}X", "{second}X", "1) X", "(3) X", "3. X", "X:\n1/ Y\n2/ Z", "")
+  rest = if added.is_empty() { "" } else { "\n/ADD/{added}" }
+  named = Terms.read([credit, amendment(":46B:/DELETE/POINT 1{rest}")])
+  quoted = Terms.read([credit, amendment(":46B:/DELETE/{first}INVOICE IN 2 COPIES.{rest}")])
+  expect named.fields == quoted.fields and named.removed() == quoted.removed()
+  expect named.amendments[0].hold == quoted.amendments[0].hold
+}
