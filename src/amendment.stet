@@ -32,6 +32,12 @@ pub fn is_remark_tag(tag: Str) -> Bool { tag is "71N" | "72" | "72Z" }
 // These repeat which credit is meant, or say why the message was sent.
 pub fn is_reference_tag(tag: Str) -> Bool { tag is "22A" | "31C" | "50B" | "52A" | "52D" }
 
+// Such a field, like the free text of an old field 79, could change any term.
+pub fn is_unknown_tag(tag: Str) -> Bool {
+  is_for_amendments = tag is "23S" | "33B" or is_remark_tag(tag) or is_reference_tag(tag)
+  not is_for_amendments and Narrative.of_tag(tag) is none and position_of(tag) is none
+}
+
 spec fn changes_terms(field: Field) -> Bool {
   field.tag is not "22A" | "31C" | "50B" | "52A" | "52D" | "71N" | "72" | "72Z"
 }
@@ -102,8 +108,7 @@ fn read_change(field: Field, number: AmendmentNumber, credit: InForce) -> Change
     return :adjust(direction, money, Source.of(number, field.tag, field.lines))
   }
 
-  // Such a field, like the free text of an old field 79, could change any term.
-  if position_of(field.tag) is none {
+  if is_unknown_tag(field.tag) {
     fail Hold { kind: :unclear, reason: "there's no telling what field {field.tag} changes" }
   }
 

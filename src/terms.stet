@@ -15,6 +15,7 @@ import ./hold { Hold, HoldKind }
 import ./in_force { InForce, Term }
 import ./joining { Narrative, is_complete, join_pages }
 import ./key_terms { KeyTerms, shown_units, shows_amount }
+import ./left_out { check_earlier }
 import ./money { Money, units_in }
 import ./page { AmendmentNumber, Field, Page, text_of }
 import ./refusal { Refusal }
@@ -206,7 +207,7 @@ fn consider_all(edit credit: InForce, pages: [Page]) -> List<Outcome> {
     number = earlier + 1
     own = pages.filter(page => page.heading.amendment == number)
     spec before = credit
-    outcome = consider(edit credit, number, own)
+    outcome = consider(edit credit, outcomes, number, own)
     proof moves_add_up(old credit, outcomes, before, outcome, credit)
     outcomes.push(outcome)
   }
@@ -215,7 +216,12 @@ fn consider_all(edit credit: InForce, pages: [Page]) -> List<Outcome> {
 }
 
 // Applies one amendment's pages, or holds them back.
-fn consider(edit credit: InForce, number: AmendmentNumber, pages: [Page]) -> Outcome {
+fn consider(
+  edit credit: InForce,
+  earlier: [Outcome],
+  number: AmendmentNumber,
+  pages: [Page],
+) -> Outcome {
   claim if result.hold is not none { identical(credit, old credit) }
   claim if result.hold is none { not pages.is_empty() and is_complete(pages) }
   claim result.number == number and is_outcome(old credit, pages, result, credit)
@@ -231,7 +237,11 @@ fn consider(edit credit: InForce, number: AmendmentNumber, pages: [Page]) -> Out
   }
 
   quotations = fields.map(field => Quotation { tag: field.tag, text: field.text() })
-  removed = amend(edit credit, read_changes(fields, number, credit)) catch hold {
+  removed = {
+    changes = read_changes(fields, number, credit)
+    check_earlier(earlier, changes)
+    amend(edit credit, changes)
+  } catch hold {
     return Outcome { number, hold, fields: quotations }
   }
 

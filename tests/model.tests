@@ -281,7 +281,7 @@ test "the terms agree with the model over many short credits" {
     }
   }
 
-  expect holds == Set.of(HoldKind.all.filter(kind => kind is not :cancellation))
+  expect holds == Set.of(HoldKind.all.filter(kind => kind is not :cancellation | :earlier_left_out))
   expect revisions.count(revision => revision.source.tag == "46B") > 200
   expect revisions.count(revision => revision.source.tag == "33B") > 200
   expect revisions.count(revision => revision.source.pages == [1, 2]) > 20

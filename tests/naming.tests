@@ -105,3 +105,49 @@ test "deleting a clause by name comes to the same as quoting it, whatever follow
   expect named.fields == quoted.fields and named.removed() == quoted.removed()
   expect named.amendments[0].hold == quoted.amendments[0].hold
 }
+
+// Returns the terms after these messages of amendment 1, and then an amendment 2.
+fn after_first(first: [Text], second: Str, credit: Str = credit_with()) -> Terms {
+  Terms.read([Text(credit), amendment(second, 2)] + first.map(fields => amendment(fields)))
+}
+
+test "a name is held back while an earlier amendment that may have changed its field is left out" {
+  first: List<Text> = each(
+    [],
+    [":46B:/DELETE/CERTIFICATE"],
+    [":46A:/ADD/VISA\n:32B:EUR1,"],
+    [":27:1/2\n:44C:270409"],
+    [":44C:270409", ":44C:270410"],
+    [":79:DOCUMENTS ARE RENUMBERED"],
+  )
+
+  // The earlier amendment may have added a clause 5.
+  instruction = each("/DELETE/ITEM 3", "/DELETE/ITEM 5")
+  terms = after_first(first, ":46B:{instruction}")
+  expect terms.texts() == [invoice, bills, fumigation, weight]
+  expect terms.amendments[1].hold?.kind == :earlier_left_out
+  expect terms.amendments[1].hold?.reason
+    == "field 46B has \"{instruction}\", which names a clause while amendment 1 is left out"
+  expect after_first(first, ":46B:/DELETE/{fumigation}").texts() == [invoice, bills, weight]
+}
+
+test "an earlier amendment that's held back over other fields is no obstacle" {
+  first = each(":45B:/DELETE/ROBUSTA", ":33B:EUR1,\n:22A:ISSU\n:72Z:THANKS", ":23S:CANCEL")
+  terms = after_first([first], ":45B:/ADD/IN JUTE\n:46B:/DELETE/" + each("ITEM 3", fumigation))
+  expect terms.amendments[0].hold is not none and terms.texts() == [invoice, bills, weight]
+}
+
+test "wording that only looks like a name doesn't wait for an earlier amendment" {
+  terms = after_first([], ":45B:/DELETE/ITEM 1\n/ADD/LOT 7", credit_with(goods: "ITEM 1: 320 BAGS"))
+  expect terms.texts("45A") == ["LOT 7: 320 BAGS"]
+}
+
+test "the reason gives the first amendment that's in the way, in any of the named fields" {
+  terms = Terms.read([
+    credit_with(goods: "1. ARABICA"),
+    amendment(":47B:/DELETE/NOTHING", 1),
+    amendment(":46B:/DELETE/NOTHING", 2),
+    amendment(":45B:/DELETE/ITEM 1\n:46B:/DELETE/ITEM 3", 4),
+  ])
+  expect terms.amendments[3].hold?.reason.ends_with("amendment 2 is left out") == true
+}

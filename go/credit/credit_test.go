@@ -129,6 +129,16 @@ func TestEachHoldReachesGo(t *testing.T) {
 	}
 }
 
+func TestNameAfterMissingAmendment(t *testing.T) {
+	terms, err := ReadTerms(append(samples(t, "credit-1", "credit-2"), ":20:HH27-00418\n:26E:2\n:46B:/DELETE/ITEM 3"))
+	if err != nil {
+		t.Fatal(err)
+	}
+	expectEqual(t, *terms.Amendments[1].Hold, Hold{
+		EarlierLeftOut, `field 46B has "/DELETE/ITEM 3", which names a clause while amendment 1 is left out`,
+	})
+}
+
 func TestCallsAtTheSameTime(t *testing.T) {
 	all := samples(t, "credit-1", "credit-2", "amendment-1", "amendment-2")
 	var group sync.WaitGroup

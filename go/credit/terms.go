@@ -141,4 +141,5 @@ const (
 	AmendmentPageMissing   HoldKind = "missing_page"
 	AmendmentPagesConflict HoldKind = "conflicting_pages"
 	NotReceived            HoldKind = "not_received"
+	EarlierLeftOut         HoldKind = "earlier_left_out"
 )
