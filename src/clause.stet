@@ -1,7 +1,7 @@
 // Separates a field's text into clauses, each with its source.
 
 import json { Json }
-import ./labels { Label, Numberings, clause_labels }
+import ./labels { Label, Numberings, clause_labels, numberings_of }
 import ./page { AmendmentNumber, Line, join_lines, text_of }
 
 // Where some wording came from. With no amendment number, that's the credit itself.
@@ -40,6 +40,11 @@ pub data Clause {
 }
 
 pub fn Clause.text(self) -> Text { @label + @body }
+
+// Returns the ways that these clauses are numbered.
+pub fn numberings_in_force(clauses: [Clause]) -> Numberings {
+  numberings_of(clauses.filter_map(clause => clause.number.map(_ => clause.label[..])))
+}
 
 // Whether the clause is these lines, word for word, and says where they're from.
 pub spec fn Clause.is_from(self, lines: [Line], amendment: AmendmentNumber?, tag: Str) -> Bool {
@@ -93,7 +98,7 @@ pub fn split_clauses(
   clauses
 }
 
-fn make_clause(text: Str, found: Label?, take source: Source) -> Clause {
+pub fn make_clause(text: Str, found: Label?, take source: Source) -> Clause {
   label = found else return Clause { body: text, source }
   Clause { label: text[..label.size], number: label.number, body: text[label.size..], source }
 }

@@ -257,7 +257,11 @@ fn place_of(clauses: [Clause], removed: Clause, found: Form?) -> Place fails Hol
     (found, found?.number) else return only_place(clauses, removed, found)
   index = only_clause(clauses, number, form.instruction)
   clause = clauses[index]
-  Place { index, start: 0, end: body_start(clause) + clause.body.size }
+  if form.kind.takes_all_words {
+    return Place { index, start: 0, end: body_start(clause) + clause.body.size }
+  }
+
+  Place { ..only_place(clauses[index..index + 1], removed, form), index }
 }
 
 fn only_clause(clauses: [Clause], number: Int, instruction: Quote) -> Int fails Hold {
@@ -276,7 +280,10 @@ fn only_place(clauses: [Clause], removed: Clause, form: Form?) -> Place fails Ho
 
   match find_place(clauses, removed) {
     :one(place) => place
-    :nowhere => fail hold(:wording_not_found, removed, form, "isn't in the terms in force")
+    :nowhere => {
+      searched = if form?.number is some(number) { "clause {number}" } else { "the terms in force" }
+      fail hold(:wording_not_found, removed, form, "isn't in {searched}")
+    }
     :doubtful(_) => {
       fail hold(:unclear, removed, form, "only matches if a line break is inside a number")
     }

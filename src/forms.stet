@@ -1,13 +1,23 @@
 // Reads the set forms of instruction, which may name a clause by its number.
 
-import ./clause { Clause, Source }
+import ./clause { Clause, Source, make_clause, numberings_in_force }
+import ./gaps { has_style }
 import ./hold { Hold, HoldKind, quoted }
-import ./names { read_names }
+import ./labels { clause_labels, find_labels }
+import ./names { after_phrase, read_name, read_names }
 import ./places { find_place }
 import ./rewording { Step }
 
+pub table FormKind | takes_all_words: Bool {
+  // /DELETE/ITEM 5
+  delete_clause    | true
+  // /DELETE/IN ITEM 2: wording
+  delete_inside    | false
+}
+
 // How a step was asked for, if that was in one of the forms.
 pub data Form {
+  kind: FormKind,
   // The number of the only clause that it may change.
   number: Int?,
   // Each step of a list shares the one instruction.
@@ -26,13 +36,25 @@ fn Quote.without_plus(self) -> Str { @wording.trim_start().trim_prefix("+") }
 // Returns the steps of a /DELETE/ that's in one of the forms, or else none.
 pub fn read_delete_form(take quote: Quote, in_force: [Clause]) -> List<Step> fails Hold {
   instruction = Frozen.of(quote)
-  words = instruction.without_plus().trim_suffix(".")
+  text = instruction.without_plus()
+  if read_inside(text) is some((number, rest)) and after_colon(rest) is some(wording) {
+    // Unlike a bare name, this is never looked for as wording.
+    _ = is_quotation(instruction, text, [number], in_force)
+    removed = read_wording(instruction, wording, number, in_force)
+    return [Step { removed, form: Form { kind: :delete_inside, number, instruction } }]
+  }
+
+  words = text.trim_suffix(".")
   (numbers, rest) = read_names(words) else return []
   if not rest.is_blank() or is_quotation(instruction, words, numbers, in_force) { return [] }
-
   removed = Clause { body: "", source: instruction.source }
-  numbers.map(number => Step { removed, form: Form { number, instruction } })
+  numbers.map(number => Step { removed, form: Form { kind: :delete_clause, number, instruction } })
 }
+
+// Reads "IN ITEM 2".
+fn read_inside(text: Str) -> (Int, Str)? { read_name(try after_phrase(text, "IN")) }
+
+fn after_colon(text: Str) -> Str? { text.trim_start().strip_prefix(":") }
 
 // Whether a /DELETE/ that reads like a name only quotes the field, as it may "ITEM 1: 320 BAGS".
 fn is_quotation(quote: Quote, words: Str, numbers: [Int], in_force: [Clause]) -> Bool fails Hold {
@@ -42,4 +64,19 @@ fn is_quotation(quote: Quote, words: Str, numbers: [Int], in_force: [Clause]) ->
   }
 
   true
+}
+
+// A form's wording is for one clause, so it may have that clause's label but no other.
+fn read_wording(quote: Quote, wording: Str, own: Int, in_force: [Clause]) -> Clause fails Hold {
+  text = wording.trim()
+  if text.is_empty() { fail quote.hold(:unclear, "whose wording is empty") }
+
+  lines = text.lines()
+  for at, found in find_labels(lines) {
+    if found is some(label) and label.number != own and has_style(in_force, lines[at]) {
+      fail quote.hold(:unclear, "whose wording has another clause's label")
+    }
+  }
+
+  make_clause(text, clause_labels(lines, numberings_in_force(in_force))[0], quote.source)
 }

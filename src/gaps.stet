@@ -116,7 +116,7 @@ fn highest_number(clauses: [Clause]) -> Int? {
   clauses.filter_map(clause => clause.number).max()
 }
 
-fn has_style(clauses: [Clause], label: Str) -> Bool {
+pub fn has_style(clauses: [Clause], label: Str) -> Bool {
   claim result == is_in_style(clauses, label)
 
   clauses.any(clause => have_same_style(clause.label, label))

@@ -49,6 +49,12 @@ pub fn read_names(text: Str) -> (List<Int>, Str)? {
   (numbers, rest)
 }
 
+// Reads the name of just one clause.
+pub fn read_name(text: Str) -> (Int, Str)? {
+  (numbers, rest) = try read_names(text)
+  if numbers is [number] { (number, rest) } else { none }
+}
+
 // "3.1" and "3A" aren't a clause's number, but a list may be written "1,2".
 fn read_number(text: Str, is_list: Bool) -> (Int, Str)? {
   start = text.trim_start()

@@ -1,11 +1,9 @@
 // Reads the /ADD/, /DELETE/ and /REPALL/ instructions in one field of an amendment.
 
-import ./clause { Clause, Source, split_clauses }
+import ./clause { Clause, Source, numberings_in_force, split_clauses }
 import ./forms { Form, Quote, read_delete_form }
 import ./hold { Hold, quoted }
-import ./labels {
-  Numberings, have_same_style, numberings_in_sequence, numberings_of, opening_numberings,
-}
+import ./labels { Numberings, have_same_style, numberings_in_sequence, opening_numberings }
 import ./page { AmendmentNumber, Field, Line, join_lines }
 import ./places { find_place }
 
@@ -53,8 +51,7 @@ pub fn Rewording.read(field: Field, amendment: AmendmentNumber, in_force: [Claus
     fail unclear(field, "mixes /REPALL/ with other instructions")
   }
 
-  numbered_labels = in_force.filter_map(clause => clause.number.map(_ => clause.label[..]))
-  old_numberings = numberings_of(numbered_labels)
+  old_numberings = numberings_in_force(in_force)
   new_numberings = numberings_after(instructions, in_force, old_numberings)
   var steps = List<Step>()
   for instruction in instructions {

@@ -122,7 +122,7 @@ test "a name is held back while an earlier amendment that may have changed its f
   )
 
   // The earlier amendment may have added a clause 5.
-  instruction = each("/DELETE/ITEM 3", "/DELETE/ITEM 5")
+  instruction = each("/DELETE/ITEM 3", "/DELETE/ITEM 5", "/DELETE/IN ITEM 3: 1 ORIGINAL")
   terms = after_first(first, ":46B:{instruction}")
   expect terms.texts() == [invoice, bills, fumigation, weight]
   expect terms.amendments[1].hold?.kind == :earlier_left_out
@@ -150,4 +150,41 @@ test "the reason gives the first amendment that's in the way, in any of the name
     amendment(":45B:/DELETE/ITEM 1\n:46B:/DELETE/ITEM 3", 4),
   ])
   expect terms.amendments[3].hold?.reason.ends_with("amendment 2 is left out") == true
+}
+
+fn originals(terms: Terms) -> List<Int?> { terms.clauses().map(clause => clause.counts?.originals) }
+
+test "wording is looked for only in the clause that's named" {
+  _ = hold_of("/DELETE/1 ORIGINAL\n/ADD/2 ORIGINALS", :wording_ambiguous)
+  head = each("IN ITEM 4: ", "+in clause no. 4 :\n", "IN\nPARA\n4:")
+  terms = amended(":46B:/DELETE/{head}1 ORIGINAL\n/ADD/2 ORIGINALS")
+  expect terms.texts() == [invoice, bills, fumigation, "4. WEIGHT CERTIFICATE IN 2 ORIGINALS"]
+  expect originals(terms) == [3, none, 1, 2]
+  expect amended(":46B:/DELETE/{head}{weight}").removed() == [weight]
+}
+
+test "the wording has to be in exactly one place in the clause that's named" {
+  expect hold_of("/DELETE/IN ITEM 1: FREIGHT COLLECT", :wording_not_found)
+    == `field 46B has "/DELETE/IN ITEM 1: FREIGHT COLLECT", whose wording isn't in clause 1`
+  (instruction, kind) = each(
+    ("/DELETE/IN ITEM 9: FREIGHT COLLECT", HoldKind.wording_not_found),
+    ("/DELETE/IN ITEM 2: OF", HoldKind.wording_ambiguous),
+    ("/DELETE/IN ITEM 2:", HoldKind.unclear),
+    ("/DELETE/IN ITEM 2: 2.", HoldKind.unclear),
+    ("/DELETE/IN ITEM 2: 3. FUMIGATION", HoldKind.unclear),
+    ("/DELETE/IN ITEM 2: COLLECT\n3. FUMIGATION", HoldKind.unclear),
+  )
+  expect hold_of(instruction, kind).contains("\"{instruction.replace("\n", " ")}\"")
+}
+
+test "a removal from a named clause is ambiguous if the field has its very words" {
+  _ = hold_of("/DELETE/IN ITEM 1: VISA", :wording_ambiguous, "1. VISA\n2. AS IN ITEM 1: VISA")
+  _ = hold_of("/DELETE/IN ITEM 1: VISA", :wording_not_found, "AS IN ITEM 1: VISA")
+}
+
+test "a removal from a named clause may leave a gap, or overlap another" {
+  expect hold_of("/DELETE/IN ITEM 1: AND 2 COPIES\n/ADD/30. APRIL", :unclear)
+    .contains(`"30. APRIL", which isn't plainly a new clause`)
+  expect hold_of("/DELETE/IN ITEM 4: 1 ORIGINAL\n/DELETE/ITEM 4", :unclear)
+    == `field 46B has "/DELETE/ITEM 4", whose wording overlaps other wording that it removes`
 }
