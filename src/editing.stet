@@ -82,7 +82,7 @@ spec fn in_place(clause: Clause, place: Place, removed: Clause, added: Clause) -
 // A replacement's source has the pages of both the removal and the addition.
 spec fn is_joint_source(removed: Source, added: Source, source: Source) -> Bool {
   (source.amendment, source.tag) == (removed.amendment, removed.tag)
-    and source.pages == (removed.pages + added.pages).deduped()
+    and source.pages == removed.pages + added.pages.filter(page => not removed.pages.has(page))
 }
 
 spec fn is_edit_at(clause: Clause, place: Place, step: Step, planned: Edit) -> Bool {
@@ -240,13 +240,13 @@ fn edit_for(clauses: [Clause], step: Step) -> Edit fails Hold {
 
   var cut = Cut { index: place.index, start, end, source: removed.source }
   added = step.added else return Edit { cut }
-  cut.added = replacement(clause, place, removed, added) else return Edit { cut, addition: added }
+  cut.added = replacement(clause, place, removed, added, step.form)
+    else return Edit { cut, addition: added }
   if may_be_next_clause(clauses, removed, added) {
     fail unclear(added, "has the next clause's number, but may replace words that it removes")
   }
 
-  cut.source.pages.extend(added.source.pages)
-  cut.source.pages.dedup()
+  cut.source.pages.extend(added.source.pages.filter(page => not removed.source.pages.has(page)))
   Edit { cut }
 }
 
@@ -307,16 +307,17 @@ fn unclear(added: Clause, problem: Str) -> Hold {
 
 // Returns the text to put in the removed wording's place, or none if `added` is a clause of its
 // own.
-fn replacement(clause: Clause, place: Place, removed: Clause, added: Clause) -> Text? {
-  if added.label.is_empty() { return added.body }
-
-  // A number names its clause, even if the removal left it out.
-  is_own_number = added.number is not none and added.number == clause.number
-  if is_own_number and place.start == body_start(clause) { return added.body }
-  if place.start < body_start(clause) {
-    return if added.number == clause.number { added.body } else { none }
-  }
+fn replacement(clause: Clause, place: Place, removed: Clause, added: Clause, form: Form?) -> Text? {
+  if added.label.is_empty() or restates_start(clause, place, added) { return added.body }
+  if form?.kind.has_replacement == true { return added.text() }
 
   // When "(3) COPIES" gives way to "(2) COPIES" inside a clause, neither has a real label.
-  if removed.label.is_empty() { none } else { added.text() }
+  if place.start < body_start(clause) or removed.label.is_empty() { none } else { added.text() }
+}
+
+fn restates_start(clause: Clause, place: Place, added: Clause) -> Bool {
+  // A number names its clause, even if the removal left it out.
+  is_at_start = place.start < body_start(clause)
+    or (clause.number is not none and place.start == body_start(clause))
+  is_at_start and added.number == clause.number
 }

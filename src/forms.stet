@@ -3,16 +3,20 @@
 import ./clause { Clause, Source, make_clause, numberings_in_force }
 import ./gaps { has_style }
 import ./hold { Hold, HoldKind, quoted }
-import ./labels { clause_labels, find_labels }
-import ./names { after_phrase, read_name, read_names }
+import ./labels { clause_labels, find_labels, read_label }
+import ./names { after_any, after_phrase, read_name, read_names }
 import ./places { find_place }
 import ./rewording { Step }
+import ./splicing { is_only_punctuation }
+import ./words { word_starts }
 
-pub table FormKind | takes_all_words: Bool {
+pub table FormKind | takes_all_words: Bool | has_replacement: Bool {
   // /DELETE/ITEM 5
-  delete_clause    | true
+  delete_clause    | true                  | false
+  // /ADD/ITEM 4 TO READ: wording
+  to_read          | true                  | true
   // /DELETE/IN ITEM 2: wording
-  delete_inside    | false
+  delete_inside    | false                 | false
 }
 
 // How a step was asked for, if that was in one of the forms.
@@ -51,6 +55,35 @@ pub fn read_delete_form(take quote: Quote, in_force: [Clause]) -> List<Step> fai
   numbers.map(number => Step { removed, form: Form { kind: :delete_clause, number, instruction } })
 }
 
+// Returns the step of an /ADD/ that's in one of the forms.
+pub fn read_add_form(take quote: Quote, in_force: [Clause]) -> Step? fails Hold {
+  instruction = Frozen.of(quote)
+  (number, wording) = try read_to_read(instruction.without_plus())
+  if is_only_punctuation(wording[read_label(wording)?.size else 0..]) {
+    fail instruction.hold(:unclear, "whose wording is empty")
+  }
+
+  Step {
+    removed: Clause { body: "", source: instruction.source },
+    added: read_new_wording(instruction, wording, number, in_force),
+    form: Form { kind: :to_read, number, instruction },
+  }
+}
+
+// Reads "ITEM 4 TO READ:", and returns the number and the wording.
+fn read_to_read(text: Str) -> (Int, Str)? {
+  (number, after_name) = try read_name(text)
+  after_verb = try after_any(after_name, ["TO READ", "SHOULD READ", "NOW READS"])
+  (number, try after_colon(after_any(after_verb, ["AS FOLLOWS", "AS"]) else after_verb))
+}
+
+// Added word for word, "ITEM 4 TO READ:" would leave the old clause standing beside the new.
+pub fn check_added_wording(quote: Quote, wording: Str) fails Hold {
+  if wording.has(':') and word_starts(wording).any(at => read_to_read(wording[at..]) is not none) {
+    fail quote.hold(:unclear, "which gives a clause anew inside the wording that it adds")
+  }
+}
+
 // Reads "IN ITEM 2".
 fn read_inside(text: Str) -> (Int, Str)? { read_name(try after_phrase(text, "IN")) }
 
@@ -79,4 +112,15 @@ fn read_wording(quote: Quote, wording: Str, own: Int, in_force: [Clause]) -> Cla
   }
 
   make_clause(text, clause_labels(lines, numberings_in_force(in_force))[0], quote.source)
+}
+
+fn read_new_wording(quote: Quote, wording: Str, own: Int, in_force: [Clause]) -> Clause fails Hold {
+  check_added_wording(quote, wording)
+  added = read_wording(quote, wording, own, in_force)
+
+  // The "1)" that opens a list inside clause 1 isn't that clause's label again.
+  text = added.text()
+  labels = clause_labels(text.lines(), numberings_in_force(in_force))
+  opens_list = not has_style(in_force, text) and labels[1..].any(label => label is not none)
+  if opens_list { Clause { body: text, source: quote.source } } else { added }
 }

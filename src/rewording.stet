@@ -1,7 +1,7 @@
 // Reads the /ADD/, /DELETE/ and /REPALL/ instructions in one field of an amendment.
 
 import ./clause { Clause, Source, numberings_in_force, split_clauses }
-import ./forms { Form, Quote, read_delete_form }
+import ./forms { Form, FormKind, Quote, check_added_wording, read_add_form, read_delete_form }
 import ./hold { Hold, quoted }
 import ./labels { Numberings, have_same_style, numberings_in_sequence, opening_numberings }
 import ./page { AmendmentNumber, Field, Line, join_lines }
@@ -55,9 +55,15 @@ pub fn Rewording.read(field: Field, amendment: AmendmentNumber, in_force: [Claus
   new_numberings = numberings_after(instructions, in_force, old_numberings)
   var steps = List<Step>()
   for instruction in instructions {
-    named = read_form(instruction, amendment, field.tag, in_force)
-    if not named.is_empty() {
-      steps.append(named)
+    source = Source.of(amendment, field.tag, instruction.lines)
+    quote = Quote { code: instruction.code.mark, wording: join_lines(instruction.lines), source }
+    form_steps = read_form(instruction.code, quote, in_force)
+    if not form_steps.is_empty() {
+      if replaces_all {
+        fail quote.hold(:unclear, "which changes wording that /REPALL/ replaces")
+      }
+
+      for step in take form_steps { push_form(edit steps, step) }
       continue
     }
 
@@ -95,15 +101,24 @@ pub fn Rewording.read(field: Field, amendment: AmendmentNumber, in_force: [Claus
 }
 
 // Returns the steps of an instruction that's in one of the set forms, or else none.
-fn read_form(
-  instruction: Instruction,
-  amendment: AmendmentNumber,
-  tag: Str,
-  in_force: [Clause],
-) -> List<Step> fails Hold {
-  source = Source.of(amendment, tag, instruction.lines)
-  quote = Quote { code: instruction.code.mark, wording: join_lines(instruction.lines), source }
-  if instruction.code is :delete { read_delete_form(quote, in_force) } else { [] }
+fn read_form(code: Code, quote: Quote, in_force: [Clause]) -> List<Step> fails Hold {
+  if code is :delete { return read_delete_form(quote, in_force) }
+  if code is :add and read_add_form(quote, in_force) is some(step) { return [step] }
+  check_added_wording(quote, quote.wording)
+  []
+}
+
+// "/DELETE/ITEM 4" and then "/ADD/ITEM 4 TO READ: …" are one change, and not two that overlap.
+fn push_form(edit steps: List<Step>, take step: Step) {
+  if step.form?.kind == FormKind.to_read
+      and steps.last() is some(last)
+      and last.form?.kind == FormKind.delete_clause
+      and last.form?.number == step.form?.number
+      and last.added is none {
+    steps[steps.size - 1] = Step { ..step, removed: last.removed }
+  } else {
+    steps.push(step)
+  }
 }
 
 // Returns the ways that the field is numbered once it has the added wording.

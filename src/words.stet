@@ -54,6 +54,16 @@ pub fn split_words(text: Str) -> List<Text> {
   words
 }
 
+// Returns the position of each word.
+pub fn word_starts(text: Str) -> List<Int> {
+  var starts = List<Int>()
+  for at, byte in text.bytes {
+    if is_word_byte(byte) and is_word_edge(text, at) { starts.push(at) }
+  }
+
+  starts
+}
+
 // Returns the digits that the text begins with, and the rest.
 pub fn cut_digits(text: Str) -> (Str, Str) {
   end = text.bytes.skip(0, ascii_set("0123456789"))

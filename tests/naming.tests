@@ -2,6 +2,7 @@
 
 import time { Date }
 import ../credit { terms_json, terms_sheet }
+import ../src/clause { Revision, Source }
 import ../src/hold { HoldKind }
 import ../src/terms { CurrentClause, Quotation, Terms }
 
@@ -122,7 +123,12 @@ test "a name is held back while an earlier amendment that may have changed its f
   )
 
   // The earlier amendment may have added a clause 5.
-  instruction = each("/DELETE/ITEM 3", "/DELETE/ITEM 5", "/DELETE/IN ITEM 3: 1 ORIGINAL")
+  instruction = each(
+    "/DELETE/ITEM 3",
+    "/DELETE/ITEM 5",
+    "/DELETE/IN ITEM 3: 1 ORIGINAL",
+    "/ADD/ITEM 3 TO READ: VISA",
+  )
   terms = after_first(first, ":46B:{instruction}")
   expect terms.texts() == [invoice, bills, fumigation, weight]
   expect terms.amendments[1].hold?.kind == :earlier_left_out
@@ -187,4 +193,94 @@ test "a removal from a named clause may leave a gap, or overlap another" {
     .contains(`"30. APRIL", which isn't plainly a new clause`)
   expect hold_of("/DELETE/IN ITEM 4: 1 ORIGINAL\n/DELETE/ITEM 4", :unclear)
     == `field 46B has "/DELETE/ITEM 4", whose wording overlaps other wording that it removes`
+}
+
+test "a clause that's given anew keeps its place, its label and its source" {
+  wording = "PHYTOSANITARY CERTIFICATE IN 2 ORIGINALS"
+  instructions = each(
+    "/ADD/ITEM 3 TO READ AS FOLLOWS:\n3. {wording}",
+    "/ADD/clause no.3 should\nread as :3){wording}",
+    "/DELETE/POINT 3\n/ADD/{wording}",
+    "/DELETE/ITEM 3\n/ADD/+ITEM 3 NOW READS: {wording}",
+  )
+  terms = amended(":46B:{instructions}")
+  expect terms.texts() == [invoice, bills, "3. {wording}", weight] and terms.removed().is_empty()
+
+  clause = terms.clauses()[2]
+  expect clause.counts?.originals == 2 and clause.counts?.copies == 0
+  expect clause.source == Source { amendment: none, tag: "46A", pages: [1] }
+  source = Source { amendment: 1, tag: "46B", pages: [1] }
+  expect clause.revisions == [Revision { source, removed: fumigation[3..], added: wording }]
+}
+
+test "a clause's new wording is kept word for word, whatever it looks like" {
+  wording = each("+10 CENTS", "1-KG BAGS", "(2) COPIES", "1) GROSS\n2) NET", "SEE ITEM 2", "A:\n+B")
+  expect amended(":46B:/ADD/ITEM 1 TO READ: {wording}").texts()
+    == ["1. {wording}", bills, fumigation, weight]
+}
+
+test "a clause that's given anew isn't another removal's replacement" {
+  instructions = """
+    /DELETE/IN ITEM 1: AND 2 COPIES
+    /ADD/ITEM 4 TO READ: WEIGHT NOTE IN 2 ORIGINALS
+    /ADD/5. COPY OF ITEM 4
+    """
+  expect amended(":46B:{instructions}").texts() == [
+    "1. COMMERCIAL INVOICE IN 3 ORIGINALS",
+    bills,
+    fumigation,
+    "4. WEIGHT NOTE IN 2 ORIGINALS",
+    "5. COPY OF ITEM 4",
+  ]
+
+  terms = amended(":46B:/DELETE/ITEM 3\n/ADD/ITEM 4 TO READ: VISA\n/ADD/PERMIT")
+  expect terms.texts() == [invoice, bills, "4. VISA", "PERMIT"] and terms.removed() == [fumigation]
+}
+
+test "a clause that's given anew overlaps any other change to it" {
+  other =
+    each("/ADD/ITEM 4 TO READ: X", "/DELETE/WEIGHT", "/DELETE/ITEM 4\n/ADD/X", "/DELETE/ITEMS 4, 2")
+  expect hold_of("{other}\n/ADD/ITEM 4 TO READ: VISA", :unclear).contains("overlaps")
+}
+
+test "a revision has each page of its instructions once" {
+  (first, second) =
+    each(("/ADD/ITEM 3 TO READ: A", "B"), ("/DELETE/ITEM 3", "/ADD/ITEM 3 TO READ: A"))
+  pages = [amendment(":27:1/2\n:46B:{first}"), amendment(":27:2/2\n:46B:{second}")]
+  expect Terms.read([credit_with()] + pages).clauses()[2].revisions[0].source.pages == [1, 2]
+}
+
+test "new wording is held back if it's empty, or may be for another clause" {
+  instruction = each(
+    "/REPALL/ITEM 3 TO READ: PACKING LIST",
+    "/ADD/ITEM 3 TO READ:",
+    "/ADD/ITEM 3 TO READ: 3.",
+    "/ADD/ITEM 3 TO READ: -",
+    "/ADD/ITEM 3 TO READ: 2. PACKING LIST",
+    "/ADD/ITEM 3 TO READ: PACKING LIST\nITEM 4 TO READ: WEIGHT NOTE",
+    "/ADD/ITEM 3 TO READ: PACKING LIST\n5. WEIGHT NOTE",
+    "/ADD/5. A VISA FOR THE DRIVER, AND PARA 9 NOW\nREADS AS FOLLOWS: WEIGHT NOTE",
+  )
+  before = if instruction.starts_with("/ADD/") { each("", "/DELETE/COLLECT\n") } else { "" }
+  expect hold_of(before + instruction, :unclear).contains("\"{instruction.replace("\n", " ")}\"")
+  expect hold_of("/REPALL/1. VISA\n/ADD/ITEM 1 TO READ: PERMIT", :unclear)
+    .contains("/ADD/ITEM 1 TO READ: PERMIT")
+}
+
+test "a clause can't be given anew if no label has its number" {
+  plus = "+INVOICE IN 3 ORIGINALS\n+PACKING LIST IN 2 ORIGINALS"
+  instruction = "/ADD/ITEM 2 TO READ: WEIGHT NOTE"
+  expect hold_of(instruction, :wording_not_found, plus).contains(instruction)
+}
+
+test "numbers keep their meaning from one amendment to the next, in any order of arrival" {
+  amendments = [
+    amendment(":46B:/DELETE/ITEM 2", 1),
+    amendment(":46B:/ADD/ITEM 3 TO READ: PACKING LIST IN 2 ORIGINALS", 2),
+    amendment(":46B:/DELETE/ITEM 2", 3),
+  ]
+  order = each([0, 1, 2], [0, 2, 1], [1, 0, 2], [1, 2, 0], [2, 0, 1], [2, 1, 0])
+  terms = Terms.read(order.map(at => amendments[at]) + [credit_with()])
+  expect terms.amendments.map(outcome => outcome.hold?.kind) == [none, none, :wording_not_found]
+  expect terms.texts() == [invoice, "3. PACKING LIST IN 2 ORIGINALS", weight]
 }
