@@ -5,7 +5,7 @@ part proofs/editing
 import ./clause { Clause, Source }
 import ./cuts { Cut, Edited, are_left, is_inside, make_cuts, overlap }
 import ./forms { Form, Quote }
-import ./gaps { find_stranded, may_be_next_clause, strands_nothing }
+import ./gaps { find_stranded, has_style, may_be_next_clause, strands_nothing }
 import ./hold { Hold, HoldKind, quoted }
 import ./places { Place, find_place, is_only_place_of }
 import ./rewording { Rewording, Step }
@@ -242,6 +242,12 @@ fn edit_for(clauses: [Clause], step: Step) -> Edit fails Hold {
   added = step.added else return Edit { cut }
   cut.added = replacement(clause, place, removed, added, step.form)
     else return Edit { cut, addition: added }
+  if step.form?.kind.has_replacement == true
+      and has_style(clauses, added.label)
+      and not restates_start(clause, place, added) {
+    fail hold(:unclear, removed, step.form, "has a label, but doesn't begin that clause")
+  }
+
   if may_be_next_clause(clauses, removed, added) {
     fail unclear(added, "has the next clause's number, but may replace words that it removes")
   }

@@ -17,12 +17,14 @@ pub table FormKind | takes_all_words: Bool | has_replacement: Bool {
   to_read          | true                  | true
   // /DELETE/IN ITEM 2: wording
   delete_inside    | false                 | false
+  // /ADD/IN ITEM 2 READ new INSTEAD OF old
+  instead_of       | false                 | true
 }
 
 // How a step was asked for, if that was in one of the forms.
 pub data Form {
   kind: FormKind,
-  // The number of the only clause that it may change.
+  // The number of the only clause that it may change, if it names one.
   number: Int?,
   // Each step of a list shares the one instruction.
   instruction: Frozen<Quote>,
@@ -58,7 +60,8 @@ pub fn read_delete_form(take quote: Quote, in_force: [Clause]) -> List<Step> fai
 // Returns the step of an /ADD/ that's in one of the forms.
 pub fn read_add_form(take quote: Quote, in_force: [Clause]) -> Step? fails Hold {
   instruction = Frozen.of(quote)
-  (number, wording) = try read_to_read(instruction.without_plus())
+  (number, wording) =
+    read_to_read(instruction.without_plus()) else return read_instead_of(instruction, in_force)
   if is_only_punctuation(wording[read_label(wording)?.size else 0..]) {
     fail instruction.hold(:unclear, "whose wording is empty")
   }
@@ -67,6 +70,28 @@ pub fn read_add_form(take quote: Quote, in_force: [Clause]) -> Step? fails Hold 
     removed: Clause { body: "", source: instruction.source },
     added: read_new_wording(instruction, wording, number, in_force),
     form: Form { kind: :to_read, number, instruction },
+  }
+}
+
+fn read_instead_of(instruction: Frozen<Quote>, in_force: [Clause]) -> Step? fails Hold {
+  inside = read_inside(instruction.without_plus())
+  number = inside?.0
+  text = inside?.1 else instruction.without_plus()
+  wordings = try after_phrase(after_any(text, ["PLS", "PLEASE"]) else text, "READ")
+
+  splits = word_starts(wordings).filter_map(at => {
+    (wordings[..at], try after_any(wordings[at..], ["INSTEAD OF", "I/O"]))
+  })
+
+  (new_wording, old_wording) = try splits.first()
+  if splits.size > 1 {
+    fail instruction.hold(:unclear, `which has "INSTEAD OF" more than once`)
+  }
+
+  Step {
+    removed: read_wording(instruction, old_wording, number, in_force),
+    added: read_new_wording(instruction, new_wording, number, in_force),
+    form: Form { kind: :instead_of, number, instruction },
   }
 }
 
@@ -99,14 +124,19 @@ fn is_quotation(quote: Quote, words: Str, numbers: [Int], in_force: [Clause]) ->
   true
 }
 
-// A form's wording is for one clause, so it may have that clause's label but no other.
-fn read_wording(quote: Quote, wording: Str, own: Int, in_force: [Clause]) -> Clause fails Hold {
+// A form's wording is for one clause, so it may have that clause's label but no other. With no
+// name, the label that it begins with is taken to be its own until its place is found.
+fn read_wording(quote: Quote, wording: Str, number: Int?, in_force: [Clause]) -> Clause fails Hold {
   text = wording.trim()
   if text.is_empty() { fail quote.hold(:unclear, "whose wording is empty") }
 
   lines = text.lines()
-  for at, found in find_labels(lines) {
-    if found is some(label) and label.number != own and has_style(in_force, lines[at]) {
+  labels = find_labels(lines)
+  own = number else labels[0]?.number
+  for at, found in labels {
+    label = found else continue
+    is_own = label.number == own and (at == 0 or own is not none)
+    if not is_own and has_style(in_force, lines[at]) {
       fail quote.hold(:unclear, "whose wording has another clause's label")
     }
   }
@@ -114,9 +144,10 @@ fn read_wording(quote: Quote, wording: Str, own: Int, in_force: [Clause]) -> Cla
   make_clause(text, clause_labels(lines, numberings_in_force(in_force))[0], quote.source)
 }
 
-fn read_new_wording(quote: Quote, wording: Str, own: Int, in_force: [Clause]) -> Clause fails Hold {
+fn read_new_wording(quote: Quote, wording: Str, number: Int?, in_force: [Clause]) -> Clause
+    fails Hold {
   check_added_wording(quote, wording)
-  added = read_wording(quote, wording, own, in_force)
+  added = read_wording(quote, wording, number, in_force)
 
   // The "1)" that opens a list inside clause 1 isn't that clause's label again.
   text = added.text()

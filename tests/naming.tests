@@ -128,6 +128,7 @@ test "a name is held back while an earlier amendment that may have changed its f
     "/DELETE/ITEM 5",
     "/DELETE/IN ITEM 3: 1 ORIGINAL",
     "/ADD/ITEM 3 TO READ: VISA",
+    "/ADD/IN ITEM 3 READ 2 I/O 1",
   )
   terms = after_first(first, ":46B:{instruction}")
   expect terms.texts() == [invoice, bills, fumigation, weight]
@@ -244,8 +245,11 @@ test "a clause that's given anew overlaps any other change to it" {
 }
 
 test "a revision has each page of its instructions once" {
-  (first, second) =
-    each(("/ADD/ITEM 3 TO READ: A", "B"), ("/DELETE/ITEM 3", "/ADD/ITEM 3 TO READ: A"))
+  (first, second) = each(
+    ("/ADD/ITEM 3 TO READ: A", "B"),
+    ("/DELETE/ITEM 3", "/ADD/ITEM 3 TO READ: A"),
+    ("/ADD/READ PEST", "I/O FUMIGATION"),
+  )
   pages = [amendment(":27:1/2\n:46B:{first}"), amendment(":27:2/2\n:46B:{second}")]
   expect Terms.read([credit_with()] + pages).clauses()[2].revisions[0].source.pages == [1, 2]
 }
@@ -283,4 +287,55 @@ test "numbers keep their meaning from one amendment to the next, in any order of
   terms = Terms.read(order.map(at => amendments[at]) + [credit_with()])
   expect terms.amendments.map(outcome => outcome.hold?.kind) == [none, none, :wording_not_found]
   expect terms.texts() == [invoice, "3. PACKING LIST IN 2 ORIGINALS", weight]
+}
+
+test "READ and INSTEAD OF come to the same as a removal and its replacement" {
+  instruction = each(
+    "/ADD/IN ITEM 4 PLS READ 2 ORIGINALS I/O 1 ORIGINAL",
+    "/ADD/+in point no. 4 read\n2 ORIGINALS\ninstead\nof 1\noriginal",
+    "/ADD/IN ITEM 4 PLEASE READ 2 ORIGINALS I/\nO 1 ORIGINAL",
+  )
+  expect amended(":46B:{instruction}").fields
+    == amended(":46B:/DELETE/IN ITEM 4: 1 ORIGINAL\n/ADD/2 ORIGINALS").fields
+}
+
+test "READ and INSTEAD OF look in the whole field if they name no clause" {
+  fields = ":45B:/ADD/READ 360 BAGS INSTEAD OF 320 BAGS"
+  expect amended(fields).texts("45A") == ["360 BAGS OF ARABICA"]
+  expect after_first([], fields).texts("45A") == ["360 BAGS OF ARABICA"]
+  expect amended(":45B:/ADD/READ THE CONTRACT").texts("45A")
+    == ["320 BAGS OF ARABICA", "READ THE CONTRACT"]
+}
+
+test "the new wording of READ and INSTEAD OF never becomes a clause" {
+  (instruction, text) = each(
+    ("READ + 1 COPY I/O AND 2 COPIES", "1. COMMERCIAL INVOICE IN 3 ORIGINALS + 1 COPY"),
+    ("READ 1. TAX I/O COMMERCIAL", "1. TAX INVOICE IN 3 ORIGINALS AND 2 COPIES"),
+    ("IN ITEM 1 READ 1. TAX I/O 1. COMMERCIAL", "1. TAX INVOICE IN 3 ORIGINALS AND 2 COPIES"),
+  )
+  expect amended(":46B:/ADD/{instruction}").texts() == [text, bills, fumigation, weight]
+
+  plus = "+A B\n+C"
+  expect amended(":46B:/ADD/READ +X I/O +A", credit_with(plus)).texts() == ["+X B", "+C"]
+  _ = hold_of(each("/ADD/READ +X I/O B", "/ADD/READ X\n+Y I/O B"), :unclear, plus)
+}
+
+test "READ and INSTEAD OF don't replace what an earlier instruction removes" {
+  terms = amended(":46B:/DELETE/ITEM 3\n/ADD/READ PREPAID I/O COLLECT")
+  expect terms.texts() == [invoice, bills.replace("COLLECT", "PREPAID"), weight]
+}
+
+test "READ and INSTEAD OF need one old wording and one new" {
+  (instruction, kind) = each(
+    ("/ADD/READ 2 ORIGINALS I/O 1 ORIGINAL", HoldKind.wording_ambiguous),
+    ("/ADD/IN ITEM 1 READ PREPAID I/O COLLECT", HoldKind.wording_not_found),
+    ("/ADD/IN ITEM 9 READ PREPAID I/O COLLECT", HoldKind.wording_not_found),
+    ("/ADD/READ INSTEAD OF COLLECT", HoldKind.unclear),
+    ("/ADD/IN ITEM 2 READ PREPAID I/O", HoldKind.unclear),
+    ("/ADD/READ PREPAID I/O COLLECT AND TAX INSTEAD OF COMMERCIAL", HoldKind.unclear),
+    ("/ADD/READ 3. PREPAID I/O COLLECT", HoldKind.unclear),
+    ("/ADD/READ 5. PEST I/O 3. FUMIGATION", HoldKind.unclear),
+    ("/ADD/READ ITEM 3 TO READ: VISA I/O COLLECT", HoldKind.unclear),
+  )
+  expect hold_of(instruction, kind).contains("\"{instruction}\"")
 }
