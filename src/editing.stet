@@ -7,6 +7,7 @@ import ./cuts { Cut, Edited, are_left, is_inside, make_cuts, overlap }
 import ./forms { Form, Quote }
 import ./gaps { find_stranded, has_style, may_be_next_clause, strands_nothing }
 import ./hold { Hold, HoldKind, quoted }
+import ./names { opens_with_name }
 import ./places { Place, find_place, is_only_place_of }
 import ./rewording { Rewording, Step }
 
@@ -166,6 +167,10 @@ pub fn reword(clauses: [Clause], rewording: Rewording) -> Edited fails Hold {
   additions = edits.filter_map(each => each.addition)
   if find_stranded(clauses, cuts, additions) is some(added) {
     fail unclear(added, "isn't plainly a new clause, and may replace words that it removes")
+  }
+
+  if additions.first_where(added => opens_with_name(added, clauses)) is some(added) {
+    fail unclear(added, "names a clause, but isn't in a form that says what to do with it")
   }
 
   var edited = if rewording.replaces_all {

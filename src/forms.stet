@@ -4,7 +4,7 @@ import ./clause { Clause, Source, make_clause, numberings_in_force }
 import ./gaps { has_style }
 import ./hold { Hold, HoldKind, quoted }
 import ./labels { clause_labels, find_labels, read_label }
-import ./names { after_any, after_phrase, read_name, read_names }
+import ./names { after_any, after_phrase, has_any_number, read_name, read_names }
 import ./places { find_place }
 import ./rewording { Step }
 import ./splicing { is_only_punctuation }
@@ -117,7 +117,7 @@ fn after_colon(text: Str) -> Str? { text.trim_start().strip_prefix(":") }
 // Whether a /DELETE/ that reads like a name only quotes the field, as it may "ITEM 1: 320 BAGS".
 fn is_quotation(quote: Quote, words: Str, numbers: [Int], in_force: [Clause]) -> Bool fails Hold {
   if find_place(in_force, Clause { body: words, source: quote.source }) is :nowhere { return false }
-  if in_force.any(clause => clause.number is some(number) and numbers.has(number)) {
+  if has_any_number(in_force, numbers) {
     fail quote.hold(:wording_ambiguous, "which names a clause, but is also wording in the field")
   }
 

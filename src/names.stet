@@ -1,7 +1,8 @@
 // Reads a clause's name, such as "ITEM 5" or "CLAUSE NO. 2", and the set phrases around one.
 
+import ./clause { Clause }
 import ./page { read_digits }
-import ./words { cut_digits, is_word_edge }
+import ./words { cut_digits, is_word_byte, is_word_edge, word_starts }
 
 // Returns what follows the phrase, if the text begins with it. A bank may wrap a line anywhere,
 // even in the middle of a word.
@@ -61,4 +62,23 @@ fn read_number(text: Str, is_list: Bool) -> (Int, Str)? {
   (figures, rest) = cut_digits(start)
   is_whole = is_word_edge(start, figures.size) or (is_list and rest.starts_with(","))
   if is_whole { (try read_digits(figures), rest) } else { none }
+}
+
+pub fn has_any_number(clauses: [Clause], numbers: [Int]) -> Bool {
+  clauses.any(clause => clause.number is some(number) and numbers.has(number))
+}
+
+// Whether wording with no number of its own names one of the clauses within its first three words,
+// as "PLS DELETE ITEM 3" does. It's then likelier to be an instruction than a new clause.
+pub fn opens_with_name(added: Clause, clauses: [Clause]) -> Bool {
+  if added.number is not none { return false }
+  for at in word_starts(added.body) {
+    // The words are counted between spaces, so that "B/L" is one.
+    if added.body[..at].words().filter(word => word.bytes.any(is_word_byte)).size >= 3 { break }
+    if read_names(added.body[at..]) is some((numbers, _)) and has_any_number(clauses, numbers) {
+      return true
+    }
+  }
+
+  false
 }

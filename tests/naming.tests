@@ -339,3 +339,32 @@ test "READ and INSTEAD OF need one old wording and one new" {
   )
   expect hold_of(instruction, kind).contains("\"{instruction}\"")
 }
+
+test "wording for the end of a field is held back if it opens with a clause's name" {
+  wording = each(
+    "ITEM 3 IS CANCELLED",
+    "PLS DELETE ITEM 3",
+    "+ - pls, delete\nclause no. 3",
+    "AMEND B/L (ITEM 2)",
+    "ITEMS 9 AND 3 ARE CANCELLED",
+    "ITEM 3 TO READ PACKING LIST",
+    "IN ITEM 2 READ PREPAID",
+  )
+  code = each("/ADD/", "/REPALL/", "/ADD/5. VISA\n/ADD/", "/DELETE/ITEMS 3 AND 4\n/ADD/")
+  expect hold_of(code + wording, :unclear).contains("\"{wording.replace("\n", " ")}\"")
+}
+
+test "other wording may have a name in it" {
+  wording = each("PLS SEND COPY ITEM 3", "ITEM 9 IS OPTIONAL", "5. ITEM 3 IN ENGLISH")
+  expect amended(":46B:/ADD/{wording}").texts() == [invoice, bills, fumigation, weight, wording]
+  expect amended(":46B:/DELETE/COLLECT\n/ADD/AS IN ITEM 1").texts()[1]
+    == bills.replace("COLLECT", "AS IN ITEM 1")
+  expect amended(":45B:/ADD/ITEM 2: 40 BAGS", credit_with(goods: "ITEM 1: 320 BAGS")).texts("45A")
+    == ["ITEM 1: 320 BAGS", "ITEM 2: 40 BAGS"]
+}
+
+test "a clause that's added again doesn't stand beside the old one" {
+  wording = "4. WEIGHT CERTIFICATE IN 2 ORIGINALS"
+  expect hold_of("/ADD/{wording}", :unclear)
+    == "field 46B adds \"{wording}\", which would share its number with another clause"
+}
