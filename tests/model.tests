@@ -15,7 +15,17 @@ type Number = Int where 1 <= it <= 4
 type Percent = Int where 0 <= it <= 99
 
 // A step with a number has a label, which is a plus unless the clauses are numbered.
-data Step { code: Code, number: Number?, words: Words }
+data Step { code: Code, number: Number?, words: Words, form: Form? = none }
+
+// A step with one of these has the code that goes with it.
+type Form =
+  | delete_item(Number)
+  | to_read(Number)
+  | delete_in(Number)
+  | instead_of(Number?, Words)
+  // An addition with the words "item 2" after its own.
+  | mention(Number)
+
 type Steps = List<Step> where it.size <= 6
 type Adjustment = increase(u8) | decrease(u8)
 
@@ -66,25 +76,84 @@ table mark_of(code: Code) -> Str {
   :replace_all => "/REPALL/"
 }
 
-// Writes a field of clauses, and returns what it says. A credit's clauses have no codes.
-fn Draft.write_steps(edit self, tag: Str, steps: [(Code, Int?, Words)]) -> List<Instruction> {
+fn Draft.wording(self, words: [Word]) -> Text {
   vocabulary = if @style.has_figures {
     ["red", "2", "4", "24"]
   } else {
     ["red", "green", "blue", "black"]
   }
 
+  words.map(word => vocabulary[word]).join(" ")
+}
+
+fn unsourced(label: Str, body: Str) -> Clause {
+  Clause { label, body, source: Source { amendment: none, tag: "", pages: [] } }
+}
+
+// Returns a step's text, and what it says. A credit's clauses have no codes.
+fn Draft.phrase(
+  self,
+  code: Code,
+  number: Int?,
+  words: Words,
+  form: Form?,
+) -> (Text, List<Instruction>) {
+  label = number.map(n => if @style.is_numbered { "{n}." } else { "+" }) else ""
+  body = @wording(words)
+  match form {
+    none => {
+      mark = if @number is none { "" } else { mark_of(code) }
+      written = "{mark}{label} {if code is :delete { body.upper_ascii() } else { body }}"
+      (written, [Instruction { code, clause: unsourced(label, body) }])
+    }
+    some(:mention(name)) => {
+      clause = unsourced(label, "{body} item {name}")
+      ("/ADD/{label} {clause.body}", [Instruction { code: :add, clause }])
+    }
+    some(:delete_item(name)) => {
+      removal = Instruction { code: :delete, clause: unsourced("{name}.", ""), name }
+      ("/DELETE/ITEM {name}", [removal])
+    }
+    some(:delete_in(name)) => {
+      removal = Instruction { code: :delete, clause: unsourced("", body), name }
+      ("/DELETE/IN PARA {name}: {body}", [removal])
+    }
+    some(:to_read(name)) => {
+      added = unsourced(if @style.is_numbered { label } else { "" }, body)
+      written = "/ADD/CLAUSE NO. {name} TO READ: {added.label} {body}"
+      (written, paired(name, unsourced("{name}.", ""), added))
+    }
+    some(:instead_of(name, old_words)) => {
+      inside = if name is some(n) { "IN POINT {n} " } else { "" }
+      removed = unsourced("", @wording(old_words))
+      written = "/ADD/{inside}READ {body} INSTEAD OF {removed.body}"
+      (written, paired(name.map(n => Int(n)), removed, unsourced("", body)))
+    }
+  }
+}
+
+fn paired(name: Int?, removed: Clause, added: Clause) -> List<Instruction> {
+  [
+    Instruction { code: :delete, clause: removed, name, is_paired: true },
+    Instruction { code: :add, clause: added, is_paired: true },
+  ]
+}
+
+// Writes a field of clauses, and returns what it says.
+fn Draft.write_steps(
+  edit self,
+  tag: Str,
+  steps: [(Code, Int?, Words, Form?)],
+) -> List<Instruction> {
   // A line break between figures leaves a doubt, which places.tests covers.
   gap = if @layout.is_wrapped and not @style.has_figures { "\n" } else { " " }
   var instructions = List<Instruction>(), line_count = 0
   for edit page in @pages { page += "\n:{tag}:" }
-  for (code, number, words) in steps {
-    label = number.map(n => if @style.is_numbered { "{n}." } else { "+" }) else ""
-    body = words.map(word => vocabulary[word]).join(gap)
-    mark = if @number is none { "" } else { mark_of(code) }
-    written = "{mark}{label} {if code is :delete { body.upper_ascii() } else { body }}"
+  for (code, number, words, form) in steps {
+    (written, said) = @phrase(code, number, words, form)
+    (head, rest) = written.cut(' ')
     var pages = List<Int>()
-    for line in written.lines() {
+    for line in "{head} {one_line(rest else "").replace(" ", gap)}".lines() {
       page = if line_count < @layout.page_break { 1 } else { 2 }
       @pages[page - 1] += "\n{line}"
       pages.push_unique(page)
@@ -92,7 +161,9 @@ fn Draft.write_steps(edit self, tag: Str, steps: [(Code, Int?, Words)]) -> List<
     }
 
     source = Source { amendment: @number, tag, pages }
-    instructions.push(Instruction { code, clause: Clause { label, body: one_line(body), source } })
+    for each in said {
+      instructions.push(Instruction { ..each, clause: Clause { ..each.clause, source } })
+    }
   }
 
   instructions
@@ -100,10 +171,11 @@ fn Draft.write_steps(edit self, tag: Str, steps: [(Code, Int?, Words)]) -> List<
 
 fn Draft.write_credit(edit self, issued: Issued) -> Credit {
   var credit = Credit { currency: @style.currency, units: 199 }
+  no_form: Form? = none
   credit.fields["31D"] = [@write_line("31D", "270430", 1)]
   credit.fields["32B"] = [@write_line("32B", credit.currency.amount(credit.units), 1)]
   for (tag, clauses) in [("45A", issued.goods), ("46A", issued.documents)] {
-    steps = List.filled_by(clauses.size, at => (Code.add, some(at + 1), clauses[at]))
+    steps = List.filled_by(clauses.size, at => (Code.add, some(at + 1), clauses[at], no_form))
     credit.fields[tag] = @write_steps(tag, steps).map(instruction => instruction.clause)
   }
 
@@ -128,7 +200,7 @@ fn Draft.write_amendment(edit self, amendment: Amendment) -> List<Change> {
 
   for (field, steps) in [("45", amendment.goods), ("46", amendment.documents)] {
     if steps.is_empty() { continue }
-    parts = steps.map(step => (step.code, step.number.map(n => Int(n)), step.words))
+    parts = steps.map(step => (step.code, step.number.map(n => Int(n)), step.words, step.form))
     changes.push(:reword("{field}A", @write_steps("{field}B", parts)))
   }
 
@@ -192,6 +264,7 @@ fn expect_agreement(style: Style, issued: Issued, amendments: [Amendment], seed:
     changes = draft.write_amendment(amendment)
     (pages, hold) = deliver(draft, amendment.delivery)
     messages.append(pages)
+    if hold is not none { credit.behind = Set.of(["45A", "46A"]) }
     reasons.push(if hold is some(kind) { [kind] } else { credit.amend(changes) })
   }
 
@@ -285,4 +358,49 @@ test "the terms agree with the model over many short credits" {
   expect revisions.count(revision => revision.source.tag == "46B") > 200
   expect revisions.count(revision => revision.source.tag == "33B") > 200
   expect revisions.count(revision => revision.source.pages == [1, 2]) > 20
+}
+
+fn some_form(edit rng: random.Rng) -> Form? {
+  name: Number = 1 + rng.below(4)
+  match rng.below(8) {
+    0 => :delete_item(name)
+    1 => :to_read(name)
+    2 => :delete_in(name)
+    3 => :instead_of(if rng.below(3) == 0 { none } else { name }, [rng.below(4)])
+    4 => :mention(name)
+    else => none
+  }
+}
+
+// One hold stops every later name in its field, so these credits have few amendments.
+test "the terms agree with the model over many credits whose clauses are named" {
+  var rng = random.new(2), holds = Set<HoldKind>(), applied = List<Form>()
+  for seed in 0..4000 {
+    style = Style { currency: :dollar, is_numbered: seed % 8 > 0, has_figures: seed % 5 < 2 }
+    documents = [some_words(edit rng), some_words(edit rng), some_words(edit rng)]
+    issued = Issued { goods: [some_words(edit rng)], documents, layout: some_layout(edit rng) }
+    var amendments = List<Amendment>()
+    for _ in 0..3 {
+      amendment = some_amendment(edit rng)
+      var steps = List<Step>()
+      for step in amendment.documents {
+        steps.push(Step { ..step, words: [step.words[0]], form: some_form(edit rng) })
+      }
+
+      amendments.push(Amendment { ..amendment, documents: steps, adjustment: none })
+    }
+
+    for at, outcome in expect_agreement(style, issued, amendments, seed).amendments {
+      match outcome.hold {
+        some(hold) => holds.add(hold.kind)
+        none => applied.extend(amendments[at].documents.filter_map(step => step.form))
+      }
+    }
+  }
+
+  expect holds == Set.of(HoldKind.all.filter(kind => kind is not :cancellation | :bad_amount))
+  expect applied.count(form => form is :delete_item(_)) > 50
+  expect applied.count(form => form is :to_read(_)) > 50
+  expect applied.count(form => form is :delete_in(_)) > 30
+  expect applied.count(form => form is :instead_of(_, _)) > 30
 }

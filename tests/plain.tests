@@ -8,7 +8,10 @@ import ../src/hold { HoldKind }
 pub data Clause { label: Text = "", body: Text, source: Source, revisions: List<Revision> = [] }
 
 pub type Code = add | delete | replace_all
-pub data Instruction { code: Code, clause: Clause }
+
+// Forms 2 and 4 are each a removal and an addition that are `is_paired`. A removal of a whole
+// clause by its name has that clause's label, and no body.
+pub data Instruction { code: Code, clause: Clause, name: Int? = none, is_paired: Bool = false }
 
 // Words start..end of a clause, counting its label's.
 data Place { index: Int, start: Int, end: Int }
@@ -20,7 +23,7 @@ pub fn one_line(text: Str) -> Text { text.words().list().join(" ") }
 
 fn Clause.words(self) -> List<Text> { words_of("{@label} {@body}") }
 
-fn only_place(clauses: [Clause], wording: [Text]) -> Place fails HoldKind {
+fn places_of(clauses: [Clause], wording: [Text]) -> List<Place> {
   var found = List<Place>()
   for index, clause in clauses {
     words = clause.words()
@@ -31,9 +34,58 @@ fn only_place(clauses: [Clause], wording: [Text]) -> Place fails HoldKind {
     }
   }
 
+  found
+}
+
+fn count_with(clauses: [Clause], number: Int) -> Int {
+  clauses.count(clause => clause.number() == number)
+}
+
+fn only_place(clauses: [Clause], removal: Instruction) -> Place fails HoldKind {
+  var found = places_of(clauses, removal.clause.words())
+  if removal.name is some(number) {
+    if count_with(clauses, number) > 1 { fail :wording_ambiguous }
+    found.retain(place => clauses[place.index].number() == number)
+  }
+
   if found.is_empty() { fail :wording_not_found }
   if found.size > 1 { fail :wording_ambiguous }
-  found[0]
+  place = found[0]
+  if removal.clause.body == "" {
+    Place { ..place, end: clauses[place.index].words().size }
+  } else {
+    place
+  }
+}
+
+// Settles what each name means, where it may be wording or a part of the next instruction.
+fn resolved(clauses: [Clause], instructions: [Instruction]) -> List<Instruction> fails HoldKind {
+  var settled = List<Instruction>()
+  for at, instruction in instructions {
+    number = instruction.name else {
+      settled.push(instruction)
+      continue
+    }
+
+    (clause, is_in_force) = (instruction.clause, count_with(clauses, number) > 0)
+    if clause.body == "" and instruction.is_paired {
+      label = instructions[at + 1].clause.label
+      is_numbered = clauses.any(each => each.number() is not none)
+      if is_numbered and label != "" and label != clause.label { fail :unclear }
+      if settled.last() is some(last) and last.name == number and last.clause.body == "" {
+        continue
+      }
+    } else if clause.body == "" and not places_of(clauses, words_of("item {number}")).is_empty() {
+      if is_in_force { fail :wording_ambiguous }
+      quoted = Clause { body: "item {number}", source: clause.source }
+      settled.push(Instruction { code: :delete, clause: quoted })
+      continue
+    }
+
+    settled.push(instruction)
+  }
+
+  settled
 }
 
 fn is_deletion(instructions: [Instruction], at: Int) -> Bool {
@@ -41,29 +93,37 @@ fn is_deletion(instructions: [Instruction], at: Int) -> Bool {
 }
 
 fn is_replacement(clauses: [Clause], instructions: [Instruction], at: Int) -> Bool {
+  if instructions[at].is_paired { return true }
   if not is_deletion(instructions, at - 1) or is_deletion(instructions, at - 2) { return false }
   (label, removed) = (instructions[at].clause.label, instructions[at - 1].clause)
   if label == "" or label == removed.label { return true }
 
   // A number names its clause even if the removal left it out.
+  name = instructions[at - 1].name
   label != "+" and clauses.any(clause => {
-    clause.label == label and words_of(clause.body).starts_with(removed.words())
+    clause.label == label
+      and (name is none or name == clause.number())
+      and words_of(clause.body).starts_with(removed.words())
   })
 }
 
 // A clause that's gone is still in the result, with no body.
-pub fn reworded(clauses: [Clause], instructions: [Instruction]) -> List<Clause> fails HoldKind {
-  if instructions[1..].any(instruction => instruction.code is :replace_all) { fail :unclear }
-  if instructions[0].code is :replace_all {
-    if instructions.any(instruction => instruction.code is :delete) { fail :unclear }
-    return with_additions([], instructions.map(instruction => instruction.clause))
+fn reworded(clauses: [Clause], given: [Instruction], is_behind: Bool) -> List<Clause>
+    fails HoldKind {
+  if given[1..].any(instruction => instruction.code is :replace_all) { fail :unclear }
+  if given[0].code is :replace_all {
+    if given.any(instruction => instruction.code is :delete) { fail :unclear }
+    return with_additions(clauses, [], given.map(instruction => instruction.clause))
   }
+
+  instructions = resolved(clauses, given)
+  if is_behind and instructions.any(each => each.name is not none) { fail :earlier_left_out }
 
   var removals = List<Removal>(), additions = List<Clause>()
   for at, instruction in instructions {
     wording = instruction.clause
     if instruction.code is :delete {
-      removals.push(removal_of(clauses, wording, removals))
+      removals.push(removal_of(clauses, instruction, removals))
     } else if is_replacement(clauses, instructions, at) {
       edit revision = removals[removals.size - 1].revision
       revision.added = wording.body
@@ -81,17 +141,30 @@ pub fn reworded(clauses: [Clause], instructions: [Instruction]) -> List<Clause> 
   }
 
   if has_gap and not are_plainly_new(kept, additions) { fail :unclear }
-  with_additions(kept, additions)
+  with_additions(clauses, kept, additions)
 }
 
-fn with_additions(kept: [Clause], additions: [Clause]) -> List<Clause> fails HoldKind {
+fn with_additions(before: [Clause], kept: [Clause], additions: [Clause]) -> List<Clause>
+    fails HoldKind {
   all = kept + additions
   for added in additions {
-    if added.number() is none { continue }
-    if all.count(clause => clause.body != "" and clause.label == added.label) > 1 { fail :unclear }
+    is_unclear = if added.number() is none {
+      opens_with_name(added, before)
+    } else {
+      all.count(clause => clause.body != "" and clause.label == added.label) > 1
+    }
+
+    if is_unclear { fail :unclear }
   }
 
   all
+}
+
+fn opens_with_name(added: Clause, clauses: [Clause]) -> Bool {
+  opening = Clause { ..added, label: "", body: words_of(added.body).first_items(4).join(" ") }
+  clauses
+    .filter_map(clause => clause.number())
+    .any(number => not places_of([opening], words_of("item {number}")).is_empty())
 }
 
 fn leaves_gap(clause: Clause, removals: [Removal]) -> Bool {
@@ -118,8 +191,8 @@ fn are_plainly_new(clauses: [Clause], additions: [Clause]) -> Bool {
   true
 }
 
-fn removal_of(clauses: [Clause], wording: Clause, earlier: [Removal]) -> Removal fails HoldKind {
-  place = only_place(clauses, wording.words())
+fn removal_of(clauses: [Clause], asked: Instruction, earlier: [Removal]) -> Removal fails HoldKind {
+  (place, wording) = (only_place(clauses, asked), asked.clause)
   if place.end <= words_of(clauses[place.index].label).size { fail :unclear }
   for other in earlier.map(removal => removal.place) {
     if other.index == place.index and max(other.start, place.start) < min(other.end, place.end) {
@@ -127,7 +200,8 @@ fn removal_of(clauses: [Clause], wording: Clause, earlier: [Removal]) -> Removal
     }
   }
 
-  Removal { place, revision: Revision { source: wording.source, removed: wording.body, added: "" } }
+  removed = if wording.body == "" { clauses[place.index].body } else { wording.body }
+  Removal { place, revision: Revision { source: wording.source, removed, added: "" } }
 }
 
 fn revised(clause: Clause, removals: [Removal]) -> Clause {
@@ -173,6 +247,8 @@ pub data Credit {
   fields: Map<Text, List<Clause>> = Map(),
   // The amendment, field and text of each clause that a removal took away.
   removed: List<(Int, Text, Text)> = [],
+  // The fields that an amendment may have changed, which was then left out.
+  behind: Set<Text> = Set(),
 }
 
 pub type Change =
@@ -196,7 +272,7 @@ fn Credit.apply(edit self, change: Change) fails HoldKind {
     }
     :reword(tag, instructions) => {
       before = @fields.get(tag) else []
-      after = reworded(before, instructions)
+      after = reworded(before, instructions, @behind.has(tag))
       number = instructions[0].clause.source.amendment else panic("only an amendment rewords")
       for at, clause in after {
         if clause.body == "" {
@@ -216,6 +292,13 @@ pub fn Credit.amend(edit self, changes: [Change]) -> List<HoldKind> {
     amended.apply(change) catch reason { reasons.push(reason) }
   }
 
-  if reasons.is_empty() { self = amended }
+  if reasons.is_empty() {
+    self = amended
+  } else {
+    for change in changes {
+      if change is :reword(tag, _) { @behind.add(tag) }
+    }
+  }
+
   reasons
 }
