@@ -132,7 +132,7 @@ pub spec fn can_make(credit: InForce, change: Change) -> Bool {
         and money.currency == amount.currency
         and 0 <= amount.units + signed(direction, money.units) < 1_000_000_000_000_000_000
     }
-    :reword(tag, rewording) => can_reword(credit.field(tag), rewording.steps)
+    :reword(tag, rewording) => can_reword(credit.field(tag), rewording)
   }
 }
 

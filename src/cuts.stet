@@ -80,6 +80,21 @@ pub spec fn are_left(clauses: [Clause], cuts: [Cut], kept: [Clause]) -> Bool {
       and are_left(earlier, cuts, kept[..kept.size - 1]))
 }
 
+spec fn stays(clause: Clause, cuts: [Cut]) -> Bool {
+  opaque
+
+  ordered = in_order(cuts)
+  cuts.is_empty()
+    or (are_in_order(ordered, clause.body) and has_word(words_left(clause.body, ordered, 0)))
+}
+
+// Whether the cuts leave a clause with this number.
+pub spec fn keeps_number(clauses: [Clause], cuts: [Cut], number: Int) -> Bool {
+  any index, clause in clauses {
+    clause.number == number and stays(clause, cuts.filter(cut => cut.index == index))
+  }
+}
+
 pub spec fn overlap(first: Cut, second: Cut) -> Bool {
   first.index == second.index and first.start < second.end and second.start < first.end
 }
@@ -101,9 +116,25 @@ pub fn make_cuts(clauses: [Clause], cuts: [Cut]) -> Edited {
   proved require are_apart(cuts), every cut in cuts { is_inside(cut, clauses) }
 
   claim are_left(clauses, cuts, result.clauses)
+  claim every number: Int {
+    keeps_number(clauses, cuts, number) == any rest in result.clauses { rest.number == number }
+  }
+
+  claim every index, clause in clauses {
+    result.clauses.has(clause) or any cut in cuts { cut.index == index }
+  }
 
   var kept = List<Clause>(), removed = List<Clause>()
   for index, clause in clauses {
+    invariant are_left(clauses[..index], cuts, kept)
+    invariant every number: Int {
+      keeps_number(clauses[..index], cuts, number) == any rest in kept { rest.number == number }
+    }
+
+    invariant every done in 0..index {
+      kept.has(clauses[done]) or any cut in cuts { cut.index == done }
+    }
+
     match left_of(clause, cuts.filter(cut => cut.index == index)) {
       some(rest) => kept.push(rest)
       none => removed.push(clause)
@@ -120,10 +151,14 @@ fn left_of(clause: Clause, cuts: [Cut]) -> Clause? {
     }
 
   claim is_left(clause, cuts, result)
+  claim (result is not none) == stays(clause, cuts)
+  claim if result is some(rest) { rest.number == clause.number }
 
   if cuts.is_empty() { return clause }
-  revised(clause, cuts.sorted_by(cut => cut.start))
+  revised(clause, in_order(cuts))
 }
+
+fn in_order(cuts: [Cut]) -> List<Cut> { cuts.sorted_by(cut => cut.start) }
 
 // Returns none if the cuts leave nothing but punctuation.
 fn revised(clause: Clause, cuts: [Cut]) -> Clause? {

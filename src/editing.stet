@@ -3,24 +3,46 @@
 part proofs/editing
 
 import ./clause { Clause, Source }
-import ./cuts { Cut, Edited, are_left, is_inside, make_cuts, overlap }
+import ./cuts { Cut, Edited, are_left, is_inside, keeps_number, make_cuts, overlap }
 import ./forms { Form, Quote }
-import ./gaps { find_stranded, has_style, may_be_next_clause, strands_nothing }
+import ./gaps { find_stranded, has_style, is_in_style, may_be_next_clause, strands_nothing }
 import ./hold { Hold, HoldKind, quoted }
 import ./names { opens_with_name }
-import ./places { Place, find_place, is_only_place_of }
+import ./places { Place, find_place, is_only_place_of, written }
 import ./rewording { Rewording, Step }
 
 // What one step comes to: a cut in a clause, a clause for the end of the field, or both.
 data Edit { cut: Cut? = none, addition: Clause? = none }
 
+spec fn is_only_clause(clauses: [Clause], number: Int, index: Int) -> Bool {
+  0 <= index < clauses.size
+    and every at, clause in clauses { (clause.number == number) == (at == index) }
+}
+
+// A name means the one clause with that number, and the place is in that clause or is all of it.
+spec fn is_place_for(clauses: [Clause], removed: Clause, found: Form?, place: Place) -> Bool {
+  (some(form), some(number)) =
+    (found, found?.number) else return is_only_place_of(clauses, removed, place)
+  if not is_only_clause(clauses, number, place.index) { return false }
+  if form.kind is :delete_clause | :to_read {
+    return place.start == 0 and place.end == written(clauses[place.index]).size
+  }
+
+  is_only_place_of(clauses[place.index..place.index + 1], removed, Place { ..place, index: 0 })
+}
+
 pub spec fn has_one_place(clauses: [Clause], step: Step) -> Bool {
   removed = step.removed else return true
-  any place: Place { is_only_place_of(clauses, removed, place) }
+  any place: Place { is_place_for(clauses, removed, step.form, place) }
 }
 
 spec fn removes_at(clauses: [Clause], step: Step, place: Place) -> Bool {
-  step.removed is some(removed) and is_only_place_of(clauses, removed, place)
+  step.removed is some(removed) and is_place_for(clauses, removed, step.form, place)
+}
+
+// Whether the added wording came in the same instruction as the removed.
+spec fn is_paired(form: Form?) -> Bool {
+  form is some(asked) and asked.kind is :to_read | :instead_of
 }
 
 spec fn removes_only_label(clauses: [Clause], step: Step) -> Bool {
@@ -33,7 +55,14 @@ spec fn buries_clause(clauses: [Clause], step: Step) -> Bool {
   (some(removed), some(added)) = (step.removed, step.added) else return false
   may_be_next_clause(clauses, removed, added) and any place: Place {
     removes_at(clauses, step, place)
-      and in_place(clauses[place.index], place, removed, added) is not none
+      and in_place(clauses[place.index], place, removed, added, step.form) is not none
+  }
+}
+
+spec fn misplaces_label(clauses: [Clause], step: Step) -> Bool {
+  added = step.added else return false
+  is_paired(step.form) and is_in_style(clauses, added.label) and any place: Place {
+    removes_at(clauses, step, place) and not is_restated(clauses[place.index], place, added)
   }
 }
 
@@ -41,6 +70,7 @@ spec fn can_edit(clauses: [Clause], step: Step) -> Bool {
   has_one_place(clauses, step)
     and not removes_only_label(clauses, step)
     and not buries_clause(clauses, step)
+    and not misplaces_label(clauses, step)
 }
 
 spec fn remove_same_words(clauses: [Clause], first: Step, second: Step) -> Bool {
@@ -54,7 +84,7 @@ spec fn remove_same_words(clauses: [Clause], first: Step, second: Step) -> Bool 
 }
 
 // Whether each removal is in one place, takes more than a label, isn't replaced by what may be the
-// next clause, and overlaps no other.
+// next clause or has another's label, and overlaps no other.
 spec fn can_plan(clauses: [Clause], steps: [Step]) -> Bool {
   every at, step in steps {
     can_edit(clauses, step)
@@ -70,14 +100,24 @@ spec fn is_cut_at(clause: Clause, place: Place, cut: Cut) -> Bool {
     and cut.end == place.end - offset
 }
 
-// What an addition puts in a removal's place, or none if it's a clause of its own.
-spec fn in_place(clause: Clause, place: Place, removed: Clause, added: Clause) -> [u8]? {
-  is_from_label = place.start <= clause.label.size
-  restates_start = added.number == clause.number
-    and (is_from_label or (clause.number is not none and place.start == clause.label.size + 1))
-  if added.label == "" or restates_start { return added.body.bytes }
+spec fn is_restated(clause: Clause, place: Place, added: Clause) -> Bool {
+  added.number == clause.number
+    and (place.start <= clause.label.size
+      or (clause.number is not none and place.start == clause.label.size + 1))
+}
 
-  if is_from_label or removed.label == "" { none } else { added.label.bytes + added.body.bytes }
+// What an addition puts in a removal's place, or none if it's a clause of its own.
+spec fn in_place(
+  clause: Clause,
+  place: Place,
+  removed: Clause,
+  added: Clause,
+  form: Form?,
+) -> [u8]? {
+  if added.label == "" or is_restated(clause, place, added) { return added.body.bytes }
+
+  is_apart = not is_paired(form) and (place.start <= clause.label.size or removed.label == "")
+  if is_apart { none } else { added.label.bytes + added.body.bytes }
 }
 
 // A replacement's source has the pages of both the removal and the addition.
@@ -89,7 +129,8 @@ spec fn is_joint_source(removed: Source, added: Source, source: Source) -> Bool 
 spec fn is_edit_at(clause: Clause, place: Place, step: Step, planned: Edit) -> Bool {
   (some(removed), some(cut)) = (step.removed, planned.cut) else return false
   if not is_cut_at(clause, place, cut) { return false }
-  if step.added is some(added) and in_place(clause, place, removed, added) is some(text) {
+  if step.added is some(added)
+      and in_place(clause, place, removed, added, step.form) is some(text) {
     return cut.added.bytes == text
       and is_joint_source(removed.source, added.source, cut.source)
       and planned.addition is none
@@ -112,17 +153,33 @@ spec fn are_edits_for(clauses: [Clause], steps: [Step], edits: [Edit]) -> Bool {
   edits.size == steps.size and every at, step in steps { is_edit_for(clauses, step, edits[at]) }
 }
 
-// Whether the removals can be made, and no addition may have been meant for a gap that they leave.
-pub spec fn can_reword(clauses: [Clause], steps: [Step]) -> Bool {
+// Whether no addition may have been meant for a gap, opens with a name, or repeats a number.
+spec fn can_add(clauses: [Clause], replaces_all: Bool, edits: [Edit]) -> Bool {
+  cuts = edits.filter_map(each => each.cut)
+  additions = edits.filter_map(each => each.addition)
+  strands_nothing(clauses, cuts, additions) and every at, added in additions {
+    not opens_with_name(added, clauses)
+      and if added.number is some(number) {
+        (replaces_all or not keeps_number(clauses, cuts, number))
+          and every earlier in 0..at { additions[earlier].number != number }
+      }
+  }
+}
+
+// Whether the removals can be made, and then the additions.
+pub spec fn can_reword(clauses: [Clause], rewording: Rewording) -> Bool {
   opaque
 
-  can_plan(clauses, steps) and any edits: List<Edit> {
-    are_edits_for(clauses, steps, edits)
-      and strands_nothing(
-        clauses,
-        edits.filter_map(each => each.cut),
-        edits.filter_map(each => each.addition),
-      )
+  can_plan(clauses, rewording.steps) and any edits: List<Edit> {
+    are_edits_for(clauses, rewording.steps, edits)
+      and can_add(clauses, rewording.replaces_all, edits)
+  }
+}
+
+// Whether each clause from `start` on has no number, or is the only one with its number.
+spec fn have_own_numbers(clauses: [Clause], start: Int) -> Bool {
+  every at, clause in clauses {
+    if at >= start and clause.number is some(number) { is_only_clause(clauses, number, at) }
   }
 }
 
@@ -143,6 +200,7 @@ pub spec fn is_reworded(clauses: [Clause], rewording: Rewording, after: [Clause]
 
   any edits: List<Edit> {
     are_edits_for(clauses, rewording.steps, edits)
+      and have_own_numbers(after, after.size - edits.filter_map(each => each.addition).size)
       and if rewording.replaces_all {
         after == edits.filter_map(each => each.addition)
       } else {
@@ -158,11 +216,21 @@ pub fn reword(clauses: [Clause], rewording: Rewording) -> Edited fails Hold {
     every step in rewording.steps { has_one_place(clauses, step) }
   }
 
-  claim succeeds == can_reword(clauses, rewording.steps)
+  claim succeeds == can_reword(clauses, rewording)
   claim if succeeds { is_reworded(clauses, rewording, result.clauses) }
 
+  // If every removal names its clause, then each clause that none of them names is left as it was.
+  claim if succeeds and not rewording.replaces_all {
+    every clause in clauses {
+      result.clauses.has(clause) or any step in rewording.steps {
+        step.removed is not none
+          and (step.form?.number is none or step.form?.number == clause.number)
+      }
+    }
+  }
+
   edits = plan(clauses, rewording.steps)
-  proof plan_decides(clauses, rewording.steps, edits)
+  proof plan_decides(clauses, rewording, edits)
   cuts = edits.filter_map(each => each.cut)
   additions = edits.filter_map(each => each.addition)
   if find_stranded(clauses, cuts, additions) is some(added) {
@@ -179,15 +247,32 @@ pub fn reword(clauses: [Clause], rewording: Rewording) -> Edited fails Hold {
     make_cuts(clauses, cuts)
   }
 
-  for added in take additions {
-    if added.number is not none and edited.clauses.any(other => other.number == added.number) {
+  add_clauses(edit edited.clauses, additions)
+  edited
+}
+
+fn add_clauses(edit clauses: List<Clause>, additions: [Clause]) fails Hold {
+  claim succeeds == every at, added in additions {
+    if added.number is some(number) {
+      (every kept in old clauses { kept.number != number })
+        and every earlier in 0..at { additions[earlier].number != number }
+    }
+  }
+
+  claim if succeeds {
+    clauses == old clauses + additions and have_own_numbers(clauses, (old clauses).size)
+  }
+
+  for at, added in additions {
+    invariant clauses == old clauses + additions[..at]
+      and have_own_numbers(clauses, (old clauses).size)
+
+    if added.number is not none and clauses.any(other => other.number == added.number) {
       fail unclear(added, "would share its number with another clause")
     }
 
-    edited.clauses.push(added)
+    clauses.push(added)
   }
-
-  edited
 }
 
 spec fn cuts_overlap(first: Edit, second: Edit) -> Bool {
@@ -264,6 +349,9 @@ fn edit_for(clauses: [Clause], step: Step) -> Edit fails Hold {
 fn body_start(clause: Clause) -> Int { clause.label.size + 1 }
 
 fn place_of(clauses: [Clause], removed: Clause, found: Form?) -> Place fails Hold {
+  claim succeeds == any place: Place { is_place_for(clauses, removed, found, place) }
+  claim if succeeds { is_place_for(clauses, removed, found, result) }
+
   (some(form), some(number)) =
     (found, found?.number) else return only_place(clauses, removed, found)
   index = only_clause(clauses, number, form.instruction)
@@ -276,6 +364,9 @@ fn place_of(clauses: [Clause], removed: Clause, found: Form?) -> Place fails Hol
 }
 
 fn only_clause(clauses: [Clause], number: Int, instruction: Quote) -> Int fails Hold {
+  claim succeeds == any index in 0..clauses.size { is_only_clause(clauses, number, index) }
+  claim if succeeds { is_only_clause(clauses, number, result) }
+
   index = clauses.find_where(clause => clause.number == number)
     else fail instruction.hold(:wording_not_found, "but no clause has the number {number}")
   if clauses[index + 1..].any(clause => clause.number == number) {

@@ -42,7 +42,7 @@ spec fn is_next_number(clauses: [Clause], number: Int) -> Bool {
     }
 }
 
-spec fn is_in_style(clauses: [Clause], label: Str) -> Bool {
+pub spec fn is_in_style(clauses: [Clause], label: Str) -> Bool {
   any clause in clauses { have_same_style(clause.label, label) }
 }
 

@@ -3,11 +3,34 @@
 
 import ./amendment { Change, is_unknown_tag }
 import ./hold { Hold }
-import ./joining { Narrative }
+import ./joining { Narrative, credit_tag, holds_clauses }
 import ./terms { Outcome }
+
+spec fn may_have_changed(outcome: Outcome, tag: Str) -> Bool {
+  hold = outcome.hold else return false
+  hold.kind is :not_received | :missing_page | :conflicting_pages or any field in outcome.fields {
+    (holds_clauses(field.tag) and credit_tag(field.tag) == tag) or is_unknown_tag(field.tag)
+  }
+}
+
+// Whether a change names a clause in a field that one of the earlier amendments may have changed,
+// had it not been held back.
+pub spec fn counts_on_left_out(earlier: [Outcome], changes: [Change]) -> Bool {
+  opaque
+
+  any outcome in earlier {
+    any change in changes {
+      change is :reword(tag, rewording)
+        and may_have_changed(outcome, tag)
+        and any step in rewording.steps { step.form?.number is not none }
+    }
+  }
+}
 
 // The reason gives the first amendment that's in the way.
 pub fn check_earlier(earlier: [Outcome], changes: [Change]) fails Hold {
+  claim fails == counts_on_left_out(earlier, changes)
+
   for outcome in earlier {
     for change in changes {
       :reword(tag, rewording) = change else continue
@@ -24,6 +47,8 @@ pub fn check_earlier(earlier: [Outcome], changes: [Change]) fails Hold {
 
 // Whether the amendment is held back, and may have changed this field of the credit.
 fn is_left_out_of(outcome: Outcome, tag: Str) -> Bool {
+  claim result == may_have_changed(outcome, tag)
+
   hold = outcome.hold else return false
   hold.kind is :not_received | :missing_page | :conflicting_pages or outcome.fields.any(field => {
     Narrative.of_tag(field.tag)?.credit_tag == tag or is_unknown_tag(field.tag)

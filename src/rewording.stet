@@ -26,7 +26,7 @@ pub spec fn Rewording.is_from(self, field: Field, amendment: AmendmentNumber) ->
   every step in @steps { is_step_from(step, field.tag, amendment) }
 }
 
-spec fn is_step_from(step: Step, tag: Str, amendment: AmendmentNumber) -> Bool {
+pub spec fn is_step_from(step: Step, tag: Str, amendment: AmendmentNumber?) -> Bool {
   every wording in [step.removed, step.added] {
     if wording is some(clause) {
       clause.source.amendment == amendment and clause.source.tag == tag
@@ -55,6 +55,8 @@ pub fn Rewording.read(field: Field, amendment: AmendmentNumber, in_force: [Claus
   new_numberings = numberings_after(instructions, in_force, old_numberings)
   var steps = List<Step>()
   for instruction in instructions {
+    invariant every step in steps { is_step_from(step, field.tag, amendment) }
+
     source = Source.of(amendment, field.tag, instruction.lines)
     quote = Quote { code: instruction.code.mark, wording: join_lines(instruction.lines), source }
     form_steps = read_form(instruction.code, quote, in_force)
@@ -63,7 +65,12 @@ pub fn Rewording.read(field: Field, amendment: AmendmentNumber, in_force: [Claus
         fail quote.hold(:unclear, "which changes wording that /REPALL/ replaces")
       }
 
-      for step in take form_steps { push_form(edit steps, step) }
+      for step in form_steps {
+        invariant every done in steps { is_step_from(done, field.tag, amendment) }
+
+        push_form(edit steps, step)
+      }
+
       continue
     }
 
@@ -87,6 +94,8 @@ pub fn Rewording.read(field: Field, amendment: AmendmentNumber, in_force: [Claus
     }
 
     for clause in clauses {
+      invariant every step in steps { is_step_from(step, field.tag, amendment) }
+
       if instruction.code is :delete {
         steps.push(Step { removed: clause })
       } else if ends_with_lone_removal(steps) {
@@ -102,6 +111,10 @@ pub fn Rewording.read(field: Field, amendment: AmendmentNumber, in_force: [Claus
 
 // Returns the steps of an instruction that's in one of the set forms, or else none.
 fn read_form(code: Code, quote: Quote, in_force: [Clause]) -> List<Step> fails Hold {
+  claim if succeeds {
+    every step in result { is_step_from(step, quote.source.tag, quote.source.amendment) }
+  }
+
   if code is :delete { return read_delete_form(quote, in_force) }
   if code is :add and read_add_form(quote, in_force) is some(step) { return [step] }
   check_added_wording(quote, quote.wording)

@@ -15,7 +15,7 @@ import ./hold { Hold, HoldKind }
 import ./in_force { InForce, Term }
 import ./joining { Narrative, is_complete, join_pages }
 import ./key_terms { KeyTerms, shown_units, shows_amount }
-import ./left_out { check_earlier }
+import ./left_out { check_earlier, counts_on_left_out }
 import ./money { Money, units_in }
 import ./page { AmendmentNumber, Field, Page, text_of }
 import ./refusal { Refusal }
@@ -55,11 +55,18 @@ pub data Outcome {
 
 pub data Quotation { tag: Text, text: Text }
 
-// Whether an amendment's pages can be joined and read, and each of its changes can be made.
-spec fn can_apply(credit: InForce, number: AmendmentNumber, pages: [Page]) -> Bool {
+// Whether an amendment's pages can be joined and read, it doesn't count on an earlier one that's
+// left out, and each of its changes can be made.
+spec fn can_apply(
+  credit: InForce,
+  earlier: [Outcome],
+  number: AmendmentNumber,
+  pages: [Page],
+) -> Bool {
   not pages.is_empty()
     and join_pages(pages) returns fields
     and read_changes(fields, number, credit) returns changes
+    and not counts_on_left_out(earlier, changes)
     and every change in changes { can_make(credit, change) }
 }
 
@@ -70,18 +77,30 @@ spec fn quotes(quotations: [Quotation], fields: [Field]) -> Bool {
 }
 
 // Whether the amendment is quoted, and applied just if it can be, and the outcome says which.
-spec fn is_outcome(before: InForce, pages: [Page], outcome: Outcome, after: InForce) -> Bool {
+spec fn is_outcome(
+  before: InForce,
+  earlier: [Outcome],
+  pages: [Page],
+  outcome: Outcome,
+  after: InForce,
+) -> Bool {
   if not pages.is_empty()
       and join_pages(pages) returns fields
       and not quotes(outcome.fields, fields) {
     return false
   }
 
-  if outcome.hold is not none {
-    return not can_apply(before, outcome.number, pages) and identical(after, before)
+  // Later amendments go by this kind, to know that there's no telling which fields it has.
+  if (pages.is_empty() or join_pages(pages) fails _)
+      and outcome.hold?.kind is not some(:not_received | :missing_page | :conflicting_pages) {
+    return false
   }
 
-  can_apply(before, outcome.number, pages)
+  if outcome.hold is not none {
+    return not can_apply(before, earlier, outcome.number, pages) and identical(after, before)
+  }
+
+  can_apply(before, earlier, outcome.number, pages)
     and is_complete(pages)
     and join_pages(pages) returns fields
     and read_changes(fields, outcome.number, before) returns changes
@@ -94,9 +113,10 @@ spec fn leads_to(issued: InForce, pages: [Page], outcomes: [Outcome], now: InFor
   decreases outcomes.size
 
   last = outcomes.last() else return identical(now, issued)
+  earlier = outcomes[..outcomes.size - 1]
+  own = pages.filter(page => page.heading.amendment == last.number)
   last.number == outcomes.size and any before: InForce {
-    leads_to(issued, pages, outcomes[..outcomes.size - 1], before)
-      and is_outcome(before, pages.filter(page => page.heading.amendment == last.number), last, now)
+    leads_to(issued, pages, earlier, before) and is_outcome(before, earlier, own, last, now)
   }
 }
 
@@ -224,7 +244,7 @@ fn consider(
 ) -> Outcome {
   claim if result.hold is not none { identical(credit, old credit) }
   claim if result.hold is none { not pages.is_empty() and is_complete(pages) }
-  claim result.number == number and is_outcome(old credit, pages, result, credit)
+  claim result.number == number and is_outcome(old credit, earlier, pages, result, credit)
   claim is_amount_moved(old credit, [result], credit)
 
   if pages.is_empty() {

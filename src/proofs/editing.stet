@@ -7,15 +7,12 @@ proof fn only_edit(clauses: [Clause], step: Step, one: Edit, other: Edit) {
 }
 
 // The steps have just one plan, so it decides whether they can be carried out.
-proof fn plan_decides(clauses: [Clause], steps: [Step], edits: [Edit]) {
-  require are_edits_for(clauses, steps, edits), can_plan(clauses, steps)
+proof fn plan_decides(clauses: [Clause], rewording: Rewording, edits: [Edit]) {
+  require are_edits_for(clauses, rewording.steps, edits), can_plan(clauses, rewording.steps)
 
-  claim can_reword(clauses, steps) == strands_nothing(
-    clauses,
-    edits.filter_map(each => each.cut),
-    edits.filter_map(each => each.addition),
-  )
+  claim can_reword(clauses, rewording) == can_add(clauses, rewording.replaces_all, edits)
 
+  steps = rewording.steps
   prove every others: List<Edit> {
     if are_edits_for(clauses, steps, others) { others == edits }
   } by {
