@@ -263,10 +263,7 @@ fn add_clauses(edit clauses: List<Clause>, additions: [Clause]) fails Hold {
     clauses == old clauses + additions and have_own_numbers(clauses, (old clauses).size)
   }
 
-  for at, added in additions {
-    invariant clauses == old clauses + additions[..at]
-      and have_own_numbers(clauses, (old clauses).size)
-
+  for added in additions {
     if added.number is not none and clauses.any(other => other.number == added.number) {
       fail unclear(added, "would share its number with another clause")
     }
