@@ -1,5 +1,6 @@
 // Follows amendments that name a clause by its number, from their messages to the terms.
 
+import random
 import time { Date }
 import ../credit { terms_json, terms_sheet }
 import ../src/clause { Revision, Source }
@@ -367,4 +368,35 @@ test "a clause that's added again doesn't stand beside the old one" {
   wording = "4. WEIGHT CERTIFICATE IN 2 ORIGINALS"
   expect hold_of("/ADD/{wording}", :unclear)
     == "field 46B adds \"{wording}\", which would share its number with another clause"
+}
+
+const scraps =
+  "A|é|ቡና|+|\n|\n+|\n2.|\n3)|\n(5)|\n5.|2.|4|-|:|.|,|OF|SET|1 ORIGINAL|ITEM 3|I/O|TO READ:"
+
+fn odd_wording(edit rng: random.Rng) -> Text {
+  choices = scraps.split('|').list()
+  var text = ""
+  for _ in 0..rng.below(5) {
+    text += [" ", ""][rng.below(2)] + choices[rng.below(choices.size)]
+  }
+
+  text
+}
+
+test "whatever its wording, an instruction that names a clause leaves the others alone" {
+  form = each("/DELETE/IN ITEM 2: @", "/ADD/ITEM 2 TO READ: #", "/ADD/IN ITEM 2 READ # I/O @")
+  var rng = random.new(1), applied = 0
+  issued = Terms.read([credit_with()]).clauses()
+  for _ in 0..1000 {
+    removed = if rng.below(2) == 0 { odd_wording(edit rng) } else { "FULL SET" }
+    instruction = form.replace("@", removed).replace("#", odd_wording(edit rng))
+    terms = Terms.read([credit_with(), amendment(":46B:{instruction}")])
+    clauses = terms.clauses()
+    expect clauses.map(clause => clause.number) == [1, 2, 3, 4]
+    expect clauses[0] == issued[0] and clauses[2..] == issued[2..]
+    expect (clauses[1] == issued[1]) == (terms.amendments[0].hold is not none)
+    if terms.amendments[0].hold is none { applied += 1 }
+  }
+
+  expect applied > 100
 }

@@ -54,3 +54,34 @@ func TestLargestCredit(t *testing.T) {
 	expectEqual(t, terms.Documents()[799].Source, Source{951, "46B", []int{8}})
 	expectEqual(t, len(terms.Documents()[799].Revisions), 48)
 }
+
+// The longest credit again, with numbered clauses, and the most amendments that name them. The last
+// gives one clause anew, and deletes all the others in one list.
+func TestLargestCreditByName(t *testing.T) {
+	messages := fullPages(0, "", ":31D:270430ADDIS\n:32B:USD1,\n", ":46A:", "")
+	for page := range messages {
+		for line := 1; line <= 100; line++ {
+			label := fmt.Sprintf("%d. CERTIFICATE", page*100+line)
+			messages[page] = strings.Replace(messages[page], "+CERTIFICATE", label, 1)
+		}
+	}
+	for number := 1; number <= 998; number++ {
+		messages = append(messages, fmt.Sprintf(":20:LC1\n:26E:%d\n:46B:", number)+
+			"/DELETE/ITEM 800\n/ADD/ITEM 800 TO READ: VISA\n/DELETE/IN ITEM 799: SIGNED\n/ADD/SIGNED\n"+
+			"/ADD/IN ITEM 798 READ SIGNED I/O SIGNED")
+	}
+	last := ":20:LC1\n:26E:999\n:46B:/ADD/ITEM 800 TO READ: PERMIT\n/DELETE/ITEMS 799"
+	for number := 798; number >= 1; number-- {
+		last += fmt.Sprintf(",\n%d", number)
+	}
+
+	terms, err := ReadTerms(append(messages, last))
+	if err != nil {
+		t.Fatal(err)
+	}
+	expectEqual(t, len(terms.Held()), 0)
+	expectEqual(t, len(terms.Amendments[998].Removed), 799)
+	expectEqual(t, len(terms.Documents()), 1)
+	expectEqual(t, terms.Documents()[0].Text, "800. PERMIT")
+	expectEqual(t, len(terms.Documents()[0].Revisions), 999)
+}
