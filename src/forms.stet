@@ -1,9 +1,9 @@
 // Reads the set forms of instruction, which may name a clause by its number.
 
-import ./clause { Clause, Source, make_clause, numberings_in_force }
+import ./clause { Clause, Source, make_clause }
 import ./gaps { has_style }
 import ./hold { Hold, HoldKind, quoted }
-import ./labels { clause_labels, find_labels, read_label }
+import ./labels { Numberings, clause_labels, find_labels, read_label }
 import ./names { after_any, after_phrase, has_any_number, read_name, read_names }
 import ./places { find_place }
 import ./rewording { Step }
@@ -30,6 +30,9 @@ pub data Form {
   instruction: Frozen<Quote>,
 }
 
+// The field as it stood before the amendment.
+pub data AmendedField { clauses: [Clause], numberings: Numberings }
+
 // An instruction, split into its code and what follows that.
 pub data Quote { code: Text, wording: Text, source: Source }
 
@@ -40,40 +43,40 @@ pub fn Quote.hold(self, kind: HoldKind, problem: Str) -> Hold {
 fn Quote.without_plus(self) -> Str { @wording.trim_start().trim_prefix("+") }
 
 // Returns the steps of a /DELETE/ that's in one of the forms, or else none.
-pub fn read_delete_form(take quote: Quote, in_force: [Clause]) -> List<Step> fails Hold {
+pub fn read_delete_form(take quote: Quote, field: AmendedField) -> List<Step> fails Hold {
   instruction = Frozen.of(quote)
   text = instruction.without_plus()
   if read_inside(text) is some((number, rest)) and after_colon(rest) is some(wording) {
     // Unlike a bare name, this is never looked for as wording.
-    _ = is_quotation(instruction, text, [number], in_force)
-    removed = read_wording(instruction, wording, number, in_force)
+    _ = is_quotation(instruction, text, [number], field)
+    removed = read_wording(instruction, wording, number, field)
     return [Step { removed, form: Form { kind: :delete_inside, number, instruction } }]
   }
 
   words = text.trim_suffix(".")
   (numbers, rest) = read_names(words) else return []
-  if not rest.is_blank() or is_quotation(instruction, words, numbers, in_force) { return [] }
+  if not rest.is_blank() or is_quotation(instruction, words, numbers, field) { return [] }
   removed = Clause { body: "", source: instruction.source }
   numbers.map(number => Step { removed, form: Form { kind: :delete_clause, number, instruction } })
 }
 
 // Returns the step of an /ADD/ that's in one of the forms.
-pub fn read_add_form(take quote: Quote, in_force: [Clause]) -> Step? fails Hold {
+pub fn read_add_form(take quote: Quote, field: AmendedField) -> Step? fails Hold {
   instruction = Frozen.of(quote)
   (number, wording) =
-    read_to_read(instruction.without_plus()) else return read_instead_of(instruction, in_force)
+    read_to_read(instruction.without_plus()) else return read_instead_of(instruction, field)
   if is_only_punctuation(wording[read_label(wording)?.size else 0..]) {
     fail instruction.hold(:unclear, "whose wording is empty")
   }
 
   Step {
     removed: Clause { body: "", source: instruction.source },
-    added: read_new_wording(instruction, wording, number, in_force),
+    added: read_new_wording(instruction, wording, number, field),
     form: Form { kind: :to_read, number, instruction },
   }
 }
 
-fn read_instead_of(instruction: Frozen<Quote>, in_force: [Clause]) -> Step? fails Hold {
+fn read_instead_of(instruction: Frozen<Quote>, field: AmendedField) -> Step? fails Hold {
   inside = read_inside(instruction.without_plus())
   number = inside?.0
   text = inside?.1 else instruction.without_plus()
@@ -89,8 +92,8 @@ fn read_instead_of(instruction: Frozen<Quote>, in_force: [Clause]) -> Step? fail
   }
 
   Step {
-    removed: read_wording(instruction, old_wording, number, in_force),
-    added: read_new_wording(instruction, new_wording, number, in_force),
+    removed: read_wording(instruction, old_wording, number, field),
+    added: read_new_wording(instruction, new_wording, number, field),
     form: Form { kind: :instead_of, number, instruction },
   }
 }
@@ -115,9 +118,12 @@ fn read_inside(text: Str) -> (Int, Str)? { read_name(try after_phrase(text, "IN"
 fn after_colon(text: Str) -> Str? { text.trim_start().strip_prefix(":") }
 
 // Whether a /DELETE/ that reads like a name only quotes the field, as it may "ITEM 1: 320 BAGS".
-fn is_quotation(quote: Quote, words: Str, numbers: [Int], in_force: [Clause]) -> Bool fails Hold {
-  if find_place(in_force, Clause { body: words, source: quote.source }) is :nowhere { return false }
-  if has_any_number(in_force, numbers) {
+fn is_quotation(quote: Quote, words: Str, numbers: [Int], field: AmendedField) -> Bool fails Hold {
+  if find_place(field.clauses, Clause { body: words, source: quote.source }) is :nowhere {
+    return false
+  }
+
+  if has_any_number(field.clauses, numbers) {
     fail quote.hold(:wording_ambiguous, "which names a clause, but is also wording in the field")
   }
 
@@ -126,7 +132,8 @@ fn is_quotation(quote: Quote, words: Str, numbers: [Int], in_force: [Clause]) ->
 
 // A form's wording is for one clause, so it may have that clause's label but no other. With no
 // name, the label that it begins with is taken to be its own until its place is found.
-fn read_wording(quote: Quote, wording: Str, number: Int?, in_force: [Clause]) -> Clause fails Hold {
+fn read_wording(quote: Quote, wording: Str, number: Int?, field: AmendedField) -> Clause
+    fails Hold {
   text = wording.trim()
   if text.is_empty() { fail quote.hold(:unclear, "whose wording is empty") }
 
@@ -136,22 +143,22 @@ fn read_wording(quote: Quote, wording: Str, number: Int?, in_force: [Clause]) ->
   for at, found in labels {
     label = found else continue
     is_own = label.number == own and (at == 0 or own is not none)
-    if not is_own and has_style(in_force, lines[at]) {
+    if not is_own and has_style(field.clauses, lines[at]) {
       fail quote.hold(:unclear, "whose wording has another clause's label")
     }
   }
 
-  make_clause(text, clause_labels(lines, numberings_in_force(in_force))[0], quote.source)
+  make_clause(text, clause_labels(lines, field.numberings)[0], quote.source)
 }
 
-fn read_new_wording(quote: Quote, wording: Str, number: Int?, in_force: [Clause]) -> Clause
+fn read_new_wording(quote: Quote, wording: Str, number: Int?, field: AmendedField) -> Clause
     fails Hold {
   check_added_wording(quote, wording)
-  added = read_wording(quote, wording, number, in_force)
+  added = read_wording(quote, wording, number, field)
 
   // The "1)" that opens a list inside clause 1 isn't that clause's label again.
   text = added.text()
-  labels = clause_labels(text.lines(), numberings_in_force(in_force))
-  opens_list = not has_style(in_force, text) and labels[1..].any(label => label is not none)
+  labels = clause_labels(text.lines(), field.numberings)
+  opens_list = labels[1..].any(label => label is not none) and not has_style(field.clauses, text)
   if opens_list { Clause { body: text, source: quote.source } } else { added }
 }

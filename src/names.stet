@@ -2,7 +2,7 @@
 
 import ./clause { Clause }
 import ./page { read_digits }
-import ./words { cut_digits, is_word_byte, is_word_edge, word_starts }
+import ./words { cut_digits, is_word_edge, word_starts }
 
 // Returns what follows the phrase, if the text begins with it. A bank may wrap a line anywhere,
 // even in the middle of a word.
@@ -72,9 +72,12 @@ pub fn has_any_number(clauses: [Clause], numbers: [Int]) -> Bool {
 // as "PLS DELETE ITEM 3" does. It's then likelier to be an instruction than a new clause.
 pub fn opens_with_name(added: Clause, clauses: [Clause]) -> Bool {
   if added.number is not none { return false }
+  var count = 0, previous = 0
   for at in word_starts(added.body) {
     // The words are counted between spaces, so that "B/L" is one.
-    if added.body[..at].words().filter(word => word.bytes.any(is_word_byte)).size >= 3 { break }
+    if count == 0 or added.body.bytes[previous..at].any(byte => byte.is_space()) { count += 1 }
+    if count > 3 { break }
+    previous = at
     if read_names(added.body[at..]) is some((numbers, _)) and has_any_number(clauses, numbers) {
       return true
     }

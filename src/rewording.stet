@@ -1,7 +1,9 @@
 // Reads the /ADD/, /DELETE/ and /REPALL/ instructions in one field of an amendment.
 
 import ./clause { Clause, Source, numberings_in_force, split_clauses }
-import ./forms { Form, FormKind, Quote, check_added_wording, read_add_form, read_delete_form }
+import ./forms {
+  AmendedField, Form, FormKind, Quote, check_added_wording, read_add_form, read_delete_form,
+}
 import ./hold { Hold, quoted }
 import ./labels { Numberings, have_same_style, numberings_in_sequence, opening_numberings }
 import ./page { AmendmentNumber, Field, Line, join_lines }
@@ -53,13 +55,14 @@ pub fn Rewording.read(field: Field, amendment: AmendmentNumber, in_force: [Claus
 
   old_numberings = numberings_in_force(in_force)
   new_numberings = numberings_after(instructions, in_force, old_numberings)
+  amended = AmendedField { clauses: in_force, numberings: old_numberings }
   var steps = List<Step>()
   for instruction in instructions {
     invariant every step in steps { is_step_from(step, field.tag, amendment) }
 
     source = Source.of(amendment, field.tag, instruction.lines)
     quote = Quote { code: instruction.code.mark, wording: join_lines(instruction.lines), source }
-    form_steps = read_form(instruction.code, quote, in_force)
+    form_steps = read_form(instruction.code, quote, amended)
     if not form_steps.is_empty() {
       if replaces_all {
         fail quote.hold(:unclear, "which changes wording that /REPALL/ replaces")
@@ -110,13 +113,13 @@ pub fn Rewording.read(field: Field, amendment: AmendmentNumber, in_force: [Claus
 }
 
 // Returns the steps of an instruction that's in one of the set forms, or else none.
-fn read_form(code: Code, quote: Quote, in_force: [Clause]) -> List<Step> fails Hold {
+fn read_form(code: Code, quote: Quote, amended: AmendedField) -> List<Step> fails Hold {
   claim if succeeds {
     every step in result { is_step_from(step, quote.source.tag, quote.source.amendment) }
   }
 
-  if code is :delete { return read_delete_form(quote, in_force) }
-  if code is :add and read_add_form(quote, in_force) is some(step) { return [step] }
+  if code is :delete { return read_delete_form(quote, amended) }
+  if code is :add and read_add_form(quote, amended) is some(step) { return [step] }
   check_added_wording(quote, quote.wording)
   []
 }

@@ -347,6 +347,7 @@ test "wording for the end of a field is held back if it opens with a clause's na
     "PLS DELETE ITEM 3",
     "+ - pls, delete\nclause no. 3",
     "AMEND B/L (ITEM 2)",
+    "PLS AMEND B/L,ITEM 2",
     "ITEMS 9 AND 3 ARE CANCELLED",
     "ITEM 3 TO READ PACKING LIST",
     "IN ITEM 2 READ PREPAID",
