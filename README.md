@@ -1,6 +1,6 @@
 # Export Credit Messages
 
-A library for Go that reads a bank's letter of credit and its amendments (SWIFT MT700, 701, 707, 708, 710 and 711), and gives the terms now in force with each clause's source. It rejoins pages, separates clauses, reads their counts of originals and copies, and applies /ADD/, /DELETE/ and /REPALL/. An amendment whose removed wording isn't in exactly one place is held back whole, and so is one that leaves a gap in a clause and adds what may have been meant for it. What it can't interpret, it keeps word for word.
+A library for Go that reads a bank's letter of credit and its amendments (SWIFT MT700, 701, 707, 708, 710 and 711), and gives the terms now in force with each clause's source. It rejoins pages, separates clauses, reads their counts of originals and copies, and applies /ADD/, /DELETE/ and /REPALL/. An amendment whose removed wording isn't in exactly one place is held back whole, and so is one that leaves a gap in a clause and adds what may have been meant for it. An amendment may also name a clause by its number. What it can't interpret, it keeps word for word.
 
 It stores nothing: the office passes all of a credit's messages on each call. NOTES.md has the detailed rules and the open questions.
 
@@ -17,6 +17,9 @@ go build -o ../tmp/terms ./cmd/terms
 That prints [samples/terms.out](samples/terms.out), and exits with 3, because the second amendment is held back. The samples are made up, and no real bank's messages have been tried. Here's a part:
 
 ```text
+Amendment 1: applied
+    > removed from 46A: "5. FUMIGATION CERTIFICATE IN 1 ORIGINAL"
+…
 Amendment 2: HELD BACK, as field 46B removes "CERTIFICATE IN", which is in more than one place
 …
 45A Description of goods
@@ -24,6 +27,18 @@ Amendment 2: HELD BACK, as field 46B removes "CERTIFICATE IN", which is in more 
     > from the credit (45A, page 1)
     > amendment 1 (45B, page 1) replaced "320 BAGS" with "360 BAGS"
 ```
+
+## Naming a clause
+ITEM, CLAUSE, POINT or PARA, perhaps NO., and a number name the clause whose label has that number. There are four forms:
+
+| Form | Example | What it does |
+|-|-|-|
+| 1 | `/DELETE/ITEM 5`, `/DELETE/ITEMS 5, 2 AND 3` | Removes the clauses. A replacement may follow a single one. |
+| 2 | `/ADD/ITEM 4 TO READ: WEIGHT NOTE` | Replaces all of the clause's words. So do "SHOULD READ" and "NOW READS". |
+| 3 | `/DELETE/IN ITEM 2: FREIGHT COLLECT` | Removes wording from that clause. A replacement may follow. |
+| 4 | `/ADD/IN ITEM 2 READ PREPAID INSTEAD OF COLLECT` | Replaces wording in that clause, or anywhere in the field without "IN ITEM 2". "I/O" means "INSTEAD OF". |
+
+The amendment is held back if no clause has the number or two have, if it opens an unnumbered addition with a name in some other way, as in "/ADD/ITEM 3 IS CANCELLED", or while an earlier amendment that may have changed the field is left out. So is one that adds a clause whose number another has. Each applied amendment lists the clauses that it deleted, named or quoted.
 
 ## Call it from Go
 Import `exportcredit/credit`. From another module, point to the go/ folder with a `replace` line.
@@ -36,6 +51,11 @@ if err != nil {
 for _, amendment := range terms.Held() {
 	fmt.Println("left out:", amendment.Number, amendment.Hold.Reason)
 }
+for _, amendment := range terms.Amendments {
+	for _, clause := range amendment.Removed {
+		fmt.Println("removed from", clause.Tag, clause.Text)
+	}
+}
 for _, clause := range terms.Documents() {
 	fmt.Println(clause.Text, clause.Source) // clause.Counts is nil if it wasn't interpreted.
 }
@@ -47,6 +67,7 @@ The longest credit that SWIFT allows, with 999 mostly short amendments, takes un
 
 ## Limits
 - A replacement that looks just like a new clause is taken for one. Among "+" clauses, "/DELETE/FREIGHT COLLECT" and "/ADD/+FREIGHT PREPAID" leave a gap, and put "+FREIGHT PREPAID" at the end.
+- Only the names and forms above are read. "/ADD/ITEM (3) TO READ: …" and "/ADD/PARAGRAPH 3 IS CANCELLED" go at the end of the field. "ITEM 3 IS CANCELLED" is just wording if it's a replacement, or a later line of another clause.
 - A message with no envelope may have been cut short unseen. A replacement that has lost its /ADD/ line then applies as a deletion.
 - After "+INVOICE IN 1 ORIGINAL", the line "+ 2 COPIES THEREOF" can't be told from "+2 COPIES PERMIT". It's taken for another document, so the invoice is shown with 0 copies.
 - "15. MARCH" is a label and a word when it opens a field with no "+", since a list may begin at any number. The "15." then stays when "15. MARCH" is replaced.
@@ -57,18 +78,22 @@ The proofs begin once a message has been read into fields and lines, and end at 
 
 - **The credit.** No message is passed over, and none is about another credit. Neither a credit nor an amendment is used unless every page that its headings announce is there, and an amendment isn't if its pages have different dates. Each line below the headings goes into one clause of its field, word for word and in page order.
 - **The terms.** They're what the amendments that are reported as applied leave of the credit, taken in the order of their numbers. Every amendment that has arrived is reported, and one that's held back changes nothing. The reason that's given is only tested.
-- **When an amendment applies.** One whose pages and instructions can be read applies just when each wording that it removes is in exactly one place, is more than a label and overlaps no other, no replacement begins like the field's next clause, any additions beside a gap are plainly new clauses, and any change of amount is in the credit's currency and in range. A place has whole words, where a line break ends a word, and the same numbers as the wording. Which amendments can be read, whether a /DELETE/ is one wording or several, and whether a replacement begins like the next clause, are only tested.
+- **When an amendment applies.** One whose pages and instructions can be read applies just when each wording that it removes is in exactly one place, is more than a label and overlaps no other, no replacement begins like the field's next clause, any additions beside a gap are plainly new clauses, it keeps the rules on names and numbers below, and any change of amount is in the credit's currency and in range. A place has whole words, where a line break ends a word, and the same numbers as the wording. Which amendments can be read, whether a /DELETE/ is one wording or several, and whether a replacement begins like the next clause, are only tested.
 - **Gaps.** If an amendment takes some of a clause's words, keeps others and puts nothing in their place, it applies only if all that it adds at the end of that field is plainly a new clause. Each is labeled in the style of a clause in force, and has the next number, the number of a clause that's removed whole, or a bare "+" with no figure next.
+- **Names.** A removal that names a clause applies only if exactly one clause has that number, and takes all of that clause or wording from one place in it. If all of a field's removals name their clauses, the others are left as they were. The new wording of form 2 or 4 goes in that place, and never becomes a clause. It may begin with a label in the field's style only to restate that clause's start. No unnumbered clause that's added opens with the name of one in force. Reading the names and the forms, which includes whether a clause opens with a name, is only tested.
+- **Earlier amendments.** An amendment that names a clause doesn't apply while an earlier one hasn't arrived, has pages that can't be joined, or is held back and has that field or an unknown one. Which fields are unknown is only tested.
+- **Numbers.** A clause that an amendment adds never has the number of another that's then in its field.
 - **A reworded field.** Each clause keeps all its words and marks, in order, except that removed wording gives way to its replacement. No two words run together, and only the spaces in a clause that's cut may change. A clause goes only if it has no word left, or under /REPALL/, and additions follow word for word. A label stays for as long as its clause does, even if a removal quotes it. Reading the /ADD/, /DELETE/ and /REPALL/ instructions, and pairing a removal with its replacement, are only tested.
 - **Other fields.** They stay as they were, unless the amendment gives them anew or displaces them. Nothing displaces the expiry, the amount or a field of clauses. Which other tags displace which is only tested.
 - **The amount.** If the issued amount can be interpreted, the one that's shown is exactly that, with the increases and decreases of the applied amendments. The range that's shown has just the drawings that the tolerance in force allows. That covers reading and writing the figures, apart from the two percentages that are shown.
 - **Sources.** Each clause names its message and field. Each cut and each change of amount adds a revision, which names the amendment and has the wording before and after, and earlier revisions stay. A source has just the pages that its lines are on, but following a line's page through /ADD/, /DELETE/ or /REPALL/ is only tested.
 
 ## What's only tested
-Everything else, including reading messages and their acknowledgements, counts, dates, the JSON, the sheet, the Go package, and that order and duplicates don't matter.
+Everything else, including reading messages and their acknowledgements, counts, dates, the lists of removed clauses, the JSON, the sheet, the Go package, and that order and duplicates don't matter.
 
-- Generated credits are compared with a plain model, in tests/. They have "+" and numbered clauses, all three instructions, increases, decreases and tolerances in three currencies, and pages and amendments that are lost, repeated, sent through two banks or in conflict. The comparison covers each clause, source and revision, and the kind of each hold.
+- Generated credits are compared with a plain model, in tests/. They have "+" and numbered clauses, all three instructions, the four forms, increases, decreases and tolerances in three currencies, and pages and amendments that are lost, repeated, sent through two banks or in conflict. The comparison covers each clause, source and revision, the removed clauses, and the kind of each hold.
 - Replacements are compared with replacing the text by hand, for wording that looks like a label and wherever it's wrapped. Other tests give the instructions in any order, and look for a replacement that became a clause, or a new clause that landed inside another.
+- Deleting a clause by name is compared with quoting it, and odd wording in the other forms has to leave the other clauses alone.
 - Odd wording is followed from a message to the sheet. Damaged messages are tested not to cause a panic, and a stray line in one not to vanish.
 - Counts in many forms are wrapped before a plus, and neither half may keep any. An unknown word after the second count, as in "+ 2 COPIES THEREOF", is taken for another document.
 - An unknown word straight after a count leaves it in doubt, unless the count opens the clause. Elsewhere, doubts are found from lists of words, so wording that those don't foresee could still get a wrong count.
