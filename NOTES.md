@@ -1,7 +1,7 @@
 # Notes
 
 ## Open questions
-- **Does a held amendment with an unknown field, such as the free text of an old 79, stop later ones from naming a clause?** We say yes, in every field. The ticket's list of earlier amendments doesn't have it, but it may have changed any clause, so rule 10 does.
+- **Does a refused amendment stop later ones from naming a clause in a field that it would have changed?** We say yes, by rule 10, since it's left out. The bank may number the clauses as if it stood, so after a refused /REPALL/, "/DELETE/ITEM 2" could remove the wrong document. The cost is that every later name in that field is held back, and the command exits with 3, though a refusal is meant to need no more attention. Wording that's quoted still applies.
 
 ## Rules that must always hold
 1. An amendment applies only if each wording that it removes is in exactly one place: in the clause that it names, or else in the field.
@@ -15,6 +15,8 @@
 9. An instruction that names a clause changes only the one clause with that number, or its amendment is held back.
 10. No clause is changed by name while an earlier amendment that may have changed its field is left out.
 11. An amendment never adds a clause whose number another in that field keeps.
+12. A refused amendment changes no term, and is never shown as applied.
+13. An amendment is shown as refused just when the office says so.
 
 ## Other rules
 Messages
@@ -40,8 +42,8 @@ Clauses
 - An amount has a decimal comma and at most its currency's places, and is under 10^18 of the smallest unit. A tolerance is under 100%, with at most two places.
 
 Amendments
-- Every amendment that the office passes counts. No message says whether the exporter has accepted one (UCP 600 article 10).
-- A held or missing amendment doesn't stop later ones, unless they name a clause. Each is judged against the terms then in force, and the result names those that are held or missing.
+- Every amendment that the office passes counts, unless the office says that the exporter has refused it (UCP 600 article 10). No message says so.
+- A held, missing or refused amendment doesn't stop later ones, unless they name a clause. Each is judged against the terms then in force, and the result says of each whether it's applied, held back or refused.
 - An amendment has two versions if two copies of a page differ in more than fields 20 and 21, or if its pages give different dates in field 30. A page with no date agrees with the other pages. Copies of a page of the credit itself have to agree in every field.
 - Removed wording is looked for inside the clauses of the field that's amended, as they stood before the amendment. Case, spaces and line breaks are ignored, but a match can't begin or end inside a word or a number.
 - A line break always ends a word or a number. So "40 BAGS" can be removed where "2" ends the line before, and "WASHED" where "UN" does.
@@ -75,4 +77,11 @@ Naming a clause
 - An amendment is held back as not found if no clause has a number that it names. It's ambiguous if two have, or if a /DELETE/ names a clause in force and its very words, apart from a first "+" and form 1's full stop, are also in the field.
 - It's unclear if a form's wording is empty, or has a line with another clause's label in the field's style, which is any label in that style without the clause's own number; if form 4's new wording has that clause's label but doesn't replace its start; if form 4 has "INSTEAD OF" twice; or if form 2 appears inside any added wording. Form 2's wording is empty if it's only a label or marks.
 - It's also unclear if unnumbered wording for the end of a field, or for /REPALL/, names a clause in force, beginning within its first three words. Those are counted between spaces, so "B/L" is one, and a mark alone is none.
-- An amendment that names a clause is held back, as `earlier_left_out`, while an earlier one is held back that has that field or an unknown one, or whose pages are missing or disagree, or that hasn't arrived. The reason gives the first such amendment. This comes before "not found", since the earlier one may have added the clause.
+- An amendment that names a clause is held back, as `earlier_left_out`, while an earlier one is held back or refused that has that field or an unknown one, or whose pages are missing or disagree, or that hasn't arrived. An unknown field, such as the free text of an old 79, stops names in every field. The reason gives the first such amendment. This comes before "not found", since the earlier one may have added the clause.
+
+Refusing an amendment
+- The office gives the refused numbers on each call. Their order and any repeats don't matter.
+- A refused amendment is left out whole, and lists no removed clause. It's refused even if it would otherwise be held back, so it has no hold, the ATTENTION line doesn't count it, and it doesn't make the command exit with 3.
+- Its fields are quoted if its pages can be joined. On the sheet they follow "Amendment 1: REFUSED by the exporter".
+- No terms are given if a number is refused and no page of that amendment is among the messages. The kind is `refused_not_received`, the reason gives the lowest such number, and the command exits with 1. Every other error in the messages comes first.
+- The command takes "--refused" once, before its files, and then whole numbers between commas, in figures with no sign or space. Otherwise it prints its usage and exits with 2.
