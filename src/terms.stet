@@ -43,9 +43,12 @@ pub data CurrentClause {
   revisions: List<Revision>,
 }
 
+pub type Status = applied | held_back
+
 pub data Outcome {
   number: AmendmentNumber,
-  // This is none if the amendment was applied.
+  status: Status,
+  // This is none unless the amendment was held back.
   hold: Hold?,
   // What the amendment says, word for word. It's empty if its pages couldn't be joined.
   fields: List<Quotation> = [],
@@ -96,7 +99,8 @@ spec fn is_outcome(
     return false
   }
 
-  if outcome.hold is not none {
+  if (outcome.status is :held_back) != (outcome.hold is not none) { return false }
+  if outcome.status is :held_back {
     return not can_apply(before, earlier, outcome.number, pages) and identical(after, before)
   }
 
@@ -153,7 +157,7 @@ spec fn increase_in(field: Quotation, places: Int) -> Int {
 }
 
 spec fn net_increase(outcomes: [Outcome], places: Int) -> Int {
-  outcomes.sum(outcome => if outcome.hold is none {
+  outcomes.sum(outcome => if outcome.status is :applied {
     outcome.fields.sum(field => increase_in(field, places))
   } else {
     0
@@ -242,18 +246,19 @@ fn consider(
   number: AmendmentNumber,
   pages: [Page],
 ) -> Outcome {
-  claim if result.hold is not none { identical(credit, old credit) }
-  claim if result.hold is none { not pages.is_empty() and is_complete(pages) }
+  claim if result.status is not :applied { identical(credit, old credit) }
+  claim if result.status is :applied { not pages.is_empty() and is_complete(pages) }
   claim result.number == number and is_outcome(old credit, earlier, pages, result, credit)
   claim is_amount_moved(old credit, [result], credit)
 
   if pages.is_empty() {
-    return Outcome { number, hold: Hold { kind: :not_received, reason: "it hasn't been received" } }
+    hold = Hold { kind: :not_received, reason: "it hasn't been received" }
+    return Outcome { number, status: :held_back, hold }
   }
 
   fields = join_pages(pages) catch problem {
     kind: HoldKind = if problem is :missing(_, _) { :missing_page } else { :conflicting_pages }
-    return Outcome { number, hold: Hold { kind, reason: "{problem}" } }
+    return Outcome { number, status: :held_back, hold: Hold { kind, reason: "{problem}" } }
   }
 
   quotations = fields.map(field => Quotation { tag: field.tag, text: field.text() })
@@ -262,10 +267,17 @@ fn consider(
     check_earlier(earlier, changes)
     amend(edit credit, changes)
   } catch hold {
-    return Outcome { number, hold, fields: quotations }
+    return Outcome { number, status: :held_back, hold, fields: quotations }
   }
 
-  applied = Outcome { number, hold: none, fields: quotations, removed: quote_clauses(removed) }
+  applied = Outcome {
+    number,
+    status: :applied,
+    hold: none,
+    fields: quotations,
+    removed: quote_clauses(removed),
+  }
+
   proof amendment_moves_amount(
     old credit,
     fields,

@@ -39,6 +39,8 @@ test "an amendment that isn't whole changes nothing, and later ones still apply"
   ])
   expect terms.outcomes()
     == ["missing_page", "not_received", "conflicting_pages", "wording_not_found", "applied"]
+  expect terms.amendments.map(outcome => outcome.status)
+    == [:held_back, :held_back, :held_back, :held_back, :applied]
   expect terms.key_terms.amount?.value == "116.00"
   expect terms.amendments[3].fields[1] == Quotation { tag: "46B", text: "/DELETE/A PASSPORT" }
 }

@@ -69,7 +69,9 @@ func TestReadTerms(t *testing.T) {
 	held := terms.Held()
 	expectEqual(t, len(held), 1)
 	expectEqual(t, held[0].Number, 2)
+	expectEqual(t, held[0].Status, HeldBack)
 	expectEqual(t, held[0].Hold.Kind, WordingAmbiguous)
+	expectEqual(t, terms.Amendments[0].Status, Applied)
 	expectEqual(t, terms.Amendments[0].Removed, []Quotation{{"46A", "5. FUMIGATION CERTIFICATE IN 1 ORIGINAL"}})
 
 	var numbers []int

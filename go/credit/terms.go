@@ -111,11 +111,20 @@ type Revision struct {
 // An Amendment says what became of one amendment.
 type Amendment struct {
 	Number int         `json:"number"`
-	Hold   *Hold       `json:"hold"`   // Nil if it was applied.
+	Status Status      `json:"status"`
+	Hold   *Hold       `json:"hold"`   // Nil unless it was held back.
 	Fields []Quotation `json:"fields"` // Empty if its pages couldn't be joined.
 	// The clauses that are gone through its /DELETE/ instructions, in the credit's order.
 	Removed []Quotation `json:"removed"`
 }
+
+// A Status says whether an amendment is part of the terms. Only one that's Applied is.
+type Status string
+
+const (
+	Applied  Status = "applied"
+	HeldBack Status = "held_back"
+)
 
 // A Quotation is one field of an amendment, or one clause that it removed, word for word.
 type Quotation struct {

@@ -23,7 +23,7 @@ proof fn amendment_moves_amount(
   require are_changes_for(fields, number, changes), is_amended(before, changes, after)
   require fields.count(field => field.tag is "32B" | "33B") <= 1
   require every change in changes { can_make(before, change) }
-  require outcome.hold is none, quotes(outcome.fields, fields)
+  require outcome.status is :applied, quotes(outcome.fields, fields)
 
   claim is_amount_moved(before, [outcome], after)
 
