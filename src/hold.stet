@@ -12,7 +12,7 @@ pub type HoldKind =
   | conflicting_pages
   // A later amendment has arrived, but no page of this one.
   | not_received
-  // It names a clause, and an earlier amendment that may have changed that field is held back.
+  // It names a clause, and an earlier amendment that may have changed that field is left out.
   | earlier_left_out
 
 pub data Hold { kind: HoldKind, reason: Text }

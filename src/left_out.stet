@@ -1,5 +1,6 @@
 // Keeps a clause from being changed by name while an earlier amendment is left out. A number says
-// nothing of the wording, and the bank counts on its earlier amendments.
+// nothing of the wording, and the bank counts on its earlier amendments, perhaps even a refused
+// one.
 
 import ./amendment { Change, is_unknown_tag }
 import ./hold { Hold }
@@ -7,14 +8,14 @@ import ./joining { Narrative, credit_tag, holds_clauses }
 import ./terms { Outcome }
 
 spec fn may_have_changed(outcome: Outcome, tag: Str) -> Bool {
-  hold = outcome.hold else return false
-  hold.kind is :not_received | :missing_page | :conflicting_pages or any field in outcome.fields {
+  if outcome.status is :applied { return false }
+  not outcome.are_pages_joined or any field in outcome.fields {
     (holds_clauses(field.tag) and credit_tag(field.tag) == tag) or is_unknown_tag(field.tag)
   }
 }
 
 // Whether a change names a clause in a field that one of the earlier amendments may have changed,
-// had it not been held back.
+// had it not been held back or refused.
 pub spec fn counts_on_left_out(earlier: [Outcome], changes: [Change]) -> Bool {
   opaque
 
@@ -45,12 +46,12 @@ pub fn check_earlier(earlier: [Outcome], changes: [Change]) fails Hold {
   }
 }
 
-// Whether the amendment is held back, and may have changed this field of the credit.
+// Whether the amendment is held back or refused, and may have changed this field of the credit.
 fn is_left_out_of(outcome: Outcome, tag: Str) -> Bool {
   claim result == may_have_changed(outcome, tag)
 
-  hold = outcome.hold else return false
-  hold.kind is :not_received | :missing_page | :conflicting_pages or outcome.fields.any(field => {
+  if outcome.status is :applied { return false }
+  not outcome.are_pages_joined or outcome.fields.any(field => {
     Narrative.of_tag(field.tag)?.credit_tag == tag or is_unknown_tag(field.tag)
   })
 }

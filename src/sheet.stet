@@ -50,9 +50,11 @@ fn key_terms_text(terms: KeyTerms) -> Text {
   text
 }
 
-// A held amendment is quoted in full, since someone has to take it up with the bank.
+// A held amendment is quoted in full, since someone has to take it up with the bank. So is a
+// refused one, for the record.
 fn outcome_text(outcome: Outcome) -> Text {
   var text = match outcome.hold {
+    none if outcome.status is :refused => "Amendment {outcome.number}: REFUSED by the exporter\n"
     none => "Amendment {outcome.number}: applied\n"
     some(hold) => "Amendment {outcome.number}: HELD BACK, as {hold.reason}\n"
   }
@@ -64,7 +66,7 @@ fn outcome_text(outcome: Outcome) -> Text {
   for field in outcome.fields {
     // A reference's later lines may be a change whose tag was mistyped.
     is_long_reference = is_reference_tag(field.tag) and field.text.contains("\n")
-    if outcome.hold is not none or is_remark_tag(field.tag) or is_long_reference {
+    if outcome.status is not :applied or is_remark_tag(field.tag) or is_long_reference {
       text += indented(":{field.tag}:{field.text}")
     }
   }

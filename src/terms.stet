@@ -43,18 +43,22 @@ pub data CurrentClause {
   revisions: List<Revision>,
 }
 
-pub type Status = applied | held_back
+pub type Status = applied | held_back | refused
 
 pub data Outcome {
   number: AmendmentNumber,
   status: Status,
   // This is none unless the amendment was held back.
   hold: Hold?,
+  // If they aren't, there's no telling which fields it has.
+  are_pages_joined: Bool = false,
   // What the amendment says, word for word. It's empty if its pages couldn't be joined.
   fields: List<Quotation> = [],
   // The clauses that are gone through its removals, as they stood before it.
   removed: List<Quotation> = [],
 }
+
+pub Outcome is Json { skip are_pages_joined }
 
 pub data Quotation { tag: Text, text: Text }
 
@@ -79,7 +83,16 @@ spec fn quotes(quotations: [Quotation], fields: [Field]) -> Bool {
   }
 }
 
-// Whether the amendment is quoted, and applied just if it can be, and the outcome says which.
+spec fn is_on_record(pages: [Page], outcome: Outcome) -> Bool {
+  if not pages.is_empty() and join_pages(pages) returns fields {
+    outcome.are_pages_joined and quotes(outcome.fields, fields)
+  } else {
+    not outcome.are_pages_joined and outcome.fields.is_empty()
+  }
+}
+
+// Whether the amendment is quoted, and applied just if it can be and isn't refused, and the outcome
+// says which.
 spec fn is_outcome(
   before: InForce,
   earlier: [Outcome],
@@ -87,19 +100,17 @@ spec fn is_outcome(
   outcome: Outcome,
   after: InForce,
 ) -> Bool {
-  if not pages.is_empty()
-      and join_pages(pages) returns fields
-      and not quotes(outcome.fields, fields) {
-    return false
+  if not is_on_record(pages, outcome) { return false }
+  if (outcome.status is :held_back) != (outcome.hold is not none) { return false }
+  if outcome.status is :refused {
+    return outcome.removed.is_empty() and identical(after, before)
   }
 
-  // Later amendments go by this kind, to know that there's no telling which fields it has.
-  if (pages.is_empty() or join_pages(pages) fails _)
+  if not outcome.are_pages_joined
       and outcome.hold?.kind is not some(:not_received | :missing_page | :conflicting_pages) {
     return false
   }
 
-  if (outcome.status is :held_back) != (outcome.hold is not none) { return false }
   if outcome.status is :held_back {
     return not can_apply(before, earlier, outcome.number, pages) and identical(after, before)
   }
@@ -164,7 +175,8 @@ spec fn net_increase(outcomes: [Outcome], places: Int) -> Int {
   })
 }
 
-pub fn Terms.read(messages: [Text]) -> Terms fails Refusal {
+// `refused` has the numbers of the amendments that the exporter has refused, in any order.
+pub fn Terms.read(messages: [Text], refused: [Int] = []) -> Terms fails Refusal {
   // No amendment that can be read stops the terms from being given.
   claim succeeds == (Correspondence.read(messages) returns sorted and sorted.issued() returns _)
 
@@ -193,7 +205,7 @@ pub fn Terms.read(messages: [Text]) -> Terms fails Refusal {
 
   correspondence = Correspondence.read(messages)
   var credit = correspondence.issued()
-  amendments = consider_all(edit credit, correspondence.pages)
+  amendments = consider_all(edit credit, correspondence.pages, refused)
 
   in_order = credit.terms.sorted_by(position_in_credit)
   Terms {
@@ -219,7 +231,7 @@ spec fn is_amount_moved(before: InForce, outcomes: [Outcome], after: InForce) ->
   }
 }
 
-fn consider_all(edit credit: InForce, pages: [Page]) -> List<Outcome> {
+fn consider_all(edit credit: InForce, pages: [Page], refused: [Int]) -> List<Outcome> {
   claim leads_to(old credit, pages, result, credit) and reports_each_amendment(result, pages)
   claim is_amount_moved(old credit, result, credit)
 
@@ -231,12 +243,25 @@ fn consider_all(edit credit: InForce, pages: [Page]) -> List<Outcome> {
     number = earlier + 1
     own = pages.filter(page => page.heading.amendment == number)
     spec before = credit
-    outcome = consider(edit credit, outcomes, number, own)
+    outcome = if refused.has(number) {
+      record_refused(number, own)
+    } else {
+      consider(edit credit, outcomes, number, own)
+    }
+
     proof moves_add_up(old credit, outcomes, before, outcome, credit)
     outcomes.push(outcome)
   }
 
   outcomes
+}
+
+// A refused amendment is only quoted, so nothing in it can hold it back.
+fn record_refused(number: AmendmentNumber, pages: [Page]) -> Outcome {
+  unquoted = Outcome { number, status: :refused, hold: none }
+  if pages.is_empty() { return unquoted }
+  fields = join_pages(pages) catch _ { return unquoted }
+  Outcome { ..unquoted, are_pages_joined: true, fields: quote_fields(fields) }
 }
 
 // Applies one amendment's pages, or holds them back.
@@ -261,19 +286,20 @@ fn consider(
     return Outcome { number, status: :held_back, hold: Hold { kind, reason: "{problem}" } }
   }
 
-  quotations = fields.map(field => Quotation { tag: field.tag, text: field.text() })
+  quotations = quote_fields(fields)
   removed = {
     changes = read_changes(fields, number, credit)
     check_earlier(earlier, changes)
     amend(edit credit, changes)
   } catch hold {
-    return Outcome { number, status: :held_back, hold, fields: quotations }
+    return Outcome { number, status: :held_back, hold, are_pages_joined: true, fields: quotations }
   }
 
   applied = Outcome {
     number,
     status: :applied,
     hold: none,
+    are_pages_joined: true,
     fields: quotations,
     removed: quote_clauses(removed),
   }
@@ -287,6 +313,10 @@ fn consider(
     credit,
   )
   applied
+}
+
+fn quote_fields(fields: [Field]) -> List<Quotation> {
+  fields.map(field => Quotation { tag: field.tag, text: field.text() })
 }
 
 fn quote_clauses(terms: [Term]) -> List<Quotation> {
