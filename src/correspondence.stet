@@ -63,3 +63,11 @@ pub fn Correspondence.issued(self) -> InForce fails Refusal {
 
   InForce.issued(fields)
 }
+
+// A refused number with no page may be a slip for another, which would then apply.
+pub fn Correspondence.check_refused(self, refused: [Int]) fails Refusal {
+  arrived = Set.of(@pages.filter_map(page => page.heading.amendment.map(number => Int(number))))
+  lowest = refused.filter(number => not arrived.has(number)).min() else return
+  reason = "amendment {lowest} is given as refused, but no page of it is among the messages"
+  fail Refusal { kind: :refused_not_received, reason }
+}

@@ -205,6 +205,7 @@ pub fn Terms.read(messages: [Text], refused: [Int] = []) -> Terms fails Refusal 
 
   correspondence = Correspondence.read(messages)
   var credit = correspondence.issued()
+  correspondence.check_refused(refused)
   amendments = consider_all(edit credit, correspondence.pages, refused)
 
   in_order = credit.terms.sorted_by(position_in_credit)

@@ -1,6 +1,7 @@
 // Follows amendments that the exporter has refused, from their messages to the terms and the sheet.
 
 import time { Date }
+import ../src/refusal { Refusal }
 import ../src/sheet { write_sheet }
 import ../src/terms { CurrentClause, Quotation, Terms }
 
@@ -117,4 +118,26 @@ test "a refused amendment of other fields, or of none, doesn't stop a name" {
   first = amendment(1, each(":45B:/REPALL/ROBUSTA", ":33B:USD1,\n:72Z:THANKS", ":23S:CANCEL", ""))
   terms = read([first, amendment(2, ":46B:/DELETE/ITEM 2")], [1])
   expect terms.outcomes() == ["refused", "applied"] and terms.texts() == [invoice, weight]
+}
+
+test "no terms are given if a refused amendment has no page, and the reason gives the lowest" {
+  (refused, lowest): (List<Int>, Int) =
+    each(([1], 1), ([3, 1], 1), ([0], 0), ([2, 1000, 3], 3), ([0, -1], -1))
+  reason = "amendment {lowest} is given as refused, but no page of it is among the messages"
+  _ = read([amendment(2, ":44C:270409")], refused) catch refusal {
+    expect refusal == Refusal { kind: :refused_not_received, reason }
+    return
+  }
+
+  panic("terms were given")
+}
+
+test "an error in the messages comes before a refused amendment with no page" {
+  second = amendment(2, ":44C:270409")
+  expect Terms.read([second], [1]) fails Refusal { kind: :no_credit, .. }
+  expect Terms.read([":20:LC1\n:32B:USD1,"], [1]) fails Refusal { kind: :no_credit, .. }
+  expect Terms.read([":27:1/2\n{credit}"], [1]) fails Refusal { kind: :missing_page, .. }
+  expect read(["{credit} MORE"], [1]) fails Refusal { kind: :conflicting_pages, .. }
+  expect read(["HELLO"], [1]) fails Refusal { kind: :unreadable, .. }
+  expect read([":20:LC2\n:26E:2"], [1]) fails Refusal { kind: :other_credit, .. }
 }
