@@ -10,11 +10,16 @@ import ./src/sheet { write_sheet }
 import ./src/terms { Terms }
 
 // Returns the terms now in force. Each message is one page of the credit or of an amendment, and
-// they may be in any order.
-export fn terms_json(messages: [Text]) -> Text fails Refusal { json.encode(Terms.read(messages)) }
+// they may be in any order. `refused` has the numbers of the amendments that the exporter has
+// refused.
+export fn terms_json(messages: [Text], refused: [Int] = []) -> Text fails Refusal {
+  json.encode(Terms.read(messages, refused))
+}
 
 // Returns the same terms as text for a person to read.
-export fn terms_sheet(messages: [Text]) -> Text fails Refusal { write_sheet(Terms.read(messages)) }
+export fn terms_sheet(messages: [Text], refused: [Int] = []) -> Text fails Refusal {
+  write_sheet(Terms.read(messages, refused))
+}
 
 // Says which credit, amendment and page a message is, so that the office can file it.
 export fn heading_json(message: Str) -> Text fails Refusal {

@@ -11,3 +11,11 @@ test "terms are written as JSON" {
       + `"expiry":{"date":"2027-04-30","place":"ADDIS"},"uninterpreted":[]},"fields":[`
   )
 }
+
+test "a refused amendment is written as JSON, with no hold" {
+  messages: List<Text> = [":20:LC1\n:31D:270430\n:32B:USD1,", ":20:LC1\n:26E:1\n:32B:USD2,"]
+  expect terms_json(messages, [1]).ends_with(
+    `"amendments":[{"number":1,"status":"refused",`
+      + `"fields":[{"tag":"32B","text":"USD2,"}],"removed":[]}]}`
+  )
+}

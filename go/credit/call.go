@@ -19,26 +19,34 @@ import (
 var _ string
 
 // An export is a library function that turns messages into text, or refuses them.
-type export func(*C.credit_Heap, []C.credit_Text, *C.credit_TextOrRefusal) C.credit_TryStatus
+type export func(*C.credit_Heap, []C.credit_Text, C.credit_IntSlice, *C.credit_TextOrRefusal) C.credit_TryStatus
 
-func headingJSON(heap *C.credit_Heap, messages []C.credit_Text, result *C.credit_TextOrRefusal) C.credit_TryStatus {
+func headingJSON(heap *C.credit_Heap, messages []C.credit_Text, _ C.credit_IntSlice, result *C.credit_TextOrRefusal) C.credit_TryStatus {
 	return C.credit_try_heading_json(heap, C.credit_Str{data: messages[0].data, size: messages[0].size}, result)
 }
 
-func termsJSON(heap *C.credit_Heap, messages []C.credit_Text, result *C.credit_TextOrRefusal) C.credit_TryStatus {
-	return C.credit_try_terms_json(heap, textSlice(messages), result)
+func termsJSON(heap *C.credit_Heap, messages []C.credit_Text, refused C.credit_IntSlice, result *C.credit_TextOrRefusal) C.credit_TryStatus {
+	return C.credit_try_terms_json(heap, textSlice(messages), refused, result)
 }
 
-func termsSheet(heap *C.credit_Heap, messages []C.credit_Text, result *C.credit_TextOrRefusal) C.credit_TryStatus {
-	return C.credit_try_terms_sheet(heap, textSlice(messages), result)
+func termsSheet(heap *C.credit_Heap, messages []C.credit_Text, refused C.credit_IntSlice, result *C.credit_TextOrRefusal) C.credit_TryStatus {
+	return C.credit_try_terms_sheet(heap, textSlice(messages), refused, result)
 }
 
 func textSlice(texts []C.credit_Text) C.credit_TextSlice {
 	return C.credit_TextSlice{data: unsafe.SliceData(texts), size: C.size_t(len(texts))}
 }
 
+func intSlice(numbers []int) C.credit_IntSlice {
+	wide := make([]C.int64_t, len(numbers))
+	for i, number := range numbers {
+		wide[i] = C.int64_t(number)
+	}
+	return C.credit_IntSlice{data: unsafe.SliceData(wide), size: C.size_t(len(wide))}
+}
+
 // call runs an export on a heap of its own, and copies the answer out before the heap is freed.
-func call(run export, messages []string) (string, error) {
+func call(run export, messages []string, refused []int) (string, error) {
 	var pinner runtime.Pinner
 	defer pinner.Unpin()
 	borrowed := make([]C.credit_Text, len(messages))
@@ -65,7 +73,7 @@ func call(run export, messages []string) (string, error) {
 	defer C.credit_free_heap(heap)
 
 	var result C.credit_TextOrRefusal
-	if run(heap, borrowed, &result) != C.credit_RETURNED {
+	if run(heap, borrowed, intSlice(refused), &result) != C.credit_RETURNED {
 		return "", fmt.Errorf("credit: the library stopped: %s", C.GoString(C.credit_stopped()))
 	}
 	if result.kind != C.credit_TextOrRefusal_ok {

@@ -13,6 +13,9 @@ const (
 	OtherCredit      RefusalKind = "other_credit"      // The messages are about more than one credit.
 	MissingPage      RefusalKind = "missing_page"      // A page of the credit hasn't arrived.
 	ConflictingPages RefusalKind = "conflicting_pages" // The credit's pages disagree.
+
+	// An amendment is given as refused, but no page of it is among the messages.
+	RefusedNotReceived RefusalKind = "refused_not_received"
 )
 
 // A Refusal is the error for messages from which no terms can be given.
@@ -34,19 +37,22 @@ type Heading struct {
 
 // ReadHeading says which credit, amendment and page a message is, so that it can be filed.
 func ReadHeading(message string) (*Heading, error) {
-	return decode[Heading](call(headingJSON, []string{message}))
+	return decode[Heading](call(headingJSON, []string{message}, nil))
 }
 
 // ReadTerms gives the terms now in force. Each message is one page of the credit or of an
 // amendment, and they may be in any order. An amendment that's held back isn't an error, so check
 // [Terms.Held].
-func ReadTerms(messages []string) (*Terms, error) {
-	return decode[Terms](call(termsJSON, messages))
+//
+// Any numbers after the messages are those of the amendments that the exporter has refused, which
+// are left out. Their order and any repeats don't matter.
+func ReadTerms(messages []string, refused ...int) (*Terms, error) {
+	return decode[Terms](call(termsJSON, messages, refused))
 }
 
 // WriteSheet gives the same terms as text for a person to read.
-func WriteSheet(messages []string) (string, error) {
-	return call(termsSheet, messages)
+func WriteSheet(messages []string, refused ...int) (string, error) {
+	return call(termsSheet, messages, refused)
 }
 
 func decode[T any](text string, err error) (*T, error) {

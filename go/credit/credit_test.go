@@ -4,6 +4,7 @@ import (
 	"errors"
 	"os"
 	"reflect"
+	"strings"
 	"sync"
 	"testing"
 )
@@ -141,17 +142,50 @@ func TestNameAfterMissingAmendment(t *testing.T) {
 	})
 }
 
+func TestRefusedAmendments(t *testing.T) {
+	messages := samples(t, "credit-1", "credit-2", "amendment-1", "amendment-2")
+	terms, err := ReadTerms(messages, 2, 1, 2)
+	if err != nil {
+		t.Fatal(err)
+	}
+	expectEqual(t, terms.Key.Amount.Value, "148147.20")
+	expectEqual(t, len(terms.Held()), 0)
+	expectEqual(t, terms.Amendments[0].Status, Refused)
+	expectEqual(t, terms.Amendments[1], Amendment{
+		Number: 2,
+		Status: Refused,
+		Fields: []Quotation{
+			{"31C", "270104"},
+			{"22A", "ISSU"},
+			{"44C", "270409"},
+			{"46B", "/DELETE/CERTIFICATE IN\n/ADD/CERTIFICATE, LEGALIZED, IN"},
+		},
+		Removed: []Quotation{},
+	})
+
+	sheet, err := WriteSheet(messages, 1)
+	if err != nil || !strings.Contains(sheet, "\nAmendment 1: REFUSED by the exporter\n") {
+		t.Errorf("got %v, and the sheet:\n%s", err, sheet)
+	}
+
+	_, err = ReadTerms(messages, 4, 1, 3)
+	expectEqual(t, refusalOf(t, err), Refusal{
+		RefusedNotReceived, "amendment 3 is given as refused, but no page of it is among the messages", -1,
+	})
+}
+
 func TestCallsAtTheSameTime(t *testing.T) {
 	all := samples(t, "credit-1", "credit-2", "amendment-1", "amendment-2")
 	var group sync.WaitGroup
 	for caller := 0; caller < 16; caller++ {
 		messages := all[:1+caller%len(all)]
-		want, wantErr := WriteSheet(messages)
+		refused := []int{2, 1}[:caller%3]
+		want, wantErr := WriteSheet(messages, refused...)
 		group.Add(1)
 		go func() {
 			defer group.Done()
 			for round := 0; round < 100; round++ {
-				got, err := WriteSheet(messages)
+				got, err := WriteSheet(messages, refused...)
 				expectEqual(t, got, want)
 				expectEqual(t, err, wantErr)
 			}

@@ -53,6 +53,22 @@ func TestLargestCredit(t *testing.T) {
 	expectEqual(t, len(terms.Documents()), 800)
 	expectEqual(t, terms.Documents()[799].Source, Source{951, "46B", []int{8}})
 	expectEqual(t, len(terms.Documents()[799].Revisions), 48)
+
+	// With every amendment refused, many times over, the credit stands as it was issued.
+	var refused []int
+	for count := 0; count < 100*999; count++ {
+		refused = append(refused, 999-count%999)
+	}
+	terms, err = ReadTerms(messages, refused...)
+	if err != nil {
+		t.Fatal(err)
+	}
+	issued, err := ReadTerms(messages[:8])
+	if err != nil {
+		t.Fatal(err)
+	}
+	expectEqual(t, len(terms.Held()), 0)
+	expectEqual(t, terms.Fields, issued.Fields)
 }
 
 // The longest credit again, with numbered clauses, and the most amendments that name them. The last

@@ -8,7 +8,7 @@ type Terms struct {
 	Amendments   []Amendment `json:"amendments"` // From 1 to the highest number that has arrived.
 }
 
-// Held gives the amendments that these terms leave out.
+// Held gives the amendments that are held back, and so need attention. A refused one isn't.
 func (t *Terms) Held() []Amendment {
 	var held []Amendment
 	for _, amendment := range t.Amendments {
@@ -124,6 +124,7 @@ type Status string
 const (
 	Applied  Status = "applied"
 	HeldBack Status = "held_back"
+	Refused  Status = "refused" // By the exporter, as the caller said.
 )
 
 // A Quotation is one field of an amendment, or one clause that it removed, word for word.
