@@ -255,7 +255,13 @@ fn expect_terms(terms: Terms, credit: Credit) {
     })
 }
 
-fn expect_agreement(style: Style, issued: Issued, amendments: [Amendment], seed: Int) -> Terms {
+fn expect_agreement(
+  style: Style,
+  issued: Issued,
+  amendments: [Amendment],
+  seed: Int,
+  refused: [Int] = [],
+) -> Terms {
   var original = Draft { number: none, style, layout: issued.layout }
   var credit = original.write_credit(issued), reasons = List<List<HoldKind>>()
   var messages: List<Text> = [original.page(1), original.page(2)]
@@ -265,26 +271,33 @@ fn expect_agreement(style: Style, issued: Issued, amendments: [Amendment], seed:
     (pages, hold) = deliver(draft, amendment.delivery)
     messages.append(pages)
     if hold is not none { credit.behind = Set.of(["45A", "46A"]) }
-    reasons.push(if hold is some(kind) { [kind] } else { credit.amend(changes) })
+    if refused.has(at + 1) {
+      credit.leave_out(changes)
+      reasons.push([])
+    } else {
+      reasons.push(if hold is some(kind) { [kind] } else { credit.amend(changes) })
+    }
   }
 
   // Only a later amendment shows that one was lost.
   while reasons.last()?.first() == HoldKind.not_received { _ = reasons.pop() }
 
-  terms = Terms.read(messages)
+  terms = Terms.read(messages, refused)
   expect terms.amendments.size == reasons.size
   for at, outcome in terms.amendments {
     expect outcome.number == at + 1
     expect if outcome.hold is some(hold) { reasons[at].has(hold.kind) } else { reasons[at] == [] }
+    expect (outcome.status is :refused) == refused.has(at + 1)
+    expect (outcome.status is :held_back) == (reasons[at] != [])
   }
 
   expect_terms(terms, credit)
-  expect Terms.read(messages[1..]) fails Refusal { kind: :missing_page, .. }
+  expect Terms.read(messages[1..], refused) fails Refusal { kind: :missing_page, .. }
 
   var rng = random.new(u64.wrap(seed))
   messages.push(original.page(1 + rng.below(2)))
   rng.shuffle(edit messages)
-  expect Terms.read(messages) == terms
+  expect Terms.read(messages, refused.reversed() + refused) == terms
   terms
 }
 
@@ -295,6 +308,21 @@ test "the terms agree with the model, in any order of messages" (
   seed: Int,
 ) {
   _ = expect_agreement(style, issued, amendments, seed)
+}
+
+test "the terms agree with the model, whichever amendments are refused" (
+  style: Style,
+  issued: Issued,
+  amendments: Amendments,
+  is_refused: [Bool; 6],
+  seed: Int,
+) {
+  var refused = List<Int>()
+  for at, amendment in amendments {
+    if is_refused[at] and amendment.delivery is not :lost { refused.push(at + 1) }
+  }
+
+  _ = expect_agreement(style, issued, amendments, seed, refused)
 }
 
 fn some_words(edit rng: random.Rng) -> Words {
@@ -372,6 +400,16 @@ fn some_form(edit rng: random.Rng) -> Form? {
   }
 }
 
+fn some_naming_amendment(edit rng: random.Rng) -> Amendment {
+  amendment = some_amendment(edit rng)
+  var steps = List<Step>()
+  for step in amendment.documents {
+    steps.push(Step { ..step, words: [step.words[0]], form: some_form(edit rng) })
+  }
+
+  Amendment { ..amendment, documents: steps }
+}
+
 // One hold stops every later name in its field, so these credits have few amendments.
 test "the terms agree with the model over many credits whose clauses are named" {
   var rng = random.new(2), holds = Set<HoldKind>(), applied = List<Form>()
@@ -381,13 +419,7 @@ test "the terms agree with the model over many credits whose clauses are named" 
     issued = Issued { goods: [some_words(edit rng)], documents, layout: some_layout(edit rng) }
     var amendments = List<Amendment>()
     for _ in 0..3 {
-      amendment = some_amendment(edit rng)
-      var steps = List<Step>()
-      for step in amendment.documents {
-        steps.push(Step { ..step, words: [step.words[0]], form: some_form(edit rng) })
-      }
-
-      amendments.push(Amendment { ..amendment, documents: steps, adjustment: none })
+      amendments.push(Amendment { ..some_naming_amendment(edit rng), adjustment: none })
     }
 
     for at, outcome in expect_agreement(style, issued, amendments, seed).amendments {
@@ -403,4 +435,26 @@ test "the terms agree with the model over many credits whose clauses are named" 
   expect applied.count(form => form is :to_read(_)) > 50
   expect applied.count(form => form is :delete_in(_)) > 30
   expect applied.count(form => form is :instead_of(_, _)) > 30
+}
+
+// This checks that it reaches what may follow a refused amendment.
+test "the terms agree with the model over many credits with a refused amendment" {
+  var rng = random.new(3), next_outcomes = Map<Text, Int>()
+  for seed in 0..2000 {
+    style = Style { currency: :dollar, is_numbered: seed % 8 > 0, has_figures: seed % 5 < 2 }
+    documents = [some_words(edit rng), some_words(edit rng), some_words(edit rng)]
+    issued = Issued { goods: [some_words(edit rng)], documents, layout: some_layout(edit rng) }
+    var amendments = List<Amendment>()
+    for _ in 0..3 { amendments.push(some_naming_amendment(edit rng)) }
+
+    at = rng.below(2)
+    if amendments[at].delivery is :lost { continue }
+    terms = expect_agreement(style, issued, amendments, seed, [at + 1])
+    next = terms.amendments.get(at + 1) else continue
+    next_outcomes.increment(next.hold?.kind.name else next.status.name)
+  }
+
+  for outcome in ["applied", "earlier_left_out", "wording_not_found"] {
+    expect (next_outcomes.get(outcome) else 0) > 50
+  }
 }

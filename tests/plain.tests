@@ -292,13 +292,14 @@ pub fn Credit.amend(edit self, changes: [Change]) -> List<HoldKind> {
     amended.apply(change) catch reason { reasons.push(reason) }
   }
 
-  if reasons.is_empty() {
-    self = amended
-  } else {
-    for change in changes {
-      if change is :reword(tag, _) { @behind.add(tag) }
-    }
-  }
+  if reasons.is_empty() { self = amended } else { @leave_out(changes) }
 
   reasons
+}
+
+// Makes none of the changes, because they're held back or refused.
+pub fn Credit.leave_out(edit self, changes: [Change]) {
+  for change in changes {
+    if change is :reword(tag, _) { @behind.add(tag) }
+  }
 }
