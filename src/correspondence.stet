@@ -64,8 +64,14 @@ pub fn Correspondence.issued(self) -> InForce fails Refusal {
   InForce.issued(fields)
 }
 
+pub spec fn Correspondence.has_amendment(self, number: Int) -> Bool {
+  any page in @pages { page.heading.amendment is some(own) and own == number }
+}
+
 // A refused number with no page may be a slip for another, which would then apply.
 pub fn Correspondence.check_refused(self, refused: [Int]) fails Refusal {
+  claim succeeds == every number in refused { @has_amendment(number) }
+
   arrived = Set.of(@pages.filter_map(page => page.heading.amendment.map(number => Int(number))))
   lowest = refused.filter(number => not arrived.has(number)).min() else return
   reason = "amendment {lowest} is given as refused, but no page of it is among the messages"

@@ -140,6 +140,12 @@ spec fn reports_each_amendment(outcomes: [Outcome], pages: [Page]) -> Bool {
     and (outcomes.is_empty() or any page in pages { page.heading.amendment == outcomes.size })
 }
 
+spec fn shows_refusals(outcomes: [Outcome], refused: [Int]) -> Bool {
+  every at, outcome in outcomes {
+    outcome.number == at + 1 and (outcome.status is :refused) == refused.has(at + 1)
+  }
+}
+
 spec fn shows_clause(shown: CurrentClause, clause: Clause) -> Bool {
   shown.text.bytes == clause.label.bytes + clause.body.bytes
     and (shown.number, shown.source) == (clause.number, clause.source)
@@ -177,8 +183,28 @@ spec fn net_increase(outcomes: [Outcome], places: Int) -> Int {
 
 // `refused` has the numbers of the amendments that the exporter has refused, in any order.
 pub fn Terms.read(messages: [Text], refused: [Int] = []) -> Terms fails Refusal {
-  // No amendment that can be read stops the terms from being given.
-  claim succeeds == (Correspondence.read(messages) returns sorted and sorted.issued() returns _)
+  // No amendment that can be read stops the terms from being given. A refused one has to be there.
+  claim succeeds
+    == (Correspondence.read(messages) returns sorted
+      and sorted.issued() returns _
+      and every number in refused { sorted.has_amendment(number) })
+
+  // An amendment is shown as refused just when the office says so, and no refusal is passed over.
+  claim if succeeds {
+    shows_refusals(result.amendments, refused) and every number in refused {
+      1 <= number <= result.amendments.size and result.amendments[number - 1].status is :refused
+    }
+  }
+
+  // An exporter who refuses every amendment keeps the credit as it was issued.
+  claim if succeeds
+      and Correspondence.read(messages) returns sorted
+      and sorted.issued() returns issued
+      and (every page in sorted.pages {
+        if page.heading.amendment is some(number) { refused.has(number) }
+      }) {
+    shows(result, issued)
+  }
 
   // The terms are what the applied amendments leave of the credit.
   claim if succeeds
@@ -233,13 +259,20 @@ spec fn is_amount_moved(before: InForce, outcomes: [Outcome], after: InForce) ->
 }
 
 fn consider_all(edit credit: InForce, pages: [Page], refused: [Int]) -> List<Outcome> {
+  spec are_all_refused = every page in pages {
+    if page.heading.amendment is some(number) { refused.has(number) }
+  }
+
   claim leads_to(old credit, pages, result, credit) and reports_each_amendment(result, pages)
-  claim is_amount_moved(old credit, result, credit)
+  claim is_amount_moved(old credit, result, credit) and shows_refusals(result, refused)
+  claim if are_all_refused { identical(credit, old credit) }
 
   var outcomes = List<Outcome>()
   last = pages.filter_map(page => page.heading.amendment).max() else 0
   for earlier in 0..last {
     invariant outcomes.size == earlier and leads_to(old credit, pages, outcomes, credit)
+    invariant shows_refusals(outcomes, refused)
+    invariant if are_all_refused { identical(credit, old credit) }
 
     number = earlier + 1
     own = pages.filter(page => page.heading.amendment == number)
@@ -259,6 +292,9 @@ fn consider_all(edit credit: InForce, pages: [Page], refused: [Int]) -> List<Out
 
 // A refused amendment is only quoted, so nothing in it can hold it back.
 fn record_refused(number: AmendmentNumber, pages: [Page]) -> Outcome {
+  claim result.number == number and result.status is :refused and is_on_record(pages, result)
+  claim result.hold is none and result.removed.is_empty()
+
   unquoted = Outcome { number, status: :refused, hold: none }
   if pages.is_empty() { return unquoted }
   fields = join_pages(pages) catch _ { return unquoted }
@@ -274,6 +310,7 @@ fn consider(
 ) -> Outcome {
   claim if result.status is not :applied { identical(credit, old credit) }
   claim if result.status is :applied { not pages.is_empty() and is_complete(pages) }
+  claim result.status is not :refused
   claim result.number == number and is_outcome(old credit, earlier, pages, result, credit)
   claim is_amount_moved(old credit, [result], credit)
 
