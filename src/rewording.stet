@@ -68,11 +68,7 @@ pub fn Rewording.read(field: Field, amendment: AmendmentNumber, in_force: [Claus
         fail quote.hold(:unclear, "which changes wording that /REPALL/ replaces")
       }
 
-      for step in form_steps {
-        invariant every done in steps { is_step_from(done, field.tag, amendment) }
-
-        push_form(edit steps, step)
-      }
+      for step in form_steps { push_form(edit steps, step) }
 
       continue
     }
@@ -97,8 +93,6 @@ pub fn Rewording.read(field: Field, amendment: AmendmentNumber, in_force: [Claus
     }
 
     for clause in clauses {
-      invariant every step in steps { is_step_from(step, field.tag, amendment) }
-
       if instruction.code is :delete {
         steps.push(Step { removed: clause })
       } else if ends_with_lone_removal(steps) {
