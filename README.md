@@ -1,8 +1,8 @@
 # Export Credit Messages
 
-A library for Go that reads a bank's letter of credit and its amendments (SWIFT MT700, 701, 707, 708, 710 and 711), and gives the terms now in force with each clause's source. It rejoins pages, separates clauses, reads their counts of originals and copies, and applies /ADD/, /DELETE/ and /REPALL/. An amendment whose removed wording isn't in exactly one place is held back whole, and so is one that leaves a gap in a clause and adds what may have been meant for it. An amendment may also name a clause by its number. What it can't interpret, it keeps word for word.
+A library for Go that reads a bank's letter of credit and its amendments (SWIFT MT700, 701, 707, 708, 710 and 711), and gives the terms now in force with each clause's source. It rejoins pages, separates clauses, reads their counts of originals and copies, and applies /ADD/, /DELETE/ and /REPALL/. An amendment whose removed wording isn't in exactly one place is held back whole, and so is one that leaves a gap in a clause and adds what may have been meant for it. An amendment may also name a clause by its number. One that the exporter has refused is left out. What it can't interpret, it keeps word for word.
 
-It stores nothing: the office passes all of a credit's messages on each call. NOTES.md has the detailed rules and the open questions.
+It stores nothing: the office passes all of a credit's messages, and any refusals, on each call. NOTES.md has the detailed rules and the open questions.
 
 ## Try it
 You need Go 1.22 or later, with cgo.
@@ -28,6 +28,30 @@ Amendment 2: HELD BACK, as field 46B removes "CERTIFICATE IN", which is in more 
     > amendment 1 (45B, page 1) replaced "320 BAGS" with "360 BAGS"
 ```
 
+## Refusing an amendment
+An amendment doesn't bind the exporter who refuses it (UCP 600 article 10). Pass its messages as usual, and give its number before the files. Several numbers go between commas, as in `--refused 1,3`.
+
+```sh
+../tmp/terms --refused 2 ../samples/*.txt
+```
+
+That exits with 0, since a refused amendment needs no more attention. It changes no term, and stays on record:
+
+```text
+Amendment 2: REFUSED by the exporter
+  :31C:270104
+  :22A:ISSU
+  :44C:270409
+  :46B:/DELETE/CERTIFICATE IN
+  /ADD/CERTIFICATE, LEGALIZED, IN
+```
+
+In Go, the numbers follow the messages, as in `credit.ReadTerms(messages, 1, 3)` and `credit.WriteSheet(messages, refused...)`. Each amendment's `Status` is `Applied`, `HeldBack` or `Refused`. A refused one has no `Hold` and isn't in `Held()`, so go by `Status` to tell whether one applied.
+
+If no page of a refused amendment is among the messages, no terms are given. The error's kind is `RefusedNotReceived`, and the command exits with 1.
+
+Later amendments are judged against the terms without the refused one. But one that names a clause by its number is held back if the refused one may have changed that field, since the bank's numbers may count on it.
+
 ## Naming a clause
 ITEM, CLAUSE, POINT or PARA, perhaps NO., and a number name the clause whose label has that number. There are four forms:
 
@@ -38,7 +62,7 @@ ITEM, CLAUSE, POINT or PARA, perhaps NO., and a number name the clause whose lab
 | 3 | `/DELETE/IN ITEM 2: FREIGHT COLLECT` | Removes wording from that clause. A replacement may follow. |
 | 4 | `/ADD/IN ITEM 2 READ PREPAID INSTEAD OF COLLECT` | Replaces wording in that clause, or anywhere in the field without "IN ITEM 2". "I/O" means "INSTEAD OF". |
 
-The amendment is held back if no clause has the number or two have, if it opens an unnumbered addition with a name in some other way, as in "/ADD/ITEM 3 IS CANCELLED", or while an earlier amendment that may have changed the field is left out. So is one that adds a clause whose number another has. Each applied amendment lists the clauses that it deleted, named or quoted.
+The amendment is held back if no clause has the number or two have, if it opens an unnumbered addition with a name in some other way, as in "/ADD/ITEM 3 IS CANCELLED", or while an earlier amendment that may have changed the field is missing, held back or refused. So is one that adds a clause whose number another has. Each applied amendment lists the clauses that it deleted, named or quoted.
 
 ## Call it from Go
 Import `exportcredit/credit`. From another module, point to the go/ folder with a `replace` line.
@@ -49,7 +73,7 @@ if err != nil {
 	return err // A *credit.Refusal says why, and which message is at fault.
 }
 for _, amendment := range terms.Held() {
-	fmt.Println("left out:", amendment.Number, amendment.Hold.Reason)
+	fmt.Println("held back:", amendment.Number, amendment.Hold.Reason)
 }
 for _, amendment := range terms.Amendments {
 	for _, clause := range amendment.Removed {
@@ -78,10 +102,11 @@ The proofs begin once a message has been read into fields and lines, and end at 
 
 - **The credit.** No message is passed over, and none is about another credit. Neither a credit nor an amendment is used unless every page that its headings announce is there, and an amendment isn't if its pages have different dates. Each line below the headings goes into one clause of its field, word for word and in page order.
 - **The terms.** They're what the amendments that are reported as applied leave of the credit, taken in the order of their numbers. Every amendment that has arrived is reported, and one that's held back changes nothing. The reason that's given is only tested.
-- **When an amendment applies.** One whose pages and instructions can be read applies just when each wording that it removes is in exactly one place, is more than a label and overlaps no other, no replacement begins like the field's next clause, any additions beside a gap are plainly new clauses, it keeps the rules on names and numbers below, and any change of amount is in the credit's currency and in range. A place has whole words, where a line break ends a word, and the same numbers as the wording. Which amendments can be read, whether a /DELETE/ is one wording or several, and whether a replacement begins like the next clause, are only tested.
+- **Refusals.** An amendment is reported as refused just when its number is given. It's then neither applied nor held back, changes no term, lists no removed clause, and is quoted if its pages can be joined. If all are refused, the terms are the credit as it was issued. Messages that give terms with no refusals give them just when each refused amendment has a page. The error's kind and reason, which error comes first, and how a refusal is shown in the JSON, on the sheet and by the command, are only tested.
+- **When an amendment applies.** One that isn't refused, and whose pages and instructions can be read, applies just when each wording that it removes is in exactly one place, is more than a label and overlaps no other, no replacement begins like the field's next clause, any additions beside a gap are plainly new clauses, it keeps the rules on names and numbers below, and any change of amount is in the credit's currency and in range. A place has whole words, where a line break ends a word, and the same numbers as the wording. Which amendments can be read, whether a /DELETE/ is one wording or several, and whether a replacement begins like the next clause, are only tested.
 - **Gaps.** If an amendment takes some of a clause's words, keeps others and puts nothing in their place, it applies only if all that it adds at the end of that field is plainly a new clause. Each is labeled in the style of a clause in force, and has the next number, the number of a clause that's removed whole, or a bare "+" with no figure next.
 - **Names.** A removal that names a clause applies only if exactly one clause has that number, and takes all of that clause or wording from one place in it. If all of a field's removals name their clauses, the others are left as they were. The new wording of form 2 or 4 goes in that place, and never becomes a clause. It may begin with a label in the field's style only to restate that clause's start. No unnumbered clause that's added opens with the name of one in force. Reading the names and the forms, which includes whether a clause opens with a name, is only tested.
-- **Earlier amendments.** An amendment that names a clause doesn't apply while an earlier one hasn't arrived, has pages that can't be joined, or is held back and has that field or an unknown one. Which fields are unknown is only tested.
+- **Earlier amendments.** An amendment that names a clause doesn't apply while an earlier one hasn't arrived, has pages that can't be joined, or is held back or refused and has that field or an unknown one. Which fields are unknown is only tested.
 - **Numbers.** A clause that an amendment adds never has the number of another that's then in its field.
 - **A reworded field.** Each clause keeps all its words and marks, in order, except that removed wording gives way to its replacement. No two words run together, and only the spaces in a clause that's cut may change. A clause goes only if it has no word left, or under /REPALL/, and additions follow word for word. A label stays for as long as its clause does, even if a removal quotes it. Reading the /ADD/, /DELETE/ and /REPALL/ instructions, and pairing a removal with its replacement, are only tested.
 - **Other fields.** They stay as they were, unless the amendment gives them anew or displaces them. Nothing displaces the expiry, the amount or a field of clauses. Which other tags displace which is only tested.
@@ -91,7 +116,7 @@ The proofs begin once a message has been read into fields and lines, and end at 
 ## What's only tested
 Everything else, including reading messages and their acknowledgements, counts, dates, the lists of removed clauses, the JSON, the sheet, the Go package, and that order and duplicates don't matter.
 
-- Generated credits are compared with a plain model, in tests/. They have "+" and numbered clauses, all three instructions, the four forms, increases, decreases and tolerances in three currencies, and pages and amendments that are lost, repeated, sent through two banks or in conflict. The comparison covers each clause, source and revision, the removed clauses, and the kind of each hold.
+- Generated credits are compared with a plain model, in tests/. They have "+" and numbered clauses, all three instructions, the four forms, increases, decreases and tolerances in three currencies, and pages and amendments that are lost, repeated, sent through two banks or in conflict. Any amendment that has arrived may be refused. The comparison covers each clause, source and revision, the removed clauses, each amendment's status, and the kind of each hold.
 - Replacements are compared with replacing the text by hand, for wording that looks like a label and wherever it's wrapped. Other tests give the instructions in any order, and look for a replacement that became a clause, or a new clause that landed inside another.
 - Deleting a clause by name is compared with quoting it, and odd wording in the other forms has to leave the other clauses alone.
 - Odd wording is followed from a message to the sheet. Damaged messages are tested not to cause a panic, and a stray line in one not to vanish.
