@@ -98,23 +98,32 @@ The longest credit that SWIFT allows, with 999 mostly short amendments, takes un
 - A line break always ends a word. So an amendment can remove "WASHED" where "UN" ends the line before.
 
 ## What's proved
-The proofs begin once a message has been read into fields and lines, and end at the terms, before those are written as JSON or a sheet. They're about calls that return. They take the clauses and their labels as given: where a clause begins, whether "60-" is a label or part of "60-KG", and whether two labels have the same style, are only tested.
+The proofs start from a message that has been read into fields and lines, and end at the terms, before those go to Go or onto the sheet. They're about calls that return. Two jobs in between are only tested, and the rules below on clauses rely on both:
 
-- **The credit.** No message is passed over, and none is about another credit. Neither a credit nor an amendment is used unless every page that its headings announce is there, and an amendment isn't if its pages have different dates. Each line below the headings goes into one clause of its field, word for word and in page order.
-- **The terms.** They're what the amendments that are reported as applied leave of the credit, taken in the order of their numbers. Every amendment that has arrived is reported, and one that's held back changes nothing. The reason that's given is only tested.
-- **Refusals.** An amendment is reported as refused just when its number is given. It's then neither applied nor held back, changes no term, lists no removed clause, and is quoted if its pages can be joined. If all are refused, the terms are the credit as it was issued. Messages that give terms with no refusals give them just when each refused amendment has a page. The error's kind and reason, which error comes first, and how a refusal is shown in the JSON, on the sheet and by the command, are only tested.
-- **When an amendment applies.** One that isn't refused, and whose pages and instructions can be read, applies just when each wording that it removes is in exactly one place, is more than a label and overlaps no other, no replacement begins like the field's next clause, any additions beside a gap are plainly new clauses, it keeps the rules on names and numbers below, and any change of amount is in the credit's currency and in range. A place has whole words, where a line break ends a word, and the same numbers as the wording. Which amendments can be read, whether a /DELETE/ is one wording or several, and whether a replacement begins like the next clause, are only tested.
-- **Gaps.** If an amendment takes some of a clause's words, keeps others and puts nothing in their place, it applies only if all that it adds at the end of that field is plainly a new clause. Each is labeled in the style of a clause in force, and has the next number, the number of a clause that's removed whole, or a bare "+" with no figure next.
-- **Names.** A removal that names a clause applies only if exactly one clause has that number, and takes all of that clause or wording from one place in it. If all of a field's removals name their clauses, the others are left as they were. The new wording of form 2 or 4 goes in that place, and never becomes a clause. It may begin with a label in the field's style only to restate that clause's start. No unnumbered clause that's added opens with the name of one in force. Reading the names and the forms, which includes whether a clause opens with a name, is only tested.
-- **Earlier amendments.** An amendment that names a clause doesn't apply while an earlier one hasn't arrived, has pages that can't be joined, or is held back or refused and has that field or an unknown one. Which fields are unknown is only tested.
+- **Finding the clauses.** That's where each begins, and its label's number and style. A line that isn't taken for a new clause is part of the one above, and the rules on names and numbers don't see its number. So naming one clause can remove two documents, and an amendment can add a second "2.". [REVIEWS.md](REVIEWS.md) has cases where that happens today.
+- **Reading an amendment's instructions.** That's whether they can be read at all, the wording that each removes or adds, the clause that it names, and which addition replaces which removal.
+
+These rules are proved:
+
+- **The credit.** No message is passed over, and none is about another credit. Neither a credit nor an amendment is used if it lacks a page that its headings announce, and an amendment isn't if its pages have different dates. Each line of the credit below its headings goes into one clause of its field, word for word and in page order.
+- **The terms.** They're the credit with just the amendments that are reported as applied, taken in the order of their numbers. Every amendment that has arrived is reported, and one that's held back changes nothing. The reason for holding it is only tested.
+- **Refusals.** An amendment is reported as refused just when the office gives its number. It's then neither applied nor held back, changes no term, lists no removed clause, and is quoted if its pages can be joined. If all are refused, the terms are the credit as it was issued. A refusal stops the terms from being given just when no page of that amendment is there. Which error is then given is only tested.
+- **When an amendment applies.** One that can be read, and isn't refused, applies just when all of these hold:
+  - Each wording that it removes is in exactly one place, is more than a label, and overlaps no other. A place has whole words, and the same numbers as the wording.
+  - Any change of amount is in the credit's currency, and leaves an amount that's neither negative nor too large.
+  - No replacement begins like the field's next clause. Spotting one that does is only tested.
+  - It keeps the next four rules.
+- **Gaps.** If an amendment takes some of a clause's words, keeps others and puts nothing in their place, all that it adds at the end of that field has to be plainly a new clause. Such a clause is labeled in the style of one in force. It has the next number, the number of a clause that's removed whole, or a bare "+" with no figure next.
+- **Names.** A name has to be the number of exactly one clause, and what it removes is all of that clause or one place in it. If all of a field's removals name their clauses, the others are left as they were. The new wording of form 2 or 4 takes the old wording's place, and never becomes a clause. It may begin with a label in the field's style only to restate that clause's start. No unnumbered clause is added that opens with the name of one in force, but spotting such an opening is only tested.
+- **Earlier amendments.** An amendment that names a clause doesn't apply while an earlier one is left out that may have changed that field. That's one which hasn't arrived, whose pages can't be joined, or which is held back or refused and has that field or an unknown one. Which fields are unknown is only tested.
 - **Numbers.** A clause that an amendment adds never has the number of another that's then in its field.
-- **A reworded field.** Each clause keeps all its words and marks, in order, except that removed wording gives way to its replacement. No two words run together, and only the spaces in a clause that's cut may change. A clause goes only if it has no word left, or under /REPALL/, and additions follow word for word. A label stays for as long as its clause does, even if a removal quotes it. Reading the /ADD/, /DELETE/ and /REPALL/ instructions, and pairing a removal with its replacement, are only tested.
-- **Other fields.** They stay as they were, unless the amendment gives them anew or displaces them. Nothing displaces the expiry, the amount or a field of clauses. Which other tags displace which is only tested.
+- **A reworded field.** Each clause keeps its label, and all its words and marks in order, except that removed wording gives way to its replacement. No two words run together, though the spaces in a changed clause may differ. A clause goes only if it has no word left, or under /REPALL/. Added clauses follow at the end, word for word.
+- **Other fields.** They stay as they were, unless the amendment gives them anew or gives one that takes their place, as 44D does for 44C. No other field takes the place of the expiry, the amount or a field of clauses. Which of the rest take each other's place is only tested.
 - **The amount.** If the issued amount can be interpreted, the one that's shown is exactly that, with the increases and decreases of the applied amendments. The range that's shown has just the drawings that the tolerance in force allows. That covers reading and writing the figures, apart from the two percentages that are shown.
-- **Sources.** Each clause names its message and field. Each cut and each change of amount adds a revision, which names the amendment and has the wording before and after, and earlier revisions stay. A source has just the pages that its lines are on, but following a line's page through /ADD/, /DELETE/ or /REPALL/ is only tested.
+- **Sources.** Each clause names its message and field. When a clause or the amount is changed, it keeps its earlier revisions and gets a new one, which names the amendment and has the wording before and after. The page numbers are proved too, except for wording from /ADD/, /DELETE/ or /REPALL/.
 
 ## What's only tested
-Everything else, including reading messages and their acknowledgements, counts, dates, the lists of removed clauses, the JSON, the sheet, the Go package, and that order and duplicates don't matter.
+Everything else, including reading messages and their acknowledgements, counts, dates, the lists of removed clauses, the JSON, the sheet, the Go package, the command, and that order and duplicates don't matter.
 
 - Generated credits are compared with a plain model, in tests/. They have "+" and numbered clauses, all three instructions, the four forms, increases, decreases and tolerances in three currencies, and pages and amendments that are lost, repeated, sent through two banks or in conflict. Any amendment that has arrived may be refused. The comparison covers each clause, source and revision, the removed clauses, each amendment's status, and the kind of each hold.
 - Replacements are compared with replacing the text by hand, for wording that looks like a label and wherever it's wrapped. Other tests give the instructions in any order, and look for a replacement that became a clause, or a new clause that landed inside another.
