@@ -53,3 +53,61 @@ README.md or NOTES.md allows each of these, but it could hurt the exporter. Each
 - **Some counts are wrong.** "+INVOICE IN 1 ORIGINAL", "+ 2 COPIES THEREOF" gives the invoice 0 copies. Each of these gets 1 original and 0 copies: "ORIGINAL CLEAN ON BOARD OCEAN BILLS MADE OUT TO ORDER", "1 ORIGINAL WEIGHT NOTE/CONTAINER", "ORIGINAL CERTIFICATE OF ORIGIN IS WAIVED" and "1/3 ORIGINAL B/L TO ACCOMPANY THE GOODS". "2 CERTIFIED COPIES OF EXPORT PERMIT" asks for an original.
 - **Wording can match the wrong place.** Replacing "WASHED" in "UN", "WASHED ARABICA" gives "UN", "NATURAL ARABICA". Replacing an opening "15. MARCH" with "APRIL 20" gives "15. APRIL 20". If one of two "320 BAGS" has a no-break space, the other is taken for the only one.
 - **A refusal stops names in its field for good** (the open question in NOTES.md). That holds even after a later /REPALL/ has applied and numbered the field afresh.
+
+## 2027-01-09, second review, of 60f5afa
+Six more bugs were found, four of them from where the bank wraps a line. In each, the amendment is shown as applied, there's no ATTENTION line, and the command exits with 0. The code is the same as in the review above, so its four bugs are still open.
+
+### What was tried
+- **Wrapping:** 100,000 random credits with one amendment, each unwrapped and then wrapped at 40 to 65 characters, in six styles of label. Wrapping changed the applied wording in 103, and got the amendment held back in 354.
+- **Other fields:** instructions in fields that don't hold clauses, fields that take each other's place, 49M and 49N, odd dates and periods, and 21 currencies.
+- **Files and pages:** 14 changes of line ending, encoding and envelope, an instruction that runs over two pages, and continuation pages by themselves.
+- **Through Go:** no messages, empty ones, control characters, and 500 goroutines at once. Memory stayed at 10 MB over 120,000 calls. No bug was found there.
+- **Size:** eight pages of repeated wording. The slowest took 15 seconds, for one clause that says "AND 1 COPY" 4,000 times, which no bank would send.
+
+As above, each quoted instruction or clause has a line of its own.
+
+### Bugs, worst first
+**1. A replacement that's wrapped before a plus loses its copies, and a wrong count is shown.**
+- Input: field 46A is "+INVOICE IN 3 ORIGINALS", "+WEIGHT NOTE IN 1 ORIGINAL". Field 46B is "/DELETE/3 ORIGINALS", "/ADD/1 ORIGINAL", "+ 2 COPIES".
+- Right answer: the invoice has 1 original and 2 copies, as it does without the wrap, or else the amendment is held back. README.md says of counts that are wrapped before a plus that "neither half may keep any". NOTES.md lets a label in the field's style end a replacement, but the exporter who goes by this count presents too few.
+- What it did: the invoice shows "1 original, 0 copies". "+ 2 COPIES" goes at the end of the field, below the weight note, which loses its counts instead. The same happens if the whole clause is quoted and given anew.
+- Also: with "1. INVOICE", "2. PACKING LIST", the 46B "/DELETE/1. INVOICE", "/ADD/1. WEIGHT NOTE IN 1 ORIGINAL DATED", "15. MARCH PLUS 2 COPIES" gives the weight note 0 copies, and adds a clause 15.
+
+**2. A wrap before a plus lets a removal apply when its wording is in two places, or in none.**
+- Input: field 46A is "+INVOICE IN 1 ORIGINAL", "+ 2 COPIES", "+PACKING LIST IN 1 ORIGINAL + 2 COPIES". Field 46B is "/DELETE/1 ORIGINAL + 2 COPIES", "/ADD/3 ORIGINALS".
+- Right answer: held back as ambiguous, as it is when the invoice is on one line (SPEC.md and rule 1). NOTES.md looks only inside clauses, but it also says that line breaks are ignored, and that this very line may be a wrap.
+- What it did: the packing list becomes 3 originals and 0 copies, though the bank may have meant the invoice.
+- Also: field 46A is "+INVOICE IN 1 ORIGINAL + 2 COPIES", "+WEIGHT NOTE IN 1 ORIGINAL", and 46B is "/DELETE/+WEIGHT NOTE IN 1 ORIGINAL", "+ 2 COPIES". On one line, that's held back as not found. Wrapped, it removes the weight note and takes the invoice's 2 copies too.
+
+**3. An /ADD/ or /DELETE/ in a field that doesn't hold clauses wipes the field.**
+- Input: the credit has 71D "ALL CHARGES FOR APPLICANT", 78 "WE PAY WITHIN 5 DAYS" and 44F "HAMBURG". Amendment 1 has 71D "/ADD/AMENDMENT FEE FOR BENEFICIARY", 78 "/DELETE/5 DAYS", "/ADD/10 DAYS", and 44F "/DELETE/ROTTERDAM".
+- Right answer: held back, since "ROTTERDAM" is nowhere (rule 1), and nothing says to remove the other words (rule 3). SWIFT doesn't provide for the codes in these fields, and NOTES.md says that such a field replaces the one in force. But no owner would want an /ADD/ to delete a term.
+- What it did: each field is now just the instruction, so the port of discharge is "/DELETE/ROTTERDAM". "HAMBURG", "ALL CHARGES FOR APPLICANT" and the promise to pay are nowhere on the sheet, and aren't listed as removed.
+
+**4. A clause that ends with a number in words swallows the next one.**
+- Input: field 46A is "(1) QUALITY CERTIFICATE SHOWING GRADE TWO", "(2) WEIGHT NOTE", "(3) PACKING LIST". Field 46B is "/DELETE/ITEM 1".
+- Right answer: clauses 2 and 3 stay, as they do with "GRADE 2" (rules 3 and 9). Unlike those in the first review, this label is in the field's style, in sequence, and followed by a word.
+- What it did: the weight note is removed too, and only "(3) PACKING LIST" is left.
+- Also: deleting ITEM 1 takes "+2026-2027 CROP ONLY" from below "+1. SAMPLE TO BE APPROVED" in 47A. In 46A, it takes "2.", "(3) ORIGINAL INVOICES" from between clauses "1." and "3.".
+
+**5. A price's plus sign stays when the amendment removes it.**
+- Input: field 45A is "320 BAGS AT ICE MARCH", "+20 USC/LB". Field 45B is "/DELETE/+20 USC/LB", "/ADD/-5 USC/LB".
+- Right answer: "-5 USC/LB", as when the goods are on one line, or else held back. The bank quoted the plus, and didn't give it back.
+- What it did: the price is "+-5 USC/LB", and the revision says that "20 USC/LB" was replaced. "/ADD/READ -5 USC/LB INSTEAD OF +20 USC/LB" does the same, and "/ADD/5 USC/LB UNDER" gives "+5 USC/LB UNDER".
+
+**6. Naming a wrapped clause changes only its first half.**
+- Input: field 46A is "+1. PACKING LIST", "+2. INVOICE IN 1 ORIGINAL", "+ 2 COPIES". Field 46B is "/DELETE/ITEM 2".
+- Right answer: the copies go with the invoice, since form 1 removes the whole clause, or else it's held back.
+- What it did: the field reads "+1. PACKING LIST", "+ 2 COPIES". Giving ITEM 2 anew also leaves the old copies below the new wording. The clause above them gets no counts, but its words are wrong.
+
+### For the owner to decide
+README.md or NOTES.md allows each of these, or has no rule against it, but it could hurt the exporter. Each was seen, and exits with 0.
+
+- **A replaced field leaves no trace.** A 44D of "160 BAGS BY 270215", "160 BAGS BY 270325" is gone from the sheet once an amendment gives 44C. After two new 44Cs, the sheet doesn't say what the first amendment changed. A new 44D takes away the "Ship by" line, with no ATTENTION line.
+- **Only the number ties an amendment to its credit.** One with another issuing bank in 52A and another date of issue in 31C halved the amount, and the sheet showed neither field of it.
+- **Some messages pass for what they aren't.** An MT708 applies without its MT707 if field 27 is "1/1" or absent. So does an amendment with SWIFT's training trailer, {TNG:}. A pre-advice with no envelope, which says "DETAILS TO FOLLOW", is taken for the credit.
+- **A name with no such clause cuts a cross-reference.** Among "+" clauses, "/DELETE/CLAUSE 2" leaves the second standing, and turns "AS PER CLAUSE 2 OF THE CONTRACT" into "AS PER OF THE CONTRACT".
+- **A note below the last clause goes with it.** "/DELETE/ITEM 3" also removes "ALL DOCUMENTS MUST SHOW THE CREDIT NUMBER", even after a blank line.
+- **A second instruction becomes wording.** Below "/ADD/ITEM 2 TO READ: …", the line "IN ITEM 1 READ 2 ORIGINALS INSTEAD OF 3 ORIGINALS" goes into clause 2, and the invoice still shows 3 originals. "/ADD/2 ORIGINALS./ADD/4. PACKING LIST", as a replacement, puts the packing list and its code inside the changed clause.
+- **Additions that come before their removals are paired wrongly.** "/ADD/FREIGHT PREPAID", "/DELETE/FREIGHT COLLECT", "/ADD/PHYTO CERTIFICATE", "/DELETE/FUMIGATION CERTIFICATE" gives "B/L MARKED PHYTO CERTIFICATE", if the last removes a whole clause.
+- **Part of a number can be replaced.** "320 BAGS" matches in "1'320 BAGS" and "1 320 BAGS", and "5 PCT" in ".5 PCT". With "USD3.50" and "USD 3.50" in one field, "3.50" is taken to be in just the second.
