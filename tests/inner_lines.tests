@@ -1,6 +1,6 @@
 // A line inside a clause may be a clause that the bank labeled oddly, so a name mustn't take it.
 
-import ./amending { applied, held }
+import ./amending { applied, held, reason_in, terms_after, texts_in }
 
 const two_seconds = "1. INVOICE\n2. FUMIGATION CERTIFICATE\n2. WEIGHT CERTIFICATE\n3. PACKING LIST"
 
@@ -62,4 +62,77 @@ test "a named clause may have a list of another style, or a number over 99" {
   note = "1. WEIGHT NOTE SHOWING:\n{inside}"
   expect applied("/DELETE/ITEM 1", "{note}\n2. INVOICE") == ["2. INVOICE"]
   expect applied("/DELETE/ITEM 2", "{note}\n2. INVOICE") == [note]
+}
+
+// A document as the bank meant it. With no slip, it has the next number in the field's style.
+data Document { slip: Slip?, opening: Opening, has_list: Bool, ends_with_number: Bool }
+
+// A lone "1)" can't be told from a list's first item, so a slip has a higher number.
+data Slip { style: Style, number: Int where 2 <= it <= 5 }
+
+table Style | pattern: Str {
+  stop      | "#."
+  bracket   | "#)"
+  brackets  | "(#)"
+  hyphen    | "#-"
+  slash     | "#/"
+  plus_stop | "+#."
+}
+
+table Opening | text: Str {
+  word        | " SIGNED"
+  figure      | "3 SIGNED"
+  next_line   | "\nSIGNED"
+  bracketed   | " (3) SIGNED"
+}
+
+type Documents = List<Document> where 2 <= it.size <= 5
+
+fn Document.label(self, style: Style, at: Int) -> Text {
+  (@slip?.style else style).pattern.replace("#", "{@slip?.number else at + 1}")
+}
+
+fn Document.text(self, style: Style, at: Int) -> Text {
+  list = if @has_list { "\n1.) GROSS\n2.) NET" } else { "" }
+  grade = if @ends_with_number {
+    " GRADE {["TWO", "THREE", "FOUR", "FIVE", "SIX"][at]}"
+  } else {
+    ""
+  }
+
+  "{@label(style, at)}{@opening.text} PAPER{at}{list} END{at}{grade}"
+}
+
+test "however a field is labeled, a name changes just one document or is held back" (
+  drawn: Documents,
+  style: Style,
+) {
+  documents = [Document { ..drawn[0], slip: none, opening: :word }] + drawn[1..]
+  texts = List.filled_by(documents.size, at => documents[at].text(style, at))
+  field = texts.join("\n")
+  named = each(0..5) % documents.size
+  number = documents[named].slip?.number else named + 1
+  instruction = each(
+    "/DELETE/ITEM {number}",
+    "/ADD/ITEM {number} TO READ: VISA",
+    "/DELETE/IN ITEM {number}: END{named}",
+    "/ADD/IN ITEM {number} READ VISA I/O END{named}",
+  )
+
+  terms = terms_after(field, [":46B:{instruction}"])
+  if terms.amendments[0].hold is some(hold) {
+    _ = reason_in(terms, hold.kind, field)
+    expect documents.any(each => {
+      each.slip is not none or each.opening is not :word or each.ends_with_number
+    })
+
+    return
+  }
+
+  after = texts_in(terms).join("\n")
+  changed = List.filled_by(texts.size, at => at).filter(at => not after.contains(texts[at]))
+  expect changed.size == 1
+  labels = List.filled_by(texts.size, at => documents[at].label(style, at))
+  label = labels[changed[0]]
+  expect label.contains("{number}") and labels.count(other => other == label) == 1
 }
