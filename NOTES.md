@@ -75,6 +75,8 @@ Naming a clause
 - Form 4, "/ADD/IN ITEM 2 READ new INSTEAD OF old", is form 3 with its replacement. "I/O" means "INSTEAD OF", and PLS or PLEASE may precede READ. Without "IN ITEM 2", it looks in the whole field, and names no clause.
 - Forms 2 and 4 never supply another removal's replacement, and never add a clause. A label in another style than the field's is part of their wording, unless it just repeats the clause's number.
 - An amendment is held back as not found if no clause has a number that it names. It's ambiguous if two have, or if a /DELETE/ names a clause in force and its very words, apart from a first "+" and form 1's full stop, are also in the field.
+- A name is also ambiguous if a later line of its clause looks labeled, unless that's in a list of another style that counts from 1, even with one item. A line looks labeled if it opens with "+", or with a number under 100 and a label's marks, whatever follows. So "2.5 PCT" does.
+- It's ambiguous too if any other line of the field opens with the named clause's label, which is the same number and marks, and "+" if it has one. The reason quotes the instruction and the line.
 - It's unclear if a form's wording is empty, or has a line with another clause's label in the field's style, which is any label in that style without the clause's own number; if form 4's new wording has that clause's label but doesn't replace its start; if form 4 has "INSTEAD OF" twice; or if form 2 appears inside any added wording. Form 2's wording is empty if it's only a label or marks.
 - It's also unclear if unnumbered wording for the end of a field, or for /REPALL/, names a clause in force, beginning within its first three words. Those are counted between spaces, so "B/L" is one, and a mark alone is none.
 - An amendment that names a clause is held back, as `earlier_left_out`, while an earlier one is held back or refused that has that field or an unknown one, or whose pages are missing or disagree, or that hasn't arrived. An unknown field, such as the free text of an old 79, stops names in every field. The reason gives the first such amendment. This comes before "not found", since the earlier one may have added the clause.

@@ -7,6 +7,7 @@ import ./cuts { Cut, Edited, are_left, is_inside, keeps_number, make_cuts, overl
 import ./forms { Form, Quote }
 import ./gaps { find_stranded, has_style, is_in_style, may_be_next_clause, strands_nothing }
 import ./hold { Hold, HoldKind, quoted }
+import ./inner_lines { check_names }
 import ./names { opens_with_name }
 import ./places { Place, find_place, is_only_place_of, written }
 import ./rewording { Rewording, Step }
@@ -248,6 +249,7 @@ pub fn reword(clauses: [Clause], rewording: Rewording) -> Edited fails Hold {
   }
 
   add_clauses(edit edited.clauses, additions)
+  check_names(clauses, rewording.steps)
   edited
 }
 

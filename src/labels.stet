@@ -13,9 +13,16 @@ pub data Label {
 }
 
 // What all the labels of one list have in common.
-fn Label.style(self) -> Str {
+pub fn Label.style(self) -> Str {
   if @has_plus { "+" } else { @numbering }
 }
+
+pub fn Label.is_same_as(self, other: Label) -> Bool {
+  @number == other.number and @has_plus == other.has_plus and @numbering == other.numbering
+}
+
+// Such a number is likelier to be the end of a sentence, as in "UCP 600.".
+pub fn Label.is_over_99(self) -> Bool { @number is some(number) and number > 99 }
 
 // Returns, for each line, the label that it seems to begin with. A bank wraps its lines at 65
 // characters, so a line in the middle of a sentence can begin with something that looks like one.
@@ -53,6 +60,14 @@ pub fn read_label(line: Str) -> Label? {
   Label { has_plus: false, numbering, number, size: size_before(line, rest) }
 }
 
+// Reads what looks like a label whatever follows it, such as the "2." of "2.3 SIGNED INVOICES".
+pub fn apparent_label(line: Str) -> Label? {
+  has_plus = line.trim_start().starts_with("+")
+  (numbering, number, rest) = read_marks(line.trim_start().trim_prefix("+").trim_start())
+    else return if has_plus { bare_plus(line) } else { none }
+  Label { has_plus, numbering, number, size: size_before(line, rest) }
+}
+
 fn bare_plus(line: Str) -> Label {
   Label { has_plus: true, size: size_before(line, line.trim_start().trim_prefix("+")) }
 }
@@ -64,8 +79,14 @@ fn is_phone_number(text: Str) -> Bool {
   text.bytes[..end].count(byte => byte.is_digit()) >= 7
 }
 
-// Returns the marks and the number of a label such as "3)", and the text after it.
 fn read_numbering(text: Str) -> (Str, Int, Str)? {
+  (marks, number, rest) = try read_marks(text)
+  if marks is "." | "-" | "/" and continues_number(marks, rest) { return none }
+  (marks, number, rest)
+}
+
+// Returns the marks and the number of a label such as "3)", and the text after it.
+fn read_marks(text: Str) -> (Str, Int, Str)? {
   inside = text.trim_prefix("(")
   (figures, after) = cut_digits(inside)
   if figures.size > 3 { return none }
@@ -74,7 +95,6 @@ fn read_numbering(text: Str) -> (Str, Int, Str)? {
 
   for closer in [".)", ".-", ")", ".", "-", "/"] {
     rest = after.strip_prefix(closer) else continue
-    if closer is "." | "-" | "/" and continues_number(closer, rest) { return none }
     return (closer, number, rest)
   }
 

@@ -1,0 +1,61 @@
+// Finds lines inside a clause that may be clauses of their own, which the bank labeled oddly.
+
+import ./clause { Clause }
+import ./hold { Hold, quoted }
+import ./labels { Label, apparent_label }
+import ./rewording { Step }
+
+// A line of one of the clauses that begins like a label, but wasn't read as that clause's number.
+data InnerLine { index: Int, label: Label, text: Text }
+
+// A name has to mean just one document, and all of it.
+pub fn check_names(clauses: [Clause], steps: [Step]) fails Hold {
+  if steps.all(step => step.form?.number is none) { return }
+
+  lines = inner_lines(clauses)
+  for step in steps {
+    (some(form), some(number)) = (step.form, step.form?.number) else continue
+    index = clauses.find_where(clause => clause.number == number) else continue
+    own = apparent_label(clauses[index].label) else panic("a number comes from a label")
+    doubtful = first_stray(lines.filter(line => line.index == index), own)
+      else lines.first_where(line => line.label.is_same_as(own))?.text
+    if doubtful is some(text) {
+      problem = "but {quoted(text)} may be a clause of its own"
+      fail form.instruction.hold(:wording_ambiguous, problem)
+    }
+  }
+}
+
+fn inner_lines(clauses: [Clause]) -> List<InnerLine> {
+  var found = List<InnerLine>()
+  for index, clause in clauses {
+    lines = if clause.number is none {
+      clause.text()
+    } else {
+      clause.body.cut('\n').1 else continue
+    }
+
+    for text in lines.split('\n') {
+      if apparent_label(text) is some(label) { found.push(InnerLine { index, label, text }) }
+    }
+  }
+
+  found
+}
+
+// Returns the first of a clause's lines that looks labeled, and isn't in a list of another style
+// that counts from 1.
+fn first_stray(lines: [InnerLine], own: Label) -> Text? {
+  // The last number of each list.
+  var lists = Map<(Bool, Text), Int>()
+  for line in lines {
+    label = line.label
+    if not label.has_plus and label.is_over_99() { continue }
+    number = label.number else return line.text
+    edit last = lists.get_or_insert((label.has_plus, label.numbering), 0)
+    if label.style() == own.style() or (number != 1 and number != last + 1) { return line.text }
+    last = number
+  }
+
+  none
+}
