@@ -63,6 +63,7 @@ Amendments
 - /REPALL/ replaces the whole field. It has to come first, and only /ADD/ may follow it, in neither form 2 nor form 4.
 - Field 32B increases the amount, and 33B decreases it. The tolerance then applies to the new amount.
 - Any other known field replaces the one in force, and those that can't stand beside it, such as 44D for 44C. That holds even if its date or tolerance can't be interpreted, and the result then says so.
+- But an amendment is held back as unclear if a field that doesn't hold clauses has /ADD/, /DELETE/, /REPALL/ or /REPLACE/ anywhere, in any case of letters, and even over a line break. So "NAME/ADD/TEL" is held back too. Fields that change no term may have them.
 - Fields 71N, 72 and 72Z are shown with their amendment, and change no term. Nor do 22A, 31C, 50B, 52A and 52D, which the sheet shows if they have several lines.
 - An amendment is also held back if: its removals overlap or name only a label; an instruction is missing or unknown; the wording that it adds has a stray or unfinished /DELETE/, /REPALL/ or /REPLACE/ in it; a field is empty or unknown, like the old 31E, 34B and 79; its amount is unreadable, in another currency, both up and down, or too much to take off; it asks to cancel the credit; or it has two different versions.
 

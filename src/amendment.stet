@@ -10,7 +10,7 @@ import ./in_force { InForce, Term }
 import ./joining { Narrative, credit_tag, holds_clauses }
 import ./money { Direction, Money, states, units_in }
 import ./page { AmendmentNumber, Field, text_of }
-import ./rewording { Rewording }
+import ./rewording { Rewording, has_code }
 import ./tags { displaces, position_of }
 
 pub type Change =
@@ -98,6 +98,15 @@ fn read_change(field: Field, number: AmendmentNumber, credit: InForce) -> Change
     return :reword(tag, Rewording.read(field, number, credit.clauses(tag)))
   }
 
+  if is_unknown_tag(field.tag) {
+    fail Hold { kind: :unclear, reason: "there's no telling what field {field.tag} changes" }
+  }
+
+  if has_code(field.text()) {
+    problem = "but only a field of clauses takes instructions"
+    fail Hold { kind: :unclear, reason: "field {field.tag} has {quoted(field.text())}, {problem}" }
+  }
+
   if field.tag is "32B" | "33B" {
     money = Money.read(field.text().trim()) else fail Hold {
       kind: :bad_amount,
@@ -106,10 +115,6 @@ fn read_change(field: Field, number: AmendmentNumber, credit: InForce) -> Change
 
     direction: Direction = if field.tag == "32B" { :increase } else { :decrease }
     return :adjust(direction, money, Source.of(number, field.tag, field.lines))
-  }
-
-  if is_unknown_tag(field.tag) {
-    fail Hold { kind: :unclear, reason: "there's no telling what field {field.tag} changes" }
   }
 
   :set(Term.of(field, number))

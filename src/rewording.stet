@@ -207,6 +207,12 @@ fn read_instructions(field: Field) -> List<Instruction> fails Hold {
   instructions
 }
 
+// Whether an instruction's code is anywhere in the text, even over a line break.
+pub fn has_code(text: Str) -> Bool {
+  joined = text.upper_ascii().replace("\n", "")
+  Code.all.any(code => joined.contains(code.mark)) or joined.contains("/REPLACE/")
+}
+
 // Whether a code that takes wording away has been run into the text, wrapped or left unfinished.
 fn hides_code(text: Str) -> Bool {
   words = text.words().map(word => word.upper_ascii())

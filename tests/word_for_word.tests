@@ -49,7 +49,7 @@ test "wording that isn't removed comes through word for word" (first: Lines, sec
 
   terms = Terms.read(messages)
   expect text_in(terms, each("45A", "99Z")) == issued
-  expect text_in(terms, "78") == added
+  expect text_in(terms, "78") == if added.contains("/ADD/") { "" } else { added }
   expect text_in(terms, "47A") == if repeats_number("", added) { "A" } else { added }
   expect text_in(terms, "46A")
     == if repeats_number(issued, added) { issued } else { "{issued}\n{added}" }
