@@ -1,0 +1,101 @@
+// A later line of an /ADD/ or /REPALL/ may be a new clause, or the rest of the wording above it.
+
+import ./amending {
+  applied, clauses_in, fumigation, held, invoice, terms_after, texts_in, three_documents, weight,
+}
+
+const two_originals = "/DELETE/3 ORIGINALS\n/ADD/2 ORIGINALS"
+const plus_documents = "+INVOICE IN 3 ORIGINALS\n+WEIGHT NOTE IN 1 ORIGINAL"
+
+test "the next clause below a replacement goes at the end of the field" {
+  packing = "4. PACKING LIST IN 1 ORIGINAL"
+  first = ":46B:{two_originals}\n{packing}"
+  clauses = clauses_in(terms_after(three_documents, [first]))
+  expect clauses.map(clause => clause.text)
+    == ["1. COMMERCIAL INVOICE IN 2 ORIGINALS", fumigation, weight, packing]
+  expect clauses.map(clause => clause.counts?.originals) == [2, 1, 1, 1]
+  expect clauses.all(clause => clause.counts?.copies == 0)
+  expect clauses[3].number == 4 and clauses[3].source.amendment == 1
+  expect clauses[0].revisions.map(revision => revision.added) == ["2 ORIGINALS"]
+  expect texts_in(terms_after(three_documents, [first, ":46B:/DELETE/ITEM 1"]))
+    == [fumigation, weight, packing]
+  expect applied("/DELETE/ITEM 2\n/ADD/PHYTO CERTIFICATE IN 1 ORIGINAL\n4. PACKING LIST")
+    == [invoice, "2. PHYTO CERTIFICATE IN 1 ORIGINAL", weight, "4. PACKING LIST"]
+}
+
+test "a replacement and the clause below it each keep their own lists" {
+  (both, note) = ("BOTH:\n1) PAPER\n2) PDF", "4. NOTE SHOWING:\n1) GROSS\n2) NET")
+  expect applied("/DELETE/3 ORIGINALS\n/ADD/{both}\n{note}")
+    == ["1. COMMERCIAL INVOICE IN {both}", fumigation, weight, note]
+}
+
+test "a clause below a replacement may have the number of one that's removed whole" {
+  expect applied("/DELETE/ITEM 3\n/ADD/3. VISA\n2. PERMIT\n/DELETE/ITEM 2")
+    == [invoice, "3. VISA", "2. PERMIT"]
+}
+
+test "a line below a replacement is held back unless it's plainly a new clause" {
+  (documents, above, line) = each(
+    (
+      three_documents,
+      "/DELETE/ITEM 3\n/ADD/3. NOTE IN 1 ORIGINAL DATED",
+      "15. MARCH PLUS 2 COPIES",
+    ),
+    (three_documents, two_originals, "5. PACKING LIST"),
+    (plus_documents, "/DELETE/3 ORIGINALS\n/ADD/1 ORIGINAL", "+ 2 COPIES"),
+    (plus_documents, "/DELETE/3 ORIGINALS\n/ADD/1 ORIGINAL", "+ TWO (2) COPIES"),
+    (plus_documents, "/DELETE/3 ORIGINALS\n/ADD/1 ORIGINAL", "+(320) TAGS"),
+    (plus_documents, "/DELETE/+INVOICE IN 3 ORIGINALS\n/ADD/+INVOICE IN 1 ORIGINAL", "+ 2 COPIES"),
+  )
+  expect held("{above}\n{line}", :unclear, documents)
+    == "field 46B adds \"{line}\", which is below a replacement, but isn't plainly a new clause"
+}
+
+test "a line in the field's style never ends up inside a clause" {
+  (above, line) = each(
+    ("/ADD/4. PACKING LIST", "2. HEALTH CERTIFICATE"),
+    ("/ADD/4. PACKING LIST", "4. QUALITY CERTIFICATE"),
+    ("/REPALL/1. A LIST\n2. B LIST", "2. C LIST"),
+    ("/REPALL/1) A LIST\n/ADD/2) B LIST", "1) C LIST"),
+    ("/ADD/AS FOLLOWS:", "2. PHYTO CERTIFICATE IN 1 ORIGINAL"),
+    ("/DELETE/ITEM 2\n/ADD/4. PACKING LIST", "2. HEALTH CERTIFICATE"),
+  )
+  expect held("{above}\n{line}", :unclear)
+    == "field 46B adds \"{line}\", which would end up inside another clause"
+}
+
+test "a field with no labels takes its style from what's added" {
+  _ = held("/ADD/1. VISA\n1. PERMIT", :unclear, each("", "INVOICE"))
+}
+
+test "a figure that repeats the word above it is only passed over in a count" {
+  documents = "(1) INVOICE IN 3 ORIGINALS"
+  expect applied("/DELETE/3 ORIGINALS\n/ADD/TWO\n(2) ORIGINALS", documents)
+    == ["(1) INVOICE IN TWO\n(2) ORIGINALS"]
+  above = each("/ADD/(2) REPORT OF GRADE TWO", "/DELETE/ORIGINALS\n/ADD/COPIES, GRADE TWO")
+  expect held("{above}\n(2) WEIGHT NOTE", :unclear, documents).contains(`"(2) WEIGHT NOTE"`)
+}
+
+test "other later lines stay where they were" {
+  inside = each("11.5 PCT", "600. AND ISBP", "1) GROSS\n2) NET", "+ 2 COPIES")
+  quality = "4. QUALITY CERTIFICATE SHOWING MOISTURE UNDER\n{inside}"
+  expect applied("/ADD/{quality}") == [invoice, fumigation, weight, quality]
+  expect applied("{two_originals}\n{inside}")
+    == ["1. COMMERCIAL INVOICE IN 2 ORIGINALS\n{inside}", fumigation, weight]
+  expect applied("/REPALL/+NOTE SHOWING:\n1. GROSS\n2. NET") == ["+NOTE SHOWING:\n1. GROSS\n2. NET"]
+  expect applied(each("", "/DELETE/ITEM 2\n") + "/ADD/4. PACKING LIST\n6. HEALTH CERTIFICATE")
+    .ends_with([weight, "4. PACKING LIST", "6. HEALTH CERTIFICATE"])
+}
+
+test "plus clauses may still follow a replacement, or one another" {
+  fields = ":46B:{two_originals}\n+PACKING LIST IN 1 ORIGINAL"
+  expect clauses_in(terms_after(plus_documents, [fields])).map(clause => clause.counts?.originals)
+    == [2, 1, 1]
+  expect applied("/ADD/+PACKING LIST IN 1 ORIGINAL\n+2 COPIES OF PERMIT", plus_documents).size == 4
+}
+
+test "beside a gap, a number can't count on a line that was cut out of a replacement" {
+  expect held("{two_originals}\n4. VISA\n/DELETE/WEIGHT\n/ADD/5. PERMIT", :unclear)
+    .contains(`"5. PERMIT", which isn't plainly a new clause`)
+  expect applied("/DELETE/ITEM 1\n/ADD/1. BILL\n4. VISA\n/DELETE/WEIGHT\n/ADD/5. PERMIT").size == 5
+}
