@@ -99,3 +99,48 @@ test "beside a gap, a number can't count on a line that was cut out of a replace
     .contains(`"5. PERMIT", which isn't plainly a new clause`)
   expect applied("/DELETE/ITEM 1\n/ADD/1. BILL\n4. VISA\n/DELETE/WEIGHT\n/ADD/5. PERMIT").size == 5
 }
+
+type Number = Int where 1 <= it <= 7
+type Numbers = List<Number> where 1 <= it.size <= 3
+
+// Below a replacement, each number has to be the next. Elsewhere, it only has to be higher.
+test "each numbered line becomes a clause with its own number, or is held back" (numbers: Numbers) {
+  style = each("#. ", "#) ", "(#) ", "#- ", "#/")
+  labels = List.filled_by(8, number => style.replace("#", "{number}"))
+  documents = "{labels[1]}INVOICE IN 3 ORIGINALS\n{labels[2]}VISA"
+  (above, is_replacement, highest) = each(
+    ("/DELETE/3 ORIGINALS\n/ADD/2 ORIGINALS", true, 2),
+    ("/DELETE/IN ITEM 1: 3 ORIGINALS\n/ADD/BOTH:\n1.) PAPER\n2.) PDF", true, 2),
+    ("/DELETE/ITEM 2\n/ADD/PERMIT", true, 2),
+    ("/DELETE/{labels[2]}VISA\n/ADD/{labels[2]}PERMIT", true, 2),
+    ("/DELETE/ITEM 1\n/ADD/{labels[3]}PERMIT", false, 3),
+    ("/ADD/{labels[3]}PERMIT", false, 3),
+    ("/REPALL/{labels[1]}PERMIT\n{labels[2]}BILL", false, 2),
+  )
+
+  lines = List.filled_by(numbers.size, at => "{labels[numbers[at]]}PAPER{at}")
+  var last = highest, is_in_order = true
+  for number in numbers {
+    if number <= last or (is_replacement and number > last + 1) { is_in_order = false }
+    last = number
+  }
+
+  instructions = "{above}\n{lines.join("\n")}"
+  if is_in_order {
+    expect applied(instructions, documents) == applied(above, documents) + lines
+  } else {
+    _ = held(instructions, :unclear, documents)
+  }
+}
+
+test "a replacement that's wrapped before a plus never loses its copies" (count: u8) {
+  copies = each("# COPIES", "(#) COPIES", "# PHOTOCOPIES SIGNED", "TWO COPIES", "COPY", "#\nCPS")
+  above = each(
+    "/DELETE/3 ORIGINALS\n/ADD/1 ORIGINAL",
+    "/DELETE/INVOICE IN 3 ORIGINALS\n/ADD/INVOICE IN 1 ORIGINAL",
+    "/DELETE/+INVOICE IN 3 ORIGINALS\n/ADD/+INVOICE IN 1 ORIGINAL",
+  )
+  rest = each("+", "+ ") + copies.replace("#", "{count}")
+  expect applied("{above} {rest}", plus_documents)[0] == "+INVOICE IN 1 ORIGINAL {rest}"
+  _ = held("{above}\n{rest}", :unclear, plus_documents)
+}
