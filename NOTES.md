@@ -2,6 +2,7 @@
 
 ## Open questions
 - **Does a refused amendment stop later ones from naming a clause in a field that it would have changed?** We say yes, by rule 10, since it's left out. The bank may number the clauses as if it stood, so after a refused /REPALL/, "/DELETE/ITEM 2" could remove the wrong document. The cost is that every later name in that field is held back, and the command exits with 3, though a refusal is meant to need no more attention. Wording that's quoted still applies.
+- **Is "+ TWO COPIES" below a replacement a new clause?** It has no figure after its plus, so it's "plainly a new clause" as that's defined below. We hold it back as unclear, like any "+" line that may be a wrapped count, since the document above would be shown with 0 copies. The cost is that "+ORIGINAL SIGNED INVOICE" is held back there too.
 
 ## Rules that must always hold
 1. An amendment applies only if each wording that it removes is in exactly one place: in the clause that it names, or else in the field.
@@ -51,6 +52,9 @@ Amendments
 - Each labeled clause under one /DELETE/ is a removal of its own, unless the whole wording is found only inside one clause.
 - An /ADD/ straight after a lone /DELETE/ is its replacement. So an unrelated clause with no label lands inside the clause that was cut. The sheet shows each replacement.
 - A replacement with no label keeps any list that's inside it, unless that has the field's own style of label.
+- Below a replacement, each later line of its /ADD/ that's labeled in the field's style, with no number over 99, goes at the end of the field if it's plainly a new clause and can't be a wrapped count. Otherwise the amendment is held back as unclear. That leaves out forms 2 and 4.
+- Elsewhere in an /ADD/ or /REPALL/, such a line holds the amendment back as unclear if it would end up inside a clause, as a repeated or lower number does.
+- For those two rules, the field's style is that of any clause in force. Under /REPALL/, or if no clause has a label, it's that of the first label that's added. "11.5 PCT" isn't labeled, and nor is "(2) COPIES" after "TWO". Any other "(2)" after "TWO" is held back, and so is a label alone on its line with no wording on the next.
 - A clause that's left with no words is gone. Clauses are never renumbered.
 - A space is put in where a cut would run two words together, or a label into a number: "1.THREE BAGS" becomes "1. 3 BAGS".
 - An /ADD/ that isn't a replacement goes at the end of its field, word for word, unless it's form 2 or 4 below. Beside a gap, it has to be plainly a new clause.
@@ -60,6 +64,7 @@ Amendments
 - An amendment is held back if a replacement begins with the field's next clause number in another style of label, as "(4)" or "4-KG" does after "3.". A replacement that begins "4." is held too, if the removed wording begins with another kind of label, such as "+ 2 COPIES".
 - An amendment leaves a gap when it takes some of a clause's words, keeps others, and puts nothing in their place. Marks alone aren't words. It's then held back unless each addition at the end of that field is plainly a new clause, and the reason quotes the first that isn't.
 - A plainly new clause is labeled in the style of a clause in force in that field. Either its number is one more than the field's highest (then the next, and so on), or is that of a clause which the amendment removes whole; or its label is a bare "+" with no figure next after it, even in brackets.
+- Beside a gap, an addition's number can't count on a line below a replacement, unless that line would have begun a clause in any /ADD/. So "/ADD/2 ORIGINALS", "4. VISA" doesn't make a later "/ADD/5. PERMIT" the next.
 - /REPALL/ replaces the whole field. It has to come first, and only /ADD/ may follow it, in neither form 2 nor form 4.
 - Field 32B increases the amount, and 33B decreases it. The tolerance then applies to the new amount.
 - Any other known field replaces the one in force, and those that can't stand beside it, such as 44D for 44C. That holds even if its date or tolerance can't be interpreted, and the result then says so.

@@ -33,7 +33,7 @@ pub fn counts_at(clauses: [Clause], at: Int) -> Counts? {
 }
 
 // Whether the wording has only counts, and perhaps a description after them.
-fn is_only_count(body: Str) -> Bool {
+pub fn is_only_count(body: Str) -> Bool {
   all_words = split_words(body)
   words = all_words[..(all_words.find_where(word => begins_statement(word)) else all_words.size)]
   var counts_end = 0, at = 0

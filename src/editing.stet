@@ -8,12 +8,13 @@ import ./forms { Form, Quote }
 import ./gaps { find_stranded, has_style, is_in_style, may_be_next_clause, strands_nothing }
 import ./hold { Hold, HoldKind, quoted }
 import ./inner_lines { check_names }
+import ./later_lines { check_later_lines }
 import ./names { opens_with_name }
 import ./places { Place, find_place, is_only_place_of, written }
 import ./rewording { Rewording, Step }
 
 // What one step comes to: a cut in a clause, a clause for the end of the field, or both.
-data Edit { cut: Cut? = none, addition: Clause? = none }
+pub data Edit { cut: Cut? = none, addition: Clause? = none }
 
 spec fn is_only_clause(clauses: [Clause], number: Int, index: Int) -> Bool {
   0 <= index < clauses.size
@@ -234,9 +235,7 @@ pub fn reword(clauses: [Clause], rewording: Rewording) -> Edited fails Hold {
   proof plan_decides(clauses, rewording, edits)
   cuts = edits.filter_map(each => each.cut)
   additions = edits.filter_map(each => each.addition)
-  if find_stranded(clauses, cuts, additions) is some(added) {
-    fail unclear(added, "isn't plainly a new clause, and may replace words that it removes")
-  }
+  if find_stranded(clauses, cuts, additions) is some(added) { fail stranded(added) }
 
   if additions.first_where(added => opens_with_name(added, clauses)) is some(added) {
     fail unclear(added, "names a clause, but isn't in a form that says what to do with it")
@@ -250,6 +249,7 @@ pub fn reword(clauses: [Clause], rewording: Rewording) -> Edited fails Hold {
 
   add_clauses(edit edited.clauses, additions)
   check_names(clauses, rewording.steps)
+  check_later_lines(clauses, rewording, edits)
   edited
 }
 
@@ -401,7 +401,11 @@ fn hold(kind: HoldKind, removed: Clause, form: Form?, problem: Str) -> Hold {
   Hold { kind, reason }
 }
 
-fn unclear(added: Clause, problem: Str) -> Hold {
+pub fn stranded(added: Clause) -> Hold {
+  unclear(added, "isn't plainly a new clause, and may replace words that it removes")
+}
+
+pub fn unclear(added: Clause, problem: Str) -> Hold {
   reason = "field {added.source.tag} adds {quoted(added.text())}, which {problem}"
   Hold { kind: :unclear, reason }
 }

@@ -69,26 +69,26 @@ pub fn find_stranded(clauses: [Clause], cuts: [Cut], additions: [Clause]) -> Cla
   claim if result is some(stranded) { additions.has(stranded) }
 
   if additions.is_empty() or not is_gap_left(clauses, cuts) { return none }
-  var highest = highest_number(clauses)
   for at, added in additions {
-    invariant is_highest(clauses + additions[..at], highest)
     invariant every done in 0..at {
       is_plainly_new(clauses, cuts, additions[..done], additions[done])
     }
 
-    if added.label.is_empty() or not has_style(clauses, added.label) { return added }
-    if added.number is some(number) {
-      if highest is some(last) and number == last + 1 {
-        highest = number
-      } else if not is_number_freed(clauses, cuts, number) {
-        return added
-      }
-    } else if added.body.bytes.first_where(is_word_byte) is some('0'..='9') {
-      return added
-    }
+    if not is_new_clause(clauses, cuts, additions[..at], added) { return added }
   }
 
   none
+}
+
+// Whether an addition that follows the earlier ones is plainly a new clause.
+pub fn is_new_clause(clauses: [Clause], cuts: [Cut], earlier: [Clause], added: Clause) -> Bool {
+  claim result == is_plainly_new(clauses, cuts, earlier, added)
+
+  if added.label.is_empty() or not has_style(clauses, added.label) { return false }
+  number =
+    added.number else return added.body.bytes.first_where(is_word_byte) is not some('0'..='9')
+  highest = [highest_number(clauses), highest_number(earlier)].filter_map(each => each).max()
+  (highest is some(last) and number == last + 1) or is_number_freed(clauses, cuts, number)
 }
 
 // Whether a replacement begins with the field's next number, and so may be a clause of its own.

@@ -166,10 +166,9 @@ fn is_figure(label: Label, line: Str, numberings: Numberings) -> Bool {
   (is_attached or label.numbering == "()") and not numberings.all.has(label.numbering)
 }
 
-// Keeps the labels that begin clauses. The first sets the style, and labels in any other style,
-// or out of sequence, belong to a list inside a clause. If the lines are only part of a field, the
-// whole of it is known to have `field_numberings`.
-pub fn clause_labels(lines: [Str], field_numberings: Numberings?) -> List<Label?> {
+// Returns each line's label, unless that's a figure in its wording. If the lines are only part of a
+// field, the whole of it is known to have `field_numberings`.
+pub fn possible_labels(lines: [Str], field_numberings: Numberings?) -> List<Label?> {
   numberings = numberings_in_sequence(lines).union(field_numberings else opening_numberings(lines))
   var found = find_labels(lines)
   for at, line in lines {
@@ -178,6 +177,13 @@ pub fn clause_labels(lines: [Str], field_numberings: Numberings?) -> List<Label?
     }
   }
 
+  found
+}
+
+// Keeps the labels that begin clauses. The first sets the style, and labels in any other style,
+// or out of sequence, belong to a list inside a clause.
+pub fn clause_labels(lines: [Str], field_numberings: Numberings?) -> List<Label?> {
+  found = possible_labels(lines, field_numberings)
   var kept = List<Label?>(), previous: Label? = none
   for at, candidate in found {
     if candidate is some(label) and begins_clause(label, at, previous, found[at + 1..]) {

@@ -6,12 +6,18 @@ import ./forms {
 }
 import ./hold { Hold, quoted }
 import ./labels { Numberings, have_same_style, numberings_in_sequence, opening_numberings }
+import ./later_lines { Below, split_below }
 import ./page { AmendmentNumber, Field, Line, join_lines }
 import ./places { find_place }
 
 // With both, the added wording was given as the replacement for the removed. A removal of a whole
 // clause by its number has no words of its own.
-pub data Step { removed: Clause? = none, added: Clause? = none, form: Form? = none }
+pub data Step {
+  removed: Clause? = none,
+  added: Clause? = none,
+  form: Form? = none,
+  below: Below? = none,
+}
 
 pub data Rewording { replaces_all: Bool, steps: List<Step> }
 
@@ -92,14 +98,15 @@ pub fn Rewording.read(field: Field, amendment: AmendmentNumber, in_force: [Claus
       if is_one_wording { clauses = [whole] }
     }
 
-    for clause in clauses {
-      if instruction.code is :delete {
-        steps.push(Step { removed: clause })
-      } else if ends_with_lone_removal(steps) {
-        steps[steps.size - 1].added = clause
-      } else {
-        steps.push(Step { added: clause })
-      }
+    if instruction.code is :delete {
+      for clause in clauses { steps.push(Step { removed: clause }) }
+    } else if ends_with_lone_removal(steps) {
+      last = steps.size - 1
+      pieces = split_below(instruction.lines, clauses.size == 1, numberings, in_force, source, last)
+      steps[last].added = pieces[0].added
+      steps.extend(pieces[1..])
+    } else {
+      for clause in clauses { steps.push(Step { added: clause }) }
     }
   }
 

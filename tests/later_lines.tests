@@ -64,6 +64,10 @@ test "a line in the field's style never ends up inside a clause" {
     == "field 46B adds \"{line}\", which would end up inside another clause"
 }
 
+test "a label alone on its line doesn't end up inside a clause either" {
+  _ = held(each("/REPALL/FIRST\n+\n+\nLAST", "/ADD/4. VISA\n5.\n(3) ORIGINAL INVOICES"), :unclear)
+}
+
 test "a field with no labels takes its style from what's added" {
   _ = held("/ADD/1. VISA\n1. PERMIT", :unclear, each("", "INVOICE"))
 }

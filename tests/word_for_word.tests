@@ -3,6 +3,7 @@
 
 import ../credit { terms_sheet }
 import ../src/clause { split_clauses }
+import ../src/labels { have_same_style, read_label }
 import ../src/page { Field, Line }
 import ../src/rewording { Rewording }
 import ../src/terms { Terms }
@@ -28,13 +29,24 @@ fn text_in(terms: Terms, tag: Str) -> Text {
 
 fn lines_of(text: Str) -> List<Line> { text.lines().map(line => Line { text: line, page: 1 }) }
 
-// Whether adding the wording to a field would give it a second clause with some number.
-fn repeats_number(field: Str, added: Str) -> Bool {
+// Whether adding the wording to a field would give it a second clause with some number, or put a
+// line that's labeled in its style inside a clause.
+fn is_unclear(field: Str, added: Str) -> Bool {
   kept = split_clauses(lines_of(field), none, "46A")
   steps = Rewording.read(Field { tag: "46B", lines: lines_of("/ADD/{added}") }, 1, kept).steps
   numbers = steps.filter_map(step => step.added?.number)
   all = kept.filter_map(clause => clause.number) + numbers
-  numbers.any(number => all.count(other => other == number) > 1)
+  if numbers.any(number => all.count(other => other == number) > 1) { return true }
+
+  var labels = kept.map(clause => clause.label).filter(label => label != "")
+  if labels.is_empty() {
+    labels =
+      copy steps.filter_map(step => step.added?.label).filter(label => label != "").first_items(1)
+  }
+
+  steps.filter_map(step => step.added?.text()).any(text => text.lines()[1..].any(line => {
+    (read_label(line)?.number else 0) < 100 and labels.any(label => have_same_style(label, line))
+  }))
 }
 
 test "wording that isn't removed comes through word for word" (first: Lines, second: Lines) {
@@ -50,9 +62,9 @@ test "wording that isn't removed comes through word for word" (first: Lines, sec
   terms = Terms.read(messages)
   expect text_in(terms, each("45A", "99Z")) == issued
   expect text_in(terms, "78") == if added.contains("/ADD/") { "" } else { added }
-  expect text_in(terms, "47A") == if repeats_number("", added) { "A" } else { added }
+  expect text_in(terms, "47A") == if is_unclear("", added) { "A" } else { added }
   expect text_in(terms, "46A")
-    == if repeats_number(issued, added) { issued } else { "{issued}\n{added}" }
+    == if is_unclear(issued, added) { issued } else { "{issued}\n{added}" }
 
   sheet = terms_sheet(messages)
   expect sheet.contains("Amendment 2: HELD BACK, as there's no telling what field 79 changes\n")
