@@ -148,3 +148,21 @@ test "a replacement that's wrapped before a plus never loses its copies" (count:
   expect applied("{above} {rest}", plus_documents)[0] == "+INVOICE IN 1 ORIGINAL {rest}"
   _ = held("{above}\n{rest}", :unclear, plus_documents)
 }
+
+test "a clause isn't added with the label of one that's hidden inside another" {
+  (documents, hidden) = each(
+    ("1. INVOICE\n2. VISA\n4. WEIGHT NOTE\n3. PERMIT", "4. WEIGHT NOTE"),
+    ("(1) REPORT OF GRADE TWO\n(2) WEIGHT NOTE\n(3) PERMIT", "(2) WEIGHT NOTE"),
+  )
+  added = hidden.replace("WEIGHT NOTE", "PACKING LIST")
+  expect held("/ADD/{added}", :unclear, documents)
+    == "field 46B adds \"{added}\", which would share its number with \"{hidden}\""
+  expect applied("/ADD/{added}\n/DELETE/{hidden}\n/DELETE/PERMIT", documents).last() == added
+  expect applied("/REPALL/{added}", documents) == [added]
+}
+
+test "a clause may be added with the number of a figure, or of an item in another style" {
+  documents = "1. NOTE OF MOISTURE UNDER\n2.5 PCT, AND:\n1) GROSS\n2) NET"
+  added = each("2. VISA", "2) VISA")
+  expect applied("/ADD/{added}", documents) == [documents, added]
+}
