@@ -166,3 +166,16 @@ test "a clause may be added with the number of a figure, or of an item in anothe
   added = each("2. VISA", "2) VISA")
   expect applied("/ADD/{added}", documents) == [documents, added]
 }
+
+test "in whatever order a field is numbered, no label is added twice" (numbers: Numbers) {
+  style = each("#. ", "#) ", "(#) ", "+#. ")
+  all = [1, 2] + numbers.map(number => Int(number))
+  documents = all.map(number => style.replace("#", "{number}") + "PAPER").join("\n")
+  number = each(1..=8)
+  added = style.replace("#", "{number}") + "VISA"
+  if all.has(number) {
+    _ = held("/ADD/{added}", :unclear, documents)
+  } else {
+    expect applied("/ADD/{added}", documents).last() == added
+  }
+}
