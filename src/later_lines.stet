@@ -4,7 +4,7 @@
 import ./clause { Clause, Source, make_clause, styles_in }
 import ./counts { is_only_count }
 import ./editing { Edit, stranded, unclear }
-import ./gaps { find_stranded, is_new_clause }
+import ./gaps { find_stranded, has_style, is_new_clause }
 import ./hold { Hold, quoted }
 import ./labels { Label, Numberings, clause_labels, find_labels, possible_labels, read_label }
 import ./page { Line, join_lines }
@@ -19,7 +19,8 @@ pub data Below {
   is_cut_out: Bool,
 }
 
-data LabeledLine { tag: Text, label: Label, text: Text }
+// Its label is at `start` in its clause's body.
+data LabeledLine { tag: Text, label: Label, text: Text, start: Int }
 
 fn is_in_styles(label: Label, styles: Set<Text>) -> Bool {
   styles.has(label.style()) and not label.is_over_99()
@@ -58,6 +59,7 @@ pub fn split_below(
 // There's one edit for each step.
 pub fn check_later_lines(clauses: [Clause], rewording: Rewording, edits: [Edit]) fails Hold {
   check_below(clauses, rewording.steps, edits)
+  if not rewording.replaces_all { check_hidden_numbers(clauses, edits) }
 
   wordings = rewording.steps.filter(step => step.form?.kind.has_replacement != true)
   lines = wordings.filter_map(step => step.added).flat_map(labeled_lines)
@@ -89,6 +91,23 @@ fn check_below(clauses: [Clause], steps: [Step], edits: [Edit]) fails Hold {
   if find_stranded(clauses, cuts, not_cut_out) is some(added) { fail stranded(added) }
 }
 
+// A line that's out of sequence is inside the clause above it, but still has its number.
+fn check_hidden_numbers(clauses: [Clause], edits: [Edit]) fails Hold {
+  numbered = edits.filter_map(each => each.addition).filter(added => added.number is not none)
+  if numbered.is_empty() { return }
+
+  cuts = edits.filter_map(each => each.cut)
+  for index, clause in clauses {
+    for line in labeled_lines(clause) {
+      added = numbered.first_where(each => each.number == line.label.number) else continue
+      is_removed = cuts.any(cut => cut.index == index and cut.start <= line.start < cut.end)
+      if not is_removed and has_style(clauses, line.text) {
+        fail unclear(added, "would share its number with {quoted(line.text)}")
+      }
+    }
+  }
+}
+
 // A field that's replaced, or has no labels, takes its style from the first label that's added.
 fn field_styles(clauses: [Clause], rewording: Rewording) -> Set<Text> {
   kept = if rewording.replaces_all { Set<Text>() } else { styles_in(clauses) }
@@ -103,12 +122,14 @@ fn labeled_lines(clause: Clause) -> List<LabeledLine> {
   if not clause.body.has('\n') { return [] }
   text = clause.text()
   lines = text.lines()
-  var labeled = List<LabeledLine>()
+  var labeled = List<LabeledLine>(), end = 0
   for at, in_context in find_labels(lines) {
+    end += lines[at].size + 1
     label = read_label(lines[at]) else continue
     is_count = in_context is none and is_only_count(lines[at][label.size..])
     if at > 0 and not is_count {
-      labeled.push(LabeledLine { tag: clause.source.tag, label, text: lines[at] })
+      start = end - 1 - lines[at].trim_start().size - clause.label.size
+      labeled.push(LabeledLine { tag: clause.source.tag, label, text: lines[at], start })
     }
   }
 

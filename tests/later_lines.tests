@@ -150,14 +150,15 @@ test "a replacement that's wrapped before a plus never loses its copies" (count:
 }
 
 test "a clause isn't added with the label of one that's hidden inside another" {
-  (documents, hidden) = each(
-    ("1. INVOICE\n2. VISA\n4. WEIGHT NOTE\n3. PERMIT", "4. WEIGHT NOTE"),
-    ("(1) REPORT OF GRADE TWO\n(2) WEIGHT NOTE\n(3) PERMIT", "(2) WEIGHT NOTE"),
+  // Beside a gap, only the next number may be added. So the second removal leaves none.
+  (documents, hidden, removed) = each(
+    ("1. INVOICE\n2. VISA\n  4. WEIGHT NOTE\n3. PERMIT", "4. WEIGHT NOTE", "4. WEIGHT NOTE"),
+    ("(1) GRADE TWO\n(2) WEIGHT NOTE\n(3) PERMIT", "(2) WEIGHT NOTE", "GRADE TWO (2) WEIGHT NOTE"),
   )
   added = hidden.replace("WEIGHT NOTE", "PACKING LIST")
   expect held("/ADD/{added}", :unclear, documents)
     == "field 46B adds \"{added}\", which would share its number with \"{hidden}\""
-  expect applied("/ADD/{added}\n/DELETE/{hidden}\n/DELETE/PERMIT", documents).last() == added
+  expect applied("/ADD/{added}\n/DELETE/{removed}", documents).last() == added
   expect applied("/REPALL/{added}", documents) == [added]
 }
 

@@ -35,7 +35,15 @@ fn is_unclear(field: Str, added: Str) -> Bool {
   kept = split_clauses(lines_of(field), none, "46A")
   steps = Rewording.read(Field { tag: "46B", lines: lines_of("/ADD/{added}") }, 1, kept).steps
   numbers = steps.filter_map(step => step.added?.number)
-  all = kept.filter_map(clause => clause.number) + numbers
+  hidden = kept.flat_map(clause => clause.text().lines()[1..].filter_map(line => {
+    if kept.any(each => have_same_style(each.label, line)) {
+      read_label(line)?.number
+    } else {
+      none
+    }
+  }))
+
+  all = kept.filter_map(clause => clause.number) + hidden + numbers
   if numbers.any(number => all.count(other => other == number) > 1) { return true }
 
   var labels = kept.map(clause => clause.label).filter(label => label != "")
