@@ -1,6 +1,6 @@
 // A "+" line that's only a count may be a wrap, so a removal has to hold up if it's read as one.
 
-import ./amending { applied, held }
+import ./amending { applied, held, terms_after, texts_in }
 
 const wrapped_invoice = "+INVOICE IN 1 ORIGINAL\n+ 2 COPIES"
 
@@ -46,4 +46,46 @@ test "the clause just above a wrapped count isn't changed by name" {
   expect held(instruction, :wording_ambiguous, documents)
     == "field 46B has \"{instruction}\", but \"+ 2 COPIES\" may be the rest of clause 2"
   expect applied("/DELETE/ITEM 1", documents) == ["+2. INVOICE IN 1 ORIGINAL", "+ 2 COPIES"]
+}
+
+table Rest | text: Str {
+  nothing  | ""
+  copies   | " + 2 COPIES"
+  in_words | " +TWO COPIES SIGNED"
+  two_more | " + 2 COPIES + 1 PHOTOCOPY"
+}
+
+// The counts that follow a document's one original, and whether they're wrapped before each plus.
+data Counted { rest: Rest, is_wrapped: Bool }
+
+fn Counted.text(self, may_wrap: Bool) -> Text {
+  "1 ORIGINAL" + @rest.text.replace(" +", if may_wrap and @is_wrapped { "\n+" } else { " +" })
+}
+
+// Returns the field's words, or none if the amendment is held back.
+fn words_after(documents: [Counted], form: Str, quoted: Counted, may_wrap: Bool) -> List<Text>? {
+  lines = List.filled_by(documents.size, at => {
+    "+{at + 1}. PAPER{at + 1} IN {documents[at].text(may_wrap)}"
+  })
+
+  terms = terms_after(lines.join("\n"), [":46B:" + form.replace("#", quoted.text(may_wrap))])
+  if terms.amendments[0].hold is not none { return none }
+  texts_in(terms).join(" ").replace("+", " ").words().map(word => Text(word))
+}
+
+test "a wrap before a plus may hold an amendment back, but never changes what it does" (
+  documents: [Counted; 3],
+  quoted: Counted,
+) {
+  form = each(
+    "/DELETE/#",
+    "/DELETE/+2. PAPER2 IN #",
+    "/DELETE/#\n/ADD/3 FOLD",
+    "/ADD/READ 3 FOLD I/O #",
+    "/DELETE/IN ITEM 2: #",
+    "/DELETE/ITEM 2",
+    "/ADD/ITEM 2 TO READ: VISA",
+  )
+  wrapped = words_after(documents, form, quoted, true) else return
+  expect words_after(documents, form, quoted, false) == wrapped
 }
