@@ -5,7 +5,7 @@
 - **Is "+ TWO COPIES" below a replacement a new clause?** It has no figure after its plus, so it's "plainly a new clause" as that's defined below. We hold it back as unclear, like any "+" line that may be a wrapped count, since the document above would be shown with 0 copies. The cost is that "+ORIGINAL SIGNED INVOICE" is held back there too.
 
 ## Rules that must always hold
-1. An amendment applies only if each wording that it removes is in exactly one place: in the clause that it names, or else in the field.
+1. An amendment applies only if each wording that it removes is in exactly one place: in the clause that it names, or else in the field. That holds even where a count is wrapped.
 2. An amendment that's held back changes nothing, and I'm told that it was held, and why.
 3. No word of the bank's is lost or changed unless an amendment says so, even if the library can't interpret it.
 4. Amounts are exact, and the range that I'm shown has just the drawings that the tolerance allows.
@@ -50,6 +50,7 @@ Amendments
 - A line break always ends a word or a number. So "40 BAGS" can be removed where "2" ends the line before, and "WASHED" where "UN" does.
 - The numbers in a match have to be the same, so "2 40" isn't "240". If they only match by joining figures across a line break, the amendment is held back, even if the wording is also plainly somewhere else.
 - Each labeled clause under one /DELETE/ is a removal of its own, unless the whole wording is found only inside one clause.
+- A "+" line may be a wrapped count if it, or its whole clause, is only a count, or a count and a known description. Removed wording is also looked for with each such line joined to the one above it, in the field and under one /DELETE/. It has to be in exactly one place both ways, or the amendment is held back as ambiguous or not found.
 - An /ADD/ straight after a lone /DELETE/ is its replacement. So an unrelated clause with no label lands inside the clause that was cut. The sheet shows each replacement.
 - A replacement with no label keeps any list that's inside it, unless that has the field's own style of label.
 - Below a replacement, each later line of its /ADD/ that's labeled in the field's style, with no number over 99, goes at the end of the field if it's plainly a new clause and can't be a wrapped count. Otherwise the amendment is held back as unclear. That leaves out forms 2 and 4.
@@ -82,7 +83,7 @@ Naming a clause
 - Forms 2 and 4 never supply another removal's replacement, and never add a clause. A label in another style than the field's is part of their wording, unless it just repeats the clause's number.
 - An amendment is held back as not found if no clause has a number that it names. It's ambiguous if two have, or if a /DELETE/ names a clause in force and its very words, apart from a first "+" and form 1's full stop, are also in the field.
 - A name is also ambiguous if a later line of its clause looks labeled, unless that's in a list of another style that counts from 1, even with one item. A line looks labeled if it opens with "+", or with a number under 100 and a label's marks, whatever follows. So "2.5 PCT" does.
-- It's ambiguous too if any other line of the field opens with the named clause's label, which is the same number and marks, and "+" if it has one. The reason quotes the instruction and the line.
+- It's ambiguous too if any other line of the field opens with the named clause's label, which is the same number and marks, and "+" if it has one. So is the name of the clause just above a line that may be a wrapped count. The reason quotes the instruction and the line.
 - It's unclear if a form's wording is empty, or has a line with another clause's label in the field's style, which is any label in that style without the clause's own number; if form 4's new wording has that clause's label but doesn't replace its start; if form 4 has "INSTEAD OF" twice; or if form 2 appears inside any added wording. Form 2's wording is empty if it's only a label or marks.
 - It's also unclear if unnumbered wording for the end of a field, or for /REPALL/, names a clause in force, beginning within its first three words. Those are counted between spaces, so "B/L" is one, and a mark alone is none.
 - An amendment that names a clause is held back, as `earlier_left_out`, while an earlier one is held back or refused that has that field or an unknown one, or whose pages are missing or disagree, or that hasn't arrived. An unknown field, such as the free text of an old 79, stops names in every field. The reason gives the first such amendment. This comes before "not found", since the earlier one may have added the clause.

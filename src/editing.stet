@@ -12,6 +12,7 @@ import ./later_lines { check_later_lines }
 import ./names { opens_with_name }
 import ./places { Place, find_place, is_only_place_of, written }
 import ./rewording { Rewording, Step }
+import ./wraps { check_wraps }
 
 // What one step comes to: a cut in a clause, a clause for the end of the field, or both.
 pub data Edit { cut: Cut? = none, addition: Clause? = none }
@@ -249,6 +250,7 @@ pub fn reword(clauses: [Clause], rewording: Rewording) -> Edited fails Hold {
 
   add_clauses(edit edited.clauses, additions)
   check_names(clauses, rewording.steps)
+  check_wraps(clauses, rewording)
   check_later_lines(clauses, rewording, edits)
   edited
 }
@@ -375,7 +377,7 @@ fn only_clause(clauses: [Clause], number: Int, instruction: Quote) -> Int fails 
   index
 }
 
-fn only_place(clauses: [Clause], removed: Clause, form: Form?) -> Place fails Hold {
+pub fn only_place(clauses: [Clause], removed: Clause, form: Form?) -> Place fails Hold {
   claim succeeds == any place: Place { is_only_place_of(clauses, removed, place) }
   claim if succeeds { is_only_place_of(clauses, removed, result) }
 

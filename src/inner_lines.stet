@@ -4,6 +4,7 @@ import ./clause { Clause }
 import ./hold { Hold, quoted }
 import ./labels { Label, apparent_label }
 import ./rewording { Step }
+import ./wraps { may_be_wrap }
 
 // A line of one of the clauses that begins like a label, but wasn't read as that clause's number.
 data InnerLine { index: Int, label: Label, text: Text }
@@ -21,6 +22,11 @@ pub fn check_names(clauses: [Clause], steps: [Step]) fails Hold {
       else lines.first_where(line => line.label.is_same_as(own))?.text
     if doubtful is some(text) {
       problem = "but {quoted(text)} may be a clause of its own"
+      fail form.instruction.hold(:wording_ambiguous, problem)
+    }
+
+    if clauses.get(index + 1) is some(next) and may_be_wrap(next) {
+      problem = "but {quoted(next.text())} may be the rest of clause {number}"
       fail form.instruction.hold(:wording_ambiguous, problem)
     }
   }

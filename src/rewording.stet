@@ -9,6 +9,7 @@ import ./labels { Numberings, have_same_style, numberings_in_sequence, opening_n
 import ./later_lines { Below, split_below }
 import ./page { AmendmentNumber, Field, Line, join_lines }
 import ./places { find_place }
+import ./wraps { unwrapped }
 
 // With both, the added wording was given as the replacement for the removed. A removal of a whole
 // clause by its number has no words of its own.
@@ -19,7 +20,12 @@ pub data Step {
   below: Below? = none,
 }
 
-pub data Rewording { replaces_all: Bool, steps: List<Step> }
+pub data Rewording {
+  replaces_all: Bool,
+  steps: List<Step>,
+  // What each /DELETE/ quotes, if a line of it that may be a wrapped count is one.
+  unwrapped: List<Step>,
+}
 
 table Code    | mark: Str {
   add         | "/ADD/"
@@ -62,7 +68,7 @@ pub fn Rewording.read(field: Field, amendment: AmendmentNumber, in_force: [Claus
   old_numberings = numberings_in_force(in_force)
   new_numberings = numberings_after(instructions, in_force, old_numberings)
   amended = AmendedField { clauses: in_force, numberings: old_numberings }
-  var steps = List<Step>()
+  var steps = List<Step>(), quotations = List<Step>()
   for instruction in instructions {
     invariant every step in steps { is_step_from(step, field.tag, amendment) }
 
@@ -100,6 +106,7 @@ pub fn Rewording.read(field: Field, amendment: AmendmentNumber, in_force: [Claus
 
     if instruction.code is :delete {
       for clause in clauses { steps.push(Step { removed: clause }) }
+      for clause in unwrapped(clauses) { quotations.push(Step { removed: clause }) }
     } else if ends_with_lone_removal(steps) {
       last = steps.size - 1
       pieces = split_below(instruction.lines, clauses.size == 1, numberings, in_force, source, last)
@@ -110,7 +117,7 @@ pub fn Rewording.read(field: Field, amendment: AmendmentNumber, in_force: [Claus
     }
   }
 
-  Rewording { replaces_all, steps }
+  Rewording { replaces_all, steps, unwrapped: quotations }
 }
 
 // Returns the steps of an instruction that's in one of the set forms, or else none.

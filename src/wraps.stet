@@ -2,10 +2,46 @@
 
 import ./clause { Clause }
 import ./counts { is_only_count }
+import ./editing { only_place }
+import ./hold { Hold }
+import ./rewording { Rewording, Step }
 
 // Whether the clause may be the rest of the one above it.
 pub fn may_be_wrap(clause: Clause) -> Bool {
   clause.number is none
     and clause.label.has('+')
     and (is_only_count(clause.body.cut('\n').0) or is_only_count(clause.body))
+}
+
+// Returns the clauses as they are if each that may be a wrap is one.
+pub fn unwrapped(clauses: [Clause]) -> List<Clause> {
+  var joined = List<Clause>()
+  for clause in clauses {
+    if not joined.is_empty() and may_be_wrap(clause) {
+      joined[joined.size - 1].body += "\n{clause.text()}"
+    } else {
+      joined.push(clause)
+    }
+  }
+
+  joined
+}
+
+// Removed wording has to be in exactly one place however those lines are read.
+pub fn check_wraps(clauses: [Clause], rewording: Rewording) fails Hold {
+  removals = rewording.steps.filter(may_span_wrap) + rewording.unwrapped.filter(may_span_wrap)
+  if removals.is_empty() { return }
+
+  field = unwrapped(clauses)
+  for step in removals {
+    removed = step.removed else continue
+    _ = only_place(field, removed, step.form) catch hold {
+      fail Hold { ..hold, reason: "{hold.reason}, if a line that's only a count is a wrap" }
+    }
+  }
+}
+
+// Only wording with a plus inside it can run over a wrap, and a named clause has none below it.
+fn may_span_wrap(step: Step) -> Bool {
+  step.removed?.body.has('+') == true and step.form?.number is none
 }

@@ -70,7 +70,10 @@ fn words_after(documents: [Counted], form: Str, quoted: Counted, may_wrap: Bool)
 
   terms = terms_after(lines.join("\n"), [":46B:" + form.replace("#", quoted.text(may_wrap))])
   if terms.amendments[0].hold is not none { return none }
-  texts_in(terms).join(" ").replace("+", " ").words().map(word => Text(word))
+
+  // If only the words above a wrap are quoted, their label goes with them, and otherwise stays.
+  text = texts_in(terms).join(" ").replace("+2. ", "").replace("+", " ")
+  text.words().map(word => Text(word))
 }
 
 test "a wrap before a plus may hold an amendment back, but never changes what it does" (
