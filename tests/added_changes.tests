@@ -1,0 +1,30 @@
+// A change that isn't in one of the forms mustn't be added as a clause, beside the old term.
+
+import ./amending { applied, fumigation, held, invoice, weight }
+
+test "an unnumbered addition that reads like a change is held back" {
+  wording = each(
+    "FREIGHT PREPAID INSTEAD OF FREIGHT COLLECT",
+    "2 ORIGINALS INSTEAD OF 3 ORIGINALS",
+    "+2 ORIGINALS I/O 3 ORIGINALS",
+    "DOCUMENT NO. 3 TO READ: WEIGHT NOTE IN 2 ORIGINALS",
+    "ITEM (3) NOW READS: WEIGHT NOTE",
+  )
+  expect held("/ADD/{wording}", :unclear)
+    == "field 46B adds \"{wording}\", which reads like a change to another clause"
+}
+
+test "a form, a replacement, a numbered clause and a whole field may have those words" {
+  expect applied("/ADD/READ 2 ORIGINALS INSTEAD OF 3 ORIGINALS")
+    == ["1. COMMERCIAL INVOICE IN 2 ORIGINALS", fumigation, weight]
+
+  wording = "PHOTOCOPY INSTEAD OF COPY IS ACCEPTABLE"
+  expect applied("/ADD/4. {wording}") == [invoice, fumigation, weight, "4. {wording}"]
+  expect applied("/DELETE/ITEM 2\n/ADD/{wording}") == [invoice, "2. {wording}", weight]
+  expect applied("/REPALL/+VISA\n+{wording}") == ["+VISA", "+{wording}"]
+}
+
+test "a longer word isn't taken for one of those" {
+  wording = each("CERTIFICATE THAT THE GOODS ARE READY", "THREAD SAMPLE", "GUJI/OROMIA", "I/OUR")
+  expect applied("/ADD/{wording}") == [invoice, fumigation, weight, wording]
+}
