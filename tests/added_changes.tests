@@ -28,3 +28,29 @@ test "a longer word isn't taken for one of those" {
   wording = each("CERTIFICATE THAT THE GOODS ARE READY", "THREAD SAMPLE", "GUJI/OROMIA", "I/OUR")
   expect applied("/ADD/{wording}") == [invoice, fumigation, weight, wording]
 }
+
+// Each letter of the phrase is in either case, and a line may be wrapped before it.
+data Spelling { is_lower: Bool, is_wrapped: Bool }
+
+test "however it's spelled or reaches the end, a change never becomes a clause" (
+  spellings: [Spelling; 10],
+) {
+  var phrase = ""
+  for at, letter in each("INSTEAD OF", "I/O", "READ", "READS").char_list() {
+    if spellings[at].is_wrapped { phrase += "\n" }
+    phrase += "{if spellings[at].is_lower { letter.lower_ascii() } else { letter }}"
+  }
+
+  wording = each("# VISA", "PERMIT #: VISA", "THE LAST OF THEM (#)").replace("#", phrase)
+  above = each(
+    "/ADD/",
+    "/ADD/+",
+    "/ADD/+NOTE\n+",
+    "/REPALL/+NOTE\n/ADD/",
+    "/DELETE/BILL\n/DELETE/INVOICE IN 3 ORIGINALS\n/ADD/",
+    "/DELETE/3 ORIGINALS\n/ADD/+",
+    "/DELETE/3 ORIGINALS\n/ADD/2 ORIGINALS\n+",
+  )
+  expect held(above + wording, :unclear, "+INVOICE IN 3 ORIGINALS\n+BILL")
+    .ends_with("reads like a change to another clause")
+}
