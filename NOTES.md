@@ -59,6 +59,7 @@ Amendments
 - A clause that's left with no words is gone. Clauses are never renumbered.
 - A space is put in where a cut would run two words together, or a label into a number: "1.THREE BAGS" becomes "1. 3 BAGS".
 - An /ADD/ that isn't a replacement goes at the end of its field, word for word, unless it's form 2 or 4 below. Beside a gap, it has to be plainly a new clause.
+- An amendment is held back as unclear if an /ADD/ would put an unnumbered clause at the end of a field with "INSTEAD OF", "I/O", READ or READS in it, as whole words in any case of letters. A "+" alone isn't a number. A replacement, or the wording of /REPALL/ itself, may have them.
 - An amendment is held back as unclear if a clause that it adds would share its number with one that stays, or with another that it adds. The style of label doesn't matter, and that goes for /REPALL/ too. A line that stays inside a clause has its number too, if it's labeled in the field's style.
 - An applied amendment lists each clause that its removals leave with no words, with the field and the text that the clause had before it. They're in the credit's order. A clause that's reworded, or that /REPALL/ replaces, isn't listed.
 - An /ADD/ that follows several removals isn't a replacement. One with a label is only if it restates the clause's start: the removal takes the first words of the clause with that number, or quotes the same "+".

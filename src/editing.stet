@@ -9,7 +9,7 @@ import ./gaps { find_stranded, has_style, is_in_style, may_be_next_clause, stran
 import ./hold { Hold, HoldKind, quoted }
 import ./inner_lines { check_names }
 import ./later_lines { check_later_lines }
-import ./names { opens_with_name }
+import ./names { opens_with_name, reads_like_change }
 import ./places { Place, find_place, is_only_place_of, written }
 import ./rewording { Rewording, Step }
 import ./wraps { check_wraps }
@@ -252,7 +252,19 @@ pub fn reword(clauses: [Clause], rewording: Rewording) -> Edited fails Hold {
   check_names(clauses, rewording.steps)
   check_wraps(clauses, rewording)
   check_later_lines(clauses, rewording, edits)
+  check_changes(rewording.steps, edits)
   edited
+}
+
+// Added as a clause, a change would leave the old term standing.
+fn check_changes(steps: [Step], edits: [Edit]) fails Hold {
+  for at, step in steps {
+    if not step.is_from_replace_all
+        and edits[at].addition is some(added)
+        and reads_like_change(added) {
+      fail unclear(added, "reads like a change to another clause")
+    }
+  }
 }
 
 fn add_clauses(edit clauses: List<Clause>, additions: [Clause]) fails Hold {

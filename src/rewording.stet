@@ -18,6 +18,7 @@ pub data Step {
   added: Clause? = none,
   form: Form? = none,
   below: Below? = none,
+  is_from_replace_all: Bool = false,
 }
 
 pub data Rewording {
@@ -113,7 +114,8 @@ pub fn Rewording.read(field: Field, amendment: AmendmentNumber, in_force: [Claus
       steps[last].added = pieces[0].added
       steps.extend(pieces[1..])
     } else {
-      for clause in clauses { steps.push(Step { added: clause }) }
+      is_from_replace_all = instruction.code is :replace_all
+      for clause in clauses { steps.push(Step { added: clause, is_from_replace_all }) }
     }
   }
 

@@ -304,8 +304,7 @@ test "READ and INSTEAD OF look in the whole field if they name no clause" {
   fields = ":45B:/ADD/READ 360 BAGS INSTEAD OF 320 BAGS"
   expect amended(fields).texts("45A") == ["360 BAGS OF ARABICA"]
   expect after_first([], fields).texts("45A") == ["360 BAGS OF ARABICA"]
-  expect amended(":45B:/ADD/READ THE CONTRACT").texts("45A")
-    == ["320 BAGS OF ARABICA", "READ THE CONTRACT"]
+  expect hold_of("/ADD/READ THE CONTRACT", :unclear).contains("reads like a change")
 }
 
 test "the new wording of READ and INSTEAD OF never becomes a clause" {
