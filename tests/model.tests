@@ -25,6 +25,10 @@ type Form =
   | instead_of(Number?, Words)
   // An addition with the words "item 2" after its own.
   | mention(Number)
+  // An addition with "i/o" after its words.
+  | change
+  // An addition with no code, if it has a label and follows a plain one that has too.
+  | later_line
 
 type Steps = List<Step> where it.size <= 6
 type Adjustment = increase(u8) | decrease(u8)
@@ -110,6 +114,14 @@ fn Draft.phrase(
       clause = unsourced(label, "{body} item {name}")
       ("/ADD/{label} {clause.body}", [Instruction { code: :add, clause }])
     }
+    some(:change) => {
+      clause = unsourced(label, "{body} i/o")
+      ("/ADD/{label} {clause.body}", [Instruction { code: :add, clause }])
+    }
+    some(:later_line) => {
+      clause = unsourced(label, body)
+      ("{label} {body}", [Instruction { code: :add, clause, is_later_line: true }])
+    }
     some(:delete_item(name)) => {
       removal = Instruction { code: :delete, clause: unsourced("{name}.", ""), name }
       ("/DELETE/ITEM {name}", [removal])
@@ -147,10 +159,16 @@ fn Draft.write_steps(
 ) -> List<Instruction> {
   // A line break between figures leaves a doubt, which places.tests covers.
   gap = if @layout.is_wrapped and not @style.has_figures { "\n" } else { " " }
-  var instructions = List<Instruction>(), line_count = 0
+  var instructions = List<Instruction>(), line_count = 0, can_continue = false
   for edit page in @pages { page += "\n:{tag}:" }
   for (code, number, words, form) in steps {
-    (written, said) = @phrase(code, number, words, form)
+    (written, said) = if form is some(:later_line) and not (can_continue and number is not none) {
+      @phrase(:add, number, words, none)
+    } else {
+      @phrase(code, number, words, form)
+    }
+
+    can_continue = said is [only] and only.code is not :delete and only.clause.label != ""
     (head, rest) = written.cut(' ')
     var pages = List<Int>()
     for line in "{head} {one_line(rest else "").replace(" ", gap)}".lines() {
@@ -456,5 +474,40 @@ test "the terms agree with the model over many credits with a refused amendment"
 
   for outcome in ["applied", "earlier_left_out", "wording_not_found"] {
     expect (next_outcomes.get(outcome) else 0) > 50
+  }
+}
+
+// This checks that it reaches later lines and changes that apply, and others that are held back.
+test "the terms agree with the model over many additions of several lines" {
+  var rng = random.new(4), outcomes = Map<Text, Int>()
+  for seed in 0..4000 {
+    style = Style { currency: :dollar, is_numbered: seed % 2 == 0, has_figures: seed % 5 < 2 }
+    documents = [some_words(edit rng), some_words(edit rng)]
+    issued = Issued { goods: [some_words(edit rng)], documents, layout: some_layout(edit rng) }
+
+    var steps = List<Step>()
+    is_after_removal = rng.below(2) == 0
+    if is_after_removal {
+      steps.push(Step { code: :delete, number: 1, words: documents[0] })
+    }
+
+    forms: List<Form?> = [none, :later_line, :later_line, :change]
+    for step in some_steps(edit rng, 2 + rng.below(2)) {
+      steps.push(Step { ..step, number: 1 + rng.below(4), form: forms[rng.below(4)] })
+    }
+
+    amendment = Amendment { ..some_amendment(edit rng), goods: [], adjustment: none }
+    amendments = [Amendment { ..amendment, documents: steps, delivery: :once }]
+    outcome = expect_agreement(style, issued, amendments, seed).amendments[0]
+    outcomes.increment(outcome.hold?.reason.cut_text(", which ").1 else outcome.status.name)
+  }
+
+  for outcome in [
+    "applied",
+    "is below a replacement, but isn't plainly a new clause",
+    "would end up inside another clause",
+    "reads like a change to another clause",
+  ] {
+    expect (outcomes.get(outcome) else 0) > 20
   }
 }

@@ -11,7 +11,14 @@ pub type Code = add | delete | replace_all
 
 // Forms 2 and 4 are each a removal and an addition that are `is_paired`. A removal of a whole
 // clause by its name has that clause's label, and no body.
-pub data Instruction { code: Code, clause: Clause, name: Int? = none, is_paired: Bool = false }
+pub data Instruction {
+  code: Code,
+  clause: Clause,
+  name: Int? = none,
+  is_paired: Bool = false,
+  // It's a labeled line below the labeled addition before it, with no code of its own.
+  is_later_line: Bool = false,
+}
 
 // Words start..end of a clause, counting its label's.
 data Place { index: Int, start: Int, end: Int }
@@ -113,6 +120,10 @@ fn reworded(clauses: [Clause], given: [Instruction], is_behind: Bool) -> List<Cl
   if given[1..].any(instruction => instruction.code is :replace_all) { fail :unclear }
   if given[0].code is :replace_all {
     if given.any(instruction => instruction.code is :delete) { fail :unclear }
+    for at in 0..given.size {
+      if is_unclear_at_end(given, at) { fail :unclear }
+    }
+
     return with_additions(clauses, [], given.map(instruction => instruction.clause))
   }
 
@@ -120,6 +131,7 @@ fn reworded(clauses: [Clause], given: [Instruction], is_behind: Bool) -> List<Cl
   if is_behind and instructions.any(each => each.name is not none) { fail :earlier_left_out }
 
   var removals = List<Removal>(), additions = List<Clause>()
+  var below_replacements = List<Int>(), is_unclear = false
   for at, instruction in instructions {
     wording = instruction.clause
     if instruction.code is :delete {
@@ -129,6 +141,13 @@ fn reworded(clauses: [Clause], given: [Instruction], is_behind: Bool) -> List<Cl
       revision.added = wording.body
       for page in wording.source.pages { revision.source.pages.push_unique(page) }
     } else {
+      if is_replacement(clauses, instructions, first_line_of(instructions, at)) {
+        below_replacements.push(additions.size)
+        if reads_like_change(wording) { is_unclear = true }
+      } else if is_unclear_at_end(instructions, at) {
+        is_unclear = true
+      }
+
       additions.push(wording)
     }
   }
@@ -140,8 +159,28 @@ fn reworded(clauses: [Clause], given: [Instruction], is_behind: Bool) -> List<Cl
     if leaves_gap(clause, own) { has_gap = true }
   }
 
-  if has_gap and not are_plainly_new(kept, additions) { fail :unclear }
+  for at, added in additions {
+    is_in_doubt = has_gap or below_replacements.has(at)
+    if is_in_doubt and not is_plainly_new(kept, additions[..at], added) { is_unclear = true }
+  }
+
+  if is_unclear { fail :unclear }
   with_additions(clauses, kept, additions)
+}
+
+fn first_line_of(instructions: [Instruction], at: Int) -> Int {
+  instructions[..at + 1].find_last_where(each => not each.is_later_line) else panic("no code")
+}
+
+fn reads_like_change(added: Clause) -> Bool { added.number() is none and added.words().has("i/o") }
+
+// Whether an addition reads like a change, or has a number that leaves it inside the clause above.
+fn is_unclear_at_end(instructions: [Instruction], at: Int) -> Bool {
+  added = instructions[at].clause
+  if reads_like_change(added) { return true }
+  instructions[at].is_later_line
+    and (added.number(), instructions[at - 1].clause.number()) is (some(number), some(above))
+    and number <= above
 }
 
 fn with_additions(before: [Clause], kept: [Clause], additions: [Clause]) -> List<Clause>
@@ -175,20 +214,15 @@ fn leaves_gap(clause: Clause, removals: [Removal]) -> Bool {
 fn Clause.number(self) -> Int? { @label.trim_suffix(".").to_int() }
 
 // A clause that was removed whole is still among these, with no body.
-fn are_plainly_new(clauses: [Clause], additions: [Clause]) -> Bool {
-  var highest = clauses.filter_map(clause => clause.number()).max()
-  for added in additions {
-    if added.label == "+" {
-      if added.body[0].is_digit() or not clauses.any(clause => clause.label == "+") { return false }
-    } else if highest is some(number) and added.number() == number + 1 {
-      highest = number + 1
-    } else if added.label == ""
-        or not clauses.any(each => each.label == added.label and each.body == "") {
-      return false
-    }
+fn is_plainly_new(clauses: [Clause], earlier: [Clause], added: Clause) -> Bool {
+  if added.label == "+" {
+    return not added.body[0].is_digit() and clauses.any(clause => clause.label == "+")
   }
 
-  true
+  number = added.number() else return false
+  if clauses.all(clause => clause.number() is none) { return false }
+  (clauses + earlier).filter_map(clause => clause.number()).max() == number - 1
+    or clauses.any(each => each.label == added.label and each.body == "")
 }
 
 fn removal_of(clauses: [Clause], asked: Instruction, earlier: [Removal]) -> Removal fails HoldKind {
