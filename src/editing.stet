@@ -89,6 +89,8 @@ spec fn remove_same_words(clauses: [Clause], first: Step, second: Step) -> Bool 
 // Whether each removal is in one place, takes more than a label, isn't replaced by what may be the
 // next clause or has another's label, and overlaps no other.
 spec fn can_plan(clauses: [Clause], steps: [Step]) -> Bool {
+  opaque
+
   every at, step in steps {
     can_edit(clauses, step)
       and every earlier in 0..at { not remove_same_words(clauses, steps[earlier], step) }
@@ -169,13 +171,20 @@ spec fn can_add(clauses: [Clause], replaces_all: Bool, edits: [Edit]) -> Bool {
   }
 }
 
+// Whether the additions can be made, and no doubt is found about any of the edits.
+spec fn can_finish(clauses: [Clause], rewording: Rewording, edits: [Edit]) -> Bool {
+  opaque
+
+  can_add(clauses, rewording.replaces_all, edits)
+    and check_doubts(clauses, rewording, edits) returns _
+}
+
 // Whether the removals can be made, and then the additions.
 pub spec fn can_reword(clauses: [Clause], rewording: Rewording) -> Bool {
   opaque
 
   can_plan(clauses, rewording.steps) and any edits: List<Edit> {
-    are_edits_for(clauses, rewording.steps, edits)
-      and can_add(clauses, rewording.replaces_all, edits)
+    are_edits_for(clauses, rewording.steps, edits) and can_finish(clauses, rewording, edits)
   }
 }
 
@@ -249,11 +258,16 @@ pub fn reword(clauses: [Clause], rewording: Rewording) -> Edited fails Hold {
   }
 
   add_clauses(edit edited.clauses, additions)
+  check_doubts(clauses, rewording, edits)
+  edited
+}
+
+// The edits can be made, but the bank may have meant its lines to be read another way.
+fn check_doubts(clauses: [Clause], rewording: Rewording, edits: [Edit]) fails Hold {
   check_names(clauses, rewording.steps)
   check_wraps(clauses, rewording)
   check_later_lines(clauses, rewording, edits)
   check_changes(rewording.steps, edits)
-  edited
 }
 
 // Added as a clause, a change would leave the old term standing.

@@ -8,7 +8,7 @@ import ./gaps { find_stranded, has_style, is_new_clause }
 import ./hold { Hold, quoted }
 import ./labels { Label, Numberings, clause_labels, find_labels, possible_labels, read_label }
 import ./page { Line, join_lines }
-import ./rewording { Rewording, Step }
+import ./rewording { Rewording, Step, is_step_from }
 import ./wraps { may_be_wrap }
 
 // Marks wording that's labeled in the field's style, below what may be a replacement.
@@ -36,6 +36,10 @@ pub fn split_below(
   source: Source,
   first_step: Int,
 ) -> List<Step> {
+  claim every step in result {
+    step.removed is none and is_step_from(step, source.tag, source.amendment)
+  }
+
   texts = lines.map(line => line.text[..])
   (possible, usual) = (possible_labels(texts, numberings), clause_labels(texts, numberings))
   styles = if possible[1..].any(label => label is not none) { styles_in(in_force) } else { Set() }

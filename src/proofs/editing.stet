@@ -10,7 +10,7 @@ proof fn only_edit(clauses: [Clause], step: Step, one: Edit, other: Edit) {
 proof fn plan_decides(clauses: [Clause], rewording: Rewording, edits: [Edit]) {
   require are_edits_for(clauses, rewording.steps, edits), can_plan(clauses, rewording.steps)
 
-  claim can_reword(clauses, rewording) == can_add(clauses, rewording.replaces_all, edits)
+  claim can_reword(clauses, rewording) == can_finish(clauses, rewording, edits)
 
   steps = rewording.steps
   prove every others: List<Edit> {
