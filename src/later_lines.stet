@@ -75,6 +75,8 @@ pub fn check_later_lines(clauses: [Clause], rewording: Rewording, edits: [Edit])
 }
 
 fn check_below(clauses: [Clause], steps: [Step], edits: [Edit]) fails Hold {
+  if steps.all(step => step.below is none) { return }
+
   cuts = edits.filter_map(each => each.cut)
   var earlier = List<Clause>(), not_cut_out = List<Clause>()
   for at, step in steps {

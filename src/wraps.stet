@@ -8,9 +8,9 @@ import ./rewording { Rewording, Step }
 
 // Whether the clause may be the rest of the one above it.
 pub fn may_be_wrap(clause: Clause) -> Bool {
-  clause.number is none
-    and clause.label.has('+')
-    and (is_only_count(clause.body.cut('\n').0) or is_only_count(clause.body))
+  if clause.number is not none or not clause.label.has('+') { return false }
+  (first_line, rest) = clause.body.cut('\n')
+  is_only_count(first_line) or (rest is not none and is_only_count(clause.body))
 }
 
 // Returns the clauses as they are if each that may be a wrap is one.
