@@ -1,7 +1,6 @@
 # Notes
 
 ## Open questions
-- **Does a refused amendment stop later ones from naming a clause in a field that it would have changed?** We say yes, by rule 10, since it's left out. The bank may number the clauses as if it stood, so after a refused /REPALL/, "/DELETE/ITEM 2" could remove the wrong document. The cost is that every later name in that field is held back, and the command exits with 3, though a refusal is meant to need no more attention. Wording that's quoted still applies.
 - **Is "+ TWO COPIES" below a replacement a new clause?** It has no figure after its plus, so it's "plainly a new clause" as that's defined below. We hold it back as unclear, like any "+" line that may be a wrapped count, since the document above would be shown with 0 copies. The cost is that "+ORIGINAL SIGNED INVOICE" is held back there too.
 
 ## Rules that must always hold
@@ -92,6 +91,7 @@ Naming a clause
 Refusing an amendment
 - The office gives the refused numbers on each call. Their order and any repeats don't matter.
 - A refused amendment is left out whole, and lists no removed clause. It's refused even if it would otherwise be held back, so it has no hold, the ATTENTION line doesn't count it, and it doesn't make the command exit with 3.
+- It stops later amendments from naming a clause in a field that it may have changed, since the bank may number the clauses as if it stood. That holds even after a later /REPALL/. Wording that's quoted still applies.
 - Its fields are quoted if its pages can be joined. On the sheet they follow "Amendment 1: REFUSED by the exporter".
 - No terms are given if a number is refused and no page of that amendment is among the messages. The kind is `refused_not_received`, the reason gives the lowest such number, and the command exits with 1. Every other error in the messages comes first.
 - The command takes "--refused" once, before its files, and then whole numbers between commas, in figures with no sign or space. Otherwise it prints its usage and exits with 2.

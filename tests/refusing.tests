@@ -114,6 +114,17 @@ test "a clause isn't changed by name after a refused amendment that may have cha
   expect quoted.outcomes() == ["refused", "applied"] and quoted.texts() == [invoice, weight]
 }
 
+test "a refused amendment stops a name even after a later /REPALL/" {
+  amendments = [
+    amendment(1, ":46B:/ADD/4. VISA"),
+    amendment(2, ":46B:/REPALL/1. INVOICE\n2. PERMIT"),
+    amendment(3, ":46B:/DELETE/ITEM 2"),
+  ]
+  terms = read(amendments, [1])
+  expect terms.outcomes() == ["refused", "applied", "earlier_left_out"]
+  expect terms.texts() == ["1. INVOICE", "2. PERMIT"]
+}
+
 test "a refused amendment of other fields, or of none, doesn't stop a name" {
   first = amendment(1, each(":45B:/REPALL/ROBUSTA", ":33B:USD1,\n:72Z:THANKS", ":23S:CANCEL", ""))
   terms = read([first, amendment(2, ":46B:/DELETE/ITEM 2")], [1])
