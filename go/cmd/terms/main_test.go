@@ -58,7 +58,13 @@ const first, second = ":20:LC1\n:26E:1\n", ":20:LC1\n:26E:2\n"
 // runRefusing gives the command these numbers, and a file for each message.
 func runRefusing(t *testing.T, numbers string, messages ...string) (code int, stdout, stderr string) {
 	t.Helper()
-	folder, args := t.TempDir(), []string{"--refused", numbers}
+	return runWith(t, []string{"--refused", numbers}, messages...)
+}
+
+// runWith gives the command these arguments, and then a file for each message.
+func runWith(t *testing.T, args []string, messages ...string) (code int, stdout, stderr string) {
+	t.Helper()
+	folder := t.TempDir()
 	for i, message := range messages {
 		path := filepath.Join(folder, fmt.Sprint(i))
 		if err := os.WriteFile(path, []byte(message), 0o600); err != nil {
@@ -69,6 +75,22 @@ func runRefusing(t *testing.T, numbers string, messages ...string) (code int, st
 	var out, errs strings.Builder
 	code = run(args, &out, &errs)
 	return code, out.String(), errs.String()
+}
+
+func TestDoubtfulAmendments(t *testing.T) {
+	for _, each := range []struct{ moreDocuments, fields, quoted string }{
+		{"\n3. PACKING LIST", ":46B:/DELETE/ITEM 3", "3. PACKING LIST"},
+		{"", ":44F:/delete/ROTTERDAM", "/delete/ROTTERDAM"},
+		{"", ":46B:/ADD/4. PACKING LIST\n2. HEALTH CERTIFICATE", "2. HEALTH CERTIFICATE"},
+		{" + 2 COPIES", ":46B:/DELETE/FUMIGATION\n+ 2 COPIES", "FUMIGATION + 2 COPIES"},
+		{"", ":46B:/ADD/+2 ORIGINALS I/O 3 ORIGINALS", "+2 ORIGINALS I/O 3 ORIGINALS"},
+	} {
+		code, sheet, stderr := runWith(t, nil, issued+each.moreDocuments, first+":44C:270409\n"+each.fields)
+		isHeld := strings.Contains(sheet, "ATTENTION") && strings.Contains(sheet, `"`+each.quoted+`"`)
+		if code != 3 || stderr != "" || !isHeld || !strings.Contains(sheet, "2027-03-25") {
+			t.Errorf("%q: exited with %d, said %q, and printed:\n%s", each.fields, code, stderr, sheet)
+		}
+	}
 }
 
 func TestRefusedAmendments(t *testing.T) {
