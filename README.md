@@ -1,6 +1,6 @@
 # Export Credit Messages
 
-A library for Go that reads a bank's letter of credit and its amendments (SWIFT MT700, 701, 707, 708, 710 and 711), and gives the terms now in force with each clause's source. It rejoins pages, separates clauses, reads their counts of originals and copies, and applies /ADD/, /DELETE/ and /REPALL/. An amendment whose removed wording isn't in exactly one place is held back whole, and so is one that leaves a gap in a clause and adds what may have been meant for it. An amendment may also name a clause by its number. One that the exporter has refused is left out. What it can't interpret, it keeps word for word.
+A library for Go that reads a bank's letter of credit and its amendments (SWIFT MT700, 701, 707, 708, 710 and 711), and gives the terms now in force with each clause's source. It rejoins pages, separates clauses, reads their counts of originals and copies, and applies /ADD/, /DELETE/ and /REPALL/. An amendment whose removed wording isn't in exactly one place is held back whole, and so is one that leaves a gap in a clause and adds what may have been meant for it. So is one whose lines may have been meant another way, as "Limits" describes. An amendment may also name a clause by its number. One that the exporter has refused is left out. What it can't interpret, it keeps word for word.
 
 It stores nothing: the office passes all of a credit's messages, and any refusals, on each call. NOTES.md has the detailed rules and the open questions.
 
@@ -62,7 +62,7 @@ ITEM, CLAUSE, POINT or PARA, perhaps NO., and a number name the clause whose lab
 | 3 | `/DELETE/IN ITEM 2: FREIGHT COLLECT` | Removes wording from that clause. A replacement may follow. |
 | 4 | `/ADD/IN ITEM 2 READ PREPAID INSTEAD OF COLLECT` | Replaces wording in that clause, or anywhere in the field without "IN ITEM 2". "I/O" means "INSTEAD OF". |
 
-The amendment is held back if no clause has the number or two have, if it opens an unnumbered addition with a name in some other way, as in "/ADD/ITEM 3 IS CANCELLED", or while an earlier amendment that may have changed the field is missing, held back or refused. So is one that adds a clause whose number another has. Each applied amendment lists the clauses that it deleted, named or quoted.
+The amendment is held back if no clause has the number or two have, if a line inside that clause looks like another clause or a line elsewhere has its label, if a wrapped count may follow it, if it opens an unnumbered addition with a name in some other way, as in "/ADD/ITEM 3 IS CANCELLED", or while an earlier amendment that may have changed the field is missing, held back or refused. So is one that adds a clause whose number another has. Each applied amendment lists the clauses that it deleted, named or quoted.
 
 ## Call it from Go
 Import `exportcredit/credit`. From another module, point to the go/ folder with a `replace` line.
@@ -90,18 +90,32 @@ for _, clause := range terms.Documents() {
 The longest credit that SWIFT allows, with 999 mostly short amendments, takes under 2 seconds. Time grows with the number of amendments times the size of the field, so 999 that each add eight full pages take 100 seconds and 1 GB.
 
 ## Limits
+Some good amendments are held back, since they can't be told from ones that would give wrong terms. Someone then has to read them. That happens if an amendment:
+
+- names a clause with a later line that looks labeled, even "2.5 PCT" or "60-KG BAGS", unless that's in a list of another style that counts from 1
+- names a clause whose label also opens a line inside another, or that's just above a "+" line which is only a count, such as "+ 2 COPIES" or "+1 ORIGINAL SIGNED INVOICE"
+- has /ADD/, /DELETE/, /REPALL/ or /REPLACE/ in a field that doesn't hold clauses, even in "NAME/ADD/TEL". Fields that change no term, such as 72Z, may have them
+- adds a later line in the field's style of label that would end up inside a clause, or that's below a replacement and isn't plainly a new clause, as "15. MARCH" and "+2 COPIES OF PERMIT" aren't
+- removes wording that's in several places or none if a "+" line which is only a count is read as a wrap
+- adds an unnumbered clause with "INSTEAD OF", "I/O", READ or READS in it, even "/ADD/PHOTOCOPY INSTEAD OF COPY IS ACCEPTABLE"
+
+These still apply with no warning, and may be wrong:
+
 - A replacement that looks just like a new clause is taken for one. Among "+" clauses, "/DELETE/FREIGHT COLLECT" and "/ADD/+FREIGHT PREPAID" leave a gap, and put "+FREIGHT PREPAID" at the end.
-- Only the names and forms above are read. "/ADD/ITEM (3) TO READ: …" and "/ADD/PARAGRAPH 3 IS CANCELLED" go at the end of the field. "ITEM 3 IS CANCELLED" is just wording if it's a replacement, or a later line of another clause.
+- Only the names and forms above are read. "/ADD/PARAGRAPH 3 IS CANCELLED" and "/ADD/4. ITEM (3) TO READ: …" go at the end of the field. "ITEM 3 IS CANCELLED" is just wording if it's a replacement, or a later line of another clause.
 - A message with no envelope may have been cut short unseen. A replacement that has lost its /ADD/ line then applies as a deletion.
 - After "+INVOICE IN 1 ORIGINAL", the line "+ 2 COPIES THEREOF" can't be told from "+2 COPIES PERMIT". It's taken for another document, so the invoice is shown with 0 copies.
+- Quoting just "+INVOICE IN 1 ORIGINAL" removes that, and leaves a wrapped "+ 2 COPIES" below the clause before it.
+- A "+" that opens a line stays when the words after it are replaced. So a price line "+20 USC/LB" that's replaced with "-5 USC/LB" becomes "+-5 USC/LB".
+- "1.320 BAGS" is read as a number and not as clause 1, so "320 BAGS" isn't found there, and may be changed elsewhere. A clause may be added with the number of such a line, or of one that's inside a clause in another style, such as "3)" among "1." and "2.".
 - "15. MARCH" is a label and a word when it opens a field with no "+", since a list may begin at any number. The "15." then stays when "15. MARCH" is replaced.
 - A line break always ends a word. So an amendment can remove "WASHED" where "UN" ends the line before.
 
 ## What's proved
 The proofs start from a message that has been read into fields and lines, and end at the terms, before those go to Go or onto the sheet. They're about calls that return. Two jobs in between are only tested, and the rules below on clauses rely on both:
 
-- **Finding the clauses.** That's where each begins, and its label's number and style. A line that isn't taken for a new clause is part of the one above, and the rules on names and numbers don't see its number. So naming one clause can remove two documents, and an amendment can add a second "2.". [REVIEWS.md](REVIEWS.md) has cases where that happens today.
-- **Reading an amendment's instructions.** That's whether they can be read at all, the wording that each removes or adds, the clause that it names, and which addition replaces which removal.
+- **Finding the clauses.** That's where each begins, and its label's number and style. A line that isn't taken for a new clause is part of the one above, and among "+" clauses, a wrapped "+ 2 COPIES" is one of its own. The proved rules on names, numbers and places go by the clauses as they're found. Holding back an amendment because such a line leaves a doubt is only tested.
+- **Reading an amendment's instructions.** That's whether they can be read at all or are in a field that takes none, the wording that each removes or adds, the clause that it names, and which addition replaces which removal.
 
 These rules are proved:
 
@@ -112,6 +126,7 @@ These rules are proved:
   - Each wording that it removes is in exactly one place, is more than a label, and overlaps no other. A place has whole words, and the same numbers as the wording.
   - Any change of amount is in the credit's currency, and leaves an amount that's neither negative nor too large.
   - No replacement begins like the field's next clause. Spotting one that does is only tested.
+  - No doubt is found about a line inside a clause, a later line that it adds, a wrapped count, or an addition that reads like a change. Finding those is only tested.
   - It keeps the next four rules.
 - **Gaps.** If an amendment takes some of a clause's words, keeps others and puts nothing in their place, all that it adds at the end of that field has to be plainly a new clause. Such a clause is labeled in the style of one in force. It has the next number, the number of a clause that's removed whole, or a bare "+" with no figure next.
 - **Names.** A name has to be the number of exactly one clause, and what it removes is all of that clause or one place in it. If all of a field's removals name their clauses, the others are left as they were. The new wording of form 2 or 4 takes the old wording's place, and never becomes a clause. It may begin with a label in the field's style only to restate that clause's start. No unnumbered clause is added that opens with the name of one in force, but spotting such an opening is only tested.
@@ -125,9 +140,12 @@ These rules are proved:
 ## What's only tested
 Everything else, including reading messages and their acknowledgements, counts, dates, the lists of removed clauses, the JSON, the sheet, the Go package, the command, and that order and duplicates don't matter.
 
-- Generated credits are compared with a plain model, in tests/. They have "+" and numbered clauses, all three instructions, the four forms, increases, decreases and tolerances in three currencies, and pages and amendments that are lost, repeated, sent through two banks or in conflict. Any amendment that has arrived may be refused. The comparison covers each clause, source and revision, the removed clauses, each amendment's status, and the kind of each hold.
+- Generated credits are compared with a plain model, in tests/. They have "+" and numbered clauses, all three instructions, additions of several lines, the four forms, increases, decreases and tolerances in three currencies, and pages and amendments that are lost, repeated, sent through two banks or in conflict. Any amendment that has arrived may be refused. The comparison covers each clause, source and revision, the removed clauses, each amendment's status, and the kind of each hold.
 - Replacements are compared with replacing the text by hand, for wording that looks like a label and wherever it's wrapped. Other tests give the instructions in any order, and look for a replacement that became a clause, or a new clause that landed inside another.
 - Deleting a clause by name is compared with quoting it, and odd wording in the other forms has to leave the other clauses alone.
+- In fields with slips in their labels, a name has to change just one document or be held back, and no label may be added twice. Each numbered line that's added has to become a clause of its own or be held back.
+- An amendment that applies with its counts or the field's wrapped before a plus has to leave the same words as it does unwrapped.
+- Each code is tried in every known field, and the words of a change in each kind of addition, in any case of letters and wrapped anywhere.
 - Odd wording is followed from a message to the sheet. Damaged messages are tested not to cause a panic, and a stray line in one not to vanish.
 - Counts in many forms are wrapped before a plus, and neither half may keep any. An unknown word after the second count, as in "+ 2 COPIES THEREOF", is taken for another document.
 - An unknown word straight after a count leaves it in doubt, unless the count opens the clause. Elsewhere, doubts are found from lists of words, so wording that those don't foresee could still get a wrong count.
