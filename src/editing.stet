@@ -259,6 +259,9 @@ pub fn reword(clauses: [Clause], rewording: Rewording) -> Edited fails Hold {
 
   add_clauses(edit edited.clauses, additions)
   check_doubts(clauses, rewording, edits)
+
+  // With this, `plan_decides` shows that the field can be reworded.
+  prove can_finish(clauses, rewording, edits)
   edited
 }
 
