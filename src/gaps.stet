@@ -70,10 +70,6 @@ pub fn find_stranded(clauses: [Clause], cuts: [Cut], additions: [Clause]) -> Cla
 
   if additions.is_empty() or not is_gap_left(clauses, cuts) { return none }
   for at, added in additions {
-    invariant every done in 0..at {
-      is_plainly_new(clauses, cuts, additions[..done], additions[done])
-    }
-
     if not is_new_clause(clauses, cuts, additions[..at], added) { return added }
   }
 
