@@ -1,8 +1,5 @@
 # Notes
 
-## Open questions
-- **Is "+ TWO COPIES" below a replacement a new clause?** It has no figure after its plus, so it's "plainly a new clause" as that's defined below. We hold it back as unclear, like any "+" line that may be a wrapped count, since the document above would be shown with 0 copies. The cost is that "+ORIGINAL SIGNED INVOICE" is held back there too.
-
 ## Rules that must always hold
 1. An amendment applies only if each wording that it removes is in exactly one place: in the clause that it names, or else in the field. That holds even where a count is wrapped.
 2. An amendment that's held back changes nothing, and I'm told that it was held, and why.
@@ -52,7 +49,7 @@ Amendments
 - A "+" line may be a wrapped count if it, or its whole clause, is only a count, or a count and a known description. Removed wording is also looked for with each such line joined to the one above it, in the field and under one /DELETE/. It has to be in exactly one place both ways, or the amendment is held back as ambiguous or not found.
 - An /ADD/ straight after a lone /DELETE/ is its replacement. So an unrelated clause with no label lands inside the clause that was cut. The sheet shows each replacement.
 - A replacement with no label keeps any list that's inside it, unless that has the field's own style of label.
-- Below a replacement, each later line of its /ADD/ that's labeled in the field's style, with no number over 99, goes at the end of the field if it's plainly a new clause and can't be a wrapped count. Otherwise the amendment is held back as unclear. That leaves out forms 2 and 4.
+- Below a replacement, each later line of its /ADD/ that's labeled in the field's style, with no number over 99, goes at the end of the field if it's plainly a new clause and can't be a wrapped count. Otherwise the amendment is held back as unclear, even for "+ TWO COPIES" or "+ORIGINAL SIGNED INVOICE". That leaves out forms 2 and 4.
 - Elsewhere in an /ADD/ or /REPALL/, such a line holds the amendment back as unclear if it would end up inside a clause, as a repeated or lower number does.
 - For those two rules, the field's style is that of any clause in force. Under /REPALL/, or if no clause has a label, it's that of the first label that's added. "11.5 PCT" isn't labeled, and nor is "(2) COPIES" after "TWO". Any other "(2)" after "TWO" is held back, and so is a label alone on its line with no wording on the next.
 - A clause that's left with no words is gone. Clauses are never renumbered.

@@ -2,7 +2,7 @@
 
 A library for Go that reads a bank's letter of credit and its amendments (SWIFT MT700, 701, 707, 708, 710 and 711), and gives the terms now in force with each clause's source. It rejoins pages, separates clauses, reads their counts of originals and copies, and applies /ADD/, /DELETE/ and /REPALL/. An amendment whose removed wording isn't in exactly one place is held back whole, and so is one that leaves a gap in a clause and adds what may have been meant for it. So is one whose lines may have been meant another way, as "Limits" describes. An amendment may also name a clause by its number. One that the exporter has refused is left out. What it can't interpret, it keeps word for word.
 
-It stores nothing: the office passes all of a credit's messages, and any refusals, on each call. NOTES.md has the detailed rules and the open questions.
+It stores nothing: the office passes all of a credit's messages, and any refusals, on each call. NOTES.md has the detailed rules.
 
 ## Try it
 You need Go 1.22 or later, with cgo.
