@@ -1,5 +1,7 @@
 // A later line of an /ADD/ or /REPALL/ may be a new clause, or the rest of the wording above it.
 
+import ../src/clause { Source }
+import ../src/terms { Terms }
 import ./amending {
   applied, clauses_in, fumigation, held, invoice, terms_after, texts_in, three_documents, weight,
 }
@@ -23,6 +25,17 @@ test "the next clause below a replacement goes at the end of the field" {
     == [invoice, "2. PHYTO CERTIFICATE IN 1 ORIGINAL", weight, "4. PACKING LIST"]
 }
 
+test "a replacement and the clause below it each name their own page" {
+  terms = Terms.read([
+    ":20:LC1\n:31D:270430\n:32B:USD1,\n:46A:{three_documents}",
+    ":20:LC1\n:26E:1\n:27:1/2\n:46B:{two_originals}",
+    ":20:LC1\n:26E:1\n:27:2/2\n:46B:4. PACKING LIST",
+  ])
+  [first, _, _, fourth] = clauses_in(terms) else panic("there are four clauses")
+  expect first.revisions.map(revision => revision.source.pages) == [[1]]
+  expect fourth.source == Source { amendment: 1, tag: "46B", pages: [2] }
+}
+
 test "a replacement and the clause below it each keep their own lists" {
   (both, note) = ("BOTH:\n1) PAPER\n2) PDF", "4. NOTE SHOWING:\n1) GROSS\n2) NET")
   expect applied("/DELETE/3 ORIGINALS\n/ADD/{both}\n{note}")
@@ -42,6 +55,9 @@ test "a line below a replacement is held back unless it's plainly a new clause" 
       "15. MARCH PLUS 2 COPIES",
     ),
     (three_documents, two_originals, "5. PACKING LIST"),
+    (three_documents, two_originals, "99. VISA"),
+    (plus_documents, two_originals, "+ORIGINAL SIGNED PERMIT"),
+    (plus_documents, two_originals, "+ TWO COPIES"),
     (plus_documents, "/DELETE/3 ORIGINALS\n/ADD/1 ORIGINAL", "+ 2 COPIES"),
     (plus_documents, "/DELETE/3 ORIGINALS\n/ADD/1 ORIGINAL", "+ TWO (2) COPIES"),
     (plus_documents, "/DELETE/3 ORIGINALS\n/ADD/1 ORIGINAL", "+(320) TAGS"),
@@ -81,7 +97,7 @@ test "a figure that repeats the word above it is only passed over in a count" {
 }
 
 test "other later lines stay where they were" {
-  inside = each("11.5 PCT", "600. AND ISBP", "1) GROSS\n2) NET", "+ 2 COPIES")
+  inside = each("11.5 PCT", "100. VISA", "600. AND ISBP", "1) GROSS\n2) NET", "+ 2 COPIES")
   quality = "4. QUALITY CERTIFICATE SHOWING MOISTURE UNDER\n{inside}"
   expect applied("/ADD/{quality}") == [invoice, fumigation, weight, quality]
   expect applied("{two_originals}\n{inside}")
@@ -96,6 +112,8 @@ test "plus clauses may still follow a replacement, or one another" {
   expect clauses_in(terms_after(plus_documents, [fields])).map(clause => clause.counts?.originals)
     == [2, 1, 1]
   expect applied("/ADD/+PACKING LIST IN 1 ORIGINAL\n+2 COPIES OF PERMIT", plus_documents).size == 4
+  expect applied("{two_originals}\n/ADD/+ORIGINAL SIGNED PERMIT", plus_documents)
+    == ["+INVOICE IN 2 ORIGINALS", "+WEIGHT NOTE IN 1 ORIGINAL", "+ORIGINAL SIGNED PERMIT"]
 }
 
 test "beside a gap, a number can't count on a line that was cut out of a replacement" {

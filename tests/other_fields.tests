@@ -10,6 +10,7 @@ test "an instruction in a field that doesn't hold clauses holds its amendment ba
     ("78", "/DELETE/5 DAYS\n/ADD/10 DAYS"),
     ("44F", "/delete/ROTTERDAM"),
     ("44C", "/REPALL/270409"),
+    ("33B", "/ADD/USD5,"),
   )
   expect reason_in(terms_after(three_documents, [":{tag}:{text}"]), :unclear)
     == "field {tag} has \"{text.replace("\n", " ")}\", but only a field of clauses takes instructions"
