@@ -7,10 +7,11 @@ import ./clause { Clause, Revision, Source }
 import ./editing { can_reword, has_one_place, is_reworded, reword }
 import ./hold { Hold, quoted }
 import ./in_force { InForce, Term }
+import ./instructions { has_code }
 import ./joining { Narrative, credit_tag, holds_clauses }
 import ./money { Direction, Money, states, units_in }
 import ./page { AmendmentNumber, Field, text_of }
-import ./rewording { Rewording, has_code }
+import ./rewording { Rewording }
 import ./tags { displaces, position_of }
 
 pub type Change =

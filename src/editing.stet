@@ -4,10 +4,11 @@ part proofs/editing
 
 import ./clause { Clause, Source }
 import ./cuts { Cut, Edited, are_left, is_inside, keeps_number, make_cuts, overlap }
-import ./forms { Form, Quote }
+import ./forms { Form }
 import ./gaps { find_stranded, has_style, is_in_style, may_be_next_clause, strands_nothing }
 import ./hold { Hold, HoldKind, quoted }
 import ./inner_lines { check_names }
+import ./instructions { Instruction }
 import ./later_lines { check_later_lines }
 import ./names { opens_with_name, reads_like_change }
 import ./places { Place, find_place, is_only_place_of, written }
@@ -393,7 +394,7 @@ fn place_of(clauses: [Clause], removed: Clause, found: Form?) -> Place fails Hol
   Place { ..only_place(clauses[index..index + 1], removed, form), index }
 }
 
-fn only_clause(clauses: [Clause], number: Int, instruction: Quote) -> Int fails Hold {
+fn only_clause(clauses: [Clause], number: Int, instruction: Instruction) -> Int fails Hold {
   claim succeeds == any index in 0..clauses.size { is_only_clause(clauses, number, index) }
   claim if succeeds { is_only_clause(clauses, number, result) }
 

@@ -1,12 +1,13 @@
 // Reads the set forms of instruction, which may name a clause by its number.
 
-import ./clause { Clause, Source, make_clause }
+import ./clause { Clause, make_clause }
 import ./gaps { has_style }
-import ./hold { Hold, HoldKind, quoted }
+import ./hold { Hold }
+import ./instructions { Instruction }
 import ./labels { Numberings, clause_labels, find_labels, read_label }
 import ./names { after_any, after_phrase, has_any_number, read_name, read_names }
 import ./places { find_place }
-import ./rewording { Step }
+import ./rewording { Step, is_step_from }
 import ./splicing { is_only_punctuation }
 import ./words { word_starts }
 
@@ -26,45 +27,50 @@ pub data Form {
   kind: FormKind,
   // The number of the only clause that it may change, if it names one.
   number: Int?,
-  // Each step of a list shares the one instruction.
-  instruction: Frozen<Quote>,
+  instruction: Frozen<Instruction>,
 }
 
 // The field as it stood before the amendment.
 pub data AmendedField { clauses: [Clause], numberings: Numberings }
 
-// An instruction, split into its code and what follows that.
-pub data Quote { code: Text, wording: Text, source: Source }
+// Returns the steps of an instruction that's in one of the forms, or else none.
+pub fn read_form(instruction: Frozen<Instruction>, field: AmendedField) -> List<Step> fails Hold {
+  claim if succeeds {
+    every step in result {
+      is_step_from(step, instruction.source.tag, instruction.source.amendment)
+    }
+  }
 
-pub fn Quote.hold(self, kind: HoldKind, problem: Str) -> Hold {
-  Hold { kind, reason: "field {@source.tag} has {quoted(@code + @wording)}, {problem}" }
+  if instruction.code is :delete { return read_delete_form(instruction, field) }
+  if instruction.code is :add and read_add_form(instruction, field) is some(step) { return [step] }
+  check_added_wording(instruction, instruction.wording)
+  []
 }
 
-fn Quote.without_plus(self) -> Str { @wording.trim_start().trim_prefix("+") }
+fn without_plus(instruction: Instruction) -> Str {
+  instruction.wording.trim_start().trim_prefix("+")
+}
 
-// Returns the steps of a /DELETE/ that's in one of the forms, or else none.
-pub fn read_delete_form(take quote: Quote, field: AmendedField) -> List<Step> fails Hold {
-  instruction = Frozen.of(quote)
-  text = instruction.without_plus()
+fn read_delete_form(instruction: Frozen<Instruction>, field: AmendedField) -> List<Step>
+    fails Hold {
+  text = without_plus(instruction)
   if read_inside(text) is some((number, rest)) and after_colon(rest) is some(wording) {
     // Unlike a bare name, this is never looked for as wording.
-    _ = is_quotation(instruction, text, [number], field)
+    _ = is_only_wording(instruction, text, [number], field)
     removed = read_wording(instruction, wording, number, field)
     return [Step { removed, form: Form { kind: :delete_inside, number, instruction } }]
   }
 
   words = text.trim_suffix(".")
   (numbers, rest) = read_names(words) else return []
-  if not rest.is_blank() or is_quotation(instruction, words, numbers, field) { return [] }
+  if not rest.is_blank() or is_only_wording(instruction, words, numbers, field) { return [] }
   removed = Clause { body: "", source: instruction.source }
   numbers.map(number => Step { removed, form: Form { kind: :delete_clause, number, instruction } })
 }
 
-// Returns the step of an /ADD/ that's in one of the forms.
-pub fn read_add_form(take quote: Quote, field: AmendedField) -> Step? fails Hold {
-  instruction = Frozen.of(quote)
+fn read_add_form(instruction: Frozen<Instruction>, field: AmendedField) -> Step? fails Hold {
   (number, wording) =
-    read_to_read(instruction.without_plus()) else return read_instead_of(instruction, field)
+    read_to_read(without_plus(instruction)) else return read_instead_of(instruction, field)
   if is_only_punctuation(wording[read_label(wording)?.size else 0..]) {
     fail instruction.hold(:unclear, "whose wording is empty")
   }
@@ -76,10 +82,10 @@ pub fn read_add_form(take quote: Quote, field: AmendedField) -> Step? fails Hold
   }
 }
 
-fn read_instead_of(instruction: Frozen<Quote>, field: AmendedField) -> Step? fails Hold {
-  inside = read_inside(instruction.without_plus())
+fn read_instead_of(instruction: Frozen<Instruction>, field: AmendedField) -> Step? fails Hold {
+  inside = read_inside(without_plus(instruction))
   number = inside?.0
-  text = inside?.1 else instruction.without_plus()
+  text = inside?.1 else without_plus(instruction)
   wordings = try after_phrase(after_any(text, ["PLS", "PLEASE"]) else text, "READ")
 
   splits = word_starts(wordings).filter_map(at => {
@@ -106,9 +112,9 @@ fn read_to_read(text: Str) -> (Int, Str)? {
 }
 
 // Added word for word, "ITEM 4 TO READ:" would leave the old clause standing beside the new.
-pub fn check_added_wording(quote: Quote, wording: Str) fails Hold {
+fn check_added_wording(instruction: Instruction, wording: Str) fails Hold {
   if wording.has(':') and word_starts(wording).any(at => read_to_read(wording[at..]) is not none) {
-    fail quote.hold(:unclear, "which gives a clause anew inside the wording that it adds")
+    fail instruction.hold(:unclear, "which gives a clause anew inside the wording that it adds")
   }
 }
 
@@ -118,13 +124,21 @@ fn read_inside(text: Str) -> (Int, Str)? { read_name(try after_phrase(text, "IN"
 fn after_colon(text: Str) -> Str? { text.trim_start().strip_prefix(":") }
 
 // Whether a /DELETE/ that reads like a name only quotes the field, as it may "ITEM 1: 320 BAGS".
-fn is_quotation(quote: Quote, words: Str, numbers: [Int], field: AmendedField) -> Bool fails Hold {
-  if find_place(field.clauses, Clause { body: words, source: quote.source }) is :nowhere {
+fn is_only_wording(
+  instruction: Instruction,
+  words: Str,
+  numbers: [Int],
+  field: AmendedField,
+) -> Bool fails Hold {
+  if find_place(field.clauses, Clause { body: words, source: instruction.source }) is :nowhere {
     return false
   }
 
   if has_any_number(field.clauses, numbers) {
-    fail quote.hold(:wording_ambiguous, "which names a clause, but is also wording in the field")
+    fail instruction.hold(
+      :wording_ambiguous,
+      "which names a clause, but is also wording in the field",
+    )
   }
 
   true
@@ -132,10 +146,10 @@ fn is_quotation(quote: Quote, words: Str, numbers: [Int], field: AmendedField) -
 
 // A form's wording is for one clause, so it may have that clause's label but no other. With no
 // name, the label that it begins with is taken to be its own until its place is found.
-fn read_wording(quote: Quote, wording: Str, number: Int?, field: AmendedField) -> Clause
+fn read_wording(instruction: Instruction, wording: Str, number: Int?, field: AmendedField) -> Clause
     fails Hold {
   text = wording.trim()
-  if text.is_empty() { fail quote.hold(:unclear, "whose wording is empty") }
+  if text.is_empty() { fail instruction.hold(:unclear, "whose wording is empty") }
 
   lines = text.lines()
   labels = find_labels(lines)
@@ -144,21 +158,25 @@ fn read_wording(quote: Quote, wording: Str, number: Int?, field: AmendedField) -
     label = found else continue
     is_own = label.number == own and (at == 0 or own is not none)
     if not is_own and has_style(field.clauses, lines[at]) {
-      fail quote.hold(:unclear, "whose wording has another clause's label")
+      fail instruction.hold(:unclear, "whose wording has another clause's label")
     }
   }
 
-  make_clause(text, clause_labels(lines, field.numberings)[0], quote.source)
+  make_clause(text, clause_labels(lines, field.numberings)[0], instruction.source)
 }
 
-fn read_new_wording(quote: Quote, wording: Str, number: Int?, field: AmendedField) -> Clause
-    fails Hold {
-  check_added_wording(quote, wording)
-  added = read_wording(quote, wording, number, field)
+fn read_new_wording(
+  instruction: Instruction,
+  wording: Str,
+  number: Int?,
+  field: AmendedField,
+) -> Clause fails Hold {
+  check_added_wording(instruction, wording)
+  added = read_wording(instruction, wording, number, field)
 
   // The "1)" that opens a list inside clause 1 isn't that clause's label again.
   text = added.text()
   labels = clause_labels(text.lines(), field.numberings)
   opens_list = labels[1..].any(label => label is not none) and not has_style(field.clauses, text)
-  if opens_list { Clause { body: text, source: quote.source } } else { added }
+  if opens_list { Clause { body: text, source: instruction.source } } else { added }
 }

@@ -1,13 +1,12 @@
 // Reads the /ADD/, /DELETE/ and /REPALL/ instructions in one field of an amendment.
 
-import ./clause { Clause, Source, numberings_in_force, split_clauses }
-import ./forms {
-  AmendedField, Form, FormKind, Quote, check_added_wording, read_add_form, read_delete_form,
-}
-import ./hold { Hold, quoted }
+import ./clause { Clause, numberings_in_force, split_clauses }
+import ./forms { AmendedField, Form, FormKind, read_form }
+import ./hold { Hold }
+import ./instructions { Instruction, read_instructions, unclear }
 import ./labels { Numberings, have_same_style, numberings_in_sequence, opening_numberings }
 import ./later_lines { Below, split_below }
-import ./page { AmendmentNumber, Field, Line, join_lines }
+import ./page { AmendmentNumber, Field }
 import ./places { find_place }
 import ./wraps { unwrapped }
 
@@ -27,14 +26,6 @@ pub data Rewording {
   // What each /DELETE/ quotes, if a line of it that may be a wrapped count is one.
   unwrapped: List<Step>,
 }
-
-table Code    | mark: Str {
-  add         | "/ADD/"
-  delete      | "/DELETE/"
-  replace_all | "/REPALL/"
-}
-
-data Instruction { code: Code, lines: List<Line> }
 
 // Whether all of the wording names this field of this amendment as its source.
 pub spec fn Rewording.is_from(self, field: Field, amendment: AmendmentNumber) -> Bool {
@@ -60,7 +51,7 @@ pub fn Rewording.read(field: Field, amendment: AmendmentNumber, in_force: [Claus
     every step in result.steps { step.removed is none }
   }
 
-  instructions = read_instructions(field)
+  instructions = read_instructions(field, amendment)
   replaces_all = instructions.any(instruction => instruction.code is :replace_all)
   if replaces_all and instructions[1..].any(instruction => instruction.code is not :add) {
     fail unclear(field, "mixes /REPALL/ with other instructions")
@@ -73,12 +64,11 @@ pub fn Rewording.read(field: Field, amendment: AmendmentNumber, in_force: [Claus
   for instruction in instructions {
     invariant every step in steps { is_step_from(step, field.tag, amendment) }
 
-    source = Source.of(amendment, field.tag, instruction.lines)
-    quote = Quote { code: instruction.code.mark, wording: join_lines(instruction.lines), source }
-    form_steps = read_form(instruction.code, quote, amended)
+    source = instruction.source
+    form_steps = read_form(instruction, amended)
     if not form_steps.is_empty() {
       if replaces_all {
-        fail quote.hold(:unclear, "which changes wording that /REPALL/ replaces")
+        fail instruction.hold(:unclear, "which changes wording that /REPALL/ replaces")
       }
 
       for step in form_steps { push_form(edit steps, step) }
@@ -94,7 +84,7 @@ pub fn Rewording.read(field: Field, amendment: AmendmentNumber, in_force: [Claus
 
     // A wrapped line or an inner list can make one wording look like several clauses.
     if clauses.size > 1 {
-      whole = as_one_clause(instruction.lines, clauses[0])
+      whole = as_one_clause(instruction, clauses[0])
       is_one_wording = if instruction.code is :delete {
         find_place(in_force, whole) is not :nowhere
           and not in_force.any(clause => begins_with(clause, clauses[1]))
@@ -122,18 +112,6 @@ pub fn Rewording.read(field: Field, amendment: AmendmentNumber, in_force: [Claus
   Rewording { replaces_all, steps, unwrapped: quotations }
 }
 
-// Returns the steps of an instruction that's in one of the set forms, or else none.
-fn read_form(code: Code, quote: Quote, amended: AmendedField) -> List<Step> fails Hold {
-  claim if succeeds {
-    every step in result { is_step_from(step, quote.source.tag, quote.source.amendment) }
-  }
-
-  if code is :delete { return read_delete_form(quote, amended) }
-  if code is :add and read_add_form(quote, amended) is some(step) { return [step] }
-  check_added_wording(quote, quote.wording)
-  []
-}
-
 // "/DELETE/ITEM 4" and then "/ADD/ITEM 4 TO READ: …" are one change, and not two that overlap.
 fn push_form(edit steps: List<Step>, take step: Step) {
   if step.form?.kind == FormKind.to_read
@@ -149,7 +127,7 @@ fn push_form(edit steps: List<Step>, take step: Step) {
 
 // Returns the ways that the field is numbered once it has the added wording.
 fn numberings_after(
-  instructions: [Instruction],
+  instructions: [Frozen<Instruction>],
   in_force: [Clause],
   before: Numberings,
 ) -> Numberings {
@@ -164,10 +142,8 @@ fn numberings_after(
   added.union(opening_numberings(texts)).union(Numberings { all: before.all })
 }
 
-fn as_one_clause(lines: [Line], first: Clause) -> Clause {
-  text = join_lines(lines)
-  source = Source.of(first.source.amendment, first.source.tag, lines)
-  Clause { ..first, body: text[first.label.size..], source }
+fn as_one_clause(instruction: Instruction, first: Clause) -> Clause {
+  Clause { ..first, body: instruction.wording[first.label.size..], source: instruction.source }
 }
 
 // Whether the wording may be the clause's own label and its first words.
@@ -191,74 +167,4 @@ fn ends_with_lone_removal(steps: [Step]) -> Bool {
     [last] => last.added is none
     [] => false
   }
-}
-
-fn unclear(field: Field, problem: Str) -> Hold {
-  Hold { kind: :unclear, reason: "field {field.tag} {problem}" }
-}
-
-fn read_instructions(field: Field) -> List<Instruction> fails Hold {
-  var instructions = List<Instruction>()
-  for line in field.lines {
-    for part in split_before_codes(line.text) {
-      var text = part
-      if code_at_start(part) is some(code) {
-        instructions.push(Instruction { code, lines: [] })
-        text = part[code.mark.size..].trim_start()
-      } else if begins_like_code(part.trim_start()) {
-        fail unclear(field, "has an unknown instruction, {quoted(part)}")
-      }
-
-      if text.is_blank() { continue }
-      edit instruction = instructions.last()
-        else fail unclear(field, "doesn't begin with /ADD/, /DELETE/ or /REPALL/")
-      instruction.lines.push(Line { text: text.trim_end(), page: line.page })
-    }
-  }
-
-  if instructions.any(each => each.code is not :delete and hides_code(join_lines(each.lines))) {
-    fail unclear(field, "has what may be an instruction inside the wording that it adds")
-  }
-
-  instructions
-}
-
-// Whether an instruction's code is anywhere in the text, even over a line break.
-pub fn has_code(text: Str) -> Bool {
-  joined = text.upper_ascii().replace("\n", "")
-  Code.all.any(code => joined.contains(code.mark)) or joined.contains("/REPLACE/")
-}
-
-// Whether a code that takes wording away has been run into the text, wrapped or left unfinished.
-fn hides_code(text: Str) -> Bool {
-  words = text.words().map(word => word.upper_ascii())
-  unspaced = words.join("")
-  if unspaced.contains(Code.delete.mark) or unspaced.contains(Code.replace_all.mark) { return true }
-  unfinished = ["/DELETE", "DELETE/", "/REPALL", "REPALL/", "/REPLACE"]
-  words.any(word => unfinished.any(start => word.starts_with(start)))
-}
-
-// A code belongs at the start of a line. One that follows a space counts too, or a /DELETE/ there
-// would be taken for wording to add. The "/ADD/" in "NAME/ADD/TEL" doesn't.
-fn split_before_codes(line: Str) -> List<Str> {
-  var parts = List<Str>(), start = 0
-  for at in 1..line.size {
-    if line[at - 1].is_space() and code_at_start(line[at..]) is not none {
-      parts.push(line[start..at])
-      start = at
-    }
-  }
-
-  parts.push(line[start..])
-  parts
-}
-
-fn code_at_start(text: Str) -> Code? {
-  try Code.all.first_where(code => text.first_bytes(code.mark.size).equals_no_case_ascii(code.mark))
-}
-
-// Whether the text begins with something like "/REPLACE/". A wrapped "AND/OR/" is too short.
-fn begins_like_code(text: Str) -> Bool {
-  (name, rest) = (text.strip_prefix("/") else return false).cut('/')
-  rest is not none and name.size >= 3 and name.bytes.all(byte => byte.is_letter())
 }
