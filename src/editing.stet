@@ -4,7 +4,6 @@ part proofs/editing
 
 import ./clause { Clause, Source }
 import ./cuts { Cut, Edited, are_left, is_inside, keeps_number, make_cuts, overlap }
-import ./forms { Form }
 import ./gaps { find_stranded, has_style, is_in_style, may_be_next_clause, strands_nothing }
 import ./hold { Hold, HoldKind, quoted }
 import ./inner_lines { check_names }
@@ -12,7 +11,8 @@ import ./instructions { Instruction }
 import ./later_lines { check_later_lines }
 import ./names { opens_with_name, reads_like_change }
 import ./places { Place, find_place, is_only_place_of, written }
-import ./rewording { Rewording, Step }
+import ./rewording { Rewording }
+import ./steps { Removal, Step, Target }
 import ./wraps { check_wraps }
 
 // What one step comes to: a cut in a clause, a clause for the end of the field, or both.
@@ -24,29 +24,38 @@ spec fn is_only_clause(clauses: [Clause], number: Int, index: Int) -> Bool {
 }
 
 // A name means the one clause with that number, and the place is in that clause or is all of it.
-spec fn is_place_for(clauses: [Clause], removed: Clause, found: Form?, place: Place) -> Bool {
-  (some(form), some(number)) =
-    (found, found?.number) else return is_only_place_of(clauses, removed, place)
-  if not is_only_clause(clauses, number, place.index) { return false }
-  if form.kind is :delete_clause | :to_read {
-    return place.start == 0 and place.end == written(clauses[place.index]).size
+spec fn is_place_for(clauses: [Clause], target: Target, place: Place) -> Bool {
+  match target {
+    :in_field(wording) => is_only_place_of(clauses, wording, place)
+    :in_clause(number, wording) => {
+      is_only_clause(clauses, number, place.index)
+        and is_only_place_of(clauses[place.index..place.index + 1], wording, Place {
+          ..place,
+          index: 0,
+        })
+    }
+    :whole_clause(number) => {
+      is_only_clause(clauses, number, place.index)
+        and place.start == 0
+        and place.end == written(clauses[place.index]).size
+    }
   }
-
-  is_only_place_of(clauses[place.index..place.index + 1], removed, Place { ..place, index: 0 })
 }
 
 pub spec fn has_one_place(clauses: [Clause], step: Step) -> Bool {
   removed = step.removed else return true
-  any place: Place { is_place_for(clauses, removed, step.form, place) }
+  any place: Place { is_place_for(clauses, removed.target, place) }
 }
 
 spec fn removes_at(clauses: [Clause], step: Step, place: Place) -> Bool {
-  step.removed is some(removed) and is_place_for(clauses, removed, step.form, place)
+  step.removed is some(removed) and is_place_for(clauses, removed.target, place)
 }
 
 // Whether the added wording came in the same instruction as the removed.
-spec fn is_paired(form: Form?) -> Bool {
-  form is some(asked) and asked.kind is :to_read | :instead_of
+spec fn is_paired(removed: Removal) -> Bool { removed.form is some(:to_read | :instead_of) }
+
+spec fn quoted_label(target: Target) -> Str {
+  if target is :in_field(wording) | :in_clause(_, wording) { wording.label } else { "" }
 }
 
 spec fn removes_only_label(clauses: [Clause], step: Step) -> Bool {
@@ -57,15 +66,15 @@ spec fn removes_only_label(clauses: [Clause], step: Step) -> Bool {
 
 spec fn buries_clause(clauses: [Clause], step: Step) -> Bool {
   (some(removed), some(added)) = (step.removed, step.added) else return false
-  may_be_next_clause(clauses, removed, added) and any place: Place {
+  may_be_next_clause(clauses, quoted_label(removed.target), added) and any place: Place {
     removes_at(clauses, step, place)
-      and in_place(clauses[place.index], place, removed, added, step.form) is not none
+      and in_place(clauses[place.index], place, removed, added) is not none
   }
 }
 
 spec fn misplaces_label(clauses: [Clause], step: Step) -> Bool {
-  added = step.added else return false
-  is_paired(step.form) and is_in_style(clauses, added.label) and any place: Place {
+  (some(removed), some(added)) = (step.removed, step.added) else return false
+  is_paired(removed) and is_in_style(clauses, added.label) and any place: Place {
     removes_at(clauses, step, place) and not is_restated(clauses[place.index], place, added)
   }
 }
@@ -113,16 +122,11 @@ spec fn is_restated(clause: Clause, place: Place, added: Clause) -> Bool {
 }
 
 // What an addition puts in a removal's place, or none if it's a clause of its own.
-spec fn in_place(
-  clause: Clause,
-  place: Place,
-  removed: Clause,
-  added: Clause,
-  form: Form?,
-) -> [u8]? {
+spec fn in_place(clause: Clause, place: Place, removed: Removal, added: Clause) -> [u8]? {
   if added.label == "" or is_restated(clause, place, added) { return added.body.bytes }
 
-  is_apart = not is_paired(form) and (place.start <= clause.label.size or removed.label == "")
+  is_apart = not is_paired(removed)
+    and (place.start <= clause.label.size or quoted_label(removed.target) == "")
   if is_apart { none } else { added.label.bytes + added.body.bytes }
 }
 
@@ -135,8 +139,7 @@ spec fn is_joint_source(removed: Source, added: Source, source: Source) -> Bool 
 spec fn is_edit_at(clause: Clause, place: Place, step: Step, planned: Edit) -> Bool {
   (some(removed), some(cut)) = (step.removed, planned.cut) else return false
   if not is_cut_at(clause, place, cut) { return false }
-  if step.added is some(added)
-      and in_place(clause, place, removed, added, step.form) is some(text) {
+  if step.added is some(added) and in_place(clause, place, removed, added) is some(text) {
     return cut.added.bytes == text
       and is_joint_source(removed.source, added.source, cut.source)
       and planned.addition is none
@@ -222,6 +225,14 @@ pub spec fn is_reworded(clauses: [Clause], rewording: Rewording, after: [Clause]
   }
 }
 
+spec fn may_change(step: Step, clause: Clause) -> Bool {
+  removed = step.removed else return false
+  match removed.target {
+    :in_field(_) => true
+    :in_clause(number, _) | :whole_clause(number) => clause.number == number
+  }
+}
+
 // Every removal is looked for in the clauses as they stood before the amendment, which are what
 // the bank was reading. So one step can't make another's wording appear, or stop being ambiguous.
 pub fn reword(clauses: [Clause], rewording: Rewording) -> Edited fails Hold {
@@ -235,10 +246,7 @@ pub fn reword(clauses: [Clause], rewording: Rewording) -> Edited fails Hold {
   // If every removal names its clause, then each clause that none of them names is left as it was.
   claim if succeeds and not rewording.replaces_all {
     every clause in clauses {
-      result.clauses.has(clause) or any step in rewording.steps {
-        step.removed is not none
-          and (step.form?.number is none or step.form?.number == clause.number)
-      }
+      result.clauses.has(clause) or any step in rewording.steps { may_change(step, clause) }
     }
   }
 
@@ -329,7 +337,7 @@ fn plan(clauses: [Clause], steps: [Step]) -> List<Edit> fails Hold {
 
     planned = edit_for(clauses, step)
     if step.removed is some(removed) and edits.any(earlier => is_overlap(earlier, planned)) {
-      fail hold(:unclear, removed, step.form, "overlaps other wording that it removes")
+      fail hold(:unclear, removed, "overlaps other wording that it removes")
     }
 
     edits.push(planned)
@@ -349,27 +357,24 @@ fn edit_for(clauses: [Clause], step: Step) -> Edit fails Hold {
   claim if succeeds and result.cut is some(cut) { is_inside(cut, clauses) }
 
   removed = step.removed else return Edit { addition: step.added }
-  place = place_of(clauses, removed, step.form)
+  place = place_of(clauses, removed)
   clause = clauses[place.index]
 
   // A label helps to identify the place, but stays for as long as its clause does.
   start = max(place.start - body_start(clause), 0)
   end = place.end - body_start(clause)
-  if end <= 0 {
-    fail hold(:unclear, removed, step.form, "is only a clause's label")
-  }
+  if end <= 0 { fail hold(:unclear, removed, "is only a clause's label") }
 
   var cut = Cut { index: place.index, start, end, source: removed.source }
   added = step.added else return Edit { cut }
-  cut.added = replacement(clause, place, removed, added, step.form)
-    else return Edit { cut, addition: added }
-  if step.form?.kind.has_replacement == true
+  cut.added = replacement(clause, place, removed, added) else return Edit { cut, addition: added }
+  if removed.has_own_replacement()
       and has_style(clauses, added.label)
       and not restates_start(clause, place, added) {
-    fail hold(:unclear, removed, step.form, "has a label, but doesn't begin that clause")
+    fail hold(:unclear, removed, "has a label, but doesn't begin that clause")
   }
 
-  if may_be_next_clause(clauses, removed, added) {
+  if may_be_next_clause(clauses, removed.label(), added) {
     fail unclear(added, "has the next clause's number, but may replace words that it removes")
   }
 
@@ -379,19 +384,21 @@ fn edit_for(clauses: [Clause], step: Step) -> Edit fails Hold {
 
 fn body_start(clause: Clause) -> Int { clause.label.size + 1 }
 
-fn place_of(clauses: [Clause], removed: Clause, found: Form?) -> Place fails Hold {
-  claim succeeds == any place: Place { is_place_for(clauses, removed, found, place) }
-  claim if succeeds { is_place_for(clauses, removed, found, result) }
+pub fn place_of(clauses: [Clause], removed: Removal) -> Place fails Hold {
+  claim succeeds == any place: Place { is_place_for(clauses, removed.target, place) }
+  claim if succeeds { is_place_for(clauses, removed.target, result) }
 
-  (some(form), some(number)) =
-    (found, found?.number) else return only_place(clauses, removed, found)
-  index = only_clause(clauses, number, form.instruction)
-  clause = clauses[index]
-  if form.kind.takes_all_words {
-    return Place { index, start: 0, end: body_start(clause) + clause.body.size }
+  match removed.target {
+    :in_field(wording) => only_place(clauses, wording, removed)
+    :in_clause(number, wording) => {
+      index = only_clause(clauses, number, removed.instruction)
+      Place { ..only_place(clauses[index..index + 1], wording, removed), index }
+    }
+    :whole_clause(number) => {
+      index = only_clause(clauses, number, removed.instruction)
+      Place { index, start: 0, end: body_start(clauses[index]) + clauses[index].body.size }
+    }
   }
-
-  Place { ..only_place(clauses[index..index + 1], removed, form), index }
 }
 
 fn only_clause(clauses: [Clause], number: Int, instruction: Instruction) -> Int fails Hold {
@@ -407,30 +414,30 @@ fn only_clause(clauses: [Clause], number: Int, instruction: Instruction) -> Int 
   index
 }
 
-pub fn only_place(clauses: [Clause], removed: Clause, form: Form?) -> Place fails Hold {
-  claim succeeds == any place: Place { is_only_place_of(clauses, removed, place) }
-  claim if succeeds { is_only_place_of(clauses, removed, result) }
+fn only_place(clauses: [Clause], wording: Clause, removed: Removal) -> Place fails Hold {
+  claim succeeds == any place: Place { is_only_place_of(clauses, wording, place) }
+  claim if succeeds { is_only_place_of(clauses, wording, result) }
 
-  match find_place(clauses, removed) {
+  match find_place(clauses, wording) {
     :one(place) => place
     :nowhere => {
-      searched = if form?.number is some(number) { "clause {number}" } else { "the terms in force" }
-      fail hold(:wording_not_found, removed, form, "isn't in {searched}")
+      searched = removed.name().map(number => "clause {number}") else "the terms in force"
+      fail hold(:wording_not_found, removed, "isn't in {searched}")
     }
     :doubtful(_) => {
-      fail hold(:unclear, removed, form, "only matches if a line break is inside a number")
+      fail hold(:unclear, removed, "only matches if a line break is inside a number")
     }
-    :several(_, _) => fail hold(:wording_ambiguous, removed, form, "is in more than one place")
+    :several(_, _) => fail hold(:wording_ambiguous, removed, "is in more than one place")
   }
 }
 
-fn hold(kind: HoldKind, removed: Clause, form: Form?, problem: Str) -> Hold {
-  if form is some(asked) {
-    return asked.instruction.hold(kind, "whose wording {problem}")
+fn hold(kind: HoldKind, removed: Removal, problem: Str) -> Hold {
+  if removed.form is none and removed.target is :in_field(wording) {
+    reason = "field {removed.source.tag} removes {quoted(wording.text())}, which {problem}"
+    return Hold { kind, reason }
   }
 
-  reason = "field {removed.source.tag} removes {quoted(removed.text())}, which {problem}"
-  Hold { kind, reason }
+  removed.instruction.hold(kind, "whose wording {problem}")
 }
 
 pub fn stranded(added: Clause) -> Hold {
@@ -444,12 +451,12 @@ pub fn unclear(added: Clause, problem: Str) -> Hold {
 
 // Returns the text to put in the removed wording's place, or none if `added` is a clause of its
 // own.
-fn replacement(clause: Clause, place: Place, removed: Clause, added: Clause, form: Form?) -> Text? {
+fn replacement(clause: Clause, place: Place, removed: Removal, added: Clause) -> Text? {
   if added.label.is_empty() or restates_start(clause, place, added) { return added.body }
-  if form?.kind.has_replacement == true { return added.text() }
+  if removed.has_own_replacement() { return added.text() }
 
   // When "(3) COPIES" gives way to "(2) COPIES" inside a clause, neither has a real label.
-  if place.start < body_start(clause) or removed.label.is_empty() { none } else { added.text() }
+  if place.start < body_start(clause) or removed.label().is_empty() { none } else { added.text() }
 }
 
 fn restates_start(clause: Clause, place: Place, added: Clause) -> Bool {

@@ -7,28 +7,9 @@ import ./instructions { Instruction }
 import ./labels { Numberings, clause_labels, find_labels, read_label }
 import ./names { after_any, after_phrase, has_any_number, read_name, read_names }
 import ./places { find_place }
-import ./rewording { Step, is_step_from }
 import ./splicing { is_only_punctuation }
+import ./steps { Form, Removal, Step, Target, is_step_from }
 import ./words { word_starts }
-
-pub table FormKind | takes_all_words: Bool | has_replacement: Bool {
-  // /DELETE/ITEM 5
-  delete_clause    | true                  | false
-  // /ADD/ITEM 4 TO READ: wording
-  to_read          | true                  | true
-  // /DELETE/IN ITEM 2: wording
-  delete_inside    | false                 | false
-  // /ADD/IN ITEM 2 READ new INSTEAD OF old
-  instead_of       | false                 | true
-}
-
-// How a step was asked for, if that was in one of the forms.
-pub data Form {
-  kind: FormKind,
-  // The number of the only clause that it may change, if it names one.
-  number: Int?,
-  instruction: Frozen<Instruction>,
-}
 
 // The field as it stood before the amendment.
 pub data AmendedField { clauses: [Clause], numberings: Numberings }
@@ -47,6 +28,10 @@ pub fn read_form(instruction: Frozen<Instruction>, field: AmendedField) -> List<
   []
 }
 
+fn removal(instruction: Frozen<Instruction>, form: Form, take target: Target) -> Removal {
+  Removal { target, source: instruction.source, instruction, form }
+}
+
 fn without_plus(instruction: Instruction) -> Str {
   instruction.wording.trim_start().trim_prefix("+")
 }
@@ -57,15 +42,16 @@ fn read_delete_form(instruction: Frozen<Instruction>, field: AmendedField) -> Li
   if read_inside(text) is some((number, rest)) and after_colon(rest) is some(wording) {
     // Unlike a bare name, this is never looked for as wording.
     _ = is_only_wording(instruction, text, [number], field)
-    removed = read_wording(instruction, wording, number, field)
-    return [Step { removed, form: Form { kind: :delete_inside, number, instruction } }]
+    target = Target.in_clause(number, read_wording(instruction, wording, number, field))
+    return [Step { removed: removal(instruction, :delete_inside, target) }]
   }
 
   words = text.trim_suffix(".")
   (numbers, rest) = read_names(words) else return []
   if not rest.is_blank() or is_only_wording(instruction, words, numbers, field) { return [] }
-  removed = Clause { body: "", source: instruction.source }
-  numbers.map(number => Step { removed, form: Form { kind: :delete_clause, number, instruction } })
+  numbers.map(number => {
+    Step { removed: removal(instruction, :delete_clause, :whole_clause(number)) }
+  })
 }
 
 fn read_add_form(instruction: Frozen<Instruction>, field: AmendedField) -> Step? fails Hold {
@@ -76,9 +62,8 @@ fn read_add_form(instruction: Frozen<Instruction>, field: AmendedField) -> Step?
   }
 
   Step {
-    removed: Clause { body: "", source: instruction.source },
+    removed: removal(instruction, :to_read, :whole_clause(number)),
     added: read_new_wording(instruction, wording, number, field),
-    form: Form { kind: :to_read, number, instruction },
   }
 }
 
@@ -97,10 +82,11 @@ fn read_instead_of(instruction: Frozen<Instruction>, field: AmendedField) -> Ste
     fail instruction.hold(:unclear, `which has "INSTEAD OF" more than once`)
   }
 
+  removed = read_wording(instruction, old_wording, number, field)
+  target: Target = if number is some(name) { :in_clause(name, removed) } else { :in_field(removed) }
   Step {
-    removed: read_wording(instruction, old_wording, number, field),
+    removed: removal(instruction, :instead_of, target),
     added: read_new_wording(instruction, new_wording, number, field),
-    form: Form { kind: :instead_of, number, instruction },
   }
 }
 

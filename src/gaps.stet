@@ -88,7 +88,7 @@ pub fn is_new_clause(clauses: [Clause], cuts: [Cut], earlier: [Clause], added: C
 }
 
 // Whether a replacement begins with the field's next number, and so may be a clause of its own.
-pub fn may_be_next_clause(clauses: [Clause], removed: Clause, added: Clause) -> Bool {
+pub fn may_be_next_clause(clauses: [Clause], removed_label: Str, added: Clause) -> Bool {
   text = added.text()
   label = read_label(text) else return false
   number = label.number else return false
@@ -96,7 +96,7 @@ pub fn may_be_next_clause(clauses: [Clause], removed: Clause, added: Clause) -> 
   if not has_style(clauses, text) { return true }
 
   // Among clauses "(1)" and "(2)", "(3) COPIES" can replace "(2) COPIES", but not "+ 2 COPIES".
-  not added.label.is_empty() and read_label(removed.label)?.numbering != label.numbering
+  not added.label.is_empty() and read_label(removed_label)?.numbering != label.numbering
 }
 
 spec fn is_highest(clauses: [Clause], highest: Int?) -> Bool {

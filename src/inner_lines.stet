@@ -3,7 +3,7 @@
 import ./clause { Clause }
 import ./hold { Hold, quoted }
 import ./labels { Label, apparent_label }
-import ./rewording { Step }
+import ./steps { Step }
 import ./wraps { may_be_wrap }
 
 // A line of one of the clauses that begins like a label, but wasn't read as that clause's number.
@@ -11,23 +11,24 @@ data InnerLine { index: Int, label: Label, text: Text }
 
 // A name has to mean just one document, and all of it.
 pub fn check_names(clauses: [Clause], steps: [Step]) fails Hold {
-  if steps.all(step => step.form?.number is none) { return }
+  if steps.all(step => step.removed?.name() is none) { return }
 
   lines = inner_lines(clauses)
   for step in steps {
-    (some(form), some(number)) = (step.form, step.form?.number) else continue
+    removed = step.removed else continue
+    number = removed.name() else continue
     index = clauses.find_where(clause => clause.number == number) else continue
     own = apparent_label(clauses[index].label) else panic("a number comes from a label")
     doubtful = first_stray(lines.filter(line => line.index == index), own)
       else lines.first_where(line => line.label.is_same_as(own))?.text
     if doubtful is some(text) {
       problem = "but {quoted(text)} may be a clause of its own"
-      fail form.instruction.hold(:wording_ambiguous, problem)
+      fail removed.instruction.hold(:wording_ambiguous, problem)
     }
 
     if clauses.get(index + 1) is some(next) and may_be_wrap(next) {
       problem = "but {quoted(next.text())} may be the rest of clause {number}"
-      fail form.instruction.hold(:wording_ambiguous, problem)
+      fail removed.instruction.hold(:wording_ambiguous, problem)
     }
   }
 }

@@ -8,7 +8,8 @@ import ./gaps { find_stranded, has_style, is_new_clause }
 import ./hold { Hold, quoted }
 import ./labels { Label, Numberings, clause_labels, find_labels, possible_labels, read_label }
 import ./page { Line, join_lines }
-import ./rewording { Rewording, Step, is_step_from }
+import ./rewording { Rewording }
+import ./steps { Step, is_step_from }
 import ./wraps { may_be_wrap }
 
 // Marks wording that's labeled in the field's style, below what may be a replacement.
@@ -65,7 +66,7 @@ pub fn check_later_lines(clauses: [Clause], rewording: Rewording, edits: [Edit])
   check_below(clauses, rewording.steps, edits)
   if not rewording.replaces_all { check_hidden_numbers(clauses, edits) }
 
-  wordings = rewording.steps.filter(step => step.form?.kind.has_replacement != true)
+  wordings = rewording.steps.filter(step => step.removed?.has_own_replacement() != true)
   lines = wordings.filter_map(step => step.added).flat_map(labeled_lines)
   if lines.is_empty() { return }
   styles = field_styles(clauses, rewording)

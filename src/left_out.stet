@@ -23,7 +23,9 @@ pub spec fn counts_on_left_out(earlier: [Outcome], changes: [Change]) -> Bool {
     any change in changes {
       change is :reword(tag, rewording)
         and may_have_changed(outcome, tag)
-        and any step in rewording.steps { step.form?.number is not none }
+        and any step in rewording.steps {
+          step.removed?.target is some(:in_clause(_, _) | :whole_clause(_))
+        }
     }
   }
 }
@@ -37,9 +39,9 @@ pub fn check_earlier(earlier: [Outcome], changes: [Change]) fails Hold {
       :reword(tag, rewording) = change else continue
       if not is_left_out_of(outcome, tag) { continue }
       for step in rewording.steps {
-        if step.form is some(form) and form.number is not none {
+        if step.removed is some(removed) and removed.name() is not none {
           problem = "which names a clause while amendment {outcome.number} is left out"
-          fail form.instruction.hold(:earlier_left_out, problem)
+          fail removed.instruction.hold(:earlier_left_out, problem)
         }
       }
     }

@@ -1,24 +1,15 @@
 // Reads the /ADD/, /DELETE/ and /REPALL/ instructions in one field of an amendment.
 
 import ./clause { Clause, numberings_in_force, split_clauses }
-import ./forms { AmendedField, Form, FormKind, read_form }
+import ./forms { AmendedField, read_form }
 import ./hold { Hold }
 import ./instructions { Instruction, read_instructions, unclear }
 import ./labels { Numberings, have_same_style, numberings_in_sequence, opening_numberings }
-import ./later_lines { Below, split_below }
+import ./later_lines { split_below }
 import ./page { AmendmentNumber, Field }
 import ./places { find_place }
+import ./steps { Form, Removal, Step, is_step_from }
 import ./wraps { unwrapped }
-
-// With both, the added wording was given as the replacement for the removed. A removal of a whole
-// clause by its number has no words of its own.
-pub data Step {
-  removed: Clause? = none,
-  added: Clause? = none,
-  form: Form? = none,
-  below: Below? = none,
-  is_from_replace_all: Bool = false,
-}
 
 pub data Rewording {
   replaces_all: Bool,
@@ -30,14 +21,6 @@ pub data Rewording {
 // Whether all of the wording names this field of this amendment as its source.
 pub spec fn Rewording.is_from(self, field: Field, amendment: AmendmentNumber) -> Bool {
   every step in @steps { is_step_from(step, field.tag, amendment) }
-}
-
-pub spec fn is_step_from(step: Step, tag: Str, amendment: AmendmentNumber?) -> Bool {
-  every wording in [step.removed, step.added] {
-    if wording is some(clause) {
-      clause.source.amendment == amendment and clause.source.tag == tag
-    }
-  }
 }
 
 // An instruction may quote only a few words, so it takes the clauses in force to tell whether those
@@ -96,8 +79,8 @@ pub fn Rewording.read(field: Field, amendment: AmendmentNumber, in_force: [Claus
     }
 
     if instruction.code is :delete {
-      for clause in clauses { steps.push(Step { removed: clause }) }
-      for clause in unwrapped(clauses) { quotations.push(Step { removed: clause }) }
+      for clause in clauses { steps.push(quoting(instruction, clause)) }
+      for clause in unwrapped(clauses) { quotations.push(quoting(instruction, clause)) }
     } else if ends_with_lone_removal(steps) {
       last = steps.size - 1
       pieces = split_below(instruction.lines, clauses.size == 1, numberings, in_force, source, last)
@@ -112,14 +95,19 @@ pub fn Rewording.read(field: Field, amendment: AmendmentNumber, in_force: [Claus
   Rewording { replaces_all, steps, unwrapped: quotations }
 }
 
+fn quoting(instruction: Frozen<Instruction>, take wording: Clause) -> Step {
+  Step { removed: Removal { source: wording.source, target: :in_field(wording), instruction } }
+}
+
 // "/DELETE/ITEM 4" and then "/ADD/ITEM 4 TO READ: …" are one change, and not two that overlap.
 fn push_form(edit steps: List<Step>, take step: Step) {
-  if step.form?.kind == FormKind.to_read
+  if step.removed is some(removed)
+      and removed.form == Form.to_read
       and steps.last() is some(last)
-      and last.form?.kind == FormKind.delete_clause
-      and last.form?.number == step.form?.number
-      and last.added is none {
-    steps[steps.size - 1] = Step { ..step, removed: last.removed }
+      and last.added is none
+      and last.removed is some(deleted)
+      and deleted.target == removed.target {
+    steps[steps.size - 1] = Step { ..step, removed: Removal { ..removed, source: deleted.source } }
   } else {
     steps.push(step)
   }

@@ -4,9 +4,13 @@ fn rewording(text: Str) -> Rewording {
   Rewording.read(read_page(":46B:{text}\n:20:LC1").fields[0], 1, [])
 }
 
+fn removed_by(step: Step) -> Text {
+  if step.removed?.target is some(:in_field(wording)) { wording.text() } else { "" }
+}
+
 // Writes each step as removed>added.
 fn steps(text: Str) -> List<Text> {
-  rewording(text).steps.map(step => "{step.removed?.text() else ""}>{step.added?.text() else ""}")
+  rewording(text).steps.map(step => "{removed_by(step)}>{step.added?.text() else ""}")
 }
 
 fn hold_of(text: Str) -> Text {
@@ -60,6 +64,6 @@ test "however a code is run in, spaced or wrapped, it's never added as wording" 
 
   text = "{each("/ADD/", "/REPALL/", "/DELETE/C\n/ADD/")}A{each("", ".", " ", "\n", "\n+", "\n2.")}"
   read = rewording("{text}{code}B") catch Hold(_) { return }
-  expect read.steps.last()?.removed?.text() == "B"
+  expect read.steps.last().map(removed_by) == "B"
   expect not read.steps.any(step => step.added?.body.contains("/") == true)
 }

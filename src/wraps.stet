@@ -2,9 +2,10 @@
 
 import ./clause { Clause }
 import ./counts { is_only_count }
-import ./editing { only_place }
+import ./editing { place_of }
 import ./hold { Hold }
-import ./rewording { Rewording, Step }
+import ./rewording { Rewording }
+import ./steps { Step }
 
 // Whether the clause may be the rest of the one above it.
 pub fn may_be_wrap(clause: Clause) -> Bool {
@@ -35,7 +36,7 @@ pub fn check_wraps(clauses: [Clause], rewording: Rewording) fails Hold {
   field = unwrapped(clauses)
   for step in removals {
     removed = step.removed else continue
-    _ = only_place(field, removed, step.form) catch hold {
+    _ = place_of(field, removed) catch hold {
       fail Hold { ..hold, reason: "{hold.reason}, if a line that's only a count is a wrap" }
     }
   }
@@ -43,5 +44,5 @@ pub fn check_wraps(clauses: [Clause], rewording: Rewording) fails Hold {
 
 // Only wording with a plus inside it can run over a wrap, and a named clause has none below it.
 fn may_span_wrap(step: Step) -> Bool {
-  step.removed?.body.has('+') == true and step.form?.number is none
+  step.removed?.target is some(:in_field(wording)) and wording.body.has('+')
 }
