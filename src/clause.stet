@@ -1,7 +1,7 @@
 // Separates a field's text into clauses, each with its source.
 
 import json { Json }
-import ./labels { Label, Numberings, clause_labels, numberings_of, read_label }
+import ./labels { Label, Numberings, clause_labels, numberings_of, possible_labels, read_label }
 import ./page { AmendmentNumber, Line, join_lines, text_of }
 
 // Where some wording came from. With no amendment number, that's the credit itself.
@@ -92,7 +92,7 @@ pub fn split_clauses(
     clause.source.amendment == amendment and clause.source.tag == tag
   }
 
-  labels = clause_labels(lines.map(line => line.text[..]), field_numberings)
+  labels = clause_labels(possible_labels(lines.map(line => line.text[..]), field_numberings))
   var clauses = List<Clause>(), start = 0
   for at in 0..lines.size {
     invariant 0 <= start <= at and (at < lines.size or start == at)

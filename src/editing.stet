@@ -277,7 +277,7 @@ pub fn reword(clauses: [Clause], rewording: Rewording) -> Edited fails Hold {
 // The edits can be made, but the bank may have meant its lines to be read another way.
 fn check_doubts(clauses: [Clause], rewording: Rewording, edits: [Edit]) fails Hold {
   check_names(clauses, rewording.steps)
-  check_wraps(clauses, rewording)
+  check_wraps(clauses, rewording.steps)
   check_later_lines(clauses, rewording, edits)
   check_changes(rewording.steps, edits)
 }
@@ -285,7 +285,7 @@ fn check_doubts(clauses: [Clause], rewording: Rewording, edits: [Edit]) fails Ho
 // Added as a clause, a change would leave the old term standing.
 fn check_changes(steps: [Step], edits: [Edit]) fails Hold {
   for at, step in steps {
-    if not step.is_from_replace_all
+    if step.origin is not :replace_all
         and edits[at].addition is some(added)
         and reads_like_change(added) {
       fail unclear(added, "reads like a change to another clause")

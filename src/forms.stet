@@ -4,7 +4,7 @@ import ./clause { Clause, make_clause }
 import ./gaps { has_style }
 import ./hold { Hold }
 import ./instructions { Instruction }
-import ./labels { Numberings, clause_labels, find_labels, read_label }
+import ./labels { Numberings, clause_labels, find_labels, possible_labels, read_label }
 import ./names { after_any, after_phrase, has_any_number, read_name, read_names }
 import ./places { find_place }
 import ./splicing { is_only_punctuation }
@@ -148,7 +148,7 @@ fn read_wording(instruction: Instruction, wording: Str, number: Int?, field: Ame
     }
   }
 
-  make_clause(text, clause_labels(lines, field.numberings)[0], instruction.source)
+  make_clause(text, possible_labels(lines, field.numberings)[0], instruction.source)
 }
 
 fn read_new_wording(
@@ -162,7 +162,7 @@ fn read_new_wording(
 
   // The "1)" that opens a list inside clause 1 isn't that clause's label again.
   text = added.text()
-  labels = clause_labels(text.lines(), field.numberings)
+  labels = clause_labels(possible_labels(text.lines(), field.numberings))
   opens_list = labels[1..].any(label => label is not none) and not has_style(field.clauses, text)
   if opens_list { Clause { body: text, source: instruction.source } } else { added }
 }

@@ -180,13 +180,12 @@ pub fn possible_labels(lines: [Str], field_numberings: Numberings?) -> List<Labe
   found
 }
 
-// Keeps the labels that begin clauses. The first sets the style, and labels in any other style,
-// or out of sequence, belong to a list inside a clause.
-pub fn clause_labels(lines: [Str], field_numberings: Numberings?) -> List<Label?> {
-  found = possible_labels(lines, field_numberings)
+// Keeps the possible labels that begin clauses. The first sets the style, and labels in any other
+// style, or out of sequence, belong to a list inside a clause.
+pub fn clause_labels(possible: [Label?]) -> List<Label?> {
   var kept = List<Label?>(), previous: Label? = none
-  for at, candidate in found {
-    if candidate is some(label) and begins_clause(label, at, previous, found[at + 1..]) {
+  for at, candidate in possible {
+    if candidate is some(label) and begins_clause(label, at, previous, possible[at + 1..]) {
       previous = label
       kept.push(label)
     } else {

@@ -1,64 +1,21 @@
 // Keeps the later lines of an /ADD/ or /REPALL/ out of the wrong clause. One that's labeled in the
 // field's style may be a new clause, or the rest of the wording above it.
 
-import ./clause { Clause, Source, make_clause, styles_in }
+import ./clause { Clause, styles_in }
 import ./counts { is_only_count }
 import ./editing { Edit, stranded, unclear }
 import ./gaps { find_stranded, has_style, is_new_clause }
 import ./hold { Hold, quoted }
-import ./labels { Label, Numberings, clause_labels, find_labels, possible_labels, read_label }
-import ./page { Line, join_lines }
+import ./labels { Label, find_labels, read_label }
 import ./rewording { Rewording }
-import ./steps { Step, is_step_from }
+import ./steps { Step }
 import ./wraps { may_be_wrap }
-
-// Marks wording that's labeled in the field's style, below what may be a replacement.
-pub data Below {
-  // The step that has the instruction's first line.
-  first_step: Int,
-  // Whether it would be inside the wording above it, if that weren't a replacement.
-  is_cut_out: Bool,
-}
 
 // Its label is at `start` in its clause's body.
 data LabeledLine { tag: Text, label: Label, text: Text, start: Int }
 
-fn is_in_styles(label: Label, styles: Set<Text>) -> Bool {
+pub fn is_in_styles(label: Label, styles: Set<Text>) -> Bool {
   styles.has(label.style()) and not label.is_over_99()
-}
-
-// Splits an /ADD/ that follows a lone removal at each label in the field's style. Unless it's one
-// wording, it's split where any other /ADD/ would be too.
-pub fn split_below(
-  lines: [Line],
-  is_one_wording: Bool,
-  numberings: Numberings,
-  in_force: [Clause],
-  source: Source,
-  first_step: Int,
-) -> List<Step> {
-  claim every step in result {
-    step.removed is none and is_step_from(step, source.tag, source.amendment)
-  }
-
-  texts = lines.map(line => line.text[..])
-  (possible, usual) = (possible_labels(texts, numberings), clause_labels(texts, numberings))
-  styles = if possible[1..].any(label => label is not none) { styles_in(in_force) } else { Set() }
-
-  var steps = List<Step>(), start = 0, below: Below? = none
-  for end in 1..=lines.size {
-    is_styled = end < lines.size and possible[end] is some(label) and is_in_styles(label, styles)
-    is_usual = end == lines.size or (not is_one_wording and usual[end] is not none)
-    if not is_styled and not is_usual { continue }
-
-    own = lines[start..end]
-    own_source = Source.of(source.amendment, source.tag, own)
-    steps.push(Step { added: make_clause(join_lines(own), possible[start], own_source), below })
-    below = if is_styled { Below { first_step, is_cut_out: not is_usual } } else { none }
-    start = end
-  }
-
-  steps
 }
 
 // There's one edit for each step.
@@ -76,22 +33,24 @@ pub fn check_later_lines(clauses: [Clause], rewording: Rewording, edits: [Edit])
 }
 
 fn check_below(clauses: [Clause], steps: [Step], edits: [Edit]) fails Hold {
-  if steps.all(step => step.below is none) { return }
+  if steps.all(step => step.origin is not :below_replacement | :cut_from_replacement) { return }
 
   cuts = edits.filter_map(each => each.cut)
-  var earlier = List<Clause>(), not_cut_out = List<Clause>()
+  var earlier = List<Clause>(), not_cut_out = List<Clause>(), was_replaced = false
   for at, step in steps {
+    // What was given as a replacement may have turned out to be a clause of its own.
+    if step.removed is not none { was_replaced = edits[at].addition is none }
     added = edits[at].addition else continue
-    if step.below is some(below) {
-      if edits[below.first_step].addition is not none {
-        if below.is_cut_out { fail buried(added.source.tag, added.text()) }
-      } else if may_be_wrap(added) or not is_new_clause(clauses, cuts, earlier, added) {
+    if was_replaced and step.origin is :below_replacement | :cut_from_replacement {
+      if may_be_wrap(added) or not is_new_clause(clauses, cuts, earlier, added) {
         fail unclear(added, "is below a replacement, but isn't plainly a new clause")
       }
+    } else if step.origin is :cut_from_replacement {
+      fail buried(added.source.tag, added.text())
     }
 
     earlier.push(added)
-    if step.below?.is_cut_out != true { not_cut_out.push(added) }
+    if step.origin is not :cut_from_replacement { not_cut_out.push(added) }
   }
 
   // A line that was cut out of a replacement doesn't vouch for the number after its own.

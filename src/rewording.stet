@@ -1,22 +1,18 @@
-// Reads the /ADD/, /DELETE/ and /REPALL/ instructions in one field of an amendment.
+// Turns the instructions in one field of an amendment into steps.
 
-import ./clause { Clause, numberings_in_force, split_clauses }
+import ./clause { Clause, Source, make_clause, numberings_in_force, split_clauses, styles_in }
 import ./forms { AmendedField, read_form }
 import ./hold { Hold }
 import ./instructions { Instruction, read_instructions, unclear }
-import ./labels { Numberings, have_same_style, numberings_in_sequence, opening_numberings }
-import ./later_lines { split_below }
-import ./page { AmendmentNumber, Field }
-import ./places { find_place }
-import ./steps { Form, Removal, Step, is_step_from }
-import ./wraps { unwrapped }
-
-pub data Rewording {
-  replaces_all: Bool,
-  steps: List<Step>,
-  // What each /DELETE/ quotes, if a line of it that may be a wrapped count is one.
-  unwrapped: List<Step>,
+import ./labels {
+  Label, Numberings, clause_labels, numberings_in_sequence, opening_numberings, possible_labels,
 }
+import ./later_lines { is_in_styles }
+import ./page { AmendmentNumber, Field, join_lines }
+import ./places { find_place }
+import ./steps { Form, Origin, Removal, Step, is_step_from }
+
+pub data Rewording { replaces_all: Bool, steps: List<Step> }
 
 // Whether all of the wording names this field of this amendment as its source.
 pub spec fn Rewording.is_from(self, field: Field, amendment: AmendmentNumber) -> Bool {
@@ -40,14 +36,12 @@ pub fn Rewording.read(field: Field, amendment: AmendmentNumber, in_force: [Claus
     fail unclear(field, "mixes /REPALL/ with other instructions")
   }
 
-  old_numberings = numberings_in_force(in_force)
-  new_numberings = numberings_after(instructions, in_force, old_numberings)
-  amended = AmendedField { clauses: in_force, numberings: old_numberings }
-  var steps = List<Step>(), quotations = List<Step>()
+  amended = AmendedField { clauses: in_force, numberings: numberings_in_force(in_force) }
+  numberings = numberings_after(instructions, in_force, amended.numberings)
+  var steps = List<Step>()
   for instruction in instructions {
     invariant every step in steps { is_step_from(step, field.tag, amendment) }
 
-    source = instruction.source
     form_steps = read_form(instruction, amended)
     if not form_steps.is_empty() {
       if replaces_all {
@@ -55,62 +49,20 @@ pub fn Rewording.read(field: Field, amendment: AmendmentNumber, in_force: [Claus
       }
 
       for step in form_steps { push_form(edit steps, step) }
-
-      continue
-    }
-
-    numberings = if instruction.code is :delete { old_numberings } else { new_numberings }
-    var clauses = split_clauses(instruction.lines, amendment, field.tag, numberings)
-    if clauses.is_empty() {
+    } else if instruction.lines.is_empty() {
       fail unclear(field, "has no wording after {instruction.code.mark}")
-    }
-
-    // A wrapped line or an inner list can make one wording look like several clauses.
-    if clauses.size > 1 {
-      whole = as_one_clause(instruction, clauses[0])
-      is_one_wording = if instruction.code is :delete {
-        find_place(in_force, whole) is not :nowhere
-          and not in_force.any(clause => begins_with(clause, clauses[1]))
-      } else {
-        ends_with_lone_removal(steps) and has_inner_list(clauses, in_force)
-      }
-
-      if is_one_wording { clauses = [whole] }
-    }
-
-    if instruction.code is :delete {
-      for clause in clauses { steps.push(quoting(instruction, clause)) }
-      for clause in unwrapped(clauses) { quotations.push(quoting(instruction, clause)) }
+    } else if instruction.code is :delete {
+      steps.append(read_removals(instruction, amended))
     } else if ends_with_lone_removal(steps) {
-      last = steps.size - 1
-      pieces = split_below(instruction.lines, clauses.size == 1, numberings, in_force, source, last)
-      steps[last].added = pieces[0].added
+      pieces = read_replacement(instruction, numberings, in_force)
+      steps[steps.size - 1].added = pieces[0].added
       steps.extend(pieces[1..])
     } else {
-      is_from_replace_all = instruction.code is :replace_all
-      for clause in clauses { steps.push(Step { added: clause, is_from_replace_all }) }
+      steps.append(read_additions(instruction, numberings))
     }
   }
 
-  Rewording { replaces_all, steps, unwrapped: quotations }
-}
-
-fn quoting(instruction: Frozen<Instruction>, take wording: Clause) -> Step {
-  Step { removed: Removal { source: wording.source, target: :in_field(wording), instruction } }
-}
-
-// "/DELETE/ITEM 4" and then "/ADD/ITEM 4 TO READ: …" are one change, and not two that overlap.
-fn push_form(edit steps: List<Step>, take step: Step) {
-  if step.removed is some(removed)
-      and removed.form == Form.to_read
-      and steps.last() is some(last)
-      and last.added is none
-      and last.removed is some(deleted)
-      and deleted.target == removed.target {
-    steps[steps.size - 1] = Step { ..step, removed: Removal { ..removed, source: deleted.source } }
-  } else {
-    steps.push(step)
-  }
+  Rewording { replaces_all, steps }
 }
 
 // Returns the ways that the field is numbered once it has the added wording.
@@ -130,8 +82,51 @@ fn numberings_after(
   added.union(opening_numberings(texts)).union(Numberings { all: before.all })
 }
 
-fn as_one_clause(instruction: Instruction, first: Clause) -> Clause {
-  Clause { ..first, body: instruction.wording[first.label.size..], source: instruction.source }
+// "/DELETE/ITEM 4" and then "/ADD/ITEM 4 TO READ: …" are one change, and not two that overlap.
+fn push_form(edit steps: List<Step>, take step: Step) {
+  if step.removed is some(removed)
+      and removed.form == Form.to_read
+      and steps.last() is some(last)
+      and last.added is none
+      and last.removed is some(deleted)
+      and deleted.target == removed.target {
+    steps[steps.size - 1] = Step { ..step, removed: Removal { ..removed, source: deleted.source } }
+  } else {
+    steps.push(step)
+  }
+}
+
+fn clauses_of(instruction: Instruction, numberings: Numberings) -> List<Clause> {
+  split_clauses(instruction.lines, instruction.source.amendment, instruction.source.tag, numberings)
+}
+
+fn read_additions(instruction: Instruction, numberings: Numberings) -> List<Step> {
+  origin: Origin = if instruction.code is :replace_all { :replace_all } else { :ordinary }
+  var steps = List<Step>()
+  for added in take clauses_of(instruction, numberings) { steps.push(Step { added, origin }) }
+  steps
+}
+
+fn read_removals(instruction: Frozen<Instruction>, field: AmendedField) -> List<Step> {
+  var steps = List<Step>()
+  for wording in take quoted_wordings(instruction, field) {
+    removed = Removal { source: wording.source, target: :in_field(wording), instruction }
+    steps.push(Step { removed, origin: if steps.is_empty() { :ordinary } else { :below_removal } })
+  }
+
+  steps
+}
+
+// Each clause under a /DELETE/ is a removal of its own, unless a wrapped line or an inner list has
+// only made one wording look like several.
+fn quoted_wordings(instruction: Instruction, field: AmendedField) -> List<Clause> {
+  clauses = clauses_of(instruction, field.numberings)
+  [first, second, ..] = clauses else return clauses
+  body = instruction.wording[first.label.size..]
+  whole = Clause { ..first, body, source: instruction.source }
+  is_one_wording = find_place(field.clauses, whole) is not :nowhere
+    and not field.clauses.any(clause => begins_with(clause, second))
+  if is_one_wording { [whole] } else { clauses }
 }
 
 // Whether the wording may be the clause's own label and its first words.
@@ -142,12 +137,6 @@ fn begins_with(clause: Clause, wording: Clause) -> Bool {
   }
 }
 
-// Whether the first piece has no label, and the labels after it aren't in the field's style.
-fn has_inner_list(pieces: [Clause], in_force: [Clause]) -> Bool {
-  [first, second, ..] = pieces else return false
-  first.label.is_empty() and not in_force.any(clause => have_same_style(clause.label, second.label))
-}
-
 // After several removals in a row, nothing says which of them an addition would replace.
 fn ends_with_lone_removal(steps: [Step]) -> Bool {
   match steps {
@@ -155,4 +144,57 @@ fn ends_with_lone_removal(steps: [Step]) -> Bool {
     [last] => last.added is none
     [] => false
   }
+}
+
+// Reads an /ADD/ that follows a lone removal. The first step has the replacement, and the others
+// have the clauses below it.
+fn read_replacement(
+  instruction: Instruction,
+  numberings: Numberings,
+  in_force: [Clause],
+) -> List<Step> {
+  claim every step in result {
+    step.removed is none
+      and is_step_from(step, instruction.source.tag, instruction.source.amendment)
+  }
+
+  lines = instruction.lines
+  labels = possible_labels(lines.map(line => line.text[..]), numberings)
+  origins = clause_origins(labels, in_force)
+  var steps = List<Step>(), start = 0
+  for end in 1..=lines.size {
+    if end < lines.size and origins[end] is none { continue }
+    own = lines[start..end]
+    source = Source.of(instruction.source.amendment, instruction.source.tag, own)
+    added = make_clause(join_lines(own), labels[start], source)
+    steps.push(Step { added, origin: origins[start] else panic("a clause begins on this line") })
+    start = end
+  }
+
+  steps
+}
+
+// Returns, for each line of such an /ADD/, the origin of the clause that it begins, if any. A label
+// in the field's style always begins one, so that a new clause can't land inside the changed one.
+fn clause_origins(labels: [Label?], in_force: [Clause]) -> List<Origin?> {
+  styles = if labels[1..].any(label => label is not none) { styles_in(in_force) } else { Set() }
+  in_sequence = clause_labels(labels)
+
+  // A replacement with no label keeps a list inside it, unless that's in the field's style.
+  has_inner_list = in_sequence[0] is none
+    and in_sequence.first_where(label => label is not none) is some(some(first))
+    and not styles.has(first.style())
+
+  List.filled_by(labels.size, at => {
+    is_styled = labels[at] is some(label) and is_in_styles(label, styles)
+    origin_of(at == 0, is_styled, in_sequence[at] is not none and not has_inner_list)
+  })
+}
+
+table origin_of(is_first: Bool, is_styled: Bool, is_in_sequence: Bool) -> Origin? {
+  true  | _     | _     => :ordinary
+  false | true  | true  => :below_replacement
+  false | true  | false => :cut_from_replacement
+  false | false | true  => :ordinary
+  false | false | false => none
 }

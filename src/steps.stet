@@ -2,16 +2,24 @@
 
 import ./clause { Clause, Source }
 import ./instructions { Instruction }
-import ./later_lines { Below }
 import ./page { AmendmentNumber }
 
 // With both, the added wording was given as the replacement for the removed.
-pub data Step {
-  removed: Removal? = none,
-  added: Clause? = none,
-  below: Below? = none,
-  is_from_replace_all: Bool = false,
-}
+pub data Step { removed: Removal? = none, added: Clause? = none, origin: Origin = :ordinary }
+
+// Where a step's wording stands in its instruction, in the cases where that leaves a doubt or
+// settles one.
+pub type Origin =
+  | ordinary
+  // It's the wording of /REPALL/ itself.
+  | replace_all
+  // It's quoted below another clause under the same /DELETE/, which is the step before it.
+  | below_removal
+  // It's labeled in the field's style, below the replacement that the latest removal was given.
+  // Its place in a sequence of labels makes it a clause too.
+  | below_replacement
+  // The same, but only its style sets it apart. It's out of sequence, or below an inner list.
+  | cut_from_replacement
 
 pub data Removal {
   target: Target,
@@ -46,6 +54,11 @@ pub fn Removal.name(self) -> Int? {
     :in_field(_) => none
     :in_clause(number, _) | :whole_clause(number) => number
   }
+}
+
+// Returns the wording that it looks for in the whole field, if it names no clause.
+pub fn Removal.field_wording(self) -> read Clause? {
+  if @target is :in_field(wording) { wording } else { none }
 }
 
 // Returns the label that its wording begins with, which is empty if it quotes none.

@@ -4,8 +4,7 @@ import ./clause { Clause }
 import ./counts { is_only_count }
 import ./editing { place_of }
 import ./hold { Hold }
-import ./rewording { Rewording }
-import ./steps { Step }
+import ./steps { Removal, Step }
 
 // Whether the clause may be the rest of the one above it.
 pub fn may_be_wrap(clause: Clause) -> Bool {
@@ -15,7 +14,7 @@ pub fn may_be_wrap(clause: Clause) -> Bool {
 }
 
 // Returns the clauses as they are if each that may be a wrap is one.
-pub fn unwrapped(clauses: [Clause]) -> List<Clause> {
+fn unwrapped(clauses: [Clause]) -> List<Clause> {
   var joined = List<Clause>()
   for clause in clauses {
     if not joined.is_empty() and may_be_wrap(clause) {
@@ -29,13 +28,12 @@ pub fn unwrapped(clauses: [Clause]) -> List<Clause> {
 }
 
 // Removed wording has to be in exactly one place however those lines are read.
-pub fn check_wraps(clauses: [Clause], rewording: Rewording) fails Hold {
-  removals = rewording.steps.filter(may_span_wrap) + rewording.unwrapped.filter(may_span_wrap)
+pub fn check_wraps(clauses: [Clause], steps: [Step]) fails Hold {
+  removals = steps.filter(may_span_wrap).filter_map(step => step.removed) + rejoined(steps)
   if removals.is_empty() { return }
 
   field = unwrapped(clauses)
-  for step in removals {
-    removed = step.removed else continue
+  for removed in removals {
     _ = place_of(field, removed) catch hold {
       fail Hold { ..hold, reason: "{hold.reason}, if a line that's only a count is a wrap" }
     }
@@ -43,6 +41,26 @@ pub fn check_wraps(clauses: [Clause], rewording: Rewording) fails Hold {
 }
 
 // Only wording with a plus inside it can run over a wrap, and a named clause has none below it.
-fn may_span_wrap(step: Step) -> Bool {
-  step.removed?.target is some(:in_field(wording)) and wording.body.has('+')
+fn may_span_wrap(step: Step) -> Bool { step.removed?.field_wording()?.body.has('+') == true }
+
+// Returns the removals that come of joining the clauses under one /DELETE/ at each possible wrap.
+fn rejoined(steps: [Step]) -> List<Removal> {
+  var removals = List<Removal>(), start = 0
+  for end in 1..=steps.size {
+    if end < steps.size and may_continue_removal(steps[end]) { continue }
+    if end - start > 1 and steps[start].removed is some(first) {
+      wordings = steps[start..end].filter_map(step => copy (try step.removed?.field_wording()))
+      removals.push(Removal { ..first, target: :in_field(unwrapped(wordings)[0]) })
+    }
+
+    start = end
+  }
+
+  removals
+}
+
+fn may_continue_removal(step: Step) -> Bool {
+  step.origin is :below_removal
+    and step.removed?.field_wording() is some(wording)
+    and may_be_wrap(wording)
 }
