@@ -5,12 +5,13 @@ part proofs/amendment
 import messages { decimal_places }
 import ./clause { Clause, Revision, Source }
 import ./editing { can_reword, has_one_place, is_reworded, reword }
-import ./hold { Hold, quoted }
+import ./hold { Hold }
 import ./in_force { InForce, Term }
 import ./instructions { has_code }
 import ./joining { Narrative, credit_tag, holds_clauses }
 import ./money { Direction, Money, states, units_in }
 import ./page { AmendmentNumber, Field, text_of }
+import ./reasons { contents_hold, field_hold }
 import ./rewording { Rewording }
 import ./tags { displaces, position_of }
 
@@ -90,9 +91,7 @@ fn read_change(field: Field, number: AmendmentNumber, credit: InForce) -> Change
     fail Hold { kind: :cancellation, reason: "it asks to cancel the credit" }
   }
 
-  if field.lines.is_empty() {
-    fail Hold { kind: :unclear, reason: "field {field.tag} is empty" }
-  }
+  if field.lines.is_empty() { fail field_hold(field, "is empty") }
 
   if Narrative.of_tag(field.tag) is some(narrative) {
     tag = narrative.credit_tag
@@ -104,16 +103,12 @@ fn read_change(field: Field, number: AmendmentNumber, credit: InForce) -> Change
   }
 
   if has_code(field.text()) {
-    problem = "but only a field of clauses takes instructions"
-    fail Hold { kind: :unclear, reason: "field {field.tag} has {quoted(field.text())}, {problem}" }
+    fail contents_hold(:unclear, field, "but only a field of clauses takes instructions")
   }
 
   if field.tag is "32B" | "33B" {
-    money = Money.read(field.text().trim()) else fail Hold {
-      kind: :bad_amount,
-      reason: "field {field.tag} has {quoted(field.text())}, which isn't an amount",
-    }
-
+    money = Money.read(field.text().trim())
+      else fail contents_hold(:bad_amount, field, "which isn't an amount")
     direction: Direction = if field.tag == "32B" { :increase } else { :decrease }
     return :adjust(direction, money, Source.of(number, field.tag, field.lines))
   }

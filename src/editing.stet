@@ -4,13 +4,14 @@ part proofs/editing
 
 import ./clause { Clause, Source }
 import ./cuts { Cut, Edited, are_left, is_inside, keeps_number, make_cuts, overlap }
-import ./gaps { find_stranded, has_style, is_in_style, may_be_next_clause, strands_nothing }
-import ./hold { Hold, HoldKind, quoted }
+import ./gaps { check_gaps, has_style, is_in_style, may_be_next_clause, strands_nothing }
+import ./hold { Hold }
 import ./inner_lines { check_names }
 import ./instructions { Instruction }
 import ./later_lines { check_later_lines }
 import ./names { opens_with_name, reads_like_change }
 import ./places { Place, find_place, is_only_place_of, written }
+import ./reasons { addition_hold, instruction_hold, removal_hold }
 import ./rewording { Rewording }
 import ./steps { Removal, Step, Target }
 import ./wraps { check_wraps }
@@ -254,10 +255,9 @@ pub fn reword(clauses: [Clause], rewording: Rewording) -> Edited fails Hold {
   proof plan_decides(clauses, rewording, edits)
   cuts = edits.filter_map(each => each.cut)
   additions = edits.filter_map(each => each.addition)
-  if find_stranded(clauses, cuts, additions) is some(added) { fail stranded(added) }
-
+  check_gaps(clauses, cuts, additions)
   if additions.first_where(added => opens_with_name(added, clauses)) is some(added) {
-    fail unclear(added, "names a clause, but isn't in a form that says what to do with it")
+    fail addition_hold(added, "names a clause, but isn't in a form that says what to do with it")
   }
 
   var edited = if rewording.replaces_all {
@@ -288,7 +288,7 @@ fn check_changes(steps: [Step], edits: [Edit]) fails Hold {
     if step.origin is not :replace_all
         and edits[at].addition is some(added)
         and reads_like_change(added) {
-      fail unclear(added, "reads like a change to another clause")
+      fail addition_hold(added, "reads like a change to another clause")
     }
   }
 }
@@ -307,7 +307,7 @@ fn add_clauses(edit clauses: List<Clause>, additions: [Clause]) fails Hold {
 
   for added in additions {
     if added.number is not none and clauses.any(other => other.number == added.number) {
-      fail unclear(added, "would share its number with another clause")
+      fail addition_hold(added, "would share its number with another clause")
     }
 
     clauses.push(added)
@@ -337,7 +337,7 @@ fn plan(clauses: [Clause], steps: [Step]) -> List<Edit> fails Hold {
 
     planned = edit_for(clauses, step)
     if step.removed is some(removed) and edits.any(earlier => is_overlap(earlier, planned)) {
-      fail hold(:unclear, removed, "overlaps other wording that it removes")
+      fail removal_hold(:unclear, removed, "overlaps other wording that it removes")
     }
 
     edits.push(planned)
@@ -363,7 +363,9 @@ fn edit_for(clauses: [Clause], step: Step) -> Edit fails Hold {
   // A label helps to identify the place, but stays for as long as its clause does.
   start = max(place.start - body_start(clause), 0)
   end = place.end - body_start(clause)
-  if end <= 0 { fail hold(:unclear, removed, "is only a clause's label") }
+  if end <= 0 {
+    fail removal_hold(:unclear, removed, "is only a clause's label")
+  }
 
   var cut = Cut { index: place.index, start, end, source: removed.source }
   added = step.added else return Edit { cut }
@@ -371,11 +373,11 @@ fn edit_for(clauses: [Clause], step: Step) -> Edit fails Hold {
   if removed.has_own_replacement()
       and has_style(clauses, added.label)
       and not restates_start(clause, place, added) {
-    fail hold(:unclear, removed, "has a label, but doesn't begin that clause")
+    fail removal_hold(:unclear, removed, "has a label, but doesn't begin that clause")
   }
 
   if may_be_next_clause(clauses, removed.label(), added) {
-    fail unclear(added, "has the next clause's number, but may replace words that it removes")
+    fail addition_hold(added, "has the next clause's number, but may replace words that it removes")
   }
 
   cut.source.pages.extend(added.source.pages.filter(page => not removed.source.pages.has(page)))
@@ -405,10 +407,17 @@ fn only_clause(clauses: [Clause], number: Int, instruction: Instruction) -> Int 
   claim succeeds == any index in 0..clauses.size { is_only_clause(clauses, number, index) }
   claim if succeeds { is_only_clause(clauses, number, result) }
 
-  index = clauses.find_where(clause => clause.number == number)
-    else fail instruction.hold(:wording_not_found, "but no clause has the number {number}")
+  index = clauses.find_where(clause => clause.number == number) else fail instruction_hold(
+    :wording_not_found,
+    instruction,
+    "but no clause has the number {number}",
+  )
   if clauses[index + 1..].any(clause => clause.number == number) {
-    fail instruction.hold(:wording_ambiguous, "but more than one clause has the number {number}")
+    fail instruction_hold(
+      :wording_ambiguous,
+      instruction,
+      "but more than one clause has the number {number}",
+    )
   }
 
   index
@@ -422,31 +431,13 @@ fn only_place(clauses: [Clause], wording: Clause, removed: Removal) -> Place fai
     :one(place) => place
     :nowhere => {
       searched = removed.name().map(number => "clause {number}") else "the terms in force"
-      fail hold(:wording_not_found, removed, "isn't in {searched}")
+      fail removal_hold(:wording_not_found, removed, "isn't in {searched}")
     }
     :doubtful(_) => {
-      fail hold(:unclear, removed, "only matches if a line break is inside a number")
+      fail removal_hold(:unclear, removed, "only matches if a line break is inside a number")
     }
-    :several(_, _) => fail hold(:wording_ambiguous, removed, "is in more than one place")
+    :several(_, _) => fail removal_hold(:wording_ambiguous, removed, "is in more than one place")
   }
-}
-
-fn hold(kind: HoldKind, removed: Removal, problem: Str) -> Hold {
-  if removed.form is none and removed.target is :in_field(wording) {
-    reason = "field {removed.source.tag} removes {quoted(wording.text())}, which {problem}"
-    return Hold { kind, reason }
-  }
-
-  removed.instruction.hold(kind, "whose wording {problem}")
-}
-
-pub fn stranded(added: Clause) -> Hold {
-  unclear(added, "isn't plainly a new clause, and may replace words that it removes")
-}
-
-pub fn unclear(added: Clause, problem: Str) -> Hold {
-  reason = "field {added.source.tag} adds {quoted(added.text())}, which {problem}"
-  Hold { kind: :unclear, reason }
 }
 
 // Returns the text to put in the removed wording's place, or none if `added` is a clause of its

@@ -7,6 +7,7 @@ import ./instructions { Instruction }
 import ./labels { Numberings, clause_labels, find_labels, possible_labels, read_label }
 import ./names { after_any, after_phrase, has_any_number, read_name, read_names }
 import ./places { find_place }
+import ./reasons { instruction_hold }
 import ./splicing { is_only_punctuation }
 import ./steps { Form, Removal, Step, Target, is_step_from }
 import ./words { word_starts }
@@ -58,7 +59,7 @@ fn read_add_form(instruction: Frozen<Instruction>, field: AmendedField) -> Step?
   (number, wording) =
     read_to_read(without_plus(instruction)) else return read_instead_of(instruction, field)
   if is_only_punctuation(wording[read_label(wording)?.size else 0..]) {
-    fail instruction.hold(:unclear, "whose wording is empty")
+    fail instruction_hold(:unclear, instruction, "whose wording is empty")
   }
 
   Step {
@@ -79,7 +80,7 @@ fn read_instead_of(instruction: Frozen<Instruction>, field: AmendedField) -> Ste
 
   (new_wording, old_wording) = try splits.first()
   if splits.size > 1 {
-    fail instruction.hold(:unclear, `which has "INSTEAD OF" more than once`)
+    fail instruction_hold(:unclear, instruction, `which has "INSTEAD OF" more than once`)
   }
 
   removed = read_wording(instruction, old_wording, number, field)
@@ -100,7 +101,11 @@ fn read_to_read(text: Str) -> (Int, Str)? {
 // Added word for word, "ITEM 4 TO READ:" would leave the old clause standing beside the new.
 fn check_added_wording(instruction: Instruction, wording: Str) fails Hold {
   if wording.has(':') and word_starts(wording).any(at => read_to_read(wording[at..]) is not none) {
-    fail instruction.hold(:unclear, "which gives a clause anew inside the wording that it adds")
+    fail instruction_hold(
+      :unclear,
+      instruction,
+      "which gives a clause anew inside the wording that it adds",
+    )
   }
 }
 
@@ -121,8 +126,9 @@ fn is_only_wording(
   }
 
   if has_any_number(field.clauses, numbers) {
-    fail instruction.hold(
+    fail instruction_hold(
       :wording_ambiguous,
+      instruction,
       "which names a clause, but is also wording in the field",
     )
   }
@@ -135,7 +141,9 @@ fn is_only_wording(
 fn read_wording(instruction: Instruction, wording: Str, number: Int?, field: AmendedField) -> Clause
     fails Hold {
   text = wording.trim()
-  if text.is_empty() { fail instruction.hold(:unclear, "whose wording is empty") }
+  if text.is_empty() {
+    fail instruction_hold(:unclear, instruction, "whose wording is empty")
+  }
 
   lines = text.lines()
   labels = find_labels(lines)
@@ -144,7 +152,7 @@ fn read_wording(instruction: Instruction, wording: Str, number: Int?, field: Ame
     label = found else continue
     is_own = label.number == own and (at == 0 or own is not none)
     if not is_own and has_style(field.clauses, lines[at]) {
-      fail instruction.hold(:unclear, "whose wording has another clause's label")
+      fail instruction_hold(:unclear, instruction, "whose wording has another clause's label")
     }
   }
 

@@ -6,7 +6,9 @@
 
 import ./clause { Clause }
 import ./cuts { Cut }
+import ./hold { Hold }
 import ./labels { have_same_style, read_label }
+import ./reasons { addition_hold }
 import ./splicing { has_word }
 import ./words { is_word_byte }
 
@@ -63,8 +65,14 @@ pub spec fn strands_nothing(clauses: [Clause], cuts: [Cut], additions: [Clause])
     or every at, added in additions { is_plainly_new(clauses, cuts, additions[..at], added) }
 }
 
+pub fn check_gaps(clauses: [Clause], cuts: [Cut], additions: [Clause]) fails Hold {
+  if find_stranded(clauses, cuts, additions) is some(added) {
+    fail addition_hold(added, "isn't plainly a new clause, and may replace words that it removes")
+  }
+}
+
 // Returns the first addition that may have been meant for a gap.
-pub fn find_stranded(clauses: [Clause], cuts: [Cut], additions: [Clause]) -> Clause? {
+fn find_stranded(clauses: [Clause], cuts: [Cut], additions: [Clause]) -> Clause? {
   claim (result is none) == strands_nothing(clauses, cuts, additions)
   claim if result is some(stranded) { additions.has(stranded) }
 

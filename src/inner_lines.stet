@@ -3,6 +3,7 @@
 import ./clause { Clause }
 import ./hold { Hold, quoted }
 import ./labels { Label, apparent_label }
+import ./reasons { instruction_hold }
 import ./steps { Step }
 import ./wraps { may_be_wrap }
 
@@ -23,12 +24,12 @@ pub fn check_names(clauses: [Clause], steps: [Step]) fails Hold {
       else lines.first_where(line => line.label.is_same_as(own))?.text
     if doubtful is some(text) {
       problem = "but {quoted(text)} may be a clause of its own"
-      fail removed.instruction.hold(:wording_ambiguous, problem)
+      fail instruction_hold(:wording_ambiguous, removed.instruction, problem)
     }
 
     if clauses.get(index + 1) is some(next) and may_be_wrap(next) {
       problem = "but {quoted(next.text())} may be the rest of clause {number}"
-      fail removed.instruction.hold(:wording_ambiguous, problem)
+      fail instruction_hold(:wording_ambiguous, removed.instruction, problem)
     }
   }
 }

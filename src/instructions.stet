@@ -1,8 +1,9 @@
 // Splits one field of an amendment at each /ADD/, /DELETE/ and /REPALL/.
 
 import ./clause { Source }
-import ./hold { Hold, HoldKind, quoted }
+import ./hold { Hold, quoted }
 import ./page { AmendmentNumber, Field, Line, join_lines }
+import ./reasons { field_hold }
 
 pub table Code | mark: Str {
   add          | "/ADD/"
@@ -12,14 +13,6 @@ pub table Code | mark: Str {
 
 // A code and what follows it, both line by line and as one text.
 pub data Instruction { code: Code, lines: List<Line>, wording: Text, source: Source }
-
-pub fn Instruction.hold(self, kind: HoldKind, problem: Str) -> Hold {
-  Hold { kind, reason: "field {@source.tag} has {quoted(@code.mark + @wording)}, {problem}" }
-}
-
-pub fn unclear(field: Field, problem: Str) -> Hold {
-  Hold { kind: :unclear, reason: "field {field.tag} {problem}" }
-}
 
 // The instructions are frozen, so that all the steps of one can share it.
 pub fn read_instructions(field: Field, amendment: AmendmentNumber) -> List<Frozen<Instruction>>
@@ -34,7 +27,7 @@ pub fn read_instructions(field: Field, amendment: AmendmentNumber) -> List<Froze
   for (code, lines) in take lines_by_code(field) {
     wording = join_lines(lines)
     if code is not :delete and hides_code(wording) {
-      fail unclear(field, "has what may be an instruction inside the wording that it adds")
+      fail field_hold(field, "has what may be an instruction inside the wording that it adds")
     }
 
     source = Source.of(amendment, field.tag, lines)
@@ -53,12 +46,12 @@ fn lines_by_code(field: Field) -> List<(Code, List<Line>)> fails Hold {
         groups.push((code, []))
         text = part[code.mark.size..].trim_start()
       } else if begins_like_code(part.trim_start()) {
-        fail unclear(field, "has an unknown instruction, {quoted(part)}")
+        fail field_hold(field, "has an unknown instruction, {quoted(part)}")
       }
 
       if text.is_blank() { continue }
       edit group =
-        groups.last() else fail unclear(field, "doesn't begin with /ADD/, /DELETE/ or /REPALL/")
+        groups.last() else fail field_hold(field, "doesn't begin with /ADD/, /DELETE/ or /REPALL/")
       group.1.push(Line { text: text.trim_end(), page: line.page })
     }
   }

@@ -1,18 +1,21 @@
 // Keeps the later lines of an /ADD/ or /REPALL/ out of the wrong clause. One that's labeled in the
 // field's style may be a new clause, or the rest of the wording above it.
 
-import ./clause { Clause, styles_in }
+import ./clause { Clause, Source, styles_in }
 import ./counts { is_only_count }
-import ./editing { Edit, stranded, unclear }
-import ./gaps { find_stranded, has_style, is_new_clause }
+import ./editing { Edit }
+import ./gaps { check_gaps, has_style, is_new_clause }
 import ./hold { Hold, quoted }
 import ./labels { Label, find_labels, read_label }
+import ./reasons { addition_hold }
 import ./rewording { Rewording }
 import ./steps { Step }
 import ./wraps { may_be_wrap }
 
+const buried = "would end up inside another clause"
+
 // Its label is at `start` in its clause's body.
-data LabeledLine { tag: Text, label: Label, text: Text, start: Int }
+data LabeledLine { source: Source, label: Label, text: Text, start: Int }
 
 pub fn is_in_styles(label: Label, styles: Set<Text>) -> Bool {
   styles.has(label.style()) and not label.is_over_99()
@@ -28,7 +31,7 @@ pub fn check_later_lines(clauses: [Clause], rewording: Rewording, edits: [Edit])
   if lines.is_empty() { return }
   styles = field_styles(clauses, rewording)
   if lines.first_where(line => is_in_styles(line.label, styles)) is some(line) {
-    fail buried(line.tag, line.text)
+    fail addition_hold(Clause { body: line.text, source: line.source }, buried)
   }
 }
 
@@ -43,10 +46,10 @@ fn check_below(clauses: [Clause], steps: [Step], edits: [Edit]) fails Hold {
     added = edits[at].addition else continue
     if was_replaced and step.origin is :below_replacement | :cut_from_replacement {
       if may_be_wrap(added) or not is_new_clause(clauses, cuts, earlier, added) {
-        fail unclear(added, "is below a replacement, but isn't plainly a new clause")
+        fail addition_hold(added, "is below a replacement, but isn't plainly a new clause")
       }
     } else if step.origin is :cut_from_replacement {
-      fail buried(added.source.tag, added.text())
+      fail addition_hold(added, buried)
     }
 
     earlier.push(added)
@@ -54,7 +57,7 @@ fn check_below(clauses: [Clause], steps: [Step], edits: [Edit]) fails Hold {
   }
 
   // A line that was cut out of a replacement doesn't vouch for the number after its own.
-  if find_stranded(clauses, cuts, not_cut_out) is some(added) { fail stranded(added) }
+  check_gaps(clauses, cuts, not_cut_out)
 }
 
 // A line that's out of sequence is inside the clause above it, but still has its number.
@@ -68,7 +71,7 @@ fn check_hidden_numbers(clauses: [Clause], edits: [Edit]) fails Hold {
       added = numbered.first_where(each => each.number == line.label.number) else continue
       is_removed = cuts.any(cut => cut.index == index and cut.start <= line.start < cut.end)
       if not is_removed and has_style(clauses, line.text) {
-        fail unclear(added, "would share its number with {quoted(line.text)}")
+        fail addition_hold(added, "would share its number with {quoted(line.text)}")
       }
     }
   }
@@ -95,14 +98,9 @@ fn labeled_lines(clause: Clause) -> List<LabeledLine> {
     is_count = in_context is none and is_only_count(lines[at][label.size..])
     if at > 0 and not is_count {
       start = end - 1 - lines[at].trim_start().size - clause.label.size
-      labeled.push(LabeledLine { tag: clause.source.tag, label, text: lines[at], start })
+      labeled.push(LabeledLine { source: clause.source, label, text: lines[at], start })
     }
   }
 
   labeled
-}
-
-fn buried(tag: Str, wording: Str) -> Hold {
-  reason = "field {tag} adds {quoted(wording)}, which would end up inside another clause"
-  Hold { kind: :unclear, reason }
 }

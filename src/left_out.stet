@@ -5,6 +5,7 @@
 import ./amendment { Change, is_unknown_tag }
 import ./hold { Hold }
 import ./joining { Narrative, credit_tag, holds_clauses }
+import ./reasons { instruction_hold }
 import ./terms { Outcome }
 
 spec fn may_have_changed(outcome: Outcome, tag: Str) -> Bool {
@@ -41,7 +42,7 @@ pub fn check_earlier(earlier: [Outcome], changes: [Change]) fails Hold {
       for step in rewording.steps {
         if step.removed is some(removed) and removed.name() is not none {
           problem = "which names a clause while amendment {outcome.number} is left out"
-          fail removed.instruction.hold(:earlier_left_out, problem)
+          fail instruction_hold(:earlier_left_out, removed.instruction, problem)
         }
       }
     }

@@ -3,13 +3,14 @@
 import ./clause { Clause, Source, make_clause, numberings_in_force, split_clauses, styles_in }
 import ./forms { AmendedField, read_form }
 import ./hold { Hold }
-import ./instructions { Instruction, read_instructions, unclear }
+import ./instructions { Instruction, read_instructions }
 import ./labels {
   Label, Numberings, clause_labels, numberings_in_sequence, opening_numberings, possible_labels,
 }
 import ./later_lines { is_in_styles }
 import ./page { AmendmentNumber, Field, join_lines }
 import ./places { find_place }
+import ./reasons { field_hold, instruction_hold }
 import ./steps { Form, Origin, Removal, Step, is_step_from }
 
 pub data Rewording { replaces_all: Bool, steps: List<Step> }
@@ -33,7 +34,7 @@ pub fn Rewording.read(field: Field, amendment: AmendmentNumber, in_force: [Claus
   instructions = read_instructions(field, amendment)
   replaces_all = instructions.any(instruction => instruction.code is :replace_all)
   if replaces_all and instructions[1..].any(instruction => instruction.code is not :add) {
-    fail unclear(field, "mixes /REPALL/ with other instructions")
+    fail field_hold(field, "mixes /REPALL/ with other instructions")
   }
 
   amended = AmendedField { clauses: in_force, numberings: numberings_in_force(in_force) }
@@ -45,12 +46,12 @@ pub fn Rewording.read(field: Field, amendment: AmendmentNumber, in_force: [Claus
     form_steps = read_form(instruction, amended)
     if not form_steps.is_empty() {
       if replaces_all {
-        fail instruction.hold(:unclear, "which changes wording that /REPALL/ replaces")
+        fail instruction_hold(:unclear, instruction, "which changes wording that /REPALL/ replaces")
       }
 
       for step in form_steps { push_form(edit steps, step) }
     } else if instruction.lines.is_empty() {
-      fail unclear(field, "has no wording after {instruction.code.mark}")
+      fail field_hold(field, "has no wording after {instruction.code.mark}")
     } else if instruction.code is :delete {
       steps.append(read_removals(instruction, amended))
     } else if ends_with_lone_removal(steps) {
