@@ -4,13 +4,14 @@ part proofs/amendment
 
 import messages { decimal_places }
 import ./clause { Clause, Revision, Source }
-import ./editing { can_reword, has_one_place, is_reworded, reword }
+import ./editing { can_reword, is_reworded, reword }
 import ./hold { Hold }
 import ./in_force { InForce, Term }
 import ./instructions { has_code }
 import ./joining { Narrative, credit_tag, holds_clauses }
 import ./money { Direction, Money, states, units_in }
 import ./page { AmendmentNumber, Field, text_of }
+import ./planning { has_one_place }
 import ./reasons { contents_hold, field_hold }
 import ./rewording { Rewording }
 import ./tags { displaces, position_of }

@@ -3,10 +3,10 @@
 
 import ./clause { Clause, Source, styles_in }
 import ./counts { is_only_count }
-import ./editing { Edit }
 import ./gaps { check_gaps, has_style, is_new_clause }
 import ./hold { Hold, quoted }
 import ./labels { Label, find_labels, read_label }
+import ./planning { Edit }
 import ./reasons { addition_hold }
 import ./rewording { Rewording }
 import ./steps { Step }

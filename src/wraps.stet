@@ -2,9 +2,9 @@
 
 import ./clause { Clause }
 import ./counts { is_only_count }
-import ./editing { place_of }
 import ./hold { Hold }
 import ./steps { Removal, Step }
+import ./targets { place_of }
 
 // Whether the clause may be the rest of the one above it.
 pub fn may_be_wrap(clause: Clause) -> Bool {
