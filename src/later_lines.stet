@@ -1,11 +1,11 @@
 // Keeps the later lines of an /ADD/ or /REPALL/ out of the wrong clause. One that's labeled in the
 // field's style may be a new clause, or the rest of the wording above it.
 
-import ./clause { Clause, Source, styles_in }
-import ./counts { is_only_count }
+import ./clause { Clause, styles_in }
 import ./gaps { check_gaps, has_style, is_new_clause }
 import ./hold { Hold, quoted }
-import ./labels { Label, find_labels, read_label }
+import ./inner_lines { labeled_lines }
+import ./labels { Label }
 import ./planning { Edit }
 import ./reasons { addition_hold }
 import ./rewording { Rewording }
@@ -13,9 +13,6 @@ import ./steps { Step }
 import ./wraps { may_be_wrap }
 
 const buried = "would end up inside another clause"
-
-// Its label is at `start` in its clause's body.
-data LabeledLine { source: Source, label: Label, text: Text, start: Int }
 
 pub fn is_in_styles(label: Label, styles: Set<Text>) -> Bool {
   styles.has(label.style()) and not label.is_over_99()
@@ -27,11 +24,12 @@ pub fn check_later_lines(clauses: [Clause], rewording: Rewording, edits: [Edit])
   if not rewording.replaces_all { check_hidden_numbers(clauses, edits) }
 
   wordings = rewording.steps.filter(step => step.removed?.has_own_replacement() != true)
-  lines = wordings.filter_map(step => step.added).flat_map(labeled_lines)
+  added = wordings.filter_map(step => step.added)
+  lines = labeled_lines(added)
   if lines.is_empty() { return }
   styles = field_styles(clauses, rewording)
   if lines.first_where(line => is_in_styles(line.label, styles)) is some(line) {
-    fail addition_hold(Clause { body: line.text, source: line.source }, buried)
+    fail addition_hold(Clause { body: line.text, source: added[line.index].source }, buried)
   }
 }
 
@@ -66,13 +64,11 @@ fn check_hidden_numbers(clauses: [Clause], edits: [Edit]) fails Hold {
   if numbered.is_empty() { return }
 
   cuts = edits.filter_map(each => each.cut)
-  for index, clause in clauses {
-    for line in labeled_lines(clause) {
-      added = numbered.first_where(each => each.number == line.label.number) else continue
-      is_removed = cuts.any(cut => cut.index == index and cut.start <= line.start < cut.end)
-      if not is_removed and has_style(clauses, line.text) {
-        fail addition_hold(added, "would share its number with {quoted(line.text)}")
-      }
+  for line in labeled_lines(clauses) {
+    added = numbered.first_where(each => each.number == line.label.number) else continue
+    is_removed = cuts.any(cut => cut.index == line.index and cut.start <= line.start < cut.end)
+    if not is_removed and has_style(clauses, line.text) {
+      fail addition_hold(added, "would share its number with {quoted(line.text)}")
     }
   }
 }
@@ -83,24 +79,4 @@ fn field_styles(clauses: [Clause], rewording: Rewording) -> Set<Text> {
   if not kept.is_empty() { return kept }
   labeled = rewording.steps.filter_map(step => step.added).filter(added => added.label != "")
   styles_in(labeled.first_items(1))
-}
-
-// Returns the clause's later lines that begin with a label. "TWO (2) COPIES" has none wherever it's
-// wrapped, but "GRADE TWO" may end a clause above "(2) WEIGHT NOTE".
-fn labeled_lines(clause: Clause) -> List<LabeledLine> {
-  if not clause.body.has('\n') { return [] }
-  text = clause.text()
-  lines = text.lines()
-  var labeled = List<LabeledLine>(), end = 0
-  for at, in_context in find_labels(lines) {
-    end += lines[at].size + 1
-    label = read_label(lines[at]) else continue
-    is_count = in_context is none and is_only_count(lines[at][label.size..])
-    if at > 0 and not is_count {
-      start = end - 1 - lines[at].trim_start().size - clause.label.size
-      labeled.push(LabeledLine { source: clause.source, label, text: lines[at], start })
-    }
-  }
-
-  labeled
 }
