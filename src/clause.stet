@@ -56,6 +56,10 @@ pub fn styles_in(clauses: [Clause]) -> Set<Text> {
   styles
 }
 
+pub fn is_in_styles(label: Label, styles: Set<Text>) -> Bool {
+  styles.has(label.style()) and not label.is_over_99()
+}
+
 // Whether the clause is these lines, word for word, and says where they're from.
 pub spec fn Clause.is_from(self, lines: [Line], amendment: AmendmentNumber?, tag: Str) -> Bool {
   @label.bytes + @body.bytes == text_of(lines)

@@ -4,17 +4,15 @@ part proofs/editing
 
 import ./clause { Clause }
 import ./cuts { Edited, are_left, keeps_number, make_cuts }
+import ./doubts { check_doubts }
 import ./gaps { check_gaps, strands_nothing }
 import ./hold { Hold }
-import ./inner_lines { check_names }
-import ./later_lines { check_later_lines }
-import ./names { opens_with_name, reads_like_change }
-import ./planning { Edit, are_edits_for, can_plan, has_one_place, is_edit_for, plan }
+import ./names { opens_with_name }
+import ./planning { Edit, Plan, are_edits_for, can_plan, has_one_place, is_edit_for, plan_edits }
 import ./reasons { addition_hold }
 import ./rewording { Rewording }
 import ./steps { Step }
 import ./targets { is_only_clause }
-import ./wraps { check_wraps }
 
 // Whether no addition may have been meant for a gap, opens with a name, or repeats a number.
 spec fn can_add(clauses: [Clause], replaces_all: Bool, edits: [Edit]) -> Bool {
@@ -34,7 +32,7 @@ spec fn can_finish(clauses: [Clause], rewording: Rewording, edits: [Edit]) -> Bo
   opaque
 
   can_add(clauses, rewording.replaces_all, edits)
-    and check_doubts(clauses, rewording, edits) returns _
+    and check_doubts(clauses, rewording, Plan.of(edits)) returns _
 }
 
 // Whether the removals can be made, and then the additions.
@@ -89,6 +87,10 @@ spec fn may_change(step: Step, clause: Clause) -> Bool {
 
 // Every removal is looked for in the clauses as they stood before the amendment, which are what
 // the bank was reading. So one step can't make another's wording appear, or stop being ambiguous.
+//
+// The user sees only the first fault, so the order of the checks decides the reason. It's each
+// step's own faults, then gaps, an addition that opens with a name, a shared number, and last the
+// doubts, which have an order of their own.
 pub fn reword(clauses: [Clause], rewording: Rewording) -> Edited fails Hold {
   claim if succeeds {
     every step in rewording.steps { has_one_place(clauses, step) }
@@ -104,46 +106,25 @@ pub fn reword(clauses: [Clause], rewording: Rewording) -> Edited fails Hold {
     }
   }
 
-  edits = plan(clauses, rewording.steps)
-  proof plan_decides(clauses, rewording, edits)
-  cuts = edits.filter_map(each => each.cut)
-  additions = edits.filter_map(each => each.addition)
-  check_gaps(clauses, cuts, additions)
-  if additions.first_where(added => opens_with_name(added, clauses)) is some(added) {
+  plan = Plan.of(plan_edits(clauses, rewording.steps))
+  proof plan_decides(clauses, rewording, plan.edits)
+  check_gaps(clauses, plan.cuts, plan.additions)
+  if plan.additions.first_where(added => opens_with_name(added, clauses)) is some(added) {
     fail addition_hold(added, "names a clause, but isn't in a form that says what to do with it")
   }
 
   var edited = if rewording.replaces_all {
     Edited { clauses: [] }
   } else {
-    make_cuts(clauses, cuts)
+    make_cuts(clauses, plan.cuts)
   }
 
-  add_clauses(edit edited.clauses, additions)
-  check_doubts(clauses, rewording, edits)
+  add_clauses(edit edited.clauses, plan.additions)
+  check_doubts(clauses, rewording, plan)
 
   // With this, `plan_decides` shows that the field can be reworded.
-  prove can_finish(clauses, rewording, edits)
+  prove can_finish(clauses, rewording, plan.edits)
   edited
-}
-
-// The edits can be made, but the bank may have meant its lines to be read another way.
-fn check_doubts(clauses: [Clause], rewording: Rewording, edits: [Edit]) fails Hold {
-  check_names(clauses, rewording.steps)
-  check_wraps(clauses, rewording.steps)
-  check_later_lines(clauses, rewording, edits)
-  check_changes(rewording.steps, edits)
-}
-
-// Added as a clause, a change would leave the old term standing.
-fn check_changes(steps: [Step], edits: [Edit]) fails Hold {
-  for at, step in steps {
-    if step.origin is not :replace_all
-        and edits[at].addition is some(added)
-        and reads_like_change(added) {
-      fail addition_hold(added, "reads like a change to another clause")
-    }
-  }
 }
 
 fn add_clauses(edit clauses: List<Clause>, additions: [Clause]) fails Hold {

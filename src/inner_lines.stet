@@ -6,11 +6,7 @@
 
 import ./clause { Clause }
 import ./counts { is_only_count }
-import ./hold { Hold, quoted }
 import ./labels { Label, apparent_label, find_labels, read_label }
-import ./reasons { instruction_hold }
-import ./steps { Step }
-import ./wraps { may_be_wrap }
 
 // A line of the clause at `index`, whose label is at `start` in that clause's body.
 pub data InnerLine { index: Int, start: Int, label: Label, text: Text }
@@ -67,45 +63,4 @@ fn push_lines(
 
     line_start += text.size + 1
   }
-}
-
-// A name has to mean just one document, and all of it.
-pub fn check_names(clauses: [Clause], steps: [Step]) fails Hold {
-  if steps.all(step => step.removed?.name() is none) { return }
-
-  lines = lines_that_look_labeled(clauses)
-  for step in steps {
-    removed = step.removed else continue
-    number = removed.name() else continue
-    index = clauses.find_where(clause => clause.number == number) else continue
-    own = apparent_label(clauses[index].label) else panic("a number comes from a label")
-    doubtful = first_stray(lines.filter(line => line.index == index), own)
-      else lines.first_where(line => line.label.is_same_as(own))?.text
-    if doubtful is some(text) {
-      problem = "but {quoted(text)} may be a clause of its own"
-      fail instruction_hold(:wording_ambiguous, removed.instruction, problem)
-    }
-
-    if clauses.get(index + 1) is some(next) and may_be_wrap(next) {
-      problem = "but {quoted(next.text())} may be the rest of clause {number}"
-      fail instruction_hold(:wording_ambiguous, removed.instruction, problem)
-    }
-  }
-}
-
-// Returns the first of a clause's lines that looks labeled, and isn't in a list of another style
-// that counts from 1.
-fn first_stray(lines: [InnerLine], own: Label) -> Text? {
-  // The last number of each list.
-  var lists = Map<(Bool, Text), Int>()
-  for line in lines {
-    label = line.label
-    if not label.has_plus and label.is_over_99() { continue }
-    number = label.number else return line.text
-    edit last = lists.get_or_insert((label.has_plus, label.numbering), 0)
-    if label.style() == own.style() or (number != 1 and number != last + 1) { return line.text }
-    last = number
-  }
-
-  none
 }

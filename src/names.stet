@@ -85,10 +85,3 @@ pub fn opens_with_name(added: Clause, clauses: [Clause]) -> Bool {
 
   false
 }
-
-// Whether wording with no number has the words that a bank uses to change another clause.
-pub fn reads_like_change(added: Clause) -> Bool {
-  added.number is none and word_starts(added.body).any(at => {
-    after_any(added.body[at..], ["INSTEAD OF", "I/O", "READ", "READS"]) is not none
-  })
-}

@@ -12,6 +12,15 @@ import ./targets { body_start, is_place_for, place_of }
 // What one step comes to: a cut in a clause, a clause for the end of the field, or both.
 pub data Edit { cut: Cut? = none, addition: Clause? = none }
 
+// There's one edit for each step. The cuts and the additions are theirs, in the same order.
+pub data Plan { edits: List<Edit>, cuts: List<Cut>, additions: List<Clause> }
+
+pub fn Plan.of(take edits: List<Edit>) -> Plan {
+  cuts = edits.filter_map(each => each.cut)
+  additions = edits.filter_map(each => each.addition)
+  Plan { edits, cuts, additions }
+}
+
 pub spec fn has_one_place(clauses: [Clause], step: Step) -> Bool {
   removed = step.removed else return true
   any place: Place { is_place_for(clauses, removed.target, place) }
@@ -143,7 +152,8 @@ spec fn can_be_made(clauses: [Clause], edits: [Edit]) -> Bool {
   }
 }
 
-pub fn plan(clauses: [Clause], steps: [Step]) -> List<Edit> fails Hold {
+// The steps are checked in order, and the first that can't be made gives the reason.
+pub fn plan_edits(clauses: [Clause], steps: [Step]) -> List<Edit> fails Hold {
   claim succeeds == can_plan(clauses, steps)
   claim if succeeds {
     are_edits_for(clauses, steps, result) and can_be_made(clauses, result)

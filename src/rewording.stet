@@ -1,13 +1,14 @@
 // Turns the instructions in one field of an amendment into steps.
 
-import ./clause { Clause, Source, make_clause, numberings_in_force, split_clauses, styles_in }
+import ./clause {
+  Clause, Source, is_in_styles, make_clause, numberings_in_force, split_clauses, styles_in,
+}
 import ./forms { AmendedField, read_form }
 import ./hold { Hold }
 import ./instructions { Instruction, read_instructions }
 import ./labels {
   Label, Numberings, clause_labels, numberings_in_sequence, opening_numberings, possible_labels,
 }
-import ./later_lines { is_in_styles }
 import ./page { AmendmentNumber, Field, join_lines }
 import ./places { find_place }
 import ./reasons { field_hold, instruction_hold }

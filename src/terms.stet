@@ -324,6 +324,8 @@ fn consider(
     return Outcome { number, status: :held_back, hold: Hold { kind, reason: "{problem}" } }
   }
 
+  // The first fault gives the reason. So every field is read before any name is held back for an
+  // earlier amendment, and that comes before any wording or number is looked for.
   quotations = quote_fields(fields)
   removed = {
     changes = read_changes(fields, number, credit)

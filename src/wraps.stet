@@ -2,9 +2,7 @@
 
 import ./clause { Clause }
 import ./counts { is_only_count }
-import ./hold { Hold }
 import ./steps { Removal, Step }
-import ./targets { place_of }
 
 // Whether the clause may be the rest of the one above it.
 pub fn may_be_wrap(clause: Clause) -> Bool {
@@ -14,7 +12,7 @@ pub fn may_be_wrap(clause: Clause) -> Bool {
 }
 
 // Returns the clauses as they are if each that may be a wrap is one.
-fn unwrapped(clauses: [Clause]) -> List<Clause> {
+pub fn unwrapped(clauses: [Clause]) -> List<Clause> {
   var joined = List<Clause>()
   for clause in clauses {
     if not joined.is_empty() and may_be_wrap(clause) {
@@ -27,17 +25,9 @@ fn unwrapped(clauses: [Clause]) -> List<Clause> {
   joined
 }
 
-// Removed wording has to be in exactly one place however those lines are read.
-pub fn check_wraps(clauses: [Clause], steps: [Step]) fails Hold {
-  removals = steps.filter(may_span_wrap).filter_map(step => step.removed) + rejoined(steps)
-  if removals.is_empty() { return }
-
-  field = unwrapped(clauses)
-  for removed in removals {
-    _ = place_of(field, removed) catch hold {
-      fail Hold { ..hold, reason: "{hold.reason}, if a line that's only a count is a wrap" }
-    }
-  }
+// Returns the removals whose wording may run over a wrap, in the field or under their /DELETE/.
+pub fn removals_over_wraps(steps: [Step]) -> List<Removal> {
+  steps.filter(may_span_wrap).filter_map(step => step.removed) + rejoined(steps)
 }
 
 // Only wording with a plus inside it can run over a wrap, and a named clause has none below it.

@@ -10,6 +10,20 @@ test "a shared number comes before a doubtful name, and that comes before a chan
     == `field 46B has "/DELETE/ITEM 2", but "2. WEIGHT CERTIFICATE" may be a clause of its own`
 }
 
+test "each doubt about an addition comes before the next, whichever instruction is first" {
+  faults: List<(Text, Text)> = [
+    ("/DELETE/INVOICE\n/ADD/BILL\n9. PERMIT", "isn't plainly a new clause"),
+    ("/ADD/4. PERMIT", `would share its number with "4. NOTE"`),
+    ("/ADD/7. PERMIT\n6. BILL", "would end up inside another clause"),
+    ("/ADD/VISA I/O PERMIT", "reads like a change to another clause"),
+  ]
+  at = each(0..3)
+  (first, second) = (faults[at].0, faults[at + 1].0)
+  instructions = each("{first}\n{second}", "{second}\n{first}")
+  expect held(instructions, :unclear, "1. INVOICE\n2. VISA\n4. NOTE\n3. LIST")
+    .ends_with(faults[at].1)
+}
+
 test "a line that would end up inside a clause comes before a change" {
   expect held("/ADD/VISA I/O PERMIT\n/ADD/4. PACKING LIST\n2. HEALTH CERTIFICATE", :unclear)
     == `field 46B adds "2. HEALTH CERTIFICATE", which would end up inside another clause`
