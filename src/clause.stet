@@ -1,7 +1,7 @@
 // Separates a field's text into clauses, each with its source.
 
 import json { Json }
-import ./labels { Label, Numberings, clause_labels, numberings_of, possible_labels, read_label }
+import ./labels { Label, Numberings, clause_labels, numberings_of, possible_labels }
 import ./page { AmendmentNumber, Line, join_lines, text_of }
 
 // Where some wording came from. With no amendment number, that's the credit itself.
@@ -44,20 +44,6 @@ pub fn Clause.text(self) -> Text { @label + @body }
 // Returns the ways that these clauses are numbered.
 pub fn numberings_in_force(clauses: [Clause]) -> Numberings {
   numberings_of(clauses.filter_map(clause => clause.number.map(_ => clause.label[..])))
-}
-
-// Returns the styles of these clauses' labels.
-pub fn styles_in(clauses: [Clause]) -> Set<Text> {
-  var styles = Set<Text>()
-  for clause in clauses {
-    if read_label(clause.label) is some(label) { styles.add(label.style()) }
-  }
-
-  styles
-}
-
-pub fn is_in_styles(label: Label, styles: Set<Text>) -> Bool {
-  styles.has(label.style()) and not label.is_over_99()
 }
 
 // Whether the clause is these lines, word for word, and says where they're from.

@@ -1,8 +1,8 @@
 // Holds back an amendment whose edits can be made, if the bank may have meant its lines to be read
 // another way.
 
-import ./clause { Clause, is_in_styles, styles_in }
-import ./gaps { check_gaps, has_style, is_new_clause }
+import ./clause { Clause }
+import ./gaps { check_gaps, is_new_clause }
 import ./hold { Hold, quoted }
 import ./inner_lines { InnerLine, labeled_lines, lines_that_look_labeled }
 import ./labels { Label, apparent_label }
@@ -11,6 +11,7 @@ import ./planning { Plan }
 import ./reasons { addition_hold, instruction_hold }
 import ./rewording { Rewording }
 import ./steps { Step }
+import ./styles { has_style, is_likely_clause, styles_in }
 import ./targets { place_of }
 import ./words { word_starts }
 import ./wraps { may_be_wrap, removals_over_wraps, unwrapped }
@@ -130,7 +131,7 @@ fn check_buried_lines(clauses: [Clause], rewording: Rewording) fails Hold {
   lines = labeled_lines(added)
   if lines.is_empty() { return }
   styles = field_styles(clauses, rewording)
-  if lines.first_where(line => is_in_styles(line.label, styles)) is some(line) {
+  if lines.first_where(line => is_likely_clause(line.label, styles)) is some(line) {
     fail addition_hold(Clause { body: line.text, source: added[line.index].source }, buried)
   }
 }

@@ -1,7 +1,6 @@
 // Reads the set forms of instruction, which may name a clause by its number.
 
 import ./clause { Clause, make_clause }
-import ./gaps { has_style }
 import ./hold { Hold }
 import ./instructions { Instruction }
 import ./labels { Numberings, clause_labels, find_labels, possible_labels, read_label }
@@ -10,6 +9,7 @@ import ./places { find_place }
 import ./reasons { instruction_hold }
 import ./splicing { is_only_punctuation }
 import ./steps { Form, Removal, Step, Target, is_step_from }
+import ./styles { has_style }
 import ./words { word_starts }
 
 // The field as it stood before the amendment.

@@ -7,9 +7,10 @@
 import ./clause { Clause }
 import ./cuts { Cut }
 import ./hold { Hold }
-import ./labels { have_same_style, read_label }
+import ./labels { read_label }
 import ./reasons { addition_hold }
 import ./splicing { has_word }
+import ./styles { has_style, is_in_style }
 import ./words { is_word_byte }
 
 spec fn is_word_part(byte: u8) -> Bool { byte is 'A'..='Z' | 'a'..='z' | '0'..='9' | 128..=255 }
@@ -42,10 +43,6 @@ spec fn is_next_number(clauses: [Clause], number: Int) -> Bool {
     and every clause in clauses {
       if clause.number is some(own) { own < number }
     }
-}
-
-pub spec fn is_in_style(clauses: [Clause], label: Str) -> Bool {
-  any clause in clauses { have_same_style(clause.label, label) }
 }
 
 spec fn is_plainly_new(clauses: [Clause], cuts: [Cut], earlier: [Clause], added: Clause) -> Bool {
@@ -118,12 +115,6 @@ fn highest_number(clauses: [Clause]) -> Int? {
   claim is_highest(clauses, result)
 
   clauses.filter_map(clause => clause.number).max()
-}
-
-pub fn has_style(clauses: [Clause], label: Str) -> Bool {
-  claim result == is_in_style(clauses, label)
-
-  clauses.any(clause => have_same_style(clause.label, label))
 }
 
 fn is_gap_left(clauses: [Clause], cuts: [Cut]) -> Bool {

@@ -1,4 +1,18 @@
 // Finds the labels that begin clauses, such as "+", "3." and "(3)".
+//
+// There are five ways to read one. Each takes fewer lines for labeled than the one before it, so
+// choose by what a mistake would cost.
+//
+// - `apparent_label` goes by the marks alone, so even "2.5 PCT" has one. Use it where missing a
+//   label would lose a document.
+// - `read_label` leaves out decimals, fractions, "+/-" and phone numbers. Use it on a clause's own
+//   label, or on a line by itself.
+// - `find_labels` looks at the lines on each side too, and leaves out "(2)" after "TWO" and a label
+//   with no wording. Use it to ask whether some wording has a list inside it.
+// - `possible_labels` knows how the field is numbered, and leaves out figures such as "60-KG". Use
+//   it where a line may begin a clause even if it's out of sequence.
+// - `clause_labels` keeps those of the possible labels that are in one style and in sequence. Use
+//   it to split a field into clauses.
 
 import ./page { read_digits }
 import ./words { cut_digits, read_number_name, split_words }
@@ -108,11 +122,6 @@ fn continues_number(closer: Str, rest: Str) -> Bool {
   not figures.is_empty() and not (closer == "." and is_count and figures.size == 1)
 }
 
-pub fn have_same_style(first: Str, second: Str) -> Bool {
-  (some(one), some(other)) = (read_label(first), read_label(second)) else return false
-  one.style() == other.style()
-}
-
 // The ways that a field is known to be numbered, such as "." or "()".
 pub data Numberings {
   all: Set<Text> = Set(),
@@ -205,5 +214,5 @@ fn begins_clause(label: Label, line: Int, previous: Label?, later: [Label?]) -> 
 
   // A bank may skip some numbers, but a jump to "600." is the end of "UCP 600".
   is_next_later = later.any(other => other?.style() == label.style() and other?.number == last + 1)
-  last < number < 100 and not is_next_later
+  number > last and not label.is_over_99() and not is_next_later
 }

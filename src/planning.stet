@@ -2,11 +2,12 @@
 
 import ./clause { Clause, Source }
 import ./cuts { Cut, is_inside, overlap }
-import ./gaps { has_style, is_in_style, may_be_next_clause }
+import ./gaps { may_be_next_clause }
 import ./hold { Hold }
 import ./places { Place }
 import ./reasons { addition_hold, removal_hold }
 import ./steps { Removal, Step, Target }
+import ./styles { has_style, is_in_style }
 import ./targets { body_start, is_place_for, place_of }
 
 // What one step comes to: a cut in a clause, a clause for the end of the field, or both.

@@ -1,8 +1,6 @@
 // Turns the instructions in one field of an amendment into steps.
 
-import ./clause {
-  Clause, Source, is_in_styles, make_clause, numberings_in_force, split_clauses, styles_in,
-}
+import ./clause { Clause, Source, make_clause, numberings_in_force, split_clauses }
 import ./forms { AmendedField, read_form }
 import ./hold { Hold }
 import ./instructions { Instruction, read_instructions }
@@ -13,6 +11,7 @@ import ./page { AmendmentNumber, Field, join_lines }
 import ./places { find_place }
 import ./reasons { field_hold, instruction_hold }
 import ./steps { Form, Origin, Removal, Step, is_step_from }
+import ./styles { is_likely_clause, styles_in }
 
 pub data Rewording { replaces_all: Bool, steps: List<Step> }
 
@@ -188,7 +187,7 @@ fn clause_origins(labels: [Label?], in_force: [Clause]) -> List<Origin?> {
     and not styles.has(first.style())
 
   List.filled_by(labels.size, at => {
-    is_styled = labels[at] is some(label) and is_in_styles(label, styles)
+    is_styled = labels[at] is some(label) and is_likely_clause(label, styles)
     origin_of(at == 0, is_styled, in_sequence[at] is not none and not has_inner_list)
   })
 }

@@ -3,9 +3,10 @@
 
 import ../credit { terms_sheet }
 import ../src/clause { split_clauses }
-import ../src/labels { have_same_style, read_label }
+import ../src/labels { read_label }
 import ../src/page { Field, Line }
 import ../src/rewording { Rewording }
+import ../src/styles { have_same_style }
 import ../src/terms { Terms }
 
 // These look like labels, tags, codes, trailers or the sheet's own lines.
