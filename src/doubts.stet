@@ -6,7 +6,7 @@ import ./gaps { check_gaps, is_new_clause }
 import ./hold { Hold, quoted }
 import ./inner_lines { InnerLine, labeled_lines, lines_that_look_labeled }
 import ./labels { Label, apparent_label }
-import ./names { after_any }
+import ./phrases { after_any }
 import ./planning { Plan }
 import ./reasons { addition_hold, instruction_hold }
 import ./rewording { Rewording }

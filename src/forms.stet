@@ -4,7 +4,8 @@ import ./clause { Clause, make_clause }
 import ./hold { Hold }
 import ./instructions { Instruction }
 import ./labels { Numberings, clause_labels, find_labels, possible_labels, read_label }
-import ./names { after_any, after_phrase, has_any_number, read_name, read_names }
+import ./names { has_any_number, read_name, read_names }
+import ./phrases { after_any, after_phrase }
 import ./places { find_place }
 import ./reasons { instruction_hold }
 import ./splicing { is_only_punctuation }
