@@ -2,6 +2,8 @@
 //
 // The library keeps nothing between calls. Results cross to Go as JSON, so that the Go package
 // doesn't depend on how nested records are laid out in memory.
+//
+// A Refusal is the error that gives no terms. An amendment that the exporter has refused isn't one.
 
 import json
 import ./src/page { read_page }
@@ -26,5 +28,5 @@ export fn heading_json(message: Str) -> Text fails Refusal {
   json.encode(read_page(message).heading)
 }
 
-// Returns a kind's name, such as "unreadable".
+// Returns the name of an error's kind, such as "unreadable".
 export fn refusal_name(kind: RefusalKind) -> Str { kind.name }

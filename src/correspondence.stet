@@ -7,8 +7,8 @@ import ./refusal { Refusal, RefusalKind }
 
 pub data Correspondence { credit_number: Text, pages: List<Page> }
 
-// One bad message refuses them all, since it may be an amendment, and terms without it would pass
-// for current.
+// One bad message stops the terms from being given, since it may be an amendment, and terms without
+// it would pass for current.
 pub fn Correspondence.read(messages: [Text]) -> Correspondence fails Refusal {
   // No message is passed over, and none is about another credit.
   claim if succeeds {
@@ -21,7 +21,7 @@ pub fn Correspondence.read(messages: [Text]) -> Correspondence fails Refusal {
 
   var pages = List<Page>()
   for at, message in messages {
-    pages.push(read_page(message) catch refusal { fail Refusal { ..refusal, message: at } })
+    pages.push(read_page(message) catch error { fail Refusal { ..error, message: at } })
   }
 
   first = pages.find_where(page => page.heading.amendment is none)

@@ -11,7 +11,7 @@ test "the credit is put together from its pages" {
   expect credit.text("44C") is none
 }
 
-test "messages that don't make one whole credit are refused" {
+test "messages that don't make one whole credit give no terms" {
   expect issued([]) fails Refusal { kind: :no_credit, .. }
   expect issued([":20:LC1\n:26E:1"]) fails Refusal { kind: :no_credit, .. }
   expect issued([":20:LC1\n:32A:270104USD5,"]) fails Refusal { kind: :no_credit, .. }

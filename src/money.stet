@@ -54,7 +54,7 @@ pub fn Money.read(text: Str) -> Money? {
   Money { currency, units: try Units.of(units) }
 }
 
-// Returns the number in units of its last place. Extra places are refused even if they're zeros,
+// Returns the number in units of its last place. Extra places are rejected even if they're zeros,
 // since whoever wrote "USD150,000" may have meant thousands.
 fn read_decimal(text: Str, places: Int) -> Int? {
   spec value = decimal_value(text, ',', places)

@@ -7,7 +7,7 @@ expect Money.read("KWD1,5")?.units == 1500
 expect Money.read("CLF99999999999999,")?.units == 999_999_999_999_990_000
 expect decimal_text(5, "USD") == "0.05" and decimal_text(5, "JPY") == "5"
 
-test "an amount that could be misread is refused" {
+test "an amount that could be misread isn't read" {
   text = each(
     "",
     "USD",

@@ -3,8 +3,8 @@ fn enveloped(message_type: Str, body: Str) -> Text {
     + "\{4:\r\n{body}\r\n-}\{5:\{CHK:0123456789AB}}"
 }
 
-fn refusal_of(message: Str) -> Text {
-  _ = read_page(message) catch refusal { return refusal.reason }
+fn error_in(message: Str) -> Text {
+  _ = read_page(message) catch error { return error.reason }
   "it was read"
 }
 
@@ -31,30 +31,29 @@ test "a message that another bank passed on is filed under the credit's own numb
   expect read_page(":20:LC1\n:23:PREADV/270101").heading.credit_number == "LC1"
 }
 
-test "a message that can't be placed is refused" {
-  expect refusal_of("") == "field 20 is missing"
-  expect refusal_of("DEAR SIRS\n:20:LC1") == "there is text before the first tag"
-  expect refusal_of(":20:\n:45A:COFFEE") == "field 20 must have one line"
-  expect refusal_of(enveloped("799", ":20:LC1")) == "an MT799 is neither a credit nor an amendment"
-  expect refusal_of(enveloped("707", ":20:LC1")).starts_with("field 26E")
-  expect refusal_of(":20:LC1\n:26E:{each("0", "1000", "-1", "ONE")}").starts_with("field 26E")
-  expect refusal_of(":20:LC1\n:27:{each("0/1", "3/2", "1", "1/X")}").starts_with("field 27")
+test "a message that can't be placed is unreadable" {
+  expect error_in("") == "field 20 is missing"
+  expect error_in("DEAR SIRS\n:20:LC1") == "there is text before the first tag"
+  expect error_in(":20:\n:45A:COFFEE") == "field 20 must have one line"
+  expect error_in(enveloped("799", ":20:LC1")) == "an MT799 is neither a credit nor an amendment"
+  expect error_in(enveloped("707", ":20:LC1")).starts_with("field 26E")
+  expect error_in(":20:LC1\n:26E:{each("0", "1000", "-1", "ONE")}").starts_with("field 26E")
+  expect error_in(":20:LC1\n:27:{each("0/1", "3/2", "1", "1/X")}").starts_with("field 27")
 }
 
-test "a message that's cut off, or run together with another, is refused" {
+test "a message that's cut off, or run together with another, is unreadable" {
   whole = enveloped("700", ":20:LC1")
-  expect refusal_of("\{1:F01}") == "the envelope has no text block"
-  expect refusal_of(whole.cut_text("-}").0) == "the message is cut off before its closing -}"
-  expect refusal_of(whole + whole) == "another message follows this one"
-  expect refusal_of("{whole}\n:20:LC1\n:26E:1") == "another message follows this one"
-  expect refusal_of(":20:LC1\n:20:LC1\n:26E:1").starts_with("field 20 comes twice")
+  expect error_in("\{1:F01}") == "the envelope has no text block"
+  expect error_in(whole.cut_text("-}").0) == "the message is cut off before its closing -}"
+  expect error_in(whole + whole) == "another message follows this one"
+  expect error_in("{whole}\n:20:LC1\n:26E:1") == "another message follows this one"
+  expect error_in(":20:LC1\n:20:LC1\n:26E:1").starts_with("field 20 comes twice")
 }
 
-test "a message is refused if its heading would swallow some wording" {
-  expect refusal_of(":20:LC1\n:26E:1\n:30:270106\n:31d:270630ADDIS")
-    == "field 30 must have one line"
-  expect refusal_of(":20:LC1\n:47A:+PRESENT BY 16\n :30:00 LOCAL TIME") == "field 30 must be a date"
-  expect refusal_of("\{1:F01}\n:20:LC1\n:26E:1\n-}" + enveloped("700", ":20:LC1"))
+test "a message is unreadable if its heading would swallow some wording" {
+  expect error_in(":20:LC1\n:26E:1\n:30:270106\n:31d:270630ADDIS") == "field 30 must have one line"
+  expect error_in(":20:LC1\n:47A:+PRESENT BY 16\n :30:00 LOCAL TIME") == "field 30 must be a date"
+  expect error_in("\{1:F01}\n:20:LC1\n:26E:1\n-}" + enveloped("700", ":20:LC1"))
     == "there is a tag before the text block"
 }
 
@@ -88,7 +87,7 @@ test "a message is read just if each acknowledgement accepts it" (in_front: Ackn
   }
 }
 
-test "an acknowledgement that's damaged, or has no message after it, is refused" {
+test "an acknowledgement that's damaged, or has no message after it, is unreadable" {
   (start, message) = (`{1:F21DEMOETAAAXXX}`, enveloped("700", ":20:LC1"))
   rest = each(
     `{4:{451:0}}`,

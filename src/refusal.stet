@@ -1,4 +1,7 @@
-// Why no terms could be given at all. An amendment that can't be applied is held back instead.
+// The error for messages from which no terms can be given at all. It has the name that Go exports.
+//
+// A Refusal isn't the exporter's refusing an amendment. That's the status `:refused`, and the terms
+// are still given. So are they when an amendment can't be applied, which is a Hold.
 
 pub type RefusalKind =
   | unreadable

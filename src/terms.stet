@@ -43,6 +43,7 @@ pub data CurrentClause {
   revisions: List<Revision>,
 }
 
+// `refused` is the exporter's choice, and has nothing to do with the error that's called Refusal.
 pub type Status = applied | held_back | refused
 
 pub data Outcome {
@@ -140,7 +141,7 @@ spec fn reports_each_amendment(outcomes: [Outcome], pages: [Page]) -> Bool {
     and (outcomes.is_empty() or any page in pages { page.heading.amendment == outcomes.size })
 }
 
-spec fn shows_refusals(outcomes: [Outcome], refused: [Int]) -> Bool {
+spec fn shows_refused(outcomes: [Outcome], refused: [Int]) -> Bool {
   every at, outcome in outcomes {
     outcome.number == at + 1 and (outcome.status is :refused) == refused.has(at + 1)
   }
@@ -189,9 +190,9 @@ pub fn Terms.read(messages: [Text], refused: [Int] = []) -> Terms fails Refusal 
       and sorted.issued() returns _
       and every number in refused { sorted.has_amendment(number) })
 
-  // An amendment is shown as refused just when the office says so, and no refusal is passed over.
+  // An amendment is shown as refused just when the office says so, and no number is passed over.
   claim if succeeds {
-    shows_refusals(result.amendments, refused) and every number in refused {
+    shows_refused(result.amendments, refused) and every number in refused {
       1 <= number <= result.amendments.size and result.amendments[number - 1].status is :refused
     }
   }
@@ -264,14 +265,14 @@ fn consider_all(edit credit: InForce, pages: [Page], refused: [Int]) -> List<Out
   }
 
   claim leads_to(old credit, pages, result, credit) and reports_each_amendment(result, pages)
-  claim is_amount_moved(old credit, result, credit) and shows_refusals(result, refused)
+  claim is_amount_moved(old credit, result, credit) and shows_refused(result, refused)
   claim if are_all_refused { identical(credit, old credit) }
 
   var outcomes = List<Outcome>()
   last = pages.filter_map(page => page.heading.amendment).max() else 0
   for earlier in 0..last {
     invariant outcomes.size == earlier and leads_to(old credit, pages, outcomes, credit)
-    invariant shows_refusals(outcomes, refused)
+    invariant shows_refused(outcomes, refused)
     invariant if are_all_refused { identical(credit, old credit) }
 
     number = earlier + 1

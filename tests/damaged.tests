@@ -1,4 +1,4 @@
-// Damages the sample messages. Each call has to give terms or a refusal, and never panic.
+// Damages the sample messages. Each call has to give terms or an error, and never panic.
 
 import random
 import ../credit { terms_json, terms_sheet }
@@ -15,7 +15,7 @@ fn damaged(message: Str, edit rng: random.Rng) -> Text {
   before + choices[rng.below(choices.size)] + rest[rest.first_bytes(rng.below(4)).size..]
 }
 
-test "a damaged message gives terms or a refusal" {
+test "a damaged message gives terms or an error" {
   whole = samples.filter(sample => sample.0.ends_with(".txt")).map(sample => Text(sample.1))
   var rng = random.new(1), read = 0
   for _ in 0..2000 {
@@ -42,7 +42,7 @@ test "no wording in a credit or an amendment panics" (issued: Text, removed: Tex
   }
 }
 
-test "a line that's put anywhere in a message reaches the sheet, or the message is refused" {
+test "a line that's put anywhere in a message reaches the sheet, or the message is unreadable" {
   whole = samples.filter(sample => sample.0.ends_with(".txt"))
   (name, message) = whole[each(0..whole.size)]
   var lines = message.lines().map(line => Text(line))

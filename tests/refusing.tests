@@ -135,8 +135,8 @@ test "no terms are given if a refused amendment has no page, and the reason give
   (refused, lowest): (List<Int>, Int) =
     each(([1], 1), ([3, 1], 1), ([0], 0), ([2, 1000, 3], 3), ([0, -1], -1))
   reason = "amendment {lowest} is given as refused, but no page of it is among the messages"
-  _ = read([amendment(2, ":44C:270409")], refused) catch refusal {
-    expect refusal == Refusal { kind: :refused_not_received, reason }
+  _ = read([amendment(2, ":44C:270409")], refused) catch error {
+    expect error == Refusal { kind: :refused_not_received, reason }
     return
   }
 

@@ -18,7 +18,7 @@ import (
 //go:embed lib/libcredit.a
 var _ string
 
-// An export is a library function that turns messages into text, or refuses them.
+// An export is a library function that turns messages into text, or gives a Refusal error.
 type export func(*C.credit_Heap, []C.credit_Text, C.credit_IntSlice, *C.credit_TextOrRefusal) C.credit_TryStatus
 
 func headingJSON(heap *C.credit_Heap, messages []C.credit_Text, _ C.credit_IntSlice, result *C.credit_TextOrRefusal) C.credit_TryStatus {

@@ -4,7 +4,7 @@ package credit
 
 import "encoding/json"
 
-// A RefusalKind says why messages were refused.
+// A RefusalKind says why no terms could be given.
 type RefusalKind string
 
 const (
@@ -14,11 +14,12 @@ const (
 	MissingPage      RefusalKind = "missing_page"      // A page of the credit hasn't arrived.
 	ConflictingPages RefusalKind = "conflicting_pages" // The credit's pages disagree.
 
-	// An amendment is given as refused, but no page of it is among the messages.
+	// The exporter is said to have refused an amendment, but no page of it is among the messages.
 	RefusedNotReceived RefusalKind = "refused_not_received"
 )
 
-// A Refusal is the error for messages from which no terms can be given.
+// A Refusal is the error for messages from which no terms can be given. It isn't the exporter's
+// refusing an amendment: that amendment has the status [Refused], and the terms are still given.
 type Refusal struct {
 	Kind    RefusalKind
 	Reason  string

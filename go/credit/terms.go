@@ -124,7 +124,7 @@ type Status string
 const (
 	Applied  Status = "applied"
 	HeldBack Status = "held_back"
-	Refused  Status = "refused" // By the exporter, as the caller said.
+	Refused  Status = "refused" // By the exporter, as the caller said. It's no error, unlike a [Refusal].
 )
 
 // A Quotation is one field of an amendment, or one clause that it removed, word for word.
