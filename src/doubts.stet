@@ -67,7 +67,7 @@ fn first_stray(lines: [InnerLine], own: Label) -> Text? {
   none
 }
 
-// Removed wording has to be in exactly one place however those lines are read.
+// Removed wording has to be in exactly one place, whether or not the possible wraps are wraps.
 fn check_wraps(clauses: [Clause], steps: [Step]) fails Hold {
   removals = removals_over_wraps(steps)
   if removals.is_empty() { return }
@@ -114,7 +114,8 @@ fn check_hidden_numbers(clauses: [Clause], plan: Plan) fails Hold {
 
   for line in labeled_lines(clauses) {
     added = numbered.first_where(each => each.number == line.label.number) else continue
-    is_removed = plan.cuts.any(cut => cut.index == line.index and cut.start <= line.start < cut.end)
+    at = line.label_start()
+    is_removed = plan.cuts.any(cut => cut.index == line.index and cut.start <= at < cut.end)
     if not is_removed and has_style(clauses, line.text) {
       fail addition_hold(added, "would share its number with {quoted(line.text)}")
     }

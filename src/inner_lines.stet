@@ -8,20 +8,27 @@ import ./clause { Clause }
 import ./counts { is_only_count }
 import ./labels { Label, apparent_label, find_labels, read_label }
 
-// A line of the clause at `index`, whose label is at `start` in that clause's body.
+// A line of the clause at `index`, which begins at `start` in that clause's body.
 pub data InnerLine { index: Int, start: Int, label: Label, text: Text }
+
+pub fn InnerLine.label_start(self) -> Int { @start + @text.size - @text.trim_start().size }
 
 // The search for names. It returns each line that begins like a label, but wasn't read as its
 // clause's number. That may be the first line of a clause that has none.
 pub fn lines_that_look_labeled(clauses: [Clause]) -> List<InnerLine> {
   var found = List<InnerLine>()
   for index, clause in clauses {
-    if clause.number is not none and not clause.body.has('\n') { continue }
-    text = clause.text()
-    lines = text.lines()
-    push_lines(edit found, index, clause, lines, at => {
-      if at == 0 and clause.number is not none { none } else { apparent_label(lines[at]) }
-    })
+    lines = if clause.number is none {
+      clause.text()
+    } else {
+      clause.body.cut('\n').1 else continue
+    }
+
+    var start = clause.body.size - lines.size
+    for text in lines.split('\n') {
+      if apparent_label(text) is some(label) { found.push(InnerLine { index, start, label, text }) }
+      start += text.size + 1
+    }
   }
 
   found
@@ -35,32 +42,17 @@ pub fn labeled_lines(clauses: [Clause]) -> List<InnerLine> {
     if not clause.body.has('\n') { continue }
     text = clause.text()
     lines = text.lines()
-    in_context = find_labels(lines)
-    push_lines(edit found, index, clause, lines, at => {
-      if at == 0 { return none }
-      label = try read_label(lines[at])
-      is_count = in_context[at] is none and is_only_count(lines[at][label.size..])
-      if is_count { none } else { label }
-    })
+    var start = -clause.label.size
+    for at, in_context in find_labels(lines) {
+      if at > 0
+          and read_label(lines[at]) is some(label)
+          and (in_context is not none or not is_only_count(lines[at][label.size..])) {
+        found.push(InnerLine { index, start, label, text: lines[at] })
+      }
+
+      start += lines[at].size + 1
+    }
   }
 
   found
-}
-
-fn push_lines(
-  edit found: List<InnerLine>,
-  index: Int,
-  clause: Clause,
-  lines: [Str],
-  label_at: fn(Int) -> Label?,
-) {
-  var line_start = -clause.label.size
-  for at, text in lines {
-    if label_at(at) is some(label) {
-      start = line_start + text.size - text.trim_start().size
-      found.push(InnerLine { index, start, label, text })
-    }
-
-    line_start += text.size + 1
-  }
 }
