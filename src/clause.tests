@@ -1,9 +1,9 @@
-fn clauses_in(text: Str) -> List<Clause> {
-  split_clauses(text.lines().map(line => Line { text: line, page: 1 }), none, "46A")
-}
+import ../tests/amending { lines_of }
+
+fn clauses_of(text: Str) -> List<Clause> { split_clauses(lines_of(text), none, "46A") }
 
 // Puts | between clauses.
-fn split(text: Str) -> Text { clauses_in(text).map(clause => clause.text()).join("|") }
+fn split(text: Str) -> Text { clauses_of(text).map(clause => clause.text()).join("|") }
 
 test "each way of numbering separates clauses" {
   style = each(
@@ -22,7 +22,7 @@ test "each way of numbering separates clauses" {
     "  N. ",
   )
   (first, second) = (style.replace("N", "1"), style.replace("N", "2"))
-  clauses = clauses_in("{first}INVOICE\nIN 2 ORIGINALS\n{second}PACKING LIST")
+  clauses = clauses_of("{first}INVOICE\nIN 2 ORIGINALS\n{second}PACKING LIST")
   expect clauses.map(clause => clause.label) == [first, second]
   expect clauses.map(clause => clause.number) == [1, 2]
   expect clauses.map(clause => clause.body) == ["INVOICE\nIN 2 ORIGINALS", "PACKING LIST"]
@@ -55,8 +55,8 @@ expect split("PER ARTICLE\n14. AND SO ON") == "PER ARTICLE\n14. AND SO ON"
 
 test "a figure isn't a label unless the clauses are numbered that way" {
   wording = each("(3) ORIGINAL INVOICES", "1-KG SAMPLE", "30/APR")
-  expect clauses_in(wording)[0].body == wording
-  expect clauses_in("+{wording}\n+B").map(clause => clause.body) == [wording, "B"]
+  expect clauses_of(wording)[0].body == wording
+  expect clauses_of("+{wording}\n+B").map(clause => clause.body) == [wording, "B"]
   expect split("{wording}\n+A\n+B") == "{wording}|+A|+B"
 }
 

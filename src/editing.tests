@@ -1,9 +1,8 @@
+import ../tests/amending { lines_of }
 import ./clause { Revision, Source, split_clauses }
-import ./page { Field, Line }
+import ./page { Field }
 
 const documents = "1. INVOICE IN 3 COPIES\n2. PACKING LIST IN 2\nCOPIES, SIGNED.\n3. WEIGHT NOTE."
-
-fn lines_of(text: Str) -> List<Line> { text.lines().map(line => Line { text: line, page: 1 }) }
 
 fn reworded(text: Str, instructions: Str) -> List<Clause> {
   clauses = split_clauses(lines_of(text), none, "46A")

@@ -1,6 +1,7 @@
 // A change that isn't in one of the forms mustn't be added as a clause, beside the old term.
 
 import ./amending { applied, fumigation, held, invoice, weight }
+import ./drawing { Spelling, spelled }
 
 test "an unnumbered addition that reads like a change is held back" {
   wording = each(
@@ -29,18 +30,10 @@ test "a longer word isn't taken for one of those" {
   expect applied("/ADD/{wording}") == [invoice, fumigation, weight, wording]
 }
 
-// Each letter of the phrase is in either case, and a line may be wrapped before it.
-data Spelling { is_lower: Bool, is_wrapped: Bool }
-
 test "however it's spelled or reaches the end, a change never becomes a clause" (
   spellings: [Spelling; 10],
 ) {
-  var phrase = ""
-  for at, letter in each("INSTEAD OF", "I/O", "READ", "READS").char_list() {
-    if spellings[at].is_wrapped { phrase += "\n" }
-    phrase += "{if spellings[at].is_lower { letter.lower_ascii() } else { letter }}"
-  }
-
+  phrase = spelled(each("INSTEAD OF", "I/O", "READ", "READS"), spellings)
   wording = each("# VISA", "PERMIT #: VISA", "THE LAST OF THEM (#)").replace("#", phrase)
   above = each(
     "/ADD/",

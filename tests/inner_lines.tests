@@ -1,6 +1,6 @@
 // A line inside a clause may be a clause that the bank labeled oddly, so a name mustn't take it.
 
-import ./amending { applied, held, reason_in, terms_after, texts_in }
+import ./amending { applied, credit_with, held, reason_in, terms_after, texts_in }
 
 const two_seconds = "1. INVOICE\n2. FUMIGATION CERTIFICATE\n2. WEIGHT CERTIFICATE\n3. PACKING LIST"
 
@@ -119,9 +119,9 @@ test "however a field is labeled, a name changes just one document or is held ba
     "/ADD/IN ITEM {number} READ VISA I/O END{named}",
   )
 
-  terms = terms_after(field, [":46B:{instruction}"])
+  terms = terms_after(credit_with(field), [":46B:{instruction}"])
   if terms.amendments[0].hold is some(hold) {
-    _ = reason_in(terms, hold.kind, field)
+    _ = reason_in(terms, hold.kind, credit_with(field))
     expect documents.any(each => {
       each.slip is not none or each.opening is not :word or each.ends_with_number
     })

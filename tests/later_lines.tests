@@ -1,9 +1,9 @@
 // A later line of an /ADD/ or /REPALL/ may be a new clause, or the rest of the wording above it.
 
 import ../src/clause { Source }
-import ../src/terms { Terms }
 import ./amending {
-  applied, clauses_in, fumigation, held, invoice, terms_after, texts_in, three_documents, weight,
+  amendment, applied, clauses_in, credit_with, fumigation, held, invoice, terms_after, terms_of,
+  texts_in, three_documents, usual_credit, weight,
 }
 
 const two_originals = "/DELETE/3 ORIGINALS\n/ADD/2 ORIGINALS"
@@ -12,25 +12,22 @@ const plus_documents = "+INVOICE IN 3 ORIGINALS\n+WEIGHT NOTE IN 1 ORIGINAL"
 test "the next clause below a replacement goes at the end of the field" {
   packing = "4. PACKING LIST IN 1 ORIGINAL"
   first = ":46B:{two_originals}\n{packing}"
-  clauses = clauses_in(terms_after(three_documents, [first]))
+  clauses = clauses_in(terms_after(usual_credit, [first]))
   expect clauses.map(clause => clause.text)
     == ["1. COMMERCIAL INVOICE IN 2 ORIGINALS", fumigation, weight, packing]
   expect clauses.map(clause => clause.counts?.originals) == [2, 1, 1, 1]
   expect clauses.all(clause => clause.counts?.copies == 0)
   expect clauses[3].number == 4 and clauses[3].source.amendment == 1
   expect clauses[0].revisions.map(revision => revision.added) == ["2 ORIGINALS"]
-  expect texts_in(terms_after(three_documents, [first, ":46B:/DELETE/ITEM 1"]))
+  expect texts_in(terms_after(usual_credit, [first, ":46B:/DELETE/ITEM 1"]))
     == [fumigation, weight, packing]
   expect applied("/DELETE/ITEM 2\n/ADD/PHYTO CERTIFICATE IN 1 ORIGINAL\n4. PACKING LIST")
     == [invoice, "2. PHYTO CERTIFICATE IN 1 ORIGINAL", weight, "4. PACKING LIST"]
 }
 
 test "a replacement and the clause below it each name their own page" {
-  terms = Terms.read([
-    ":20:LC1\n:31D:270430\n:32B:USD1,\n:46A:{three_documents}",
-    ":20:LC1\n:26E:1\n:27:1/2\n:46B:{two_originals}",
-    ":20:LC1\n:26E:1\n:27:2/2\n:46B:4. PACKING LIST",
-  ])
+  pages = [":27:1/2\n:46B:{two_originals}", ":27:2/2\n:46B:4. PACKING LIST"]
+  terms = terms_of(usual_credit, pages.map(fields => amendment(1, fields)))
   [first, _, _, fourth] = clauses_in(terms) else panic("there are four clauses")
   expect first.revisions.map(revision => revision.source.pages) == [[1]]
   expect fourth.source == Source { amendment: 1, tag: "46B", pages: [2] }
@@ -109,7 +106,8 @@ test "other later lines stay where they were" {
 
 test "plus clauses may still follow a replacement, or one another" {
   fields = ":46B:{two_originals}\n+PACKING LIST IN 1 ORIGINAL"
-  expect clauses_in(terms_after(plus_documents, [fields])).map(clause => clause.counts?.originals)
+  expect clauses_in(terms_after(credit_with(plus_documents), [fields]))
+      .map(clause => clause.counts?.originals)
     == [2, 1, 1]
   expect applied("/ADD/+PACKING LIST IN 1 ORIGINAL\n+2 COPIES OF PERMIT", plus_documents).size == 4
   expect applied("{two_originals}\n/ADD/+ORIGINAL SIGNED PERMIT", plus_documents)

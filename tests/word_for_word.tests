@@ -4,10 +4,11 @@
 import ../credit { terms_sheet }
 import ../src/clause { split_clauses }
 import ../src/labels { read_label }
-import ../src/page { Field, Line }
+import ../src/page { Field }
 import ../src/rewording { Rewording }
 import ../src/styles { have_same_style }
 import ../src/terms { Terms }
+import ./amending { amendment, lines_of, texts_in }
 
 // These look like labels, tags, codes, trailers or the sheet's own lines.
 const scraps = "A|é|ቡና|+|1.|2)|(3)|400|2.5|-|:|:4:|AND/OR/|X/ADD/Y|>|\{|,|\"|\\|\t| |  "
@@ -23,12 +24,7 @@ fn wording(lines: [Scraps]) -> Text {
   (["FIRST"] + written.filter(line => not line.is_empty()) + ["LAST"]).join("\n")
 }
 
-fn text_in(terms: Terms, tag: Str) -> Text {
-  field = terms.fields.first_where(each => each.tag == tag) else return ""
-  field.clauses.map(clause => clause.text).join("\n")
-}
-
-fn lines_of(text: Str) -> List<Line> { text.lines().map(line => Line { text: line, page: 1 }) }
+fn text_in(terms: Terms, tag: Str) -> Text { texts_in(terms, tag).join("\n") }
 
 // Whether adding the wording to a field would give it a second clause with some number, or put a
 // line that's labeled in its style inside a clause.
@@ -62,10 +58,10 @@ test "wording that isn't removed comes through word for word" (first: Lines, sec
   (issued, added) = (wording(first), wording(second))
   messages: List<Text> = [
     ":20:LC1\n:31D:270430\n:32B:USD1,\n:45A:{issued}\n:46A:{issued}\n:47A:A\n:99Z:{issued}",
-    ":20:LC1\n:26E:1\n:78:{added}",
-    ":20:LC1\n:26E:2\n:79:{added}",
-    ":20:LC1\n:26E:3\n:46B:/ADD/{added}",
-    ":20:LC1\n:26E:4\n:47B:/REPALL/{added}",
+    amendment(1, ":78:{added}"),
+    amendment(2, ":79:{added}"),
+    amendment(3, ":46B:/ADD/{added}"),
+    amendment(4, ":47B:/REPALL/{added}"),
   ]
 
   terms = Terms.read(messages)

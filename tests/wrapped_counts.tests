@@ -1,14 +1,12 @@
 // A bank may wrap "1 ORIGINAL + 2 COPIES" before the plus, which then looks like a clause's label.
 
 import ../src/counts { Counts }
-import ../src/terms { Terms }
+import ./amending { clauses_in, credit_with, terms_after }
 
 type Count = Int where 1 <= it <= 9
 
 fn counts_in(documents: Str, amendments: [Text] = []) -> List<Counts?> {
-  terms = Terms.read(amendments + [":20:LC1\n:31D:270430\n:32B:USD1,\n:46A:{documents}"])
-  clauses = terms.fields.filter(field => field.tag == "46A").flat_map(field => field.clauses)
-  clauses.map(clause => clause.counts)
+  clauses_in(terms_after(credit_with(documents), amendments)).map(clause => clause.counts)
 }
 
 fn originals(count: Int) -> Counts? { Counts { originals: count, copies: 0 } }
@@ -54,8 +52,7 @@ test "only a count after a plus puts another clause in doubt" {
 }
 
 test "the doubt comes and goes with an amendment" {
-  amendment = ":20:LC1\n:26E:1\n:46B:"
-  expect counts_in("+PERMIT IN 2 ORIGINALS", ["{amendment}/ADD/+ 2 COPIES"]) == [none, none]
-  expect counts_in("+PERMIT IN 2 ORIGINALS\n+ 2 COPIES", ["{amendment}/DELETE/2 COPIES"])
+  expect counts_in("+PERMIT IN 2 ORIGINALS", [":46B:/ADD/+ 2 COPIES"]) == [none, none]
+  expect counts_in("+PERMIT IN 2 ORIGINALS\n+ 2 COPIES", [":46B:/DELETE/2 COPIES"])
     == [originals(2)]
 }

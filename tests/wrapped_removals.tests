@@ -1,6 +1,6 @@
 // A "+" line that's only a count may be a wrap, so a removal has to hold up if it's read as one.
 
-import ./amending { applied, held, terms_after, texts_in }
+import ./amending { applied, credit_with, held, terms_after, texts_in }
 
 const wrapped_invoice = "+INVOICE IN 1 ORIGINAL\n+ 2 COPIES"
 
@@ -68,7 +68,8 @@ fn words_after(documents: [Counted], form: Str, quoted: Counted, may_wrap: Bool)
     "+{at + 1}. PAPER{at + 1} IN {documents[at].text(may_wrap)}"
   })
 
-  terms = terms_after(lines.join("\n"), [":46B:" + form.replace("#", quoted.text(may_wrap))])
+  credit = credit_with(lines.join("\n"))
+  terms = terms_after(credit, [":46B:" + form.replace("#", quoted.text(may_wrap))])
   if terms.amendments[0].hold is not none { return none }
 
   // If only the words above a wrap are quoted, their label goes with them, and otherwise stays.
