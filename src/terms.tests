@@ -9,9 +9,9 @@ test "amendments apply in the order of their numbers, and counts follow the new 
   second = amendment(2, ":46B:/DELETE/3 ORIGINALS\n/ADD/1 ORIGINAL AND 4 COPIES")
   terms = terms_of(credit, [second, first])
   expect outcomes_in(terms) == ["applied", "applied"]
-  [invoice, visa] = clauses_in(terms) else panic("there are two clauses")
-  expect invoice.counts == Counts { originals: 1, copies: 4 }
-  expect invoice.revisions.map(revision => revision.source.amendment) == [1, 2]
+  [changed, visa] = clauses_in(terms) else panic("there are two clauses")
+  expect changed.counts == Counts { originals: 1, copies: 4 }
+  expect changed.revisions.map(revision => revision.source.amendment) == [1, 2]
   expect visa.text == "2. A VISA" and visa.counts is none
 }
 

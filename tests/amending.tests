@@ -10,6 +10,13 @@ pub const fumigation = "2. FUMIGATION CERTIFICATE IN 1 ORIGINAL"
 pub const weight = "3. WEIGHT CERTIFICATE IN 1 ORIGINAL"
 pub const three_documents = "{invoice}\n{fumigation}\n{weight}"
 
+// A longer field, for tests that go by the clauses' numbers.
+pub const invoice_1 = "1. COMMERCIAL INVOICE IN 3 ORIGINALS AND 2 COPIES"
+pub const bills_2 = "2. FULL SET OF BILLS OF LADING MARKED FREIGHT COLLECT"
+pub const fumigation_3 = "3. FUMIGATION CERTIFICATE IN 1 ORIGINAL"
+pub const weight_4 = "4. WEIGHT CERTIFICATE IN 1 ORIGINAL"
+pub const four_documents = "{invoice_1}\n{bills_2}\n{fumigation_3}\n{weight_4}"
+
 pub fn credit_with(
   documents: Str = three_documents,
   goods: Str = "320 BAGS OF ARABICA",
@@ -36,6 +43,10 @@ pub fn terms_after(credit: Str, amendments: [Text], refused: [Int] = []) -> Term
   terms_of(credit, pages, refused)
 }
 
+pub fn terms_for_goods(goods: Str, amendments: [Text]) -> Terms {
+  terms_after(credit_with(goods: goods), amendments)
+}
+
 pub fn clauses_in(terms: Terms, tag: Str = "46A") -> List<CurrentClause> {
   terms.fields.filter(field => field.tag == tag).flat_map(field => field.clauses)
 }
@@ -43,6 +54,9 @@ pub fn clauses_in(terms: Terms, tag: Str = "46A") -> List<CurrentClause> {
 pub fn texts_in(terms: Terms, tag: Str = "46A") -> List<Text> {
   clauses_in(terms, tag).map(clause => clause.text)
 }
+
+// Returns the clauses that the first amendment removed.
+pub fn removed_in(terms: Terms) -> List<Text> { terms.amendments[0].removed.map(each => each.text) }
 
 // Returns the kind of each amendment's hold, or else its status.
 pub fn outcomes_in(terms: Terms) -> List<Text> {

@@ -2,7 +2,8 @@
 // replacing that text by hand, whatever the two wordings look like.
 
 import random
-import ../src/terms { CurrentClause, Terms }
+import ../src/terms { Terms }
+import ./amending { clauses_in, credit_with, is_as_issued, terms_for_goods }
 import ./plain { one_line }
 
 type Figure = Int where 1 <= it <= 999
@@ -23,24 +24,14 @@ fn Wording.text(self) -> Text { @form.pattern.replace("#", "{@figure}") }
 
 fn label(style: Str, number: Int) -> Text { style.replace("#", "{number}") }
 
-fn terms_after(goods: Str, amendments: [Text]) -> Terms {
-  var messages: List<Text> = [":20:LC1\n:31D:270430\n:32B:USD1,\n:45A:{goods}"]
-  for at, fields in amendments { messages.push(":20:LC1\n:26E:{at + 1}\n{fields}") }
-  Terms.read(messages)
-}
-
-fn Terms.goods(self) -> List<CurrentClause> {
-  @fields.filter(field => field.tag == "45A").flat_map(field => field.clauses)
-}
-
 // Expects every amendment to have applied, and returns the clauses with each on one line.
 fn goods_in(terms: Terms) -> List<Text> {
   expect terms.amendments.all(outcome => outcome.hold is none)
-  terms.goods().map(clause => one_line(clause.text))
+  clauses_in(terms, "45A").map(clause => one_line(clause.text))
 }
 
 fn goods_after(issued: [Text], instructions: Str) -> List<Text> {
-  goods_in(terms_after(issued.join("\n"), [":45B:{instructions}"]))
+  goods_in(terms_for_goods(issued.join("\n"), [":45B:{instructions}"]))
 }
 
 // The text stands in the field's last clause, which is the second unless there are no labels.
@@ -66,7 +57,7 @@ test "a replacement changes just the wording that it quotes" (removed: Wording, 
       and style != "+"
       and added.figure == 3
       and added.form is not :words | :figures {
-    expect terms_after(issued.join("\n"), [":45B:{instructions}"]).amendments[0].hold?.kind
+    expect terms_for_goods(issued.join("\n"), [":45B:{instructions}"]).amendments[0].hold?.kind
       == :unclear
   } else {
     expect goods_after(issued, instructions) == field_with(style, clause.replace("@", added.text()))
@@ -105,19 +96,19 @@ test "a figure after a plus is wording, if the field isn't numbered" (
   clauses = "{other}\n+{removed} AT LATEST"
   numbered = "+{label(numbering, 1)}A\n+{label(numbering, 2)}B"
   (issued, first) = arriving(clauses, arrival, numbered)
-  terms = terms_after(issued, [first, ":45B:/DELETE/{removed}\n/ADD/END OF APRIL"])
+  terms = terms_for_goods(issued, [first, ":45B:/DELETE/{removed}\n/ADD/END OF APRIL"])
   expect goods_in(terms) == [one_line(other), "+END OF APRIL AT LATEST"]
 }
 
 test "a number after a plus is a label, if the field is numbered that way" (figure: Figure) {
   numbering = any_numbering()
   issued = "+{label(numbering, 1)}A\n+{label(numbering, 2)}B"
-  terms = terms_after(issued, [":45B:/ADD/+{label(numbering, figure)}C"])
+  terms = terms_for_goods(issued, [":45B:/ADD/+{label(numbering, figure)}C"])
   if figure <= 2 {
     expect terms.amendments[0].hold?.reason.ends_with("share its number with another clause")
       == true
   } else {
-    expect terms.goods().map(clause => clause.number) == [1, 2, Int(figure)]
+    expect clauses_in(terms, "45A").map(clause => clause.number) == [1, 2, Int(figure)]
   }
 }
 
@@ -133,12 +124,13 @@ test "a numbered field has its numbers, however few its clauses" (
   numbers = List.filled_by(count, at => at + 1)
   clauses = numbers.map(number => "{label(style, number)}LOT{number}").join("\n")
   (issued, first) = arriving(clauses, arrival, "+A")
-  expect terms_after(issued, [first]).goods().map(clause => clause.number else 0) == numbers
-  expect goods_in(terms_after(issued, [first, ":45B:/DELETE/LOT1"])).size == count - 1
+  goods = clauses_in(terms_for_goods(issued, [first]), "45A")
+  expect goods.map(clause => clause.number else 0) == numbers
+  expect goods_in(terms_for_goods(issued, [first, ":45B:/DELETE/LOT1"])).size == count - 1
 }
 
 test "a (1) that doesn't open its field is wording" {
-  expect goods_in(terms_after("+A", [":45B:/ADD/(1) BAG", ":45B:/DELETE/(1)"])) == ["+A", "BAG"]
+  expect goods_in(terms_for_goods("+A", [":45B:/ADD/(1) BAG", ":45B:/DELETE/(1)"])) == ["+A", "BAG"]
   expect goods_after(["+A", "+(1) BAG"], "/DELETE/(1)") == ["+A", "+BAG"]
 }
 
@@ -183,13 +175,13 @@ test "a replacement never becomes a clause of its own" (figure: Figure, seed: u6
   rng.shuffle(edit instructions)
 
   issued = field_with(style, "PACKED RED IN JUTE").join("\n")
-  terms = terms_after(issued, [":45B:{instructions.join("\n")}"])
+  terms = terms_for_goods(issued, [":45B:{instructions.join("\n")}"])
   if terms.amendments[0].hold is some(hold) {
     expect hold.reason.contains("\"{added}\"") or hold.reason.contains("\"SISAL\"")
-    expect terms.fields == terms_after(issued, []).fields
+    expect is_as_issued(terms, credit_with(goods: issued))
   } else {
-    expect terms.goods().all(clause => clause.source.amendment is none)
-    expect terms.goods().last()?.text.contains(added) == true
+    expect clauses_in(terms, "45A").all(clause => clause.source.amendment is none)
+    expect clauses_in(terms, "45A").last()?.text.contains(added) == true
   }
 }
 
@@ -201,12 +193,12 @@ test "a new clause never lands inside another, whatever its label" (count: Claus
   clauses = List.filled_by(count, at => "{label(style, at + 1)}LOT{at}")
   issued = clauses.join("\n").replace("LOT0", "LOT0 IN JUTE + 2 LINERS")
 
-  terms = terms_after(issued, [":45B:/DELETE/{removed}\n/ADD/{added}"])
+  terms = terms_for_goods(issued, [":45B:/DELETE/{removed}\n/ADD/{added}"])
   if terms.amendments[0].hold is some(hold) {
     expect not added.starts_with(label(style, count + 1)) or removed.starts_with("+")
     expect hold.reason.contains("\"{added}\"")
-    expect terms.fields == terms_after(issued, []).fields
+    expect is_as_issued(terms, credit_with(goods: issued))
   } else {
-    expect terms.goods().last()?.text == added
+    expect clauses_in(terms, "45A").last()?.text == added
   }
 }
