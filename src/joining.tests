@@ -1,3 +1,5 @@
+import time { Date }
+import ../tests/amending { amendment, reason_in, terms_of, usual_credit }
 import ./page { read_page }
 
 fn page_of(sequence: Str, fields: Str) -> Page { read_page(":27:{sequence}\n:20:LC1\n{fields}") }
@@ -52,4 +54,23 @@ test "copies of an amendment's page may differ in just fields 20 and 21" (
 
 test "copies of a credit's page have to agree in fields 20 and 21 too" {
   expect join_pages([read_page(":20:LC1"), read_page(":20:ADV9\n:21:LC1")]) fails :two_versions(1)
+}
+
+test "an amendment's pages with different dates are two versions of it" {
+  first = amendment(1, ":27:1/2\n:30:270106\n:44C:270409")
+  second = amendment(1, ":27:2/2\n:30:270108\n:46B:/DELETE/AND 2 COPIES")
+  expect reason_in(
+    terms_of(usual_credit, each([first, second], [second, first])),
+    :conflicting_pages,
+  ) == "the pages disagree, on the date in field 30"
+}
+
+test "an amendment that comes through two banks applies once" {
+  change = ":23:LC1\n:26E:1\n:44C:270409"
+  (direct, advised) = (":20:LC1\n{change}", ":20:ADV9\n{change}")
+  terms = terms_of(usual_credit, [direct, advised])
+  expect terms.amendments.map(outcome => outcome.hold) == [none]
+  expect terms.key_terms.latest_shipment == Date.of(2027, 4, 9)
+  expect terms == terms_of(usual_credit, [advised, direct])
+    and terms == terms_of(usual_credit, [direct])
 }

@@ -1,3 +1,5 @@
+import ../credit { terms_json, terms_sheet }
+import ../tests/amending { credit_with }
 import ./page { read_page }
 
 fn key_terms(fields: Str) -> KeyTerms {
@@ -26,4 +28,10 @@ test "a field that can't be interpreted is named" {
   found = key_terms(":31D:{expiry}\n:32B:USD1.5\n:39A:ABOUT\n:44C:2701\n:48:WITHIN 21 DAYS")
   expect found.uninterpreted == ["31D", "32B", "39A", "44C", "48"]
   expect found.amount is none and found.expiry is none and found.latest_shipment is none
+}
+
+test "a period for presentation may end with a slash" {
+  messages = [credit_with(other_fields: ":48:21/")]
+  expect terms_sheet(messages).contains("\nPresent within: 21 days after shipment\n")
+  expect terms_json(messages).contains(`"presentation":{"days":21}`)
 }

@@ -1,3 +1,6 @@
+import ../credit { heading_json, terms_json, terms_sheet }
+import ../tests/amending { credit_with }
+
 fn enveloped(message_type: Str, body: Str) -> Text {
   "\{1:F01DEMOETAAAXXX0000000000}\{2:O{message_type}1200270104DEMODEHHAXXXN}\{3:\{108:X}}"
     + "\{4:\r\n{body}\r\n-}\{5:\{CHK:0123456789AB}}"
@@ -55,6 +58,17 @@ test "a message is unreadable if its heading would swallow some wording" {
   expect error_in(":20:LC1\n:47A:+PRESENT BY 16\n :30:00 LOCAL TIME") == "field 30 must be a date"
   expect error_in("\{1:F01}\n:20:LC1\n:26E:1\n-}" + enveloped("700", ":20:LC1"))
     == "there is a tag before the text block"
+}
+
+test "an acknowledgement in front of a message is passed over, if SWIFT accepted the message" {
+  message = enveloped("700", credit_with(other_fields: ":48:21/"))
+  acknowledged = `{1:F21DEMOETAAAXXX0000000000}{4:{177:2701041215}{451:0}}` + message
+  expect terms_json([acknowledged]) == terms_json([message])
+  expect heading_json(acknowledged) == heading_json(message)
+  expect terms_sheet([acknowledged]).contains("\nPresent within: 21 days after shipment\n")
+
+  rejected = acknowledged.replace("451:0", "451:1")
+  expect terms_json([rejected]) fails Refusal { kind: :unreadable, .. }
 }
 
 table Block     | written: Str {

@@ -4,6 +4,7 @@
 import ../src/hold { HoldKind }
 import ../src/page { Line }
 import ../src/terms { CurrentClause, Terms }
+import ./plain { one_line }
 
 pub const invoice = "1. COMMERCIAL INVOICE IN 3 ORIGINALS"
 pub const fumigation = "2. FUMIGATION CERTIFICATE IN 1 ORIGINAL"
@@ -55,6 +56,17 @@ pub fn texts_in(terms: Terms, tag: Str = "46A") -> List<Text> {
   clauses_in(terms, tag).map(clause => clause.text)
 }
 
+// Writes each document's number, and then its originals and copies if it has counts.
+pub fn counted(terms: Terms) -> List<Text> {
+  clauses_in(terms).map(clause => {
+    counts = clause.counts.map(each => {
+      "{each.originals.map(count => "{count}") else "set"} and {each.copies}"
+    })
+
+    "{clause.number.map(number => "{number}") else "+"}: {counts else "no counts"}"
+  })
+}
+
 // Returns the clauses that the first amendment removed.
 pub fn removed_in(terms: Terms) -> List<Text> { terms.amendments[0].removed.map(each => each.text) }
 
@@ -91,6 +103,17 @@ pub fn applied(instructions: Str, documents: Str = three_documents) -> List<Text
 pub fn held(instructions: Str, kind: HoldKind, documents: Str = three_documents) -> Text {
   credit = credit_with(documents)
   reason_in(terms_after(credit, [":44C:270409\n:46B:{instructions}"]), kind, credit)
+}
+
+// Expects every amendment to have applied, and returns the goods with each on one line.
+pub fn goods_in(terms: Terms) -> List<Text> {
+  expect terms.amendments.all(outcome => outcome.hold is none)
+  clauses_in(terms, "45A").map(clause => one_line(clause.text))
+}
+
+// The same, for one amendment with these instructions.
+pub fn goods_after(issued: [Text], instructions: Str) -> List<Text> {
+  goods_in(terms_for_goods(issued.join("\n"), [":45B:{instructions}"]))
 }
 
 // Makes a field's lines, for a test that goes below the messages.

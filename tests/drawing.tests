@@ -13,3 +13,20 @@ pub fn spelled(text: Str, spellings: [Spelling]) -> Text {
 
   written
 }
+
+pub type Figure = Int where 1 <= it <= 999
+
+pub type ClauseCount = Int where 1 <= it <= 3
+
+// Writes a label in a style such as "#. ".
+pub fn label(style: Str, number: Int) -> Text { style.replace("#", "{number}") }
+
+// The text stands in the field's last clause, which is the second unless there are no labels.
+pub fn field_with(style: Str, text: Str) -> List<Text> {
+  if style.is_empty() { [text] } else { ["{label(style, 1)}COFFEE", "{label(style, 2)}{text}"] }
+}
+
+// Every way to write a clause's number.
+pub fn any_numbering() -> Str {
+  each("#. ", "#.", "#) ", "(#) ", "#- ", "#-", "#/ ", "#/", "#.) ", "#.- ")
+}

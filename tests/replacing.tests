@@ -2,11 +2,12 @@
 // replacing that text by hand, whatever the two wordings look like.
 
 import random
-import ../src/terms { Terms }
-import ./amending { clauses_in, credit_with, is_as_issued, terms_for_goods }
+import ./amending {
+  bills_2, clauses_in, credit_with, fumigation_3, goods_after, held, invoice_1, is_as_issued,
+  terms_for_goods,
+}
+import ./drawing { ClauseCount, Figure, any_numbering, field_with, label }
 import ./plain { one_line }
-
-type Figure = Int where 1 <= it <= 999
 
 // All but the first two begin like a label.
 table Form | pattern: Str {
@@ -21,23 +22,6 @@ table Form | pattern: Str {
 data Wording { form: Form, figure: Figure }
 
 fn Wording.text(self) -> Text { @form.pattern.replace("#", "{@figure}") }
-
-fn label(style: Str, number: Int) -> Text { style.replace("#", "{number}") }
-
-// Expects every amendment to have applied, and returns the clauses with each on one line.
-fn goods_in(terms: Terms) -> List<Text> {
-  expect terms.amendments.all(outcome => outcome.hold is none)
-  clauses_in(terms, "45A").map(clause => one_line(clause.text))
-}
-
-fn goods_after(issued: [Text], instructions: Str) -> List<Text> {
-  goods_in(terms_for_goods(issued.join("\n"), [":45B:{instructions}"]))
-}
-
-// The text stands in the field's last clause, which is the second unless there are no labels.
-fn field_with(style: Str, text: Str) -> List<Text> {
-  if style.is_empty() { [text] } else { ["{label(style, 1)}COFFEE", "{label(style, 2)}{text}"] }
-}
 
 test "a replacement changes just the wording that it quotes" (removed: Wording, added: Wording) {
   style = each("", "+", "#. ", "#) ", "+#. ")
@@ -65,73 +49,6 @@ test "a replacement changes just the wording that it quotes" (removed: Wording, 
 
   expect goods_after(issued, "/DELETE/{removed.text()}")
     == field_with(style, one_line(clause.replace("@", "")))
-}
-
-// Every way to write a clause's number.
-fn any_numbering() -> Str {
-  each("#. ", "#.", "#) ", "(#) ", "#- ", "#-", "#/ ", "#/", "#.) ", "#.- ")
-}
-
-// Whether a field came with the credit, was added to it, or replaced another.
-type Arrival = issued | added | replacing
-
-// Returns the credit's goods, and a first amendment after which they're these clauses.
-fn arriving(clauses: Str, arrival: Arrival, replaced: Str) -> (Text, Text) {
-  match arrival {
-    :issued => (clauses, ":44C:270409")
-    :added => ("", ":45B:/ADD/{clauses}")
-    :replacing => (replaced, ":45B:/REPALL/{clauses}")
-  }
-}
-
-test "a figure after a plus is wording, if the field isn't numbered" (
-  figure: Figure,
-  arrival: Arrival,
-) {
-  numbering = any_numbering()
-  removed = "{label(numbering, figure + 1)}MARCH"
-
-  // A list inside a clause doesn't number the field.
-  other = each("+COFFEE", "+COFFEE OF\n{label(numbering, 1)}SIDAMO\n{label(numbering, 2)}GUJI")
-  clauses = "{other}\n+{removed} AT LATEST"
-  numbered = "+{label(numbering, 1)}A\n+{label(numbering, 2)}B"
-  (issued, first) = arriving(clauses, arrival, numbered)
-  terms = terms_for_goods(issued, [first, ":45B:/DELETE/{removed}\n/ADD/END OF APRIL"])
-  expect goods_in(terms) == [one_line(other), "+END OF APRIL AT LATEST"]
-}
-
-test "a number after a plus is a label, if the field is numbered that way" (figure: Figure) {
-  numbering = any_numbering()
-  issued = "+{label(numbering, 1)}A\n+{label(numbering, 2)}B"
-  terms = terms_for_goods(issued, [":45B:/ADD/+{label(numbering, figure)}C"])
-  if figure <= 2 {
-    expect terms.amendments[0].hold?.reason.ends_with("share its number with another clause")
-      == true
-  } else {
-    expect clauses_in(terms, "45A").map(clause => clause.number) == [1, 2, Int(figure)]
-  }
-}
-
-type ClauseCount = Int where 1 <= it <= 3
-
-test "a numbered field has its numbers, however few its clauses" (
-  count: ClauseCount,
-  arrival: Arrival,
-) {
-  // "1-A" and "1/A" are left out, since they can't be told from "1-KG" and "1/MONTH".
-  style =
-    each("", "+", "+ ") + each("#. ", "#.", "#) ", "(#) ", "(#)", "(0#)\n", "#- ", "#/ ", "#.) ")
-  numbers = List.filled_by(count, at => at + 1)
-  clauses = numbers.map(number => "{label(style, number)}LOT{number}").join("\n")
-  (issued, first) = arriving(clauses, arrival, "+A")
-  goods = clauses_in(terms_for_goods(issued, [first]), "45A")
-  expect goods.map(clause => clause.number else 0) == numbers
-  expect goods_in(terms_for_goods(issued, [first, ":45B:/DELETE/LOT1"])).size == count - 1
-}
-
-test "a (1) that doesn't open its field is wording" {
-  expect goods_in(terms_for_goods("+A", [":45B:/ADD/(1) BAG", ":45B:/DELETE/(1)"])) == ["+A", "BAG"]
-  expect goods_after(["+A", "+(1) BAG"], "/DELETE/(1)") == ["+A", "+BAG"]
 }
 
 // Puts a line break in place of each space that's chosen.
@@ -201,4 +118,13 @@ test "a new clause never lands inside another, whatever its label" (count: Claus
   } else {
     expect clauses_in(terms, "45A").last()?.text == added
   }
+}
+
+test "a new document with another style of label doesn't land inside the invoice's clause" {
+  addition = "(4) PACKING LIST IN 2 ORIGINALS"
+  expect held(
+    "/DELETE/AND 2 COPIES\n/ADD/{addition}",
+    :unclear,
+    "{invoice_1}\n{bills_2}\n{fumigation_3}",
+  ).contains("\"{addition}\"")
 }

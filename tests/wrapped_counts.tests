@@ -1,7 +1,7 @@
 // A bank may wrap "1 ORIGINAL + 2 COPIES" before the plus, which then looks like a clause's label.
 
 import ../src/counts { Counts }
-import ./amending { clauses_in, credit_with, terms_after }
+import ./amending { clauses_in, counted, credit_with, terms_after, terms_of, texts_in }
 
 type Count = Int where 1 <= it <= 9
 
@@ -10,6 +10,18 @@ fn counts_in(documents: Str, amendments: [Text] = []) -> List<Counts?> {
 }
 
 fn originals(count: Int) -> Counts? { Counts { originals: count, copies: 0 } }
+
+test "a document isn't counted without the copies on its next line" {
+  documents = """
+    +COMMERCIAL INVOICE IN 1 ORIGINAL
+    + 2 COPIES
+    +PACKING LIST IN 2 ORIGINALS
+    +3 ORIGINALS OF WEIGHT NOTE
+    """
+  terms = terms_of(credit_with(documents))
+  expect counted(terms) == ["+: no counts", "+: no counts", "+: 2 and 0", "+: 3 and 0"]
+  expect texts_in(terms).join("\n") == documents
+}
 
 test "wrapping a clause before a plus never gives it some of its counts" (count: Count) {
   first = each("+INVOICE IN 1 ORIGINAL", "+FULL SET OF B/L", "3 COPIES OF INVOICE")
