@@ -30,3 +30,6 @@ pub fn field_with(style: Str, text: Str) -> List<Text> {
 pub fn any_numbering() -> Str {
   each("#. ", "#.", "#) ", "(#) ", "#- ", "#-", "#/ ", "#/", "#.) ", "#.- ")
 }
+
+pub type Number = Int where 1 <= it <= 7
+pub type Numbers = List<Number> where 1 <= it.size <= 3

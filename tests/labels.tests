@@ -2,7 +2,8 @@
 // clauses is in src/clause.tests.
 
 import ./amending {
-  amended, clauses_in, counted, credit_with, goods_after, goods_in, terms_for_goods, terms_of,
+  amended, applied, clauses_in, counted, credit_with, goods_after, goods_in, held, terms_for_goods,
+  terms_of,
 }
 import ./drawing { ClauseCount, Figure, any_numbering, label }
 import ./plain { one_line }
@@ -81,4 +82,37 @@ test "a numbered field has its numbers, however few its clauses" (
 test "a (1) that doesn't open its field is wording" {
   expect goods_in(terms_for_goods("+A", [":45B:/ADD/(1) BAG", ":45B:/DELETE/(1)"])) == ["+A", "BAG"]
   expect goods_after(["+A", "+(1) BAG"], "/DELETE/(1)") == ["+A", "+BAG"]
+}
+
+test "a label isn't taken for part of a number" {
+  _ = held("/DELETE/1.5 PCT", :wording_not_found, "1. 5 PCT")
+  (credit, removal) = (each("2.3/3 SET", "2. 3/3 SET"), each("2.3/3 SET", "2. 3/3 SET"))
+  expect applied("/DELETE/{removal}", "1.A\n{credit}") == ["1.A"]
+}
+
+test "a cut doesn't run a label into a number" {
+  expect applied("/DELETE/THREE HUNDRED\n/ADD/300", "1.THREE HUNDRED BAGS") == ["1. 300 BAGS"]
+  expect applied("/DELETE/ABOUT", "1.ABOUT 5 PCT") == ["1. 5 PCT"]
+  expect applied("/DELETE/A", "1/A 3 SETS") == ["1/ 3 SETS"]
+}
+
+test "a figure at the start of some wording is removed and replaced with the rest" {
+  expect applied("/DELETE/(320) BAGS\n/ADD/(360) BAGS", "(320) BAGS OF COFFEE")
+    == ["(360) BAGS OF COFFEE"]
+  expect applied("/DELETE/60-KG\n/ADD/30-KG", "+60-KG JUTE BAGS\n+FOB")
+    == ["+30-KG JUTE BAGS", "+FOB"]
+  expect applied("/DELETE/60-KG", "+60-KG JUTE BAGS\n+FOB") == ["+JUTE BAGS", "+FOB"]
+  expect applied("/DELETE/15 MARCH\n/ADD/30-APR-2027", "+SAMPLE BY 15 MARCH TO BUYER")
+    == ["+SAMPLE BY 30-APR-2027 TO BUYER"]
+}
+
+test "a number in the field's own style is a label, even on its own" {
+  style = each("(N) ", "N-", "N/")
+  (one, two, nine) = (style.replace("N", "1"), style.replace("N", "2"), style.replace("N", "9"))
+  issued = "{one}A\n{two}B C"
+  expect applied("/DELETE/{two}B\n/ADD/{two}X", issued) == ["{one}A", "{two}X C"]
+  expect applied("/DELETE/B C\n/ADD/{nine}X", issued) == ["{one}A", "{nine}X"]
+  _ = held("/DELETE/C\n/ADD/{nine}X", :unclear, issued)
+  terms = amended(credit_with("+A"), ":46B:/REPALL/{one}X\n/ADD/{two}Y")
+  expect clauses_in(terms).map(clause => clause.number) == [1, 2]
 }

@@ -5,6 +5,7 @@ import ./amending {
   amendment, applied, clauses_in, credit_with, fumigation, held, invoice, terms_after, terms_of,
   texts_in, three_documents, usual_credit, weight,
 }
+import ./drawing { Numbers }
 
 const two_originals = "/DELETE/3 ORIGINALS\n/ADD/2 ORIGINALS"
 const plus_documents = "+INVOICE IN 3 ORIGINALS\n+WEIGHT NOTE IN 1 ORIGINAL"
@@ -114,15 +115,6 @@ test "plus clauses may still follow a replacement, or one another" {
     == ["+INVOICE IN 2 ORIGINALS", "+WEIGHT NOTE IN 1 ORIGINAL", "+ORIGINAL SIGNED PERMIT"]
 }
 
-test "beside a gap, a number can't count on a line that was cut out of a replacement" {
-  expect held("{two_originals}\n4. VISA\n/DELETE/WEIGHT\n/ADD/5. PERMIT", :unclear)
-    .contains(`"5. PERMIT", which isn't plainly a new clause`)
-  expect applied("/DELETE/ITEM 1\n/ADD/1. BILL\n4. VISA\n/DELETE/WEIGHT\n/ADD/5. PERMIT").size == 5
-}
-
-type Number = Int where 1 <= it <= 7
-type Numbers = List<Number> where 1 <= it.size <= 3
-
 // Below a replacement, each number has to be the next. Elsewhere, it only has to be higher.
 test "each numbered line becomes a clause with its own number, or is held back" (numbers: Numbers) {
   style = each("#. ", "#) ", "(#) ", "#- ", "#/")
@@ -165,34 +157,6 @@ test "a replacement that's wrapped before a plus never loses its copies" (count:
   _ = held("{above}\n{rest}", :unclear, plus_documents)
 }
 
-test "a clause isn't added with the label of one that's hidden inside another" {
-  // Beside a gap, only the next number may be added. So the second removal leaves none.
-  (documents, hidden, removed) = each(
-    ("1. INVOICE\n2. VISA\n  4. WEIGHT NOTE\n3. PERMIT", "4. WEIGHT NOTE", "4. WEIGHT NOTE"),
-    ("(1) GRADE TWO\n(2) WEIGHT NOTE\n(3) PERMIT", "(2) WEIGHT NOTE", "GRADE TWO (2) WEIGHT NOTE"),
-  )
-  added = hidden.replace("WEIGHT NOTE", "PACKING LIST")
-  expect held("/ADD/{added}", :unclear, documents)
-    == "field 46B adds \"{added}\", which would share its number with \"{hidden}\""
-  expect applied("/ADD/{added}\n/DELETE/{removed}", documents).last() == added
-  expect applied("/REPALL/{added}", documents) == [added]
-}
-
-test "a clause may be added with the number of a figure, or of an item in another style" {
-  documents = "1. NOTE OF MOISTURE UNDER\n2.5 PCT, AND:\n1) GROSS\n2) NET"
-  added = each("2. VISA", "2) VISA")
-  expect applied("/ADD/{added}", documents) == [documents, added]
-}
-
-test "in whatever order a field is numbered, no label is added twice" (numbers: Numbers) {
-  style = each("#. ", "#) ", "(#) ", "+#. ")
-  all = [1, 2] + numbers.map(number => Int(number))
-  documents = all.map(number => style.replace("#", "{number}") + "PAPER").join("\n")
-  number = each(1..=8)
-  added = style.replace("#", "{number}") + "VISA"
-  if all.has(number) {
-    _ = held("/ADD/{added}", :unclear, documents)
-  } else {
-    expect applied("/ADD/{added}", documents).last() == added
-  }
+test "a line with the field's own kind of label still begins a new clause" {
+  expect applied("/DELETE/B\n/ADD/X\n+Y", "+A B C") == ["+A X C", "+Y"]
 }

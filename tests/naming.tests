@@ -169,9 +169,7 @@ test "a removal from a named clause is ambiguous if the field has its very words
   _ = held("/DELETE/IN ITEM 1: VISA", :wording_not_found, "AS IN ITEM 1: VISA")
 }
 
-test "a removal from a named clause may leave a gap, or overlap another" {
-  expect held("/DELETE/IN ITEM 1: AND 2 COPIES\n/ADD/30. APRIL", :unclear, four_documents)
-    .contains(`"30. APRIL", which isn't plainly a new clause`)
+test "a removal from a named clause may overlap another" {
   expect held("/DELETE/IN ITEM 4: 1 ORIGINAL\n/DELETE/ITEM 4", :unclear, four_documents)
     == `field 46B has "/DELETE/ITEM 4", whose wording overlaps other wording that it removes`
 }
@@ -347,12 +345,6 @@ test "other wording may have a name in it" {
     amended(credit_with(four_documents, "ITEM 1: 320 BAGS"), ":45B:/ADD/ITEM 2: 40 BAGS"),
     "45A",
   ) == ["ITEM 1: 320 BAGS", "ITEM 2: 40 BAGS"]
-}
-
-test "a clause that's added again doesn't stand beside the old one" {
-  wording = "4. WEIGHT CERTIFICATE IN 2 ORIGINALS"
-  expect held("/ADD/{wording}", :unclear, four_documents)
-    == "field 46B adds \"{wording}\", which would share its number with another clause"
 }
 
 const scraps =

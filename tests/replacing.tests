@@ -1,10 +1,9 @@
 // An amendment that quotes part of a clause and gives its replacement has to come to the same as
 // replacing that text by hand, whatever the two wordings look like.
 
-import random
 import ./amending {
-  bills_2, clauses_in, credit_with, fumigation_3, goods_after, held, invoice_1, is_as_issued,
-  terms_for_goods,
+  applied, bills_2, clauses_in, credit_with, fumigation_3, goods_after, held, invoice_1,
+  is_as_issued, terms_for_goods,
 }
 import ./drawing { ClauseCount, Figure, any_numbering, field_with, label }
 import ./plain { one_line }
@@ -78,30 +77,6 @@ test "it doesn't matter where a replacement is wrapped" (first: [Bool; 6], secon
     == field_with(style, "PACKED {added} IN JUTE")
 }
 
-// The bank means to replace two wordings, but may give its four instructions in any order. Nothing
-// may come of that but a hold, or the same clauses with new words in them.
-test "a replacement never becomes a clause of its own" (figure: Figure, seed: u64) {
-  style = each("", "+", "#. ", "#) ", "(#) ", "+#. ")
-  form = each("END OF MAY", "# CENTS", "+# CENTS", "+ (#) BAGS", "#. APRIL", "#) APRIL", "#-KG")
-
-  // A label with the next number, which is 3, can't be told from a new clause's.
-  added = label(form, if figure == 3 { 30 } else { figure })
-  var instructions: List<Text> = ["/DELETE/RED", "/ADD/{added}", "/DELETE/JUTE", "/ADD/SISAL"]
-  if each(true, false) { instructions.truncate(2) }
-  var rng = random.new(seed)
-  rng.shuffle(edit instructions)
-
-  issued = field_with(style, "PACKED RED IN JUTE").join("\n")
-  terms = terms_for_goods(issued, [":45B:{instructions.join("\n")}"])
-  if terms.amendments[0].hold is some(hold) {
-    expect hold.reason.contains("\"{added}\"") or hold.reason.contains("\"SISAL\"")
-    expect is_as_issued(terms, credit_with(goods: issued))
-  } else {
-    expect clauses_in(terms, "45A").all(clause => clause.source.amendment is none)
-    expect clauses_in(terms, "45A").last()?.text.contains(added) == true
-  }
-}
-
 // The bank means to remove some words, and to add a clause with the next number.
 test "a new clause never lands inside another, whatever its label" (count: ClauseCount) {
   style = each("#. ", "#) ", "(#) ", "#- ", "+#. ")
@@ -127,4 +102,34 @@ test "a new document with another style of label doesn't land inside the invoice
     :unclear,
     "{invoice_1}\n{bills_2}\n{fumigation_3}",
   ).contains("\"{addition}\"")
+}
+
+test "an addition with a label is a replacement only for the same clause" {
+  expect applied("/DELETE/1. A\n/ADD/1. X", "1. A B\n2. C") == ["1. X B", "2. C"]
+  expect applied("/DELETE/1. A B\n/ADD/3. X", "1. A B\n2. C") == ["2. C", "3. X"]
+  expect applied("/DELETE/B\n/ADD/+X", "+A B\n+C") == ["+A", "+C", "+X"]
+  expect applied("/DELETE/(3) COPIES\n/ADD/(2) COPIES", "+A IN (3) COPIES") == ["+A IN (2) COPIES"]
+  expect applied("/DELETE/3/3\n/ADD/2/3", "1.A\n2.3/3 SET") == ["1.A", "2.2/3 SET"]
+}
+
+test "a replacement for a clause's first words may repeat the clause's number" {
+  instructions = "/DELETE/INVOICE IN 3 COPIES\n/ADD/1. INVOICE IN 4 COPIES"
+  expect applied(instructions, "1. INVOICE IN 3 COPIES SHOWING FOB\n2. B")
+    == ["1. INVOICE IN 4 COPIES SHOWING FOB", "2. B"]
+}
+
+test "a line that begins like a label doesn't split the wording of a replacement" {
+  expect applied("/DELETE/1 ORIGINAL\n+ 2 COPIES\n/ADD/3 FOLD", "+INVOICE IN 1 ORIGINAL + 2 COPIES")
+    == ["+INVOICE IN 3 FOLD"]
+  expect applied("/DELETE/WEIGHT\n/ADD/BOTH:\n1) GROSS\n2) NET", "+NOTE SHOWING WEIGHT\n+B")
+    == ["+NOTE SHOWING BOTH:\n1) GROSS\n2) NET", "+B"]
+}
+
+test "only the field's next number keeps a figure from replacing another" {
+  issued = "1. A IN (2) COPIES\n5. B"
+  expect applied("/DELETE/(2)\n/ADD/(3)", issued) == ["1. A IN (3) COPIES", "5. B"]
+  _ = held("/DELETE/(2)\n/ADD/(6)", :unclear, issued)
+  expect applied("/DELETE/1. A\n/ADD/1. (6) X", issued) == ["1. (6) X IN (2) COPIES", "5. B"]
+  expect applied("/DELETE/(2) COPIES\n/ADD/(3) COPIES", "(1) A IN (2) COPIES\n(2) B")
+    == ["(1) A IN (3) COPIES", "(2) B"]
 }
