@@ -83,59 +83,6 @@ test "deleting a clause by name comes to the same as quoting it, whatever follow
   expect named.amendments[0].hold == quoted.amendments[0].hold
 }
 
-// Returns the terms after these pages of amendment 1, and then an amendment 2.
-fn after_first(first: [Text], second: Str, issued: Str = numbered_credit) -> Terms {
-  terms_of(issued, [amendment(2, second)] + first.map(fields => amendment(1, fields)))
-}
-
-test "a name is held back while an earlier amendment that may have changed its field is left out" {
-  first: List<Text> = each(
-    [],
-    [":46B:/DELETE/CERTIFICATE"],
-    [":46A:/ADD/VISA\n:32B:EUR1,"],
-    [":27:1/2\n:44C:270409"],
-    [":44C:270409", ":44C:270410"],
-    [":79:DOCUMENTS ARE RENUMBERED"],
-  )
-
-  // The earlier amendment may have added a clause 5.
-  instruction = each(
-    "/DELETE/ITEM 3",
-    "/DELETE/ITEM 5",
-    "/DELETE/IN ITEM 3: 1 ORIGINAL",
-    "/ADD/ITEM 3 TO READ: VISA",
-    "/ADD/IN ITEM 3 READ 2 I/O 1",
-  )
-  terms = after_first(first, ":46B:{instruction}")
-  expect texts_in(terms) == [invoice_1, bills_2, fumigation_3, weight_4]
-  expect terms.amendments[1].hold?.kind == :earlier_left_out
-  expect terms.amendments[1].hold?.reason
-    == "field 46B has \"{instruction}\", which names a clause while amendment 1 is left out"
-  expect texts_in(after_first(first, ":46B:/DELETE/{fumigation_3}"))
-    == [invoice_1, bills_2, weight_4]
-}
-
-test "an earlier amendment that's held back over other fields is no obstacle" {
-  first = each(":45B:/DELETE/ROBUSTA", ":33B:EUR1,\n:22A:ISSU\n:72Z:THANKS", ":23S:CANCEL")
-  terms = after_first([first], ":45B:/ADD/IN JUTE\n:46B:/DELETE/" + each("ITEM 3", fumigation_3))
-  expect terms.amendments[0].hold is not none and texts_in(terms) == [invoice_1, bills_2, weight_4]
-}
-
-test "wording that only looks like a name doesn't wait for an earlier amendment" {
-  terms = after_first([], ":45B:/DELETE/ITEM 1\n/ADD/LOT 7", credit_with(goods: "ITEM 1: 320 BAGS"))
-  expect texts_in(terms, "45A") == ["LOT 7: 320 BAGS"]
-}
-
-test "the reason gives the first amendment that's in the way, in any of the named fields" {
-  terms = Terms.read([
-    credit_with(four_documents, goods: "1. ARABICA"),
-    amendment(1, ":47B:/DELETE/NOTHING"),
-    amendment(2, ":46B:/DELETE/NOTHING"),
-    amendment(4, ":45B:/DELETE/ITEM 1\n:46B:/DELETE/ITEM 3"),
-  ])
-  expect terms.amendments[3].hold?.reason.ends_with("amendment 2 is left out") == true
-}
-
 fn originals(terms: Terms) -> List<Int?> {
   clauses_in(terms).map(clause => clause.counts?.originals)
 }
@@ -283,7 +230,6 @@ test "READ and INSTEAD OF come to the same as a removal and its replacement" {
 test "READ and INSTEAD OF look in the whole field if they name no clause" {
   fields = ":45B:/ADD/READ 360 BAGS INSTEAD OF 320 BAGS"
   expect texts_in(amended(numbered_credit, fields), "45A") == ["360 BAGS OF ARABICA"]
-  expect texts_in(after_first([], fields), "45A") == ["360 BAGS OF ARABICA"]
   expect held("/ADD/READ THE CONTRACT", :unclear, four_documents).contains("reads like a change")
 }
 

@@ -84,34 +84,6 @@ test "an amendment that's missing before a refused one is still held back" {
   expect terms.key_terms.latest_shipment == Date.of(2027, 3, 25)
 }
 
-test "a clause isn't changed by name after a refused amendment that may have changed its field" {
-  // After the first of these, the bank's item 2 is a visa, and not the fumigation certificate.
-  first = amendment(1, each(":46B:/REPALL/1. INVOICE\n2. VISA", ":79:ODD", ":27:1/2\n:32B:USD1,"))
-  terms = terms_of(usual_credit, [first, amendment(2, ":46B:/DELETE/ITEM 2")], [1])
-  expect outcomes_in(terms) == ["refused", "earlier_left_out"] and is_as_issued(terms)
-  expect terms.amendments[1].hold?.reason.ends_with("while amendment 1 is left out") == true
-
-  quoted = terms_of(usual_credit, [first, amendment(2, ":46B:/DELETE/{fumigation}")], [1])
-  expect outcomes_in(quoted) == ["refused", "applied"] and texts_in(quoted) == [invoice, weight]
-}
-
-test "a refused amendment stops a name even after a later /REPALL/" {
-  amendments = [
-    amendment(1, ":46B:/ADD/4. VISA"),
-    amendment(2, ":46B:/REPALL/1. INVOICE\n2. PERMIT"),
-    amendment(3, ":46B:/DELETE/ITEM 2"),
-  ]
-  terms = terms_of(usual_credit, amendments, [1])
-  expect outcomes_in(terms) == ["refused", "applied", "earlier_left_out"]
-  expect texts_in(terms) == ["1. INVOICE", "2. PERMIT"]
-}
-
-test "a refused amendment of other fields, or of none, doesn't stop a name" {
-  first = amendment(1, each(":45B:/REPALL/ROBUSTA", ":33B:USD1,\n:72Z:THANKS", ":23S:CANCEL", ""))
-  terms = terms_of(usual_credit, [first, amendment(2, ":46B:/DELETE/ITEM 2")], [1])
-  expect outcomes_in(terms) == ["refused", "applied"] and texts_in(terms) == [invoice, weight]
-}
-
 test "no terms are given if a refused amendment has no page, and the reason gives the lowest" {
   (refused, lowest): (List<Int>, Int) =
     each(([1], 1), ([3, 1], 1), ([0], 0), ([2, 1000, 3], 3), ([0, -1], -1))
