@@ -10,14 +10,14 @@ fn issued() -> InForce {
   )
 }
 
-fn amended(text: Str) -> InForce {
+fn in_force_after(text: Str) -> InForce {
   var credit = issued()
   _ = amend(edit credit, read_changes(fields_of(text), 1, credit))
   credit
 }
 
 test "a field is replaced along with its alternatives, and the rest stay" {
-  credit = amended(":41A:DEMOETAA\n:44C:270331\n:47B:/ADD/+C")
+  credit = in_force_after(":41A:DEMOETAA\n:44C:270331\n:47B:/ADD/+C")
   expect credit.terms.map(term => term.tag).sorted() == ["32B", "41A", "44C", "46A", "47A", "72Z"]
   expect credit.text("44C") == "270331"
   expect credit.clauses("44C")[0].source == Source { amendment: 1, tag: "44C", pages: [1] }
@@ -25,14 +25,14 @@ test "a field is replaced along with its alternatives, and the rest stay" {
 }
 
 test "the amount goes up and down exactly" {
-  expect amended(":32B:USD0,2").text("32B") == "USD100,30"
+  expect in_force_after(":32B:USD0,2").text("32B") == "USD100,30"
   source = Source { amendment: 1, tag: "33B", pages: [1] }
-  expect amended(":33B:USD100,").clauses("32B")[0].revisions
+  expect in_force_after(":33B:USD100,").clauses("32B")[0].revisions
     == [Revision { source, removed: "USD100,10", added: "USD0,10" }]
 }
 
 test "remarks and references change no term" {
-  expect amended(":22A:ISSU\n:31C:270104\n:52A:DEMODEHH\n:71N:APPL\n:72Z:THANKS") == issued()
+  expect in_force_after(":22A:ISSU\n:31C:270104\n:52A:DEMODEHH\n:71N:APPL\n:72Z:THANKS") == issued()
 }
 
 test "one bad part holds back the whole amendment" {

@@ -58,6 +58,5 @@ test "a grade and a quantity aren't taken for one number" {
 
 test "wording that reads as one clause's words and as two clauses is held back" {
   _ = held("/DELETE/A\n+B", :wording_ambiguous, "+A\n+B\n+RECEIPT FOR A + B")
-
   expect applied("/DELETE/A\n+ B\n/ADD/X", "+A + B\n+C + B") == ["+X", "+C + B"]
 }

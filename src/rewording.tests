@@ -13,7 +13,7 @@ fn steps(text: Str) -> List<Text> {
   rewording(text).steps.map(step => "{removed_by(step)}>{step.added?.text() else ""}")
 }
 
-fn hold_of(text: Str) -> Text {
+fn why_unreadable(text: Str) -> Text {
   _ = rewording(text) catch Hold(hold) { return hold.reason }
   "it was read"
 }
@@ -34,14 +34,16 @@ test "an addition straight after a lone removal is its replacement" {
 test "/REPALL/ comes first, and only additions may follow it" {
   expect rewording("/REPALL/+A\n/ADD/+B").replaces_all
   expect steps("/REPALL/+A\n/ADD/+B") == [">+A", ">+B"]
-  expect hold_of(each("/ADD/A\n/REPALL/B", "/REPALL/A\n/DELETE/B", "/REPALL/A\n/REPALL/B"))
+  expect why_unreadable(each("/ADD/A\n/REPALL/B", "/REPALL/A\n/DELETE/B", "/REPALL/A\n/REPALL/B"))
     == "field 46B mixes /REPALL/ with other instructions"
 }
 
 test "instructions that can't be followed hold the amendment back" {
-  expect hold_of("ITEM 3 TO READ X") == "field 46B doesn't begin with /ADD/, /DELETE/ or /REPALL/"
-  expect hold_of("/DELETE/\n/ADD/A") == "field 46B has no wording after /DELETE/"
-  expect hold_of("/ADD/A\n/REPLACE/B") == `field 46B has an unknown instruction, "/REPLACE/B"`
+  expect why_unreadable("ITEM 3 TO READ X")
+    == "field 46B doesn't begin with /ADD/, /DELETE/ or /REPALL/"
+  expect why_unreadable("/DELETE/\n/ADD/A") == "field 46B has no wording after /DELETE/"
+  expect why_unreadable("/ADD/A\n/REPLACE/B")
+    == `field 46B has an unknown instruction, "/REPLACE/B"`
 }
 
 test "a removal that's run into an addition isn't taken for wording to add" {
@@ -52,7 +54,7 @@ test "a removal that's run into an addition isn't taken for wording to add" {
     "\nDELETE/FUMIGATION",
     "\n/REPLACE ALL/X",
   )
-  expect hold_of("/ADD/+PHYTOSANITARY CERTIFICATE{rest}")
+  expect why_unreadable("/ADD/+PHYTOSANITARY CERTIFICATE{rest}")
     == "field 46B has what may be an instruction inside the wording that it adds"
 }
 

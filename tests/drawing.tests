@@ -15,7 +15,6 @@ pub fn spelled(text: Str, spellings: [Spelling]) -> Text {
 }
 
 pub type Figure = Int where 1 <= it <= 999
-
 pub type ClauseCount = Int where 1 <= it <= 3
 
 // Writes a label in a style such as "#. ".
