@@ -99,17 +99,41 @@ Some good amendments are held back, since they can't be told from ones that woul
 - removes wording that's in several places or none if a "+" line which is only a count is read as a wrap
 - adds an unnumbered clause with "INSTEAD OF", "I/O", READ or READS in it, even "/ADD/PHOTOCOPY INSTEAD OF COPY IS ACCEPTABLE"
 
-These still apply with no warning, and may be wrong:
+### What to check by eye
+These give wrong terms with no warning. So read each applied amendment beside the sheet, and each count beside its clause.
 
-- A replacement that looks just like a new clause is taken for one. Among "+" clauses, "/DELETE/FREIGHT COLLECT" and "/ADD/+FREIGHT PREPAID" leave a gap, and put "+FREIGHT PREPAID" at the end.
-- Only the names and forms above are read. "/ADD/PARAGRAPH 3 IS CANCELLED" and "/ADD/4. ITEM (3) TO READ: …" go at the end of the field. "ITEM 3 IS CANCELLED" is just wording if it's a replacement, or a later line of another clause.
-- A message with no envelope may have been cut short unseen. A replacement that has lost its /ADD/ line then applies as a deletion.
-- After "+INVOICE IN 1 ORIGINAL", the line "+ 2 COPIES THEREOF" can't be told from "+2 COPIES PERMIT". It's taken for another document, so the invoice is shown with 0 copies.
-- Quoting just "+INVOICE IN 1 ORIGINAL" removes that, and leaves a wrapped "+ 2 COPIES" below the clause before it.
-- A "+" that opens a line stays when the words after it are replaced. So a price line "+20 USC/LB" that's replaced with "-5 USC/LB" becomes "+-5 USC/LB".
-- "1.320 BAGS" is read as a number and not as clause 1, so "320 BAGS" isn't found there, and may be changed elsewhere. A clause may be added with the number of such a line, or of one that's inside a clause in another style, such as "3)" among "1." and "2.".
-- "15. MARCH" is a label and a word when it opens a field with no "+", since a list may begin at any number. The "15." then stays when "15. MARCH" is replaced.
-- A line break always ends a word. So an amendment can remove "WASHED" where "UN" ends the line before.
+**A name takes too much, or is missed.**
+- A name takes any other numbered clauses on its clause's line, a following "2 PACKING LIST" with no mark after its number, and a note below the last clause, such as "ALL DOCUMENTS MUST SHOW THE CREDIT NUMBER".
+- If no clause has the number, "/DELETE/CLAUSE 2" cuts those words out of "AS PER CLAUSE 2 OF THE CONTRACT".
+
+**An instruction becomes wording, and the old term stands.**
+- Only the four forms are read. "/ADD/PARAGRAPH 3 IS CANCELLED" and "/ADD/4. ITEM (3) TO READ: …" go at the end of the field. "ITEM 3 IS CANCELLED" is just wording if it's a replacement, or a later line of another clause.
+- Form 2 keeps an "INSTEAD OF" and the old wording after it, and any instruction on a later line that has no code. Form 4 keeps all that follows READ, such as a colon or "QUANTITY AS".
+- An /ADD/ with no space before it is wording, as in "2 ORIGINALS./ADD/4. PACKING LIST". So is a mistyped tag, and ":44c:270301" leaves the old date for shipment.
+
+**Added wording lands in the wrong place.**
+- The /ADD/ after a lone /DELETE/ is taken for its replacement, even if it's "ALL OTHER TERMS UNCHANGED". If a bank puts each addition before its removal, they're paired wrongly.
+- A replacement goes at the end of the field if it looks just like a new clause, as "+FREIGHT PREPAID" does among "+" clauses. So does the second half of one, if that has its own /ADD/.
+
+**A label is misread.**
+- A wrapped "2026/" and then "27. ISSUED BY" can begin a clause 27. "15. MARCH" is clause 15 if it opens a field, so the "15." stays when the date is replaced.
+- A "+" that opens a line stays when its words are replaced, so changing the price "+20 USC/LB" to "-5 USC/LB" gives "+-5 USC/LB". Removing "+INVOICE IN 1 ORIGINAL" leaves a wrapped "+ 2 COPIES" behind.
+- "1.320 BAGS" is read as a number, and not as clause 1. A clause may be added with the number of such a line, or of one that's inside a clause in another style, such as "3)" among "1." and "2.".
+
+**Removed wording matches the wrong place.**
+- It can match part of a word or a number: "WASHED" where "UN" ends the line before, "320 BAGS" in "1'320 BAGS" or "1 320 BAGS", and "5 PCT" in ".5 PCT".
+- A second place can be missed, so that the first is changed. "320 BAGS" isn't found in "1.320 BAGS" or with a no-break space, and "3.50" isn't found in "USD3.50".
+
+**A count is wrong.**
+- After "+INVOICE IN 1 ORIGINAL", the line "+ 2 COPIES THEREOF" is taken for another document, so the invoice is shown with 0 copies.
+- One original is asked for by each of "ORIGINAL CLEAN ON BOARD OCEAN BILLS", "1 ORIGINAL WEIGHT NOTE/CONTAINER", "ORIGINAL CERTIFICATE OF ORIGIN IS WAIVED", "1/3 ORIGINAL B/L TO ACCOMPANY THE GOODS" and "2 CERTIFIED COPIES OF EXPORT PERMIT".
+
+**A message isn't what it seems.**
+- One with no envelope may have been cut short. A replacement that has lost its /ADD/ line then applies as a deletion.
+- Only the credit's number ties an amendment to it. One with another issuing bank or date of issue applies, and the sheet shows neither.
+- A training message ({TNG:}) applies. So does an MT708 without its MT707, if field 27 is "1/1" or absent. A pre-advice with no envelope is taken for the credit.
+
+**A field that's given anew leaves no trace of the old one.** A new 44C takes away a 44D's schedule of shipments, and a new 44D takes away the sheet's "Ship by" line.
 
 ## What's proved
 The proofs start from a message that has been read into fields and lines, and end at the terms, before those go to Go or onto the sheet. They're about calls that return. Two jobs in between are only tested, and the rules below on clauses rely on both:
