@@ -1,20 +1,21 @@
 # Export Credit Messages
 
-A library for Go that reads a bank's letter of credit and its amendments (SWIFT MT700, 701, 707, 708, 710 and 711), and gives the terms now in force with each clause's source. It rejoins pages, separates clauses, reads their counts of originals and copies, and applies /ADD/, /DELETE/ and /REPALL/. An amendment whose removed wording isn't in exactly one place is held back whole, and so is one that leaves a gap in a clause and adds what may have been meant for it. So is one whose lines may have been meant another way, as "Limits" describes. An amendment may also name a clause by its number. One that the exporter has refused is left out. What it can't interpret, it keeps word for word.
+A coffee exporter is paid under a letter of credit, which is a bank's promise to pay if the right documents are presented on time. The bank sends the credit as tagged text, and later sends amendments that change it. This library for Go reads those messages, and gives the terms now in force: the amount, the deadlines, and each clause with the message that it came from. For each document, it also says how many originals and copies to present, if it can tell.
 
-It stores nothing: the office passes all of a credit's messages, and any refusals, on each call. NOTES.md has the detailed rules.
+If an amendment leaves a doubt, the library holds all of it back and says why, so that someone can take it up with the bank. Wording that it can't interpret is kept word for word.
+
+Below, *the exporter* is the seller who is to be paid, and *the office* is the exporter's Go service, which keeps the messages and calls the library. The library stores nothing, so the office passes all of a credit's messages on each call.
 
 ## Try it
-You need Go 1.22 or later, with cgo.
+You need Stet, and Go 1.22 or later with cgo. From the project's top folder, build the library and the `terms` command, and run that on the sample messages:
 
 ```sh
 stet release credit.stet --lib c -o go/credit/lib
-cd go
-go build -o ../tmp/terms ./cmd/terms
-../tmp/terms ../samples/*.txt
+go -C go build -o ../tmp/terms ./cmd/terms
+tmp/terms samples/*.txt
 ```
 
-That prints [samples/terms.out](samples/terms.out), and exits with 3, because the second amendment is held back. The samples are made up, and no real bank's messages have been tried. Here's a part:
+That prints *the sheet*, which is the terms written out for a person to read. It exits with 3, because the second amendment is held back. Here's a part of [samples/terms.out](samples/terms.out), which has it all:
 
 ```text
 Amendment 1: applied
@@ -28,14 +29,88 @@ Amendment 2: HELD BACK, as field 46B removes "CERTIFICATE IN", which is in more 
     > amendment 1 (45B, page 1) replaced "320 BAGS" with "360 BAGS"
 ```
 
-## Refusing an amendment
-An amendment doesn't bind the exporter who refuses it (UCP 600 article 10). Pass its messages as usual, and give its number before the files. Several numbers go between commas, as in `--refused 1,3`.
+The command exits with 0 if no amendment is held back, with 1 if it can give no terms, and with 2 if it's used wrongly. The samples are made up, and no real bank's messages have been tried.
 
-```sh
-../tmp/terms --refused 2 ../samples/*.txt
+## Call it from Go
+Once the library is built, save this as tmp/example.go, and run `go -C go run ../tmp/example.go`.
+
+```go
+package main
+
+import (
+	"fmt"
+	"log"
+
+	"exportcredit/credit"
+)
+
+func main() {
+	// There's one string for each page, in any order.
+	terms, err := credit.ReadTerms([]string{
+		":20:LC1\n:31D:270430ADDIS\n:32B:USD9000,\n:46A:1. INVOICE IN 3 ORIGINALS\n2. EXPORT PERMIT",
+		":20:LC1\n:26E:1\n:46B:/DELETE/3 ORIGINALS\n/ADD/2 ORIGINALS",
+		":20:LC1\n:26E:2\n:46B:/DELETE/PACKING LIST",
+	})
+	if err != nil {
+		log.Fatal(err)
+	}
+	for _, amendment := range terms.Held() {
+		fmt.Println("Amendment", amendment.Number, "is held back, as", amendment.Hold.Reason)
+	}
+	for _, clause := range terms.Documents() {
+		fmt.Println(clause.Text)
+		if clause.Counts != nil { // It's nil if the counts couldn't be interpreted.
+			fmt.Println("  copies:", clause.Counts.Copies)
+		}
+	}
+}
 ```
 
-That exits with 0, since a refused amendment needs no more attention. It changes no term, and stays on record:
+It prints:
+
+```text
+Amendment 2 is held back, as field 46B removes "PACKING LIST", which isn't in the terms in force
+1. INVOICE IN 2 ORIGINALS
+  copies: 0
+2. EXPORT PERMIT
+```
+
+`WriteSheet` gives the same terms as the sheet, and `ReadHeading` says which credit a message belongs to. Amounts are decimal strings. Any number of goroutines may call at once. To import the package from another module, point to the go/ folder with a `replace` line.
+
+If the messages give no terms at all, as when a page of the credit is missing, the error is a `*credit.Refusal`. It says why, and which message is at fault.
+
+The longest credit that the banks' format allows, with 999 mostly short amendments, takes under 2 seconds. Time grows with the number of amendments times the size of the field, so 999 that each add eight full pages take 100 seconds and 1 GB.
+
+## How a credit is written
+The messages are in the format that SWIFT, the banks' network, has used since 2018. A credit is an MT700 or MT710, an amendment is an MT707, and their further pages are MT701, MT711 and MT708. A message may have SWIFT's *envelope* of `{1:…}` blocks around it. It's made of *fields*, each of which begins with a tag such as `:46A:`.
+
+- The fields for the goods (45), the documents (46) and the conditions (47, and 49G, H, M and N) hold *clauses*.
+- A *label* is the mark that begins a clause, such as "+", "3." or "(3)".
+- A *style* is what the labels of one list have in common. "1." and "2." are in one style, "1)" is in another, and all that begin with "+" are in a third.
+- A *wrap* is a line break in the middle of a sentence, which a bank makes when a line is full. It can make wording look like a label, as when "1 ORIGINAL + 2 COPIES" is wrapped before the plus. That's a *wrapped count*.
+
+An amendment changes clauses by *instructions*, each of which begins with a code. /ADD/ adds wording at the end of the field, /DELETE/ removes the wording that it quotes, and /REPALL/ replaces the whole field. An /ADD/ straight after a lone /DELETE/ is its *replacement*, and takes the removed wording's place. A removal that takes some of a clause's words, keeps others and puts nothing in their place leaves a *gap*.
+
+### Naming a clause
+An instruction may use a clause's *name*, which is ITEM, CLAUSE, POINT or PARA, perhaps NO., and the number in its label. There are four forms:
+
+| Form | Example | What it does |
+|-|-|-|
+| 1 | `/DELETE/ITEM 5`, `/DELETE/ITEMS 5, 2 AND 3` | Removes the clauses. A replacement may follow a single one. |
+| 2 | `/ADD/ITEM 4 TO READ: WEIGHT NOTE` | Replaces all of the clause's words. So do "SHOULD READ" and "NOW READS". |
+| 3 | `/DELETE/IN ITEM 2: FREIGHT COLLECT` | Removes wording from that clause. A replacement may follow. |
+| 4 | `/ADD/IN ITEM 2 READ PREPAID INSTEAD OF COLLECT` | Replaces wording in that clause, or anywhere in the field without "IN ITEM 2". "I/O" means "INSTEAD OF". |
+
+The amendment is held back if no clause has the number, or if two have. It's also held back while an earlier amendment that may have changed that field is missing, held back or refused, since the bank's numbers may count on that one.
+
+## When the exporter refuses an amendment
+An amendment doesn't bind an exporter who refuses it (UCP 600 article 10). No message says so, and every amendment counts until the office does. Pass its messages as usual, and give its number before the files. Several numbers go between commas, as in `--refused 1,3`.
+
+```sh
+tmp/terms --refused 2 samples/*.txt
+```
+
+That exits with 0, since a refused amendment needs no more attention. It changes no term, and later amendments are judged against the terms without it. It stays on record:
 
 ```text
 Amendment 2: REFUSED by the exporter
@@ -46,58 +121,20 @@ Amendment 2: REFUSED by the exporter
   /ADD/CERTIFICATE, LEGALIZED, IN
 ```
 
-In Go, the numbers follow the messages, as in `credit.ReadTerms(messages, 1, 3)` and `credit.WriteSheet(messages, refused...)`. Each amendment's `Status` is `Applied`, `HeldBack` or `Refused`. A refused one has no `Hold` and isn't in `Held()`, so go by `Status` to tell whether one applied.
+In Go, the numbers follow the messages, as in `credit.ReadTerms(messages, 1, 3)`, and their order and any repeats don't matter. Each amendment's `Status` is `Applied`, `HeldBack` or `Refused`. A refused one has no `Hold` and isn't in `Held()`, so go by `Status` to tell whether one applied.
 
-If no page of a refused amendment is among the messages, no terms are given. The error's kind is `RefusedNotReceived`, and the command exits with 1.
-
-Later amendments are judged against the terms without the refused one. But one that names a clause by its number is held back if the refused one may have changed that field, since the bank's numbers may count on it.
-
-## Naming a clause
-ITEM, CLAUSE, POINT or PARA, perhaps NO., and a number name the clause whose label has that number. There are four forms:
-
-| Form | Example | What it does |
-|-|-|-|
-| 1 | `/DELETE/ITEM 5`, `/DELETE/ITEMS 5, 2 AND 3` | Removes the clauses. A replacement may follow a single one. |
-| 2 | `/ADD/ITEM 4 TO READ: WEIGHT NOTE` | Replaces all of the clause's words. So do "SHOULD READ" and "NOW READS". |
-| 3 | `/DELETE/IN ITEM 2: FREIGHT COLLECT` | Removes wording from that clause. A replacement may follow. |
-| 4 | `/ADD/IN ITEM 2 READ PREPAID INSTEAD OF COLLECT` | Replaces wording in that clause, or anywhere in the field without "IN ITEM 2". "I/O" means "INSTEAD OF". |
-
-The amendment is held back if no clause has the number or two have, if a line inside that clause looks like another clause or a line elsewhere has its label, if a wrapped count may follow it, if it opens an unnumbered addition with a name in some other way, as in "/ADD/ITEM 3 IS CANCELLED", or while an earlier amendment that may have changed the field is missing, held back or refused. So is one that adds a clause whose number another has. Each applied amendment lists the clauses that it deleted, named or quoted.
-
-## Call it from Go
-Import `exportcredit/credit`. From another module, point to the go/ folder with a `replace` line.
-
-```go
-terms, err := credit.ReadTerms(messages) // One string for each page, in any order.
-if err != nil {
-	return err // A *credit.Refusal says why, and which message is at fault.
-}
-for _, amendment := range terms.Held() {
-	fmt.Println("held back:", amendment.Number, amendment.Hold.Reason)
-}
-for _, amendment := range terms.Amendments {
-	for _, clause := range amendment.Removed {
-		fmt.Println("removed from", clause.Tag, clause.Text)
-	}
-}
-for _, clause := range terms.Documents() {
-	fmt.Println(clause.Text, clause.Source) // clause.Counts is nil if it wasn't interpreted.
-}
-```
-
-`WriteSheet` gives the same terms as text, and `ReadHeading` says which credit a message belongs to. Amounts are decimal strings. Any number of goroutines may call at once.
-
-The longest credit that SWIFT allows, with 999 mostly short amendments, takes under 2 seconds. Time grows with the number of amendments times the size of the field, so 999 that each add eight full pages take 100 seconds and 1 GB.
+Two of Go's names are easy to confuse. `Refused` is the status of an amendment that the exporter has turned down, and the terms are still given. `Refusal` is the library's error when it can give no terms. They meet only if no page of a refused amendment is among the messages, which is an error of the kind `RefusedNotReceived`.
 
 ## Limits
-Some good amendments are held back, since they can't be told from ones that would give wrong terms. Someone then has to read them. That happens if an amendment:
+### Good amendments that are held back
+Some good amendments can't be told from ones that would give wrong terms, so someone has to read them. An amendment is held back if it does any of these, and NOTES.md has the exact rules:
 
-- names a clause with a later line that looks labeled, even "2.5 PCT" or "60-KG BAGS", unless that's in a list of another style that counts from 1
-- names a clause whose label also opens a line inside another, or that's just above a "+" line which is only a count, such as "+ 2 COPIES" or "+1 ORIGINAL SIGNED INVOICE"
-- has /ADD/, /DELETE/, /REPALL/ or /REPLACE/ in a field that doesn't hold clauses, even in "NAME/ADD/TEL". Fields that change no term, such as 72Z, may have them
-- adds a later line in the field's style of label that would end up inside a clause, or that's below a replacement and isn't plainly a new clause, as "15. MARCH" and "+2 COPIES OF PERMIT" aren't
-- removes wording that's in several places or none if a "+" line which is only a count is read as a wrap
-- adds an unnumbered clause with "INSTEAD OF", "I/O", READ or READS in it, even "/ADD/PHOTOCOPY INSTEAD OF COPY IS ACCEPTABLE"
+- It leaves a gap, and adds wording at the end of that field that isn't plainly a new clause.
+- It names a clause with a later line that looks labeled, even "2.5 PCT" or "60-KG BAGS", or one whose label also opens a line inside another.
+- It names the clause just above what may be a wrapped count, even "+1 ORIGINAL SIGNED INVOICE", or removes wording that's in several places or none if that line is a wrap.
+- It adds a later line in the field's style that would end up inside a clause, or that's below a replacement and isn't plainly a new clause, as "15. MARCH" and "+ TWO COPIES" aren't.
+- It adds an unnumbered clause that opens with a name or reads like a change, even "/ADD/PHOTOCOPY INSTEAD OF COPY IS ACCEPTABLE".
+- It has a code in a field that doesn't hold clauses, even in "NAME/ADD/TEL".
 
 ### What to check by eye
 These give wrong terms with no warning. So read each applied amendment beside the sheet, and each count beside its clause.
@@ -136,6 +173,8 @@ These give wrong terms with no warning. So read each applied amendment beside th
 **A field that's given anew leaves no trace of the old one.** A new 44C takes away a 44D's schedule of shipments, and a new 44D takes away the sheet's "Ship by" line.
 
 ## What's proved
+A rule that's proved has been checked by Stet's prover for every input, while a test tries only some inputs.
+
 The proofs start from a message that has been read into fields and lines, and end at the terms, before those go to Go or onto the sheet. They're about calls that return. Two jobs in between are only tested, and the rules below on clauses rely on both:
 
 - **Finding the clauses.** That's where each begins, and its label's number and style. A line that isn't taken for a new clause is part of the one above, and among "+" clauses, a wrapped "+ 2 COPIES" is one of its own. The proved rules on names, numbers and places go by the clauses as they're found. Holding back an amendment because such a line leaves a doubt is only tested.
@@ -145,7 +184,7 @@ These rules are proved:
 
 - **The credit.** No message is passed over, and none is about another credit. Neither a credit nor an amendment is used if it lacks a page that its headings announce, and an amendment isn't if its pages have different dates. Each line of the credit below its headings goes into one clause of its field, word for word and in page order.
 - **The terms.** They're the credit with just the amendments that are reported as applied, taken in the order of their numbers. Every amendment that has arrived is reported, and one that's held back changes nothing. The reason for holding it is only tested.
-- **Refusals.** An amendment is reported as refused just when the office gives its number. It's then neither applied nor held back, changes no term, lists no removed clause, and is quoted if its pages can be joined. If all are refused, the terms are the credit as it was issued. A refusal stops the terms from being given just when no page of that amendment is there. Which error is then given is only tested.
+- **Refused amendments.** An amendment is reported as refused just when the office gives its number. It's then neither applied nor held back, changes no term, lists no removed clause, and is quoted if its pages can be joined. If all are refused, the terms are the credit as it was issued. Refusing one stops the terms from being given just when no page of it is there. Which error is then given is only tested.
 - **When an amendment applies.** One that can be read, and isn't refused, applies just when all of these hold:
   - Each wording that it removes is in exactly one place, is more than a label, and overlaps no other. A place has whole words, and the same numbers as the wording.
   - Any change of amount is in the credit's currency, and leaves an amount that's neither negative nor too large.
@@ -162,7 +201,7 @@ These rules are proved:
 - **Sources.** Each clause names its message and field. When a clause or the amount is changed, it keeps its earlier revisions and gets a new one, which names the amendment and has the wording before and after. The page numbers are proved too, except for wording from /ADD/, /DELETE/ or /REPALL/.
 
 ## What's only tested
-Everything else, including reading messages and their acknowledgements, counts, dates, the lists of removed clauses, the JSON, the sheet, the Go package, the command, and that order and duplicates don't matter.
+Everything else is only tested. That includes reading messages and their acknowledgements, counts, dates, the lists of removed clauses, the JSON, the sheet, the Go package, the command, and that order and duplicates don't matter. The same goes for which reason is given when an amendment has several faults.
 
 - Generated credits are compared with a plain model, in tests/. They have "+" and numbered clauses, all three instructions, additions of several lines, the four forms, increases, decreases and tolerances in three currencies, and pages and amendments that are lost, repeated, sent through two banks or in conflict. Any amendment that has arrived may be refused. The comparison covers each clause, source and revision, the removed clauses, each amendment's status, and the kind of each hold.
 - Replacements are compared with replacing the text by hand, for wording that looks like a label and wherever it's wrapped. Other tests give the instructions in any order, and look for a replacement that became a clause, or a new clause that landed inside another.
@@ -175,3 +214,5 @@ Everything else, including reading messages and their acknowledgements, counts, 
 - An unknown word straight after a count leaves it in doubt, unless the count opens the clause. Elsewhere, doubts are found from lists of words, so wording that those don't foresee could still get a wrong count.
 
 Indexes and arithmetic that aren't proved are checked at run time, and a failed check reaches Go as an error.
+
+To run the proofs and the tests, use `stet prove` and then `stet test --scripts`.
