@@ -1,5 +1,5 @@
-// A plain model of a credit, written from NOTES.md. A clause is a list of words, and an amount is a
-// whole number. It takes some types from the library, but calls none of its code.
+// A plain model of a credit, written from README.md and NOTES.md. A clause is a list of words, and
+// an amount is a whole number. It takes some types from the library, but calls none of its code.
 
 import ../src/clause { Revision, Source }
 import ../src/hold { HoldKind }
