@@ -74,7 +74,7 @@ These add to SPEC.md and README.md, and use README.md's words. A hold is `unclea
 - A form is a whole instruction, and may have "+" after its code. Case and line breaks don't matter, except that a line break ends a number. A full stop may end form 1, "AS" or "AS FOLLOWS" may precede form 2's colon, and PLS or PLEASE may precede form 4's READ.
 - Form 1 removes a clause as if it were quoted whole. If it names no clause in force, it's looked for as wording.
 - In form 2, the clause keeps its position and its label, which isn't doubled if the wording repeats it. It may directly follow a form 1 that ends with the same number. Any other removal from that clause overlaps it.
-- Forms 2 and 4 never supply another removal's replacement. A label in another style than the field's is part of their wording, unless it just repeats the clause's number.
+- Form 4 without "IN ITEM 2" names no clause. Forms 2 and 4 never supply another removal's replacement. A label in another style than the field's is part of their wording, unless it just repeats the clause's number.
 - A form is held back if its wording is empty, as form 2's is if it's only a label or marks, or has a line with a label in the field's style that lacks the clause's own number. So is form 4 if it has "INSTEAD OF" twice, or if its new wording has the clause's label but doesn't replace its start. So is any added wording with form 2 inside it.
 - A name is `wording_not_found` if no clause has its number. It's `wording_ambiguous` if two have, and in these cases, where the reason quotes the instruction and any line at fault:
   - It's in a /DELETE/ whose very words, apart from a first "+" and form 1's full stop, are also in the field.

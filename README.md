@@ -163,7 +163,7 @@ These give wrong terms with no warning. So read each applied amendment beside th
 
 **A count is wrong.**
 - After "+INVOICE IN 1 ORIGINAL", the line "+ 2 COPIES THEREOF" is taken for another document, so the invoice is shown with 0 copies.
-- One original is asked for by each of "ORIGINAL CLEAN ON BOARD OCEAN BILLS", "1 ORIGINAL WEIGHT NOTE/CONTAINER", "ORIGINAL CERTIFICATE OF ORIGIN IS WAIVED", "1/3 ORIGINAL B/L TO ACCOMPANY THE GOODS" and "2 CERTIFIED COPIES OF EXPORT PERMIT".
+- Each of these is wrongly shown as asking for one original: "ORIGINAL CLEAN ON BOARD OCEAN BILLS MADE OUT TO ORDER", "1 ORIGINAL WEIGHT NOTE/CONTAINER", "ORIGINAL CERTIFICATE OF ORIGIN IS WAIVED", "1/3 ORIGINAL B/L TO ACCOMPANY THE GOODS" and "2 CERTIFIED COPIES OF EXPORT PERMIT".
 
 **A message isn't what it seems.**
 - One with no envelope may have been cut short. A replacement that has lost its /ADD/ line then applies as a deletion.
